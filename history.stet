@@ -1,0 +1,59 @@
+// What has happened to a field or a record type: the names that it has had, and when it was
+// retired.
+
+pub type Action = added | renamed | retired | restored
+
+// `name` is the name after the event. `step` is one more than that of the event before, which tells
+// two events apart even if the same rename is made twice under one revision label.
+pub data Event { step: Int, revision: Text, action: Action, name: Text }
+
+pub Event is Shown {
+  fn text(self) -> Text {
+    match @action {
+      :added => "added as {@name} in {@revision}"
+      :renamed => "renamed to {@name} in {@revision}"
+      :retired => "retired in {@revision}"
+      :restored => "restored as {@name} in {@revision}"
+    }
+  }
+}
+
+// The oldest event comes first, and the last one says how things stand now.
+pub type History { pub readonly events: List<Event> } where events.size > 0
+
+pub History is Equal
+
+pub History is Shown {
+  fn text(self) -> Text { @events.map(event => "{event}").join(", ") }
+}
+
+internal fn History.new(revision: Str, name: Str) -> History {
+  History { events: [Event { step: 0, revision, action: :added, name }] }
+}
+
+pub fn History.latest(self) -> read Event { @events[@events.size - 1] }
+
+// The current name, or the last one if it's retired.
+pub fn History.name(self) -> Str { @latest().name }
+
+pub fn History.is_live(self) -> Bool { @latest().action != :retired }
+
+// Every name that it has had, each listed once, oldest first.
+pub fn History.names(self) -> List<Text> { Set.of(@events.map(event => event.name)).keys() }
+
+// Makes it live under this name. If it already is, nothing is recorded.
+internal fn History.set_name(edit self, revision: Str, name: Str) {
+  if not @is_live() {
+    @add_event(revision, :restored, name)
+  } else if @name() != name {
+    @add_event(revision, :renamed, name)
+  }
+}
+
+internal fn History.retire(edit self, revision: Str) {
+  if @is_live() { @add_event(revision, :retired, @name()) }
+}
+
+fn History.add_event(edit self, revision: Str, action: Action, take name: Text) {
+  @events.push(Event { step: @latest().step + 1, revision, action, name })
+}

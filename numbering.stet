@@ -1,0 +1,28 @@
+// The field numbers that a format allows.
+
+// Both ends are included.
+pub data Span { first: Int, last: Int }
+
+fn Span.has(self, number: Int) -> Bool { @first <= number <= @last }
+
+// The numbers from `first` to `last`, apart from those that the format keeps for itself.
+pub data Numbering { first: Int = 1, last: Int = Int.max_value(), excluded: List<Span> = [] }
+
+pub fn Numbering.protobuf() -> Numbering {
+  Numbering { last: 536_870_911, excluded: [Span { first: 19_000, last: 19_999 }] }
+}
+
+pub fn Numbering.allows(self, number: Int) -> Bool {
+  @first <= number <= @last and not @excluded.any(span => span.has(number))
+}
+
+// Returns the lowest allowed number above `highest`, or none if they've run out. Gaps below
+// `highest` are never filled, since one may be a field that was removed before the ledger began.
+internal fn Numbering.next_after(self, highest: Int?) -> Int? {
+  var number = if highest is some(used) { max(try used.checked_add(1), @first) } else { @first }
+  for span in @excluded.sorted_by(span => span.first) {
+    if span.has(number) { number = try span.last.checked_add(1) }
+  }
+
+  if number <= @last { number } else { none }
+}
