@@ -2,11 +2,109 @@
 
 pub module
 
-import ./history
-import ./numbering
+import ./field as fields
+import ./history as histories
+import ./numbering as numberings
+import ./record as record_types
+import ./revise { revise }
+import ./schema as schemas
 
-pub type Action = history.Action
-pub type Event = history.Event
-pub type History = history.History
-pub type Numbering = numbering.Numbering
-pub type Span = numbering.Span
+pub type Action = histories.Action
+pub type Event = histories.Event
+pub type Field = fields.Field
+pub type FieldSpec = schemas.FieldSpec
+pub type History = histories.History
+pub type Numbering = numberings.Numbering
+pub type Origin = fields.Origin
+pub type Problem = schemas.Problem
+pub type Reason = schemas.Reason
+pub type Record = record_types.Record
+pub type RecordSpec = schemas.RecordSpec
+pub type Refused = schemas.Refused
+pub type Span = numberings.Span
+
+// Every number and name that each record type has used.
+pub type Ledger { pub readonly numbering: Numbering, by_key: Map<Text, Record> }
+
+pub Ledger is Equal
+
+// A field that a revision changed. The latest event in its history says how.
+pub data Change { record: Text, field: Field }
+
+pub Change is Shown {
+  fn text(self) -> Text {
+    "{@record}.{@field.name()} = {@field.number}: {@field.history.latest().action}"
+  }
+}
+
+pub fn Ledger.new(take numbering: Numbering = Numbering {}) -> Ledger {
+  Ledger { numbering, by_key: Map() }
+}
+
+pub fn Ledger.record(self, name: Str) -> read Record? { @by_key.get(name) }
+
+// Every record type that the schema has had, in order of name.
+pub fn Ledger.records(self) -> List<Record> { @by_key.values().sorted_by(record => record.name()) }
+
+// The field that has this number, whether it's live or retired.
+pub fn Ledger.field(self, record: Str, number: Int) -> read Field? {
+  (try @record(record)).by_number.get(number)
+}
+
+// The number of the live field with this name.
+pub fn Ledger.number(self, record: Str, name: Str) -> Int? {
+  for number, field in (try @record(record)).by_number {
+    if field.is_live() and field.name() == name { return number }
+  }
+
+  none
+}
+
+// Takes in a new version of the whole schema, and returns what changed. Fields that are new get
+// numbers, and those that are missing are retired. If it fails, nothing changes.
+//
+// `revision` labels the change in the fields' histories. Use one that other branches won't, such as
+// a ticket or a branch's name.
+pub fn Ledger.apply(edit self, revision: Str, schema: [RecordSpec]) -> ignorable List<Change>
+    fails Refused {
+  var next = copy self, problems = List<Problem>(), listed = Set<Text>()
+  for wanted in schema {
+    if not listed.add(wanted.name) {
+      problems.push(Problem { record: wanted.name, reason: :record_listed_twice })
+      continue
+    }
+
+    edit record = next.by_key.get_or_insert(wanted.name, Record.new(revision, wanted.name))
+    for reason in revise(edit record, wanted, revision, @numbering) {
+      problems.push(Problem { record: wanted.name, reason })
+    }
+  }
+
+  if not problems.is_empty() { fail Refused { problems } }
+
+  for key, edit record in next.by_key {
+    if not listed.has(key) { record.retire_all(revision) }
+  }
+
+  changes = next.changes_since(self)
+  self = next
+  changes
+}
+
+fn Ledger.changes_since(self, before: Ledger) -> List<Change> {
+  var changes = List<Change>()
+  for record in @records() {
+    for field in record.fields() {
+      if before.field(record.name(), field.number) is some(was) and was == field { continue }
+      changes.push(Change { record: record.name(), field })
+    }
+  }
+
+  changes
+}
+
+// Marks every live field as published, so that no merge can move its number. Call it before
+// anything writes data with these numbers.
+pub fn Ledger.publish(edit self, release: Str) {
+  for _, edit record in @by_key { record.publish(release) }
+}

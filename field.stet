@@ -1,0 +1,27 @@
+// One field, from the day that it's added. It stays in the ledger after it's retired.
+
+import ./history { History }
+
+// What makes a field the one that it is, whatever it's renamed to. Fields on two branches are the
+// same if their origins are. `repeat` is 0, unless earlier fields of the record were added with the
+// same name under the same revision label, and then it counts those.
+pub data Origin { revision: Text, name: Text, type_name: Text, repeat: Int = 0 }
+
+// `published_in` names the first release that the field was in.
+pub data Field { number: Int, origin: Origin, history: History, published_in: Text? = none }
+
+pub Field is Shown {
+  fn text(self) -> Text {
+    status = if @published_in is some(release) { "published in {release}" } else { "unpublished" }
+    "{@name()} = {@number} ({@type_name()}, {status}): {@history}"
+  }
+}
+
+// The current name, or the last one if the field is retired.
+pub fn Field.name(self) -> Str { @history.name() }
+
+pub fn Field.type_name(self) -> Str { @origin.type_name }
+
+pub fn Field.is_live(self) -> Bool { @history.is_live() }
+
+pub fn Field.is_published(self) -> Bool { @published_in is not none }

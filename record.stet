@@ -1,0 +1,52 @@
+// Every number and name that one record type has used.
+
+import ./field { Field }
+import ./history { History }
+
+pub type Record { internal history: History, internal by_number: Map<Int, Field> }
+
+pub Record is Equal
+
+internal fn Record.new(revision: Str, name: Str) -> Record {
+  Record { history: History.new(revision, name), by_number: Map() }
+}
+
+pub fn Record.name(self) -> Str { @history.name() }
+
+// Every field that the record has had, live or retired, in order of number.
+pub fn Record.fields(self) -> List<Field> { @by_number.values().sorted_by(field => field.number) }
+
+// The number of each live field, by its name.
+pub fn Record.live_numbers(self) -> Map<Text, Int> {
+  var numbers = Map<Text, Int>()
+  for number in @by_number.keys().sorted() {
+    field = @by_number[number]
+    if field.is_live() { numbers[field.name()] = number }
+  }
+
+  numbers
+}
+
+// For each name that has ever been used, the numbers of the fields that have had it.
+internal fn Record.holders_by_name(self) -> Map<Text, List<Int>> {
+  var holders = Map<Text, List<Int>>()
+  for number in @by_number.keys().sorted() {
+    for name in @by_number[number].history.names() { holders.get_or_insert(name, []).push(number) }
+  }
+
+  holders
+}
+
+internal fn Record.highest_number(self) -> Int? { @by_number.keys().max() }
+
+// A field that was retired before any release had it stays unpublished, since no data has its
+// number.
+internal fn Record.publish(edit self, release: Str) {
+  for _, edit field in @by_number {
+    if field.is_live() and not field.is_published() { field.published_in = release }
+  }
+}
+
+internal fn Record.retire_all(edit self, revision: Str) {
+  for _, edit field in @by_number { field.history.retire(revision) }
+}

@@ -1,0 +1,48 @@
+// What a caller says about a new version of its schema, and why the ledger may refuse it.
+
+import ./field { Field }
+
+// `type_name` is any text that says what the field holds, and it can never change. Leave `number`
+// out to have the ledger choose it.
+pub data FieldSpec { name: Text, type_name: Text, number: Int? = none }
+
+// A record type with all of its fields.
+pub data RecordSpec { name: Text, fields: List<FieldSpec> }
+
+// A case that holds a Field has the one that's in the way, with its history.
+pub type Reason =
+  | record_listed_twice
+  | field_listed_twice(name: Text)
+  | number_taken(name: Text, holder: Field)
+  | number_not_allowed(name: Text, number: Int)
+  | number_changed(wanted: Int, field: Field)
+  | out_of_numbers(name: Text)
+  | name_taken(name: Text, holder: Field)
+  | type_changed(wanted: Text, field: Field)
+
+pub Reason is Shown {
+  fn text(self) -> Text {
+    match self {
+      :record_listed_twice => "the schema lists this record twice"
+      :field_listed_twice(name) => "the schema lists {name} twice"
+      :number_taken(name, holder) => "{name} can't have the number of {holder}"
+      :number_not_allowed(name, number) =>
+        "{name} can't be {number}, which the format doesn't allow"
+      :number_changed(wanted, field) => "the number can't change to {wanted} for {field}"
+      :out_of_numbers(name) => "there's no number left for {name}"
+      :name_taken(name, holder) => "the name {name} is reserved by {holder}"
+      :type_changed(wanted, field) => "the type can't change to {wanted} for {field}"
+    }
+  }
+}
+
+pub data Problem { record: Text, reason: Reason }
+
+// A revision was refused. Its text has a line for each problem.
+pub data Refused { problems: List<Problem> }
+
+pub Refused is Shown {
+  fn text(self) -> Text {
+    @problems.map(problem => "{problem.record}: {problem.reason}").join("\n")
+  }
+}

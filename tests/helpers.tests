@@ -1,0 +1,44 @@
+import fieldledger { FieldSpec, Ledger, RecordSpec, Refused }
+
+// Makes a record from words such as "id", "age:int" and "fax=3". A type is "string" unless it's
+// given.
+pub fn record(name: Str, words: Str) -> RecordSpec {
+  fields = words.words().map(word => {
+    (head, number) = word.cut('=')
+    (field_name, type_name) = head.cut(':')
+    FieldSpec { name: field_name, type_name: type_name else "string", number: number?.to_int() }
+  })
+
+  RecordSpec { name, fields }
+}
+
+pub fn user(words: Str) -> RecordSpec { record("User", words) }
+
+// A ledger whose first revision, v1, was published in 1.0.
+pub fn published(words: Str) -> Ledger {
+  var ledger = Ledger.new()
+  ledger.apply("v1", [user(words)])
+  ledger.publish("1.0")
+  ledger
+}
+
+// Lists a record's fields, as in "id=1 (fax=2)", with the retired ones in parentheses.
+pub fn summary(ledger: Ledger, name: Str = "User") -> Text {
+  found = ledger.record(name) else return "no such record"
+  found.fields()
+    .map(field => {
+      entry = "{field.name()}={field.number}"
+      if field.is_live() { entry } else { "({entry})" }
+    })
+    .join(" ")
+}
+
+// Tries a revision on a copy, and returns why it's refused.
+pub fn refusal(ledger: Ledger, schema: [RecordSpec]) -> Text {
+  var tried = copy ledger
+  tried.apply("next", schema) catch Refused(refused) {
+    return if tried == ledger { "{refused}" } else { "the ledger changed" }
+  }
+
+  "accepted"
+}
