@@ -21,6 +21,8 @@ pub type Reason = schemas.Reason
 pub type Record = record_types.Record
 pub type RecordSpec = schemas.RecordSpec
 pub type Refused = schemas.Refused
+pub type Rename = schemas.Rename
+pub type Restore = schemas.Restore
 pub type Span = numberings.Span
 
 // Every number and name that each record type has used.

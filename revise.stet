@@ -13,33 +13,121 @@ internal fn revise(
   revision: Str,
   numbering: Numbering,
 ) -> List<Reason> {
+  errors = declaration_errors(record, wanted)
+  if not errors.is_empty() { return errors }
+
+  plan = Plan.new(wanted)
+  holders = record.holders_by_name()
+  var kept = Map<Text, Int>()
+  for number, field in record.by_number {
+    if plan.next_name(field) is some(name) { kept[name] = number }
+  }
+
+  var reasons = List<Reason>(), added = List<Addition>()
+  for entry in wanted.fields {
+    number = kept.get(entry.name)
+    past_holders = holders.get(entry.name) else []
+    if not plan.reused_names.has(entry.name) {
+      if name_blocker(record, entry.name, number, past_holders) is some(holder) {
+        reasons.push(:name_taken(entry.name, record.by_number[holder]))
+      }
+    }
+
+    if number is some(same) {
+      reasons.append(mismatches(record.by_number[same], entry))
+    } else {
+      origin = new_origin(record, entry, revision, past_holders)
+      added.push(Addition { origin, number: entry.number })
+    }
+  }
+
+  for _, edit field in record.by_number {
+    match plan.next_name(field) {
+      some(name) => field.history.set_name(revision, name)
+      none => field.history.retire(revision)
+    }
+  }
+
+  reasons + add_fields(edit record, added, numbering)
+}
+
+// Finds the declarations that have no meaning, or that contradict each other.
+fn declaration_errors(record: Record, wanted: RecordSpec) -> List<Reason> {
   var reasons = List<Reason>(), listed = Set<Text>()
   for entry in wanted.fields {
     if not listed.add(entry.name) { reasons.push(:field_listed_twice(entry.name)) }
   }
 
-  if not reasons.is_empty() { return reasons }
-
-  holders = record.holders_by_name()
-  var kept = Map<Text, Int>()
-  for number, field in record.by_number {
-    if field.is_live() and listed.has(field.name()) { kept[field.name()] = number }
+  live = record.live_numbers()
+  var renamed = Set<Text>()
+  for rename in wanted.renames {
+    if not live.has(rename.from) { reasons.push(:nothing_to_rename(rename.from)) }
+    if not renamed.add(rename.from) { reasons.push(:declared_twice(rename.from)) }
   }
 
-  for entry in wanted.fields {
-    if kept.get(entry.name) is some(number) {
-      reasons.append(mismatches(record.by_number[number], entry))
-    } else if holders.get(entry.name)?.last() is some(holder) {
-      reasons.push(:name_taken(entry.name, record.by_number[holder]))
+  var restored = Set<Int>()
+  for restore in wanted.restores {
+    if record.by_number.get(restore.number) is some(field) and not field.is_live() {
+      if not restored.add(restore.number) { reasons.push(:declared_twice(field.name())) }
+    } else {
+      reasons.push(:nothing_to_restore(restore.number))
     }
   }
 
-  for _, edit field in record.by_number {
-    if not listed.has(field.name()) { field.history.retire(revision) }
+  var given = Set<Text>()
+  for name in declared_names(wanted) {
+    if not listed.has(name) { reasons.push(:not_in_schema(name)) }
+    if not given.add(name) { reasons.push(:declared_twice(name)) }
   }
 
-  added = wanted.fields.filter(entry => not kept.has(entry.name))
-  reasons + add_fields(edit record, added, revision, numbering)
+  reasons
+}
+
+// The names that renames and restores give to existing fields.
+fn declared_names(wanted: RecordSpec) -> List<Text> {
+  wanted.renames.map(rename => rename.to) + wanted.restores.map(restore => restore.name)
+}
+
+// A RecordSpec, indexed to say what becomes of each existing field.
+type Plan {
+  types: Map<Text, Text>,
+  renames: Map<Text, Text>,
+  restores: Map<Int, Text>,
+  declared_names: Set<Text>,
+  reused_names: Set<Text>,
+}
+
+fn Plan.new(wanted: RecordSpec) -> Plan {
+  Plan {
+    types: Map.of(wanted.fields, entry => (entry.name, entry.type_name)),
+    renames: Map.of(wanted.renames, rename => (rename.from, rename.to)),
+    restores: Map.of(wanted.restores, restore => (restore.number, restore.name)),
+    declared_names: Set.of(declared_names(wanted)),
+    reused_names: Set.of(wanted.reused_names),
+  }
+}
+
+// The field's name after the revision, or none if it will be retired.
+fn Plan.next_name(self, field: Field) -> Text? {
+  if not field.is_live() { return @restores.get(field.number) }
+
+  name = field.name()
+  if @renames.get(name) is some(to) { return to }
+
+  type_name = try @types.get(name)
+  is_replaced = @reused_names.has(name) and type_name != field.type_name()
+  if is_replaced or @declared_names.has(name) { none } else { name }
+}
+
+// Returns the number of another field that has had this name, unless `taker` has the name already.
+// `taker` is none for a new field.
+fn name_blocker(record: Record, name: Str, taker: Int?, past_holders: [Int]) -> Int? {
+  if taker is some(number) {
+    field = record.by_number[number]
+    if field.is_live() and field.name() == name { return none }
+  }
+
+  past_holders.last_where(holder => holder != taker)
 }
 
 // What the schema would change about a field that can never change.
@@ -53,41 +141,47 @@ fn mismatches(field: Field, entry: FieldSpec) -> List<Reason> {
   reasons
 }
 
-fn add_fields(
-  edit record: Record,
-  added: [FieldSpec],
-  revision: Str,
-  numbering: Numbering,
-) -> List<Reason> {
+// A new field, and the number that the schema chose for it.
+type Addition { origin: Origin, number: Int? }
+
+fn new_origin(record: Record, entry: FieldSpec, revision: Str, past_holders: [Int]) -> Origin {
+  repeat = past_holders.count(holder => {
+    origin = record.by_number[holder].origin
+    origin.revision == revision and origin.name == entry.name
+  })
+
+  Origin { revision, name: entry.name, type_name: entry.type_name, repeat }
+}
+
+fn add_fields(edit record: Record, added: [Addition], numbering: Numbering) -> List<Reason> {
   var reasons = List<Reason>()
 
   // The numbers that the schema chose go in first, so that the ledger doesn't give one away.
-  for entry in added {
-    number = entry.number else continue
+  for addition in added {
+    number = addition.number else continue
     if record.by_number.get(number) is some(holder) {
-      reasons.push(:number_taken(entry.name, holder))
+      reasons.push(:number_taken(addition.origin.name, holder))
     } else if not numbering.allows(number) {
-      reasons.push(:number_not_allowed(entry.name, number))
+      reasons.push(:number_not_allowed(addition.origin.name, number))
     } else {
-      record.by_number[number] = new_field(number, entry, revision)
+      record.by_number[number] = new_field(number, addition.origin)
     }
   }
 
   var highest = record.highest_number()
-  for entry in added {
-    if entry.number is not none { continue }
+  for addition in added {
+    if addition.number is not none { continue }
     if numbering.next_after(highest) is some(number) {
-      record.by_number[number] = new_field(number, entry, revision)
+      record.by_number[number] = new_field(number, addition.origin)
       highest = number
     } else {
-      reasons.push(:out_of_numbers(entry.name))
+      reasons.push(:out_of_numbers(addition.origin.name))
     }
   }
 
   reasons
 }
 
-fn new_field(number: Int, entry: FieldSpec, revision: Str) -> Field {
-  origin = Origin { revision, name: entry.name, type_name: entry.type_name }
-  Field { number, origin, history: History.new(revision, entry.name) }
+fn new_field(number: Int, origin: Origin) -> Field {
+  Field { number, origin, history: History.new(origin.revision, origin.name) }
 }

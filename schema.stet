@@ -6,8 +6,24 @@ import ./field { Field }
 // out to have the ledger choose it.
 pub data FieldSpec { name: Text, type_name: Text, number: Int? = none }
 
-// A record type with all of its fields.
-pub data RecordSpec { name: Text, fields: List<FieldSpec> }
+// The live field `from` is now called `to`.
+pub data Rename { from: Text, to: Text }
+
+// The retired field with this number comes back as `name`, and means what it did before.
+pub data Restore { number: Int, name: Text }
+
+// A record type with all of its fields. The rest declares what this one revision does, so leave it
+// out of the next. A revision's renames all happen at once, so two fields can swap names.
+pub data RecordSpec {
+  name: Text,
+  fields: List<FieldSpec>,
+  renames: List<Rename> = [],
+  restores: List<Restore> = [],
+
+  // Names that may pass to a different field. If a live field's name is here and the schema gives
+  // it another type, the field is retired and a new one takes the name.
+  reused_names: List<Text> = [],
+}
 
 // A case that holds a Field has the one that's in the way, with its history.
 pub type Reason =
@@ -19,6 +35,10 @@ pub type Reason =
   | out_of_numbers(name: Text)
   | name_taken(name: Text, holder: Field)
   | type_changed(wanted: Text, field: Field)
+  | nothing_to_rename(from: Text)
+  | nothing_to_restore(number: Int)
+  | not_in_schema(name: Text)
+  | declared_twice(name: Text)
 
 pub Reason is Shown {
   fn text(self) -> Text {
@@ -32,6 +52,10 @@ pub Reason is Shown {
       :out_of_numbers(name) => "there's no number left for {name}"
       :name_taken(name, holder) => "the name {name} is reserved by {holder}"
       :type_changed(wanted, field) => "the type can't change to {wanted} for {field}"
+      :nothing_to_rename(from) => "there's no live field {from} to rename"
+      :nothing_to_restore(number) => "there's no retired field {number} to restore"
+      :not_in_schema(name) => "a declaration needs the field {name}, which the schema doesn't list"
+      :declared_twice(name) => "two declarations are about {name}"
     }
   }
 }

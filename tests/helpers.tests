@@ -1,4 +1,4 @@
-import fieldledger { FieldSpec, Ledger, RecordSpec, Refused }
+import fieldledger { FieldSpec, Ledger, RecordSpec, Refused, Rename }
 
 // Makes a record from words such as "id", "age:int" and "fax=3". A type is "string" unless it's
 // given.
@@ -13,6 +13,18 @@ pub fn record(name: Str, words: Str) -> RecordSpec {
 }
 
 pub fn user(words: Str) -> RecordSpec { record("User", words) }
+
+// The renames are words such as "email>mail".
+pub fn renaming(words: Str, renames: Str, reused: Str = "") -> RecordSpec {
+  RecordSpec {
+    ..user(words),
+    renames: renames.words().map(word => {
+      (from, to) = word.cut('>')
+      Rename { from, to: to else panic("a rename needs a >") }
+    }),
+    reused_names: reused.words().map(word => "{word}"),
+  }
+}
 
 // A ledger whose first revision, v1, was published in 1.0.
 pub fn published(words: Str) -> Ledger {

@@ -1,0 +1,85 @@
+import fieldledger { RecordSpec, Restore }
+import ./helpers { published, refusal, renaming, summary, user }
+
+fn restoring(words: Str, number: Int, name: Str) -> RecordSpec {
+  RecordSpec { ..user(words), restores: [Restore { number, name }] }
+}
+
+test "a renamed field keeps its number, and its old name is reserved" {
+  var ledger = published("id email")
+  changes = ledger.apply("v2", [renaming("mail id", "email>mail")])
+  expect changes.map(change => "{change}") == ["User.mail = 2: renamed"]
+  expect summary(ledger) == "id=1 mail=2"
+  expect refusal(ledger, [user("id mail email")])
+    == "User: the name email is reserved by mail = 2 (string, published in 1.0): "
+      + "added as email in v1, renamed to mail in v2"
+}
+
+test "a field may go back to a name of its own" {
+  var ledger = published("email")
+  ledger.apply("v2", [renaming("mail", "email>mail")])
+  ledger.apply("v3", [renaming("email", "mail>email")])
+  expect summary(ledger) == "email=1"
+}
+
+test "a rename can't change a type or a number" {
+  ledger = published("email")
+  expect refusal(ledger, [renaming("mail:int", "email>mail")]).contains("type can't change to int")
+  expect refusal(ledger, [renaming("mail=2", "email>mail")]).contains("number can't change to 2")
+}
+
+test "two fields can swap names, if the reuse is declared" {
+  var ledger = published("a b")
+  expect refusal(ledger, [renaming("a b", "a>b b>a")]).count("is reserved by") == 2
+  ledger.apply("v2", [renaming("a b", "a>b b>a", reused: "a b")])
+  expect summary(ledger) == "b=1 a=2"
+
+  // It needn't be declared again.
+  expect ledger.apply("v3", [user("a b")]).is_empty()
+}
+
+test "a rename onto a live field's name retires that field, if the reuse is declared" {
+  var ledger = published("a b")
+  expect refusal(ledger, [renaming("b", "a>b")]).contains("the name b is reserved by b = 2")
+  ledger.apply("v2", [renaming("b", "a>b", reused: "b")])
+  expect summary(ledger) == "b=1 (b=2)"
+}
+
+test "a name that's reused for another type gets a new number" {
+  var ledger = published("id:int")
+  ledger.apply("v2", [renaming("id:uuid", "", reused: "id")])
+  expect summary(ledger) == "(id=1) id=2"
+  expect ledger.apply("v3", [renaming("id:uuid", "", reused: "id")]).is_empty()
+}
+
+test "a field that's added twice under one label is two fields" {
+  var ledger = published("fax")
+  ledger.apply("v1", [user("")])
+  ledger.apply("v1", [renaming("fax", "", reused: "fax")])
+  expect ledger.field("User", 1)?.origin != ledger.field("User", 2)?.origin
+}
+
+test "a restored field has its old number and type" {
+  var ledger = published("id fax")
+  ledger.apply("v2", [user("id")])
+  expect refusal(ledger, [restoring("id fax:int", 2, "fax")]).contains("type can't change to int")
+  ledger.apply("v3", [restoring("id telefax", 2, "telefax")])
+  expect summary(ledger) == "id=1 telefax=2"
+}
+
+test "a declaration that makes no sense is refused" {
+  var ledger = published("a b gone")
+  ledger.apply("v2", [user("a b")])
+  twice = [Restore { number: 3, name: "c" }, Restore { number: 3, name: "d" }]
+  for (wanted, why) in [
+    (renaming("a b c", "gone>c"), "there's no live field gone to rename"),
+    (renaming("a b", "a>c"), "a declaration needs the field c, which the schema doesn't list"),
+    (renaming("c d", "a>c a>d"), "two declarations are about a"),
+    (renaming("c", "a>c b>c"), "two declarations are about c"),
+    (restoring("a b c", 1, "c"), "there's no retired field 1 to restore"),
+    (restoring("a b c", 9, "c"), "there's no retired field 9 to restore"),
+    (RecordSpec { ..user("c d"), restores: twice }, "two declarations are about gone"),
+  ] {
+    expect refusal(ledger, [wanted]) == "User: {why}"
+  }
+}
