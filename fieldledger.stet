@@ -26,7 +26,15 @@ pub type Restore = schemas.Restore
 pub type Span = numberings.Span
 
 // Every number and name that each record type has used.
-pub type Ledger { pub readonly numbering: Numbering, by_key: Map<Text, Record> }
+pub type Ledger {
+  pub readonly numbering: Numbering,
+
+  by_key: Map<Text, Record>,
+
+  // The key for every name that a record has had. A name never passes to another record, whose
+  // numbers would mean something else.
+  keys: Map<Text, Text>,
+}
 
 pub Ledger is Equal
 
@@ -40,10 +48,11 @@ pub Change is Shown {
 }
 
 pub fn Ledger.new(take numbering: Numbering = Numbering {}) -> Ledger {
-  Ledger { numbering, by_key: Map() }
+  Ledger { numbering, by_key: Map(), keys: Map() }
 }
 
-pub fn Ledger.record(self, name: Str) -> read Record? { @by_key.get(name) }
+// Finds a record by any name that it has had, as `field` and `number` do.
+pub fn Ledger.record(self, name: Str) -> read Record? { @by_key.get(try @keys.get(name)) }
 
 // Every record type that the schema has had, in order of name.
 pub fn Ledger.records(self) -> List<Record> { @by_key.values().sorted_by(record => record.name()) }
@@ -62,7 +71,7 @@ pub fn Ledger.number(self, record: Str, name: Str) -> Int? {
   none
 }
 
-// Takes in a new version of the whole schema, and returns what changed. Fields that are new get
+// Takes in a new version of the whole schema, and returns the fields that changed. New fields get
 // numbers, and those that are missing are retired. If it fails, nothing changes.
 //
 // `revision` labels the change in the fields' histories. Use one that other branches won't, such as
@@ -71,12 +80,20 @@ pub fn Ledger.apply(edit self, revision: Str, schema: [RecordSpec]) -> ignorable
     fails Refused {
   var next = copy self, problems = List<Problem>(), listed = Set<Text>()
   for wanted in schema {
-    if not listed.add(wanted.name) {
+    key = @key_for(wanted) catch reason {
+      problems.push(Problem { record: wanted.name, reason })
+      continue
+    }
+
+    is_name_free = (next.keys.get(wanted.name) else key) == key
+    if not listed.add(key) or not is_name_free {
       problems.push(Problem { record: wanted.name, reason: :record_listed_twice })
       continue
     }
 
-    edit record = next.by_key.get_or_insert(wanted.name, Record.new(revision, wanted.name))
+    next.keys[wanted.name] = key
+    edit record = next.by_key.get_or_insert(key, Record.new(revision, wanted.name))
+    record.history.set_name(revision, wanted.name)
     for reason in revise(edit record, wanted, revision, @numbering) {
       problems.push(Problem { record: wanted.name, reason })
     }
@@ -93,11 +110,25 @@ pub fn Ledger.apply(edit self, revision: Str, schema: [RecordSpec]) -> ignorable
   changes
 }
 
+// Says which record a part of the schema is about. A new record's key is its name.
+fn Ledger.key_for(self, wanted: RecordSpec) -> Text fails Reason {
+  name_now = wanted.renamed_from else wanted.name
+  if wanted.renamed_from is not none and @record(name_now)?.name() != name_now {
+    fail :no_record_to_rename(name_now)
+  }
+
+  if @record(wanted.name) is some(holder) and holder.name() != name_now {
+    fail :record_name_taken(holder.name())
+  }
+
+  @keys.get(name_now) else name_now
+}
+
 fn Ledger.changes_since(self, before: Ledger) -> List<Change> {
   var changes = List<Change>()
   for record in @records() {
     for field in record.fields() {
-      if before.field(record.name(), field.number) is some(was) and was == field { continue }
+      if before.field(record.key(), field.number) is some(was) and was == field { continue }
       changes.push(Change { record: record.name(), field })
     }
   }

@@ -13,6 +13,9 @@ internal fn Record.new(revision: Str, name: Str) -> Record {
 
 pub fn Record.name(self) -> Str { @history.name() }
 
+// The first name that it had, which is how the ledger knows it on every branch.
+internal fn Record.key(self) -> Str { @history.events[0].name }
+
 // Every field that the record has had, live or retired, in order of number.
 pub fn Record.fields(self) -> List<Field> { @by_number.values().sorted_by(field => field.number) }
 

@@ -23,11 +23,16 @@ pub data RecordSpec {
   // Names that may pass to a different field. If a live field's name is here and the schema gives
   // it another type, the field is retired and a new one takes the name.
   reused_names: List<Text> = [],
+
+  // The record's name until now, if this revision renames the record itself.
+  renamed_from: Text? = none,
 }
 
 // A case that holds a Field has the one that's in the way, with its history.
 pub type Reason =
   | record_listed_twice
+  | record_name_taken(holder: Text)
+  | no_record_to_rename(from: Text)
   | field_listed_twice(name: Text)
   | number_taken(name: Text, holder: Field)
   | number_not_allowed(name: Text, number: Int)
@@ -44,6 +49,8 @@ pub Reason is Shown {
   fn text(self) -> Text {
     match self {
       :record_listed_twice => "the schema lists this record twice"
+      :record_name_taken(holder) => "the name is reserved by the record that's now called {holder}"
+      :no_record_to_rename(from) => "there's no record {from} to rename"
       :field_listed_twice(name) => "the schema lists {name} twice"
       :number_taken(name, holder) => "{name} can't have the number of {holder}"
       :number_not_allowed(name, number) =>

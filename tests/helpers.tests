@@ -26,6 +26,10 @@ pub fn renaming(words: Str, renames: Str, reused: Str = "") -> RecordSpec {
   }
 }
 
+pub fn moving(from: Str, to: Str, words: Str) -> RecordSpec {
+  RecordSpec { ..record(to, words), renamed_from: from }
+}
+
 // A ledger whose first revision, v1, was published in 1.0.
 pub fn published(words: Str) -> Ledger {
   var ledger = Ledger.new()
