@@ -57,3 +57,25 @@ internal fn History.retire(edit self, revision: Str) {
 fn History.add_event(edit self, revision: Str, action: Action, take name: Text) {
   @events.push(Event { step: @latest().step + 1, revision, action, name })
 }
+
+// Joins what two branches know. If one has seen all of the other's events, it has the last word.
+// Otherwise a retirement wins, and if they're both live under different names, this returns none.
+internal fn History.merged_with(self, other: History) -> History? {
+  if self == other { return self }
+
+  var events = (@events + other.events).sorted_by(event => event.order())
+  events.dedup()
+  var merged = History { events }
+  if merged == self or merged == other { return merged }
+
+  if not @is_live() or not other.is_live() {
+    merged.retire("a merge")
+  } else if @name() != other.name() {
+    return none
+  }
+
+  merged
+}
+
+// Events from two branches go in the same order, whichever is merged into the other.
+fn Event.order(self) -> (Int, Str, Str, Str) { (@step, @revision, @action.name, @name) }

@@ -17,3 +17,43 @@ test "a revision that changes nothing isn't recorded" {
   history.retire("v4")
   expect "{history}" == "added as fax in v1, retired in v3"
 }
+
+fn renamed(before: History, revision: Str, name: Str) -> History {
+  var after = copy before
+  after.set_name(revision, name)
+  after
+}
+
+test "a branch that has seen all of the other's events has the last word" {
+  base = renamed(History.new("v1", "a"), "v2", "b")
+  later = renamed(renamed(base, "v2", "a"), "v2", "b")
+  latest = renamed(later, "v2", "a")
+  expect base.merged_with(later) == later
+  expect latest.merged_with(later) == latest
+}
+
+test "two renames merge only if they end at the same name" {
+  base = History.new("v1", "a")
+  left = renamed(base, "left", "b")
+  right = renamed(base, "right", "c")
+  expect left.merged_with(right) is none
+
+  agreed = renamed(right, "right", "b")
+  expect left.merged_with(agreed) is some(merged)
+    and merged.names() == ["a", "b", "c"]
+    and merged.name() == "b"
+}
+
+test "a retirement wins over a rename on another branch, whichever sorts last" {
+  var retired = History.new("v1", "a")
+  retired.retire("m")
+  other = renamed(History.new("v1", "a"), each("k", "z"), "b")
+  merged = retired.merged_with(other) else panic("they should merge")
+  expect not merged.is_live() and merged.names() == ["a", "b"]
+  expect other.merged_with(retired) == merged
+  expect merged.merged_with(other) == merged
+
+  // A restore that comes after both is kept.
+  restored = renamed(merged, "v3", "b")
+  expect retired.merged_with(restored) == restored
+}
