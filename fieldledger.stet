@@ -2,18 +2,22 @@
 
 pub module
 
+import ./conflict as conflict_types
 import ./field as fields
 import ./history as histories
+import ./merge { merge_records }
 import ./numbering as numberings
 import ./record as record_types
 import ./revise { revise }
 import ./schema as schemas
 
 pub type Action = histories.Action
+pub type Conflict = conflict_types.Conflict
 pub type Event = histories.Event
 pub type Field = fields.Field
 pub type FieldSpec = schemas.FieldSpec
 pub type History = histories.History
+pub type MergeFailed = conflict_types.MergeFailed
 pub type Numbering = numberings.Numbering
 pub type Origin = fields.Origin
 pub type Problem = schemas.Problem
@@ -22,7 +26,9 @@ pub type Record = record_types.Record
 pub type RecordSpec = schemas.RecordSpec
 pub type Refused = schemas.Refused
 pub type Rename = schemas.Rename
+pub type Renumbering = conflict_types.Renumbering
 pub type Restore = schemas.Restore
+pub type Side = conflict_types.Side
 pub type Span = numberings.Span
 
 // Every number and name that each record type has used.
@@ -140,4 +146,40 @@ fn Ledger.changes_since(self, before: Ledger) -> List<Change> {
 // anything writes data with these numbers.
 pub fn Ledger.publish(edit self, release: Str) {
   for _, edit record in @by_key { record.publish(release) }
+}
+
+// Takes in another branch's ledger, and returns the unpublished fields that had to be renumbered.
+// Where two of those want the same number, ours keeps it. If it fails, nothing changes.
+pub fn Ledger.merge(edit self, theirs: Ledger) -> List<Renumbering> fails MergeFailed {
+  if @numbering != theirs.numbering { fail MergeFailed { conflicts: [:different_numberings] } }
+
+  var next = copy self, conflicts = List<Conflict>(), renumberings = List<Renumbering>()
+  for name, key in theirs.keys {
+    if @keys.get(name) is some(our_key) and our_key != key {
+      conflicts.push(:record_name_taken(name, @by_key[our_key].history, theirs.by_key[key].history))
+    } else {
+      next.keys[name] = key
+    }
+  }
+
+  for key in theirs.by_key.keys().sorted() {
+    their = theirs.by_key[key]
+    our = @by_key.get(key) else {
+      next.by_key[key] = their
+      continue
+    }
+
+    merged = merge_records(our, their, @numbering) catch failure {
+      conflicts.extend(failure.conflicts)
+      continue
+    }
+
+    next.by_key[key] = merged.record
+    renumberings.extend(merged.renumberings)
+  }
+
+  if not conflicts.is_empty() { fail MergeFailed { conflicts } }
+
+  self = next
+  renumberings
 }

@@ -1,6 +1,6 @@
 // Every number and name that one record type has used.
 
-import ./field { Field }
+import ./field { Field, Origin }
 import ./history { History }
 
 pub type Record { internal history: History, internal by_number: Map<Int, Field> }
@@ -22,7 +22,7 @@ pub fn Record.fields(self) -> List<Field> { @by_number.values().sorted_by(field 
 // The number of each live field, by its name.
 pub fn Record.live_numbers(self) -> Map<Text, Int> {
   var numbers = Map<Text, Int>()
-  for number in @by_number.keys().sorted() {
+  for number in @numbers() {
     field = @by_number[number]
     if field.is_live() { numbers[field.name()] = number }
   }
@@ -30,10 +30,18 @@ pub fn Record.live_numbers(self) -> Map<Text, Int> {
   numbers
 }
 
+internal fn Record.numbers(self) -> List<Int> { @by_number.keys().sorted() }
+
+internal fn Record.by_origin(self) -> Map<Origin, Field> {
+  var fields = Map<Origin, Field>()
+  for number in @numbers() { fields[@by_number[number].origin] = @by_number[number] }
+  fields
+}
+
 // For each name that has ever been used, the numbers of the fields that have had it.
 internal fn Record.holders_by_name(self) -> Map<Text, List<Int>> {
   var holders = Map<Text, List<Int>>()
-  for number in @by_number.keys().sorted() {
+  for number in @numbers() {
     for name in @by_number[number].history.names() { holders.get_or_insert(name, []).push(number) }
   }
 

@@ -58,3 +58,21 @@ pub fn refusal(ledger: Ledger, schema: [RecordSpec]) -> Text {
 
   "accepted"
 }
+
+// A copy of the ledger with one more revision, which is published if it names a release.
+pub fn branch(base: Ledger, revision: Str, wanted: RecordSpec, release: Str = "") -> Ledger {
+  var ledger = copy base
+  ledger.apply(revision, [wanted])
+  if release != "" { ledger.publish(release) }
+  ledger
+}
+
+// Merges into a copy, and returns its summary and then each move, or else why it failed.
+pub fn merging(ours: Ledger, theirs: Ledger) -> Text {
+  var tried = copy ours
+  moves = tried.merge(theirs) catch failure {
+    return if tried == ours { "{failure}" } else { "the ledger changed" }
+  }
+
+  summary(tried) + moves.map(move => "; {move}").join("")
+}

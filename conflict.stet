@@ -1,0 +1,55 @@
+// What a merge tells its caller: the fields that had to move, or why it failed.
+
+import ./field { Field }
+import ./history { History }
+
+// `ours` is the ledger that's merged into.
+pub type Side = ours | theirs
+
+// An unpublished field that had the number `from` on one side. `field` is as the merge left it,
+// with its new number.
+pub data Renumbering { record: Text, side: Side, from: Int, field: Field }
+
+pub Renumbering is Shown {
+  fn text(self) -> Text {
+    "{@record}.{@field.name()} ({@side}) moves from {@from} to {@field.number}"
+  }
+}
+
+pub type Conflict =
+  | number_published_twice(record: Text, ours: Field, theirs: Field)
+  | field_published_twice(record: Text, ours: Field, theirs: Field)
+  | field_renamed_twice(record: Text, ours: Field, theirs: Field)
+  | out_of_numbers(record: Text, field: Field)
+  | record_renamed_twice(ours: History, theirs: History)
+  | record_name_taken(name: Text, ours: History, theirs: History)
+  | different_numberings
+
+pub Conflict is Shown {
+  fn text(self) -> Text {
+    match self {
+      :number_published_twice(record, ours, theirs) =>
+        both("{record}: two published fields claim the number {ours.number}", ours, theirs)
+      :field_published_twice(record, ours, theirs) =>
+        both("{record}: one field was published under two numbers", ours, theirs)
+      :field_renamed_twice(record, ours, theirs) =>
+        both("{record}: each branch gave a field a different name", ours, theirs)
+      :out_of_numbers(record, field) => "{record}: there's no number left for {field}"
+      :record_renamed_twice(ours, theirs) =>
+        both("each branch gave a record a different name", ours, theirs)
+      :record_name_taken(name, ours, theirs) =>
+        both("two records have had the name {name}", ours, theirs)
+      :different_numberings => "the ledgers allow different numbers"
+    }
+  }
+}
+
+fn both<T: Shown>(heading: Str, ours: T, theirs: T) -> Text {
+  "{heading}\n  ours:   {ours}\n  theirs: {theirs}"
+}
+
+pub data MergeFailed { conflicts: List<Conflict> }
+
+pub MergeFailed is Shown {
+  fn text(self) -> Text { @conflicts.map(conflict => "{conflict}").join("\n") }
+}

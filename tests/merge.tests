@@ -1,0 +1,100 @@
+import fieldledger { Ledger, Numbering }
+import ./helpers { branch, merging, moving, published, record, renaming, summary, user }
+
+test "of two unpublished fields with one number, theirs moves" {
+  ours = branch(published("id"), "left", user("id email"))
+  theirs = branch(published("id"), "right", user("id phone age"))
+  expect merging(ours, theirs)
+    == "id=1 email=2 age=3 phone=4; User.phone (theirs) moves from 2 to 4"
+}
+
+test "an unpublished field gives way to a published one, even if that's retired" {
+  draft = branch(published("id"), "left", user("id email"))
+  released = branch(branch(published("id"), "r1", user("id fax"), "2.0"), "r2", user("id"))
+  expect merging(draft, released) == "id=1 (fax=2) email=3; User.email (ours) moves from 2 to 3"
+  expect merging(released, draft) == "id=1 (fax=2) email=3; User.email (theirs) moves from 2 to 3"
+}
+
+test "two published fields with one number fail, with both histories" {
+  var ours = branch(published("id"), "l1", user("id email"), "2.0")
+  ours.apply("l2", [renaming("id mail", "email>mail")])
+  theirs = branch(branch(published("id"), "r1", user("id pin:int"), "1.1"), "r2", user("id"))
+  expect merging(ours, theirs).lines() == [
+    "User: two published fields claim the number 2",
+    "  ours:   mail = 2 (string, published in 2.0): added as email in l1, renamed to mail in l2",
+    "  theirs: pin = 2 (int, published in 1.1): added as pin in r1, retired in r2",
+  ]
+}
+
+test "fields that look alike are the same only if one revision added both" {
+  ours = branch(published("id"), "fix", user("id status"), "2.0")
+  expect merging(ours, branch(published("id"), "fix", user("id status"), "1.1")) == "id=1 status=2"
+  other = branch(published("id"), "other", user("id status"), "1.1")
+  expect merging(ours, other).contains("two published fields claim the number 2")
+}
+
+test "a field that's on both branches goes where it was published" {
+  ours = branch(published("id"), "fix", user("id status=5"))
+  theirs = branch(published("id"), "fix", user("id status"), "1.1")
+  expect merging(ours, theirs) == "id=1 status=2; User.status (ours) moves from 5 to 2"
+
+  released = branch(ours, "fix", user("id status"), "2.0")
+  expect merging(released, theirs).contains("one field was published under two numbers")
+}
+
+test "a branch can be merged again, in either direction" {
+  theirs = branch(published("id"), "right", user("id phone"))
+  var merged = branch(published("id"), "left", user("id email"))
+  _ = merged.merge(theirs)
+  expect merging(merged, theirs) == "id=1 email=2 phone=3; User.phone (theirs) moves from 2 to 3"
+  expect merging(theirs, merged) == "id=1 email=2 phone=3; User.phone (ours) moves from 2 to 3"
+}
+
+test "renames and retirements from both branches are kept" {
+  ours = branch(published("a b c"), "left", renaming("x b c", "a>x"))
+  theirs = branch(published("a b c"), "right", renaming("a y", "b>y"))
+  expect merging(ours, theirs) == "x=1 y=2 (c=3)"
+}
+
+test "two renames of one field fail, until one branch follows the other" {
+  ours = branch(published("a"), "left", renaming("x", "a>x"))
+  theirs = branch(published("a"), "right", renaming("y", "a>y"))
+  expect merging(ours, theirs).starts_with("User: each branch gave a field a different name\n")
+  expect merging(ours, branch(theirs, "right", renaming("x", "y>x"))) == "x=1"
+}
+
+test "a record that both branches added has one set of numbers" {
+  ours = branch(Ledger.new(), "left", user("id"))
+  theirs = branch(Ledger.new(), "right", user("name"))
+  expect merging(ours, theirs) == "id=1 name=2; User.name (theirs) moves from 1 to 2"
+}
+
+test "a record that one branch renamed or added is kept" {
+  var ours = branch(published("id"), "left", user("id email"))
+  var theirs = published("id")
+  theirs.apply("right", [moving("User", "Account", "id phone"), record("Order", "total")])
+  expect ours.merge(theirs).map(move => "{move}") == ["Account.phone (theirs) moves from 2 to 3"]
+  expect summary(ours, "Account") == "id=1 email=2 phone=3"
+  expect summary(ours, "Order") == "total=1"
+}
+
+test "branches that disagree about a record's name fail" {
+  ours = branch(published("id"), "left", moving("User", "Account", "id"))
+  expect merging(ours, branch(published("id"), "right", moving("User", "Person", "id"))).lines()
+    == [
+      "each branch gave a record a different name",
+      "  ours:   added as User in v1, renamed to Account in left",
+      "  theirs: added as User in v1, renamed to Person in right",
+    ]
+
+  theirs = branch(published("id"), "right", record("Account", "balance"))
+  expect merging(ours, theirs).starts_with("two records have had the name Account\n")
+}
+
+test "a merge keeps to the format's numbers" {
+  base = Ledger.new(Numbering { last: 1 })
+  ours = branch(base, "left", user("a"))
+  expect merging(ours, branch(base, "right", user("b")))
+    == "User: there's no number left for b = 1 (string, unpublished): added as b in right"
+  expect merging(ours, Ledger.new()) == "the ledgers allow different numbers"
+}
