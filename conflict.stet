@@ -20,6 +20,7 @@ pub type Conflict =
   | number_published_twice(record: Text, ours: Field, theirs: Field)
   | field_published_twice(record: Text, ours: Field, theirs: Field)
   | field_renamed_twice(record: Text, ours: Field, theirs: Field)
+  | name_taken(record: Text, taker: Field, holder: Field)
   | out_of_numbers(record: Text, field: Field)
   | record_renamed_twice(ours: History, theirs: History)
   | record_name_taken(name: Text, ours: History, theirs: History)
@@ -34,6 +35,8 @@ pub Conflict is Shown {
         both("{record}: one field was published under two numbers", ours, theirs)
       :field_renamed_twice(record, ours, theirs) =>
         both("{record}: each branch gave a field a different name", ours, theirs)
+      :name_taken(record, taker, holder) =>
+        "{record}: two fields claim the name {taker.name()}\n  {taker}\n  {holder}"
       :out_of_numbers(record, field) => "{record}: there's no number left for {field}"
       :record_renamed_twice(ours, theirs) =>
         both("each branch gave a record a different name", ours, theirs)

@@ -24,4 +24,6 @@ pub fn Field.type_name(self) -> Str { @origin.type_name }
 
 pub fn Field.is_live(self) -> Bool { @history.is_live() }
 
+pub fn Field.is_live_as(self, name: Str) -> Bool { @is_live() and @name() == name }
+
 pub fn Field.is_published(self) -> Bool { @published_in is not none }

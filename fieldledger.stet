@@ -71,7 +71,7 @@ pub fn Ledger.field(self, record: Str, number: Int) -> read Field? {
 // The number of the live field with this name.
 pub fn Ledger.number(self, record: Str, name: Str) -> Int? {
   for number, field in (try @record(record)).by_number {
-    if field.is_live() and field.name() == name { return number }
+    if field.is_live_as(name) { return number }
   }
 
   none

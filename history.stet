@@ -41,6 +41,8 @@ pub fn History.is_live(self) -> Bool { @latest().action != :retired }
 // Every name that it has had, each listed once, oldest first.
 pub fn History.names(self) -> List<Text> { Set.of(@events.map(event => event.name)).keys() }
 
+pub fn History.has_had(self, name: Str) -> Bool { @events.any(event => event.name == name) }
+
 // Makes it live under this name. If it already is, nothing is recorded.
 internal fn History.set_name(edit self, revision: Str, name: Str) {
   if not @is_live() {

@@ -18,6 +18,7 @@ internal fn merge_records(ours: Record, theirs: Record, numbering: Numbering) ->
   name = history.name()
   conflicts.append(number_conflicts(name, ours, theirs))
   fields = join_fields(name, ours, theirs, edit conflicts)
+  conflicts.append(name_conflicts(name, fields.values(), [ours.by_origin(), theirs.by_origin()]))
   if not conflicts.is_empty() { fail MergeFailed { conflicts } }
 
   var places = Places {}
@@ -73,6 +74,40 @@ fn join_fields(
   }
 
   fields
+}
+
+// Two live fields can't have one name. Nor can a live field have a name that a published one used
+// to have, unless a branch declared that reuse.
+fn name_conflicts(record: Str, fields: [Field], branches: [Map<Origin, Field>]) -> List<Conflict> {
+  var holders = Map<Text, List<Int>>()
+  for at, field in fields {
+    for name in field.history.names() { holders.get_or_insert(name, []).push(at) }
+  }
+
+  var conflicts = List<Conflict>()
+  for at, taker in fields {
+    if not taker.is_live() { continue }
+    for other in holders[taker.name()] {
+      holder = fields[other]
+      is_conflict = if holder.is_live_as(taker.name()) {
+        other < at  // Each pair is reported once, and a field isn't paired with itself.
+      } else {
+        holder.is_published() and not branches.any(branch => has_reuse(branch, taker, holder))
+      }
+
+      if is_conflict { conflicts.push(:name_taken(record, taker, holder)) }
+    }
+  }
+
+  conflicts
+}
+
+// Says whether the taker's name had already passed to it from the holder on this branch.
+fn has_reuse(branch: Map<Origin, Field>, taker: Field, holder: Field) -> Bool {
+  branch.get(taker.origin) is some(taker_there)
+    and taker_there.is_live_as(taker.name())
+    and branch.get(holder.origin) is some(holder_there)
+    and holder_there.history.has_had(taker.name())
 }
 
 // The numbers that have been settled so far, in both directions.

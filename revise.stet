@@ -122,11 +122,7 @@ fn Plan.next_name(self, field: Field) -> Text? {
 // Returns the number of another field that has had this name, unless `taker` has the name already.
 // `taker` is none for a new field.
 fn name_blocker(record: Record, name: Str, taker: Int?, past_holders: [Int]) -> Int? {
-  if taker is some(number) {
-    field = record.by_number[number]
-    if field.is_live() and field.name() == name { return none }
-  }
-
+  if taker is some(number) and record.by_number[number].is_live_as(name) { return none }
   past_holders.last_where(holder => holder != taker)
 }
 

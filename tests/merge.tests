@@ -98,3 +98,31 @@ test "a merge keeps to the format's numbers" {
     == "User: there's no number left for b = 1 (string, unpublished): added as b in right"
   expect merging(ours, Ledger.new()) == "the ledgers allow different numbers"
 }
+
+test "two new fields with one name fail, until one is dropped" {
+  ours = branch(published("id"), "left", user("id email"))
+  theirs = branch(published("id"), "right", user("id email"))
+  expect merging(ours, theirs).lines() == [
+    "User: two fields claim the name email",
+    "  email = 2 (string, unpublished): added as email in right",
+    "  email = 2 (string, unpublished): added as email in left",
+  ]
+
+  expect merging(ours, branch(theirs, "right", user("id")))
+    == "id=1 email=2 (email=3); User.email (theirs) moves from 2 to 3"
+}
+
+test "a merge doesn't reuse a name that the other branch published and retired" {
+  ours = branch(published("id"), "left", user("id fax:int"))
+  theirs = branch(branch(published("id"), "r1", user("id fax"), "1.1"), "r2", user("id"))
+  expect merging(ours, theirs).starts_with("User: two fields claim the name fax\n")
+  expect merging(theirs, ours).starts_with("User: two fields claim the name fax\n")
+  expect merging(branch(ours, "left", renaming("id pages:int", "fax>pages")), theirs)
+    == "id=1 (fax=2) pages=3; User.pages (ours) moves from 2 to 3"
+}
+
+test "a reuse that a branch declared survives a merge" {
+  theirs = branch(published("a b"), "right", renaming("a b", "a>b b>a", reused: "a b"))
+  expect merging(published("a b"), theirs) == "b=1 a=2"
+  expect merging(theirs, published("a b")) == "b=1 a=2"
+}
