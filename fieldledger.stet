@@ -9,10 +9,12 @@ import ./merge { merge_records }
 import ./numbering as numberings
 import ./record as record_types
 import ./revise { revise }
+import ./saved
 import ./schema as schemas
 
 pub type Action = histories.Action
 pub type Conflict = conflict_types.Conflict
+pub type Damaged = saved.Damaged
 pub type Event = histories.Event
 pub type Field = fields.Field
 pub type FieldSpec = schemas.FieldSpec
@@ -182,4 +184,26 @@ pub fn Ledger.merge(edit self, theirs: Ledger) -> List<Renumbering> fails MergeF
 
   self = next
   renumberings
+}
+
+// The text to keep beside the schema. Equal ledgers have the same text.
+pub fn Ledger.to_json(self) -> Text { saved.write_ledger(@numbering, @records()) }
+
+pub fn Ledger.from_json(text: Str) -> Ledger fails Damaged {
+  (numbering, records) = saved.read_ledger(text)
+  var ledger = Ledger.new(numbering)
+  for record in take records {
+    for name in record.history.names() {
+      if ledger.keys.has(name) {
+        fail Damaged { reason: "two records have had the name {name}" }
+      }
+
+      ledger.keys[name] = record.key()
+    }
+
+    key: Text = record.key()
+    ledger.by_key[key] = record
+  }
+
+  ledger
 }

@@ -1,11 +1,15 @@
 // What has happened to a field or a record type: the names that it has had, and when it was
 // retired.
 
+import json { Json }
+
 pub type Action = added | renamed | retired | restored
 
 // `name` is the name after the event. `step` is one more than that of the event before, which tells
 // two events apart even if the same rename is made twice under one revision label.
 pub data Event { step: Int, revision: Text, action: Action, name: Text }
+
+pub Event is Json
 
 pub Event is Shown {
   fn text(self) -> Text {
@@ -29,6 +33,23 @@ pub History is Shown {
 
 internal fn History.new(revision: Str, name: Str) -> History {
   History { events: [Event { step: 0, revision, action: :added, name }] }
+}
+
+// Returns none unless the events begin with an addition and are in order, with no step missing.
+internal fn History.of(events: [Event]) -> History? {
+  first = try events.first()
+  if first.step != 0 or first.action != :added { return none }
+  for at in 1..events.size {
+    before = events[at - 1]
+    event = events[at]
+    if before.order() >= event.order() or event.step > before.step + 1 { return none }
+
+    // Two branches may each have added a record, but only under one name.
+    if (event.step == 0) != (event.action == :added) { return none }
+    if event.step == 0 and event.name != first.name { return none }
+  }
+
+  History { events }
 }
 
 pub fn History.latest(self) -> read Event { @events[@events.size - 1] }

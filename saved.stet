@@ -1,0 +1,95 @@
+// The ledger as a file. It's sorted, so that a revision makes a small diff.
+
+import json { Json }
+import ./field { Field, Origin }
+import ./history { Event, History }
+import ./numbering { Numbering }
+import ./record { Record }
+
+// The text isn't a ledger, or is one that contradicts itself.
+pub data Damaged { reason: Text }
+
+pub Damaged is Shown {
+  fn text(self) -> Text { "the ledger is damaged: {@reason}" }
+}
+
+const format_version = 1
+
+// These lists have no defaults, so one that's been deleted isn't read as empty.
+data SavedLedger { format: Int, numbering: Numbering, records: List<SavedRecord> }
+data SavedRecord is Json { history: List<Event>, fields: List<SavedField> }
+
+// The rest of a field's origin is in its first event.
+data SavedField {
+  number: Int,
+  type_name: Text,
+  repeat: Int,
+  published_in: Text?,
+  history: List<Event>,
+}
+
+SavedLedger is Json { is_saved = true }
+SavedField is Json { type_name as "type" }
+
+internal fn write_ledger(numbering: Numbering, records: [Record]) -> Text {
+  saved = SavedLedger { format: format_version, numbering, records: records.map(saved_record) }
+  json.pretty(json.encode(saved)) + "\n"
+}
+
+fn saved_record(record: Record) -> SavedRecord {
+  fields = record.fields().map(field => SavedField {
+    number: field.number,
+    type_name: field.origin.type_name,
+    repeat: field.origin.repeat,
+    published_in: field.published_in,
+    history: field.history.events,
+  })
+
+  SavedRecord { history: record.history.events, fields }
+}
+
+internal fn read_ledger(text: Str) -> (Numbering, List<Record>) fails Damaged {
+  // An unknown member is refused, since a misspelled `published_in` would free a number to move.
+  saved = json.decode_strict<SavedLedger>(text) catch e { fail Damaged { reason: "{e}" } }
+  if saved.format != format_version {
+    fail Damaged { reason: "its format is {saved.format}, and not {format_version}" }
+  }
+
+  (saved.numbering, saved.records.map(record => read_record(record, saved.numbering)))
+}
+
+fn read_record(saved: SavedRecord, numbering: Numbering) -> Record fails Damaged {
+  history = History.of(saved.history) else fail Damaged { reason: "a record's history is broken" }
+  if not history.is_live() {
+    fail Damaged { reason: "{history.name()} is retired, as no record is" }
+  }
+
+  var by_number = Map<Int, Field>(), origins = Set<Origin>(), live_names = Set<Text>()
+  for entry in saved.fields {
+    place = "field {entry.number} of {history.name()}"
+    field = read_field(entry) else fail Damaged { reason: "{place} has a broken history" }
+    if by_number.has(field.number) { fail Damaged { reason: "{place} is listed twice" } }
+    if not numbering.allows(field.number) { fail Damaged { reason: "{place} isn't allowed" } }
+    if not origins.add(field.origin) { fail Damaged { reason: "{place} has another number too" } }
+    if field.is_live() and not live_names.add(field.name()) {
+      fail Damaged { reason: "{place} has another live field's name" }
+    }
+
+    by_number[field.number] = field
+  }
+
+  Record { history, by_number }
+}
+
+fn read_field(saved: SavedField) -> Field? {
+  history = try History.of(saved.history)
+  first = history.events[0]
+  origin = Origin {
+    revision: first.revision,
+    name: first.name,
+    type_name: saved.type_name,
+    repeat: saved.repeat,
+  }
+
+  Field { number: saved.number, origin, history, published_in: saved.published_in }
+}

@@ -1,0 +1,53 @@
+import fieldledger { Damaged, Ledger, Numbering, Span }
+import ./helpers { branch, moving, published, record, renaming, user }
+
+// Files that were saved have to stay readable, so this text shouldn't change.
+const sample = """
+  \{"format":1,"numbering":\{"first":1,"last":99,"excluded":[\{"first":2,"last":9}]},"records":[
+    \{"history":[\{"step":0,"revision":"v1","action":"added","name":"User"}],"fields":[
+      \{"number":1,"type":"string","repeat":0,"published_in":"1.0","history":[
+        \{"step":0,"revision":"v1","action":"added","name":"email"},
+        \{"step":1,"revision":"v2","action":"renamed","name":"mail"}]},
+      \{"number":10,"type":"string","repeat":0,"history":[
+        \{"step":0,"revision":"v2","action":"added","name":"phone"}]}]},
+    \{"history":[\{"step":0,"revision":"v2","action":"added","name":"Zone"}],"fields":[]}]}
+  """
+
+test "the saved format stays as it is" {
+  var ledger = Ledger.new(Numbering { last: 99, excluded: [Span { first: 2, last: 9 }] })
+  ledger.apply("v1", [user("email")])
+  ledger.publish("1.0")
+  ledger.apply("v2", [record("Zone", ""), renaming("phone mail", "email>mail")])
+  expect Ledger.from_json(sample) == ledger
+  expect ledger.to_json().words().list().join("") == sample.words().list().join("")
+}
+
+test "a ledger reads back, with its records' old names" {
+  ledger = branch(published("id fax"), "v2", moving("User", "Account", "id \"é\\"))
+  loaded = Ledger.from_json(ledger.to_json())
+  expect loaded == ledger and loaded.number("User", "id") == 1
+}
+
+fn damage(from: Str, to: Str) -> Text {
+  _ = Ledger.from_json(sample.replace(from, to)) catch damaged { return damaged.reason }
+  "accepted"
+}
+
+test damage {
+  `"format":1`, `"format":2`                         => "its format is 2, and not 1"
+  `"number":10`, `"number":1`                        => "field 1 of User is listed twice"
+  `"number":10`, `"number":5`                        => "field 5 of User isn't allowed"
+  `"phone"`, `"mail"`                                => "field 10 of User has another live field's name"
+  `"v2","action":"added","name":"phone"`, `"v1","action":"added","name":"email"` =>
+    "field 10 of User has another number too"
+  `"step":1`, `"step":9223372036854775807`           => "field 1 of User has a broken history"
+  `"renamed"`, `"added"`                             => "field 1 of User has a broken history"
+  `"added","name":"Zone"`, `"retired","name":"Zone"` => "a record's history is broken"
+  `"Zone"`, `"User"`                                 => "two records have had the name User"
+}
+
+test "text that isn't a whole ledger is refused" {
+  expect Ledger.from_json(each("", "\{}", "<<<<<<< HEAD\n" + sample)) fails Damaged { .. }
+  expect damage("published_in", "publishd_in").contains("publishd_in")
+  expect damage(`,"fields":[]`, "").contains("fields")
+}
