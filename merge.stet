@@ -127,13 +127,15 @@ fn Places.add_published(edit self, record: Record) {
 }
 
 // Our unpublished fields have the first choice. But one that's on both branches takes the number
-// that they gave it, if that saves another field from moving, as it does when an earlier merge is
-// repeated.
+// that they gave it, if that makes room for a field that only they have. So a branch that has
+// already been merged into theirs accepts what that merge decided.
 fn Places.add_drafts(edit self, ours: Record, theirs: Record) {
+  our_fields = ours.by_origin()
   their_fields = theirs.by_origin()
   for number, field in ours.by_number {
     their = their_fields.get(field.origin) else continue
-    if theirs.by_number.has(number) and not ours.by_number.has(their.number) {
+    rival = theirs.by_number.get(number) else continue
+    if not our_fields.has(rival.origin) and not ours.by_number.has(their.number) {
       @offer(their.number, field.origin)
     }
   }

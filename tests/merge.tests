@@ -50,6 +50,13 @@ test "a branch can be merged again, in either direction" {
   expect merging(theirs, merged) == "id=1 email=2 phone=3; User.phone (ours) moves from 2 to 3"
 }
 
+test "a field of ours doesn't make room for one that we've already given a number" {
+  ours = branch(Ledger.new(), "fix", user("f=1 g=3"))
+  theirs = branch(Ledger.new(), "fix", user("g=1 f=2"))
+  expect merging(ours, theirs)
+    == "f=1 g=3; User.g (theirs) moves from 1 to 3; User.f (theirs) moves from 2 to 1"
+}
+
 test "renames and retirements from both branches are kept" {
   ours = branch(published("a b c"), "left", renaming("x b c", "a>x"))
   theirs = branch(published("a b c"), "right", renaming("a y", "b>y"))

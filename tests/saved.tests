@@ -43,6 +43,10 @@ test damage {
   `"step":1`, `"step":9223372036854775807`           => "field 1 of User has a broken history"
   `"renamed"`, `"added"`                             => "field 1 of User has a broken history"
   `"added","name":"Zone"`, `"retired","name":"Zone"` => "a record's history is broken"
+  `"Zone"}`, `"Zone"},{"step":0,"revision":"v3","action":"added","name":"Area"}` =>
+    "a record's history is broken"
+  `"Zone"}`, `"Zone"},{"step":1,"revision":"v3","action":"retired","name":"Zone"}` =>
+    "Zone is retired, as no record is"
   `"Zone"`, `"User"`                                 => "two records have had the name User"
 }
 
