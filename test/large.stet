@@ -1,0 +1,39 @@
+// Takes 100,000 fields through every call, as one record and then as a thousand.
+import fieldledger { FieldSpec, Ledger, RecordSpec, Rename }
+
+const total = 100_000
+
+// Each record has the same number of fields for each prefix.
+fn schema(records: Int, prefixes: [Str]) -> List<RecordSpec> {
+  List.filled_by(records, record => RecordSpec {
+    name: "Record{record}",
+    fields: prefixes.flat_map(prefix => {
+      List.filled_by(total / records, at => FieldSpec { name: "{prefix}{at}", type_name: "string" })
+    }),
+  })
+}
+
+fn run(records: Int) {
+  started = Clock.monotonic()
+  var ours = Ledger.new()
+  ours.apply("v1", schema(records, ["old"]))
+  ours.publish("1.0")
+
+  var theirs = copy ours, renamed = schema(records, ["new", "left"])
+  for edit wanted in renamed {
+    wanted.renames =
+      List.filled_by(total / records, at => Rename { from: "old{at}", to: "new{at}" })
+  }
+
+  if ours.apply("left", renamed).size != 2 * total { panic("the changes are wrong") }
+  theirs.apply("right", schema(records, ["old", "right"]))
+  if ours.merge(theirs).size != total { panic("the renumberings are wrong") }
+  if ours.number("Record0", "new0") != 1 { panic("a renamed field lost its number") }
+  if Ledger.from_json(ours.to_json()) != ours { panic("the ledger didn't read back") }
+  Console.print("{records.with_noun("record", "records")}: {Clock.monotonic() - started}")
+}
+
+fn main() {
+  run(1)
+  run(1000)
+}
