@@ -27,3 +27,8 @@ pub fn Field.is_live(self) -> Bool { @history.is_live() }
 pub fn Field.is_live_as(self, name: Str) -> Bool { @is_live() and @name() == name }
 
 pub fn Field.is_published(self) -> Bool { @published_in is not none }
+
+// This field has the meaning that `before` had, and is published if that was.
+internal spec fn Field.continues(self, before: Field) -> Bool {
+  @origin == before.origin and (before.published_in is none or @published_in is not none)
+}

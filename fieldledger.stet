@@ -8,7 +8,7 @@ import ./history as histories
 import ./merge { merge_records }
 import ./numbering as numberings
 import ./record as record_types
-import ./revise { revise }
+import ./revise { has_renamed, revise }
 import ./saved
 import ./schema as schemas
 
@@ -45,6 +45,22 @@ pub type Ledger {
 }
 
 pub Ledger is Equal
+
+// Every number that `before` had, live or retired, still has the same meaning.
+spec fn Ledger.keeps_all(self, before: Ledger) -> Bool {
+  every record: Text, number: Int {
+    if before.field(record, number) is some(was) {
+      @field(record, number) is some(field) and field.continues(was)
+    }
+  }
+}
+
+// Each number whose field had the old name of a rename now has its new name.
+spec fn Ledger.has_renamed(self, before: Ledger, wanted: RecordSpec) -> Bool {
+  if before.record(wanted.renamed_from else wanted.name) is some(was) {
+    @record(wanted.name) is some(record) and has_renamed(was, record, wanted.renames)
+  }
+}
 
 // A field that a revision changed. The latest event in its history says how.
 pub data Change { record: Text, field: Field }
@@ -86,8 +102,24 @@ pub fn Ledger.number(self, record: Str, name: Str) -> Int? {
 // a ticket or a branch's name.
 pub fn Ledger.apply(edit self, revision: Str, schema: [RecordSpec]) -> ignorable List<Change>
     fails Refused {
+  claim @keeps_all(old self)
+  claim if fails { identical(self, old self) }
+  claim if succeeds {
+    every wanted in schema { @has_renamed(old self, wanted) }
+  }
+
   var next = copy self, problems = List<Problem>(), listed = Set<Text>()
-  for wanted in schema {
+  for at, wanted in schema {
+    invariant every key, was in @by_key {
+      listed.has(key) or identical(next.by_key.get(key), some(was))
+    }
+
+    invariant every done in schema[..at] {
+      if problems.is_empty() {
+        next.keys.get(done.name) is some(key) and listed.has(key) and next.has_renamed(self, done)
+      }
+    }
+
     key = @key_for(wanted) catch reason {
       problems.push(Problem { record: wanted.name, reason })
       continue
@@ -109,13 +141,19 @@ pub fn Ledger.apply(edit self, revision: Str, schema: [RecordSpec]) -> ignorable
 
   if not problems.is_empty() { fail Refused { problems } }
 
-  for key, edit record in next.by_key {
-    if not listed.has(key) { record.retire_all(revision) }
-  }
-
+  next.retire_unlisted(listed, revision)
   changes = next.changes_since(self)
   self = next
   changes
+}
+
+fn Ledger.retire_unlisted(edit self, listed: Set<Text>, revision: Str) {
+  claim @keeps_all(old self)
+  claim every key in listed { identical(@by_key.get(key), (old @by_key).get(key)) }
+
+  for key, edit record in @by_key {
+    if not listed.has(key) { record.retire_all(revision) }
+  }
 }
 
 // Says which record a part of the schema is about. A new record's key is its name.
@@ -147,6 +185,8 @@ fn Ledger.changes_since(self, before: Ledger) -> List<Change> {
 // Marks every live field as published, so that no merge can move its number. Call it before
 // anything writes data with these numbers.
 pub fn Ledger.publish(edit self, release: Str) {
+  claim @keeps_all(old self)
+
   for _, edit record in @by_key { record.publish(release) }
 }
 

@@ -66,6 +66,8 @@ pub fn History.has_had(self, name: Str) -> Bool { @events.any(event => event.nam
 
 // Makes it live under this name. If it already is, nothing is recorded.
 internal fn History.set_name(edit self, revision: Str, name: Str) {
+  claim @is_live() and @name() == name
+
   if not @is_live() {
     @add_event(revision, :restored, name)
   } else if @name() != name {

@@ -19,6 +19,8 @@ pub fn Numbering.allows(self, number: Int) -> Bool {
 // Returns the lowest allowed number above `highest`, or none if they've run out. Gaps below
 // `highest` are never filled, since one may be a field that was removed before the ledger began.
 internal fn Numbering.next_after(self, highest: Int?) -> Int? {
+  claim if result is some(next) and highest is some(used) { next > used }
+
   var number = if highest is some(used) { max(try used.checked_add(1), @first) } else { @first }
   for span in @excluded.sorted_by(span => span.first) {
     if span.has(number) { number = try span.last.checked_add(1) }

@@ -11,6 +11,13 @@ internal fn Record.new(revision: Str, name: Str) -> Record {
   Record { history: History.new(revision, name), by_number: Map() }
 }
 
+// Every number that `before` had, live or retired, still has the same meaning.
+internal spec fn Record.keeps_all(self, before: Record) -> Bool {
+  every number, was in before.by_number {
+    @by_number.get(number) is some(field) and field.continues(was)
+  }
+}
+
 pub fn Record.name(self) -> Str { @history.name() }
 
 // The first name that it had, which is how the ledger knows it on every branch.
@@ -53,11 +60,18 @@ internal fn Record.highest_number(self) -> Int? { @by_number.keys().max() }
 // A field that was retired before any release had it stays unpublished, since no data has its
 // number.
 internal fn Record.publish(edit self, release: Str) {
+  claim @keeps_all(old self)
+  claim every _, field in @by_number {
+    if field.is_live() { field.is_published() }
+  }
+
   for _, edit field in @by_number {
     if field.is_live() and not field.is_published() { field.published_in = release }
   }
 }
 
 internal fn Record.retire_all(edit self, revision: Str) {
+  claim @keeps_all(old self)
+
   for _, edit field in @by_number { field.history.retire(revision) }
 }

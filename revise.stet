@@ -4,7 +4,7 @@ import ./field { Field, Origin }
 import ./history { History }
 import ./numbering { Numbering }
 import ./record { Record }
-import ./schema { FieldSpec, Reason, RecordSpec }
+import ./schema { FieldSpec, Reason, RecordSpec, Rename }
 
 // Returns all that's wrong with the revision. If anything is, the record has to be thrown away.
 internal fn revise(
@@ -13,6 +13,9 @@ internal fn revise(
   revision: Str,
   numbering: Numbering,
 ) -> List<Reason> {
+  claim record.keeps_all(old record)
+  claim if result.is_empty() { has_renamed(old record, record, wanted.renames) }
+
   errors = declaration_errors(record, wanted)
   if not errors.is_empty() { return errors }
 
@@ -41,18 +44,31 @@ internal fn revise(
     }
   }
 
-  for _, edit field in record.by_number {
-    match plan.next_name(field) {
-      some(name) => field.history.set_name(revision, name)
-      none => field.history.retire(revision)
+  plan.carry_out(edit record, revision)
+  reasons + add_fields(edit record, added, numbering)
+}
+
+// Each number whose field had the old name of a rename now has its new name.
+internal spec fn has_renamed(before: Record, after: Record, renames: [Rename]) -> Bool {
+  every rename in renames {
+    every number, was in before.by_number {
+      if was.is_live_as(rename.from) {
+        after.by_number.get(number) is some(field) and field.is_live_as(rename.to)
+      }
     }
   }
+}
 
-  reasons + add_fields(edit record, added, numbering)
+spec fn renames_each_once(renames: [Rename]) -> Bool {
+  every later in 0..renames.size {
+    every earlier in 0..later { renames[earlier].from != renames[later].from }
+  }
 }
 
 // Finds the declarations that have no meaning, or that contradict each other.
 fn declaration_errors(record: Record, wanted: RecordSpec) -> List<Reason> {
+  claim if result.is_empty() { renames_each_once(wanted.renames) }
+
   var reasons = List<Reason>(), listed = Set<Text>()
   for entry in wanted.fields {
     if not listed.add(entry.name) { reasons.push(:field_listed_twice(entry.name)) }
@@ -60,7 +76,10 @@ fn declaration_errors(record: Record, wanted: RecordSpec) -> List<Reason> {
 
   live = record.live_numbers()
   var renamed = Set<Text>()
-  for rename in wanted.renames {
+  for at, rename in wanted.renames {
+    invariant every earlier in wanted.renames[..at] { renamed.has(earlier.from) }
+    invariant if reasons.is_empty() { renames_each_once(wanted.renames[..at]) }
+
     if not live.has(rename.from) { reasons.push(:nothing_to_rename(rename.from)) }
     if not renamed.add(rename.from) { reasons.push(:declared_twice(rename.from)) }
   }
@@ -98,6 +117,10 @@ type Plan {
 }
 
 fn Plan.new(wanted: RecordSpec) -> Plan {
+  claim if renames_each_once(wanted.renames) {
+    every rename in wanted.renames { result.renames.get(rename.from) == rename.to }
+  }
+
   Plan {
     types: Map.of(wanted.fields, entry => (entry.name, entry.type_name)),
     renames: Map.of(wanted.renames, rename => (rename.from, rename.to)),
@@ -117,6 +140,29 @@ fn Plan.next_name(self, field: Field) -> Text? {
   type_name = try @types.get(name)
   is_replaced = @reused_names.has(name) and type_name != field.type_name()
   if is_replaced or @declared_names.has(name) { none } else { name }
+}
+
+fn Plan.carry_out(self, edit record: Record, revision: Str) {
+  claim record.keeps_all(old record)
+  claim every number, was in old record.by_number {
+    if was.is_live() and @renames.get(was.name()) is some(to) {
+      record.by_number.get(number) is some(field) and field.is_live_as(to)
+    }
+  }
+
+  for _, edit field in record.by_number { @update(edit field, revision) }
+}
+
+fn Plan.update(self, edit field: Field, revision: Str) {
+  claim field.continues(old field)
+  claim if (old field).is_live() and @renames.get((old field).name()) is some(to) {
+    field.is_live_as(to)
+  }
+
+  match @next_name(field) {
+    some(name) => field.history.set_name(revision, name)
+    none => field.history.retire(revision)
+  }
 }
 
 // Returns the number of another field that has had this name, unless `taker` has the name already.
@@ -150,10 +196,14 @@ fn new_origin(record: Record, entry: FieldSpec, revision: Str, past_holders: [In
 }
 
 fn add_fields(edit record: Record, added: [Addition], numbering: Numbering) -> List<Reason> {
+  claim every number, was in old record.by_number { record.by_number.get(number) == was }
+
   var reasons = List<Reason>()
 
   // The numbers that the schema chose go in first, so that the ledger doesn't give one away.
   for addition in added {
+    invariant every number, was in old record.by_number { record.by_number.get(number) == was }
+
     number = addition.number else continue
     if record.by_number.get(number) is some(holder) {
       reasons.push(:number_taken(addition.origin.name, holder))
@@ -166,6 +216,9 @@ fn add_fields(edit record: Record, added: [Addition], numbering: Numbering) -> L
 
   var highest = record.highest_number()
   for addition in added {
+    invariant every number, was in old record.by_number { record.by_number.get(number) == was }
+    invariant every number, _ in record.by_number { highest is some(top) and number <= top }
+
     if addition.number is not none { continue }
     if numbering.next_after(highest) is some(number) {
       record.by_number[number] = new_field(number, addition.origin)
