@@ -3,8 +3,8 @@
 import ./history { History }
 
 // What makes a field the one that it is, whatever it's renamed to. Fields on two branches are the
-// same if their origins are. `repeat` is 0, unless earlier fields of the record were added with the
-// same name under the same revision label, and then it counts those.
+// same if their origins are. `repeat` is 0, unless it's needed to tell the field from an earlier
+// one that's alike in the rest.
 pub data Origin { revision: Text, name: Text, type_name: Text, repeat: Int = 0 }
 
 // `published_in` names the first release that the field was in.

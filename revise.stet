@@ -187,12 +187,13 @@ fn mismatches(field: Field, entry: FieldSpec) -> List<Reason> {
 type Addition { origin: Origin, number: Int? }
 
 fn new_origin(record: Record, entry: FieldSpec, revision: Str, past_holders: [Int]) -> Origin {
-  repeat = past_holders.count(holder => {
-    origin = record.by_number[holder].origin
-    origin.revision == revision and origin.name == entry.name
-  })
+  namesakes = past_holders.map(holder => record.by_number[holder].origin)
+  var origin = Origin { revision, name: entry.name, type_name: entry.type_name }
+  for taken in namesakes.sorted_by(namesake => namesake.repeat) {
+    if taken == origin { origin.repeat += 1 }
+  }
 
-  Origin { revision, name: entry.name, type_name: entry.type_name, repeat }
+  origin
 }
 
 fn add_fields(edit record: Record, added: [Addition], numbering: Numbering) -> List<Reason> {

@@ -55,3 +55,9 @@ test "text that isn't a whole ledger is refused" {
   expect damage("published_in", "publishd_in").contains("publishd_in")
   expect damage(`,"fields":[]`, "").contains("fields")
 }
+
+test "a new field gets an origin of its own, whatever repeats the file has" {
+  var ledger = Ledger.from_json(sample.replace(`"repeat":0`, "\"repeat\":{each(0, 1, 2)}"))
+  ledger.apply("v1", [renaming("mail email", "", reused: "email")])
+  expect Ledger.from_json(ledger.to_json()) == ledger
+}
