@@ -55,6 +55,15 @@ spec fn Ledger.keeps_all(self, before: Ledger) -> Bool {
   }
 }
 
+// Every number that `before` had published, live or retired, still has the same meaning.
+spec fn Ledger.keeps_published(self, before: Ledger) -> Bool {
+  every record: Text, number: Int {
+    if before.field(record, number) is some(was) and was.published_in is not none {
+      @field(record, number) is some(field) and field.continues(was)
+    }
+  }
+}
+
 // Each number whose field had the old name of a rename now has its new name.
 spec fn Ledger.has_renamed(self, before: Ledger, wanted: RecordSpec) -> Bool {
   if before.record(wanted.renamed_from else wanted.name) is some(was) {
@@ -193,10 +202,23 @@ pub fn Ledger.publish(edit self, release: Str) {
 // Takes in another branch's ledger, and returns the unpublished fields that had to be renumbered.
 // Where two of those want the same number, ours keeps it. If it fails, nothing changes.
 pub fn Ledger.merge(edit self, theirs: Ledger) -> List<Renumbering> fails MergeFailed {
+  claim if succeeds { @keeps_published(old self) and @keeps_published(theirs) }
+  claim if fails { identical(self, old self) }
+  claim every record: Text, number: Int {
+    if (old self).field(record, number) is some(our)
+        and theirs.field(record, number) is some(their) {
+      if our.is_published() and their.is_published() and our.origin != their.origin { fails }
+    }
+  }
+
   if @numbering != theirs.numbering { fail MergeFailed { conflicts: [:different_numberings] } }
 
   var next = copy self, conflicts = List<Conflict>(), renumberings = List<Renumbering>()
   for name, key in theirs.keys {
+    invariant every done, its_key in theirs.keys {
+      _rest.has(done) or not conflicts.is_empty() or next.keys.get(done) == its_key
+    }
+
     if @keys.get(name) is some(our_key) and our_key != key {
       conflicts.push(:record_name_taken(name, @by_key[our_key].history, theirs.by_key[key].history))
     } else {
@@ -204,7 +226,18 @@ pub fn Ledger.merge(edit self, theirs: Ledger) -> List<Renumbering> fails MergeF
     }
   }
 
-  for key in theirs.by_key.keys().sorted() {
+  their_keys = theirs.by_key.keys().sorted()
+  for at, key in their_keys {
+    invariant if conflicts.is_empty() {
+      every name, its_key in theirs.keys { next.keys.get(name) == its_key }
+    }
+
+    invariant every done in their_keys[..at] {
+      if conflicts.is_empty() and theirs.by_key.get(done) is some(was) {
+        next.by_key.get(done) is some(record) and record.keeps_published(was)
+      }
+    }
+
     their = theirs.by_key[key]
     our = @by_key.get(key) else {
       next.by_key[key] = their

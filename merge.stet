@@ -9,6 +9,23 @@ internal data MergedRecord { record: Record, renumberings: List<Renumbering> }
 
 internal fn merge_records(ours: Record, theirs: Record, numbering: Numbering) -> MergedRecord
     fails MergeFailed {
+  claim if succeeds {
+    result.record.keeps_published(ours) and result.record.keeps_published(theirs)
+  }
+
+  claim if succeeds {
+    accounts_for(result.record, result.renumberings, :ours, ours)
+      and accounts_for(result.record, result.renumberings, :theirs, theirs)
+  }
+
+  claim if succeeds {
+    every move in result.renumberings {
+      is_draft(move, if move.side == :ours { ours } else { theirs })
+    }
+  }
+
+  claim if fails MergeFailed(failure) { not failure.conflicts.is_empty() }
+
   var conflicts = List<Conflict>()
   history = ours.history.merged_with(theirs.history) else {
     conflicts.push(:record_renamed_twice(ours.history, theirs.history))
@@ -17,26 +34,74 @@ internal fn merge_records(ours: Record, theirs: Record, numbering: Numbering) ->
 
   name = history.name()
   conflicts.append(number_conflicts(name, ours, theirs))
-  fields = join_fields(name, ours, theirs, edit conflicts)
+  var fields = Map<Origin, Field>()
+  conflicts.append(join_fields(edit fields, name, ours))
+  conflicts.append(join_fields(edit fields, name, theirs))
   conflicts.append(name_conflicts(name, fields.values(), [ours.by_origin(), theirs.by_origin()]))
   if not conflicts.is_empty() { fail MergeFailed { conflicts } }
 
   var places = Places {}
   places.add_published(ours)
   places.add_published(theirs)
+  prove places.has_published(ours)
+  prove places.has_published(theirs)
   places.add_drafts(ours, theirs)
   places.add_displaced(name, ours, theirs, numbering)
+  prove places.has_published(ours) and places.has_published(theirs)
+  prove every _, was in ours.by_number {
+    fields.get(was.origin) is some(field) and field.continues(was)
+  }
 
-  var by_number = Map<Int, Field>()
-  for number, origin in places.origins { by_number[number] = Field { ..fields[origin], number } }
-  record = Record { history, by_number }
+  record = Record { history, by_number: places.numbered(fields) }
   renumberings = moves(:ours, ours, record, places) + moves(:theirs, theirs, record, places)
   MergedRecord { record, renumberings }
 }
 
+spec fn accounts_for(merged: Record, moves: [Renumbering], side: Side, before: Record) -> Bool {
+  every number, was in before.by_number { is_traced(merged, moves, side, number, was) }
+}
+
+// A field that one side had is still at its number, or a renumbering says where it went.
+spec fn is_traced(
+  merged: Record,
+  moves: [Renumbering],
+  side: Side,
+  number: Int,
+  was: Field,
+) -> Bool {
+  (merged.by_number.get(number) is some(field) and field.origin == was.origin)
+    or any move in moves {
+      move.side == side
+        and move.from == number
+        and move.field.origin == was.origin
+        and merged.by_number.get(move.field.number) == move.field
+    }
+}
+
+spec fn is_draft(move: Renumbering, before: Record) -> Bool {
+  before.by_number.get(move.from) is some(was) and was.published_in is none
+}
+
+spec fn is_contested(ours: Record, theirs: Record, number: Int) -> Bool {
+  ours.by_number.get(number) is some(our)
+    and theirs.by_number.get(number) is some(their)
+    and our.is_published()
+    and their.is_published()
+    and our.origin != their.origin
+}
+
 fn number_conflicts(record: Str, ours: Record, theirs: Record) -> List<Conflict> {
+  claim if result.is_empty() {
+    every number, _ in ours.by_number { not is_contested(ours, theirs, number) }
+  }
+
   var conflicts = List<Conflict>()
-  for number in ours.numbers() {
+  numbers = ours.numbers()
+  for at, number in numbers {
+    invariant every done in numbers[..at] {
+      not conflicts.is_empty() or not is_contested(ours, theirs, done)
+    }
+
     our = ours.by_number[number]
     their = theirs.by_number.get(number) else continue
     if our.is_published() and their.is_published() and our.origin != their.origin {
@@ -47,33 +112,59 @@ fn number_conflicts(record: Str, ours: Record, theirs: Record) -> List<Conflict>
   conflicts
 }
 
-// Returns each field once, with all that either branch knows of it. Its number isn't settled yet.
-fn join_fields(
-  record: Str,
-  ours: Record,
-  theirs: Record,
-  edit conflicts: List<Conflict>,
-) -> Map<Origin, Field> {
-  var fields = ours.by_origin()
-  for number in theirs.numbers() {
-    their = theirs.by_number[number]
+// Adds what a branch knows of each field to `fields`, whose numbers aren't settled yet. Our branch
+// goes first.
+fn join_fields(edit fields: Map<Origin, Field>, record: Str, branch: Record) -> List<Conflict> {
+  claim every origin, was in old fields {
+    fields.get(origin) is some(field) and field.continues(was)
+  }
+
+  claim if is_keyed(old fields) {
+    is_keyed(fields) and every _, was in branch.by_number {
+      fields.get(was.origin) is some(field) and field.continues(was)
+    }
+  }
+
+  var conflicts = List<Conflict>()
+  numbers = branch.numbers()
+  for at, number in numbers {
+    invariant every done in numbers[..at] {
+      if is_keyed(old fields) and branch.by_number.get(done) is some(was) {
+        fields.get(was.origin) is some(field) and field.continues(was)
+      }
+    }
+
+    their = branch.by_number[number]
     if edit fields.get(their.origin) is some(our) {
-      if our.is_published() and their.is_published() and our.number != their.number {
-        conflicts.push(:field_published_twice(record, our, their))
-      }
-
-      match our.history.merged_with(their.history) {
-        some(history) => our.history = history
-        none => conflicts.push(:field_renamed_twice(record, our, their))
-      }
-
-      if not our.is_published() { our.published_in = their.published_in }
+      conflicts.append(join_field(edit our, record, their))
     } else {
       fields[their.origin] = their
     }
   }
 
-  fields
+  conflicts
+}
+
+spec fn is_keyed(fields: Map<Origin, Field>) -> Bool {
+  every origin, field in fields { field.origin == origin }
+}
+
+fn join_field(edit our: Field, record: Str, their: Field) -> List<Conflict> {
+  claim our.continues(old our)
+  claim if their.is_published() { our.is_published() }
+
+  var conflicts = List<Conflict>()
+  if our.is_published() and their.is_published() and our.number != their.number {
+    conflicts.push(:field_published_twice(record, our, their))
+  }
+
+  match our.history.merged_with(their.history) {
+    some(history) => our.history = history
+    none => conflicts.push(:field_renamed_twice(record, our, their))
+  }
+
+  if not our.is_published() { our.published_in = their.published_in }
+  conflicts
 }
 
 // Two live fields can't have one name. Nor can a live field have a name that a published one used
@@ -112,6 +203,16 @@ fn has_reuse(branch: Map<Origin, Field>, taker: Field, holder: Field) -> Bool {
 
 // The numbers that have been settled so far, in both directions.
 type Places { origins: Map<Int, Origin> = Map(), numbers: Map<Origin, Int> = Map() }
+  claim every origin, number in @numbers { @origins.get(number) == origin }
+  claim every method {
+    every number, origin in old @origins { @origins.get(number) == origin }
+  }
+
+spec fn Places.has_published(self, record: Record) -> Bool {
+  every number, field in record.by_number {
+    if field.published_in is not none { @origins.get(number) == field.origin }
+  }
+}
 
 // Does nothing if the number is taken or the field has one already.
 fn Places.offer(edit self, number: Int, origin: Origin) {
@@ -121,8 +222,22 @@ fn Places.offer(edit self, number: Int, origin: Origin) {
 }
 
 fn Places.add_published(edit self, record: Record) {
+  claim every number, field in record.by_number {
+    if field.is_published() { @origins.has(number) }
+  }
+
+  claim every number, origin in @origins {
+    (old @origins).has(number)
+      or (record.by_number.get(number) is some(field)
+        and field.is_published()
+        and field.origin == origin)
+  }
+
   for number, field in record.by_number {
-    if field.is_published() { @offer(number, field.origin) }
+    if field.is_published() and not @origins.has(number) {
+      @origins[number] = field.origin
+      @numbers[field.origin] = number
+    }
   }
 }
 
@@ -158,18 +273,44 @@ fn Places.add_displaced(edit self, record: Str, ours: Record, theirs: Record, nu
   }
 }
 
+fn Places.numbered(self, fields: Map<Origin, Field>) -> Map<Int, Field> {
+  claim every number, origin in @origins {
+    result.get(number) is some(field)
+      and field.number == number
+      and fields.get(origin) is some(joined)
+      and field.continues(joined)
+  }
+
+  var by_number = Map<Int, Field>()
+  for number, origin in @origins { by_number[number] = Field { ..fields[origin], number } }
+  by_number
+}
+
 fn moves(side: Side, before: Record, merged: Record, places: Places) -> List<Renumbering> {
+  proved require every number, origin in places.origins {
+    merged.by_number.get(number) is some(field)
+      and field.number == number
+      and field.origin == origin
+  }
+
+  claim accounts_for(merged, result, side, before)
+  claim if merged.keeps_published(before) {
+    every move in result { move.side == side and is_draft(move, before) }
+  }
+
   var renumberings = List<Renumbering>()
-  for from in before.numbers() {
-    to = places.numbers[before.by_number[from].origin]
-    if to != from {
-      renumberings.push(Renumbering {
-        record: merged.name(),
-        side,
-        from,
-        field: merged.by_number[to],
-      })
+  numbers = before.numbers()
+  for at, from in numbers {
+    invariant every done in numbers[..at] {
+      if before.by_number.get(done) is some(was) {
+        is_traced(merged, renumberings, side, done, was)
+      }
     }
+
+    origin = before.by_number[from].origin
+    if merged.by_number.get(from)?.origin == origin { continue }
+    field = merged.by_number[places.numbers[origin]]
+    renumberings.push(Renumbering { record: merged.name(), side, from, field })
   }
 
   renumberings

@@ -18,6 +18,15 @@ internal spec fn Record.keeps_all(self, before: Record) -> Bool {
   }
 }
 
+// Every number that `before` had published, live or retired, still has the same meaning.
+internal spec fn Record.keeps_published(self, before: Record) -> Bool {
+  every number, was in before.by_number {
+    if was.published_in is not none {
+      @by_number.get(number) is some(field) and field.continues(was)
+    }
+  }
+}
+
 pub fn Record.name(self) -> Str { @history.name() }
 
 // The first name that it had, which is how the ledger knows it on every branch.
@@ -37,7 +46,11 @@ pub fn Record.live_numbers(self) -> Map<Text, Int> {
   numbers
 }
 
-internal fn Record.numbers(self) -> List<Int> { @by_number.keys().sorted() }
+internal fn Record.numbers(self) -> List<Int> {
+  claim every number, _ in @by_number { result.has(number) }
+
+  @by_number.keys().sorted()
+}
 
 internal fn Record.by_origin(self) -> Map<Origin, Field> {
   var fields = Map<Origin, Field>()
