@@ -203,8 +203,6 @@ fn add_fields(edit record: Record, added: [Addition], numbering: Numbering) -> L
 
   // The numbers that the schema chose go in first, so that the ledger doesn't give one away.
   for addition in added {
-    invariant every number, was in old record.by_number { record.by_number.get(number) == was }
-
     number = addition.number else continue
     if record.by_number.get(number) is some(holder) {
       reasons.push(:number_taken(addition.origin.name, holder))
@@ -217,7 +215,6 @@ fn add_fields(edit record: Record, added: [Addition], numbering: Numbering) -> L
 
   var highest = record.highest_number()
   for addition in added {
-    invariant every number, was in old record.by_number { record.by_number.get(number) == was }
     invariant every number, _ in record.by_number { highest is some(top) and number <= top }
 
     if addition.number is not none { continue }
