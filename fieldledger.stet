@@ -195,6 +195,9 @@ fn Ledger.changes_since(self, before: Ledger) -> List<Change> {
 // anything writes data with these numbers.
 pub fn Ledger.publish(edit self, release: Str) {
   claim @keeps_all(old self)
+  claim every record: Text, number: Int {
+    if @field(record, number) is some(field) and field.is_live() { field.published_in is not none }
+  }
 
   for _, edit record in @by_key { record.publish(release) }
 }
