@@ -1,5 +1,5 @@
 import fieldledger { Ledger, Numbering }
-import ./helpers { published, record, refusal, summary, user }
+import ./helpers { published, record, refusal, renaming, summary, user }
 
 test "fields keep their numbers, new ones get the next, and missing ones are retired" {
   var ledger = published("id fax email")
@@ -9,6 +9,13 @@ test "fields keep their numbers, new ones get the next, and missing ones are ret
   expect ledger.number("User", "email") == 3
   expect ledger.number("User", "fax") is none
   expect ledger.number("Order", "id") is none
+}
+
+test "a record lists the numbers of its live fields, by their current names" {
+  var ledger = published("id fax email=7")
+  ledger.apply("v2", [renaming("id mail phone", "email>mail")])
+  expect ledger.record("User")?.live_numbers()
+    == Map<Text, Int>.of_pairs([("mail", 7), ("id", 8), ("phone", 10)])
 }
 
 test "the same schema again changes nothing" {

@@ -26,6 +26,40 @@ test "two published fields with one number fail, with both histories" {
   ]
 }
 
+// A ledger whose three records each have one field, which is published if it names a release.
+fn three_records(revision: Str, field: Str, release: Str = "") -> Ledger {
+  var ledger = Ledger.new()
+  ledger.apply(revision, ["Cart", "Order", "User"].map(name => record(name, field)))
+  if release != "" { ledger.publish(release) }
+  ledger
+}
+
+test "a failed merge shows the conflicts of every record" {
+  shown = merging(three_records("left", "a", "1.0"), three_records("right", "b", "1.1"))
+  lines = ["Cart", "Order", "User"].flat_map(name => [
+    "{name}: two published fields claim the number 1",
+    "  ours:   a = 1 (string, published in 1.0): added as a in left",
+    "  theirs: b = 1 (string, published in 1.1): added as b in right",
+  ])
+
+  expect shown == lines.join("\n")
+}
+
+test "a merge reports the moves of every record" {
+  expect merging(three_records("left", "a"), three_records("right", "b"))
+    == "a=1 b=2; Cart.b (theirs) moves from 1 to 2; Order.b (theirs) moves from 1 to 2; "
+      + "User.b (theirs) moves from 1 to 2"
+}
+
+test "a field that both branches published keeps our release" {
+  draft = branch(Ledger.new(), "fix", user("status"))
+  theirs = branch(draft, "fix", user("status"), "1.1")
+  var released = branch(draft, "fix", user("status"), "2.0"), unreleased = copy draft
+  expect released.merge(theirs).is_empty() and unreleased.merge(theirs).is_empty()
+  expect released.field("User", 1)?.published_in == "2.0"
+  expect unreleased.field("User", 1)?.published_in == "1.1"
+}
+
 test "fields that look alike are the same only if one revision added both" {
   ours = branch(published("id"), "fix", user("id status"), "2.0")
   expect merging(ours, branch(published("id"), "fix", user("id status"), "1.1")) == "id=1 status=2"
@@ -104,6 +138,14 @@ test "a merge keeps to the format's numbers" {
   expect merging(ours, branch(base, "right", user("b")))
     == "User: there's no number left for b = 1 (string, unpublished): added as b in right"
   expect merging(ours, Ledger.new()) == "the ledgers allow different numbers"
+}
+
+test "a field that moves skips the numbers that the format keeps for itself" {
+  base = branch(Ledger.new(Numbering.protobuf()), "v1", user("id=18998"))
+  var ours = branch(base, "left", user("id a"))
+  _ = ours.merge(branch(base, "right", user("id b")))
+  expect summary(ours) == "id=18998 a=18999 b=20000"
+  expect Ledger.from_json(ours.to_json()) == ours
 }
 
 test "two new fields with one name fail, until one is dropped" {
