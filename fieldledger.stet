@@ -214,9 +214,9 @@ pub fn Ledger.merge(edit self, theirs: Ledger) -> List<Renumbering> fails MergeF
     }
   }
 
-  if @numbering != theirs.numbering { fail MergeFailed { conflicts: [:different_numberings] } }
-
   var next = copy self, conflicts = List<Conflict>(), renumberings = List<Renumbering>()
+  if @numbering != theirs.numbering { conflicts.push(:different_numberings) }
+
   for name, key in theirs.keys {
     invariant every done, its_key in theirs.keys {
       _rest.has(done) or not conflicts.is_empty() or next.keys.get(done) == its_key

@@ -45,6 +45,17 @@ test "a failed merge shows the conflicts of every record" {
   expect shown == lines.join("\n")
 }
 
+test "both histories are shown even if the ledgers allow different numbers" {
+  ours = branch(Ledger.new(), "left", user("a"), "1.0")
+  theirs = branch(Ledger.new(Numbering.protobuf()), "right", user("b"), "1.1")
+  expect merging(ours, theirs).lines() == [
+    "the ledgers allow different numbers",
+    "User: two published fields claim the number 1",
+    "  ours:   a = 1 (string, published in 1.0): added as a in left",
+    "  theirs: b = 1 (string, published in 1.1): added as b in right",
+  ]
+}
+
 test "a merge reports the moves of every record" {
   expect merging(three_records("left", "a"), three_records("right", "b"))
     == "a=1 b=2; Cart.b (theirs) moves from 1 to 2; Order.b (theirs) moves from 1 to 2; "
