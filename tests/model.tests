@@ -1,0 +1,213 @@
+// A plain model of one record on one branch. It uses the package's data types, and none of its
+// code.
+
+import fieldledger { Action, Event, FieldSpec, Origin, RecordSpec, Rename, Restore }
+import random
+
+// A field. `name` is none while it's retired.
+pub data Known {
+  origin: Origin,
+  number: Int,
+  name: Text?,
+  events: Set<Event> = Set(),
+  release: Text? = none,
+}
+
+pub fn Known.is_published(self) -> Bool { @release is not none }
+
+pub fn Known.has_had(self, name: Str) -> Bool { @events.any(event => event.name == name) }
+
+fn Known.note(edit self, revision: Str, action: Action, name: Str) {
+  step = (@events.map(event => event.step).max() else -1) + 1
+  @events.add(Event { step, revision, action, name })
+}
+
+pub data KnownRecord { fields: List<Known> = [] }
+
+pub fn KnownRecord.find(self, origin: Origin) -> Known? {
+  @fields.first_where(known => known.origin == origin)
+}
+
+pub fn KnownRecord.at(self, number: Int) -> Known? {
+  @fields.first_where(known => known.number == number)
+}
+
+pub fn KnownRecord.publish(edit self, release: Str) {
+  for edit known in @fields {
+    if known.name is not none { known.release = known.release else release }
+  }
+}
+
+// The allowed numbers that are above all of these fields' numbers, lowest first.
+pub fn numbers_above(fields: [Known], allowed: [Int]) -> List<Int> {
+  allowed.filter(number => fields.all(known => known.number < number))
+}
+
+// With so few, they often collide.
+pub const names: List<Text> = ["a", "b", "c", "d", "e", "f", "g", "h", "i"]
+const types: List<Text> = ["int", "string"]
+
+// A revision of one record, and a few words for each reason to refuse it.
+pub data Revised { wanted: RecordSpec, problems: List<Text> = [] }
+
+// Decides what becomes of each field, and words that as a schema with its declarations.
+pub fn KnownRecord.revise(
+  edit self,
+  edit rng: random.Rng,
+  revision: Str,
+  allowed: [Int],
+) -> Revised {
+  before = copy self
+  var revised = Revised { wanted: RecordSpec { name: "R", fields: [] } }
+  var free = @change_fields(edit rng, revision, edit revised.wanted)
+  for known in @fields {
+    name = known.name else continue
+    number: Int? = if rng.below(4) == 0 { known.number } else { none }
+    revised.wanted.fields.push(FieldSpec { name, type_name: known.origin.type_name, number })
+  }
+
+  var added = List<FieldSpec>()
+  for _ in 0..rng.below(3) {
+    name = free.pop() else break
+    type_name = types[rng.below(2)]
+
+    // A schema has no way to drop a field and add its double at once.
+    if before.fields.any(was => {
+      was.name == name and was.origin.type_name == type_name and @find(was.origin)?.name is none
+    }) {
+      continue
+    }
+
+    number: Int? = if rng.below(5) == 0 { rng.below(16) } else { none }
+    added.push(FieldSpec { name, type_name, number })
+  }
+
+  revised.wanted.fields.extend(added)
+  for entry in added.sorted_by(entry => entry.number is none) {
+    if @add(entry, revision, allowed) is some(problem) { revised.problems.push(problem) }
+  }
+
+  for entry in revised.wanted.fields {
+    taker = @fields.first_where(known => known.name == entry.name)?.origin
+    if before.fields.any(was => was.origin == taker and was.name == entry.name) { continue }
+    if before.fields.any(was => was.origin != taker and was.has_had(entry.name)) {
+      revised.wanted.reused_names.push(entry.name)
+    }
+  }
+
+  revised
+}
+
+// Retires, renames and restores some fields, and returns the names that no live field has now.
+fn KnownRecord.change_fields(
+  edit self,
+  edit rng: random.Rng,
+  revision: Str,
+  edit wanted: RecordSpec,
+) -> List<Text> {
+  var chosen = List<Int>()
+  var free = names.filter(name => not @fields.any(known => known.name == name))
+  for at, known in @fields {
+    if rng.below(6) != 0 { continue }
+    if known.name is some(name) { free.push(name) }
+    chosen.push(at)
+  }
+
+  rng.shuffle(edit free)
+  for at in chosen {
+    edit known = @fields[at]
+    next: Text? = if rng.below(2) == 0 { free.pop() } else { none }
+    match (copy known.name, next) {
+      (some(from), some(to)) => {
+        wanted.renames.push(Rename { from, to })
+        if from != to { known.note(revision, :renamed, to) }
+      }
+      (none, some(name)) => {
+        wanted.restores.push(Restore { number: known.number, name })
+        known.note(revision, :restored, name)
+      }
+      (some(name), none) => known.note(revision, :retired, name)
+      (none, none) => {}
+    }
+
+    known.name = next
+  }
+
+  free
+}
+
+// Adds a field, or says why it can't have a number.
+fn KnownRecord.add(edit self, entry: FieldSpec, revision: Str, allowed: [Int]) -> Text? {
+  number = entry.number
+    else numbers_above(@fields, allowed).first()
+    else return "no number for {entry.name}"
+
+  if @at(number) is not none { return "{number} is taken" }
+  if not allowed.has(number) { return "{number} isn't allowed" }
+
+  var origin = Origin { revision, name: entry.name, type_name: entry.type_name }
+  while @find(origin) is not none { origin.repeat += 1 }
+  var known = Known { origin, number, name: entry.name }
+  known.note(revision, :added, entry.name)
+  @fields.push(known)
+  none
+}
+
+// What a merge should make of two branches' fields, apart from the numbers of unpublished ones. It
+// has a few words for each conflict.
+pub data Joined { record: KnownRecord = KnownRecord {}, conflicts: List<Text> = [] }
+
+pub fn join(ours: KnownRecord, theirs: KnownRecord) -> Joined {
+  var joined = Joined {}
+  for our in ours.fields {
+    if our.is_published() and theirs.at(our.number) is some(rival) {
+      if rival.is_published() and rival.origin != our.origin {
+        joined.conflicts.push("{our.number} published twice")
+      }
+    }
+
+    joined.add(our, theirs.find(our.origin) else our)
+  }
+
+  for their in theirs.fields {
+    if ours.find(their.origin) is none { joined.add(their, their) }
+  }
+
+  for at, taker in joined.record.fields {
+    name = taker.name else continue
+    for other, holder in joined.record.fields {
+      is_declared = [ours, theirs].any(branch => {
+        branch.find(taker.origin)?.name == name
+          and branch.find(holder.origin)?.has_had(name) == true
+      })
+
+      is_reuse = holder.name != name and holder.is_published() and holder.has_had(name)
+      if (holder.name == name and other < at) or (is_reuse and not is_declared) {
+        joined.conflicts.push("{name} is taken")
+      }
+    }
+  }
+
+  joined
+}
+
+fn Joined.add(edit self, our: Known, their: Known) {
+  if our.is_published() and their.is_published() and our.number != their.number {
+    @conflicts.push("{our.number} published as {their.number} too")
+  }
+
+  var known = Known { ..our, events: our.events.union(their.events) }
+  known.release = our.release else their.release
+  if our.events.has_all(their.events) {
+    known.name = our.name
+  } else if their.events.has_all(our.events) {
+    known.name = their.name
+  } else if our.name is none or their.name is none {
+    known.name = none
+  } else if our.name != their.name {
+    @conflicts.push("{our.number} renamed twice")
+    known.events = our.events
+  }
+
+  @record.fields.push(known)
+}
