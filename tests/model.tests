@@ -18,11 +18,31 @@ pub fn Known.is_published(self) -> Bool { @release is not none }
 pub fn Known.has_had(self, name: Str) -> Bool { @events.any(event => event.name == name) }
 
 fn Known.note(edit self, revision: Str, action: Action, name: Str) {
-  step = (@events.map(event => event.step).max() else -1) + 1
-  @events.add(Event { step, revision, action, name })
+  @events.add(Event { step: next_step(@events), revision, action, name })
 }
 
-pub data KnownRecord { fields: List<Known> = [] }
+fn next_step(events: Set<Event>) -> Int { (events.map(event => event.step).max() else -1) + 1 }
+
+// `key` is the name that it was added under.
+pub data KnownRecord { key: Text, name: Text, events: Set<Event>, fields: List<Known> = [] }
+
+pub fn KnownRecord.new(revision: Str, name: Str) -> KnownRecord {
+  events = Set.of([Event { step: 0, revision, action: :added, name }])
+  KnownRecord { key: name, name, events }
+}
+
+pub fn KnownRecord.has_had(self, name: Str) -> Bool { @events.any(event => event.name == name) }
+
+pub fn KnownRecord.rename(edit self, revision: Str, name: Str) {
+  @events.add(Event { step: next_step(@events), revision, action: :renamed, name })
+  @name = name
+}
+
+pub fn KnownRecord.drop(edit self, revision: Str) {
+  for edit known in @fields {
+    if known.name.take() is some(name) { known.note(revision, :retired, name) }
+  }
+}
 
 pub fn KnownRecord.find(self, origin: Origin) -> Known? {
   @fields.first_where(known => known.origin == origin)
@@ -58,7 +78,7 @@ pub fn KnownRecord.revise(
   allowed: [Int],
 ) -> Revised {
   before = copy self
-  var revised = Revised { wanted: RecordSpec { name: "R", fields: [] } }
+  var revised = Revised { wanted: RecordSpec { name: @name, fields: [] } }
   var free = @change_fields(edit rng, revision, edit revised.wanted)
   for known in @fields {
     name = known.name else continue
@@ -155,10 +175,17 @@ fn KnownRecord.add(edit self, entry: FieldSpec, revision: Str, allowed: [Int]) -
 
 // What a merge should make of two branches' fields, apart from the numbers of unpublished ones. It
 // has a few words for each conflict.
-pub data Joined { record: KnownRecord = KnownRecord {}, conflicts: List<Text> = [] }
+pub data Joined { record: KnownRecord, conflicts: List<Text> = [] }
 
 pub fn join(ours: KnownRecord, theirs: KnownRecord) -> Joined {
-  var joined = Joined {}
+  var joined = Joined { record: KnownRecord { ..ours, fields: [] } }
+  if ours.name == theirs.name or theirs.events.has_all(ours.events) {
+    joined.record.name = theirs.name
+  } else if not ours.events.has_all(theirs.events) {
+    joined.conflicts.push("renamed twice")
+  }
+
+  joined.record.events.add_all(theirs.events)
   for our in ours.fields {
     if our.is_published() and theirs.at(our.number) is some(rival) {
       if rival.is_published() and rival.origin != our.origin {
