@@ -97,6 +97,14 @@ pub fn Ledger.field(self, record: Str, number: Int) -> read Field? {
 
 // The number of the live field with this name.
 pub fn Ledger.number(self, record: Str, name: Str) -> Int? {
+  claim if result is some(number) {
+    @field(record, number) is some(field) and field.is_live_as(name)
+  }
+
+  claim every number: Int {
+    if @field(record, number) is some(field) and field.is_live_as(name) { result is not none }
+  }
+
   for number, field in (try @record(record)).by_number {
     if field.is_live_as(name) { return number }
   }

@@ -33,12 +33,29 @@ pub fn Record.name(self) -> Str { @history.name() }
 internal fn Record.key(self) -> Str { @history.events[0].name }
 
 // Every field that the record has had, live or retired, in order of number.
-pub fn Record.fields(self) -> List<Field> { @by_number.values().sorted_by(field => field.number) }
+pub fn Record.fields(self) -> List<Field> {
+  claim is_permutation(result, @by_number.values())
+
+  @by_number.values().sorted_by(field => field.number)
+}
 
 // The number of each live field, by its name.
 pub fn Record.live_numbers(self) -> Map<Text, Int> {
+  claim every name, number in result {
+    @by_number.get(number) is some(field) and field.is_live_as(name)
+  }
+
+  claim every _, field in @by_number {
+    if field.is_live() { result.has(field.name()) }
+  }
+
   var numbers = Map<Text, Int>()
-  for number in @numbers() {
+  ordered = @numbers()
+  for at, number in ordered {
+    invariant every done in ordered[..at] {
+      if @by_number.get(done) is some(field) and field.is_live() { numbers.has(field.name()) }
+    }
+
     field = @by_number[number]
     if field.is_live() { numbers[field.name()] = number }
   }
