@@ -5,7 +5,7 @@ pub module
 import ./conflict as conflict_types
 import ./field as fields
 import ./history as histories
-import ./merge { merge_records }
+import ./merge_each { merge_each }
 import ./numbering as numberings
 import ./record as record_types
 import ./revise { has_renamed, revise }
@@ -43,6 +43,8 @@ pub type Ledger {
   // numbers would mean something else.
   keys: Map<Text, Text>,
 }
+  // Each field has the number that it's found under, and the format allows that number.
+  claim every _, record in @by_key { record.is_numbered(@numbering) }
 
 pub Ledger is Equal
 
@@ -222,52 +224,40 @@ pub fn Ledger.merge(edit self, theirs: Ledger) -> List<Renumbering> fails MergeF
     }
   }
 
-  var next = copy self, conflicts = List<Conflict>(), renumberings = List<Renumbering>()
+  var conflicts = List<Conflict>()
   if @numbering != theirs.numbering { conflicts.push(:different_numberings) }
 
+  (keys, name_conflicts) = @joined_keys(theirs)
+  merged = merge_each(@by_key, theirs.by_key, @numbering)
+  conflicts.extend(name_conflicts)
+  conflicts.extend(merged.conflicts)
+  if not conflicts.is_empty() { fail MergeFailed { conflicts } }
+
+  self = Ledger { numbering: @numbering, by_key: merged.by_key, keys }
+  merged.renumberings
+}
+
+// The key for every name that either ledger knows, and a conflict for each that they disagree on.
+fn Ledger.joined_keys(self, theirs: Ledger) -> (Map<Text, Text>, List<Conflict>) {
+  claim every name, key in @keys { result.0.get(name) == key }
+  claim if result.1.is_empty() {
+    every name, key in theirs.keys { result.0.get(name) == key }
+  }
+
+  var keys = copy @keys, conflicts = List<Conflict>()
   for name, key in theirs.keys {
     invariant every done, its_key in theirs.keys {
-      _rest.has(done) or not conflicts.is_empty() or next.keys.get(done) == its_key
+      _rest.has(done) or not conflicts.is_empty() or keys.get(done) == its_key
     }
 
     if @keys.get(name) is some(our_key) and our_key != key {
       conflicts.push(:record_name_taken(name, @by_key[our_key].history, theirs.by_key[key].history))
     } else {
-      next.keys[name] = key
+      keys[name] = key
     }
   }
 
-  their_keys = theirs.by_key.keys().sorted()
-  for at, key in their_keys {
-    invariant if conflicts.is_empty() {
-      every name, its_key in theirs.keys { next.keys.get(name) == its_key }
-    }
-
-    invariant every done in their_keys[..at] {
-      if conflicts.is_empty() and theirs.by_key.get(done) is some(was) {
-        next.by_key.get(done) is some(record) and record.keeps_published(was)
-      }
-    }
-
-    their = theirs.by_key[key]
-    our = @by_key.get(key) else {
-      next.by_key[key] = their
-      continue
-    }
-
-    merged = merge_records(our, their, @numbering) catch failure {
-      conflicts.extend(failure.conflicts)
-      continue
-    }
-
-    next.by_key[key] = merged.record
-    renumberings.extend(merged.renumberings)
-  }
-
-  if not conflicts.is_empty() { fail MergeFailed { conflicts } }
-
-  self = next
-  renumberings
+  (keys, conflicts)
 }
 
 // The text to keep beside the schema. Equal ledgers have the same text.

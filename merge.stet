@@ -24,6 +24,10 @@ internal fn merge_records(ours: Record, theirs: Record, numbering: Numbering) ->
     }
   }
 
+  claim if succeeds and ours.is_numbered(numbering) and theirs.is_numbered(numbering) {
+    result.record.is_numbered(numbering)
+  }
+
   claim if fails MergeFailed(failure) { not failure.conflicts.is_empty() }
 
   var conflicts = List<Conflict>()
@@ -40,14 +44,7 @@ internal fn merge_records(ours: Record, theirs: Record, numbering: Numbering) ->
   conflicts.append(name_conflicts(name, fields.values(), [ours.by_origin(), theirs.by_origin()]))
   if not conflicts.is_empty() { fail MergeFailed { conflicts } }
 
-  var places = Places {}
-  places.add_published(ours)
-  places.add_published(theirs)
-  prove places.has_published(ours)
-  prove places.has_published(theirs)
-  places.add_drafts(ours, theirs)
-  places.add_displaced(name, ours, theirs, numbering)
-  prove places.has_published(ours) and places.has_published(theirs)
+  places = Places.settle(name, ours, theirs, numbering)
   prove every _, was in ours.by_number {
     fields.get(was.origin) is some(field) and field.continues(was)
   }
@@ -214,6 +211,34 @@ spec fn Places.has_published(self, record: Record) -> Bool {
   }
 }
 
+spec fn Places.is_within(self, numbering: Numbering) -> Bool {
+  every number, _ in @origins { numbering.allows(number) }
+}
+
+// Gives each field of either branch its number.
+fn Places.settle(record: Str, ours: Record, theirs: Record, numbering: Numbering) -> Places
+    fails MergeFailed {
+  proved require every number, _ in ours.by_number { not is_contested(ours, theirs, number) }
+  claim if succeeds { result.has_published(ours) and result.has_published(theirs) }
+  claim if succeeds and ours.is_numbered(numbering) and theirs.is_numbered(numbering) {
+    result.is_within(numbering)
+  }
+
+  claim if fails MergeFailed(failure) { not failure.conflicts.is_empty() }
+
+  spec is_numbered = ours.is_numbered(numbering) and theirs.is_numbered(numbering)
+  var places = Places {}
+  places.add_published(ours)
+  places.add_published(theirs)
+  prove places.has_published(ours)
+  prove places.has_published(theirs)
+  prove if is_numbered { places.is_within(numbering) }
+  places.add_drafts(ours, theirs)
+  prove if is_numbered { places.is_within(numbering) }
+  places.add_displaced(record, ours, theirs, numbering)
+  places
+}
+
 // Does nothing if the number is taken or the field has one already.
 fn Places.offer(edit self, number: Int, origin: Origin) {
   if @origins.has(number) or @numbers.has(origin) { return }
@@ -245,6 +270,12 @@ fn Places.add_published(edit self, record: Record) {
 // that they gave it, if that makes room for a field that only they have. So a branch that has
 // already been merged into theirs accepts what that merge decided.
 fn Places.add_drafts(edit self, ours: Record, theirs: Record) {
+  claim if theirs.knows_its_numbers() {
+    every number, _ in @origins {
+      (old @origins).has(number) or ours.by_number.has(number) or theirs.by_number.has(number)
+    }
+  }
+
   our_fields = ours.by_origin()
   their_fields = theirs.by_origin()
   for number, field in ours.by_number {
@@ -262,6 +293,8 @@ fn Places.add_drafts(edit self, ours: Record, theirs: Record) {
 // Gives each field that's left a number that neither branch has used.
 fn Places.add_displaced(edit self, record: Str, ours: Record, theirs: Record, numbering: Numbering)
     fails MergeFailed {
+  claim every number, _ in @origins { (old @origins).has(number) or numbering.allows(number) }
+
   var highest = (ours.numbers() + theirs.numbers()).max()
   for field in ours.fields() + theirs.fields() {
     if @numbers.has(field.origin) { continue }
@@ -280,6 +313,8 @@ fn Places.numbered(self, fields: Map<Origin, Field>) -> Map<Int, Field> {
       and fields.get(origin) is some(joined)
       and field.continues(joined)
   }
+
+  claim every number, _ in result { @origins.has(number) }
 
   var by_number = Map<Int, Field>()
   for number, origin in @origins { by_number[number] = Field { ..fields[origin], number } }

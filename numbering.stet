@@ -13,6 +13,10 @@ pub fn Numbering.protobuf() -> Numbering {
 }
 
 pub fn Numbering.allows(self, number: Int) -> Bool {
+  claim result
+    == (@first <= number <= @last
+      and every span in @excluded { number < span.first or number > span.last })
+
   @first <= number <= @last and not @excluded.any(span => span.has(number))
 }
 
@@ -20,9 +24,13 @@ pub fn Numbering.allows(self, number: Int) -> Bool {
 // `highest` are never filled, since one may be a field that was removed before the ledger began.
 internal fn Numbering.next_after(self, highest: Int?) -> Int? {
   claim if result is some(next) and highest is some(used) { next > used }
+  claim if result is some(next) { @allows(next) }
 
   var number = if highest is some(used) { max(try used.checked_add(1), @first) } else { @first }
-  for span in @excluded.sorted_by(span => span.first) {
+  spans = @excluded.sorted_by(span => span.first)
+  for at, span in spans {
+    invariant every done in spans[..at] { not done.has(number) }
+
     if span.has(number) { number = try span.last.checked_add(1) }
   }
 

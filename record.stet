@@ -2,6 +2,7 @@
 
 import ./field { Field, Origin }
 import ./history { History }
+import ./numbering { Numbering }
 
 pub type Record { internal history: History, internal by_number: Map<Int, Field> }
 
@@ -9,6 +10,15 @@ pub Record is Equal
 
 internal fn Record.new(revision: Str, name: Str) -> Record {
   Record { history: History.new(revision, name), by_number: Map() }
+}
+
+// Each field has the number that it's found under, and the format allows that number.
+internal spec fn Record.is_numbered(self, numbering: Numbering) -> Bool {
+  @knows_its_numbers() and every number, _ in @by_number { numbering.allows(number) }
+}
+
+internal spec fn Record.knows_its_numbers(self) -> Bool {
+  every number, field in @by_number { field.number == number }
 }
 
 // Every number that `before` had, live or retired, still has the same meaning.
@@ -70,6 +80,10 @@ internal fn Record.numbers(self) -> List<Int> {
 }
 
 internal fn Record.by_origin(self) -> Map<Origin, Field> {
+  claim every origin, field in result {
+    field.origin == origin and any _, held in @by_number { held == field }
+  }
+
   var fields = Map<Origin, Field>()
   for number in @numbers() { fields[@by_number[number].origin] = @by_number[number] }
   fields

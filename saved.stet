@@ -49,6 +49,10 @@ fn saved_record(record: Record) -> SavedRecord {
 }
 
 internal fn read_ledger(text: Str) -> (Numbering, List<Record>) fails Damaged {
+  claim if succeeds {
+    every record in result.1 { record.is_numbered(result.0) }
+  }
+
   // An unknown member is refused, since a misspelled `published_in` would free a number to move.
   saved = json.decode_strict<SavedLedger>(text) catch e { fail Damaged { reason: "{e}" } }
   if saved.format != format_version {
@@ -59,6 +63,8 @@ internal fn read_ledger(text: Str) -> (Numbering, List<Record>) fails Damaged {
 }
 
 fn read_record(saved: SavedRecord, numbering: Numbering) -> Record fails Damaged {
+  claim if succeeds { result.is_numbered(numbering) }
+
   history = History.of(saved.history) else fail Damaged { reason: "a record's history is broken" }
   if not history.is_live() {
     fail Damaged { reason: "{history.name()} is retired, as no record is" }

@@ -1,0 +1,63 @@
+// Merges all of two branches' records, one at a time.
+
+import ./conflict { Conflict, Renumbering }
+import ./merge { merge_records }
+import ./numbering { Numbering }
+import ./record { Record }
+
+// If there are any conflicts, the rest has to be thrown away.
+internal data Merged {
+  by_key: Map<Text, Record>,
+  renumberings: List<Renumbering>,
+  conflicts: List<Conflict>,
+}
+
+internal fn merge_each(
+  ours: Map<Text, Record>,
+  theirs: Map<Text, Record>,
+  numbering: Numbering,
+) -> Merged {
+  claim every key, was in ours {
+    result.by_key.get(key) is some(record) and record.keeps_published(was)
+  }
+
+  claim if result.conflicts.is_empty() {
+    every key, was in theirs {
+      result.by_key.get(key) is some(record) and record.keeps_published(was)
+    }
+  }
+
+  claim if are_numbered(ours, numbering) and are_numbered(theirs, numbering) {
+    are_numbered(result.by_key, numbering)
+  }
+
+  var by_key = copy ours, conflicts = List<Conflict>(), renumberings = List<Renumbering>()
+  their_keys = theirs.keys().sorted()
+  for at, key in their_keys {
+    invariant every done in their_keys[..at] {
+      if conflicts.is_empty() and theirs.get(done) is some(was) {
+        by_key.get(done) is some(record) and record.keeps_published(was)
+      }
+    }
+
+    their = theirs[key]
+    our = ours.get(key) else {
+      by_key[key] = their
+      continue
+    }
+
+    merged = merge_records(our, their, numbering) catch failure {
+      conflicts.extend(failure.conflicts)
+      continue
+    }
+
+    by_key[key] = merged.record
+    renumberings.extend(merged.renumberings)
+  }
+
+  Merged { by_key, renumberings, conflicts }
+}
+
+spec fn are_numbered(records: Map<Text, Record>, numbering: Numbering) -> Bool {
+  every _, record in records { record.is_numbered(numbering) }
+}
