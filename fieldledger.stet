@@ -45,6 +45,10 @@ pub type Ledger {
 }
   // Each field has the number that it's found under, and the format allows that number.
   claim every _, record in @by_key { record.is_numbered(@numbering) }
+  // Every name that a record has had leads to it.
+  claim every key, record in @by_key {
+    every event in record.history.events { @keys.get(event.name) == key }
+  }
 
 pub Ledger is Equal
 
@@ -129,6 +133,11 @@ pub fn Ledger.apply(edit self, revision: Str, schema: [RecordSpec]) -> ignorable
 
   var next = copy self, problems = List<Problem>(), listed = Set<Text>()
   for at, wanted in schema {
+    invariant every name, key in @keys { next.keys.get(name) == key }
+    invariant every key, was in @by_key {
+      next.by_key.get(key) is some(record) and record.keeps_all(was)
+    }
+
     invariant every key, was in @by_key {
       listed.has(key) or identical(next.by_key.get(key), some(was))
     }
@@ -160,7 +169,9 @@ pub fn Ledger.apply(edit self, revision: Str, schema: [RecordSpec]) -> ignorable
 
   if not problems.is_empty() { fail Refused { problems } }
 
+  prove next.keeps_all(self)
   next.retire_unlisted(listed, revision)
+  prove next.keeps_all(self)
   changes = next.changes_since(self)
   self = next
   changes

@@ -60,13 +60,18 @@ pub fn History.name(self) -> Str { @latest().name }
 pub fn History.is_live(self) -> Bool { @latest().action != :retired }
 
 // Every name that it has had, each listed once, oldest first.
-pub fn History.names(self) -> List<Text> { Set.of(@events.map(event => event.name)).keys() }
+pub fn History.names(self) -> List<Text> {
+  claim every event in @events { result.has(event.name) }
+
+  Set.of(@events.map(event => event.name)).keys()
+}
 
 pub fn History.has_had(self, name: Str) -> Bool { @events.any(event => event.name == name) }
 
 // Makes it live under this name. If it already is, nothing is recorded.
 internal fn History.set_name(edit self, revision: Str, name: Str) {
   claim @is_live() and @name() == name
+  claim every event in @events { event.name == name or (old @events).has(event) }
 
   if not @is_live() {
     @add_event(revision, :restored, name)
@@ -83,9 +88,16 @@ fn History.add_event(edit self, revision: Str, action: Action, take name: Text) 
   @events.push(Event { step: @latest().step + 1, revision, action, name })
 }
 
+// Each name that it has had is one that `ours` or `theirs` has had.
+internal spec fn History.has_names_of(self, ours: History, theirs: History) -> Bool {
+  every event in @events { ours.has_had(event.name) or theirs.has_had(event.name) }
+}
+
 // Joins what two branches know. If one has seen all of the other's events, it has the last word.
 // Otherwise a retirement wins, and if they're both live under different names, this returns none.
 internal fn History.merged_with(self, other: History) -> History? {
+  claim if result is some(merged) { merged.has_names_of(self, other) }
+
   if self == other { return self }
 
   var events = (@events + other.events).sorted_by(event => event.order())

@@ -24,6 +24,10 @@ internal fn merge_records(ours: Record, theirs: Record, numbering: Numbering) ->
     }
   }
 
+  claim if succeeds {
+    result.record.history.has_names_of(ours.history, theirs.history)
+  }
+
   claim if succeeds and ours.is_numbered(numbering) and theirs.is_numbered(numbering) {
     result.record.is_numbered(numbering)
   }

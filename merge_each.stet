@@ -27,6 +27,13 @@ internal fn merge_each(
     }
   }
 
+  claim every key, record in result.by_key {
+    every event in record.history.events {
+      (ours.get(key) is some(our) and our.history.has_had(event.name))
+        or (theirs.get(key) is some(their) and their.history.has_had(event.name))
+    }
+  }
+
   claim if are_numbered(ours, numbering) and are_numbered(theirs, numbering) {
     are_numbered(result.by_key, numbering)
   }

@@ -14,6 +14,7 @@ internal fn revise(
   numbering: Numbering,
 ) -> List<Reason> {
   claim record.keeps_all(old record)
+  claim record.history == old record.history
   claim if (old record).is_numbered(numbering) { record.is_numbered(numbering) }
   claim if result.is_empty() { has_renamed(old record, record, wanted.renames) }
 
