@@ -51,6 +51,13 @@ fn both<T: Shown>(heading: Str, ours: T, theirs: T) -> Text {
   "{heading}\n  ours:   {ours}\n  theirs: {theirs}"
 }
 
+// One of the conflicts says that these two claim one number, and holds each with its history.
+internal spec fn shows_both(conflicts: [Conflict], our: Field, their: Field) -> Bool {
+  any conflict in conflicts {
+    conflict is :number_published_twice(_, ours, theirs) and ours == our and theirs == their
+  }
+}
+
 pub data MergeFailed { conflicts: List<Conflict> }
 
 pub MergeFailed is Shown {

@@ -3,6 +3,7 @@
 pub module
 
 import ./conflict as conflict_types
+import ./conflict { shows_both }
 import ./field as fields
 import ./history as histories
 import ./merge_each { merge_each }
@@ -232,6 +233,21 @@ pub fn Ledger.merge(edit self, theirs: Ledger) -> List<Renumbering> fails MergeF
     if (old self).field(record, number) is some(our)
         and theirs.field(record, number) is some(their) {
       if our.is_published() and their.is_published() and our.origin != their.origin { fails }
+    }
+  }
+
+  // The failure has both of those fields as they were, unless the branches disagree about which
+  // record has that name.
+  claim if fails MergeFailed(failure) {
+    every record: Text, number: Int {
+      if (old self).field(record, number) is some(our)
+          and theirs.field(record, number) is some(their)
+          and our.is_published()
+          and their.is_published()
+          and our.origin != their.origin
+          and (old @keys).get(record) == theirs.keys.get(record) {
+        shows_both(failure.conflicts, our, their)
+      }
     }
   }
 

@@ -1,6 +1,6 @@
 // Merges what two branches know of one record.
 
-import ./conflict { Conflict, MergeFailed, Renumbering, Side }
+import ./conflict { Conflict, MergeFailed, Renumbering, Side, shows_both }
 import ./field { Field, Origin }
 import ./numbering { Numbering }
 import ./record { Record }
@@ -32,7 +32,13 @@ internal fn merge_records(ours: Record, theirs: Record, numbering: Numbering) ->
     result.record.is_numbered(numbering)
   }
 
-  claim if fails MergeFailed(failure) { not failure.conflicts.is_empty() }
+  claim if succeeds {
+    every number, _ in ours.by_number { not is_contested(ours, theirs, number) }
+  }
+
+  claim if fails MergeFailed(failure) {
+    not failure.conflicts.is_empty() and shows_contests(failure.conflicts, ours, theirs)
+  }
 
   var conflicts = List<Conflict>()
   history = ours.history.merged_with(theirs.history) else {
@@ -91,16 +97,23 @@ spec fn is_contested(ours: Record, theirs: Record, number: Int) -> Bool {
     and our.origin != their.origin
 }
 
-fn number_conflicts(record: Str, ours: Record, theirs: Record) -> List<Conflict> {
-  claim if result.is_empty() {
-    every number, _ in ours.by_number { not is_contested(ours, theirs, number) }
+// The conflicts show both fields for each number that the branches published differently.
+internal spec fn shows_contests(conflicts: [Conflict], ours: Record, theirs: Record) -> Bool {
+  every number, our in ours.by_number {
+    if is_contested(ours, theirs, number) { shows_both(conflicts, our, theirs.by_number[number]) }
   }
+}
+
+fn number_conflicts(record: Str, ours: Record, theirs: Record) -> List<Conflict> {
+  claim shows_contests(result, ours, theirs)
 
   var conflicts = List<Conflict>()
   numbers = ours.numbers()
   for at, number in numbers {
     invariant every done in numbers[..at] {
-      not conflicts.is_empty() or not is_contested(ours, theirs, done)
+      if is_contested(ours, theirs, done) {
+        shows_both(conflicts, ours.by_number[done], theirs.by_number[done])
+      }
     }
 
     our = ours.by_number[number]

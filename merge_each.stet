@@ -1,7 +1,7 @@
 // Merges all of two branches' records, one at a time.
 
 import ./conflict { Conflict, Renumbering }
-import ./merge { merge_records }
+import ./merge { merge_records, shows_contests }
 import ./numbering { Numbering }
 import ./record { Record }
 
@@ -34,6 +34,10 @@ internal fn merge_each(
     }
   }
 
+  claim every key, our in ours {
+    if theirs.get(key) is some(their) { shows_contests(result.conflicts, our, their) }
+  }
+
   claim if are_numbered(ours, numbering) and are_numbered(theirs, numbering) {
     are_numbered(result.by_key, numbering)
   }
@@ -44,6 +48,12 @@ internal fn merge_each(
     invariant every done in their_keys[..at] {
       if conflicts.is_empty() and theirs.get(done) is some(was) {
         by_key.get(done) is some(record) and record.keeps_published(was)
+      }
+    }
+
+    invariant every done in their_keys[..at] {
+      if ours.get(done) is some(our) and theirs.get(done) is some(their) {
+        shows_contests(conflicts, our, their)
       }
     }
 
