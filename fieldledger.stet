@@ -6,6 +6,7 @@ import ./conflict as conflict_types
 import ./conflict { shows_both }
 import ./field as fields
 import ./history as histories
+import ./merge { is_real, is_traced }
 import ./merge_each { merge_each }
 import ./numbering as numberings
 import ./record as record_types
@@ -69,6 +70,23 @@ spec fn Ledger.keeps_published(self, before: Ledger) -> Bool {
       @field(record, number) is some(field) and field.continues(was)
     }
   }
+}
+
+// Each field that one side had is still at its number, or a renumbering says where it went.
+spec fn Ledger.accounts_for(self, moves: [Renumbering], side: Side, before: Ledger) -> Bool {
+  every name: Text, number: Int {
+    if before.field(name, number) is some(was) {
+      @record(name) is some(record) and is_traced(record, moves, side, number, was)
+    }
+  }
+}
+
+// The renumbering names a record in which an unpublished field of `before` did move as it says.
+spec fn Ledger.has_made(self, move: Renumbering, before: Ledger) -> Bool {
+  @keys.get(move.record) is some(key)
+    and before.by_key.get(key) is some(was)
+    and @by_key.get(key) is some(record)
+    and is_real(move, was, record)
 }
 
 // Each number whose field had the old name of a rename now has its new name.
@@ -229,6 +247,16 @@ pub fn Ledger.publish(edit self, release: Str) {
 pub fn Ledger.merge(edit self, theirs: Ledger) -> List<Renumbering> fails MergeFailed {
   claim if succeeds { @keeps_published(old self) and @keeps_published(theirs) }
   claim if fails { identical(self, old self) }
+  claim if succeeds {
+    @accounts_for(result, :ours, old self) and @accounts_for(result, :theirs, theirs)
+  }
+
+  claim if succeeds {
+    every move in result {
+      @has_made(move, if move.side == :ours { old self } else { theirs })
+    }
+  }
+
   claim every record: Text, number: Int {
     if (old self).field(record, number) is some(our)
         and theirs.field(record, number) is some(their) {

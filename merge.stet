@@ -20,7 +20,7 @@ internal fn merge_records(ours: Record, theirs: Record, numbering: Numbering) ->
 
   claim if succeeds {
     every move in result.renumberings {
-      is_draft(move, if move.side == :ours { ours } else { theirs })
+      is_real(move, if move.side == :ours { ours } else { theirs }, result.record)
     }
   }
 
@@ -64,12 +64,17 @@ internal fn merge_records(ours: Record, theirs: Record, numbering: Numbering) ->
   MergedRecord { record, renumberings }
 }
 
-spec fn accounts_for(merged: Record, moves: [Renumbering], side: Side, before: Record) -> Bool {
+internal spec fn accounts_for(
+  merged: Record,
+  moves: [Renumbering],
+  side: Side,
+  before: Record,
+) -> Bool {
   every number, was in before.by_number { is_traced(merged, moves, side, number, was) }
 }
 
 // A field that one side had is still at its number, or a renumbering says where it went.
-spec fn is_traced(
+internal spec fn is_traced(
   merged: Record,
   moves: [Renumbering],
   side: Side,
@@ -78,15 +83,22 @@ spec fn is_traced(
 ) -> Bool {
   (merged.by_number.get(number) is some(field) and field.origin == was.origin)
     or any move in moves {
-      move.side == side
+      move.record == merged.name()
+        and move.side == side
         and move.from == number
         and move.field.origin == was.origin
         and merged.by_number.get(move.field.number) == move.field
     }
 }
 
-spec fn is_draft(move: Renumbering, before: Record) -> Bool {
-  before.by_number.get(move.from) is some(was) and was.published_in is none
+// The field that had the number `from` was unpublished, and now has another number, as `move` says.
+internal spec fn is_real(move: Renumbering, before: Record, merged: Record) -> Bool {
+  before.by_number.get(move.from) is some(was)
+    and was.published_in is none
+    and move.record == merged.name()
+    and move.field.origin == was.origin
+    and move.field.number != move.from
+    and merged.by_number.get(move.field.number) == move.field
 }
 
 spec fn is_contested(ours: Record, theirs: Record, number: Int) -> Bool {
@@ -347,7 +359,7 @@ fn moves(side: Side, before: Record, merged: Record, places: Places) -> List<Ren
 
   claim accounts_for(merged, result, side, before)
   claim if merged.keeps_published(before) {
-    every move in result { move.side == side and is_draft(move, before) }
+    every move in result { move.side == side and is_real(move, before, merged) }
   }
 
   var renumberings = List<Renumbering>()

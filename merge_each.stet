@@ -1,7 +1,7 @@
 // Merges all of two branches' records, one at a time.
 
 import ./conflict { Conflict, Renumbering }
-import ./merge { merge_records, shows_contests }
+import ./merge { accounts_for, is_real, merge_records, shows_contests }
 import ./numbering { Numbering }
 import ./record { Record }
 
@@ -34,6 +34,21 @@ internal fn merge_each(
     }
   }
 
+  claim every key, was in ours {
+    result.by_key.get(key) is some(record) and accounts_for(record, result.renumberings, :ours, was)
+  }
+
+  claim if result.conflicts.is_empty() {
+    every key, was in theirs {
+      result.by_key.get(key) is some(record)
+        and accounts_for(record, result.renumberings, :theirs, was)
+    }
+  }
+
+  claim every move in result.renumberings {
+    any key, record in result.by_key { is_made(move, key, record, ours, theirs) }
+  }
+
   claim every key, our in ours {
     if theirs.get(key) is some(their) { shows_contests(result.conflicts, our, their) }
   }
@@ -57,6 +72,22 @@ internal fn merge_each(
       }
     }
 
+    invariant every its_key, was in ours {
+      by_key.get(its_key) is some(record) and accounts_for(record, renumberings, :ours, was)
+    }
+
+    invariant every done in their_keys[..at] {
+      if conflicts.is_empty() and theirs.get(done) is some(was) {
+        by_key.get(done) is some(record) and accounts_for(record, renumberings, :theirs, was)
+      }
+    }
+
+    invariant every move in renumberings {
+      any done in their_keys[..at] {
+        by_key.get(done) is some(record) and is_made(move, done, record, ours, theirs)
+      }
+    }
+
     their = theirs[key]
     our = ours.get(key) else {
       by_key[key] = their
@@ -73,6 +104,17 @@ internal fn merge_each(
   }
 
   Merged { by_key, renumberings, conflicts }
+}
+
+spec fn is_made(
+  move: Renumbering,
+  key: Text,
+  merged: Record,
+  ours: Map<Text, Record>,
+  theirs: Map<Text, Record>,
+) -> Bool {
+  side = if move.side == :ours { ours } else { theirs }
+  side.get(key) is some(before) and is_real(move, before, merged)
 }
 
 spec fn are_numbered(records: Map<Text, Record>, numbering: Numbering) -> Bool {
