@@ -10,7 +10,7 @@ import ./merge { is_real, is_traced }
 import ./merge_each { merge_each }
 import ./numbering as numberings
 import ./record as record_types
-import ./revise { has_renamed, revise }
+import ./revise { follows, has_renamed, revise }
 import ./saved
 import ./schema as schemas
 
@@ -96,6 +96,18 @@ spec fn Ledger.has_renamed(self, before: Ledger, wanted: RecordSpec) -> Bool {
   }
 }
 
+// The record's live fields are those that the schema lists.
+spec fn Ledger.follows(self, wanted: RecordSpec) -> Bool {
+  @record(wanted.name) is some(record) and follows(record, wanted.fields)
+}
+
+// The record with this key has no live field.
+spec fn Ledger.has_dropped(self, key: Text) -> Bool {
+  if @by_key.get(key) is some(record) {
+    every _, field in record.by_number { not field.is_live() }
+  }
+}
+
 // A field that a revision changed. The latest event in its history says how.
 pub data Change { record: Text, field: Field }
 
@@ -150,6 +162,17 @@ pub fn Ledger.apply(edit self, revision: Str, schema: [RecordSpec]) -> ignorable
     every wanted in schema { @has_renamed(old self, wanted) }
   }
 
+  claim if succeeds {
+    every wanted in schema { @follows(wanted) }
+  }
+
+  // A record that the schema leaves out has no live field.
+  claim if succeeds {
+    every key, _ in @by_key {
+      @has_dropped(key) or any wanted in schema { @keys.get(wanted.name) == key }
+    }
+  }
+
   var next = copy self, problems = List<Problem>(), listed = Set<Text>()
   for at, wanted in schema {
     invariant every name, key in @keys { next.keys.get(name) == key }
@@ -165,6 +188,11 @@ pub fn Ledger.apply(edit self, revision: Str, schema: [RecordSpec]) -> ignorable
       if problems.is_empty() {
         next.keys.get(done.name) is some(key) and listed.has(key) and next.has_renamed(self, done)
       }
+    }
+
+    invariant every done in schema[..at] { not problems.is_empty() or next.follows(done) }
+    invariant every key in listed {
+      not problems.is_empty() or any done in schema[..at] { next.keys.get(done.name) == key }
     }
 
     key = @key_for(wanted) catch reason {
@@ -199,8 +227,13 @@ pub fn Ledger.apply(edit self, revision: Str, schema: [RecordSpec]) -> ignorable
 fn Ledger.retire_unlisted(edit self, listed: Set<Text>, revision: Str) {
   claim @keeps_all(old self)
   claim every key in listed { identical(@by_key.get(key), (old @by_key).get(key)) }
+  claim every key, _ in @by_key { listed.has(key) or @has_dropped(key) }
 
   for key, edit record in @by_key {
+    invariant every done, was in @by_key {
+      _rest.has(done) or listed.has(done) or every _, field in was.by_number { not field.is_live() }
+    }
+
     if not listed.has(key) { record.retire_all(revision) }
   }
 }

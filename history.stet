@@ -81,6 +81,8 @@ internal fn History.set_name(edit self, revision: Str, name: Str) {
 }
 
 internal fn History.retire(edit self, revision: Str) {
+  claim not @is_live()
+
   if @is_live() { @add_event(revision, :retired, @name()) }
 }
 

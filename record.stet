@@ -21,6 +21,15 @@ internal spec fn Record.knows_its_numbers(self) -> Bool {
   every number, field in @by_number { field.number == number }
 }
 
+// No two live fields have one name.
+internal spec fn Record.has_distinct_names(self) -> Bool {
+  every number, field in @by_number {
+    every other, rival in @by_number {
+      if field.is_live() and rival.is_live_as(field.name()) { number == other }
+    }
+  }
+}
+
 // Every number that `before` had, live or retired, still has the same meaning.
 internal spec fn Record.keeps_all(self, before: Record) -> Bool {
   every number, was in before.by_number {
@@ -116,6 +125,7 @@ internal fn Record.publish(edit self, release: Str) {
 
 internal fn Record.retire_all(edit self, revision: Str) {
   claim @keeps_all(old self)
+  claim every _, field in @by_number { not field.is_live() }
 
   for _, edit field in @by_number { field.history.retire(revision) }
 }

@@ -1,5 +1,7 @@
 // Brings one record up to date with a new version of its schema.
 
+part proofs/revise
+
 import ./field { Field, Origin }
 import ./history { History }
 import ./numbering { Numbering }
@@ -17,22 +19,78 @@ internal fn revise(
   claim record.history == old record.history
   claim if (old record).is_numbered(numbering) { record.is_numbered(numbering) }
   claim if result.is_empty() { has_renamed(old record, record, wanted.renames) }
+  claim if result.is_empty() { follows(record, wanted.fields) }
+  claim if result.is_empty()
+      and (old record).knows_its_numbers()
+      and (old record).has_distinct_names() {
+    record.has_distinct_names()
+  }
 
   errors = declaration_errors(record, wanted)
   if not errors.is_empty() { return errors }
 
   plan = Plan.new(wanted)
-  holders = record.holders_by_name()
-  var kept = Map<Text, Int>()
-  for number, field in record.by_number {
-    if plan.next_name(field) is some(name) { kept[name] = number }
+  kept = plan.kept_numbers(record)
+  (reasons, added) = check_fields(record, wanted.fields, kept, plan.reused_names, revision)
+  spec before = record
+  plan.carry_out(edit record, revision)
+  prove every name, number in kept {
+    record.by_number.get(number) is some(field) and field.is_live_as(name)
   }
 
+  prove every _, field in record.by_number {
+    if field.is_live() {
+      kept.has(field.name()) and lists(wanted.fields, field.name())
+    }
+  }
+
+  prove if before.knows_its_numbers() and before.has_distinct_names() {
+    record.has_distinct_names()
+  }
+
+  prove if before.is_numbered(numbering) { record.is_numbered(numbering) }
+  prove if reasons.is_empty() {
+    every entry in wanted.fields { is_placed(entry, record, kept, added) }
+  }
+
+  reasons + add_fields(edit record, added, numbering)
+}
+
+// Returns what's wrong with the schema's fields, and those that are new. `kept` has the number of
+// each one that isn't.
+fn check_fields(
+  record: Record,
+  entries: [FieldSpec],
+  kept: Map<Text, Int>,
+  reused_names: Set<Text>,
+  revision: Str,
+) -> (List<Reason>, List<Addition>) {
+  claim if result.0.is_empty() {
+    every entry in entries { is_placed(entry, record, kept, result.1) }
+  }
+
+  claim every addition in result.1 {
+    lists(entries, addition.origin.name) and not kept.has(addition.origin.name)
+  }
+
+  claim if lists_each_once(entries) { adds_each_once(result.1) }
+
+  holders = record.holders_by_name()
   var reasons = List<Reason>(), added = List<Addition>()
-  for entry in wanted.fields {
+  for at, entry in entries {
+    invariant if reasons.is_empty() {
+      every done in entries[..at] { is_placed(done, record, kept, added) }
+    }
+
+    invariant every addition in added {
+      lists(entries[..at], addition.origin.name) and not kept.has(addition.origin.name)
+    }
+
+    invariant if lists_each_once(entries) { adds_each_once(added) }
+
     number = kept.get(entry.name)
     past_holders = holders.get(entry.name) else []
-    if not plan.reused_names.has(entry.name) {
+    if not reused_names.has(entry.name) {
       if name_blocker(record, entry.name, number, past_holders) is some(holder) {
         reasons.push(:name_taken(entry.name, record.by_number[holder]))
       }
@@ -46,8 +104,26 @@ internal fn revise(
     }
   }
 
-  plan.carry_out(edit record, revision)
-  reasons + add_fields(edit record, added, numbering)
+  (reasons, added)
+}
+
+// The live fields are the schema's, with its types and any numbers that it chose.
+internal spec fn follows(record: Record, entries: [FieldSpec]) -> Bool {
+  (every entry in entries {
+    any _, field in record.by_number { field.is_live_as(entry.name) and fits(field, entry) }
+  })
+    and every _, field in record.by_number {
+      if field.is_live() { lists(entries, field.name()) }
+    }
+}
+
+spec fn fits(field: Field, entry: FieldSpec) -> Bool {
+  field.origin.type_name == entry.type_name
+    and (entry.number is none or entry.number == field.number)
+}
+
+spec fn lists(entries: [FieldSpec], name: Str) -> Bool {
+  any entry in entries { entry.name == name }
 }
 
 // Each number whose field had the old name of a rename now has its new name.
@@ -61,18 +137,17 @@ internal spec fn has_renamed(before: Record, after: Record, renames: [Rename]) -
   }
 }
 
-spec fn renames_each_once(renames: [Rename]) -> Bool {
-  every later in 0..renames.size {
-    every earlier in 0..later { renames[earlier].from != renames[later].from }
-  }
-}
-
 // Finds the declarations that have no meaning, or that contradict each other.
 fn declaration_errors(record: Record, wanted: RecordSpec) -> List<Reason> {
   claim if result.is_empty() { renames_each_once(wanted.renames) }
+  claim if result.is_empty() { lists_each_once(wanted.fields) and gives_each_once(wanted) }
 
   var reasons = List<Reason>(), listed = Set<Text>()
-  for entry in wanted.fields {
+  for at, entry in wanted.fields {
+    invariant every earlier in wanted.fields[..at] { listed.has(earlier.name) }
+    invariant every name in listed { lists(wanted.fields, name) }
+    invariant if reasons.is_empty() { lists_each_once(wanted.fields[..at]) }
+
     if not listed.add(entry.name) { reasons.push(:field_listed_twice(entry.name)) }
   }
 
@@ -95,12 +170,28 @@ fn declaration_errors(record: Record, wanted: RecordSpec) -> List<Reason> {
     }
   }
 
-  var given = Set<Text>()
-  for name in declared_names(wanted) {
+  reasons + naming_errors(wanted, listed)
+}
+
+// Finds the declarations that give a field a name that isn't `listed`, or that another gets too.
+fn naming_errors(wanted: RecordSpec, listed: Set<Text>) -> List<Reason> {
+  proved require every name in listed { lists(wanted.fields, name) }
+  claim if result.is_empty() { gives_each_once(wanted) }
+
+  var reasons = List<Reason>(), given = Set<Text>()
+  names = declared_names(wanted)
+  for at, name in names {
+    invariant every earlier in names[..at] { given.has(earlier) }
+    invariant if reasons.is_empty() {
+      are_distinct(names[..at]) and every earlier in names[..at] { listed.has(earlier) }
+    }
+
     if not listed.has(name) { reasons.push(:not_in_schema(name)) }
     if not given.add(name) { reasons.push(:declared_twice(name)) }
   }
 
+  prove every at, rename in wanted.renames { names[at] == rename.to }
+  prove every at, restore in wanted.restores { names[wanted.renames.size + at] == restore.name }
   reasons
 }
 
@@ -123,6 +214,9 @@ fn Plan.new(wanted: RecordSpec) -> Plan {
     every rename in wanted.renames { result.renames.get(rename.from) == rename.to }
   }
 
+  claim if gives_each_once(wanted) { result.is_one_to_one() }
+  claim every name, _ in result.types { lists(wanted.fields, name) }
+
   Plan {
     types: Map.of(wanted.fields, entry => (entry.name, entry.type_name)),
     renames: Map.of(wanted.renames, rename => (rename.from, rename.to)),
@@ -144,7 +238,30 @@ fn Plan.next_name(self, field: Field) -> Text? {
   if is_replaced or @declared_names.has(name) { none } else { name }
 }
 
+// The number of each existing field that will be live, by the name that it will have.
+fn Plan.kept_numbers(self, record: Record) -> Map<Text, Int> {
+  claim every name, number in result {
+    record.by_number.get(number) is some(field) and @next_name(field) == name
+  }
+
+  claim every _, field in record.by_number {
+    if @next_name(field) is some(name) { result.has(name) }
+  }
+
+  var kept = Map<Text, Int>()
+  for number, field in record.by_number {
+    if @next_name(field) is some(name) { kept[name] = number }
+  }
+
+  kept
+}
+
 fn Plan.carry_out(self, edit record: Record, revision: Str) {
+  claim record.history == old record.history
+  claim every number, field in record.by_number {
+    (old record.by_number).get(number) is some(was) and @has_updated(was, field)
+  }
+
   claim record.keeps_all(old record)
   claim every number, was in old record.by_number {
     if was.is_live() and @renames.get(was.name()) is some(to) {
@@ -156,6 +273,7 @@ fn Plan.carry_out(self, edit record: Record, revision: Str) {
 }
 
 fn Plan.update(self, edit field: Field, revision: Str) {
+  claim @has_updated(old field, field)
   claim field.continues(old field)
   claim if (old field).is_live() and @renames.get((old field).name()) is some(to) {
     field.is_live_as(to)
@@ -200,11 +318,33 @@ fn new_origin(record: Record, entry: FieldSpec, revision: Str, past_holders: [In
 
 fn add_fields(edit record: Record, added: [Addition], numbering: Numbering) -> List<Reason> {
   claim every number, was in old record.by_number { record.by_number.get(number) == was }
+  claim if result.is_empty() {
+    every addition in added { has_added(record, addition) }
+  }
+
+  claim every number, field in record.by_number {
+    (old record.by_number).has(number) or is_among(field, added)
+  }
+
+  claim if adds_each_once(added) { adds_names_once(old record, record) }
+  claim if (old record).is_numbered(numbering) { record.is_numbered(numbering) }
 
   var reasons = List<Reason>()
 
   // The numbers that the schema chose go in first, so that the ledger doesn't give one away.
-  for addition in added {
+  for at, addition in added {
+    invariant if reasons.is_empty() {
+      every done in added[..at] { done.number is none or has_added(record, done) }
+    }
+
+    invariant every number, field in record.by_number {
+      (old record.by_number).has(number)
+        or (field.is_live_as(field.origin.name)
+          and any done in added[..at] { done.number is not none and field.origin == done.origin })
+    }
+
+    invariant if adds_each_once(added) { adds_names_once(old record, record) }
+
     number = addition.number else continue
     if record.by_number.get(number) is some(holder) {
       reasons.push(:number_taken(addition.origin.name, holder))
@@ -216,8 +356,22 @@ fn add_fields(edit record: Record, added: [Addition], numbering: Numbering) -> L
   }
 
   var highest = record.highest_number()
-  for addition in added {
+  for at, addition in added {
     invariant every number, _ in record.by_number { highest is some(top) and number <= top }
+    invariant if reasons.is_empty() {
+      every place, done in added {
+        (place >= at and done.number is none) or has_added(record, done)
+      }
+    }
+
+    invariant every number, field in record.by_number {
+      (old record.by_number).has(number)
+        or (field.is_live_as(field.origin.name) and any place, done in added {
+          (place < at or done.number is not none) and field.origin == done.origin
+        })
+    }
+
+    invariant if adds_each_once(added) { adds_names_once(old record, record) }
 
     if addition.number is not none { continue }
     if numbering.next_after(highest) is some(number) {
