@@ -10,7 +10,7 @@ import ./merge { is_real, is_traced }
 import ./merge_each { merge_each }
 import ./numbering as numberings
 import ./record as record_types
-import ./revise { follows, has_renamed, revise }
+import ./revise { follows, has_kept, has_renamed, has_restored, revise }
 import ./saved
 import ./schema as schemas
 
@@ -89,10 +89,15 @@ spec fn Ledger.has_made(self, move: Renumbering, before: Ledger) -> Bool {
     and is_real(move, was, record)
 }
 
-// Each number whose field had the old name of a rename now has its new name.
-spec fn Ledger.has_renamed(self, before: Ledger, wanted: RecordSpec) -> Bool {
+// The fields that the schema renames, restores or leaves alone are at their old numbers, under the
+// names that it gives them.
+spec fn Ledger.has_carried_over(self, before: Ledger, wanted: RecordSpec) -> Bool {
   if before.record(wanted.renamed_from else wanted.name) is some(was) {
-    @record(wanted.name) is some(record) and has_renamed(was, record, wanted.renames)
+    @record(wanted.name) is some(record)
+      and record.keeps_all(was)
+      and has_renamed(was, record, wanted.renames)
+      and has_restored(was, record, wanted.restores)
+      and has_kept(was, record, wanted)
   }
 }
 
@@ -159,7 +164,7 @@ pub fn Ledger.apply(edit self, revision: Str, schema: [RecordSpec]) -> ignorable
   claim @keeps_all(old self)
   claim if fails { identical(self, old self) }
   claim if succeeds {
-    every wanted in schema { @has_renamed(old self, wanted) }
+    every wanted in schema { @has_carried_over(old self, wanted) }
   }
 
   claim if succeeds {
@@ -186,7 +191,9 @@ pub fn Ledger.apply(edit self, revision: Str, schema: [RecordSpec]) -> ignorable
 
     invariant every done in schema[..at] {
       if problems.is_empty() {
-        next.keys.get(done.name) is some(key) and listed.has(key) and next.has_renamed(self, done)
+        next.keys.get(done.name) is some(key)
+          and listed.has(key)
+          and next.has_carried_over(self, done)
       }
     }
 

@@ -6,7 +6,7 @@ import ./field { Field, Origin }
 import ./history { History }
 import ./numbering { Numbering }
 import ./record { Record }
-import ./schema { FieldSpec, Reason, RecordSpec, Rename }
+import ./schema { FieldSpec, Reason, RecordSpec, Rename, Restore }
 
 // Returns all that's wrong with the revision. If anything is, the record has to be thrown away.
 internal fn revise(
@@ -19,6 +19,11 @@ internal fn revise(
   claim record.history == old record.history
   claim if (old record).is_numbered(numbering) { record.is_numbered(numbering) }
   claim if result.is_empty() { has_renamed(old record, record, wanted.renames) }
+  claim if result.is_empty() { has_kept(old record, record, wanted) }
+  claim if result.is_empty() and (old record).knows_its_numbers() {
+    has_restored(old record, record, wanted.restores)
+  }
+
   claim if result.is_empty() { follows(record, wanted.fields) }
   claim if result.is_empty()
       and (old record).knows_its_numbers()
@@ -44,10 +49,7 @@ internal fn revise(
     }
   }
 
-  prove if before.knows_its_numbers() and before.has_distinct_names() {
-    record.has_distinct_names()
-  }
-
+  proof keeps_names_distinct(plan, before, record)
   prove if before.is_numbered(numbering) { record.is_numbered(numbering) }
   prove if reasons.is_empty() {
     every entry in wanted.fields { is_placed(entry, record, kept, added) }
@@ -137,10 +139,43 @@ internal spec fn has_renamed(before: Record, after: Record, renames: [Rename]) -
   }
 }
 
+// A live field stays at its number if the schema still lists its name and type, and no rename or
+// restore is about that name.
+internal spec fn has_kept(before: Record, after: Record, wanted: RecordSpec) -> Bool {
+  every number, was in before.by_number {
+    if was.is_live() and is_left_alone(was, wanted) {
+      after.by_number.get(number) is some(field) and field.is_live_as(was.name())
+    }
+  }
+}
+
+spec fn is_left_alone(field: Field, wanted: RecordSpec) -> Bool {
+  (any entry in wanted.fields {
+    entry.name == field.name() and entry.type_name == field.origin.type_name
+  })
+    and (every rename in wanted.renames {
+      rename.from != field.name() and rename.to != field.name()
+    })
+    and every restore in wanted.restores { restore.name != field.name() }
+}
+
+// Each restore brings back the retired field that had its number.
+internal spec fn has_restored(before: Record, after: Record, restores: [Restore]) -> Bool {
+  every restore in restores {
+    before.by_number.get(restore.number) is some(was)
+      and not was.is_live()
+      and after.by_number.get(restore.number) is some(field)
+      and field.is_live_as(restore.name)
+  }
+}
+
 // Finds the declarations that have no meaning, or that contradict each other.
 fn declaration_errors(record: Record, wanted: RecordSpec) -> List<Reason> {
   claim if result.is_empty() { renames_each_once(wanted.renames) }
   claim if result.is_empty() { lists_each_once(wanted.fields) and gives_each_once(wanted) }
+  claim if result.is_empty() {
+    restores_each_once(wanted.restores) and are_retired(wanted.restores, record)
+  }
 
   var reasons = List<Reason>(), listed = Set<Text>()
   for at, entry in wanted.fields {
@@ -162,7 +197,13 @@ fn declaration_errors(record: Record, wanted: RecordSpec) -> List<Reason> {
   }
 
   var restored = Set<Int>()
-  for restore in wanted.restores {
+  for at, restore in wanted.restores {
+    invariant if reasons.is_empty() {
+      restores_each_once(wanted.restores[..at])
+        and are_retired(wanted.restores[..at], record)
+        and every earlier in wanted.restores[..at] { restored.has(earlier.number) }
+    }
+
     if record.by_number.get(restore.number) is some(field) and not field.is_live() {
       if not restored.add(restore.number) { reasons.push(:declared_twice(field.name())) }
     } else {
@@ -216,6 +257,17 @@ fn Plan.new(wanted: RecordSpec) -> Plan {
 
   claim if gives_each_once(wanted) { result.is_one_to_one() }
   claim every name, _ in result.types { lists(wanted.fields, name) }
+  claim if restores_each_once(wanted.restores) {
+    every restore in wanted.restores { result.restores.get(restore.number) == restore.name }
+  }
+
+  claim if lists_each_once(wanted.fields) {
+    every field: Field {
+      if field.is_live() and is_left_alone(field, wanted) {
+        result.next_name(field) == field.name()
+      }
+    }
+  }
 
   Plan {
     types: Map.of(wanted.fields, entry => (entry.name, entry.type_name)),

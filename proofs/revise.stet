@@ -8,6 +8,18 @@ spec fn renames_each_once(renames: [Rename]) -> Bool {
   }
 }
 
+spec fn restores_each_once(restores: [Restore]) -> Bool {
+  every later in 0..restores.size {
+    every earlier in 0..later { restores[earlier].number != restores[later].number }
+  }
+}
+
+spec fn are_retired(restores: [Restore], record: Record) -> Bool {
+  every restore in restores {
+    record.by_number.get(restore.number) is some(field) and not field.is_live()
+  }
+}
+
 spec fn lists_each_once(entries: [FieldSpec]) -> Bool {
   every later in 0..entries.size {
     every earlier in 0..later { entries[earlier].name != entries[later].name }
@@ -101,4 +113,13 @@ spec fn adds_names_once(before: Record, after: Record) -> Bool {
         or field.origin.name != rival.origin.name
     }
   }
+}
+
+proof fn keeps_names_distinct(plan: Plan, before: Record, after: Record) {
+  require plan.is_one_to_one()
+  require every number, field in after.by_number {
+    before.by_number.get(number) is some(was) and plan.has_updated(was, field)
+  }
+
+  claim if before.knows_its_numbers() and before.has_distinct_names() { after.has_distinct_names() }
 }
