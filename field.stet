@@ -32,3 +32,10 @@ pub fn Field.is_published(self) -> Bool { @published_in is not none }
 internal spec fn Field.continues(self, before: Field) -> Bool {
   @origin == before.origin and (before.published_in is none or @published_in is not none)
 }
+
+// As well as that, it has every event that `before` had, and the same first release.
+internal spec fn Field.extends(self, before: Field) -> Bool {
+  @continues(before)
+    and @history.remembers(before.history)
+    and (before.published_in is none or @published_in == before.published_in)
+}

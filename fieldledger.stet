@@ -54,11 +54,11 @@ pub type Ledger {
 
 pub Ledger is Equal
 
-// Every number that `before` had, live or retired, still has the same meaning.
+// Every number that `before` had, live or retired, still has the same meaning, events and release.
 spec fn Ledger.keeps_all(self, before: Ledger) -> Bool {
   every record: Text, number: Int {
     if before.field(record, number) is some(was) {
-      @field(record, number) is some(field) and field.continues(was)
+      @field(record, number) is some(field) and field.extends(was)
     }
   }
 }

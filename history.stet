@@ -68,9 +68,14 @@ pub fn History.names(self) -> List<Text> {
 
 pub fn History.has_had(self, name: Str) -> Bool { @events.any(event => event.name == name) }
 
+internal spec fn History.remembers(self, before: History) -> Bool {
+  every event in before.events { @events.has(event) }
+}
+
 // Makes it live under this name. If it already is, nothing is recorded.
 internal fn History.set_name(edit self, revision: Str, name: Str) {
   claim @is_live() and @name() == name
+  claim @remembers(old self)
   claim every event in @events { event.name == name or (old @events).has(event) }
 
   if not @is_live() {
@@ -82,6 +87,7 @@ internal fn History.set_name(edit self, revision: Str, name: Str) {
 
 internal fn History.retire(edit self, revision: Str) {
   claim not @is_live()
+  claim @remembers(old self)
 
   if @is_live() { @add_event(revision, :retired, @name()) }
 }

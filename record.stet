@@ -30,10 +30,10 @@ internal spec fn Record.has_distinct_names(self) -> Bool {
   }
 }
 
-// Every number that `before` had, live or retired, still has the same meaning.
+// Every number that `before` had, live or retired, still has the same meaning, events and release.
 internal spec fn Record.keeps_all(self, before: Record) -> Bool {
   every number, was in before.by_number {
-    @by_number.get(number) is some(field) and field.continues(was)
+    @by_number.get(number) is some(field) and field.extends(was)
   }
 }
 

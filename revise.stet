@@ -326,7 +326,7 @@ fn Plan.carry_out(self, edit record: Record, revision: Str) {
 
 fn Plan.update(self, edit field: Field, revision: Str) {
   claim @has_updated(old field, field)
-  claim field.continues(old field)
+  claim field.extends(old field)
   claim if (old field).is_live() and @renames.get((old field).name()) is some(to) {
     field.is_live_as(to)
   }
