@@ -47,6 +47,8 @@ pub type Ledger {
 }
   // Each field has the number that it's found under, and the format allows that number.
   claim every _, record in @by_key { record.is_numbered(@numbering) }
+  // No field has two numbers.
+  claim every _, record in @by_key { record.has_distinct_origins() }
   // Every name that a record has had leads to it.
   claim every key, record in @by_key {
     every event in record.history.events { @keys.get(event.name) == key }
@@ -180,6 +182,10 @@ pub fn Ledger.apply(edit self, revision: Str, schema: [RecordSpec]) -> ignorable
 
   var next = copy self, problems = List<Problem>(), listed = Set<Text>()
   for at, wanted in schema {
+    invariant every _, record in next.by_key {
+      not problems.is_empty() or record.has_distinct_origins()
+    }
+
     invariant every name, key in @keys { next.keys.get(name) == key }
     invariant every key, was in @by_key {
       next.by_key.get(key) is some(record) and record.keeps_all(was)

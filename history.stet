@@ -68,6 +68,25 @@ pub fn History.names(self) -> List<Text> {
 
 pub fn History.has_had(self, name: Str) -> Bool { @events.any(event => event.name == name) }
 
+// Lists `holder` under every name in the history.
+internal fn index_names(edit holders: Map<Text, List<Int>>, history: History, holder: Int) {
+  claim is_indexed(holders, history, holder)
+  claim every name, before in old holders {
+    holders.get(name) is some(after) and every earlier in before { after.has(earlier) }
+  }
+
+  names = history.names()
+  for at, name in names {
+    invariant every done in names[..at] { holders.get(done) is some(found) and found.has(holder) }
+
+    holders.get_or_insert(name, []).push(holder)
+  }
+}
+
+internal spec fn is_indexed(holders: Map<Text, List<Int>>, history: History, holder: Int) -> Bool {
+  every event in history.events { holders.get(event.name) is some(found) and found.has(holder) }
+}
+
 internal spec fn History.remembers(self, before: History) -> Bool {
   every event in before.events { @events.has(event) }
 }
@@ -104,7 +123,9 @@ internal spec fn History.has_names_of(self, ours: History, theirs: History) -> B
 // Joins what two branches know. If one has seen all of the other's events, it has the last word.
 // Otherwise a retirement wins, and if they're both live under different names, this returns none.
 internal fn History.merged_with(self, other: History) -> History? {
-  claim if result is some(merged) { merged.has_names_of(self, other) }
+  claim if result is some(merged) {
+    merged.remembers(self) and merged.remembers(other) and merged.has_names_of(self, other)
+  }
 
   if self == other { return self }
 

@@ -9,6 +9,9 @@ internal data MergedRecord { record: Record, renumberings: List<Renumbering> }
 
 internal fn merge_records(ours: Record, theirs: Record, numbering: Numbering) -> MergedRecord
     fails MergeFailed {
+  proved require ours.knows_its_numbers() and ours.has_distinct_origins()
+  proved require theirs.knows_its_numbers() and theirs.has_distinct_origins()
+  claim if succeeds { result.record.has_distinct_origins() }
   claim if succeeds {
     result.record.keeps_published(ours) and result.record.keeps_published(theirs)
   }
@@ -141,22 +144,29 @@ fn number_conflicts(record: Str, ours: Record, theirs: Record) -> List<Conflict>
 // Adds what a branch knows of each field to `fields`, whose numbers aren't settled yet. Our branch
 // goes first.
 fn join_fields(edit fields: Map<Origin, Field>, record: Str, branch: Record) -> List<Conflict> {
-  claim every origin, was in old fields {
-    fields.get(origin) is some(field) and field.continues(was)
-  }
+  proved require is_keyed(fields) and branch.has_distinct_origins()
+  claim is_keyed(fields)
+  claim every origin, was in old fields { fields.get(origin) is some(field) and field.extends(was) }
 
-  claim if is_keyed(old fields) {
-    is_keyed(fields) and every _, was in branch.by_number {
-      fields.get(was.origin) is some(field) and field.continues(was)
-    }
+  claim if result.is_empty() {
+    every _, was in branch.by_number { has_joined(fields, old fields, was) }
   }
 
   var conflicts = List<Conflict>()
   numbers = branch.numbers()
   for at, number in numbers {
+    invariant every origin, was in old fields {
+      fields.get(origin) is some(field) and field.extends(was) and field.number == was.number
+    }
+
+    invariant every origin, _ in fields {
+      (old fields).has(origin)
+        or any done in numbers[..at] { branch.by_number.get(done)?.origin == origin }
+    }
+
     invariant every done in numbers[..at] {
-      if is_keyed(old fields) and branch.by_number.get(done) is some(was) {
-        fields.get(was.origin) is some(field) and field.continues(was)
+      if conflicts.is_empty() and branch.by_number.get(done) is some(was) {
+        has_joined(fields, old fields, was)
       }
     }
 
@@ -172,11 +182,29 @@ fn join_fields(edit fields: Map<Origin, Field>, record: Str, branch: Record) -> 
 }
 
 spec fn is_keyed(fields: Map<Origin, Field>) -> Bool {
-  every origin, field in fields { field.origin == origin }
+  every origin, field in fields {
+    field.origin == origin and field.history.has_had(origin.name)
+  }
+}
+
+// `fields` has all that a branch knew of the field `was`, and that agrees with `before`.
+spec fn has_joined(fields: Map<Origin, Field>, before: Map<Origin, Field>, was: Field) -> Bool {
+  fields.get(was.origin) is some(field)
+    and field.continues(was)
+    and field.history.remembers(was.history)
+    and match before.get(was.origin) {
+      some(our) => our.published_in is none or was.published_in is none or our.number == was.number
+      none => field == was
+    }
 }
 
 fn join_field(edit our: Field, record: Str, their: Field) -> List<Conflict> {
-  claim our.continues(old our)
+  claim our.extends(old our) and our.number == old our.number
+  claim if result.is_empty() { our.history.remembers(their.history) }
+  claim if result.is_empty() and (old our).is_published() and their.is_published() {
+    our.number == their.number
+  }
+
   claim if their.is_published() { our.is_published() }
 
   var conflicts = List<Conflict>()
@@ -230,6 +258,10 @@ fn has_reuse(branch: Map<Origin, Field>, taker: Field, holder: Field) -> Bool {
 // The numbers that have been settled so far, in both directions.
 type Places { origins: Map<Int, Origin> = Map(), numbers: Map<Origin, Int> = Map() }
   claim every origin, number in @numbers { @origins.get(number) == origin }
+  claim every _, origin in @origins { @numbers.has(origin) }
+  claim every method except [add_published] {
+    if (old self).places_each_once() { @places_each_once() }
+  }
   claim every method {
     every number, origin in old @origins { @origins.get(number) == origin }
   }
@@ -237,6 +269,23 @@ type Places { origins: Map<Int, Origin> = Map(), numbers: Map<Origin, Int> = Map
 spec fn Places.has_published(self, record: Record) -> Bool {
   every number, field in record.by_number {
     if field.published_in is not none { @origins.get(number) == field.origin }
+  }
+}
+
+spec fn Places.places_each_once(self) -> Bool {
+  every number, origin in @origins {
+    every other, rival in @origins { origin != rival or number == other }
+  }
+}
+
+// No field was published under one number on our branch, and another on theirs.
+spec fn agree_on_published(ours: Record, theirs: Record) -> Bool {
+  every number, our in ours.by_number {
+    every other, their in theirs.by_number {
+      if our.origin == their.origin and our.is_published() and their.is_published() {
+        number == other
+      }
+    }
   }
 }
 
@@ -248,6 +297,9 @@ spec fn Places.is_within(self, numbering: Numbering) -> Bool {
 fn Places.settle(record: Str, ours: Record, theirs: Record, numbering: Numbering) -> Places
     fails MergeFailed {
   proved require every number, _ in ours.by_number { not is_contested(ours, theirs, number) }
+  proved require ours.has_distinct_origins() and theirs.has_distinct_origins()
+  proved require agree_on_published(ours, theirs)
+  claim if succeeds { result.places_each_once() }
   claim if succeeds { result.has_published(ours) and result.has_published(theirs) }
   claim if succeeds and ours.is_numbered(numbering) and theirs.is_numbered(numbering) {
     result.is_within(numbering)
@@ -261,6 +313,7 @@ fn Places.settle(record: Str, ours: Record, theirs: Record, numbering: Numbering
   places.add_published(theirs)
   prove places.has_published(ours)
   prove places.has_published(theirs)
+  prove places.places_each_once()
   prove if is_numbered { places.is_within(numbering) }
   places.add_drafts(ours, theirs)
   prove if is_numbered { places.is_within(numbering) }
@@ -340,7 +393,7 @@ fn Places.numbered(self, fields: Map<Origin, Field>) -> Map<Int, Field> {
     result.get(number) is some(field)
       and field.number == number
       and fields.get(origin) is some(joined)
-      and field.continues(joined)
+      and field == Field { ..joined, number }
   }
 
   claim every number, _ in result { @origins.has(number) }

@@ -17,6 +17,15 @@ internal fn merge_each(
   theirs: Map<Text, Record>,
   numbering: Numbering,
 ) -> Merged {
+  proved require every _, record in ours {
+    record.knows_its_numbers() and record.has_distinct_origins()
+  }
+
+  proved require every _, record in theirs {
+    record.knows_its_numbers() and record.has_distinct_origins()
+  }
+
+  claim every _, record in result.by_key { record.has_distinct_origins() }
   claim every key, was in ours {
     result.by_key.get(key) is some(record) and record.keeps_published(was)
   }

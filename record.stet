@@ -1,7 +1,7 @@
 // Every number and name that one record type has used.
 
 import ./field { Field, Origin }
-import ./history { History }
+import ./history { History, index_names, is_indexed }
 import ./numbering { Numbering }
 
 pub type Record { internal history: History, internal by_number: Map<Int, Field> }
@@ -19,6 +19,15 @@ internal spec fn Record.is_numbered(self, numbering: Numbering) -> Bool {
 
 internal spec fn Record.knows_its_numbers(self) -> Bool {
   every number, field in @by_number { field.number == number }
+}
+
+// No field has two numbers. Each has had the name in its origin, which is how a new field's origin
+// is kept apart from theirs.
+internal spec fn Record.has_distinct_origins(self) -> Bool {
+  (every _, field in @by_number { field.history.has_had(field.origin.name) })
+    and every number, field in @by_number {
+      every other, rival in @by_number { field.origin != rival.origin or number == other }
+    }
 }
 
 // No two live fields have one name.
@@ -84,6 +93,9 @@ pub fn Record.live_numbers(self) -> Map<Text, Int> {
 
 internal fn Record.numbers(self) -> List<Int> {
   claim every number, _ in @by_number { result.has(number) }
+  claim every later in 0..result.size {
+    every earlier in 0..later { result[earlier] != result[later] }
+  }
 
   @by_number.keys().sorted()
 }
@@ -100,9 +112,16 @@ internal fn Record.by_origin(self) -> Map<Origin, Field> {
 
 // For each name that has ever been used, the numbers of the fields that have had it.
 internal fn Record.holders_by_name(self) -> Map<Text, List<Int>> {
+  claim every number, field in @by_number { is_indexed(result, field.history, number) }
+
   var holders = Map<Text, List<Int>>()
-  for number in @numbers() {
-    for name in @by_number[number].history.names() { holders.get_or_insert(name, []).push(number) }
+  ordered = @numbers()
+  for at, number in ordered {
+    invariant every done in ordered[..at] {
+      if @by_number.get(done) is some(field) { is_indexed(holders, field.history, done) }
+    }
+
+    index_names(edit holders, @by_number[number].history, number)
   }
 
   holders

@@ -17,6 +17,10 @@ internal fn revise(
 ) -> List<Reason> {
   claim record.keeps_all(old record)
   claim record.history == old record.history
+  claim if result.is_empty() and (old record).has_distinct_origins() {
+    record.has_distinct_origins()
+  }
+
   claim if (old record).is_numbered(numbering) { record.is_numbered(numbering) }
   claim if result.is_empty() { has_renamed(old record, record, wanted.renames) }
   claim if result.is_empty() { has_kept(old record, record, wanted) }
@@ -49,6 +53,10 @@ internal fn revise(
     }
   }
 
+  prove if before.has_distinct_origins() {
+    record.has_distinct_origins() and are_new(added, record)
+  }
+
   proof keeps_names_distinct(plan, before, record)
   prove if before.is_numbered(numbering) { record.is_numbered(numbering) }
   prove if reasons.is_empty() {
@@ -76,6 +84,7 @@ fn check_fields(
   }
 
   claim if lists_each_once(entries) { adds_each_once(result.1) }
+  claim if record.has_distinct_origins() { are_new(result.1, record) }
 
   holders = record.holders_by_name()
   var reasons = List<Reason>(), added = List<Addition>()
@@ -89,6 +98,7 @@ fn check_fields(
     }
 
     invariant if lists_each_once(entries) { adds_each_once(added) }
+    invariant if record.has_distinct_origins() { are_new(added, record) }
 
     number = kept.get(entry.name)
     past_holders = holders.get(entry.name) else []
@@ -359,9 +369,20 @@ fn mismatches(field: Field, entry: FieldSpec) -> List<Reason> {
 type Addition { origin: Origin, number: Int? }
 
 fn new_origin(record: Record, entry: FieldSpec, revision: Str, past_holders: [Int]) -> Origin {
-  namesakes = past_holders.map(holder => record.by_number[holder].origin)
+  claim result.name == entry.name and result.type_name == entry.type_name
+  claim every holder in past_holders { record.by_number.get(holder)?.origin != result }
+
+  namesakes = past_holders
+    .map(holder => record.by_number[holder].origin)
+    .sorted_by(namesake => namesake.repeat)
+
   var origin = Origin { revision, name: entry.name, type_name: entry.type_name }
-  for taken in namesakes.sorted_by(namesake => namesake.repeat) {
+  for at, taken in namesakes {
+    invariant origin.revision == revision
+      and origin.name == entry.name
+      and origin.type_name == entry.type_name
+    invariant every done in namesakes[..at] { done != origin }
+
     if taken == origin { origin.repeat += 1 }
   }
 
@@ -379,6 +400,12 @@ fn add_fields(edit record: Record, added: [Addition], numbering: Numbering) -> L
   }
 
   claim if adds_each_once(added) { adds_names_once(old record, record) }
+  claim if adds_each_once(added)
+      and are_new(added, old record)
+      and (old record).has_distinct_origins() {
+    record.has_distinct_origins()
+  }
+
   claim if (old record).is_numbered(numbering) { record.is_numbered(numbering) }
 
   var reasons = List<Reason>()

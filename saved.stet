@@ -50,7 +50,9 @@ fn saved_record(record: Record) -> SavedRecord {
 
 internal fn read_ledger(text: Str) -> (Numbering, List<Record>) fails Damaged {
   claim if succeeds {
-    every record in result.1 { record.is_numbered(result.0) }
+    every record in result.1 {
+      record.is_numbered(result.0) and record.has_distinct_origins()
+    }
   }
 
   // An unknown member is refused, since a misspelled `published_in` would free a number to move.
@@ -63,7 +65,9 @@ internal fn read_ledger(text: Str) -> (Numbering, List<Record>) fails Damaged {
 }
 
 fn read_record(saved: SavedRecord, numbering: Numbering) -> Record fails Damaged {
-  claim if succeeds { result.is_numbered(numbering) }
+  claim if succeeds {
+    result.is_numbered(numbering) and result.has_distinct_origins()
+  }
 
   history = History.of(saved.history) else fail Damaged { reason: "a record's history is broken" }
   if not history.is_live() {
@@ -72,6 +76,8 @@ fn read_record(saved: SavedRecord, numbering: Numbering) -> Record fails Damaged
 
   var by_number = Map<Int, Field>(), origins = Set<Origin>(), live_names = Set<Text>()
   for entry in saved.fields {
+    invariant every _, field in by_number { origins.has(field.origin) }
+
     place = "field {entry.number} of {history.name()}"
     field = read_field(entry) else fail Damaged { reason: "{place} has a broken history" }
     if by_number.has(field.number) { fail Damaged { reason: "{place} is listed twice" } }

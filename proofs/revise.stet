@@ -91,6 +91,12 @@ spec fn adds_each_once(added: [Addition]) -> Bool {
   }
 }
 
+spec fn are_new(added: [Addition], record: Record) -> Bool {
+  every addition in added {
+    every _, field in record.by_number { field.origin != addition.origin }
+  }
+}
+
 spec fn has_added(record: Record, addition: Addition) -> Bool {
   any _, field in record.by_number {
     field.origin == addition.origin
