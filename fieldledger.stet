@@ -47,8 +47,10 @@ pub type Ledger {
 }
   // Each field has the number that it's found under, and the format allows that number.
   claim every _, record in @by_key { record.is_numbered(@numbering) }
-  // No field has two numbers.
-  claim every _, record in @by_key { record.has_distinct_origins() }
+  // No field has two numbers, and no two live fields have one name.
+  claim every _, record in @by_key {
+    record.has_distinct_origins() and record.has_distinct_names()
+  }
   // Every name that a record has had leads to it.
   claim every key, record in @by_key {
     every event in record.history.events { @keys.get(event.name) == key }
@@ -141,12 +143,8 @@ pub fn Ledger.field(self, record: Str, number: Int) -> read Field? {
 
 // The number of the live field with this name.
 pub fn Ledger.number(self, record: Str, name: Str) -> Int? {
-  claim if result is some(number) {
-    @field(record, number) is some(field) and field.is_live_as(name)
-  }
-
   claim every number: Int {
-    if @field(record, number) is some(field) and field.is_live_as(name) { result is not none }
+    (result == number) == (@field(record, number) is some(field) and field.is_live_as(name))
   }
 
   for number, field in (try @record(record)).by_number {
@@ -183,7 +181,11 @@ pub fn Ledger.apply(edit self, revision: Str, schema: [RecordSpec]) -> ignorable
   var next = copy self, problems = List<Problem>(), listed = Set<Text>()
   for at, wanted in schema {
     invariant every _, record in next.by_key {
-      not problems.is_empty() or record.has_distinct_origins()
+      not problems.is_empty() or (record.has_distinct_origins() and record.has_distinct_names())
+    }
+
+    invariant every key, record in next.by_key {
+      every event in record.history.events { next.keys.get(event.name) == key }
     }
 
     invariant every name, key in @keys { next.keys.get(name) == key }
@@ -245,6 +247,10 @@ fn Ledger.retire_unlisted(edit self, listed: Set<Text>, revision: Str) {
   for key, edit record in @by_key {
     invariant every done, was in @by_key {
       _rest.has(done) or listed.has(done) or every _, field in was.by_number { not field.is_live() }
+    }
+
+    invariant every done, was in old @by_key {
+      @by_key.get(done) is some(now) and now.keeps_all(was)
     }
 
     if not listed.has(key) { record.retire_all(revision) }

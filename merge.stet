@@ -2,6 +2,7 @@
 
 import ./conflict { Conflict, MergeFailed, Renumbering, Side, shows_both }
 import ./field { Field, Origin }
+import ./history { index_names, is_indexed }
 import ./numbering { Numbering }
 import ./record { Record }
 
@@ -11,7 +12,10 @@ internal fn merge_records(ours: Record, theirs: Record, numbering: Numbering) ->
     fails MergeFailed {
   proved require ours.knows_its_numbers() and ours.has_distinct_origins()
   proved require theirs.knows_its_numbers() and theirs.has_distinct_origins()
-  claim if succeeds { result.record.has_distinct_origins() }
+  claim if succeeds {
+    result.record.has_distinct_origins() and result.record.has_distinct_names()
+  }
+
   claim if succeeds {
     result.record.keeps_published(ours) and result.record.keeps_published(theirs)
   }
@@ -56,6 +60,12 @@ internal fn merge_records(ours: Record, theirs: Record, numbering: Numbering) ->
   conflicts.append(join_fields(edit fields, name, theirs))
   conflicts.append(name_conflicts(name, fields.values(), [ours.by_origin(), theirs.by_origin()]))
   if not conflicts.is_empty() { fail MergeFailed { conflicts } }
+
+  prove every origin, field in fields {
+    every other, rival in fields {
+      if field.is_live() and rival.is_live_as(field.name()) { origin == other }
+    }
+  }
 
   places = Places.settle(name, ours, theirs, numbering)
   prove every _, was in ours.by_number {
@@ -224,15 +234,33 @@ fn join_field(edit our: Field, record: Str, their: Field) -> List<Conflict> {
 // Two live fields can't have one name. Nor can a live field have a name that a published one used
 // to have, unless a branch declared that reuse.
 fn name_conflicts(record: Str, fields: [Field], branches: [Map<Origin, Field>]) -> List<Conflict> {
+  claim if result.is_empty() {
+    every at in 0..fields.size { has_no_earlier_namesake(fields, at) }
+  }
+
   var holders = Map<Text, List<Int>>()
   for at, field in fields {
-    for name in field.history.names() { holders.get_or_insert(name, []).push(at) }
+    invariant every done in 0..at { is_indexed(holders, fields[done].history, done) }
+
+    index_names(edit holders, field.history, at)
   }
 
   var conflicts = List<Conflict>()
   for at, taker in fields {
+    invariant if conflicts.is_empty() {
+      every done in 0..at { has_no_earlier_namesake(fields, done) }
+    }
+
     if not taker.is_live() { continue }
-    for other in holders[taker.name()] {
+    others = holders[taker.name()]
+    spec was_empty = conflicts.is_empty()
+    for place, other in others {
+      invariant if conflicts.is_empty() {
+        was_empty and every done in others[..place] {
+          not (0 <= done < at and fields[done].is_live_as(taker.name()))
+        }
+      }
+
       holder = fields[other]
       is_conflict = if holder.is_live_as(taker.name()) {
         other < at  // Each pair is reported once, and a field isn't paired with itself.
@@ -245,6 +273,12 @@ fn name_conflicts(record: Str, fields: [Field], branches: [Map<Origin, Field>]) 
   }
 
   conflicts
+}
+
+spec fn has_no_earlier_namesake(fields: [Field], at: Int) -> Bool {
+  if 0 <= at < fields.size and fields[at].is_live() {
+    every earlier in 0..at { not fields[earlier].is_live_as(fields[at].name()) }
+  }
 }
 
 // Says whether the taker's name had already passed to it from the holder on this branch.

@@ -26,6 +26,10 @@ internal fn merge_each(
   }
 
   claim every _, record in result.by_key { record.has_distinct_origins() }
+  claim if have_distinct_names(ours) and have_distinct_names(theirs) {
+    have_distinct_names(result.by_key)
+  }
+
   claim every key, was in ours {
     result.by_key.get(key) is some(record) and record.keeps_published(was)
   }
@@ -128,4 +132,8 @@ spec fn is_made(
 
 spec fn are_numbered(records: Map<Text, Record>, numbering: Numbering) -> Bool {
   every _, record in records { record.is_numbered(numbering) }
+}
+
+spec fn have_distinct_names(records: Map<Text, Record>) -> Bool {
+  every _, record in records { record.has_distinct_names() }
 }

@@ -137,6 +137,12 @@ internal fn Record.publish(edit self, release: Str) {
     if field.is_live() { field.is_published() }
   }
 
+  claim @history == old @history
+  claim every number, field in @by_number {
+    (old @by_number).get(number) is some(was)
+      and field == Field { ..was, published_in: field.published_in }
+  }
+
   for _, edit field in @by_number {
     if field.is_live() and not field.is_published() { field.published_in = release }
   }

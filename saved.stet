@@ -51,7 +51,7 @@ fn saved_record(record: Record) -> SavedRecord {
 internal fn read_ledger(text: Str) -> (Numbering, List<Record>) fails Damaged {
   claim if succeeds {
     every record in result.1 {
-      record.is_numbered(result.0) and record.has_distinct_origins()
+      record.is_numbered(result.0) and record.has_distinct_origins() and record.has_distinct_names()
     }
   }
 
@@ -66,7 +66,7 @@ internal fn read_ledger(text: Str) -> (Numbering, List<Record>) fails Damaged {
 
 fn read_record(saved: SavedRecord, numbering: Numbering) -> Record fails Damaged {
   claim if succeeds {
-    result.is_numbered(numbering) and result.has_distinct_origins()
+    result.is_numbered(numbering) and result.has_distinct_origins() and result.has_distinct_names()
   }
 
   history = History.of(saved.history) else fail Damaged { reason: "a record's history is broken" }
@@ -77,6 +77,7 @@ fn read_record(saved: SavedRecord, numbering: Numbering) -> Record fails Damaged
   var by_number = Map<Int, Field>(), origins = Set<Origin>(), live_names = Set<Text>()
   for entry in saved.fields {
     invariant every _, field in by_number { origins.has(field.origin) }
+    invariant every _, field in by_number { not field.is_live() or live_names.has(field.name()) }
 
     place = "field {entry.number} of {history.name()}"
     field = read_field(entry) else fail Damaged { reason: "{place} has a broken history" }
