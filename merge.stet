@@ -1,5 +1,7 @@
 // Merges what two branches know of one record.
 
+part proofs/merge
+
 import ./conflict { Conflict, MergeFailed, Renumbering, Side, shows_both }
 import ./field { Field, Origin }
 import ./history { index_names, is_indexed }
@@ -69,7 +71,7 @@ internal fn merge_records(ours: Record, theirs: Record, numbering: Numbering) ->
 
   places = Places.settle(name, ours, theirs, numbering)
   prove every _, was in ours.by_number {
-    fields.get(was.origin) is some(field) and field.continues(was)
+    fields.get(was.origin) is some(field) and field.extends(was)
   }
 
   record = Record { history, by_number: places.numbered(fields) }
@@ -94,14 +96,23 @@ internal spec fn is_traced(
   number: Int,
   was: Field,
 ) -> Bool {
-  (merged.by_number.get(number) is some(field) and field.origin == was.origin)
+  (merged.by_number.get(number) is some(field) and inherits(field, side, was))
     or any move in moves {
       move.record == merged.name()
         and move.side == side
         and move.from == number
-        and move.field.origin == was.origin
+        and inherits(move.field, side, was)
         and merged.by_number.get(move.field.number) == move.field
     }
+}
+
+// It's the same field, with every event that this side knew of. If both sides published it, it
+// keeps our release.
+spec fn inherits(field: Field, side: Side, was: Field) -> Bool {
+  match side {
+    :ours => field.extends(was)
+    :theirs => field.continues(was) and field.history.remembers(was.history)
+  }
 }
 
 // The field that had the number `from` was unpublished, and now has another number, as `move` says.
@@ -191,23 +202,6 @@ fn join_fields(edit fields: Map<Origin, Field>, record: Str, branch: Record) -> 
   conflicts
 }
 
-spec fn is_keyed(fields: Map<Origin, Field>) -> Bool {
-  every origin, field in fields {
-    field.origin == origin and field.history.has_had(origin.name)
-  }
-}
-
-// `fields` has all that a branch knew of the field `was`, and that agrees with `before`.
-spec fn has_joined(fields: Map<Origin, Field>, before: Map<Origin, Field>, was: Field) -> Bool {
-  fields.get(was.origin) is some(field)
-    and field.continues(was)
-    and field.history.remembers(was.history)
-    and match before.get(was.origin) {
-      some(our) => our.published_in is none or was.published_in is none or our.number == was.number
-      none => field == was
-    }
-}
-
 fn join_field(edit our: Field, record: Str, their: Field) -> List<Conflict> {
   claim our.extends(old our) and our.number == old our.number
   claim if result.is_empty() { our.history.remembers(their.history) }
@@ -275,12 +269,6 @@ fn name_conflicts(record: Str, fields: [Field], branches: [Map<Origin, Field>]) 
   conflicts
 }
 
-spec fn has_no_earlier_namesake(fields: [Field], at: Int) -> Bool {
-  if 0 <= at < fields.size and fields[at].is_live() {
-    every earlier in 0..at { not fields[earlier].is_live_as(fields[at].name()) }
-  }
-}
-
 // Says whether the taker's name had already passed to it from the holder on this branch.
 fn has_reuse(branch: Map<Origin, Field>, taker: Field, holder: Field) -> Bool {
   branch.get(taker.origin) is some(taker_there)
@@ -309,17 +297,6 @@ spec fn Places.has_published(self, record: Record) -> Bool {
 spec fn Places.places_each_once(self) -> Bool {
   every number, origin in @origins {
     every other, rival in @origins { origin != rival or number == other }
-  }
-}
-
-// No field was published under one number on our branch, and another on theirs.
-spec fn agree_on_published(ours: Record, theirs: Record) -> Bool {
-  every number, our in ours.by_number {
-    every other, their in theirs.by_number {
-      if our.origin == their.origin and our.is_published() and their.is_published() {
-        number == other
-      }
-    }
   }
 }
 
@@ -444,6 +421,7 @@ fn moves(side: Side, before: Record, merged: Record, places: Places) -> List<Ren
       and field.origin == origin
   }
 
+  proved require all_inherit(merged, side, before)
   claim accounts_for(merged, result, side, before)
   claim if merged.keeps_published(before) {
     every move in result { move.side == side and is_real(move, before, merged) }
