@@ -39,3 +39,15 @@ internal spec fn Field.extends(self, before: Field) -> Bool {
     and @history.remembers(before.history)
     and (before.published_in is none or @published_in == before.published_in)
 }
+
+// This is `before`, except that if it was live and unpublished, `release` has published it.
+internal spec fn Field.is_release_of(self, before: Field, release: Str) -> Bool {
+  @number == before.number
+    and @origin == before.origin
+    and @history == before.history
+    and if before.is_live() and before.published_in is none {
+      @published_in == release
+    } else {
+      @published_in == before.published_in
+    }
+}

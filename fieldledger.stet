@@ -291,7 +291,21 @@ pub fn Ledger.publish(edit self, release: Str) {
     if @field(record, number) is some(field) and field.is_live() { field.published_in is not none }
   }
 
-  for _, edit record in @by_key { record.publish(release) }
+  // It changes nothing else, so a field that was retired before any release stays unpublished.
+  claim every record: Text, number: Int {
+    if @field(record, number) is some(field) {
+      (old self).field(record, number) is some(was) and field.is_release_of(was, release)
+    }
+  }
+
+  for _, edit record in @by_key {
+    invariant every key, now in @by_key {
+      (old @by_key).get(key) is some(was)
+        and if _rest.has(key) { identical(now, was) } else { now.is_release_of(was, release) }
+    }
+
+    record.publish(release)
+  }
 }
 
 // Takes in another branch's ledger, and returns the unpublished fields that had to be renumbered.

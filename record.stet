@@ -55,6 +55,12 @@ internal spec fn Record.keeps_published(self, before: Record) -> Bool {
   }
 }
 
+internal spec fn Record.is_release_of(self, before: Record, release: Str) -> Bool {
+  every number, field in @by_number {
+    before.by_number.get(number) is some(was) and field.is_release_of(was, release)
+  }
+}
+
 pub fn Record.name(self) -> Str { @history.name() }
 
 // The first name that it had, which is how the ledger knows it on every branch.
@@ -138,10 +144,7 @@ internal fn Record.publish(edit self, release: Str) {
   }
 
   claim @history == old @history
-  claim every number, field in @by_number {
-    (old @by_number).get(number) is some(was)
-      and field == Field { ..was, published_in: field.published_in }
-  }
+  claim @is_release_of(old self, release)
 
   for _, edit field in @by_number {
     if field.is_live() and not field.is_published() { field.published_in = release }
