@@ -1,4 +1,4 @@
-import fieldledger { Damaged, Ledger, Numbering, Span }
+import fieldledger { Damaged, FieldSpec, Ledger, Numbering, RecordSpec, Span }
 import ./helpers { branch, moving, published, record, renaming, user }
 
 // Files that were saved have to stay readable, so this text shouldn't change.
@@ -28,6 +28,22 @@ test "a ledger reads back, with its records' old names" {
   expect loaded == ledger and loaded.number("User", "id") == 1
 }
 
+test "any text and any number read back" (name: Text, type_name: Text, label: Text, number: Int) {
+  var ledger = Ledger.new(Numbering { first: Int.min_value() })
+  ledger.apply(label, [RecordSpec { name, fields: [FieldSpec { name, type_name, number }] }])
+  ledger.publish(label)
+  loaded = Ledger.from_json(ledger.to_json())
+  expect loaded == ledger and loaded.number(name, name) == number
+  expect loaded.field(name, number)?.published_in == label
+}
+
+test "equal ledgers have the same text, in whatever order they were built" {
+  var first = Ledger.new(), second = Ledger.new()
+  first.apply("v1", [user("a=1 b=2"), record("Order", "")])
+  second.apply("v1", [record("Order", ""), user("b=2 a=1")])
+  expect first == second and first.to_json() == second.to_json()
+}
+
 fn damage(from: Str, to: Str) -> Text {
   _ = Ledger.from_json(sample.replace(from, to)) catch damaged { return damaged.reason }
   "accepted"
@@ -41,6 +57,9 @@ test damage {
   `"v2","action":"added","name":"phone"`, `"v1","action":"added","name":"email"` =>
     "field 10 of User has another number too"
   `"step":1`, `"step":9223372036854775807`           => "field 1 of User has a broken history"
+  `"step":1`, `"step":2`                             => "field 1 of User has a broken history"
+  `"mail"}`, `"mail"},{"step":1,"revision":"v2","action":"renamed","name":"mail"}` =>
+    "field 1 of User has a broken history"
   `"renamed"`, `"added"`                             => "field 1 of User has a broken history"
   `"added","name":"Zone"`, `"retired","name":"Zone"` => "a record's history is broken"
   `"Zone"}`, `"Zone"},{"step":0,"revision":"v3","action":"added","name":"Area"}` =>
@@ -52,8 +71,17 @@ test damage {
 
 test "text that isn't a whole ledger is refused" {
   expect Ledger.from_json(each("", "\{}", "<<<<<<< HEAD\n" + sample)) fails Damaged { .. }
+  expect Ledger.from_json(sample.replace(`"format":1`, `"format":2`)) fails damaged
+    and "{damaged}" == "the ledger is damaged: its format is 2, and not 1"
   expect damage("published_in", "publishd_in").contains("publishd_in")
   expect damage(`,"fields":[]`, "").contains("fields")
+}
+
+// Merging the file by hand can leave both branches' lines, and either choice would be a guess.
+test "a member that's given twice is refused" {
+  expect damage(`"number":10`, `"number":10,"number":11`).contains("number")
+  expect damage(`"published_in":"1.0"`, `"published_in":"1.0","published_in":null`)
+    .contains("published_in")
 }
 
 test "a new field gets an origin of its own, whatever repeats the file has" {
