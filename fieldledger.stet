@@ -51,7 +51,8 @@ pub type Ledger {
   claim every _, record in @by_key {
     record.has_distinct_origins() and record.has_distinct_names()
   }
-  // Every name that a record has had leads to it.
+  // Every name leads to a record, and every name that a record has had leads to that one.
+  claim every _, key in @keys { @by_key.has(key) }
   claim every key, record in @by_key {
     every event in record.history.events { @keys.get(event.name) == key }
   }
@@ -361,6 +362,7 @@ pub fn Ledger.merge(edit self, theirs: Ledger) -> List<Renumbering> fails MergeF
 // The key for every name that either ledger knows, and a conflict for each that they disagree on.
 fn Ledger.joined_keys(self, theirs: Ledger) -> (Map<Text, Text>, List<Conflict>) {
   claim every name, key in @keys { result.0.get(name) == key }
+  claim every name, key in result.0 { @keys.get(name) == key or theirs.keys.get(name) == key }
   claim if result.1.is_empty() {
     every name, key in theirs.keys { result.0.get(name) == key }
   }
@@ -387,18 +389,27 @@ pub fn Ledger.to_json(self) -> Text { saved.write_ledger(@numbering, @records())
 pub fn Ledger.from_json(text: Str) -> Ledger fails Damaged {
   (numbering, records) = saved.read_ledger(text)
   var ledger = Ledger.new(numbering)
-  for record in take records {
-    for name in record.history.names() {
-      if ledger.keys.has(name) {
-        fail Damaged { reason: "two records have had the name {name}" }
-      }
+  for record in take records { ledger.load(record) }
+  ledger
+}
 
-      ledger.keys[name] = record.key()
-    }
+fn Ledger.load(edit self, take record: Record) fails Damaged {
+  proved require record.is_numbered(@numbering)
+  proved require record.has_distinct_origins() and record.has_distinct_names()
 
-    key: Text = record.key()
-    ledger.by_key[key] = record
+  names = record.history.names()
+  if names.first_where(name => @keys.has(name)) is some(name) {
+    fail Damaged { reason: "two records have had the name {name}" }
   }
 
-  ledger
+  key: Text = record.key()
+  for at, name in names {
+    invariant every done in names[..at] { @keys.get(done) == key }
+    invariant every other, its_key in old @keys { @keys.get(other) == its_key }
+    invariant every other, its_key in @keys { its_key == key or (old @keys).has(other) }
+
+    @keys[name] = key
+  }
+
+  @by_key[key] = record
 }
