@@ -52,6 +52,14 @@ test "a name that's reused for another type gets a new number" {
   expect ledger.apply("v3", [renaming("id:uuid", "", reused: "id")]).is_empty()
 }
 
+test "a name that two fields have had is reserved by the newer one" {
+  var ledger = published("id:int")
+  ledger.apply("v2", [renaming("id:uuid", "", reused: "id")])
+  ledger.apply("v3", [user("")])
+  expect refusal(ledger, [user("id")])
+    == "User: the name id is reserved by id = 2 (uuid, unpublished): added as id in v2, retired in v3"
+}
+
 test "a field that's added twice under one label is two fields" {
   var ledger = published("fax")
   ledger.apply("v1", [user("")])

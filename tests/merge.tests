@@ -102,6 +102,13 @@ test "a field of ours doesn't make room for one that we've already given a numbe
     == "f=1 g=3; User.g (theirs) moves from 1 to 3; User.f (theirs) moves from 2 to 1"
 }
 
+test "a field of ours doesn't make room by pushing out another of ours" {
+  ours = branch(Ledger.new(), "fix", user("f=1 g=2"))
+  theirs = branch(Ledger.new(), "fix", user("h=1 f=2"))
+  expect merging(ours, theirs)
+    == "f=1 g=2 h=3; User.h (theirs) moves from 1 to 3; User.f (theirs) moves from 2 to 1"
+}
+
 test "renames and retirements from both branches are kept" {
   ours = branch(published("a b c"), "left", renaming("x b c", "a>x"))
   theirs = branch(published("a b c"), "right", renaming("a y", "b>y"))
@@ -140,7 +147,11 @@ test "branches that disagree about a record's name fail" {
     ]
 
   theirs = branch(published("id"), "right", record("Account", "balance"))
-  expect merging(ours, theirs).starts_with("two records have had the name Account\n")
+  expect merging(ours, theirs).lines() == [
+    "two records have had the name Account",
+    "  ours:   added as User in v1, renamed to Account in left",
+    "  theirs: added as Account in right",
+  ]
 }
 
 test "a merge keeps to the format's numbers" {

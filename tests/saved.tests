@@ -50,23 +50,25 @@ fn damage(from: Str, to: Str) -> Text {
 }
 
 test damage {
-  `"format":1`, `"format":2`                         => "its format is 2, and not 1"
-  `"number":10`, `"number":1`                        => "field 1 of User is listed twice"
-  `"number":10`, `"number":5`                        => "field 5 of User isn't allowed"
-  `"phone"`, `"mail"`                                => "field 10 of User has another live field's name"
+  `"format":1`, `"format":2`                           => "its format is 2, and not 1"
+  `"number":10`, `"number":1`                          => "field 1 of User is listed twice"
+  `"number":10`, `"number":5`                          => "field 5 of User isn't allowed"
+  `"phone"`, `"mail"`                                  => "field 10 of User has another live field's name"
   `"v2","action":"added","name":"phone"`, `"v1","action":"added","name":"email"` =>
     "field 10 of User has another number too"
-  `"step":1`, `"step":9223372036854775807`           => "field 1 of User has a broken history"
-  `"step":1`, `"step":2`                             => "field 1 of User has a broken history"
+  `"step":1`, `"step":9223372036854775807`             => "field 1 of User has a broken history"
+  `"step":1`, `"step":2`                               => "field 1 of User has a broken history"
   `"mail"}`, `"mail"},{"step":1,"revision":"v2","action":"renamed","name":"mail"}` =>
     "field 1 of User has a broken history"
-  `"renamed"`, `"added"`                             => "field 1 of User has a broken history"
-  `"added","name":"Zone"`, `"retired","name":"Zone"` => "a record's history is broken"
+  `"renamed"`, `"added"`                               => "field 1 of User has a broken history"
+  `0,"revision":"v2","action":"added","name":"Zone"`,
+    `1,"revision":"v2","action":"added","name":"Zone"` => "a record's history is broken"
+  `"added","name":"Zone"`, `"retired","name":"Zone"`   => "a record's history is broken"
   `"Zone"}`, `"Zone"},{"step":0,"revision":"v3","action":"added","name":"Area"}` =>
     "a record's history is broken"
   `"Zone"}`, `"Zone"},{"step":1,"revision":"v3","action":"retired","name":"Zone"}` =>
     "Zone is retired, as no record is"
-  `"Zone"`, `"User"`                                 => "two records have had the name User"
+  `"Zone"`, `"User"`                                   => "two records have had the name User"
 }
 
 test "text that isn't a whole ledger is refused" {
