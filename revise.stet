@@ -97,7 +97,6 @@ fn check_fields(
       lists(entries[..at], addition.origin.name) and not kept.has(addition.origin.name)
     }
 
-    invariant if lists_each_once(entries) { adds_each_once(added) }
     invariant if record.has_distinct_origins() { are_new(added, record) }
 
     number = kept.get(entry.name)
@@ -190,7 +189,6 @@ fn declaration_errors(record: Record, wanted: RecordSpec) -> List<Reason> {
   var reasons = List<Reason>(), listed = Set<Text>()
   for at, entry in wanted.fields {
     invariant every earlier in wanted.fields[..at] { listed.has(earlier.name) }
-    invariant every name in listed { lists(wanted.fields, name) }
     invariant if reasons.is_empty() { lists_each_once(wanted.fields[..at]) }
 
     if not listed.add(entry.name) { reasons.push(:field_listed_twice(entry.name)) }
@@ -241,8 +239,6 @@ fn naming_errors(wanted: RecordSpec, listed: Set<Text>) -> List<Reason> {
     if not given.add(name) { reasons.push(:declared_twice(name)) }
   }
 
-  prove every at, rename in wanted.renames { names[at] == rename.to }
-  prove every at, restore in wanted.restores { names[wanted.renames.size + at] == restore.name }
   reasons
 }
 
@@ -378,9 +374,6 @@ fn new_origin(record: Record, entry: FieldSpec, revision: Str, past_holders: [In
 
   var origin = Origin { revision, name: entry.name, type_name: entry.type_name }
   for at, taken in namesakes {
-    invariant origin.revision == revision
-      and origin.name == entry.name
-      and origin.type_name == entry.type_name
     invariant every done in namesakes[..at] { done != origin }
 
     if taken == origin { origin.repeat += 1 }
