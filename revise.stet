@@ -58,6 +58,10 @@ internal fn revise(
   }
 
   proof keeps_names_distinct(plan, before, record)
+
+  // The proof is slow without these two steps.
+  prove have_free_names(added, record)
+  prove has_kept(before, record, wanted)
   prove if before.is_numbered(numbering) { record.is_numbered(numbering) }
   prove if reasons.is_empty() {
     every entry in wanted.fields { is_placed(entry, record, kept, added) }
@@ -400,6 +404,11 @@ fn add_fields(edit record: Record, added: [Addition], numbering: Numbering) -> L
   }
 
   claim if (old record).is_numbered(numbering) { record.is_numbered(numbering) }
+  claim if adds_each_once(added)
+      and have_free_names(added, old record)
+      and (old record).has_distinct_names() {
+    record.has_distinct_names()
+  }
 
   var reasons = List<Reason>()
 

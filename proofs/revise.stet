@@ -97,6 +97,12 @@ spec fn are_new(added: [Addition], record: Record) -> Bool {
   }
 }
 
+spec fn have_free_names(added: [Addition], record: Record) -> Bool {
+  every addition in added {
+    every _, field in record.by_number { not field.is_live_as(addition.origin.name) }
+  }
+}
+
 spec fn has_added(record: Record, addition: Addition) -> Bool {
   any _, field in record.by_number {
     field.origin == addition.origin
