@@ -12,6 +12,7 @@
 4. A merge loses no field, moves only unpublished ones, and tells me of each one that it moves.
 5. After a revision, the live fields are exactly my schema's. A revision that's refused changes nothing.
 6. A ledger that I save reads back the same, and one that contradicts itself is refused.
+7. The number that I look up for a name is that live field's, and my format allows it.
 
 ## Other rules that a user would notice
 - A new field gets the first allowed number above the highest in its record. Gaps are never filled, though a schema may choose a number in one.

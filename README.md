@@ -74,14 +74,38 @@ A merge also fails over names, which you can mend on a branch before you merge a
 
 ## What's proved
 
-- No revision or release changes which field a number belongs to, or its type, whether that field is live or retired. Nothing unpublishes a field, and `publish` publishes every live field.
-- When a revision is accepted, each field that it renames has its new name at its old number.
-- When a merge succeeds, each number that either ledger had published still belongs to the same field. If two different published fields of a record have one number, the merge fails.
-- In the merge of one record, each field of either branch keeps its number or has a renumbering that says where it went, and only unpublished fields have one.
-- A revision or a merge that fails leaves the ledger as it was.
+These hold for every call that returns. They say what an accepted revision or merge does, and not that any is accepted.
+
+**Every ledger,** whether it was revised, merged or loaded:
+- A field's `number` is the one that it's found under, and the format allows it.
+- Within a record, no field has two numbers, and no two live fields have one name.
+- Every name that a record has had finds that record.
+- `number` and `live_numbers` return a number just when the field that has it is live under that name.
+
+**Revisions and releases:**
+- None changes which field a number belongs to, or its type, whether that field is live or retired. None drops an event from a field's history, or changes a `published_in` that's set.
+- After a revision, the live fields are exactly the schema's, with its types and any numbers that it chose. A record that it leaves out has none.
+- A field that's renamed or restored has its new name at its old number. A live field also keeps its name and number if the schema still lists its name and type, and no rename or restore is about that name.
+- `publish` publishes every live field, and changes nothing else about any field.
+
+**Merges:**
+- Each number that either ledger had published still belongs to the same field, which is still published.
+- Every field of either ledger keeps its number, or has a renumbering that says where it went. It has all the events that either knew of, and keeps our `published_in` if we had one.
+- Each renumbering is of an unpublished field that did move as it says, in the record that it names.
+- If two different published fields of a record have one number, the merge fails, and a conflict holds both fields with their histories. That's so for every such number in every record. If the name belongs to a different record on each branch, only the failure is proved.
+
+A revision or a merge that fails leaves the ledger as it was.
 
 ## What's only tested
 
-That good revisions and merges are accepted, that the live fields end up as the schema lists them, which numbers are chosen, the rules about names, collecting the renumberings of all records, the histories and messages that a failure shows, and saving and loading. Besides examples, three branches revise, publish and merge at random beside a plain model, and a script takes 100,000 fields through every call in a few seconds.
+- That good revisions and merges are accepted, and which problems and other conflicts a failure lists.
+- Which allowed number a new or moved field gets, which of two unpublished fields moves, and that nothing moves needlessly.
+- The rules about reusing a name and renaming a record.
+- Whether a field is live after a merge, and under which name, and that a merge adds or publishes no field that neither branch had.
+- Which event a change records, and reading a field's name and state from its last event, as the proofs do too.
+- The `Change`s that a revision returns, `records()`, the order of `fields()`, and the text of every message, including the two histories.
+- That a saved ledger reads back the same, and that a file with a broken history is refused.
 
-Indexes and lookups that only a bug could break are checked at run time. Loading refuses a file that contradicts itself, but can't tell if someone has deleted a whole field from it.
+Besides examples, three branches revise, publish, merge and reload at random beside a plain model. They add, rename and drop records, choose numbers, run out of them, and use one label many times. A script takes 100,000 fields through every call in a few seconds.
+
+Indexes and lookups that only a bug could break are checked at run time. Loading refuses a file that contradicts itself, but can't tell if someone has deleted a whole field from it, or a field's last events or its `published_in`. A deleted part of the numbering reads as its default.
