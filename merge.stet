@@ -300,6 +300,10 @@ spec fn Places.places_each_once(self) -> Bool {
   }
 }
 
+spec fn Places.has_all(self, record: Record) -> Bool {
+  every _, field in record.by_number { @numbers.has(field.origin) }
+}
+
 spec fn Places.is_within(self, numbering: Numbering) -> Bool {
   every number, _ in @origins { numbering.allows(number) }
 }
@@ -309,8 +313,11 @@ fn Places.settle(record: Str, ours: Record, theirs: Record, numbering: Numbering
     fails MergeFailed {
   proved require every number, _ in ours.by_number { not is_contested(ours, theirs, number) }
   proved require ours.has_distinct_origins() and theirs.has_distinct_origins()
-  proved require agree_on_published(ours, theirs)
-  claim if succeeds { result.places_each_once() }
+  proved require theirs.knows_its_numbers() and agree_on_published(ours, theirs)
+  claim if succeeds {
+    result.has_all(ours) and result.has_all(theirs) and result.places_each_once()
+  }
+
   claim if succeeds { result.has_published(ours) and result.has_published(theirs) }
   claim if succeeds and ours.is_numbered(numbering) and theirs.is_numbered(numbering) {
     result.is_within(numbering)
@@ -386,10 +393,19 @@ fn Places.add_drafts(edit self, ours: Record, theirs: Record) {
 // Gives each field that's left a number that neither branch has used.
 fn Places.add_displaced(edit self, record: Str, ours: Record, theirs: Record, numbering: Numbering)
     fails MergeFailed {
+  proved require every number, _ in @origins {
+    ours.by_number.has(number) or theirs.by_number.has(number)
+  }
+
   claim every number, _ in @origins { (old @origins).has(number) or numbering.allows(number) }
+  claim if succeeds { @has_all(ours) and @has_all(theirs) }
 
   var highest = (ours.numbers() + theirs.numbers()).max()
-  for field in ours.fields() + theirs.fields() {
+  fields = ours.fields() + theirs.fields()
+  for at, field in fields {
+    invariant every number, _ in @origins { highest is some(top) and number <= top }
+    invariant every done in fields[..at] { @numbers.has(done.origin) }
+
     if @numbers.has(field.origin) { continue }
     number = numbering.next_after(highest)
       else fail MergeFailed { conflicts: [:out_of_numbers(record, field)] }
@@ -421,7 +437,7 @@ fn moves(side: Side, before: Record, merged: Record, places: Places) -> List<Ren
       and field.origin == origin
   }
 
-  proved require all_inherit(merged, side, before)
+  proved require places.has_all(before) and all_inherit(merged, side, before)
   claim accounts_for(merged, result, side, before)
   claim if merged.keeps_published(before) {
     every move in result { move.side == side and is_real(move, before, merged) }
@@ -434,6 +450,11 @@ fn moves(side: Side, before: Record, merged: Record, places: Places) -> List<Ren
       if before.by_number.get(done) is some(was) {
         is_traced(merged, renumberings, side, done, was)
       }
+    }
+
+    // The proof is slow without this.
+    invariant if merged.keeps_published(before) {
+      every move in renumberings { move.side == side and is_real(move, before, merged) }
     }
 
     origin = before.by_number[from].origin
