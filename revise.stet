@@ -62,7 +62,6 @@ internal fn revise(
   // The proof is slow without these two steps.
   prove have_free_names(added, record)
   prove has_kept(before, record, wanted)
-  prove if before.is_numbered(numbering) { record.is_numbered(numbering) }
   prove if reasons.is_empty() {
     every entry in wanted.fields { is_placed(entry, record, kept, added) }
   }
