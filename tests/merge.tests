@@ -56,6 +56,19 @@ test "both histories are shown even if the ledgers allow different numbers" {
   ]
 }
 
+test "both histories are shown even if the record's name belongs to two records" {
+  ours = branch(published("id"), "left", moving("User", "Account", "id"), "2.0")
+  theirs = branch(published("id"), "right", record("Account", "balance"), "1.1")
+  expect merging(ours, theirs).lines() == [
+    "two records have had the name Account",
+    "  ours:   added as User in v1, renamed to Account in left",
+    "  theirs: added as Account in right",
+    "Account: two published fields claim the number 1",
+    "  ours:   id = 1 (string, published in 1.0): added as id in v1",
+    "  theirs: balance = 1 (string, published in 1.1): added as balance in right",
+  ]
+}
+
 test "a merge reports the moves of every record" {
   expect merging(three_records("left", "a"), three_records("right", "b"))
     == "a=1 b=2; Cart.b (theirs) moves from 1 to 2; Order.b (theirs) moves from 1 to 2; "
