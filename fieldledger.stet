@@ -331,16 +331,14 @@ pub fn Ledger.merge(edit self, theirs: Ledger) -> List<Renumbering> fails MergeF
     }
   }
 
-  // The failure has both of those fields as they were, unless the branches disagree about which
-  // record has that name.
+  // The failure has both of those fields as they were.
   claim if fails MergeFailed(failure) {
     every record: Text, number: Int {
       if (old self).field(record, number) is some(our)
           and theirs.field(record, number) is some(their)
           and our.is_published()
           and their.is_published()
-          and our.origin != their.origin
-          and (old @keys).get(record) == theirs.keys.get(record) {
+          and our.origin != their.origin {
         shows_both(failure.conflicts, our, their)
       }
     }
