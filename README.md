@@ -92,7 +92,7 @@ These hold for every call that returns. They say what an accepted revision or me
 - Each number that either ledger had published still belongs to the same field, which is still published.
 - Every field of either ledger keeps its number, or has a renumbering that says where it went. It has all the events that either knew of, and keeps our `published_in` if we had one.
 - Each renumbering is of an unpublished field that did move as it says, in the record that it names.
-- If two different published fields of a record have one number, the merge fails, and a conflict holds both fields with their histories. That's so for every such number in every record. If the name belongs to a different record on each branch, only the failure is proved.
+- If two different published fields of a record have one number, the merge fails, and a conflict holds both fields with their histories. That's so for every such number in every record.
 
 A revision or a merge that fails leaves the ledger as it was.
 

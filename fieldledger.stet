@@ -6,7 +6,7 @@ import ./conflict as conflict_types
 import ./conflict { shows_both }
 import ./field as fields
 import ./history as histories
-import ./merge { is_real, is_traced }
+import ./merge { is_real, is_traced, number_conflicts, shows_contests }
 import ./merge_each { merge_each }
 import ./numbering as numberings
 import ./record as record_types
@@ -357,7 +357,7 @@ pub fn Ledger.merge(edit self, theirs: Ledger) -> List<Renumbering> fails MergeF
   merged.renumberings
 }
 
-// The key for every name that either ledger knows, and a conflict for each that they disagree on.
+// The key for every name that either ledger knows, and the conflicts over those they disagree on.
 fn Ledger.joined_keys(self, theirs: Ledger) -> (Map<Text, Text>, List<Conflict>) {
   claim every name, key in @keys { result.0.get(name) == key }
   claim every name, key in result.0 { @keys.get(name) == key or theirs.keys.get(name) == key }
@@ -365,20 +365,39 @@ fn Ledger.joined_keys(self, theirs: Ledger) -> (Map<Text, Text>, List<Conflict>)
     every name, key in theirs.keys { result.0.get(name) == key }
   }
 
+  claim every name, _ in theirs.keys { @shows_namesakes(result.1, theirs, name) }
+
   var keys = copy @keys, conflicts = List<Conflict>()
   for name, key in theirs.keys {
     invariant every done, its_key in theirs.keys {
       _rest.has(done) or not conflicts.is_empty() or keys.get(done) == its_key
     }
 
+    invariant every done, _ in theirs.keys {
+      _rest.has(done) or @shows_namesakes(conflicts, theirs, done)
+    }
+
     if @keys.get(name) is some(our_key) and our_key != key {
-      conflicts.push(:record_name_taken(name, @by_key[our_key].history, theirs.by_key[key].history))
+      our = @by_key[our_key]
+      their = theirs.by_key[key]
+      conflicts.push(:record_name_taken(name, our.history, their.history))
+      conflicts.append(number_conflicts(name, our, their))
     } else {
       keys[name] = key
     }
   }
 
   (keys, conflicts)
+}
+
+// If each ledger has a different record under this name, the conflicts show every number that both
+// of those published.
+spec fn Ledger.shows_namesakes(self, conflicts: [Conflict], theirs: Ledger, name: Str) -> Bool {
+  if @keys.get(name) != theirs.keys.get(name)
+      and @record(name) is some(our)
+      and theirs.record(name) is some(their) {
+    shows_contests(conflicts, our, their)
+  }
 }
 
 // The text to keep beside the schema. Equal ledgers have the same text.

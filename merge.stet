@@ -140,7 +140,7 @@ internal spec fn shows_contests(conflicts: [Conflict], ours: Record, theirs: Rec
   }
 }
 
-fn number_conflicts(record: Str, ours: Record, theirs: Record) -> List<Conflict> {
+internal fn number_conflicts(record: Str, ours: Record, theirs: Record) -> List<Conflict> {
   claim shows_contests(result, ours, theirs)
 
   var conflicts = List<Conflict>()

@@ -4,7 +4,7 @@ import fieldledger {
   Conflict, Ledger, Numbering, Origin, Reason, RecordSpec, Renumbering, Side, Span,
 }
 import random
-import ./model { KnownRecord, join, names, numbers_above }
+import ./model { KnownRecord, join, names, numbers_above, published_twice }
 
 // `allowed` spells out the ledger's numbering, as far as a run can get.
 data Branch { ledger: Ledger, allowed: List<Int>, known: List<KnownRecord> = [] }
@@ -191,7 +191,9 @@ fn Branch.conflicts_with(self, theirs: Branch) -> List<Text> {
   for name in record_names {
     our = @known.first_where(known => known.has_had(name)) else continue
     their = theirs.known.first_where(known => known.has_had(name)) else continue
-    if our.key != their.key { conflicts.push("{name} names two records") }
+    if our.key == their.key { continue }
+    conflicts.push("{name} names two records")
+    conflicts.extend(published_twice(our, their).map(conflict => "{name}: {conflict}"))
   }
 
   for (our, their) in @pairs(theirs) {
@@ -308,10 +310,14 @@ fn follow_moves(
 fn conflict_words(conflict: Conflict, ours: Branch, theirs: Branch) -> Text {
   match conflict {
     :number_published_twice(record, our, their) => {
-      expect ours.pairs(theirs).any(((left, right)) => {
-        join(left, right).record.name == record
-          and ours.ledger.field(left.key, our.number) == our
-          and theirs.ledger.field(left.key, our.number) == their
+      // One branch may not know the name that the other gave the record.
+      keys = ours.pairs(theirs)
+        .filter(((left, right)) => join(left, right).record.name == record)
+        .map(((left, _)) => left.key)
+
+      expect (keys + [record]).any(name => {
+        ours.ledger.field(name, our.number) == our
+          and theirs.ledger.field(name, our.number) == their
       })
 
       "{record}: {our.number} published twice"

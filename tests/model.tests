@@ -186,16 +186,8 @@ pub fn join(ours: KnownRecord, theirs: KnownRecord) -> Joined {
   }
 
   joined.record.events.add_all(theirs.events)
-  for our in ours.fields {
-    if our.is_published() and theirs.at(our.number) is some(rival) {
-      if rival.is_published() and rival.origin != our.origin {
-        joined.conflicts.push("{our.number} published twice")
-      }
-    }
-
-    joined.add(our, theirs.find(our.origin) else our)
-  }
-
+  joined.conflicts.extend(published_twice(ours, theirs))
+  for our in ours.fields { joined.add(our, theirs.find(our.origin) else our) }
   for their in theirs.fields {
     if ours.find(their.origin) is none { joined.add(their, their) }
   }
@@ -216,6 +208,18 @@ pub fn join(ours: KnownRecord, theirs: KnownRecord) -> Joined {
   }
 
   joined
+}
+
+// A few words for each number that the two records published as different fields.
+pub fn published_twice(ours: KnownRecord, theirs: KnownRecord) -> List<Text> {
+  ours.fields
+    .filter(our => {
+      our.is_published()
+        and theirs.at(our.number) is some(rival)
+        and rival.is_published()
+        and rival.origin != our.origin
+    })
+    .map(our => "{our.number} published twice")
 }
 
 fn Joined.add(edit self, our: Known, their: Known) {
