@@ -1,5 +1,5 @@
 import fieldledger { RecordSpec, Restore }
-import ./helpers { published, refusal, renaming, summary, user }
+import ./helpers { branch, published, refusal, renaming, summary, user }
 
 fn restoring(words: Str, number: Int, name: Str) -> RecordSpec {
   RecordSpec { ..user(words), restores: [Restore { number, name }] }
@@ -36,6 +36,16 @@ test "two fields can swap names, if the reuse is declared" {
 
   // It needn't be declared again.
   expect ledger.apply("v3", [user("a b")]).is_empty()
+}
+
+test "a swap that's left in for the next revision is refused" {
+  swap = renaming("a b", "a>b b>a", reused: "a b")
+  expect refusal(branch(published("a b"), "v2", swap, "2.0"), [swap]).lines() == [
+    "User: renaming a to b may have been done already, so give b its number to do it again: "
+      + "b = 1 (string, published in 1.0): added as a in v1, renamed to b in v2",
+    "User: renaming b to a may have been done already, so give a its number to do it again: "
+      + "a = 2 (string, published in 1.0): added as b in v1, renamed to a in v2",
+  ]
 }
 
 test "a rename onto a live field's name retires that field, if the reuse is declared" {
