@@ -13,6 +13,7 @@
 5. After a revision, the live fields are exactly my schema's. A revision that's refused changes nothing.
 6. A ledger that I save reads back the same, and one that contradicts itself is refused.
 7. The number that I look up for a name is that live field's, and my format allows it.
+8. A revision that I apply twice by mistake is refused the second time, or changes nothing.
 
 ## Other rules that a user would notice
 - A new field gets the first allowed number above the highest in its record. Gaps are never filled, though a schema may choose a number in one.
@@ -20,7 +21,7 @@
 - A record that's missing from the schema has all its fields retired, and keeps its numbers if it comes back.
 - A record's name never passes to another record, and lookups accept any name that it has had. Records that two branches added under one name are one record.
 - A merge fails if the branches gave one record different names, if two records have had one name, or if the ledgers' numberings differ. A ledger's numbering never changes.
-- A rename or a restore that's left in for the next revision is refused if there's nothing for it to act on. A swap that's left in swaps again. A reused name that isn't needed is ignored.
+- A rename or a restore that's left in for the next revision is refused, unless it renames a field to the name that it has. A reused name that isn't needed is ignored.
 - A record whose declarations make no sense is refused for those alone, and its other problems show once they're mended.
 - A field that's retired before any release has it stays unpublished. Its number and name stay reserved on its branch, but a merge may move it, and another branch's field may have its name.
 - If one branch retires a field while the other renames it, the merge retires it. It can be restored.

@@ -56,6 +56,8 @@ A `RecordSpec` can declare these, for that one revision:
 | Give a field a name that another has had, or replace a field by one of another type. The number doesn't go with the name | `reused_names: ["id"]` |
 | Rename the record. Without this, it's a new record whose numbers start again | `renamed_from: "User"` |
 
+A revision that's applied again, with its declarations left in, is refused or changes nothing. Swapping two names back looks just like a swap that was left in, so give each field its `number` to do that. The same goes for any rename from `a` to `b` where the field that's now `b` was once `a`.
+
 To adopt a schema that already has numbers, apply and publish its old versions in order, with each `number` given. The ledger can only protect the numbers that it has seen.
 
 ## Merging
@@ -100,7 +102,7 @@ A revision or a merge that fails leaves the ledger as it was.
 
 - That good revisions and merges are accepted, and which problems and other conflicts a failure lists.
 - Which allowed number a new or moved field gets, which of two unpublished fields moves, and that nothing moves needlessly.
-- The rules about reusing a name and renaming a record.
+- The rules about reusing a name and renaming a record, and that a revision does nothing when it's applied again.
 - Whether a field is live after a merge, and under which name, and that a merge adds or publishes no field that neither branch had.
 - Which event a change records, and reading a field's name and state from its last event, as the proofs do too.
 - The `Change`s that a revision returns, `records()`, the order of `fields()`, and the text of every message, including the two histories.

@@ -222,7 +222,23 @@ fn declaration_errors(record: Record, wanted: RecordSpec) -> List<Reason> {
     }
   }
 
-  reasons + naming_errors(wanted, listed)
+  reasons + naming_errors(wanted, listed) + repeated_renames(record, wanted, live)
+}
+
+// Finds the renames that may be left over from an earlier revision. If the old name has passed to
+// another field, as in a swap, one of those would give that field's number a new meaning. A schema
+// that has the field's number can only mean one field.
+fn repeated_renames(record: Record, wanted: RecordSpec, live: Map<Text, Int>) -> List<Reason> {
+  numbered =
+    Set.of(wanted.fields.filter(entry => entry.number is not none).map(entry => entry.name))
+  var reasons = List<Reason>()
+  for rename in wanted.renames {
+    if rename.from == rename.to or not live.has(rename.from) or numbered.has(rename.to) { continue }
+    holder = record.by_number[live.get(rename.to) else continue]
+    if holder.history.has_had(rename.from) { reasons.push(:already_renamed(rename.from, holder)) }
+  }
+
+  reasons
 }
 
 // Finds the declarations that give a field a name that isn't `listed`, or that another gets too.

@@ -41,6 +41,7 @@ pub type Reason =
   | name_taken(name: Text, holder: Field)
   | type_changed(wanted: Text, field: Field)
   | nothing_to_rename(from: Text)
+  | already_renamed(from: Text, holder: Field)
   | nothing_to_restore(number: Int)
   | not_in_schema(name: Text)
   | declared_twice(name: Text)
@@ -60,6 +61,9 @@ pub Reason is Shown {
       :name_taken(name, holder) => "the name {name} is reserved by {holder}"
       :type_changed(wanted, field) => "the type can't change to {wanted} for {field}"
       :nothing_to_rename(from) => "there's no live field {from} to rename"
+      :already_renamed(from, holder) =>
+        "renaming {from} to {holder.name()} may have been done already, "
+          + "so give {holder.name()} its number to do it again: {holder}"
       :nothing_to_restore(number) => "there's no retired field {number} to restore"
       :not_in_schema(name) => "a declaration needs the field {name}, which the schema doesn't list"
       :declared_twice(name) => "two declarations are about {name}"

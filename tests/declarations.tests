@@ -48,6 +48,16 @@ test "a swap that's left in for the next revision is refused" {
   ]
 }
 
+test "names can be swapped back, if the schema says which numbers it means" {
+  var ledger = branch(published("a b"), "v2", renaming("a b", "a>b b>a", reused: "a b"))
+  expect refusal(ledger, [renaming("a=2 b=1", "a>b b>a", reused: "a b")])
+      .count("the number can't change")
+    == 2
+
+  ledger.apply("v3", [renaming("a=1 b=2", "a>b b>a", reused: "a b")])
+  expect summary(ledger) == "a=1 b=2"
+}
+
 test "a rename onto a live field's name retires that field, if the reuse is declared" {
   var ledger = published("a b")
   expect refusal(ledger, [renaming("b", "a>b")]).contains("the name b is reserved by b = 2")

@@ -82,7 +82,13 @@ pub fn KnownRecord.revise(
   var free = @change_fields(edit rng, revision, edit revised.wanted)
   for known in @fields {
     name = known.name else continue
-    number: Int? = if rng.below(4) == 0 { known.number } else { none }
+
+    // A rename that may have been done already needs the field's number.
+    is_repeat = before.find(known.origin)?.name is some(from)
+      and from != name
+      and before.fields.any(was => was.name == name and was.has_had(from))
+
+    number: Int? = if is_repeat or rng.below(4) == 0 { known.number } else { none }
     revised.wanted.fields.push(FieldSpec { name, type_name: known.origin.type_name, number })
   }
 
