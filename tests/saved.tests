@@ -71,6 +71,20 @@ test damage {
   `"Zone"`, `"User"`                                   => "two records have had the name User"
 }
 
+// Each of these is put in place of the event that renames email to mail.
+test "a field's history that no branch could have made is refused" {
+  events = each(
+    `{"step":1,"revision":"v2","action":"restored","name":"mail"}`,
+    `{"step":1,"revision":"v2","action":"retired","name":"mail"}`,
+    `{"step":0,"revision":"v2","action":"added","name":"email"}`,
+    `{"step":1,"revision":"left","action":"retired","name":"email"},`
+      + `{"step":1,"revision":"right","action":"renamed","name":"mail"}`,
+  )
+
+  expect damage(`{"step":1,"revision":"v2","action":"renamed","name":"mail"}`, events)
+    == "field 1 of User has a broken history"
+}
+
 test "text that isn't a whole ledger is refused" {
   expect Ledger.from_json(each("", "\{}", "<<<<<<< HEAD\n" + sample)) fails Damaged { .. }
   expect Ledger.from_json(sample.replace(`"format":1`, `"format":2`)) fails damaged
