@@ -57,3 +57,40 @@ test "a retirement wins over a rename on another branch, whichever sorts last" {
   restored = renamed(merged, "v3", "b")
   expect retired.merged_with(restored) == restored
 }
+
+fn any_event(step: Int, revision: Str) -> Event {
+  Event { step, revision, action: each(Action.all), name: each("a", "b", "c") }
+}
+
+// The history with one more event, if a revision could have recorded that.
+fn followed_by(before: History, event: Event) -> History? {
+  var retired = copy before
+  retired.retire(event.revision)
+  [retired, renamed(before, event.revision, event.name)].first_where(
+    after => after.events == before.events + [event]
+  )
+}
+
+test "one branch's events are loaded just if revisions could have made them" {
+  var made = some(History.new("v1", "a")), events = copy History.new("v1", "a").events
+  for step in 1..=3 {
+    event = any_event(step, "v2")
+    events.push(event)
+    made = if made is some(before) { followed_by(before, event) } else { none }
+    expect History.of(events) == made
+  }
+}
+
+test "two branches' events are loaded just if a merge could have left them" {
+  base = History.new("v1", "a")
+  left = any_event(1, "left")
+  right = any_event(1, "right")
+  var merged: History? = none
+  if followed_by(base, left) is some(ours) and followed_by(base, right) is some(theirs) {
+    merged = ours.merged_with(theirs)
+  }
+
+  events = base.events + [left, right]
+  expect (History.of(events) is not none) == (merged?.events == events)
+  if merged is some(whole) { expect History.of(whole.events) == whole }
+}
