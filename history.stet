@@ -35,21 +35,46 @@ internal fn History.new(revision: Str, name: Str) -> History {
   History { events: [Event { step: 0, revision, action: :added, name }] }
 }
 
-// Returns none unless the events begin with an addition and are in order, with no step missing.
+// Returns none unless the events begin with an addition and are in order, and each could have come
+// after one of the step before.
 internal fn History.of(events: [Event]) -> History? {
   first = try events.first()
-  if first.step != 0 or first.action != :added { return none }
   for at in 1..events.size {
-    before = events[at - 1]
-    event = events[at]
-    if before.order() >= event.order() or event.step > before.step + 1 { return none }
-
-    // Two branches may each have added a record, but only under one name.
-    if (event.step == 0) != (event.action == :added) { return none }
-    if event.step == 0 and event.name != first.name { return none }
+    if events[at - 1].order() >= events[at].order() { return none }
   }
 
-  History { events }
+  steps = events.chunks_by(event => event.step)
+  for step, run in steps {
+    is_possible = run.all(event => {
+      event.step == step
+        and if step == 0 {
+          // Two branches may each have added a record, but only under one name.
+          event.action == :added and event.name == first.name
+        } else {
+          steps[step - 1].any(before => event.can_follow(before))
+        }
+    })
+
+    if not is_possible { return none }
+  }
+
+  // Where branches disagree, a merge fails or retires the field. It never lets the order decide.
+  history = History { events }
+  is_agreed = steps[steps.size - 1].all(event => {
+    event.action != :retired and event.name == history.name()
+  })
+
+  if is_agreed or not history.is_live() { history } else { none }
+}
+
+fn Event.can_follow(self, before: Event) -> Bool {
+  was_live = before.action != :retired
+  match @action {
+    :added => false
+    :renamed => was_live and @name != before.name
+    :retired => was_live and @name == before.name
+    :restored => not was_live
+  }
 }
 
 pub fn History.latest(self) -> read Event { @events[@events.size - 1] }

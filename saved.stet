@@ -96,6 +96,10 @@ fn read_record(saved: SavedRecord, numbering: Numbering) -> Record fails Damaged
 
 fn read_field(saved: SavedField) -> Field? {
   history = try History.of(saved.history)
+
+  // Unlike a record, a field is added only once, since another revision would add another field.
+  if history.events.count(event => event.action == :added) > 1 { return none }
+
   first = history.events[0]
   origin = Origin {
     revision: first.revision,
