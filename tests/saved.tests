@@ -105,3 +105,19 @@ test "a new field gets an origin of its own, whatever repeats the file has" {
   ledger.apply("v1", [renaming("mail email", "", reused: "email")])
   expect Ledger.from_json(ledger.to_json()) == ledger
 }
+
+// Git merges these two files without a conflict. It puts the line that the release added to field 2
+// in the trunk's field 2, which is another field.
+test "a file that git merged as text is refused" {
+  feature = branch(published("id"), "add-avatar", user("id avatar"))
+  var trunk = branch(published("id"), "add-phone", user("id phone")), release = copy feature
+  _ = trunk.merge(feature)
+  release.publish("beta")
+
+  added =
+    release.to_json().lines().first_where(line => line.contains("beta")) else panic("no release")
+  var lines = trunk.to_json().lines().map(line => "{line}")
+  at = lines.find_where(line => line.contains(`"number": 2`)) else panic("no field 2")
+  lines.insert(at + 3, added)
+  expect Ledger.from_json(lines.join("\n")) fails Damaged { .. }
+}
