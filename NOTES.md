@@ -11,7 +11,7 @@
 3. Two published fields that claim the same number make a merge fail, with both histories shown.
 4. A merge loses no field, moves only unpublished ones, and tells me of each one that it moves.
 5. After a revision, the live fields are exactly my schema's. A revision that's refused changes nothing.
-6. A ledger that I save reads back the same, and one that contradicts itself is refused.
+6. A ledger that I save reads back the same, and one that contradicts itself, or was edited or merged as text, is refused.
 7. The number that I look up for a name is that live field's, and my format allows it.
 8. A revision that I apply twice by mistake is refused the second time, or changes nothing.
 

@@ -62,6 +62,8 @@ To adopt a schema that already has numbers, apply and publish its old versions i
 
 ## Merging
 
+When two branches have both changed the saved ledger, git reports a conflict on its `checksum` line. Don't resolve that by hand or by choosing a side: load each branch's whole file, call `merge`, and save the result. Loading refuses a file that was edited or merged as text.
+
 Fields on two branches are the same field if they were added under the same `revision` label, with the same name and type. So give each change a label that other branches won't use, such as its ticket, and keep that label if you cherry-pick it.
 
 An unpublished field gives way to a published one, and between two unpublished ones, theirs moves. Each move is returned, as in `User.avatar (theirs) moves from 4 to 5`. Two published fields with one number fail the merge:
@@ -106,8 +108,10 @@ A revision or a merge that fails leaves the ledger as it was.
 - Whether a field is live after a merge, and under which name, and that a merge adds or publishes no field that neither branch had.
 - Which event a change records, and reading a field's name and state from its last event, as the proofs do too.
 - The `Change`s that a revision returns, `records()`, the order of `fields()`, and the text of every message, including the two histories.
-- That a saved ledger reads back the same, and that a file with a broken history is refused.
+- That a saved ledger reads back the same, and that a file that was edited or has a broken history is refused.
 
 Besides examples, three branches revise, publish, merge and reload at random beside a plain model. They add, rename and drop records, choose numbers, run out of them, and use one label many times. A script takes 100,000 fields through every call in a few seconds.
 
-Indexes and lookups that only a bug could break are checked at run time. Loading refuses a file that contradicts itself, but can't tell if someone has deleted a whole field from it, or a field's last events or its `published_in`. A deleted part of the numbering reads as its default.
+Indexes and lookups that only a bug could break are checked at run time.
+
+The checksum catches accidents, and not forgery. A file with `"format": 1` and no checksum, as earlier versions wrote, is refused only if it contradicts itself: a field, a last event or a `published_in` that's missing from it goes unnoticed, and a missing part of its numbering reads as the default. Saving it adds the checksum, after which earlier versions can't load it. Nothing notices if a whole file is replaced by an older one.

@@ -1,22 +1,30 @@
 // The ledger as a file. It's sorted, so that a revision makes a small diff.
 
+import crc
 import json { Json }
 import ./field { Field, Origin }
 import ./history { Event, History }
 import ./numbering { Numbering }
 import ./record { Record }
 
-// The text isn't a ledger, or is one that contradicts itself.
+// The text isn't a ledger, or is one that has been edited or contradicts itself.
 pub data Damaged { reason: Text }
 
 pub Damaged is Shown {
   fn text(self) -> Text { "the ledger is damaged: {@reason}" }
 }
 
-const format_version = 1
+// Format 1 is the same, but has no checksum.
+const format_version = 2
 
 // These lists have no defaults, so one that's been deleted isn't read as empty.
-data SavedLedger { format: Int, numbering: Numbering, records: List<SavedRecord> }
+data SavedLedger {
+  format: Int,
+  checksum: Text? = none,
+  numbering: Numbering,
+  records: List<SavedRecord>,
+}
+
 data SavedRecord is Json { history: List<Event>, fields: List<SavedField> }
 
 // The rest of a field's origin is in its first event.
@@ -32,8 +40,18 @@ SavedLedger is Json { is_saved = true }
 SavedField is Json { type_name as "type" }
 
 internal fn write_ledger(numbering: Numbering, records: [Record]) -> Text {
-  saved = SavedLedger { format: format_version, numbering, records: records.map(saved_record) }
+  var saved = SavedLedger { format: format_version, numbering, records: records.map(saved_record) }
+  saved.checksum = checksum_of(saved)
   json.pretty(json.encode(saved)) + "\n"
+}
+
+// Git can merge two files line by line into a ledger that's wrong and doesn't contradict itself.
+// With this in the file, it reports a conflict whenever both branches changed the ledger. It's of
+// the values, so line endings and indentation don't matter.
+fn checksum_of(saved: SavedLedger) -> Text {
+  require saved.checksum is none
+
+  crc.crc64(0, json.encode(saved)).hex(16)
 }
 
 fn saved_record(record: Record) -> SavedRecord {
@@ -56,9 +74,15 @@ internal fn read_ledger(text: Str) -> (Numbering, List<Record>) fails Damaged {
   }
 
   // An unknown member is refused, since a misspelled `published_in` would free a number to move.
-  saved = json.decode_strict<SavedLedger>(text) catch e { fail Damaged { reason: "{e}" } }
-  if saved.format != format_version {
-    fail Damaged { reason: "its format is {saved.format}, and not {format_version}" }
+  var saved = json.decode_strict<SavedLedger>(text) catch e { fail Damaged { reason: "{e}" } }
+  if not (1 <= saved.format <= format_version) {
+    fail Damaged { reason: "its format is {saved.format}, and not 1 or {format_version}" }
+  }
+
+  checksum = saved.checksum.take()
+  is_unchecked = saved.format == 1 and checksum is none
+  if not is_unchecked and checksum != checksum_of(saved) {
+    fail Damaged { reason: "its checksum doesn't match, so it was edited or merged as text" }
   }
 
   (saved.numbering, saved.records.map(record => read_record(record, saved.numbering)))

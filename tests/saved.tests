@@ -13,13 +13,28 @@ const sample = """
     \{"history":[\{"step":0,"revision":"v2","action":"added","name":"Zone"}],"fields":[]}]}
   """
 
+fn with_checksum(text: Str, checksum: Str) -> Text {
+  text.replace(`"format":1`, "\"format\":2,\"checksum\":\"{checksum}\"")
+}
+
 test "the saved format stays as it is" {
   var ledger = Ledger.new(Numbering { last: 99, excluded: [Span { first: 2, last: 9 }] })
   ledger.apply("v1", [user("email")])
   ledger.publish("1.0")
   ledger.apply("v2", [record("Zone", ""), renaming("phone mail", "email>mail")])
   expect Ledger.from_json(sample) == ledger
-  expect ledger.to_json().words().list().join("") == sample.words().list().join("")
+
+  checked = with_checksum(sample, "90e90336884570f1")
+  expect Ledger.from_json(checked) == ledger
+  expect Ledger.from_json(ledger.to_json().replace("\n", "\r\n")) == ledger
+  expect ledger.to_json().words().list().join("") == checked.words().list().join("")
+}
+
+// The checksum is of the JSON that we'd write, so a change in how that's escaped would lock users
+// out of their files.
+test "the checksum of a name that needs escaping stays as it is" {
+  text = sample.replace("Zone", `é\"\\/<\n\u0001😀`)
+  expect Ledger.from_json(with_checksum(text, "97b3197ecb1d3242")) == Ledger.from_json(text)
 }
 
 test "a ledger reads back, with its records' old names" {
@@ -50,7 +65,10 @@ fn damage(from: Str, to: Str) -> Text {
 }
 
 test damage {
-  `"format":1`, `"format":2`                           => "its format is 2, and not 1"
+  `"format":1`, `"format":3`                           => "its format is 3, and not 1 or 2"
+  `"format":1`, `"format":0`                           => "its format is 0, and not 1 or 2"
+  `"format":1`, `"format":2`                           => "its checksum doesn't match, so it was edited or merged as text"
+  `"format":1`, `"format":1,"checksum":"0"`            => "its checksum doesn't match, so it was edited or merged as text"
   `"number":10`, `"number":1`                          => "field 1 of User is listed twice"
   `"number":10`, `"number":5`                          => "field 5 of User isn't allowed"
   `"phone"`, `"mail"`                                  => "field 10 of User has another live field's name"
@@ -87,8 +105,8 @@ test "a field's history that no branch could have made is refused" {
 
 test "text that isn't a whole ledger is refused" {
   expect Ledger.from_json(each("", "\{}", "<<<<<<< HEAD\n" + sample)) fails Damaged { .. }
-  expect Ledger.from_json(sample.replace(`"format":1`, `"format":2`)) fails damaged
-    and "{damaged}" == "the ledger is damaged: its format is 2, and not 1"
+  expect Ledger.from_json(sample.replace(`"format":1`, `"format":3`)) fails damaged
+    and "{damaged}" == "the ledger is damaged: its format is 3, and not 1 or 2"
   expect damage("published_in", "publishd_in").contains("publishd_in")
   expect damage(`,"fields":[]`, "").contains("fields")
 }
