@@ -81,7 +81,7 @@ A merge also fails over names, which you can mend on a branch before you merge a
 These hold for every call that returns. They say what an accepted revision or merge does, and not that any is accepted.
 
 **Every ledger,** whether it was revised, merged or loaded:
-- A field's `number` is the one that it's found under, and the format allows it.
+- A field's `number` is the one that it's found under, and the format allows it. No call changes the `Numbering` that a ledger was made with.
 - Within a record, no field has two numbers, and no two live fields have one name.
 - Every name that a record has had finds that record.
 - `number` and `live_numbers` return a number just when the field that has it is live under that name.

@@ -47,6 +47,8 @@ pub type Ledger {
 }
   // Each field has the number that it's found under, and the format allows that number.
   claim every _, record in @by_key { record.is_numbered(@numbering) }
+  // What the format allows never changes.
+  claim every method { @numbering == old @numbering }
   // No field has two numbers, and no two live fields have one name.
   claim every _, record in @by_key {
     record.has_distinct_origins() and record.has_distinct_names()
@@ -128,6 +130,8 @@ pub Change is Shown {
 }
 
 pub fn Ledger.new(take numbering: Numbering = Numbering {}) -> Ledger {
+  claim result.numbering == numbering
+
   Ledger { numbering, by_key: Map(), keys: Map() }
 }
 
