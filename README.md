@@ -13,7 +13,7 @@ fn user(names: [Str]) -> RecordSpec {
   RecordSpec { name: "User", fields: names.map(name => FieldSpec { name, type_name: "string" }) }
 }
 
-fn main() {
+fn show_changes() {
   var ledger = Ledger.new(Numbering.protobuf())
   ledger.apply("first-schema", [user(["id", "email", "fax"])])
   ledger.publish("1.0")
@@ -21,6 +21,15 @@ fn main() {
   renames = [Rename { from: "email", to: "mail" }]
   schema = [RecordSpec { ..user(["id", "mail", "phone"]), renames }]
   for change in ledger.apply("contact-details", schema) { Console.print("{change}") }
+}
+
+fn main() -> u8 {
+  show_changes() catch failure {
+    Console.print("{failure}")
+    return 1
+  }
+
+  0
 }
 ```
 
@@ -41,7 +50,7 @@ Keep `ledger.to_json()` in version control beside the schema, and **call `publis
 | `record(name)`, `records()` | Return record types. A record's `fields()` are all that it has ever had. |
 | `to_json()`, `Ledger.from_json(text)` | Save and load. Loading fails with `Damaged`. |
 
-Each failure prints as a message for a person, and has cases for a program to match (schema.stet and conflict.stet).
+Each failure prints as a message for a person, and has cases for a program to match (schema.stet and conflict.stet). Catch and print it, as above. If it's logged, or left to end `main`, Stet puts it on one line and cuts it at 1,000 bytes, which can lose a history.
 
 ## Changing a schema
 
