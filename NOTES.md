@@ -4,6 +4,9 @@
 - **When are fields on two branches the same field?** The spec doesn't say. Here they are if they were added under the same revision label, with the same name and type. So a cherry-picked change merges, and two branches that each publish their own `status` as number 4 don't.
 - **Is a type part of a number's meaning?** Here it is, and types are compared as text. Widening `int32` to `int64` takes a new number, unless the caller spells both the same way.
 - **May a name be reused?** The spec only forbids reusing numbers. Here it's refused unless the revision declares it, and the number never goes with the name.
+- **Should a record's name be reserved before it's published?** Here it is, and a record is known by its first name. So if one branch renames a record to a name that another branch adds, they can never be merged, even after renaming again. And two unrelated records that were added under one name can't be kept apart. The alternative is to give records origins, as fields have.
+- **Should a restore win over another branch's retirement?** Here the retirement wins unless the restoring branch had merged it, and the merge doesn't report that. The next revision is refused until it restores the field again. The alternative is to let the restore win, or to fail the merge.
+- **Should a ledger be editable by hand?** Here it has a checksum, since git can merge its text into a wrong ledger. To edit one anyway, set `format` to 1 and delete the checksum.
 
 ## Rules that must always hold
 1. A published number never changes meaning, however long ago it was retired.
@@ -20,7 +23,8 @@
 - A schema can't change an existing field's number, even if it's unpublished. Only a merge moves one.
 - A record that's missing from the schema has all its fields retired, and keeps its numbers if it comes back.
 - A record's name never passes to another record, and lookups accept any name that it has had. Records that two branches added under one name are one record.
-- A merge fails if the branches gave one record different names, if two records have had one name, or if the ledgers' numberings differ. A ledger's numbering never changes.
+- A merge fails if the branches gave one record different names, if two records have had one name, or if the ledgers' numberings differ. Numberings are compared as they're written, so the order of `excluded` matters. A span whose `first` is above its `last` excludes nothing.
+- If two branches each added a record, or made one rename, under different labels, and just one of them then renames it, that also counts as giving it different names. Have the other follow.
 - A rename or a restore that's left in for the next revision is refused, unless it renames a field to the name that it has. A reused name that isn't needed is ignored.
 - A record whose declarations make no sense is refused for those alone, and its other problems show once they're mended.
 - A field that's retired before any release has it stays unpublished. Its number and name stay reserved on its branch, but a merge may move it, and another branch's field may have its name.

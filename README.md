@@ -45,7 +45,7 @@ Keep `ledger.to_json()` in version control beside the schema, and **call `publis
 | `apply(revision, schema)` | Takes the whole new schema. Keeps the numbers of existing fields, numbers new ones, retires missing ones, and returns the `Change`s. Fails with `Refused`, which lists the problems. |
 | `publish(release)` | Fixes the number of every live field for good. |
 | `merge(theirs)` | Takes in another branch's ledger, and returns the `Renumbering`s. Fails with `MergeFailed`, which lists the conflicts. |
-| `number(record, name)` | Returns a live field's number. To get them all, use a record's `live_numbers()`. |
+| `number(record, name)` | Returns a live field's number. It searches the record, so to get them all, use the record's `live_numbers()`. |
 | `field(record, number)` | Returns the field that has a number, live or retired, with its history. |
 | `record(name)`, `records()` | Return record types. A record's `fields()` are all that it has ever had. |
 | `to_json()`, `Ledger.from_json(text)` | Save and load. Loading fails with `Damaged`. |
@@ -83,7 +83,7 @@ An unpublished field gives way to a published one, and between two unpublished o
 
 Those ledgers can never be merged, since data with both meanings may exist, and nor can two that published one field under different numbers.
 
-A merge also fails over names, which you can mend on a branch before you merge again. If the branches renamed one field differently, have one follow the other. If a live field has another live field's name, or one that a published field used to have, rename or remove the unpublished one. If both are published, neither may keep the name.
+A merge also fails over names, most of which you can mend on a branch before you merge again. If the branches renamed one field or record differently, have one follow the other. If a live field has another live field's name, or one that a published field used to have, rename or remove the unpublished one. If both are published, neither may keep the name. But if two records have had one name, no revision mends it. One branch has to go back to its ledger from before it used that name, which is only safe if it has published nothing since.
 
 ## What's proved
 
@@ -115,6 +115,7 @@ A revision or a merge that fails leaves the ledger as it was.
 - Which allowed number a new or moved field gets, which of two unpublished fields moves, and that nothing moves needlessly.
 - The rules about reusing a name and renaming a record, and that a revision does nothing when it's applied again.
 - Whether a field is live after a merge, and under which name, and that a merge adds or publishes no field that neither branch had.
+- That a new field starts unpublished, with the revision's label in its origin. The proofs take two fields to be the same just if their origins are.
 - Which event a change records, and reading a field's name and state from its last event, as the proofs do too.
 - The `Change`s that a revision returns, `records()`, the order of `fields()`, and the text of every message, including the two histories.
 - That a saved ledger reads back the same, and that a file that was edited or has a broken history is refused.
