@@ -1,9 +1,5 @@
 import fieldledger { RecordSpec, Restore }
-import ./helpers { branch, published, refusal, renaming, summary, user }
-
-fn restoring(words: Str, number: Int, name: Str) -> RecordSpec {
-  RecordSpec { ..user(words), restores: [Restore { number, name }] }
-}
+import ./helpers { branch, published, refusal, renaming, restoring, summary, user }
 
 test "a renamed field keeps its number, and its old name is reserved" {
   var ledger = published("id email")

@@ -1,4 +1,4 @@
-import fieldledger { FieldSpec, Ledger, RecordSpec, Refused, Rename }
+import fieldledger { FieldSpec, Ledger, RecordSpec, Refused, Rename, Restore }
 
 // Makes a record from words such as "id", "age:int" and "fax=3". A type is "string" unless it's
 // given.
@@ -24,6 +24,10 @@ pub fn renaming(words: Str, renames: Str, reused: Str = "") -> RecordSpec {
     }),
     reused_names: reused.words().map(word => "{word}"),
   }
+}
+
+pub fn restoring(words: Str, number: Int, name: Str) -> RecordSpec {
+  RecordSpec { ..user(words), restores: [Restore { number, name }] }
 }
 
 pub fn moving(from: Str, to: Str, words: Str) -> RecordSpec {

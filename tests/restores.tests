@@ -1,0 +1,94 @@
+// Merges of a field that's live on one branch and retired on the other.
+
+import fieldledger { Ledger }
+import ./helpers { branch, merging, published, renaming, restoring, summary, user }
+
+fn without_fax(revision: Str) -> Ledger { branch(published("id fax"), revision, user("id")) }
+
+fn merged(ours: Ledger, theirs: Ledger) -> Ledger {
+  var ledger = copy ours
+  expect ledger.merge(theirs).is_empty()
+  ledger
+}
+
+// Either way round, the merge leaves these fields, reads back, and can be repeated.
+fn expect_merge(a: Ledger, b: Ledger, fields: Str) {
+  for (ours, theirs) in [(a, b), (b, a)] {
+    ledger = merged(ours, theirs)
+    expect summary(ledger) == fields
+    expect Ledger.from_json(ledger.to_json()) == ledger
+    expect merged(ledger, theirs) == ledger
+  }
+}
+
+test "a restore survives a merge with a branch that also removed the field" {
+  var b = without_fax("b1")
+  var a = merged(without_fax("a1"), b)
+  b = branch(b, "b2", restoring("id fax", 2, "fax"), "2.0")
+  expect_merge(a, b, "id=1 fax=2")
+
+  a = merged(a, b)
+  expect a.number("User", "fax") == 2
+  expect a.apply("a2", [user("id fax")]).is_empty()
+
+  // A removal that comes after the restore wins.
+  expect_merge(a, branch(b, "b3", user("id")), "id=1 (fax=2)")
+}
+
+// With the later label, B's merge records a retirement of its own.
+test "a restore survives a branch that has no revision that we lack" {
+  var c = without_fax("c1")
+  a = branch(published("id fax"), each("a1", "z1"), renaming("id fx", "fax>fx"))
+  b = merged(c, a)
+  c = merged(c, branch(a, "a2", user("id")))
+  c = branch(c, "c2", restoring("id fx", 2, "fx"))
+  expect_merge(c, b, "id=1 fx=2")
+}
+
+test "a restored field has the name that it was restored under" {
+  a = branch(without_fax("a1"), "a2", restoring("id telefax", 2, "telefax"))
+  b = without_fax("b1")
+  expect_merge(a, b, "id=1 telefax=2")
+
+  ledger = merged(a, b)
+  expect ledger.number("User", "fax") is none
+  expect ledger.field("User", 2) is some(field)
+    and "{field.history}"
+      == "added as fax in v1, retired in a1, retired in b1, restored as telefax in a2"
+}
+
+test "a restored field can't share its name with the other branch's new one" {
+  a = branch(without_fax("a1"), "a2", restoring("id fax", 2, "fax"))
+  b = branch(without_fax("b1"), "b2", renaming("id fax", "", reused: "fax"))
+  expect merging(a, b).starts_with("User: two fields claim the name fax\n")
+  expect_merge(branch(a, "a3", user("id")), b, "id=1 (fax=2) fax=3")
+}
+
+test "a removal still beats a rename" {
+  b = branch(published("id fax"), "b1", renaming("id telefax", "fax>telefax"))
+  expect_merge(without_fax("a1"), b, "id=1 (telefax=2)")
+}
+
+// A merge labels its own events "a merge", but so may a revision.
+test "a restore survives a longer history, whatever its label" {
+  a = branch(without_fax("a1"), each("a2", "z2", "a merge"), restoring("id fax", 2, "fax"))
+  b = branch(published("id fax"), "b1", renaming("id fx", "fax>fx"))
+  expect_merge(a, branch(b, "b2", user("id")), "id=1 fax=2")
+
+  longer = branch(branch(b, "b2", renaming("id fy", "fx>fy")), "b3", user("id"))
+  expect_merge(a, longer, "id=1 fax=2")
+
+  // What the merge recorded isn't another restore, so it doesn't beat A's next removal.
+  expect merged(merged(a, longer), branch(a, "a3", user("id"))).number("User", "fax") is none
+}
+
+test "an unpublished field stays restored, even if it has to move" {
+  draft = branch(published("id"), "add-fax", user("id fax"))
+  a = branch(branch(draft, "a1", user("id")), "a2", restoring("id fax", 2, "fax"))
+  b = branch(draft, "b1", user("id"))
+  expect_merge(a, b, "id=1 fax=2")
+
+  var released = branch(published("id"), "add-pin", user("id pin"), "1.1")
+  _ = released.merge(b)
+  expect merging(a, released) == "id=1 pin=2 fax=3; User.fax (ours) moves from 2 to 3"
+}
