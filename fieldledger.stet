@@ -7,7 +7,7 @@ import ./conflict { shows_both }
 import ./field as fields
 import ./history as histories
 import ./merge { is_real, is_traced, number_conflicts, shows_contests }
-import ./merge_each { merge_each }
+import ./merge_each { are_settled, merge_each }
 import ./numbering as numberings
 import ./record as record_types
 import ./revise { follows, has_kept, has_renamed, has_restored, revise }
@@ -85,6 +85,26 @@ spec fn Ledger.accounts_for(self, moves: [Renumbering], side: Side, before: Ledg
     if before.field(name, number) is some(was) {
       @record(name) is some(record) and is_traced(record, moves, side, number, was)
     }
+  }
+}
+
+// No field that's live in `before` is retired here, if it has a restore that `other` doesn't hold.
+spec fn Ledger.keeps_restored(self, before: Ledger, other: Ledger) -> Bool {
+  every key, record in before.by_key {
+    every _, was in record.by_number {
+      every event in was.history.events {
+        if was.is_live() and event.action == :restored and not other.holds(key, was.origin, event) {
+          @by_key.get(key) is some(merged)
+            and every _, field in merged.by_number { field.origin != was.origin or field.is_live() }
+        }
+      }
+    }
+  }
+}
+
+spec fn Ledger.holds(self, key: Text, origin: Origin, event: Event) -> Bool {
+  @by_key.get(key) is some(record) and any _, field in record.by_number {
+    field.origin == origin and field.history.events.has(event)
   }
 }
 
@@ -320,6 +340,11 @@ pub fn Ledger.merge(edit self, theirs: Ledger) -> List<Renumbering> fails MergeF
   claim if fails { identical(self, old self) }
   claim if succeeds {
     @accounts_for(result, :ours, old self) and @accounts_for(result, :theirs, theirs)
+  }
+
+  claim if succeeds { are_settled(@by_key, old @by_key, theirs.by_key) }
+  claim if succeeds {
+    @keeps_restored(old self, theirs) and @keeps_restored(theirs, old self)
   }
 
   claim if succeeds {

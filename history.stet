@@ -145,12 +145,40 @@ internal spec fn History.has_names_of(self, ours: History, theirs: History) -> B
   every event in @events { ours.has_had(event.name) or theirs.has_had(event.name) }
 }
 
+// It holds a restore that `other` doesn't.
+spec fn History.has_restore_beyond(self, other: History) -> Bool {
+  any event in @events { event.action == :restored and not other.events.has(event) }
+}
+
+// It's live, and named, as a merge of these two should decide, and the merge added no restore.
+internal spec fn History.settles(self, ours: History, theirs: History) -> Bool {
+  @has_restores_of(ours, theirs)
+    and if ours.is_live() and theirs.is_live() {
+      @is_live() and (@name() == ours.name() or @name() == theirs.name())
+    } else if ours.is_live() and ours.has_restore_beyond(theirs) {
+      @is_live() and @name() == ours.name()
+    } else if theirs.is_live() and theirs.has_restore_beyond(ours) {
+      @is_live() and @name() == theirs.name()
+    } else {
+      not @is_live()
+    }
+}
+
+// Each of its restores is one that `ours` or `theirs` holds.
+spec fn History.has_restores_of(self, ours: History, theirs: History) -> Bool {
+  every event in @events {
+    event.action != :restored or ours.events.has(event) or theirs.events.has(event)
+  }
+}
+
 // Joins what two branches know. If one has seen all of the other's events, it has the last word.
 // Otherwise a retirement wins, and if they're both live under different names, this returns none.
 internal fn History.merged_with(self, other: History) -> History? {
   claim if result is some(merged) {
     merged.remembers(self) and merged.remembers(other) and merged.has_names_of(self, other)
   }
+
+  claim if result is some(merged) { merged.settles(self, other) }
 
   if self == other { return self }
 

@@ -130,6 +130,23 @@ spec fn is_made(
   side.get(key) is some(before) and is_real(move, before, merged)
 }
 
+// Each record settles the fields of both branches, or is as the only branch that has it left it.
+internal spec fn are_settled(
+  merged: Map<Text, Record>,
+  ours: Map<Text, Record>,
+  theirs: Map<Text, Record>,
+) -> Bool {
+  every key, record in merged { is_joined(record, ours.get(key), theirs.get(key)) }
+}
+
+spec fn is_joined(record: Record, ours: Record?, theirs: Record?) -> Bool {
+  match (ours, theirs) {
+    (some(our), some(their)) => record.settles(our, their)
+    (some(only), none) | (none, some(only)) => identical(record, only)
+    (none, none) => false
+  }
+}
+
 spec fn are_numbered(records: Map<Text, Record>, numbering: Numbering) -> Bool {
   every _, record in records { record.is_numbered(numbering) }
 }

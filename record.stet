@@ -55,6 +55,32 @@ internal spec fn Record.keeps_published(self, before: Record) -> Bool {
   }
 }
 
+// A field that both branches have is live, and named, as their histories decide. One that only one
+// of them has keeps its history.
+internal spec fn Record.settles(self, ours: Record, theirs: Record) -> Bool {
+  every _, field in @by_number { is_settled(field, ours, theirs) }
+}
+
+internal spec fn is_settled(field: Field, ours: Record, theirs: Record) -> Bool {
+  (every _, our in ours.by_number {
+    every _, their in theirs.by_number {
+      if our.origin == field.origin and their.origin == field.origin {
+        field.history.settles(our.history, their.history)
+      }
+    }
+  })
+    and (theirs.has_origin(field.origin) or ours.has_history_of(field))
+    and (ours.has_origin(field.origin) or theirs.has_history_of(field))
+}
+
+internal spec fn Record.has_origin(self, origin: Origin) -> Bool {
+  any _, field in @by_number { field.origin == origin }
+}
+
+internal spec fn Record.has_history_of(self, field: Field) -> Bool {
+  any _, was in @by_number { was.origin == field.origin and was.history == field.history }
+}
+
 internal spec fn Record.is_release_of(self, before: Record, release: Str) -> Bool {
   every number, field in @by_number {
     before.by_number.get(number) is some(was) and field.is_release_of(was, release)

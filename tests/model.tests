@@ -235,12 +235,14 @@ fn Joined.add(edit self, our: Known, their: Known) {
 
   var known = Known { ..our, events: our.events.union(their.events) }
   known.release = our.release else their.release
-  if our.events.has_all(their.events) {
+  if our.name is none or their.name is none {
+    (live, retired) = if our.name is none { (their, our) } else { (our, their) }
+    is_restored = live.events.difference(retired.events).any(event => event.action == :restored)
+    known.name = if is_restored { live.name } else { none }
+  } else if our.events.has_all(their.events) {
     known.name = our.name
   } else if their.events.has_all(our.events) {
     known.name = their.name
-  } else if our.name is none or their.name is none {
-    known.name = none
   } else if our.name != their.name {
     @conflicts.push("{our.number} renamed twice")
     known.events = our.events

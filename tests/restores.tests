@@ -1,6 +1,7 @@
 // Merges of a field that's live on one branch and retired on the other.
 
-import fieldledger { Ledger }
+import fieldledger { Event, Ledger }
+import random
 import ./helpers { branch, merging, published, renaming, restoring, summary, user }
 
 fn without_fax(revision: Str) -> Ledger { branch(published("id fax"), revision, user("id")) }
@@ -91,4 +92,58 @@ test "an unpublished field stays restored, even if it has to move" {
   var released = branch(published("id"), "add-pin", user("id pin"), "1.1")
   _ = released.merge(b)
   expect merging(a, released) == "id=1 pin=2 fax=3; User.fax (ours) moves from 2 to 3"
+}
+
+// A branch whose only field is number 1. `restores` are those that revisions made, here or on a
+// branch that it has merged.
+data Branch { ledger: Ledger, restores: Set<Event> = Set() }
+
+fn Branch.live_name(self) -> Text? { @ledger.record("User")?.live_numbers().keys().first() }
+
+// Gives the field this name, or removes it.
+fn Branch.revise(edit self, revision: Str, name: Str?) {
+  match (@live_name(), name) {
+    (_, none) => @ledger.apply(revision, [user("")])
+    (some(from), some(to)) => @ledger.apply(revision, [renaming(to, "{from}>{to}")])
+    (none, some(to)) => {
+      for change in @ledger.apply(revision, [restoring(to, 1, to)]) {
+        @restores.add(change.field.history.latest())
+      }
+    }
+  }
+}
+
+fn Branch.merge(edit self, theirs: Branch) {
+  name = match (@live_name(), theirs.live_name()) {
+    (some(our), some(their)) => if our == their { some(our) } else { return }
+    (some(our), none) => if theirs.restores.has_all(@restores) { none } else { some(our) }
+    (none, some(their)) => if @restores.has_all(theirs.restores) { none } else { some(their) }
+    (none, none) => none
+  }
+
+  ledger = merged(@ledger, theirs.ledger)
+  expect merged(theirs.ledger, @ledger) == ledger
+  expect merged(ledger, theirs.ledger) == ledger and merged(ledger, @ledger) == ledger
+  expect Ledger.from_json(ledger.to_json()) == ledger
+  self = Branch { ledger, restores: @restores.union(theirs.restores) }
+  expect @live_name() == name
+}
+
+// With one field, the branches disagree about it far more often than in branches.tests.
+test "a field outlasts a removal just if it has a restore that the remover lacks" (
+  seed: u64,
+  is_published: Bool,
+) {
+  base = branch(Ledger.new(), "v1", user("a"), if is_published { "1.0" } else { "" })
+  var rng = random.new(seed), branches = List.filled(4, Branch { ledger: base })
+  for turn in 0..60 {
+    other = copy branches[rng.below(4)]
+    edit current = branches[rng.below(4)]
+    revision: Text = ["a merge", "Fix {turn}", "turn {turn}"][rng.below(3)]
+    match rng.below(7) {
+      0..=1 => current.revise(revision, none)
+      2..=3 => current.revise(revision, ["a", "b", "c"][rng.below(3)])
+      else => current.merge(other)
+    }
+  }
 }
