@@ -1,11 +1,11 @@
 # Notes
 
 ## Open questions about the spec
+- **Should a rename win over a branch that only removed the field?** Say that a merge brings their restore into our branch, and they then rename the field without merging ours. Our next merge fails, as if each branch had named it, since it's live on both and neither holds all of the other's events. Our extra event may be just one that a merge recorded. Following their rename mends it. The alternative is to compare only the events in which a revision gave the field a name.
 - **When are fields on two branches the same field?** The spec doesn't say. Here they are if they were added under the same revision label, with the same name and type. So a cherry-picked change merges, and two branches that each publish their own `status` as number 4 don't.
 - **Is a type part of a number's meaning?** Here it is, and types are compared as text. Widening `int32` to `int64` takes a new number, unless the caller spells both the same way.
 - **May a name be reused?** The spec only forbids reusing numbers. Here it's refused unless the revision declares it, and the number never goes with the name.
 - **Should a record's name be reserved before it's published?** Here it is, and a record is known by its first name. So if one branch renames a record to a name that another branch adds, they can never be merged, even after renaming again. And two unrelated records that were added under one name can't be kept apart. The alternative is to give records origins, as fields have.
-- **Should a restore win over another branch's retirement?** Here the retirement wins unless the restoring branch had merged it, and the merge doesn't report that. The next revision is refused until it restores the field again. The alternative is to let the restore win, or to fail the merge.
 - **Should a ledger be editable by hand?** Here it has a checksum, since git can merge its text into a wrong ledger. To edit one anyway, set `format` to 1 and delete the checksum.
 
 ## Rules that must always hold
@@ -14,9 +14,10 @@
 3. Two published fields that claim the same number make a merge fail, with both histories shown.
 4. A merge loses no field, moves only unpublished ones, and tells me of each one that it moves.
 5. After a revision, the live fields are exactly my schema's. A revision that's refused changes nothing.
-6. A ledger that I save reads back the same, and one that contradicts itself, or was edited or merged as text, is refused.
+6. A ledger that I save, merged or not, reads back the same, and one that contradicts itself, or was edited or merged as text, is refused.
 7. The number that I look up for a name is that live field's, and my format allows it.
 8. A revision that I apply twice by mistake is refused the second time, or changes nothing.
+9. A merge never retires a field that I restored, unless the other branch already holds that restore.
 
 ## Other rules that a user would notice
 - A new field gets the first allowed number above the highest in its record. Gaps are never filled, though a schema may choose a number in one.
@@ -28,6 +29,7 @@
 - A rename or a restore that's left in for the next revision is refused, unless it renames a field to the name that it has. A reused name that isn't needed is ignored.
 - A record whose declarations make no sense is refused for those alone, and its other problems show once they're mended.
 - A field that's retired before any release has it stays unpublished. Its number and name stay reserved on its branch, but a merge may move it, and another branch's field may have its name.
-- If one branch retires a field while the other renames it, the merge retires it. It can be restored.
+- Two branches hold the same restore if it has the same label and name, and comes at the same step of the field's history. A revision's restore counts whatever its label, even "a merge".
+- Any restore that the retired branch lacks keeps a field live, even if it isn't the live branch's latest.
 - An unpublished field that the branches numbered differently keeps our number, unless taking theirs makes room for a field that only they have. A number that a merge leaves empty was never published, and isn't reserved.
 - Names, types and labels are compared exactly, and may be any text.

@@ -75,6 +75,8 @@ When two branches have both changed the saved ledger, git reports a conflict on 
 
 Fields on two branches are the same field if they were added under the same `revision` label, with the same name and type. So give each change a label that other branches won't use, such as its ticket, and keep that label if you cherry-pick it.
 
+If a field is live on one branch and retired on the other, it stays live, under the live branch's name, just if that branch holds a restore of it that the other's ledger doesn't. So a removal beats a rename, and beats a restore that the removing branch already holds. That's so whichever branch is merged into which, and whether or not the field is published. The ledger can't tell which branch meant more, so if you don't want the field, leave it out of the schema, and the next revision retires it. A merge may end the field's history with a `retired` or `kept` event of its own, labeled `a merge`, which never counts as a restore.
+
 An unpublished field gives way to a published one, and between two unpublished ones, theirs moves. Each move is returned, as in `User.avatar (theirs) moves from 4 to 5`. Two published fields with one number fail the merge:
 
     User: two published fields claim the number 4
@@ -124,4 +126,4 @@ Besides examples, three branches revise, publish, merge and reload at random bes
 
 Indexes and lookups that only a bug could break are checked at run time.
 
-The checksum catches accidents, and not forgery. A file with `"format": 1` and no checksum, as earlier versions wrote, is refused only if it contradicts itself: a field, a last event or a `published_in` that's missing from it goes unnoticed, and a missing part of its numbering reads as the default. Saving it adds the checksum, after which earlier versions can't load it. Nothing notices if a whole file is replaced by an older one.
+The checksum catches accidents, and not forgery. A file with `"format": 1` and no checksum, as earlier versions wrote, is refused only if it contradicts itself: a field, a last event or a `published_in` that's missing from it goes unnoticed, and a missing part of its numbering reads as the default. Saving it adds the checksum, after which earlier versions can't load it. Nor can a version from before `kept` events load a file that has one. Nothing notices if a whole file is replaced by an older one.

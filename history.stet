@@ -3,7 +3,9 @@
 
 import json { Json }
 
-pub type Action = added | renamed | retired | restored
+// A merge records `kept` for a restored field that stays live, if the other branch's retirement
+// would otherwise be among the last events. Only a revision records `restored`.
+pub type Action = added | renamed | retired | restored | kept
 
 // `name` is the name after the event. `step` is one more than that of the event before, which tells
 // two events apart even if the same rename is made twice under one revision label.
@@ -18,9 +20,13 @@ pub Event is Shown {
       :renamed => "renamed to {@name} in {@revision}"
       :retired => "retired in {@revision}"
       :restored => "restored as {@name} in {@revision}"
+      :kept => "kept as {@name} in {@revision}"
     }
   }
 }
+
+// The label on the events that a merge records. A revision may have it too.
+const merge_label = "a merge"
 
 // The oldest event comes first, and the last one says how things stand now.
 pub type History { pub readonly events: List<Event> } where events.size > 0
@@ -52,19 +58,17 @@ internal fn History.of(events: [Event]) -> History? {
           event.action == :added and event.name == first.name
         } else {
           steps[step - 1].any(before => event.can_follow(before))
+            and (event.action != :kept or event.can_keep(steps[..step]))
         }
     })
 
     if not is_possible { return none }
   }
 
-  // Where branches disagree, a merge fails or retires the field. It never lets the order decide.
+  // Where branches disagree, a merge fails, or retires or keeps the field. It never lets the order
+  // decide.
   history = History { events }
-  is_agreed = steps[steps.size - 1].all(event => {
-    event.action != :retired and event.name == history.name()
-  })
-
-  if is_agreed or not history.is_live() { history } else { none }
+  if history.is_agreed(history.name()) or not history.is_live() { history } else { none }
 }
 
 fn Event.can_follow(self, before: Event) -> Bool {
@@ -73,8 +77,23 @@ fn Event.can_follow(self, before: Event) -> Bool {
     :added => false
     :renamed => was_live and @name != before.name
     :retired => was_live and @name == before.name
-    :restored => not was_live
+    :restored | :kept => not was_live
   }
+}
+
+// A merge only keeps a field that one branch restored while another did something else, and under a
+// name that it had.
+fn Event.can_keep(self, steps: [[Event]]) -> Bool {
+  @revision == merge_label
+    and steps.any(run => run.size > 1 and run.any(event => event.action == :restored))
+    and steps.any(run => run.any(event => event.name == @name))
+}
+
+// Says whether every event of the last step leaves it live under this name.
+fn History.is_agreed(self, name: Str) -> Bool {
+  @events.all(event => {
+    event.step != @latest().step or (event.action != :retired and event.name == name)
+  })
 }
 
 pub fn History.latest(self) -> read Event { @events[@events.size - 1] }
@@ -171,8 +190,9 @@ spec fn History.has_restores_of(self, ours: History, theirs: History) -> Bool {
   }
 }
 
-// Joins what two branches know. If one has seen all of the other's events, it has the last word.
-// Otherwise a retirement wins, and if they're both live under different names, this returns none.
+// Joins what two branches know. A retirement wins, unless the live branch holds a restore that the
+// other doesn't. If they're live under different names, one that has seen all of the other's events
+// has the last word, and otherwise this returns none.
 internal fn History.merged_with(self, other: History) -> History? {
   claim if result is some(merged) {
     merged.remembers(self) and merged.remembers(other) and merged.has_names_of(self, other)
@@ -185,15 +205,33 @@ internal fn History.merged_with(self, other: History) -> History? {
   var events = (@events + other.events).sorted_by(event => event.order())
   events.dedup()
   var merged = History { events }
-  if merged == self or merged == other { return merged }
+  if @is_live() and other.is_live() and @name() != other.name() {
+    return if merged == self or merged == other { merged } else { none }
+  }
 
-  if not @is_live() or not other.is_live() {
-    merged.retire("a merge")
-  } else if @name() != other.name() {
-    return none
+  if @outlasts(other) {
+    merged.keep(@name())
+  } else if other.outlasts(self) {
+    merged.keep(other.name())
+  } else {
+    merged.retire(merge_label)
   }
 
   merged
+}
+
+// Says whether it's live, and stays so when it's merged with `other`.
+fn History.outlasts(self, other: History) -> Bool {
+  @is_live() and (other.is_live() or not other.restores().has_all(@restores()))
+}
+
+fn History.restores(self) -> Set<Event> {
+  Set.of(@events.filter(event => event.action == :restored))
+}
+
+// Leaves it live under this name, without adding a restore that a later merge would count.
+fn History.keep(edit self, name: Str) {
+  if not @is_agreed(name) { @add_event(merge_label, :kept, name) }
 }
 
 // Events from two branches go in the same order, whichever is merged into the other.

@@ -58,6 +58,36 @@ test "a retirement wins over a rename on another branch, whichever sorts last" {
   expect retired.merged_with(restored) == restored
 }
 
+fn retired_in(before: History, revision: Str) -> History {
+  var after = copy before
+  after.retire(revision)
+  after
+}
+
+test "a merge says that it kept a field, and that's loaded only if a merge could have" {
+  base = History.new("v1", "a")
+  ours = renamed(retired_in(base, "l1"), "l2", "a")
+  theirs = retired_in(renamed(base, "r1", "b"), "r2")
+  merged = ours.merged_with(theirs) else panic("they should merge")
+  expect "{merged}"
+    == "added as a in v1, retired in l1, renamed to b in r1, restored as a in l2, retired in r2, "
+      + "kept as a in a merge"
+
+  expect History.of(merged.events) == merged
+
+  kept = merged.latest()
+  both = merged.events[..merged.events.size - 1]
+  for events in [
+    both + [Event { ..kept, name: "c" }],
+    both + [Event { ..kept, revision: "l3" }],
+    both.filter(event => event.action != :restored) + [kept],
+    merged.events + [Event { ..kept, step: 4 }],
+    retired_in(ours, "l3").events + [Event { ..kept, step: 4 }],
+  ] {
+    expect History.of(events) is none
+  }
+}
+
 fn any_event(step: Int, revision: Str) -> Event {
   Event { step, revision, action: each(Action.all), name: each("a", "b", "c") }
 }

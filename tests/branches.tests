@@ -267,11 +267,13 @@ fn Branch.merged_record(
   spare = numbers_above(ours.fields + theirs.fields, @allowed)
   expect fresh.sorted() == spare.first_items(fresh.size)
 
-  // The merge may record that it retired a field, and no other event.
+  // The merge may record that it retired or kept a field, and no other event.
   for edit known in merged.fields {
     field = @ledger.field(merged.name, known.number) else panic("number {known.number} was lost")
     latest = field.history.latest()
-    if latest.revision == "a merge" and latest.action == :retired { known.events.add(latest) }
+    if latest.revision == "a merge" and latest.action is :retired | :kept {
+      known.events.add(latest)
+    }
   }
 
   merged

@@ -65,6 +65,18 @@ test "a restored field can't share its name with the other branch's new one" {
   expect_merge(branch(a, "a3", user("id")), b, "id=1 (fax=2) fax=3")
 }
 
+test "a restored field that's then renamed conflicts, until the remover follows" {
+  b = branch(without_fax("b1"), "b2", restoring("id fax", 2, "fax"))
+  a = merged(without_fax("a1"), b)
+  rename = renaming("id fx", "fax>fx")
+  renamed = branch(b, "b3", rename)
+  expect merging(a, renamed).starts_with("User: each branch gave a field a different name\n")
+  expect_merge(branch(a, "a2", rename), renamed, "id=1 fx=2")
+
+  // There's no conflict if B had merged A first.
+  expect_merge(a, branch(merged(b, a), "b3", rename), "id=1 fx=2")
+}
+
 test "a removal still beats a rename" {
   b = branch(published("id fax"), "b1", renaming("id telefax", "fax>telefax"))
   expect_merge(without_fax("a1"), b, "id=1 (telefax=2)")

@@ -1,5 +1,5 @@
 import fieldledger { Damaged, FieldSpec, Ledger, Numbering, RecordSpec, Span }
-import ./helpers { branch, moving, published, record, renaming, user }
+import ./helpers { branch, moving, published, record, renaming, restoring, summary, user }
 
 // Files that were saved have to stay readable, so this text shouldn't change.
 const sample = """
@@ -35,6 +35,32 @@ test "the saved format stays as it is" {
 test "the checksum of a name that needs escaping stays as it is" {
   text = sample.replace("Zone", `é\"\\/<\n\u0001😀`)
   expect Ledger.from_json(with_checksum(text, "97b3197ecb1d3242")) == Ledger.from_json(text)
+}
+
+// An earlier version's merge wrote this, when it let a retirement beat a restore.
+const retired_by_a_merge = """
+  \{"format":2,"checksum":"0ed2e2824b17c4bf",
+  "numbering":\{"first":1,"last":9223372036854775807,"excluded":[]},"records":[
+    \{"history":[\{"step":0,"revision":"v1","action":"added","name":"User"}],"fields":[
+      \{"number":1,"type":"string","repeat":0,"published_in":"1.0","history":[
+        \{"step":0,"revision":"v1","action":"added","name":"fax"},
+        \{"step":1,"revision":"a1","action":"retired","name":"fax"},
+        \{"step":1,"revision":"b1","action":"retired","name":"fax"},
+        \{"step":2,"revision":"b2","action":"restored","name":"fax"},
+        \{"step":3,"revision":"a merge","action":"retired","name":"fax"}]}]}]}
+  """
+
+test "a field that was saved as retired stays so, until it's restored again" {
+  var ledger = Ledger.from_json(retired_by_a_merge)
+  expect summary(ledger) == "(fax=1)"
+
+  restorer = branch(branch(published("fax"), "b1", user("")), "b2", restoring("fax", 1, "fax"))
+  _ = ledger.merge(restorer)
+  expect summary(ledger) == "(fax=1)"
+
+  ledger.apply("a2", [restoring("fax", 1, "fax")])
+  _ = ledger.merge(restorer)
+  expect summary(ledger) == "fax=1"
 }
 
 test "a ledger reads back, with its records' old names" {
