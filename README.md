@@ -106,6 +106,8 @@ These hold for every call that returns. They say what an accepted revision or me
 **Merges:**
 - Each number that either ledger had published still belongs to the same field, which is still published.
 - Every field of either ledger keeps its number, or has a renumbering that says where it went. It has all the events that either knew of, and keeps our `published_in` if we had one.
+- A field that's live on one branch and retired on the other is live afterward just if the live branch holds a restore of it that the other doesn't, and then it has that branch's name. One that's live on both stays live under one of their names, one that's retired on both stays retired, and one that only one branch has keeps its history.
+- A merge adds no restore of its own, and never retires a field whose restore the other branch doesn't hold.
 - Each renumbering is of an unpublished field that did move as it says, in the record that it names.
 - If two different published fields of a record have one number, the merge fails, and a conflict holds both fields with their histories. That's so for every such number in every record.
 
@@ -116,13 +118,13 @@ A revision or a merge that fails leaves the ledger as it was.
 - That good revisions and merges are accepted, and which problems and other conflicts a failure lists.
 - Which allowed number a new or moved field gets, which of two unpublished fields moves, and that nothing moves needlessly.
 - The rules about reusing a name and renaming a record, and that a revision does nothing when it's applied again.
-- Whether a field is live after a merge, and under which name, and that a merge adds or publishes no field that neither branch had.
+- Which name a field gets if it's live under a different one on each branch, that a merge adds or publishes no field that neither branch had, and that merging the same ledger again changes nothing.
 - That a new field starts unpublished, with the revision's label in its origin. The proofs take two fields to be the same just if their origins are.
 - Which event a change records, and reading a field's name and state from its last event, as the proofs do too.
 - The `Change`s that a revision returns, `records()`, the order of `fields()`, and the text of every message, including the two histories.
 - That a saved ledger reads back the same, and that a file that was edited or has a broken history is refused.
 
-Besides examples, three branches revise, publish, merge and reload at random beside a plain model. They add, rename and drop records, choose numbers, run out of them, and use one label many times. A script takes 100,000 fields through every call in a few seconds.
+Besides examples, three branches revise, publish, merge and reload at random beside a plain model. They add, rename and drop records, choose numbers, run out of them, and use one label many times. Four more remove, restore and rename a single field, and merge both ways round. A script takes 100,000 fields through every call in a few seconds.
 
 Indexes and lookups that only a bug could break are checked at run time.
 

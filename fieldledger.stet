@@ -383,7 +383,16 @@ pub fn Ledger.merge(edit self, theirs: Ledger) -> List<Renumbering> fails MergeF
   if not conflicts.is_empty() { fail MergeFailed { conflicts } }
 
   self = Ledger { numbering: @numbering, by_key: merged.by_key, keys }
+  proof settling_keeps_restored(self, old self, theirs)
   merged.renumberings
+}
+
+proof fn settling_keeps_restored(merged: Ledger, ours: Ledger, theirs: Ledger) {
+  require are_settled(merged.by_key, ours.by_key, theirs.by_key)
+  require every key, _ in ours.by_key { merged.by_key.has(key) }
+  require every key, _ in theirs.by_key { merged.by_key.has(key) }
+  claim merged.keeps_restored(ours, theirs)
+  claim merged.keeps_restored(theirs, ours)
 }
 
 // The key for every name that either ledger knows, and the conflicts over those they disagree on.

@@ -171,6 +171,7 @@ spec fn History.has_restore_beyond(self, other: History) -> Bool {
 
 // It's live, and named, as a merge of these two should decide, and the merge added no restore.
 internal spec fn History.settles(self, ours: History, theirs: History) -> Bool {
+  opaque
   @has_restores_of(ours, theirs)
     and if ours.is_live() and theirs.is_live() {
       @is_live() and (@name() == ours.name() or @name() == theirs.name())
@@ -205,6 +206,8 @@ internal fn History.merged_with(self, other: History) -> History? {
   var events = (@events + other.events).sorted_by(event => event.order())
   events.dedup()
   var merged = History { events }
+  prove merged.remembers(self) and merged.remembers(other)
+  prove every event in merged.events { @events.has(event) or other.events.has(event) }
   if @is_live() and other.is_live() and @name() != other.name() {
     return if merged == self or merged == other { merged } else { none }
   }
@@ -222,15 +225,26 @@ internal fn History.merged_with(self, other: History) -> History? {
 
 // Says whether it's live, and stays so when it's merged with `other`.
 fn History.outlasts(self, other: History) -> Bool {
+  claim result == (@is_live() and (other.is_live() or @has_restore_beyond(other)))
+
   @is_live() and (other.is_live() or not other.restores().has_all(@restores()))
 }
 
 fn History.restores(self) -> Set<Event> {
+  claim every event in @events { event.action != :restored or result.has(event) }
+  claim every event in result { event.action == :restored and @events.has(event) }
+
   Set.of(@events.filter(event => event.action == :restored))
 }
 
 // Leaves it live under this name, without adding a restore that a later merge would count.
 fn History.keep(edit self, name: Str) {
+  claim @is_live() and @name() == name
+  claim @remembers(old self)
+  claim every event in @events {
+    (old @events).has(event) or (event.action == :kept and event.name == name)
+  }
+
   if not @is_agreed(name) { @add_event(merge_label, :kept, name) }
 }
 

@@ -6,7 +6,7 @@ import ./conflict { Conflict, MergeFailed, Renumbering, Side, shows_both }
 import ./field { Field, Origin }
 import ./history { index_names, is_indexed }
 import ./numbering { Numbering }
-import ./record { Record }
+import ./record { Record, is_settled }
 
 internal data MergedRecord { record: Record, renumberings: List<Renumbering> }
 
@@ -33,6 +33,7 @@ internal fn merge_records(ours: Record, theirs: Record, numbering: Numbering) ->
     }
   }
 
+  claim if succeeds { result.record.settles(ours, theirs) }
   claim if succeeds {
     result.record.history.has_names_of(ours.history, theirs.history)
   }
@@ -59,6 +60,7 @@ internal fn merge_records(ours: Record, theirs: Record, numbering: Numbering) ->
   conflicts.append(number_conflicts(name, ours, theirs))
   var fields = Map<Origin, Field>()
   conflicts.append(join_fields(edit fields, name, ours))
+  spec our_fields = fields
   conflicts.append(join_fields(edit fields, name, theirs))
   conflicts.append(name_conflicts(name, fields.values(), [ours.by_origin(), theirs.by_origin()]))
   if not conflicts.is_empty() { fail MergeFailed { conflicts } }
@@ -69,12 +71,14 @@ internal fn merge_records(ours: Record, theirs: Record, numbering: Numbering) ->
     }
   }
 
+  proof settles_each(ours, theirs, our_fields, fields)
   places = Places.settle(name, ours, theirs, numbering)
   prove every _, was in ours.by_number {
     fields.get(was.origin) is some(field) and field.extends(was)
   }
 
   record = Record { history, by_number: places.numbered(fields) }
+  proof stays_settled(ours, theirs, fields, record)
   renumberings = moves(:ours, ours, record, places) + moves(:theirs, theirs, record, places)
   MergedRecord { record, renumberings }
 }
@@ -173,6 +177,10 @@ fn join_fields(edit fields: Map<Origin, Field>, record: Str, branch: Record) -> 
     every _, was in branch.by_number { has_joined(fields, old fields, was) }
   }
 
+  claim every origin, field in fields {
+    branch.has_origin(origin) or (old fields).get(origin) == field
+  }
+
   var conflicts = List<Conflict>()
   numbers = branch.numbers()
   for at, number in numbers {
@@ -180,8 +188,8 @@ fn join_fields(edit fields: Map<Origin, Field>, record: Str, branch: Record) -> 
       fields.get(origin) is some(field) and field.extends(was) and field.number == was.number
     }
 
-    invariant every origin, _ in fields {
-      (old fields).has(origin)
+    invariant every origin, field in fields {
+      (old fields).get(origin) == field
         or any done in numbers[..at] { branch.by_number.get(done)?.origin == origin }
     }
 
@@ -205,6 +213,7 @@ fn join_fields(edit fields: Map<Origin, Field>, record: Str, branch: Record) -> 
 fn join_field(edit our: Field, record: Str, their: Field) -> List<Conflict> {
   claim our.extends(old our) and our.number == old our.number
   claim if result.is_empty() { our.history.remembers(their.history) }
+  claim if result.is_empty() { our.history.settles((old our).history, their.history) }
   claim if result.is_empty() and (old our).is_published() and their.is_published() {
     our.number == their.number
   }

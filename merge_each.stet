@@ -58,6 +58,7 @@ internal fn merge_each(
     }
   }
 
+  claim if result.conflicts.is_empty() { are_settled(result.by_key, ours, theirs) }
   claim every move in result.renumberings {
     any key, record in result.by_key { is_made(move, key, record, ours, theirs) }
   }
@@ -92,6 +93,16 @@ internal fn merge_each(
     invariant every done in their_keys[..at] {
       if conflicts.is_empty() and theirs.get(done) is some(was) {
         by_key.get(done) is some(record) and accounts_for(record, renumberings, :theirs, was)
+      }
+    }
+
+    invariant every its_key, record in by_key {
+      if conflicts.is_empty() {
+        if their_keys[..at].has(its_key) {
+          is_joined(record, ours.get(its_key), theirs.get(its_key))
+        } else {
+          identical(ours.get(its_key), some(record))
+        }
       }
     }
 

@@ -62,6 +62,7 @@ internal spec fn Record.settles(self, ours: Record, theirs: Record) -> Bool {
 }
 
 internal spec fn is_settled(field: Field, ours: Record, theirs: Record) -> Bool {
+  opaque
   (every _, our in ours.by_number {
     every _, their in theirs.by_number {
       if our.origin == field.origin and their.origin == field.origin {
