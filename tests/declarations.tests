@@ -44,6 +44,21 @@ test "a swap that's left in for the next revision is refused" {
   ]
 }
 
+test "a swap that's left in is refused even if another field has its number" {
+  swap = renaming("id=1 home work", "home>work work>home", reused: "home work")
+  once = branch(published("id home work"), "v2", swap)
+  expect summary(once) == "id=1 work=2 home=3"
+  expect refusal(once, [swap]).count("may have been done already") == 2
+}
+
+test "a swap that's left in is refused even if those weren't the fields' first names" {
+  named = branch(published("id tel1 tel2"), "v2", renaming("id home work", "tel1>home tel2>work"))
+  swap = renaming("id home work", "home>work work>home", reused: "home work")
+  once = branch(named, "v3", swap)
+  expect summary(once) == "id=1 work=2 home=3"
+  expect refusal(once, [swap]).count("may have been done already") == 2
+}
+
 test "names can be swapped back, if the schema says which numbers it means" {
   var ledger = branch(published("a b"), "v2", renaming("a b", "a>b b>a", reused: "a b"))
   expect refusal(ledger, [renaming("a=2 b=1", "a>b b>a", reused: "a b")])
