@@ -1,8 +1,8 @@
 // A revision may be applied twice by mistake, as when a build runs again or its declarations are
 // left in the schema.
 
-import fieldledger { FieldSpec, RecordSpec, Rename, Restore }
-import ./helpers { branch, published, user }
+import fieldledger { FieldSpec, Ledger, RecordSpec, Rename, Restore }
+import ./helpers { branch, published, renaming, user }
 
 const names: List<Text> = ["a", "b", "c", "d"]
 
@@ -30,18 +30,48 @@ fn revision_of(fates: [Str], new_type: Str?) -> RecordSpec {
 
 fn any_fate() -> Str { each("", "a", "b", "c", "d") }
 
+// Ledgers with those four fields, which were added under their names, or renamed to them after two
+// others, or restored under them.
+fn bases() -> List<Ledger> {
+  var renamed = branch(published("p q r d"), "v2", renaming("x y z", "p>x q>y r>z"))
+  renamed.apply("v3", [renaming("a b c", "x>a y>b z>c")])
+
+  var restored = branch(Ledger.new(), "v1", user("x y z d"))
+  restored.apply("v2", [user("")])
+  restores = List.filled_by(3, at => Restore { number: at + 1, name: names[at] })
+  restored.apply("v3", [RecordSpec { ..user("a b c"), restores }])
+
+  [branch(published("a b c d"), "v2", user("a b c")), renamed, restored]
+}
+
+// The revision, with every choice of which fields are given the number that they have in `after`.
+fn with_numbers(wanted: RecordSpec, after: Ledger) -> List<RecordSpec> {
+  List.filled_by(1 << wanted.fields.size, chosen => {
+    var numbered = copy wanted
+    for at, edit entry in numbered.fields {
+      if ((chosen >> at) & 1) == 1 { entry.number = after.number("User", entry.name) }
+    }
+
+    numbered
+  })
+}
+
 test "any revision that's applied again is refused, or else changes nothing" {
+  set_time_limit(120s)
   fates = [any_fate(), any_fate(), any_fate(), any_fate()]
   if names.any(name => fates.count(fate => fate == name) > 1) { return }
 
-  base = branch(published("a b c d"), "v2", user("a b c"))
-  for new_type in [none, some("string"), some("int")] {
-    wanted = revision_of(fates, new_type)
-    once = branch(base, "v3", wanted, "2.0")
-    for label in ["v3", "v4"] {
-      var twice = copy once
-      _ = twice.apply(label, [wanted]) catch _ {}
-      expect twice == once
+  for base in bases() {
+    for new_type in [none, some("string"), some("int")] {
+      plain = revision_of(fates, new_type)
+      for wanted in with_numbers(plain, branch(base, "v4", plain)) {
+        once = branch(base, "v4", wanted, "2.0")
+        for label in ["v4", "v5"] {
+          var twice = copy once
+          _ = twice.apply(label, [wanted]) catch _ {}
+          expect twice == once
+        }
+      }
     }
   }
 }

@@ -159,6 +159,11 @@ fn Branch.apply(
   expect changes.map(change => (change.record, change.field.number)) == expected.sorted()
   expect changes.all(change => @ledger.field(change.record, change.field.number) == change.field)
   @known = next
+
+  // Applying it again is refused, or changes nothing.
+  var again = copy @ledger
+  _ = again.apply(revision, schema) catch _ {}
+  expect again == @ledger
 }
 
 fn reason_words(reason: Reason) -> Text {
