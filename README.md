@@ -101,6 +101,7 @@ These hold for every call that returns. They say what an accepted revision or me
 - None changes which field a number belongs to, or its type, whether that field is live or retired. None drops an event from a field's history, or changes a `published_in` that's set.
 - After a revision, the live fields are exactly the schema's, with its types and any numbers that it chose. A record that it leaves out has none.
 - A field that's renamed or restored has its new name at its old number. A live field also keeps its name and number if the schema still lists its name and type, and no rename or restore is about that name.
+- A revision that renames a field of an existing record to a different name is refused if it's applied again straight away, under any label. A rename from `a` to `b` is refused whenever the live field `b` was once `a`, unless the schema gives `b` a number.
 - `publish` publishes every live field, and changes nothing else about any field.
 
 **Merges:**
@@ -117,7 +118,7 @@ A revision or a merge that fails leaves the ledger as it was.
 
 - That good revisions and merges are accepted, and which problems and other conflicts a failure lists.
 - Which allowed number a new or moved field gets, which of two unpublished fields moves, and that nothing moves needlessly.
-- The rules about reusing a name and renaming a record, and that a revision does nothing when it's applied again.
+- The rules about reusing a name and renaming a record, and that a revision that renames no field does nothing when it's applied again.
 - Which name a field gets if it's live under a different one on each branch, that a merge adds or publishes no field that neither branch had, and that merging the same ledger again changes nothing.
 - That a new field starts unpublished, with the revision's label in its origin. The proofs take two fields to be the same just if their origins are.
 - Which event a change records, and reading a field's name and state from its last event, as the proofs do too.

@@ -10,7 +10,7 @@ import ./merge { is_real, is_traced, number_conflicts, shows_contests }
 import ./merge_each { are_settled, merge_each }
 import ./numbering as numberings
 import ./record as record_types
-import ./revise { follows, has_kept, has_renamed, has_restored, revise }
+import ./revise { follows, has_fresh_renames, has_kept, has_renamed, has_restored, revise }
 import ./saved
 import ./schema as schemas
 
@@ -128,6 +128,15 @@ spec fn Ledger.has_carried_over(self, before: Ledger, wanted: RecordSpec) -> Boo
   }
 }
 
+// The record that the schema is about had each field that it renames, and none of those renames may
+// have been done already.
+spec fn Ledger.has_renamed_afresh(self, before: Ledger, wanted: RecordSpec) -> Bool {
+  name_before = wanted.renamed_from else wanted.name
+  if before.record(name_before) is some(was) {
+    has_fresh_renames(was, wanted) and @keys.get(name_before) == @keys.get(wanted.name)
+  }
+}
+
 // The record's live fields are those that the schema lists.
 spec fn Ledger.follows(self, wanted: RecordSpec) -> Bool {
   @record(wanted.name) is some(record) and follows(record, wanted.fields)
@@ -196,6 +205,10 @@ pub fn Ledger.apply(edit self, revision: Str, schema: [RecordSpec]) -> ignorable
     every wanted in schema { @follows(wanted) }
   }
 
+  claim if succeeds {
+    every wanted in schema { @has_renamed_afresh(old self, wanted) }
+  }
+
   // A record that the schema leaves out has no live field.
   claim if succeeds {
     every key, _ in @by_key {
@@ -231,6 +244,10 @@ pub fn Ledger.apply(edit self, revision: Str, schema: [RecordSpec]) -> ignorable
     }
 
     invariant every done in schema[..at] { not problems.is_empty() or next.follows(done) }
+    invariant every done in schema[..at] {
+      not problems.is_empty() or next.has_renamed_afresh(self, done)
+    }
+
     invariant every key in listed {
       not problems.is_empty() or any done in schema[..at] { next.keys.get(done.name) == key }
     }

@@ -23,6 +23,10 @@ internal fn revise(
 
   claim if (old record).is_numbered(numbering) { record.is_numbered(numbering) }
   claim if result.is_empty() { has_renamed(old record, record, wanted.renames) }
+  claim if result.is_empty() and (old record).has_distinct_names() {
+    has_fresh_renames(old record, wanted)
+  }
+
   claim if result.is_empty() { has_kept(old record, record, wanted) }
   claim if result.is_empty() and (old record).knows_its_numbers() {
     has_restored(old record, record, wanted.restores)
@@ -151,6 +155,27 @@ internal spec fn has_renamed(before: Record, after: Record, renames: [Rename]) -
   }
 }
 
+// Each rename is of a live field, and none may be left over from an earlier revision.
+internal spec fn has_fresh_renames(record: Record, wanted: RecordSpec) -> Bool {
+  opaque
+  every rename in wanted.renames {
+    has_live(record, rename.from) and not may_be_left_over(record, wanted, rename)
+  }
+}
+
+spec fn has_live(record: Record, name: Str) -> Bool {
+  any _, field in record.by_number { field.is_live_as(name) }
+}
+
+// The field that has the new name once had the old one, and the schema gives that name no number.
+spec fn may_be_left_over(record: Record, wanted: RecordSpec, rename: Rename) -> Bool {
+  rename.from != rename.to
+    and (any _, field in record.by_number {
+      field.is_live_as(rename.to) and field.history.has_had(rename.from)
+    })
+    and every entry in wanted.fields { entry.name != rename.to or entry.number is none }
+}
+
 // A live field stays at its number if the schema still lists its name and type, and no rename or
 // restore is about that name.
 internal spec fn has_kept(before: Record, after: Record, wanted: RecordSpec) -> Bool {
@@ -189,6 +214,8 @@ fn declaration_errors(record: Record, wanted: RecordSpec) -> List<Reason> {
     restores_each_once(wanted.restores) and are_retired(wanted.restores, record)
   }
 
+  claim if result.is_empty() and record.has_distinct_names() { has_fresh_renames(record, wanted) }
+
   var reasons = List<Reason>(), listed = Set<Text>()
   for at, entry in wanted.fields {
     invariant every earlier in wanted.fields[..at] { listed.has(earlier.name) }
@@ -202,6 +229,9 @@ fn declaration_errors(record: Record, wanted: RecordSpec) -> List<Reason> {
   for at, rename in wanted.renames {
     invariant every earlier in wanted.renames[..at] { renamed.has(earlier.from) }
     invariant if reasons.is_empty() { renames_each_once(wanted.renames[..at]) }
+    invariant every earlier in wanted.renames[..at] {
+      not reasons.is_empty() or live.has(earlier.from)
+    }
 
     if not live.has(rename.from) { reasons.push(:nothing_to_rename(rename.from)) }
     if not renamed.add(rename.from) { reasons.push(:declared_twice(rename.from)) }
@@ -229,10 +259,22 @@ fn declaration_errors(record: Record, wanted: RecordSpec) -> List<Reason> {
 // another field, as in a swap, one of those would give that field's number a new meaning. A schema
 // that has the field's number can only mean one field.
 fn repeated_renames(record: Record, wanted: RecordSpec, live: Map<Text, Int>) -> List<Reason> {
+  claim if result.is_empty() and indexes_live(live, record) {
+    every rename in wanted.renames {
+      not live.has(rename.from) or not may_be_left_over(record, wanted, rename)
+    }
+  }
+
   numbered =
     Set.of(wanted.fields.filter(entry => entry.number is not none).map(entry => entry.name))
   var reasons = List<Reason>()
-  for rename in wanted.renames {
+  for at, rename in wanted.renames {
+    invariant every done in wanted.renames[..at] {
+      if reasons.is_empty() and indexes_live(live, record) and live.has(done.from) {
+        not may_be_left_over(record, wanted, done)
+      }
+    }
+
     if rename.from == rename.to or not live.has(rename.from) or numbered.has(rename.to) { continue }
     holder = record.by_number[live.get(rename.to) else continue]
     if holder.history.has_had(rename.from) { reasons.push(:already_renamed(rename.from, holder)) }

@@ -20,6 +20,12 @@ spec fn are_retired(restores: [Restore], record: Record) -> Bool {
   }
 }
 
+spec fn indexes_live(live: Map<Text, Int>, record: Record) -> Bool {
+  every number, field in record.by_number {
+    not field.is_live() or live.get(field.name()) == number
+  }
+}
+
 spec fn lists_each_once(entries: [FieldSpec]) -> Bool {
   every later in 0..entries.size {
     every earlier in 0..later { entries[earlier].name != entries[later].name }
