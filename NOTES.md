@@ -2,11 +2,6 @@
 
 ## Open questions about the spec
 - **Should a rename win over a branch that only removed the field?** Say that a merge brings their restore into our branch, and they then rename the field without merging ours. Our next merge fails, as if each branch had named it, since it's live on both and neither holds all of the other's events. Our extra event may be just one that a merge recorded. Following their rename mends it. The alternative is to compare only the events in which a revision gave the field a name.
-- **When are fields on two branches the same field?** The spec doesn't say. Here they are if they were added under the same revision label, with the same name and type. So a cherry-picked change merges, and two branches that each publish their own `status` as number 4 don't.
-- **Is a type part of a number's meaning?** Here it is, and types are compared as text. Widening `int32` to `int64` takes a new number, unless the caller spells both the same way.
-- **May a name be reused?** The spec only forbids reusing numbers. Here it's refused unless the revision declares it, and the number never goes with the name.
-- **Should a record's name be reserved before it's published?** Here it is, and a record is known by its first name. So if one branch renames a record to a name that another branch adds, they can never be merged, even after renaming again. And two unrelated records that were added under one name can't be kept apart. The alternative is to give records origins, as fields have.
-- **Should a ledger be editable by hand?** Here it has a checksum, since git can merge its text into a wrong ledger. To edit one anyway, set `format` to 1 and delete the checksum.
 
 ## Rules that must always hold
 1. A published number never changes meaning, however long ago it was retired.
@@ -20,6 +15,11 @@
 9. A merge never retires a field that I restored, unless the other branch already holds that restore.
 
 ## Other rules that a user would notice
+- Fields on two branches are the same if they were added under one label, with one name and type. So a cherry-picked change merges, and two branches that each publish their own `status` as number 4 don't.
+- A type is part of a number's meaning. Widening `int32` to `int64` takes a new number, unless the caller spells both the same way.
+- A name is reused only if the revision declares it, and the number never goes with the name.
+- A record's name is reserved from when it's added, published or not, and a record is known by its first name.
+- A ledger isn't for editing by hand, so no message or document offers a way around the checksum.
 - A new field gets the first allowed number above the highest in its record. Gaps are never filled, though a schema may choose a number in one.
 - A schema can't change an existing field's number, even if it's unpublished. Only a merge moves one.
 - A record that's missing from the schema has all its fields retired, and keeps its numbers if it comes back.

@@ -87,6 +87,8 @@ Those ledgers can never be merged, since data with both meanings may exist, and 
 
 A merge also fails over names, most of which you can mend on a branch before you merge again. If the branches renamed one field or record differently, have one follow the other. If a live field has another live field's name, or one that a published field used to have, rename or remove the unpublished one. If both are published, neither may keep the name. But if two records have had one name, no revision mends it. One branch has to go back to its ledger from before it used that name, which is only safe if it has published nothing since.
 
+**A record's name is reserved from when it's added, published or not.** So if your new record's name clashes with one on another branch, renaming it doesn't get it out of the clash: two records that were added under one name stay one record, and a name that two records have had still fails the merge. A release can make that clash permanent, since you can then no longer go back, so merge before you publish a new record.
+
 ## What's proved
 
 These hold for every call that returns. They say what an accepted revision or merge does, and not that any is accepted.
@@ -129,4 +131,4 @@ Besides examples, three branches revise, publish, merge and reload at random bes
 
 Indexes and lookups that only a bug could break are checked at run time.
 
-The checksum catches accidents, and not forgery. A file with `"format": 1` and no checksum, as earlier versions wrote, is refused only if it contradicts itself: a field, a last event or a `published_in` that's missing from it goes unnoticed, and a missing part of its numbering reads as the default. Saving it adds the checksum, after which earlier versions can't load it. Nor can a version from before `kept` events load a file that has one. Nothing notices if a whole file is replaced by an older one.
+A ledger isn't for editing by hand. The checksum catches accidents, and not forgery. A file that was saved before ledgers had checksums is refused only if it contradicts itself: a field, a last event or a `published_in` that's missing from it goes unnoticed, and a missing part of its numbering reads as the default. Saving it adds the checksum, after which earlier versions can't load it. Nor can a version from before `kept` events load a file that has one. Nothing notices if a whole file is replaced by an older one.

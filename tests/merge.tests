@@ -167,6 +167,18 @@ test "branches that disagree about a record's name fail" {
   ]
 }
 
+test "renaming a new record doesn't get it out of a clash" {
+  added = branch(published("id"), "r1", record("Account", "balance"))
+  theirs = branch(added, "r2", moving("Account", "Wallet", "balance"))
+  renamer = branch(published("id"), "left", moving("User", "Account", "id"))
+  expect merging(renamer, theirs).starts_with("two records have had the name Account\n")
+
+  // It's still the record that we added under that name, so their numbers collide once published.
+  ours = branch(published("id"), "left", record("Account", "owner"), "2.0")
+  released = branch(theirs, "r3", record("Wallet", "balance"), "1.1")
+  expect merging(ours, released).contains("two published fields claim the number 1")
+}
+
 test "a merge keeps to the format's numbers" {
   base = Ledger.new(Numbering { last: 1 })
   ours = branch(base, "left", user("a"))
