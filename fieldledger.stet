@@ -7,7 +7,7 @@ import ./conflict { shows_both }
 import ./field as fields
 import ./history as histories
 import ./merge { is_real, is_traced, number_conflicts, shows_contests }
-import ./merge_each { are_settled, merge_each }
+import ./merge_each { are_settled, joining_keeps_restored, merge_each }
 import ./numbering as numberings
 import ./record as record_types
 import ./revise { follows, has_fresh_renames, has_kept, has_renamed, has_restored, revise }
@@ -90,21 +90,8 @@ spec fn Ledger.accounts_for(self, moves: [Renumbering], side: Side, before: Ledg
 
 // No field that's live in `before` is retired here, if it has a restore that `other` doesn't hold.
 spec fn Ledger.keeps_restored(self, before: Ledger, other: Ledger) -> Bool {
-  every key, record in before.by_key {
-    every _, was in record.by_number {
-      every event in was.history.events {
-        if was.is_live() and event.action == :restored and not other.holds(key, was.origin, event) {
-          @by_key.get(key) is some(merged)
-            and every _, field in merged.by_number { field.origin != was.origin or field.is_live() }
-        }
-      }
-    }
-  }
-}
-
-spec fn Ledger.holds(self, key: Text, origin: Origin, event: Event) -> Bool {
-  @by_key.get(key) is some(record) and any _, field in record.by_number {
-    field.origin == origin and field.history.events.has(event)
+  every key, was in before.by_key {
+    @by_key.get(key) is some(record) and record.keeps_restored(was, other.by_key.get(key))
   }
 }
 
@@ -410,6 +397,15 @@ proof fn settling_keeps_restored(merged: Ledger, ours: Ledger, theirs: Ledger) {
   require every key, _ in theirs.by_key { merged.by_key.has(key) }
   claim merged.keeps_restored(ours, theirs)
   claim merged.keeps_restored(theirs, ours)
+
+  prove every key, record in merged.by_key {
+    (if ours.by_key.get(key) is some(our) { record.keeps_restored(our, theirs.by_key.get(key)) })
+      and if theirs.by_key.get(key) is some(their) {
+        record.keeps_restored(their, ours.by_key.get(key))
+      }
+  } by {
+    joining_keeps_restored(record, ours.by_key.get(key), theirs.by_key.get(key))
+  }
 }
 
 // The key for every name that either ledger knows, and the conflicts over those they disagree on.

@@ -74,6 +74,27 @@ internal spec fn is_settled(field: Field, ours: Record, theirs: Record) -> Bool 
     and (ours.has_origin(field.origin) or theirs.has_history_of(field))
 }
 
+// No field that's live in `before` is retired here, if it has a restore that `other` doesn't hold.
+internal spec fn Record.keeps_restored(self, before: Record, other: Record?) -> Bool {
+  opaque
+  every _, field in @by_number {
+    every _, was in before.by_number {
+      if field.origin == was.origin and is_restored_unseen(was, other) { field.is_live() }
+    }
+  }
+}
+
+internal spec fn is_restored_unseen(field: Field, other: Record?) -> Bool {
+  field.is_live() and any event in field.history.events {
+    event.action == :restored
+      and if other is some(record) {
+        every _, rival in record.by_number {
+          rival.origin != field.origin or not rival.history.events.has(event)
+        }
+      }
+  }
+}
+
 internal spec fn Record.has_origin(self, origin: Origin) -> Bool {
   any _, field in @by_number { field.origin == origin }
 }
