@@ -1,10 +1,9 @@
 // Merges all of two branches' records, one at a time.
 
 import ./conflict { Conflict, Renumbering }
-import ./field { Field }
 import ./merge { accounts_for, is_real, merge_records, shows_contests }
 import ./numbering { Numbering }
-import ./record { Record, is_restored_unseen, is_settled }
+import ./record { Record, is_restored_unseen }
 
 // If there are any conflicts, the rest has to be thrown away.
 internal data Merged {
@@ -166,34 +165,12 @@ internal proof fn joining_keeps_restored(record: Record, ours: Record?, theirs: 
   claim if ours is some(our) { record.keeps_restored(our, theirs) }
   claim if theirs is some(their) { record.keeps_restored(their, ours) }
 
-  if ours is some(our) and theirs is some(their) {
+  if ours is some(our) and theirs is not none {
     prove every _, field in record.by_number {
-      (every _, was in our.by_number {
+      every _, was in our.by_number {
         if field.origin == was.origin and is_restored_unseen(was, theirs) { field.is_live() }
-      })
-    } by {
-      settling_spares(field, our, their)
+      }
     }
-
-    prove every _, field in record.by_number {
-      (every _, was in their.by_number {
-        if field.origin == was.origin and is_restored_unseen(was, ours) { field.is_live() }
-      })
-    } by {
-      settling_spares(field, our, their)
-    }
-  }
-}
-
-proof fn settling_spares(field: Field, ours: Record, theirs: Record) {
-  require is_settled(field, ours, theirs)
-  require ours.has_distinct_origins() and theirs.has_distinct_origins()
-  claim every _, was in ours.by_number {
-    if field.origin == was.origin and is_restored_unseen(was, theirs) { field.is_live() }
-  }
-
-  claim every _, was in theirs.by_number {
-    if field.origin == was.origin and is_restored_unseen(was, ours) { field.is_live() }
   }
 }
 
