@@ -110,7 +110,7 @@ These hold for every call that returns. They say what an accepted revision or me
 - Each number that either ledger had published still belongs to the same field, which is still published.
 - Every field of either ledger keeps its number, or has a renumbering that says where it went. It has all the events that either knew of, and keeps our `published_in` if we had one.
 - A field that's live on one branch and retired on the other is live afterward just if the live branch holds a restore of it that the other doesn't, and then it has that branch's name. One that's live on both stays live under one of their names, one that's retired on both stays retired, and one that only one branch has keeps its history.
-- A merge adds no restore of its own, and never retires a field whose restore the other branch doesn't hold.
+- A merge adds no restore of its own, and never retires a field that's live on a branch with a restore that the other doesn't hold.
 - Each renumbering is of an unpublished field that did move as it says, in the record that it names.
 - If two different published fields of a record have one number, the merge fails, and a conflict holds both fields with their histories. That's so for every such number in every record.
 

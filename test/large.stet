@@ -1,5 +1,5 @@
 // Takes 100,000 fields through every call, as one record and then as a thousand.
-import fieldledger { FieldSpec, Ledger, RecordSpec, Rename }
+import fieldledger { FieldSpec, Ledger, RecordSpec, Rename, Restore }
 
 const total = 100_000
 
@@ -33,7 +33,30 @@ fn run(records: Int) {
   Console.print("{records.with_noun("record", "records")}: {Clock.monotonic() - started}")
 }
 
+// One branch restores every field, while the other renames and then removes them.
+fn run_restores() {
+  started = Clock.monotonic()
+  var ours = Ledger.new()
+  ours.apply("v1", schema(1, ["old"]))
+  ours.publish("1.0")
+
+  var theirs = copy ours
+  whole = schema(1, ["old"])[0]
+  restores = List.filled_by(total, at => Restore { number: at + 1, name: "old{at}" })
+  ours.apply("l1", [])
+  ours.apply("l2", [RecordSpec { ..whole, restores }])
+
+  renames = List.filled_by(total, at => Rename { from: "old{at}", to: "new{at}" })
+  theirs.apply("r1", [RecordSpec { ..schema(1, ["new"])[0], renames }])
+  theirs.apply("r2", [])
+  if not ours.merge(theirs).is_empty() { panic("a restored field moved") }
+  if not ours.apply("l3", [whole]).is_empty() { panic("a restored field was changed") }
+  if Ledger.from_json(ours.to_json()) != ours { panic("the ledger didn't read back") }
+  Console.print("restores: {Clock.monotonic() - started}")
+}
+
 fn main() {
   run(1)
   run(1000)
+  run_restores()
 }
