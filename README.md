@@ -103,7 +103,7 @@ These hold for every call that returns. They say what an accepted revision or me
 - None changes which field a number belongs to, or its type, whether that field is live or retired. None drops an event from a field's history, or changes a `published_in` that's set.
 - After a revision, the live fields are exactly the schema's, with its types and any numbers that it chose. A record that it leaves out has none.
 - A field that's renamed or restored has its new name at its old number. A live field also keeps its name and number if the schema still lists its name and type, and no rename or restore is about that name.
-- A revision that renames a field of an existing record to a different name is refused if it's applied again straight away, under any label. A rename from `a` to `b` is refused whenever the live field `b` was once `a`, unless the schema gives `b` a number.
+- A revision that renames a field of an existing record to a different name is refused if it's applied again straight away, under any label. A rename from `a` to another name `b` is refused whenever the live field `b` was once `a`, unless the schema gives `b` a number.
 - `publish` publishes every live field, and changes nothing else about any field.
 
 **Merges:**
