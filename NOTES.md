@@ -1,21 +1,24 @@
 # Notes
 
 ## Open questions about the spec
-- **Should a rename win over a branch that only removed the field?** Say that a merge brings their restore into our branch, and they then rename the field without merging ours. Our next merge fails, as if each branch had named it, since it's live on both and neither holds all of the other's events. Our extra event may be just one that a merge recorded. Following their rename mends it. The alternative is to compare only the events in which a revision gave the field a name.
+- **Should a choice of name that's ignored still be checked?** The ticket says that a choice is ignored where the branches' names don't conflict, and also that one which breaks a rule or contradicts another fails the merge. Today an ignored choice fails only if its record or number isn't there. The alternative is to fail for a name that neither branch has, which would catch a typo sooner.
 
 ## Rules that must always hold
 1. A published number never changes meaning, however long ago it was retired.
 2. A renamed field keeps its number.
-3. Two published fields that claim the same number make a merge fail, with both histories shown.
+3. Two published fields that claim the same number make a merge fail, with both histories shown, unless they were declared the same.
 4. A merge loses no field, moves only unpublished ones, and tells me of each one that it moves.
 5. After a revision, the live fields are exactly my schema's. A revision that's refused changes nothing.
 6. A ledger that I save, merged or not, reads back the same, and one that contradicts itself, or was edited or merged as text, is refused.
 7. The number that I look up for a name is that live field's, and my format allows it.
 8. A revision that I apply twice by mistake is refused the second time, or changes nothing.
 9. A merge never retires a field that I restored, unless the other branch already holds that restore.
+10. Two fields become one only if they were declared the same, in this merge or an earlier one, and never if either ledger holds them separately.
+11. No resolution moves a published number, changes its type, or loses an event.
+12. What I resolved stays resolved: after saving and loading, merging the same ledger again needs no resolutions and changes nothing. With them left in, it fails or changes nothing.
 
 ## Other rules that a user would notice
-- Fields on two branches are the same if they were added under one label, with one name and type. So a cherry-picked change merges, and two branches that each publish their own `status` as number 4 don't.
+- Fields on two branches are the same if they were added under one label, with one name and type, or were declared the same. So a cherry-picked change merges, and two branches that each publish their own `status` as number 4 need a declaration.
 - A type is part of a number's meaning. Widening `int32` to `int64` takes a new number, unless the caller spells both the same way.
 - A name is reused only if the revision declares it, and the number never goes with the name.
 - A record's name is reserved from when it's added, published or not, and a record is known by its first name.
@@ -24,12 +27,16 @@
 - A schema can't change an existing field's number, even if it's unpublished. Only a merge moves one.
 - A record that's missing from the schema has all its fields retired, and keeps its numbers if it comes back.
 - A record's name never passes to another record, and lookups accept any name that it has had. Records that two branches added under one name are one record.
-- A merge fails if the branches gave one record different names, if two records have had one name, or if the ledgers' numberings differ. Numberings are compared as they're written, so the order of `excluded` matters. A span whose `first` is above its `last` excludes nothing.
-- If two branches each added a record, or made one rename, under different labels, and just one of them then renames it, that also counts as giving it different names. Have the other follow.
+- A merge fails if the branches gave one record different names and I chose neither, if two records have had one name, or if the ledgers' numberings differ. Numberings are compared as they're written, so the order of `excluded` matters. A span whose `first` is above its `last` excludes nothing.
+- If two branches each added a record, or made one rename, under different labels, and just one of them then renames it, that also counts as giving it different names. Have the other follow, or choose a name.
 - A rename or a restore that's left in for the next revision is refused, unless it renames a field to the name that it has. A reused name that isn't needed is ignored.
 - A record whose declarations make no sense is refused for those alone, and its other problems show once they're mended.
 - A field that's retired before any release has it stays unpublished. Its number and name stay reserved on its branch, but a merge may move it, and another branch's field may have its name.
 - Two branches hold the same restore if it has the same label and name, and comes at the same step of the field's history. A revision's restore counts whatever its label, even "a merge".
 - Any restore that the retired branch lacks keeps a field live, even if it isn't the live branch's latest.
 - An unpublished field that the branches numbered differently keeps our number, unless taking theirs makes room for a field that only they have. A number that a merge leaves empty was never published, and isn't reserved.
+- Fields that become one have the same origin on every branch: the addition that's first in their history, with the others beside it. An event that both had, with one label, name and step, is listed once.
+- A failure lists each bad resolution once, with the first reason found, and then the conflicts that there are without it. Two that contradict each other are both listed, even if one is also wrong in itself.
+- A declaration needs its record in both ledgers. A choice for a record or a field that only we have is ignored.
+- If a remembered declaration joins fields that the other ledger holds separately, the failure shows those, and that record's bad resolutions and contested numbers, but not its other conflicts.
 - Names, types and labels are compared exactly, and may be any text.
