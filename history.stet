@@ -3,8 +3,8 @@
 
 import json { Json }
 
-// A merge records `kept` for a restored field that stays live, if the other branch's retirement
-// would otherwise be among the last events. Only a revision records `restored`.
+// A merge records `kept` for a field that stays live, if the other branch's retirement or its name
+// for the field would otherwise be among the last events. Only a revision records `restored`.
 pub type Action = added | renamed | retired | restored | kept
 
 // `name` is the name after the event. `step` is one more than that of the event before, which tells
@@ -77,7 +77,8 @@ fn Event.can_follow(self, before: Event) -> Bool {
     :added => false
     :renamed => was_live and @name != before.name
     :retired => was_live and @name == before.name
-    :restored | :kept => not was_live
+    :restored => not was_live
+    :kept => not was_live or (before.action == :kept and @name != before.name)
   }
 }
 
@@ -169,12 +170,26 @@ spec fn History.has_restore_beyond(self, other: History) -> Bool {
   any event in @events { event.action == :restored and not other.events.has(event) }
 }
 
-// It's live, and named, as a merge of these two should decide, and the merge added no restore.
+// It holds all of the other's renames and restores, and at least one more.
+spec fn History.has_named_beyond(self, other: History) -> Bool {
+  (every event in other.events {
+    event.action is not :renamed | :restored or @events.has(event)
+  })
+    and any event in @events {
+      event.action is :renamed | :restored and not other.events.has(event)
+    }
+}
+
+// A field is live, and named, as a merge of these two should decide, and the merge added no
+// restore.
 internal spec fn History.settles(self, ours: History, theirs: History) -> Bool {
   opaque
   @has_restores_of(ours, theirs)
     and if ours.is_live() and theirs.is_live() {
-      @is_live() and (@name() == ours.name() or @name() == theirs.name())
+      @is_live()
+        and (@name() == ours.name() or @name() == theirs.name())
+        and (@name() == ours.name() or not ours.has_named_beyond(theirs))
+        and (@name() == theirs.name() or not theirs.has_named_beyond(ours))
     } else if ours.is_live() and ours.has_restore_beyond(theirs) {
       @is_live() and @name() == ours.name()
     } else if theirs.is_live() and theirs.has_restore_beyond(ours) {
@@ -200,14 +215,11 @@ internal fn History.merged_with(self, other: History) -> History? {
   }
 
   claim if result is some(merged) { merged.settles(self, other) }
+  claim if result is none { @is_live() and other.is_live() and @name() != other.name() }
 
   if self == other { return self }
 
-  var events = (@events + other.events).sorted_by(event => event.order())
-  events.dedup()
-  var merged = History { events }
-  prove merged.remembers(self) and merged.remembers(other)
-  prove every event in merged.events { @events.has(event) or other.events.has(event) }
+  var merged = @union(other)
   if @is_live() and other.is_live() and @name() != other.name() {
     return if merged == self or merged == other { merged } else { none }
   }
@@ -221,6 +233,37 @@ internal fn History.merged_with(self, other: History) -> History? {
   }
 
   merged
+}
+
+// As `merged_with`, but a name also wins if its branch holds all of the other's renames and
+// restores, and at least one more. That isn't so for a record.
+internal fn History.merged_as_field(self, other: History) -> History? {
+  claim if result is some(merged) { merged.remembers(self) and merged.remembers(other) }
+  claim if result is some(merged) { merged.settles(self, other) }
+
+  if @merged_with(other) is some(merged) { return merged }
+
+  is_ours = @holds_namings_of(other)
+  if is_ours == other.holds_namings_of(self) { return none }
+
+  var merged = @union(other)
+  merged.keep(if is_ours { @name() } else { other.name() })
+  merged
+}
+
+// The events of both, in order. The last ones may disagree.
+fn History.union(self, other: History) -> History {
+  claim result.remembers(self) and result.remembers(other)
+  claim every event in result.events { @events.has(event) or other.events.has(event) }
+
+  var events = (@events + other.events).sorted_by(event => event.order())
+  events.dedup()
+  History { events }
+}
+
+fn History.holds_namings_of(self, other: History) -> Bool {
+  held = Set.of(@events)
+  other.events.all(event => event.action is not :renamed | :restored or held.has(event))
 }
 
 // Says whether it's live, and stays so when it's merged with `other`.

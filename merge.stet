@@ -225,7 +225,7 @@ fn join_field(edit our: Field, record: Str, their: Field) -> List<Conflict> {
     conflicts.push(:field_published_twice(record, our, their))
   }
 
-  match our.history.merged_with(their.history) {
+  match our.history.merged_as_field(their.history) {
     some(history) => our.history = history
     none => conflicts.push(:field_renamed_twice(record, our, their))
   }

@@ -167,6 +167,15 @@ test "branches that disagree about a record's name fail" {
   ]
 }
 
+test "one more rename wins for a field, but not for a record" {
+  base = branch(Ledger.new(), "v1", user("a"))
+  var ours = copy base
+  _ = ours.merge(branch(Ledger.new(), "other", user("")))
+  expect merging(ours, branch(base, "right", renaming("b", "a>b"))) == "b=1"
+  expect merging(ours, branch(base, "right", moving("User", "Person", "a")))
+    .starts_with("each branch gave a record a different name\n")
+}
+
 test "renaming a new record doesn't get it out of a clash" {
   added = branch(published("id"), "r1", record("Account", "balance"))
   theirs = branch(added, "r2", moving("Account", "Wallet", "balance"))

@@ -17,6 +17,16 @@ pub fn Known.is_published(self) -> Bool { @release is not none }
 
 pub fn Known.has_had(self, name: Str) -> Bool { @events.any(event => event.name == name) }
 
+fn Known.namings(self) -> Set<Event> {
+  @events.filter(event => event.action is :renamed | :restored)
+}
+
+// Says whether its name wins over the one that the field has on another branch.
+fn Known.has_last_word(self, other: Known) -> Bool {
+  @events.has_all(other.events)
+    or (@namings().has_all(other.namings()) and @namings().size > other.namings().size)
+}
+
 fn Known.note(edit self, revision: Str, action: Action, name: Str) {
   @events.add(Event { step: next_step(@events), revision, action, name })
 }
@@ -239,9 +249,9 @@ fn Joined.add(edit self, our: Known, their: Known) {
     (live, retired) = if our.name is none { (their, our) } else { (our, their) }
     is_restored = live.events.difference(retired.events).any(event => event.action == :restored)
     known.name = if is_restored { live.name } else { none }
-  } else if our.events.has_all(their.events) {
+  } else if our.has_last_word(their) {
     known.name = our.name
-  } else if their.events.has_all(our.events) {
+  } else if their.has_last_word(our) {
     known.name = their.name
   } else if our.name != their.name {
     @conflicts.push("{our.number} renamed twice")

@@ -65,16 +65,30 @@ test "a restored field can't share its name with the other branch's new one" {
   expect_merge(branch(a, "a3", user("id")), b, "id=1 (fax=2) fax=3")
 }
 
-test "a restored field that's then renamed conflicts, until the remover follows" {
+test "a restored field that's then renamed takes that name, whether or not the remover follows" {
   b = branch(without_fax("b1"), "b2", restoring("id fax", 2, "fax"))
   a = merged(without_fax("a1"), b)
   rename = renaming("id fx", "fax>fx")
   renamed = branch(b, "b3", rename)
-  expect merging(a, renamed).starts_with("User: each branch gave a field a different name\n")
+  expect_merge(a, renamed, "id=1 fx=2")
   expect_merge(branch(a, "a2", rename), renamed, "id=1 fx=2")
-
-  // There's no conflict if B had merged A first.
   expect_merge(a, branch(merged(b, a), "b3", rename), "id=1 fx=2")
+
+  // It doesn't if the remover has a restore of its own.
+  restored = branch(without_fax("a1"), "a2", restoring("id fax", 2, "fax"))
+  expect merging(merged(restored, b), renamed)
+    .starts_with("User: each branch gave a field a different name\n")
+}
+
+test "a rename wins over a name that a merge kept, though that comes later in the history" {
+  restorer = branch(without_fax("a1"), "a2", restoring("id fax", 2, "fax"))
+  remover = branch(branch(without_fax("b1"), "b2", restoring("id fax", 2, "fax")), "b3", user("id"))
+  keeper = merged(restorer, remover)
+  both = merged(restorer, branch(without_fax("b1"), "b2", restoring("id fax", 2, "fax")))
+  renamer = branch(both, "a3", renaming("id fx", "fax>fx"))
+  expect_merge(keeper, renamer, "id=1 fx=2")
+  expect merged(keeper, renamer).field("User", 2) is some(field)
+    and "{field.history}".ends_with("kept as fax in a merge, kept as fx in a merge")
 }
 
 test "a removal still beats a rename" {
@@ -106,9 +120,20 @@ test "an unpublished field stays restored, even if it has to move" {
   expect merging(a, released) == "id=1 pin=2 fax=3; User.fax (ours) moves from 2 to 3"
 }
 
-// A branch whose only field is number 1. `restores` are those that revisions made, here or on a
-// branch that it has merged.
-data Branch { ledger: Ledger, restores: Set<Event> = Set() }
+// A branch whose only field is number 1. `restores` and `renames` are those that revisions made,
+// here or on a branch that it has merged.
+data Branch { ledger: Ledger, restores: Set<Event> = Set(), renames: Set<Event> = Set() }
+
+// Says whether its name for the field wins, if the other branch has another.
+fn Branch.has_last_word(self, other: Branch) -> Bool {
+  ours = @restores.union(@renames)
+  theirs = other.restores.union(other.renames)
+  (ours != theirs and ours.has_all(theirs)) or @events().has_all(other.events())
+}
+
+fn Branch.events(self) -> Set<Event> {
+  Set.of((@ledger.field("User", 1) else panic("the field was lost")).history.events)
+}
 
 fn Branch.live_name(self) -> Text? { @ledger.record("User")?.live_numbers().keys().first() }
 
@@ -116,7 +141,11 @@ fn Branch.live_name(self) -> Text? { @ledger.record("User")?.live_numbers().keys
 fn Branch.revise(edit self, revision: Str, name: Str?) {
   match (@live_name(), name) {
     (_, none) => @ledger.apply(revision, [user("")])
-    (some(from), some(to)) => @ledger.apply(revision, [renaming(to, "{from}>{to}")])
+    (some(from), some(to)) => {
+      for change in @ledger.apply(revision, [renaming(to, "{from}>{to}")]) {
+        @renames.add(change.field.history.latest())
+      }
+    }
     (none, some(to)) => {
       for change in @ledger.apply(revision, [restoring(to, 1, to)]) {
         @restores.add(change.field.history.latest())
@@ -127,7 +156,12 @@ fn Branch.revise(edit self, revision: Str, name: Str?) {
 
 fn Branch.merge(edit self, theirs: Branch) {
   name = match (@live_name(), theirs.live_name()) {
-    (some(our), some(their)) => if our == their { some(our) } else { return }
+    (some(our), some(their)) if our == their or @has_last_word(theirs) => some(our)
+    (some(_), some(their)) if theirs.has_last_word(self) => some(their)
+    (some(_), some(_)) => {
+      expect merging(@ledger, theirs.ledger).contains("each branch gave a field a different name")
+      return
+    }
     (some(our), none) => if theirs.restores.has_all(@restores) { none } else { some(our) }
     (none, some(their)) => if @restores.has_all(theirs.restores) { none } else { some(their) }
     (none, none) => none
@@ -137,7 +171,9 @@ fn Branch.merge(edit self, theirs: Branch) {
   expect merged(theirs.ledger, @ledger) == ledger
   expect merged(ledger, theirs.ledger) == ledger and merged(ledger, @ledger) == ledger
   expect Ledger.from_json(ledger.to_json()) == ledger
-  self = Branch { ledger, restores: @restores.union(theirs.restores) }
+  @ledger = ledger
+  @restores.add_all(theirs.restores)
+  @renames.add_all(theirs.renames)
   expect @live_name() == name
 }
 
