@@ -1,11 +1,7 @@
 // One field, from the day that it's added. It stays in the ledger after it's retired.
 
 import ./history { History }
-
-// What makes a field the one that it is, whatever it's renamed to. Fields on two branches are the
-// same if their origins are. `repeat` is 0, unless it's needed to tell the field from an earlier
-// one that's alike in the rest.
-pub data Origin { revision: Text, name: Text, type_name: Text, repeat: Int = 0 }
+import ./origin { Origin }
 
 // `published_in` names the first release that the field was in.
 pub data Field { number: Int, origin: Origin, history: History, published_in: Text? = none }

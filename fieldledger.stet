@@ -9,6 +9,7 @@ import ./history as histories
 import ./merge { is_real, is_traced, number_conflicts, shows_contests }
 import ./merge_each { are_settled, joining_keeps_restored, merge_each }
 import ./numbering as numberings
+import ./origin as origins
 import ./record as record_types
 import ./revise { follows, has_fresh_renames, has_kept, has_renamed, has_restored, revise }
 import ./saved
@@ -23,7 +24,7 @@ pub type FieldSpec = schemas.FieldSpec
 pub type History = histories.History
 pub type MergeFailed = conflict_types.MergeFailed
 pub type Numbering = numberings.Numbering
-pub type Origin = fields.Origin
+pub type Origin = origins.Origin
 pub type Problem = schemas.Problem
 pub type Reason = schemas.Reason
 pub type Record = record_types.Record
@@ -33,6 +34,7 @@ pub type Rename = schemas.Rename
 pub type Renumbering = conflict_types.Renumbering
 pub type Restore = schemas.Restore
 pub type Side = conflict_types.Side
+pub type Source = origins.Source
 pub type Span = numberings.Span
 
 // Every number and name that each record type has used.

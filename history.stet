@@ -44,7 +44,7 @@ internal fn History.new(revision: Str, name: Str) -> History {
 // Returns none unless the events begin with an addition and are in order, and each could have come
 // after one of the step before.
 internal fn History.of(events: [Event]) -> History? {
-  first = try events.first()
+  if events.is_empty() { return none }
   for at in 1..events.size {
     if events[at - 1].order() >= events[at].order() { return none }
   }
@@ -54,8 +54,7 @@ internal fn History.of(events: [Event]) -> History? {
     is_possible = run.all(event => {
       event.step == step
         and if step == 0 {
-          // Two branches may each have added a record, but only under one name.
-          event.action == :added and event.name == first.name
+          event.action == :added
         } else {
           steps[step - 1].any(before => event.can_follow(before))
             and (event.action != :kept or event.can_keep(steps[..step]))
@@ -103,6 +102,11 @@ pub fn History.latest(self) -> read Event { @events[@events.size - 1] }
 pub fn History.name(self) -> Str { @latest().name }
 
 pub fn History.is_live(self) -> Bool { @latest().action != :retired }
+
+// There's one for each branch that added it.
+internal fn History.additions(self) -> List<Event> {
+  @events.filter(event => event.action == :added)
+}
 
 // Every name that it has had, each listed once, oldest first.
 pub fn History.names(self) -> List<Text> {

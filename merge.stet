@@ -3,9 +3,10 @@
 part proofs/merge
 
 import ./conflict { Conflict, MergeFailed, Renumbering, Side, shows_both }
-import ./field { Field, Origin }
+import ./field { Field }
 import ./history { index_names, is_indexed }
 import ./numbering { Numbering }
+import ./origin { Origin }
 import ./record { Record, is_settled }
 
 internal data MergedRecord { record: Record, renumberings: List<Renumbering> }

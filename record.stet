@@ -1,8 +1,9 @@
 // Every number and name that one record type has used.
 
-import ./field { Field, Origin }
+import ./field { Field }
 import ./history { History, index_names, is_indexed }
 import ./numbering { Numbering }
+import ./origin { Origin }
 
 pub type Record { internal history: History, internal by_number: Map<Int, Field> }
 

@@ -2,9 +2,10 @@
 
 part proofs/revise
 
-import ./field { Field, Origin }
+import ./field { Field }
 import ./history { History }
 import ./numbering { Numbering }
+import ./origin { Origin, Source }
 import ./record { Record }
 import ./schema { FieldSpec, Reason, RecordSpec, Rename, Restore }
 
@@ -431,16 +432,18 @@ fn new_origin(record: Record, entry: FieldSpec, revision: Str, past_holders: [In
 
   namesakes = past_holders
     .map(holder => record.by_number[holder].origin)
+    .filter(origin => origin.type_name == entry.type_name)
+    .flat_map(origin => origin.sources())
     .sorted_by(namesake => namesake.repeat)
 
-  var origin = Origin { revision, name: entry.name, type_name: entry.type_name }
+  var source = Source { revision, name: entry.name, repeat: 0 }
   for at, taken in namesakes {
-    invariant every done in namesakes[..at] { done != origin }
+    invariant every done in namesakes[..at] { done != source }
 
-    if taken == origin { origin.repeat += 1 }
+    if taken == source { source.repeat += 1 }
   }
 
-  origin
+  Origin { revision, name: entry.name, type_name: entry.type_name, repeat: source.repeat }
 }
 
 fn add_fields(edit record: Record, added: [Addition], numbering: Numbering) -> List<Reason> {

@@ -2,9 +2,10 @@
 
 import crc
 import json { Json }
-import ./field { Field, Origin }
+import ./field { Field }
 import ./history { Event, History }
 import ./numbering { Numbering }
+import ./origin { Origin, Source }
 import ./record { Record }
 
 // The text isn't a ledger, or is one that has been edited or contradicts itself.
@@ -27,11 +28,13 @@ data SavedLedger {
 
 data SavedRecord is Json { history: List<Event>, fields: List<SavedField> }
 
-// The rest of a field's origin is in its first event.
+// The rest of a field's origin is in its first event. `same_as` is left out unless the field was
+// declared the same as another.
 data SavedField {
   number: Int,
   type_name: Text,
   repeat: Int,
+  same_as: List<Source>? = none,
   published_in: Text?,
   history: List<Event>,
 }
@@ -59,6 +62,7 @@ fn saved_record(record: Record) -> SavedRecord {
     number: field.number,
     type_name: field.origin.type_name,
     repeat: field.origin.repeat,
+    same_as: if field.origin.others.is_empty() { none } else { field.origin.others },
     published_in: field.published_in,
     history: field.history.events,
   })
@@ -94,20 +98,30 @@ fn read_record(saved: SavedRecord, numbering: Numbering) -> Record fails Damaged
   }
 
   history = History.of(saved.history) else fail Damaged { reason: "a record's history is broken" }
+
+  // Two branches may each have added a record, but only under one name.
+  if history.additions().any(event => event.name != history.events[0].name) {
+    fail Damaged { reason: "a record's history is broken" }
+  }
+
   if not history.is_live() {
     fail Damaged { reason: "{history.name()} is retired, as no record is" }
   }
 
-  var by_number = Map<Int, Field>(), origins = Set<Origin>(), live_names = Set<Text>()
+  var by_number = Map<Int, Field>(), sources = Set<(Text, Source)>(), live_names = Set<Text>()
   for entry in saved.fields {
-    invariant every _, field in by_number { origins.has(field.origin) }
     invariant every _, field in by_number { not field.is_live() or live_names.has(field.name()) }
 
     place = "field {entry.number} of {history.name()}"
     field = read_field(entry) else fail Damaged { reason: "{place} has a broken history" }
     if by_number.has(field.number) { fail Damaged { reason: "{place} is listed twice" } }
     if not numbering.allows(field.number) { fail Damaged { reason: "{place} isn't allowed" } }
-    if not origins.add(field.origin) { fail Damaged { reason: "{place} has another number too" } }
+    for source in field.origin.sources() {
+      if not sources.add((entry.type_name, source)) {
+        fail Damaged { reason: "{place} has another number too" }
+      }
+    }
+
     if field.is_live() and not live_names.add(field.name()) {
       fail Damaged { reason: "{place} has another live field's name" }
     }
@@ -120,17 +134,31 @@ fn read_record(saved: SavedRecord, numbering: Numbering) -> Record fails Damaged
 
 fn read_field(saved: SavedField) -> Field? {
   history = try History.of(saved.history)
-
-  // Unlike a record, a field is added only once, since another revision would add another field.
-  if history.events.count(event => event.action == :added) > 1 { return none }
-
   first = history.events[0]
   origin = Origin {
     revision: first.revision,
     name: first.name,
     type_name: saved.type_name,
     repeat: saved.repeat,
+    others: saved.same_as else [],
   }
 
+  if not is_added_as(history, origin) { return none }
   Field { number: saved.number, origin, history, published_in: saved.published_in }
+}
+
+// Unlike a record, a field is added more than once only if those were declared the same, since
+// another revision would add another field.
+fn is_added_as(history: History, origin: Origin) -> Bool {
+  if origin.others.is_empty() {
+    return history.events.count(event => event.action == :added) == 1
+  }
+
+  sources = origin.sources()
+  for at in 1..sources.size {
+    if sources[at - 1].order() >= sources[at].order() { return false }
+  }
+
+  Set.of(sources.map(source => (source.revision, source.name)))
+    == Set.of(history.additions().map(event => (event.revision, event.name)))
 }

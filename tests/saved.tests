@@ -1,4 +1,4 @@
-import fieldledger { Damaged, FieldSpec, Ledger, Numbering, RecordSpec, Span }
+import fieldledger { Damaged, FieldSpec, Ledger, Numbering, RecordSpec, Source, Span }
 import ./helpers { branch, moving, published, record, renaming, restoring, summary, user }
 
 // Files that were saved have to stay readable, so this text shouldn't change.
@@ -147,6 +147,45 @@ test "a member that's given twice is refused" {
 test "a new field gets an origin of its own, whatever repeats the file has" {
   var ledger = Ledger.from_json(sample.replace(`"repeat":0`, "\"repeat\":{each(0, 1, 2)}"))
   ledger.apply("v1", [renaming("mail email", "", reused: "email")])
+  expect Ledger.from_json(ledger.to_json()) == ledger
+}
+
+// A field that two branches added, and that a merge was told is one.
+const declared = """
+  \{"format":1,"numbering":\{"first":1,"last":99,"excluded":[]},"records":[
+    \{"history":[\{"step":0,"revision":"v1","action":"added","name":"User"}],"fields":[
+      \{"number":1,"type":"string","repeat":0,
+        "same_as":[\{"revision":"b1","name":"mail","repeat":0}],"history":[
+        \{"step":0,"revision":"a1","action":"added","name":"email"},
+        \{"step":0,"revision":"b1","action":"added","name":"mail"},
+        \{"step":1,"revision":"b2","action":"renamed","name":"email"}]},
+      \{"number":2,"type":"string","repeat":0,"history":[
+        \{"step":0,"revision":"b1","action":"added","name":"fax"}]}]}]}
+  """
+
+test "the saved form of a field with two additions stays as it is" {
+  ledger = Ledger.from_json(declared)
+  expect ledger.field("User", 1)?.origin.others
+    == [Source { revision: "b1", name: "mail", repeat: 0 }]
+  expect ledger.to_json().words().list().join("")
+    == with_checksum(declared, "f06bcb17063d53bd").words().list().join("")
+}
+
+test "a field's additions have to be those that were declared the same" {
+  source = `{"revision":"b1","name":"mail","repeat":0}`
+  wrong = each("", source.replace("b1", "c1"), source.replace("mail", "email"), "{source},{source}")
+  expect Ledger.from_json(declared.replace(source, wrong)) fails damaged
+    and damaged.reason == "field 1 of User has a broken history"
+}
+
+test "an addition that was declared the same can't be another field too" {
+  expect Ledger.from_json(declared.replace("fax", "mail")) fails damaged
+    and damaged.reason == "field 2 of User has another number too"
+}
+
+test "a new field isn't taken for an addition that was declared the same as an old one" {
+  ledger = branch(Ledger.from_json(declared), "b1", renaming("email fax mail", "", reused: "mail"))
+  expect ledger.field("User", 3)?.origin.repeat == 1
   expect Ledger.from_json(ledger.to_json()) == ledger
 }
 
