@@ -36,7 +36,7 @@
 - Any restore that the retired branch lacks keeps a field live, even if it isn't the live branch's latest.
 - An unpublished field that the branches numbered differently keeps our number, unless taking theirs makes room for a field that only they have. A number that a merge leaves empty was never published, and isn't reserved.
 - Fields that become one have the same origin on every branch: the addition that's first in their history, with the others beside it. An event that both had, with one label, name and step, is listed once.
-- A failure lists each bad resolution once, with the first reason found, and then the conflicts that there are without it. Two that contradict each other are both listed, even if one is also wrong in itself.
+- A failure lists each bad resolution once, with the first reason found, along with the conflicts that there are without it. Two that contradict each other are both listed, even if one is also wrong in itself.
 - A declaration needs its record in both ledgers. A choice for a record or a field that only we have is ignored.
 - If a remembered declaration joins fields that the other ledger holds separately, the failure shows those, and that record's bad resolutions and contested numbers, but not its other conflicts.
 - Names, types and labels are compared exactly, and may be any text.

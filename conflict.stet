@@ -2,9 +2,14 @@
 
 import ./field { Field }
 import ./history { History }
+import ./resolution { Objection, Resolution }
 
 // `ours` is the ledger that's merged into.
 pub type Side = ours | theirs
+
+internal fn Side.ledger(self) -> Str {
+  if self == :ours { "our ledger" } else { "their ledger" }
+}
 
 // An unpublished field that had the number `from` on one side. `field` is as the merge left it,
 // with its new number.
@@ -25,6 +30,9 @@ pub type Conflict =
   | record_renamed_twice(ours: History, theirs: History)
   | record_name_taken(name: Text, ours: History, theirs: History)
   | different_numberings
+  | bad_resolution(resolution: Resolution, objection: Objection)
+  // `side` holds `first` and `second` separately, and the other ledger holds both as `joined`.
+  | held_apart(record: Text, side: Side, first: Field, second: Field, joined: Field)
 
 pub Conflict is Shown {
   fn text(self) -> Text {
@@ -43,11 +51,15 @@ pub Conflict is Shown {
       :record_name_taken(name, ours, theirs) =>
         both("two records have had the name {name}", ours, theirs)
       :different_numberings => "the ledgers allow different numbers"
+      :bad_resolution(resolution, objection) => "can't {resolution}: {objection}"
+      :held_apart(record, side, first, second, joined) =>
+        "{record}: {side.ledger()} holds two fields separately that were declared the same\n"
+          + "  apart: {first}\n  apart: {second}\n  one:   {joined}"
     }
   }
 }
 
-fn both<T: Shown>(heading: Str, ours: T, theirs: T) -> Text {
+internal fn both<T: Shown>(heading: Str, ours: T, theirs: T) -> Text {
   "{heading}\n  ours:   {ours}\n  theirs: {theirs}"
 }
 

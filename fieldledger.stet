@@ -11,6 +11,8 @@ import ./merge_each { are_settled, joining_keeps_restored, merge_each }
 import ./numbering as numberings
 import ./origin as origins
 import ./record as record_types
+import ./resolution as resolution_types
+import ./resolve { missing_part }
 import ./revise { follows, has_fresh_renames, has_kept, has_renamed, has_restored, revise }
 import ./saved
 import ./schema as schemas
@@ -24,6 +26,7 @@ pub type FieldSpec = schemas.FieldSpec
 pub type History = histories.History
 pub type MergeFailed = conflict_types.MergeFailed
 pub type Numbering = numberings.Numbering
+pub type Objection = resolution_types.Objection
 pub type Origin = origins.Origin
 pub type Problem = schemas.Problem
 pub type Reason = schemas.Reason
@@ -32,6 +35,7 @@ pub type RecordSpec = schemas.RecordSpec
 pub type Refused = schemas.Refused
 pub type Rename = schemas.Rename
 pub type Renumbering = conflict_types.Renumbering
+pub type Resolution = resolution_types.Resolution
 pub type Restore = schemas.Restore
 pub type Side = conflict_types.Side
 pub type Source = origins.Source
@@ -341,7 +345,10 @@ pub fn Ledger.publish(edit self, release: Str) {
 
 // Takes in another branch's ledger, and returns the unpublished fields that had to be renumbered.
 // Where two of those want the same number, ours keeps it. If it fails, nothing changes.
-pub fn Ledger.merge(edit self, theirs: Ledger) -> List<Renumbering> fails MergeFailed {
+//
+// The ledger remembers the resolutions, so leave them out of the next merge.
+pub fn Ledger.merge(edit self, theirs: Ledger, resolutions: [Resolution] = []) -> List<Renumbering>
+    fails MergeFailed {
   claim if succeeds { @keeps_published(old self) and @keeps_published(theirs) }
   claim if fails { identical(self, old self) }
   claim if succeeds {
@@ -383,7 +390,9 @@ pub fn Ledger.merge(edit self, theirs: Ledger) -> List<Renumbering> fails MergeF
   if @numbering != theirs.numbering { conflicts.push(:different_numberings) }
 
   (keys, name_conflicts) = @joined_keys(theirs)
-  merged = merge_each(@by_key, theirs.by_key, @numbering)
+  (by_record, rejected) = @group_resolutions(theirs, resolutions)
+  merged = merge_each(@by_key, theirs.by_key, by_record, @numbering)
+  conflicts.extend(rejected)
   conflicts.extend(name_conflicts)
   conflicts.extend(merged.conflicts)
   if not conflicts.is_empty() { fail MergeFailed { conflicts } }
@@ -391,6 +400,31 @@ pub fn Ledger.merge(edit self, theirs: Ledger) -> List<Renumbering> fails MergeF
   self = Ledger { numbering: @numbering, by_key: merged.by_key, keys }
   proof settling_keeps_restored(self, old self, theirs)
   merged.renumberings
+}
+
+// The resolutions by their record's key, and a conflict for each that gives what isn't there.
+fn Ledger.group_resolutions(
+  self,
+  theirs: Ledger,
+  resolutions: [Resolution],
+) -> (Map<Text, List<Resolution>>, List<Conflict>) {
+  var ordered = resolutions.sorted_by(resolution => resolution.order())
+  ordered.dedup()
+
+  var by_record = Map<Text, List<Resolution>>(), conflicts = List<Conflict>()
+  for resolution in ordered {
+    key = @keys.get(resolution.record()) else {
+      conflicts.push(:bad_resolution(resolution, :no_such_record(:ours)))
+      continue
+    }
+
+    match missing_part(resolution, @by_key[key], theirs.by_key.get(key)) {
+      some(objection) => conflicts.push(:bad_resolution(resolution, objection))
+      none => by_record.get_or_insert(key, []).push(resolution)
+    }
+  }
+
+  (by_record, conflicts)
 }
 
 proof fn settling_keeps_restored(merged: Ledger, ours: Ledger, theirs: Ledger) {

@@ -117,6 +117,11 @@ pub fn History.names(self) -> List<Text> {
 
 pub fn History.has_had(self, name: Str) -> Bool { @events.any(event => event.name == name) }
 
+internal fn History.shares_a_name(self, other: History) -> Bool {
+  names = Set.of(other.names())
+  @events.any(event => names.has(event.name))
+}
+
 // Lists `holder` under every name in the history.
 internal fn index_names(edit holders: Map<Text, List<Int>>, history: History, holder: Int) {
   claim is_indexed(holders, history, holder)

@@ -159,7 +159,7 @@ internal fn number_conflicts(record: Str, ours: Record, theirs: Record) -> List<
 
     our = ours.by_number[number]
     their = theirs.by_number.get(number) else continue
-    if our.is_published() and their.is_published() and our.origin != their.origin {
+    if our.is_published() and their.is_published() and not our.origin.overlaps(their.origin) {
       conflicts.push(:number_published_twice(record, our, their))
     }
   }

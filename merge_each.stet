@@ -1,9 +1,11 @@
 // Merges all of two branches' records, one at a time.
 
 import ./conflict { Conflict, Renumbering }
-import ./merge { accounts_for, is_real, merge_records, shows_contests }
+import ./merge { accounts_for, is_real, shows_contests }
 import ./numbering { Numbering }
 import ./record { Record, is_restored_unseen }
+import ./resolution { Resolution }
+import ./resolve { merge_resolved }
 
 // If there are any conflicts, the rest has to be thrown away.
 internal data Merged {
@@ -15,6 +17,7 @@ internal data Merged {
 internal fn merge_each(
   ours: Map<Text, Record>,
   theirs: Map<Text, Record>,
+  resolutions: Map<Text, List<Resolution>>,
   numbering: Numbering,
 ) -> Merged {
   proved require every _, record in ours {
@@ -118,7 +121,7 @@ internal fn merge_each(
       continue
     }
 
-    merged = merge_records(our, their, numbering) catch failure {
+    merged = merge_resolved(our, their, resolutions.get(key) else [], numbering) catch failure {
       conflicts.extend(failure.conflicts)
       continue
     }

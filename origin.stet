@@ -25,3 +25,23 @@ internal fn Origin.sources(self) -> List<Source> {
 
 // This agrees with the order of the events that added them.
 internal fn Source.order(self) -> (Str, Str, Int) { (@revision, @name, @repeat) }
+
+internal fn Origin.has(self, source: Source) -> Bool {
+  (source.revision == @revision and source.name == @name and source.repeat == @repeat)
+    or @others.has(source)
+}
+
+// Says whether they're of the same field.
+internal fn Origin.overlaps(self, other: Origin) -> Bool {
+  self == other or (@type_name == other.type_name and @sources().any(source => other.has(source)))
+}
+
+// The origin of both fields as one, which is the same whichever is ours.
+internal fn Origin.joined(self, other: Origin) -> Origin {
+  if self == other { return self }
+
+  var sources = (@sources() + other.sources()).sorted_by(source => source.order())
+  sources.dedup()
+  Source { revision, name, repeat } = sources[0]
+  Origin { revision, name, type_name: @type_name, repeat, others: sources[1..] }
+}

@@ -182,6 +182,11 @@ internal fn Record.holders_by_name(self) -> Map<Text, List<Int>> {
   holders
 }
 
+// Says whether any of its fields was declared the same as another.
+internal fn Record.has_declarations(self) -> Bool {
+  @by_number.any((_, field) => not field.origin.others.is_empty())
+}
+
 internal fn Record.highest_number(self) -> Int? { @by_number.keys().max() }
 
 // A field that was retired before any release had it stays unpublished, since no data has its

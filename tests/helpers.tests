@@ -1,4 +1,4 @@
-import fieldledger { FieldSpec, Ledger, RecordSpec, Refused, Rename, Restore }
+import fieldledger { FieldSpec, Ledger, RecordSpec, Refused, Rename, Resolution, Restore }
 
 // Makes a record from words such as "id", "age:int" and "fax=3". A type is "string" unless it's
 // given.
@@ -72,11 +72,25 @@ pub fn branch(base: Ledger, revision: Str, wanted: RecordSpec, release: Str = ""
 }
 
 // Merges into a copy, and returns its summary and then each move, or else why it failed.
-pub fn merging(ours: Ledger, theirs: Ledger) -> Text {
+pub fn merging(ours: Ledger, theirs: Ledger, resolutions: [Resolution] = []) -> Text {
   var tried = copy ours
-  moves = tried.merge(theirs) catch failure {
+  moves = tried.merge(theirs, resolutions) catch failure {
     return if tried == ours { "{failure}" } else { "the ledger changed" }
   }
 
   summary(tried) + moves.map(move => "; {move}").join("")
+}
+
+// Merges into a copy, which has to stay resolved once it has been saved and loaded.
+pub fn resolved(ours: Ledger, theirs: Ledger, resolutions: [Resolution] = []) -> Ledger {
+  var ledger = copy ours
+  _ = ledger.merge(theirs, resolutions)
+
+  var again = Ledger.from_json(ledger.to_json())
+  expect again == ledger
+  _ = again.merge(theirs)
+  expect again == ledger
+  _ = again.merge(theirs, resolutions) catch _ {}
+  expect again == ledger
+  ledger
 }

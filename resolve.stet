@@ -1,0 +1,145 @@
+// Merges one record by its resolutions, both those that are given and those that are remembered.
+
+import ./conflict { Conflict, MergeFailed, Side }
+import ./field { Field }
+import ./merge { MergedRecord, merge_records, number_conflicts }
+import ./numbering { Numbering }
+import ./pairing { Pair, known_pairs, rivals_among, unite }
+import ./record { Record }
+import ./resolution { Objection, Resolution }
+
+// Says what a resolution gives that isn't there.
+internal fn missing_part(resolution: Resolution, ours: Record, theirs: read Record?) -> Objection? {
+  match resolution {
+    :same_field(_, our, their) => {
+      if not ours.by_number.has(our) { return :no_such_field(:ours, our) }
+      record = theirs else return :no_such_record(:theirs)
+      if not record.by_number.has(their) { return :no_such_field(:theirs, their) }
+    }
+  }
+
+  none
+}
+
+// No resolution may have a missing part.
+internal fn merge_resolved(
+  ours: Record,
+  theirs: Record,
+  resolutions: [Resolution],
+  numbering: Numbering,
+) -> MergedRecord fails MergeFailed {
+  if resolutions.is_empty() and not ours.has_declarations() and not theirs.has_declarations() {
+    return merge_records(ours, theirs, numbering)
+  }
+
+  known = known_pairs(ours, theirs)
+  tangled = rivals_among(known)
+  (declared, rejected) = check_declarations(ours, theirs, known, resolutions)
+  pairs = known.filter(pair => not tangled.has(pair)) + declared
+  (left, right) = unite(ours, theirs, pairs)
+
+  // There's no telling which field is which, so other conflicts could mislead.
+  if not tangled.is_empty() {
+    contests = as_they_were(number_conflicts(ours.name(), left, right), ours, theirs)
+    fail MergeFailed { conflicts: rejected + tangle_conflicts(ours, theirs, tangled) + contests }
+  }
+
+  merged = merge_records(left, right, numbering) catch failure {
+    fail MergeFailed { conflicts: rejected + as_they_were(failure.conflicts, ours, theirs) }
+  }
+
+  if not rejected.is_empty() { fail MergeFailed { conflicts: rejected } }
+  merged
+}
+
+// Returns the pairs that the declarations add to those that are `known`, and a conflict for each
+// declaration that can't stand.
+fn check_declarations(
+  ours: Record,
+  theirs: Record,
+  known: [Pair],
+  resolutions: [Resolution],
+) -> (List<Pair>, List<Conflict>) {
+  var wanted = List<Pair>()
+  for resolution in resolutions {
+    if resolution is :same_field(_, our, their) { wanted.push(Pair { ours: our, theirs: their }) }
+  }
+
+  rivals = rivals_among(known + wanted)
+  var pairs = List<Pair>(), conflicts = List<Conflict>()
+  for resolution in resolutions {
+    :same_field(record, our_number, their_number) = resolution else continue
+    pair = Pair { ours: our_number, theirs: their_number }
+    if are_one(ours, theirs, pair) { continue }
+
+    if mismatch(ours.by_number[pair.ours], theirs.by_number[pair.theirs]) is some(objection) {
+      conflicts.push(:bad_resolution(resolution, objection))
+    } else if rivals.get(pair) is some(rival) {
+      (side, first, second) = fields_apart(ours, theirs, pair, rival)
+      objection: Objection = if are_one(ours, theirs, rival) {
+        :held_apart(side, first, second)
+      } else {
+        :contradicts_declaration(:same_field(record, rival.ours, rival.theirs), first, second)
+      }
+
+      conflicts.push(:bad_resolution(resolution, objection))
+    } else {
+      pairs.push(pair)
+    }
+  }
+
+  (pairs, conflicts)
+}
+
+fn are_one(ours: Record, theirs: Record, pair: Pair) -> Bool {
+  ours.by_number[pair.ours].origin.overlaps(theirs.by_number[pair.theirs].origin)
+}
+
+// Says why two fields can't be declared the same.
+fn mismatch(our: Field, their: Field) -> Objection? {
+  if our.type_name() != their.type_name() { return :different_types(our, their) }
+  if not our.history.shares_a_name(their.history) { return :no_name_in_common(our, their) }
+  if our.is_published() and their.is_published() and our.number != their.number {
+    return :different_numbers(our, their)
+  }
+
+  none
+}
+
+// The two fields of one side that a pair and its rival would join, in order of number.
+fn fields_apart(ours: Record, theirs: Record, pair: Pair, rival: Pair) -> (Side, Field, Field) {
+  if pair.ours == rival.ours {
+    (first, second) = (min(pair.theirs, rival.theirs), max(pair.theirs, rival.theirs))
+    (:theirs, theirs.by_number[first], theirs.by_number[second])
+  } else {
+    (first, second) = (min(pair.ours, rival.ours), max(pair.ours, rival.ours))
+    (:ours, ours.by_number[first], ours.by_number[second])
+  }
+}
+
+// Shows the fields that one ledger holds separately, and the other remembers as one.
+fn tangle_conflicts(ours: Record, theirs: Record, tangled: Map<Pair, Pair>) -> List<Conflict> {
+  var conflicts = List<Conflict>(), shown = Set<(Pair, Pair)>()
+  for pair, rival in tangled {
+    if shown.has((rival, pair)) { continue }
+    shown.add((pair, rival))
+    (side, first, second) = fields_apart(ours, theirs, pair, rival)
+    joined = if side == :ours { theirs.by_number[pair.theirs] } else { ours.by_number[pair.ours] }
+    conflicts.push(:held_apart(ours.name(), side, first, second, joined))
+  }
+
+  conflicts
+}
+
+// Gives the conflicts each branch's own fields, in place of those that `unite` made.
+fn as_they_were(conflicts: [Conflict], ours: Record, theirs: Record) -> List<Conflict> {
+  conflicts.map(conflict => match conflict {
+    :number_published_twice(record, our, their) =>
+      :number_published_twice(record, ours.by_number[our.number], theirs.by_number[their.number])
+    :field_published_twice(record, our, their) =>
+      :field_published_twice(record, ours.by_number[our.number], theirs.by_number[their.number])
+    :field_renamed_twice(record, our, their) =>
+      :field_renamed_twice(record, ours.by_number[our.number], theirs.by_number[their.number])
+    else => conflict
+  })
+}
