@@ -4,8 +4,9 @@
 import json { Json }
 
 // A merge records `kept` for a field that stays live, if the other branch's retirement or its name
-// for the field would otherwise be among the last events. Only a revision records `restored`.
-pub type Action = added | renamed | retired | restored | kept
+// for the field would otherwise be among the last events. It records `chosen` if it's told which
+// name to keep. Only a revision records `restored`.
+pub type Action = added | renamed | retired | restored | kept | chosen
 
 // `name` is the name after the event. `step` is one more than that of the event before, which tells
 // two events apart even if the same rename is made twice under one revision label.
@@ -21,6 +22,7 @@ pub Event is Shown {
       :retired => "retired in {@revision}"
       :restored => "restored as {@name} in {@revision}"
       :kept => "kept as {@name} in {@revision}"
+      :chosen => "chosen as {@name} in {@revision}"
     }
   }
 }
@@ -58,6 +60,7 @@ internal fn History.of(events: [Event]) -> History? {
         } else {
           steps[step - 1].any(before => event.can_follow(before))
             and (event.action != :kept or event.can_keep(steps[..step]))
+            and (event.action != :chosen or event.can_choose(steps[..step]))
         }
     })
 
@@ -78,6 +81,7 @@ fn Event.can_follow(self, before: Event) -> Bool {
     :retired => was_live and @name == before.name
     :restored => not was_live
     :kept => not was_live or (before.action == :kept and @name != before.name)
+    :chosen => was_live
   }
 }
 
@@ -88,6 +92,17 @@ fn Event.can_keep(self, steps: [[Event]]) -> Bool {
     and steps.any(run => run.size > 1 and run.any(event => event.action == :restored))
     and steps.any(run => run.any(event => event.name == @name))
 }
+
+// A merge only chooses between two names that it has had, after the branches did different things.
+fn Event.can_choose(self, steps: [[Event]]) -> Bool {
+  @revision == merge_label
+    and steps.any(run => run.size > 1)
+    and steps.any(run => run.any(event => event.name == @name))
+    and steps.any(run => run.any(event => event.name != @name))
+}
+
+// Says whether somebody gave it a name that way, after it was added.
+fn Event.is_naming(self) -> Bool { @action is :renamed | :restored | :chosen }
 
 // Says whether every event of the last step leaves it live under this name.
 fn History.is_agreed(self, name: Str) -> Bool {
@@ -179,14 +194,10 @@ spec fn History.has_restore_beyond(self, other: History) -> Bool {
   any event in @events { event.action == :restored and not other.events.has(event) }
 }
 
-// It holds all of the other's renames and restores, and at least one more.
+// It holds all of the other's renames, restores and choices, and at least one more.
 spec fn History.has_named_beyond(self, other: History) -> Bool {
-  (every event in other.events {
-    event.action is not :renamed | :restored or @events.has(event)
-  })
-    and any event in @events {
-      event.action is :renamed | :restored and not other.events.has(event)
-    }
+  (every event in other.events { not event.is_naming() or @events.has(event) })
+    and any event in @events { event.is_naming() and not other.events.has(event) }
 }
 
 // A field is live, and named, as a merge of these two should decide, and the merge added no
@@ -244,8 +255,8 @@ internal fn History.merged_with(self, other: History) -> History? {
   merged
 }
 
-// As `merged_with`, but a name also wins if its branch holds all of the other's renames and
-// restores, and at least one more. That isn't so for a record.
+// As `merged_with`, but a name also wins if its branch holds all of the other's renames, restores
+// and choices, and at least one more. That isn't so for a record.
 internal fn History.merged_as_field(self, other: History) -> History? {
   claim if result is some(merged) { merged.remembers(self) and merged.remembers(other) }
   claim if result is some(merged) { merged.settles(self, other) }
@@ -257,6 +268,16 @@ internal fn History.merged_as_field(self, other: History) -> History? {
 
   var merged = @union(other)
   merged.keep(if is_ours { @name() } else { other.name() })
+  merged
+}
+
+// Settles a conflict over its name, if there's a choice and that's one of the two names.
+internal fn History.merged_by_choice(self, other: History, choice: Str?) -> History? {
+  name = try choice
+  if name != @name() and name != other.name() { return none }
+
+  var merged = @union(other)
+  merged.add_event(merge_label, :chosen, name)
   merged
 }
 
@@ -272,7 +293,7 @@ fn History.union(self, other: History) -> History {
 
 fn History.holds_namings_of(self, other: History) -> Bool {
   held = Set.of(@events)
-  other.events.all(event => event.action is not :renamed | :restored or held.has(event))
+  other.events.all(event => not event.is_naming() or held.has(event))
 }
 
 // Says whether it's live, and stays so when it's merged with `other`.

@@ -88,6 +88,26 @@ test "a merge says that it kept a field, and that's loaded only if a merge could
   }
 }
 
+test "a merge says that it chose a name, and that's loaded only if a merge could have" {
+  base = History.new("v1", "a")
+  ours = renamed(base, "left", "b")
+  theirs = renamed(base, "right", "c")
+  expect ours.merged_by_choice(theirs, "a") is none
+  merged = ours.merged_by_choice(theirs, "b") else panic("they should merge")
+  expect History.of(merged.events) == merged
+
+  chosen = merged.latest()
+  both = merged.events[..merged.events.size - 1]
+  for events in [
+    both + [Event { ..chosen, name: "d" }],
+    both + [Event { ..chosen, revision: "v2" }],
+    ours.events + [chosen],
+    retired_in(merged, "v2").events + [Event { ..chosen, step: 4 }],
+  ] {
+    expect History.of(events) is none
+  }
+}
+
 fn any_event(step: Int, revision: Str) -> Event {
   Event { step, revision, action: each(Action.all), name: each("a", "b", "c") }
 }

@@ -11,8 +11,16 @@ import ./record { Record, is_settled }
 
 internal data MergedRecord { record: Record, renumberings: List<Renumbering> }
 
-internal fn merge_records(ours: Record, theirs: Record, numbering: Numbering) -> MergedRecord
-    fails MergeFailed {
+// The name to keep if the branches' names conflict, by our number for the field. The record's own
+// has no number.
+internal type Choices = Map<Int?, Text>
+
+internal fn merge_records(
+  ours: Record,
+  theirs: Record,
+  choices: Choices,
+  numbering: Numbering,
+) -> MergedRecord fails MergeFailed {
   proved require ours.knows_its_numbers() and ours.has_distinct_origins()
   proved require theirs.knows_its_numbers() and theirs.has_distinct_origins()
   claim if succeeds {
@@ -52,17 +60,18 @@ internal fn merge_records(ours: Record, theirs: Record, numbering: Numbering) ->
   }
 
   var conflicts = List<Conflict>()
-  history = ours.history.merged_with(theirs.history) else {
-    conflicts.push(:record_renamed_twice(ours.history, theirs.history))
-    ours.history
-  }
+  history = ours.history.merged_with(theirs.history)
+    else ours.history.merged_by_choice(theirs.history, choices.get(none)) else {
+      conflicts.push(:record_renamed_twice(ours.history, theirs.history))
+      ours.history
+    }
 
   name = history.name()
   conflicts.append(number_conflicts(name, ours, theirs))
   var fields = Map<Origin, Field>()
-  conflicts.append(join_fields(edit fields, name, ours))
+  conflicts.append(join_fields(edit fields, name, ours, choices))
   spec our_fields = fields
-  conflicts.append(join_fields(edit fields, name, theirs))
+  conflicts.append(join_fields(edit fields, name, theirs, choices))
   conflicts.append(name_conflicts(name, fields.values(), [ours.by_origin(), theirs.by_origin()]))
   if not conflicts.is_empty() { fail MergeFailed { conflicts } }
 
@@ -169,7 +178,12 @@ internal fn number_conflicts(record: Str, ours: Record, theirs: Record) -> List<
 
 // Adds what a branch knows of each field to `fields`, whose numbers aren't settled yet. Our branch
 // goes first.
-fn join_fields(edit fields: Map<Origin, Field>, record: Str, branch: Record) -> List<Conflict> {
+fn join_fields(
+  edit fields: Map<Origin, Field>,
+  record: Str,
+  branch: Record,
+  choices: Choices,
+) -> List<Conflict> {
   proved require is_keyed(fields) and branch.has_distinct_origins()
   claim is_keyed(fields)
   claim every origin, was in old fields { fields.get(origin) is some(field) and field.extends(was) }
@@ -202,7 +216,7 @@ fn join_fields(edit fields: Map<Origin, Field>, record: Str, branch: Record) -> 
 
     their = branch.by_number[number]
     if edit fields.get(their.origin) is some(our) {
-      conflicts.append(join_field(edit our, record, their))
+      conflicts.append(join_field(edit our, record, their, choices))
     } else {
       fields[their.origin] = their
     }
@@ -211,7 +225,7 @@ fn join_fields(edit fields: Map<Origin, Field>, record: Str, branch: Record) -> 
   conflicts
 }
 
-fn join_field(edit our: Field, record: Str, their: Field) -> List<Conflict> {
+fn join_field(edit our: Field, record: Str, their: Field, choices: Choices) -> List<Conflict> {
   claim our.extends(old our) and our.number == old our.number
   claim if result.is_empty() { our.history.remembers(their.history) }
   claim if result.is_empty() { our.history.settles((old our).history, their.history) }
@@ -226,7 +240,10 @@ fn join_field(edit our: Field, record: Str, their: Field) -> List<Conflict> {
     conflicts.push(:field_published_twice(record, our, their))
   }
 
-  match our.history.merged_as_field(their.history) {
+  merged = our.history.merged_as_field(their.history)
+    else our.history.merged_by_choice(their.history, choices.get(our.number))
+
+  match merged {
     some(history) => our.history = history
     none => conflicts.push(:field_renamed_twice(record, our, their))
   }

@@ -7,26 +7,33 @@ import ./field { Field }
 pub type Resolution =
   // The fields with these numbers, live or retired, are one. This can't be taken back.
   | same_field(record: Text, ours: Int, theirs: Int)
+  // If the branches' names for our field conflict, keep this one. With no number, it's the
+  // record's.
+  | keep_name(record: Text, number: Int?, name: Text)
 
 pub Resolution is Shown {
   fn text(self) -> Text {
     match self {
       :same_field(record, ours, theirs) =>
         "make our {ours} and their {theirs} one field of {record}"
+      :keep_name(record, some(number), name) => "keep the name {name} for our {number} of {record}"
+      :keep_name(record, none, name) => "keep the name {name} for {record}"
     }
   }
 }
 
 internal fn Resolution.record(self) -> Str {
   match self {
-    :same_field(record, _, _) => record
+    :same_field(record, _, _) | :keep_name(record, _, _) => record
   }
 }
 
 // A merge sorts its resolutions, so that their order can't matter.
-internal fn Resolution.order(self) -> (Str, Int, Int) {
+internal fn Resolution.order(self) -> (Str, Int, Int, Int, Str) {
   match self {
-    :same_field(record, ours, theirs) => (record, ours, theirs)
+    :same_field(record, ours, theirs) => (record, 0, ours, theirs, "")
+    :keep_name(record, none, name) => (record, 1, 0, 0, name)
+    :keep_name(record, some(number), name) => (record, 2, number, 0, name)
   }
 }
 
@@ -39,6 +46,8 @@ pub type Objection =
   | different_numbers(ours: Field, theirs: Field)
   | held_apart(side: Side, first: Field, second: Field)
   | contradicts_declaration(other: Resolution, first: Field, second: Field)
+  | not_a_current_name(ours: Text, theirs: Text)
+  | contradicts_choice(other: Resolution)
 
 pub Objection is Shown {
   fn text(self) -> Text {
@@ -53,6 +62,8 @@ pub Objection is Shown {
         "it would join two fields that {side.ledger()} holds separately\n  {first}\n  {second}"
       :contradicts_declaration(other, first, second) =>
         "it contradicts the request to {other}, as these would become one\n  {first}\n  {second}"
+      :not_a_current_name(ours, theirs) => "it's called {ours} in ours and {theirs} in theirs"
+      :contradicts_choice(other) => "it contradicts the request to {other}"
     }
   }
 }

@@ -2,7 +2,7 @@
 
 import ./conflict { Conflict, MergeFailed, Side }
 import ./field { Field }
-import ./merge { MergedRecord, merge_records, number_conflicts }
+import ./merge { Choices, MergedRecord, merge_records, number_conflicts }
 import ./numbering { Numbering }
 import ./pairing { Pair, known_pairs, rivals_among, unite }
 import ./record { Record }
@@ -16,6 +16,10 @@ internal fn missing_part(resolution: Resolution, ours: Record, theirs: read Reco
       record = theirs else return :no_such_record(:theirs)
       if not record.by_number.has(their) { return :no_such_field(:theirs, their) }
     }
+    :keep_name(_, some(our), _) => if not ours.by_number.has(our) {
+      return :no_such_field(:ours, our)
+    }
+    :keep_name(_, none, _) => {}
   }
 
   none
@@ -29,13 +33,15 @@ internal fn merge_resolved(
   numbering: Numbering,
 ) -> MergedRecord fails MergeFailed {
   if resolutions.is_empty() and not ours.has_declarations() and not theirs.has_declarations() {
-    return merge_records(ours, theirs, numbering)
+    return merge_records(ours, theirs, Map(), numbering)
   }
 
   known = known_pairs(ours, theirs)
   tangled = rivals_among(known)
-  (declared, rejected) = check_declarations(ours, theirs, known, resolutions)
+  (declared, bad_declarations) = check_declarations(ours, theirs, known, resolutions)
   pairs = known.filter(pair => not tangled.has(pair)) + declared
+  (choices, bad_choices) = check_choices(ours, theirs, pairs, resolutions)
+  rejected = bad_declarations + bad_choices
   (left, right) = unite(ours, theirs, pairs)
 
   // There's no telling which field is which, so other conflicts could mislead.
@@ -44,7 +50,7 @@ internal fn merge_resolved(
     fail MergeFailed { conflicts: rejected + tangle_conflicts(ours, theirs, tangled) + contests }
   }
 
-  merged = merge_records(left, right, numbering) catch failure {
+  merged = merge_records(left, right, choices, numbering) catch failure {
     fail MergeFailed { conflicts: rejected + as_they_were(failure.conflicts, ours, theirs) }
   }
 
@@ -104,6 +110,57 @@ fn mismatch(our: Field, their: Field) -> Objection? {
   }
 
   none
+}
+
+// Returns the choices that settle a conflict, and a conflict for each that's needed but can't
+// stand. The rest are ignored.
+fn check_choices(
+  ours: Record,
+  theirs: Record,
+  pairs: [Pair],
+  resolutions: [Resolution],
+) -> (Choices, List<Conflict>) {
+  var by_number = Map<Int?, List<(Text, Resolution)>>()
+  for resolution in resolutions {
+    if resolution is :keep_name(_, number, name) {
+      by_number.get_or_insert(number, []).push((name, resolution))
+    }
+  }
+
+  partners = Map.of(pairs, pair => (pair.ours, pair.theirs))
+  var choices = Choices(), conflicts = List<Conflict>()
+  for number, given in by_number {
+    (our, their) = disputed_names(ours, theirs, partners, number) else continue
+    for (name, resolution) in given {
+      if name != our and name != their {
+        conflicts.push(:bad_resolution(resolution, :not_a_current_name(our, their)))
+      } else if given.first_where(((other, _)) => other != name) is some((_, rival)) {
+        conflicts.push(:bad_resolution(resolution, :contradicts_choice(rival)))
+      } else {
+        choices[number] = name
+      }
+    }
+  }
+
+  (choices, conflicts)
+}
+
+// Each branch's name for our field, or with no number for the record, if a merge can't decide.
+fn disputed_names(
+  ours: Record,
+  theirs: Record,
+  partners: Map<Int, Int>,
+  number: Int?,
+) -> (Text, Text)? {
+  our_number = number else {
+    if ours.history.merged_with(theirs.history) is not none { return none }
+    return (ours.name(), theirs.name())
+  }
+
+  our = ours.by_number[our_number]
+  their = theirs.by_number[try partners.get(our_number)]
+  if our.history.merged_as_field(their.history) is not none { return none }
+  (our.name(), their.name())
 }
 
 // The two fields of one side that a pair and its rival would join, in order of number.
