@@ -1,10 +1,12 @@
 // Three branches revise, publish and merge at random, beside a plain model of what each has done.
 
 import fieldledger {
-  Conflict, Ledger, Numbering, Origin, Reason, RecordSpec, Renumbering, Side, Span,
+  Conflict, Ledger, Numbering, Origin, Reason, RecordSpec, Renumbering, Resolution, Side, Span,
 }
 import random
-import ./model { KnownRecord, join, names, numbers_above, published_twice }
+import ./model {
+  KnownRecord, Resolved, are_one, join, names, numbers_above, published_twice, resolve,
+}
 
 // `allowed` spells out the ledger's numbering, as far as a run can get.
 data Branch { ledger: Ledger, allowed: List<Int>, known: List<KnownRecord> = [] }
@@ -43,6 +45,64 @@ test "branches agree with the model, whatever they do" (
 
     branch.expect_agreement()
   }
+}
+
+test "branches agree with the model, whatever resolutions they give" (
+  seed: u64,
+  has_one_label: Bool,
+  has_one_record: Bool,
+) {
+  var rng = random.new(seed), branches = List.filled(3, Branch.new(false))
+  usable = record_names.first_items(if has_one_record { 1 } else { 3 })
+  branches[0].revise(edit rng, "first", usable)
+  branches = List.filled(3, branches[0])
+  for turn in 0..40 {
+    other = copy branches[rng.below(3)]
+    edit branch = branches[rng.below(3)]
+    match rng.below(14) {
+      0 => branch.publish("release {turn}")
+      1..=5 => branch.merge(other, branch.some_resolutions(edit rng, other))
+      6 => branch.merge_both_ways(other)
+      7 => branch = other
+      else => branch.revise(edit rng, if has_one_label { "fix" } else { "turn {turn}" }, usable)
+    }
+
+    branch.expect_agreement()
+  }
+}
+
+// Most of those that might help, and now and then one that's made up.
+fn Branch.some_resolutions(self, edit rng: random.Rng, theirs: Branch) -> List<Resolution> {
+  var given = List<Resolution>()
+  for our in @known {
+    their = theirs.find(our.key) else continue
+    record = if rng.below(2) == 0 { our.key } else { our.name }
+    given.push(:keep_name(record, none, if rng.below(2) == 0 { our.name } else { their.name }))
+    for known in our.fields {
+      other = their.fields.first_where(it => are_one(it.origin, known.origin))
+        else their.fields.first_where(it => it.may_be(known) and rng.below(4) > 0)
+        else continue
+
+      if rng.below(2) == 0 or known.origin != other.origin {
+        given.push(:same_field(record, known.number, other.number))
+      }
+
+      name = (if rng.below(2) == 0 { known.name } else { other.name }) else continue
+      given.push(:keep_name(record, known.number, name))
+    }
+  }
+
+  record = record_names[rng.below(2)]
+  match rng.below(12) {
+    0 => given.push(:same_field(record, rng.below(5), rng.below(5)))
+    1 => given.push(:keep_name(record, rng.below(5), names[rng.below(names.size)]))
+    2 => given.push(:keep_name(record, none, record_names[rng.below(3)]))
+    3 => given = given + given
+    else => {}
+  }
+
+  rng.shuffle(edit given)
+  given
 }
 
 fn Branch.expect_agreement(self) {
@@ -185,14 +245,26 @@ fn Branch.merge_both_ways(edit self, theirs: Branch) {
 
 // The two branches' versions of each record. One that a branch doesn't have is there with no
 // fields.
-fn Branch.pairs(self, theirs: Branch) -> List<(KnownRecord, KnownRecord)> {
+fn Branch.pairs(self, theirs: Branch, given: [Resolution]) -> List<Resolved> {
   only_theirs = theirs.known.filter(their => @find(their.key) is none)
-  @known.map(our => (our, theirs.find(our.key) else KnownRecord { ..our, fields: [] }))
-    + only_theirs.map(their => (KnownRecord { ..their, fields: [] }, their))
+  @known.map(our => {
+    its_own = given.filter(resolution => our.has_had(record_of(resolution)))
+    resolve(our, theirs.find(our.key) else KnownRecord { ..our, fields: [] }, its_own)
+  }) + only_theirs.map(their => resolve(KnownRecord { ..their, fields: [] }, their, []))
 }
 
-fn Branch.conflicts_with(self, theirs: Branch) -> List<Text> {
-  var conflicts = List<Text>()
+fn record_of(resolution: Resolution) -> Text {
+  match resolution {
+    :same_field(record, _, _) | :keep_name(record, _, _) => record
+  }
+}
+
+fn Branch.conflicts_with(self, theirs: Branch, given: [Resolution] = []) -> List<Text> {
+  distinct = Set.of(given).keys()
+  var conflicts = distinct
+    .filter(resolution => not @known.any(our => our.has_had(record_of(resolution))))
+    .map(resolution => "can't {resolution}")
+
   for name in record_names {
     our = @known.first_where(known => known.has_had(name)) else continue
     their = theirs.known.first_where(known => known.has_had(name)) else continue
@@ -201,7 +273,14 @@ fn Branch.conflicts_with(self, theirs: Branch) -> List<Text> {
     conflicts.extend(published_twice(our, their).map(conflict => "{name}: {conflict}"))
   }
 
-  for (our, their) in @pairs(theirs) {
+  for Resolved { ours: our, theirs: their, bad, is_tangled } in @pairs(theirs, distinct) {
+    conflicts.extend(bad.map(resolution => "can't {resolution}"))
+    if is_tangled {
+      conflicts.push("{our.name}: held apart")
+      conflicts.extend(published_twice(our, their).map(conflict => "{our.name}: {conflict}"))
+      continue
+    }
+
     joined = join(our, their)
     conflicts.extend(joined.conflicts.map(conflict => "{joined.record.name}: {conflict}"))
   }
@@ -211,8 +290,9 @@ fn Branch.conflicts_with(self, theirs: Branch) -> List<Text> {
 
 // The records in which more fields may need a new number than there are left. A field only needs
 // one if the other branch has another use for its own.
-fn Branch.crowded(self, theirs: Branch) -> List<Text> {
-  @pairs(theirs).filter_map(((our, their)) => {
+fn Branch.crowded(self, theirs: Branch, given: [Resolution]) -> List<Text> {
+  @pairs(theirs, given).filter_map(pair => {
+    (our, their) = (pair.ours, pair.theirs)
     clashes = our.fields.count(known => {
       their.at(known.number) is some(rival) and rival.origin != known.origin
     })
@@ -223,17 +303,27 @@ fn Branch.crowded(self, theirs: Branch) -> List<Text> {
   })
 }
 
-fn Branch.merge(edit self, theirs: Branch) {
+fn Branch.merge(edit self, theirs: Branch, given: [Resolution] = []) {
   ours = copy self
-  conflicts = ours.conflicts_with(theirs)
-  moves = @ledger.merge(theirs.ledger) catch failure {
+  conflicts = ours.conflicts_with(theirs, given)
+  moves = @ledger.merge(theirs.ledger, given) catch failure {
     expect @ledger == ours.ledger and not failure.conflicts.is_empty()
     var found = List<Text>()
     for conflict in failure.conflicts {
       if conflict is :out_of_numbers(record, _) {
-        expect ours.crowded(theirs).has(record)
+        expect ours.crowded(theirs, given).has(record)
+      } else if conflict is :held_apart(record, side, first, second, joined) {
+        (holder, joiner) = if side == :ours { (ours, theirs) } else { (theirs, ours) }
+        key = (ours.known.first_where(known => known.name == record) else panic("no record")).key
+        expect first.number < second.number and joiner.ledger.field(key, joined.number) == joined
+        for field in [first, second] {
+          expect holder.ledger.field(key, field.number) == field
+            and are_one(field.origin, joined.origin)
+        }
+
+        found.push_unique("{record}: held apart")
       } else {
-        found.push(conflict_words(conflict, ours, theirs))
+        found.push(conflict_words(conflict, ours, theirs, given))
       }
     }
 
@@ -242,7 +332,7 @@ fn Branch.merge(edit self, theirs: Branch) {
   }
 
   expect conflicts.is_empty()
-  @known = ours.pairs(theirs).map(((our, their)) => @merged_record(our, their, moves))
+  @known = ours.pairs(theirs, given).map(pair => @merged_record(pair.ours, pair.theirs, moves))
   expect moves.all(move => @known.any(known => known.name == move.record))
   expect moves.all(move => @ledger.field(move.record, move.field.number) == move.field)
   @expect_agreement()
@@ -251,6 +341,14 @@ fn Branch.merge(edit self, theirs: Branch) {
   var again = copy @ledger
   _ = again.merge(theirs.ledger)
   expect again == @ledger
+  if not given.is_empty() {
+    _ = again.merge(theirs.ledger, given) catch _ {}
+    expect again == @ledger
+
+    // Nor do they need any resolution to merge us.
+    var reversed = copy theirs.ledger
+    _ = reversed.merge(@ledger)
+  }
 }
 
 // What the model has for a record, once the ledger has merged it.
@@ -314,13 +412,15 @@ fn follow_moves(
   for edit known in merged.fields { known.number = numbers[known.origin] }
 }
 
-fn conflict_words(conflict: Conflict, ours: Branch, theirs: Branch) -> Text {
+fn conflict_words(conflict: Conflict, ours: Branch, theirs: Branch, given: [Resolution]) -> Text {
   match conflict {
     :number_published_twice(record, our, their) => {
       // One branch may not know the name that the other gave the record.
-      keys = ours.pairs(theirs)
-        .filter(((left, right)) => join(left, right).record.name == record)
-        .map(((left, _)) => left.key)
+      keys = ours.pairs(theirs, given)
+        .filter(
+          pair => pair.ours.name == record or join(pair.ours, pair.theirs).record.name == record
+        )
+        .map(pair => pair.ours.key)
 
       expect (keys + [record]).any(name => {
         ours.ledger.field(name, our.number) == our
@@ -338,6 +438,7 @@ fn conflict_words(conflict: Conflict, ours: Branch, theirs: Branch) -> Text {
     }
     :record_renamed_twice(our, _) => "{our.name()}: renamed twice"
     :record_name_taken(name, _, _) => "{name} names two records"
+    :bad_resolution(resolution, _) => "can't {resolution}"
     else => "{conflict}"
   }
 }

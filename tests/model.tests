@@ -1,16 +1,19 @@
 // A plain model of one record on one branch. It uses the package's data types, and none of its
 // code.
 
-import fieldledger { Action, Event, FieldSpec, Origin, RecordSpec, Rename, Restore }
+import fieldledger {
+  Action, Event, FieldSpec, Origin, RecordSpec, Rename, Resolution, Restore, Source,
+}
 import random
 
-// A field. `name` is none while it's retired.
+// A field. `name` is none while it's retired. `choice` is only set for a merge that needs one.
 pub data Known {
   origin: Origin,
   number: Int,
   name: Text?,
   events: Set<Event> = Set(),
   release: Text? = none,
+  choice: Text? = none,
 }
 
 pub fn Known.is_published(self) -> Bool { @release is not none }
@@ -18,7 +21,7 @@ pub fn Known.is_published(self) -> Bool { @release is not none }
 pub fn Known.has_had(self, name: Str) -> Bool { @events.any(event => event.name == name) }
 
 fn Known.namings(self) -> Set<Event> {
-  @events.filter(event => event.action is :renamed | :restored)
+  @events.filter(event => event.action is :renamed | :restored | :chosen)
 }
 
 // Says whether its name wins over the one that the field has on another branch.
@@ -34,7 +37,13 @@ fn Known.note(edit self, revision: Str, action: Action, name: Str) {
 fn next_step(events: Set<Event>) -> Int { (events.map(event => event.step).max() else -1) + 1 }
 
 // `key` is the name that it was added under.
-pub data KnownRecord { key: Text, name: Text, events: Set<Event>, fields: List<Known> = [] }
+pub data KnownRecord {
+  key: Text,
+  name: Text,
+  events: Set<Event>,
+  fields: List<Known> = [],
+  choice: Text? = none,
+}
 
 pub fn KnownRecord.new(revision: Str, name: Str) -> KnownRecord {
   events = Set.of([Event { step: 0, revision, action: :added, name }])
@@ -182,7 +191,7 @@ fn KnownRecord.add(edit self, entry: FieldSpec, revision: Str, allowed: [Int]) -
   if not allowed.has(number) { return "{number} isn't allowed" }
 
   var origin = Origin { revision, name: entry.name, type_name: entry.type_name }
-  while @find(origin) is not none { origin.repeat += 1 }
+  while @fields.any(known => are_one(known.origin, origin)) { origin.repeat += 1 }
   var known = Known { origin, number, name: entry.name }
   known.note(revision, :added, entry.name)
   @fields.push(known)
@@ -194,14 +203,17 @@ fn KnownRecord.add(edit self, entry: FieldSpec, revision: Str, allowed: [Int]) -
 pub data Joined { record: KnownRecord, conflicts: List<Text> = [] }
 
 pub fn join(ours: KnownRecord, theirs: KnownRecord) -> Joined {
-  var joined = Joined { record: KnownRecord { ..ours, fields: [] } }
-  if ours.name == theirs.name or theirs.events.has_all(ours.events) {
+  var joined = Joined { record: KnownRecord { ..ours, fields: [], choice: none } }
+  joined.record.events.add_all(theirs.events)
+  if ours.choice is some(name) {
+    joined.record.events.add(choosing(joined.record.events, name))
+    joined.record.name = name
+  } else if ours.name == theirs.name or theirs.events.has_all(ours.events) {
     joined.record.name = theirs.name
   } else if not ours.events.has_all(theirs.events) {
     joined.conflicts.push("renamed twice")
   }
 
-  joined.record.events.add_all(theirs.events)
   joined.conflicts.extend(published_twice(ours, theirs))
   for our in ours.fields { joined.add(our, theirs.find(our.origin) else our) }
   for their in theirs.fields {
@@ -233,7 +245,7 @@ pub fn published_twice(ours: KnownRecord, theirs: KnownRecord) -> List<Text> {
       our.is_published()
         and theirs.at(our.number) is some(rival)
         and rival.is_published()
-        and rival.origin != our.origin
+        and not are_one(rival.origin, our.origin)
     })
     .map(our => "{our.number} published twice")
 }
@@ -243,7 +255,7 @@ fn Joined.add(edit self, our: Known, their: Known) {
     @conflicts.push("{our.number} published as {their.number} too")
   }
 
-  var known = Known { ..our, events: our.events.union(their.events) }
+  var known = Known { ..our, events: our.events.union(their.events), choice: none }
   known.release = our.release else their.release
   if our.name is none or their.name is none {
     (live, retired) = if our.name is none { (their, our) } else { (our, their) }
@@ -253,10 +265,131 @@ fn Joined.add(edit self, our: Known, their: Known) {
     known.name = our.name
   } else if their.has_last_word(our) {
     known.name = their.name
+  } else if our.choice is some(name) {
+    known.events.add(choosing(known.events, name))
+    known.name = name
   } else if our.name != their.name {
     @conflicts.push("{our.number} renamed twice")
     known.events = our.events
   }
 
   @record.fields.push(known)
+}
+
+fn choosing(events: Set<Event>, name: Str) -> Event {
+  Event { step: next_step(events), revision: "a merge", action: :chosen, name }
+}
+
+fn additions(origin: Origin) -> Set<(Text, Text, Int)> {
+  var all = Set.of(origin.others.map(other => (other.revision, other.name, other.repeat)))
+  all.add((origin.revision, origin.name, origin.repeat))
+  all
+}
+
+pub fn are_one(a: Origin, b: Origin) -> Bool {
+  a.type_name == b.type_name and additions(a).has_any(additions(b))
+}
+
+fn joint_origin(a: Origin, b: Origin) -> Origin {
+  all = additions(a).union(additions(b)).keys().sorted()
+  others = all[1..].map(((revision, name, repeat)) => Source { revision, name, repeat })
+  Origin { revision: all[0].0, name: all[0].1, type_name: a.type_name, repeat: all[0].2, others }
+}
+
+pub fn Known.may_be(self, other: Known) -> Bool {
+  @origin.type_name == other.origin.type_name
+    and @events.any(event => other.has_had(event.name))
+    and (not @is_published() or not other.is_published() or @number == other.number)
+}
+
+// Both branches' records, ready for `join`. `is_tangled` says that a remembered declaration would
+// join two fields of one branch.
+pub data Resolved {
+  ours: KnownRecord,
+  theirs: KnownRecord,
+  bad: List<Resolution> = [],
+  is_tangled: Bool = false,
+}
+
+pub fn resolve(ours: KnownRecord, theirs: KnownRecord, given: [Resolution]) -> Resolved {
+  var resolved = Resolved { ours, theirs }
+  for our in ours.fields {
+    for their in theirs.fields {
+      if not are_one(our.origin, their.origin) { continue }
+      if has_other_match(ours, theirs, our, their, []) {
+        resolved.is_tangled = true
+      } else {
+        resolved.make_one(our, their)
+      }
+    }
+  }
+
+  for resolution in given {
+    :same_field(_, our_number, their_number) = resolution else continue
+    if ours.at(our_number) is some(our) and theirs.at(their_number) is some(their) {
+      if are_one(our.origin, their.origin) { continue }
+      if our.may_be(their) and not has_other_match(ours, theirs, our, their, given) {
+        resolved.make_one(our, their)
+        continue
+      }
+    }
+
+    resolved.bad.push(resolution)
+  }
+
+  for resolution in given {
+    :keep_name(_, number, name) = resolution else continue
+    if not resolved.choose(number, name, given) { resolved.bad.push(resolution) }
+  }
+
+  resolved
+}
+
+// Says whether either field is, or is declared to be, the same as a third.
+fn has_other_match(
+  ours: KnownRecord,
+  theirs: KnownRecord,
+  our: Known,
+  their: Known,
+  given: [Resolution],
+) -> Bool {
+  ours.fields.any(other => other != our and are_matched(other, their, given))
+    or theirs.fields.any(other => other != their and are_matched(our, other, given))
+}
+
+fn are_matched(our: Known, their: Known, given: [Resolution]) -> Bool {
+  are_one(our.origin, their.origin)
+    or given.any(it => it is :same_field(_, a, b) and a == our.number and b == their.number)
+}
+
+fn Resolved.make_one(edit self, our: Known, their: Known) {
+  origin = joint_origin(our.origin, their.origin)
+  for edit known in @ours.fields {
+    if known.number == our.number { known.origin = origin }
+  }
+
+  for edit known in @theirs.fields {
+    if known.number == their.number { known.origin = origin }
+  }
+}
+
+// Returns false if the choice should fail the merge.
+fn Resolved.choose(edit self, number: Int?, name: Str, given: [Resolution]) -> Bool {
+  is_alone =
+    not given.any(it => it is :keep_name(_, its, other) and its == number and other != name)
+  if number is none {
+    is_decided = @ours.events.has_all(@theirs.events) or @theirs.events.has_all(@ours.events)
+    if @ours.name == @theirs.name or is_decided { return true }
+    if not is_alone or (name != @ours.name and name != @theirs.name) { return false }
+    @ours.choice = name
+    return true
+  }
+
+  edit our = @ours.fields.first_where(known => known.number == number) else return false
+  their = @theirs.find(our.origin) else return true
+  if our.name is none or their.name is none or our.name == their.name { return true }
+  if our.has_last_word(their) or their.has_last_word(our) { return true }
+  if not is_alone or (our.name != name and their.name != name) { return false }
+  our.choice = name
+  true
 }

@@ -1,14 +1,14 @@
 // Merges of a field that's live on one branch and retired on the other.
 
-import fieldledger { Event, Ledger }
+import fieldledger { Event, Ledger, Resolution }
 import random
 import ./helpers { branch, merging, published, renaming, restoring, summary, user }
 
 fn without_fax(revision: Str) -> Ledger { branch(published("id fax"), revision, user("id")) }
 
-fn merged(ours: Ledger, theirs: Ledger) -> Ledger {
+fn merged(ours: Ledger, theirs: Ledger, resolutions: [Resolution] = []) -> Ledger {
   var ledger = copy ours
-  expect ledger.merge(theirs).is_empty()
+  expect ledger.merge(theirs, resolutions).is_empty()
   ledger
 }
 
@@ -121,7 +121,7 @@ test "an unpublished field stays restored, even if it has to move" {
 }
 
 // A branch whose only field is number 1. `restores` and `renames` are those that revisions made,
-// here or on a branch that it has merged.
+// here or on a branch that it has merged. A choice counts as a rename.
 data Branch { ledger: Ledger, restores: Set<Event> = Set(), renames: Set<Event> = Set() }
 
 // Says whether its name for the field wins, if the other branch has another.
@@ -154,21 +154,27 @@ fn Branch.revise(edit self, revision: Str, name: Str?) {
   }
 }
 
-fn Branch.merge(edit self, theirs: Branch) {
+// If it's `given` any resolutions, they choose the name `choice`, which one of the branches has.
+fn Branch.merge(edit self, theirs: Branch, given: [Resolution] = [], choice: Str? = none) {
+  var is_chosen = false
   name = match (@live_name(), theirs.live_name()) {
     (some(our), some(their)) if our == their or @has_last_word(theirs) => some(our)
     (some(_), some(their)) if theirs.has_last_word(self) => some(their)
     (some(_), some(_)) => {
-      expect merging(@ledger, theirs.ledger).contains("each branch gave a field a different name")
-      return
+      expect merging(@ledger, theirs.ledger, given.first_items(1))
+        .contains("each branch gave a field a different name")
+      is_chosen = true
+      some(choice else return)
     }
     (some(our), none) => if theirs.restores.has_all(@restores) { none } else { some(our) }
     (none, some(their)) => if @restores.has_all(theirs.restores) { none } else { some(their) }
     (none, none) => none
   }
 
-  ledger = merged(@ledger, theirs.ledger)
-  expect merged(theirs.ledger, @ledger) == ledger
+  ledger = merged(@ledger, theirs.ledger, given)
+  expect merged(theirs.ledger, @ledger, given) == ledger
+  expect merged(theirs.ledger, ledger) == ledger and merged(ledger, theirs.ledger, given) == ledger
+  if is_chosen and ledger.field("User", 1) is some(field) { @renames.add(field.history.latest()) }
   expect merged(ledger, theirs.ledger) == ledger and merged(ledger, @ledger) == ledger
   expect Ledger.from_json(ledger.to_json()) == ledger
   @ledger = ledger
@@ -192,6 +198,26 @@ test "a field outlasts a removal just if it has a restore that the remover lacks
       0..=1 => current.revise(revision, none)
       2..=3 => current.revise(revision, ["a", "b", "c"][rng.below(3)])
       else => current.merge(other)
+    }
+  }
+}
+
+test "so does one that four branches each added and declare the same, and whose name they choose" (
+  seed: u64,
+) {
+  var rng = random.new(seed)
+  var branches =
+    List.filled_by(4, at => Branch { ledger: branch(Ledger.new(), "add {at}", user("a"), "1.0") })
+  for turn in 0..60 {
+    other = copy branches[rng.below(4)]
+    edit current = branches[rng.below(4)]
+    revision: Text = ["a merge", "Fix {turn}", "turn {turn}"][rng.below(3)]
+    choice = (if rng.below(2) == 0 { current.live_name() } else { other.live_name() }) else "c"
+    match rng.below(8) {
+      0 => current.revise(revision, none)
+      1..=3 => current.revise(revision, ["a", "b", "c"][rng.below(3)])
+      else =>
+        current.merge(other, [:same_field("User", 1, 1), :keep_name("User", 1, choice)], choice)
     }
   }
 }
