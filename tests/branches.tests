@@ -9,7 +9,12 @@ import ./model {
 }
 
 // `allowed` spells out the ledger's numbering, as far as a run can get.
-data Branch { ledger: Ledger, allowed: List<Int>, known: List<KnownRecord> = [] }
+data Branch {
+  ledger: Ledger,
+  allowed: List<Int>,
+  known: List<KnownRecord> = [],
+  is_crowded: Bool = false,
+}
 
 const record_names: List<Text> = ["P", "Q", "R", "S", "T"]
 
@@ -50,15 +55,15 @@ test "branches agree with the model, whatever they do" (
 test "branches agree with the model, whatever resolutions they give" (
   seed: u64,
   has_one_label: Bool,
-  has_one_record: Bool,
+  is_crowded: Bool,
 ) {
-  var rng = random.new(seed), branches = List.filled(3, Branch.new(false))
-  usable = record_names.first_items(if has_one_record { 1 } else { 3 })
-  branches[0].revise(edit rng, "first", usable)
-  branches = List.filled(3, branches[0])
-  for turn in 0..40 {
-    other = copy branches[rng.below(3)]
-    edit branch = branches[rng.below(3)]
+  var rng = random.new(seed), base = Branch { ..Branch.new(false), is_crowded }
+  usable = record_names.first_items(if is_crowded { 1 } else { 3 })
+  if not is_crowded { base.revise(edit rng, "first", usable) }
+  var branches = List.filled(4, base)
+  for turn in 0..60 {
+    other = copy branches[rng.below(4)]
+    edit branch = branches[rng.below(4)]
     match rng.below(14) {
       0 => branch.publish("release {turn}")
       1..=5 => branch.merge(other, branch.some_resolutions(edit rng, other))
@@ -93,9 +98,9 @@ fn Branch.some_resolutions(self, edit rng: random.Rng, theirs: Branch) -> List<R
   }
 
   record = record_names[rng.below(2)]
-  match rng.below(12) {
+  match rng.below(8) {
     0 => given.push(:same_field(record, rng.below(5), rng.below(5)))
-    1 => given.push(:keep_name(record, rng.below(5), names[rng.below(names.size)]))
+    1 => given.push(:keep_name(record, rng.below(5), names[rng.below(3)]))
     2 => given.push(:keep_name(record, none, record_names[rng.below(3)]))
     3 => given = given + given
     else => {}
@@ -174,7 +179,7 @@ fn Branch.revise(edit self, edit rng: random.Rng, revision: Str, usable: [Text])
       may_rename = false
     }
 
-    revised = known.revise(edit rng, revision, @allowed)
+    revised = known.revise(edit rng, revision, @allowed, @is_crowded)
     schema.push(RecordSpec { ..revised.wanted, renamed_from })
     problems.extend(revised.problems.map(problem => "{known.name}: {problem}"))
   }
