@@ -1,5 +1,5 @@
 // Takes 100,000 fields through every call, as one record and then as a thousand.
-import fieldledger { FieldSpec, Ledger, RecordSpec, Rename, Restore }
+import fieldledger { FieldSpec, Ledger, RecordSpec, Rename, Resolution, Restore }
 
 const total = 100_000
 
@@ -55,8 +55,40 @@ fn run_restores() {
   Console.print("restores: {Clock.monotonic() - started}")
 }
 
+// Each branch adds the last `declared` fields, and renames the first `chosen` in its own way.
+fn run_resolutions(declared: Int, chosen: Int) {
+  started = Clock.monotonic()
+  whole = schema(1, ["old"])[0]
+  var base = Ledger.new()
+  base.apply("v1", [RecordSpec { ..whole, fields: whole.fields[..total - declared] }])
+  var ours = renaming(base, whole, "left", chosen), theirs = renaming(base, whole, "right", chosen)
+  resolutions = List<Resolution>.filled_by(
+    declared,
+    at => :same_field("Record0", total - at, total - at),
+  ) + List<Resolution>.filled_by(chosen, at => :keep_name("Record0", at + 1, "right{at}"))
+
+  if not ours.merge(theirs, resolutions).is_empty() { panic("a published field moved") }
+  if ours.number("Record0", "right0") != 1 { panic("a choice was lost") }
+
+  var again = Ledger.from_json(ours.to_json())
+  if not again.merge(theirs).is_empty() or again != ours { panic("it didn't stay resolved") }
+  Console.print("{resolutions.size} resolutions: {Clock.monotonic() - started}")
+}
+
+// Adds what `base` lacks, gives the first `count` fields the label as their prefix, and publishes.
+fn renaming(base: Ledger, whole: RecordSpec, label: Str, count: Int) -> Ledger {
+  var ledger = copy base, wanted = copy whole
+  ledger.apply(label, [whole])
+  wanted.renames = List.filled_by(count, at => Rename { from: "old{at}", to: "{label}{at}" })
+  for at, rename in wanted.renames { wanted.fields[at].name = rename.to }
+  ledger.apply(label, [wanted])
+  ledger.publish(label)
+  ledger
+}
+
 fn main() {
   run(1)
   run(1000)
   run_restores()
+  run_resolutions(5_000, 5_000)
 }
