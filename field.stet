@@ -1,7 +1,7 @@
 // One field, from the day that it's added. It stays in the ledger after it's retired.
 
 import ./history { History }
-import ./origin { Origin }
+import ./origin { Origin, Source }
 
 // `published_in` names the first release that the field was in.
 pub data Field { number: Int, origin: Origin, history: History, published_in: Text? = none }
@@ -24,14 +24,21 @@ pub fn Field.is_live_as(self, name: Str) -> Bool { @is_live() and @name() == nam
 
 pub fn Field.is_published(self) -> Bool { @published_in is not none }
 
-// This field has the meaning that `before` had, and is published if that was.
-internal spec fn Field.continues(self, before: Field) -> Bool {
-  @origin == before.origin and (before.published_in is none or @published_in is not none)
+// It has had the name in each of its additions, which is how a new field's is kept apart from them.
+internal spec fn Field.knows_its_sources(self) -> Bool {
+  every source: Source {
+    if @origin.has(source) { @history.has_had(source.name) }
+  }
 }
 
-// As well as that, it has every event that `before` had, and the same first release.
+// This field has the type and the additions that `before` had, and is published if that was.
+internal spec fn Field.continues(self, before: Field) -> Bool {
+  @origin.includes(before.origin) and (before.published_in is none or @published_in is not none)
+}
+
+// It has just the origin that `before` had, all of its events, and the same first release.
 internal spec fn Field.extends(self, before: Field) -> Bool {
-  @continues(before)
+  @origin == before.origin
     and @history.remembers(before.history)
     and (before.published_in is none or @published_in == before.published_in)
 }

@@ -12,7 +12,7 @@ import ./numbering as numberings
 import ./origin as origins
 import ./record as record_types
 import ./resolution as resolution_types
-import ./resolve { missing_part }
+import ./resolve { are_same, joins_as_declared, missing_part, more_resolutions }
 import ./revise { follows, has_fresh_renames, has_kept, has_renamed, has_restored, revise }
 import ./saved
 import ./schema as schemas
@@ -57,7 +57,7 @@ pub type Ledger {
   claim every method { @numbering == old @numbering }
   // No field has two numbers, and no two live fields have one name.
   claim every _, record in @by_key {
-    record.has_distinct_origins() and record.has_distinct_names()
+    record.has_separate_sources() and record.has_distinct_names()
   }
   // Every name leads to a record, and every name that a record has had leads to that one.
   claim every _, key in @keys { @by_key.has(key) }
@@ -99,6 +99,52 @@ spec fn Ledger.keeps_restored(self, before: Ledger, other: Ledger) -> Bool {
   every key, was in before.by_key {
     @by_key.get(key) is some(record) and record.keeps_restored(was, other.by_key.get(key))
   }
+}
+
+// The resolutions that give the record with this key, by any name that it has had.
+spec fn Ledger.resolutions_for(self, key: Text, resolutions: [Resolution]) -> [Resolution] {
+  opaque
+
+  claim every resolution in result {
+    resolutions.has(resolution) and @keys.get(resolution.record()) == key
+  }
+
+  claim every resolution in resolutions {
+    @keys.get(resolution.record()) != key or result.has(resolution)
+  }
+
+  resolutions.filter(resolution => @keys.get(resolution.record()) == key)
+}
+
+// Two fields became one only if they were already, or were declared so, and no two of one ledger
+// did.
+spec fn Ledger.joins_as_declared(
+  self,
+  ours: Ledger,
+  theirs: Ledger,
+  resolutions: [Resolution],
+) -> Bool {
+  every key, record in @by_key {
+    if ours.by_key.get(key) is some(our) and theirs.by_key.get(key) is some(their) {
+      joins_as_declared(record, our, their, ours.resolutions_for(key, resolutions))
+    }
+  }
+}
+
+// Both ledgers published this number, for fields that aren't the same and aren't declared so.
+spec fn Ledger.contests(
+  self,
+  theirs: Ledger,
+  resolutions: [Resolution],
+  record: Text,
+  number: Int,
+) -> Bool {
+  @keys.get(record) is some(key)
+    and @field(record, number) is some(our)
+    and theirs.field(record, number) is some(their)
+    and our.is_published()
+    and their.is_published()
+    and not are_same(our, their, @resolutions_for(key, resolutions))
 }
 
 // The renumbering names a record in which an unpublished field of `before` did move as it says.
@@ -212,7 +258,7 @@ pub fn Ledger.apply(edit self, revision: Str, schema: [RecordSpec]) -> ignorable
   var next = copy self, problems = List<Problem>(), listed = Set<Text>()
   for at, wanted in schema {
     invariant every _, record in next.by_key {
-      not problems.is_empty() or (record.has_distinct_origins() and record.has_distinct_names())
+      not problems.is_empty() or (record.has_separate_sources() and record.has_distinct_names())
     }
 
     invariant every key, record in next.by_key {
@@ -366,21 +412,17 @@ pub fn Ledger.merge(edit self, theirs: Ledger, resolutions: [Resolution] = []) -
     }
   }
 
+  claim if succeeds { @joins_as_declared(old self, theirs, resolutions) }
   claim every record: Text, number: Int {
-    if (old self).field(record, number) is some(our)
-        and theirs.field(record, number) is some(their) {
-      if our.is_published() and their.is_published() and our.origin != their.origin { fails }
-    }
+    if (old self).contests(theirs, resolutions, record, number) { fails }
   }
 
   // The failure has both of those fields as they were.
   claim if fails MergeFailed(failure) {
     every record: Text, number: Int {
-      if (old self).field(record, number) is some(our)
-          and theirs.field(record, number) is some(their)
-          and our.is_published()
-          and their.is_published()
-          and our.origin != their.origin {
+      if (old self).contests(theirs, resolutions, record, number)
+          and (old self).field(record, number) is some(our)
+          and theirs.field(record, number) is some(their) {
         shows_both(failure.conflicts, our, their)
       }
     }
@@ -399,6 +441,22 @@ pub fn Ledger.merge(edit self, theirs: Ledger, resolutions: [Resolution] = []) -
 
   self = Ledger { numbering: @numbering, by_key: merged.by_key, keys }
   proof settling_keeps_restored(self, old self, theirs)
+  prove every key, record in @by_key {
+    if (old @by_key).get(key) is some(our) and theirs.by_key.get(key) is some(their) {
+      joins_as_declared(record, our, their, (old self).resolutions_for(key, resolutions))
+    }
+  } by {
+    if (old @by_key).get(key) is some(our) and theirs.by_key.get(key) is some(their) {
+      more_resolutions(
+        record,
+        our,
+        their,
+        by_record.get(key) else [],
+        (old self).resolutions_for(key, resolutions),
+      )
+    }
+  }
+
   merged.renumberings
 }
 
@@ -408,6 +466,10 @@ fn Ledger.group_resolutions(
   theirs: Ledger,
   resolutions: [Resolution],
 ) -> (Map<Text, List<Resolution>>, List<Conflict>) {
+  claim every key, given in result.0 {
+    every resolution in given { @resolutions_for(key, resolutions).has(resolution) }
+  }
+
   var ordered = resolutions.sorted_by(resolution => resolution.order())
   ordered.dedup()
 
@@ -499,7 +561,7 @@ pub fn Ledger.from_json(text: Str) -> Ledger fails Damaged {
 
 fn Ledger.load(edit self, take record: Record) fails Damaged {
   proved require record.is_numbered(@numbering)
-  proved require record.has_distinct_origins() and record.has_distinct_names()
+  proved require record.has_separate_sources() and record.has_distinct_names()
 
   names = record.history.names()
   if names.first_where(name => @keys.has(name)) is some(name) {

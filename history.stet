@@ -126,6 +126,7 @@ internal fn History.additions(self) -> List<Event> {
 // Every name that it has had, each listed once, oldest first.
 pub fn History.names(self) -> List<Text> {
   claim every event in @events { result.has(event.name) }
+  claim every name in result { @has_had(name) }
 
   Set.of(@events.map(event => event.name)).keys()
 }
@@ -133,6 +134,10 @@ pub fn History.names(self) -> List<Text> {
 pub fn History.has_had(self, name: Str) -> Bool { @events.any(event => event.name == name) }
 
 internal fn History.shares_a_name(self, other: History) -> Bool {
+  claim if result {
+    any event in @events { other.has_had(event.name) }
+  }
+
   names = Set.of(other.names())
   @events.any(event => names.has(event.name))
 }
@@ -196,8 +201,20 @@ spec fn History.has_restore_beyond(self, other: History) -> Bool {
 
 // It holds all of the other's renames, restores and choices, and at least one more.
 spec fn History.has_named_beyond(self, other: History) -> Bool {
-  (every event in other.events { not event.is_naming() or @events.has(event) })
-    and any event in @events { event.is_naming() and not other.events.has(event) }
+  (every event in other.events {
+    event.action is not :renamed | :restored | :chosen or @events.has(event)
+  })
+    and any event in @events {
+      event.action is :renamed | :restored | :chosen and not other.events.has(event)
+    }
+}
+
+// A field is live on both branches, and neither's name wins.
+internal spec fn History.is_disputed_by(self, other: History) -> Bool {
+  @is_live()
+    and other.is_live()
+    and not @has_named_beyond(other)
+    and not other.has_named_beyond(self)
 }
 
 // A field is live, and named, as a merge of these two should decide, and the merge added no
@@ -260,6 +277,7 @@ internal fn History.merged_with(self, other: History) -> History? {
 internal fn History.merged_as_field(self, other: History) -> History? {
   claim if result is some(merged) { merged.remembers(self) and merged.remembers(other) }
   claim if result is some(merged) { merged.settles(self, other) }
+  claim if result is none { @is_disputed_by(other) }
 
   if @merged_with(other) is some(merged) { return merged }
 
@@ -273,6 +291,13 @@ internal fn History.merged_as_field(self, other: History) -> History? {
 
 // Settles a conflict over its name, if there's a choice and that's one of the two names.
 internal fn History.merged_by_choice(self, other: History, choice: Str?) -> History? {
+  claim if result is some(merged) {
+    merged.remembers(self) and merged.remembers(other) and merged.has_names_of(self, other)
+  }
+
+  claim if result is some(merged) { choice == merged.name() }
+  claim if result is some(merged) and @is_disputed_by(other) { merged.settles(self, other) }
+
   name = try choice
   if name != @name() and name != other.name() { return none }
 
@@ -292,6 +317,10 @@ fn History.union(self, other: History) -> History {
 }
 
 fn History.holds_namings_of(self, other: History) -> Bool {
+  claim result == every event in other.events {
+    event.action is not :renamed | :restored | :chosen or @events.has(event)
+  }
+
   held = Set.of(@events)
   other.events.all(event => not event.is_naming() or held.has(event))
 }

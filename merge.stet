@@ -7,7 +7,7 @@ import ./field { Field }
 import ./history { index_names, is_indexed }
 import ./numbering { Numbering }
 import ./origin { Origin }
-import ./record { Record, is_settled }
+import ./record { Record }
 
 internal data MergedRecord { record: Record, renumberings: List<Renumbering> }
 
@@ -15,16 +15,18 @@ internal data MergedRecord { record: Record, renumberings: List<Renumbering> }
 // has no number.
 internal type Choices = Map<Int?, Text>
 
+// Two fields are one just if their origins are equal, so `unite` comes first if any was declared.
 internal fn merge_records(
   ours: Record,
   theirs: Record,
   choices: Choices,
   numbering: Numbering,
 ) -> MergedRecord fails MergeFailed {
-  proved require ours.knows_its_numbers() and ours.has_distinct_origins()
-  proved require theirs.knows_its_numbers() and theirs.has_distinct_origins()
+  proved require ours.knows_its_numbers() and has_distinct_origins(ours)
+  proved require theirs.knows_its_numbers() and has_distinct_origins(theirs)
+  proved require are_united(ours, theirs)
   claim if succeeds {
-    result.record.has_distinct_origins() and result.record.has_distinct_names()
+    has_distinct_origins(result.record) and result.record.has_distinct_names()
   }
 
   claim if succeeds {
@@ -42,7 +44,7 @@ internal fn merge_records(
     }
   }
 
-  claim if succeeds { result.record.settles(ours, theirs) }
+  claim if succeeds { is_merge_of(result.record, ours, theirs) }
   claim if succeeds {
     result.record.history.has_names_of(ours.history, theirs.history)
   }
@@ -122,11 +124,10 @@ internal spec fn is_traced(
 
 // It's the same field, with every event that this side knew of. If both sides published it, it
 // keeps our release.
-spec fn inherits(field: Field, side: Side, was: Field) -> Bool {
-  match side {
-    :ours => field.extends(was)
-    :theirs => field.continues(was) and field.history.remembers(was.history)
-  }
+internal spec fn inherits(field: Field, side: Side, was: Field) -> Bool {
+  field.continues(was)
+    and field.history.remembers(was.history)
+    and (side == :theirs or was.published_in is none or field.published_in == was.published_in)
 }
 
 // The field that had the number `from` was unpublished, and now has another number, as `move` says.
@@ -134,17 +135,17 @@ internal spec fn is_real(move: Renumbering, before: Record, merged: Record) -> B
   before.by_number.get(move.from) is some(was)
     and was.published_in is none
     and move.record == merged.name()
-    and move.field.origin == was.origin
+    and move.field.origin.includes(was.origin)
     and move.field.number != move.from
     and merged.by_number.get(move.field.number) == move.field
 }
 
-spec fn is_contested(ours: Record, theirs: Record, number: Int) -> Bool {
+internal spec fn is_contested(ours: Record, theirs: Record, number: Int) -> Bool {
   ours.by_number.get(number) is some(our)
     and theirs.by_number.get(number) is some(their)
     and our.is_published()
     and their.is_published()
-    and our.origin != their.origin
+    and not our.origin.is_shared_with(their.origin)
 }
 
 // The conflicts show both fields for each number that the branches published differently.
@@ -184,7 +185,7 @@ fn join_fields(
   branch: Record,
   choices: Choices,
 ) -> List<Conflict> {
-  proved require is_keyed(fields) and branch.has_distinct_origins()
+  proved require is_keyed(fields) and has_distinct_origins(branch)
   claim is_keyed(fields)
   claim every origin, was in old fields { fields.get(origin) is some(field) and field.extends(was) }
 
@@ -193,7 +194,7 @@ fn join_fields(
   }
 
   claim every origin, field in fields {
-    branch.has_origin(origin) or (old fields).get(origin) == field
+    has_origin(branch, origin) or (old fields).get(origin) == field
   }
 
   var conflicts = List<Conflict>()
@@ -339,7 +340,8 @@ spec fn Places.is_within(self, numbering: Numbering) -> Bool {
 fn Places.settle(record: Str, ours: Record, theirs: Record, numbering: Numbering) -> Places
     fails MergeFailed {
   proved require every number, _ in ours.by_number { not is_contested(ours, theirs, number) }
-  proved require ours.has_distinct_origins() and theirs.has_distinct_origins()
+  proved require has_distinct_origins(ours) and has_distinct_origins(theirs)
+  proved require are_united(ours, theirs)
   proved require theirs.knows_its_numbers() and agree_on_published(ours, theirs)
   claim if succeeds {
     result.has_all(ours) and result.has_all(theirs) and result.places_each_once()
@@ -466,7 +468,7 @@ fn moves(side: Side, before: Record, merged: Record, places: Places) -> List<Ren
 
   proved require places.has_all(before) and all_inherit(merged, side, before)
   claim accounts_for(merged, result, side, before)
-  claim if merged.keeps_published(before) {
+  claim if places.has_published(before) {
     every move in result { move.side == side and is_real(move, before, merged) }
   }
 
@@ -480,7 +482,7 @@ fn moves(side: Side, before: Record, merged: Record, places: Places) -> List<Ren
     }
 
     // The proof is slow without this.
-    invariant if merged.keeps_published(before) {
+    invariant if places.has_published(before) {
       every move in renumberings { move.side == side and is_real(move, before, merged) }
     }
 

@@ -1,11 +1,11 @@
 // Merges all of two branches' records, one at a time.
 
 import ./conflict { Conflict, Renumbering }
-import ./merge { accounts_for, is_real, shows_contests }
+import ./merge { accounts_for, is_real }
 import ./numbering { Numbering }
 import ./record { Record, is_restored_unseen }
 import ./resolution { Resolution }
-import ./resolve { merge_resolved }
+import ./resolve { joins_as_declared, merge_resolved, shows_undeclared_contests }
 
 // If there are any conflicts, the rest has to be thrown away.
 internal data Merged {
@@ -21,14 +21,14 @@ internal fn merge_each(
   numbering: Numbering,
 ) -> Merged {
   proved require every _, record in ours {
-    record.knows_its_numbers() and record.has_distinct_origins()
+    record.knows_its_numbers() and record.has_separate_sources()
   }
 
   proved require every _, record in theirs {
-    record.knows_its_numbers() and record.has_distinct_origins()
+    record.knows_its_numbers() and record.has_separate_sources()
   }
 
-  claim every _, record in result.by_key { record.has_distinct_origins() }
+  claim every _, record in result.by_key { record.has_separate_sources() }
   claim if have_distinct_names(ours) and have_distinct_names(theirs) {
     have_distinct_names(result.by_key)
   }
@@ -62,12 +62,22 @@ internal fn merge_each(
   }
 
   claim if result.conflicts.is_empty() { are_settled(result.by_key, ours, theirs) }
+  claim if result.conflicts.is_empty() {
+    every key, record in result.by_key {
+      if ours.get(key) is some(our) and theirs.get(key) is some(their) {
+        joins_as_declared(record, our, their, resolutions.get(key) else [])
+      }
+    }
+  }
+
   claim every move in result.renumberings {
     any key, record in result.by_key { is_made(move, key, record, ours, theirs) }
   }
 
   claim every key, our in ours {
-    if theirs.get(key) is some(their) { shows_contests(result.conflicts, our, their) }
+    if theirs.get(key) is some(their) {
+      shows_undeclared_contests(result.conflicts, our, their, resolutions.get(key) else [])
+    }
   }
 
   claim if are_numbered(ours, numbering) and are_numbered(theirs, numbering) {
@@ -85,7 +95,7 @@ internal fn merge_each(
 
     invariant every done in their_keys[..at] {
       if ours.get(done) is some(our) and theirs.get(done) is some(their) {
-        shows_contests(conflicts, our, their)
+        shows_undeclared_contests(conflicts, our, their, resolutions.get(done) else [])
       }
     }
 
@@ -106,6 +116,13 @@ internal fn merge_each(
         } else {
           identical(ours.get(its_key), some(record))
         }
+      }
+    }
+
+    invariant every done in their_keys[..at] {
+      if conflicts.is_empty() and ours.get(done) is some(our) and theirs.get(done) is some(their) {
+        by_key.get(done) is some(record)
+          and joins_as_declared(record, our, their, resolutions.get(done) else [])
       }
     }
 
@@ -163,15 +180,17 @@ spec fn is_joined(record: Record, ours: Record?, theirs: Record?) -> Bool {
 
 internal proof fn joining_keeps_restored(record: Record, ours: Record?, theirs: Record?) {
   require is_joined(record, ours, theirs)
-  require if ours is some(our) { our.has_distinct_origins() }
-  require if theirs is some(their) { their.has_distinct_origins() }
+  require if ours is some(our) { our.has_separate_sources() }
+  require if theirs is some(their) { their.has_separate_sources() }
   claim if ours is some(our) { record.keeps_restored(our, theirs) }
   claim if theirs is some(their) { record.keeps_restored(their, ours) }
 
   if ours is some(our) and theirs is not none {
     prove every _, field in record.by_number {
       every _, was in our.by_number {
-        if field.origin == was.origin and is_restored_unseen(was, theirs) { field.is_live() }
+        if field.origin.is_shared_with(was.origin) and is_restored_unseen(was, field, theirs) {
+          field.is_live()
+        }
       }
     }
   }

@@ -20,6 +20,13 @@ pub data Origin {
 }
 
 internal fn Origin.sources(self) -> List<Source> {
+  claim every source in result { @has(source) }
+  claim every source: Source {
+    if @has(source) { result.has(source) }
+  }
+
+  claim result.size > 0
+
   [Source { revision: @revision, name: @name, repeat: @repeat }] + @others
 }
 
@@ -33,15 +40,82 @@ internal fn Origin.has(self, source: Source) -> Bool {
 
 // Says whether they're of the same field.
 internal fn Origin.overlaps(self, other: Origin) -> Bool {
+  claim result == @is_shared_with(other)
+
   self == other or (@type_name == other.type_name and @sources().any(source => other.has(source)))
 }
 
 // The origin of both fields as one, which is the same whichever is ours.
 internal fn Origin.joined(self, other: Origin) -> Origin {
+  claim if @type_name == other.type_name { result.is_union_of(self, other) }
+
   if self == other { return self }
 
   var sources = (@sources() + other.sources()).sorted_by(source => source.order())
   sources.dedup()
+  prove every source: Source { sources.has(source) == (@has(source) or other.has(source)) }
+  Origin.of(@type_name, sources)
+}
+
+fn Origin.of(type_name: Str, sources: [Source]) -> Origin {
+  claim result.type_name == type_name
+  claim every source: Source { result.has(source) == sources.has(source) }
+
   Source { revision, name, repeat } = sources[0]
-  Origin { revision, name, type_name: @type_name, repeat, others: sources[1..] }
+  Origin { revision, name, type_name, repeat, others: sources[1..] }
+}
+
+// They have one type, and an addition in common.
+internal spec fn Origin.is_shared_with(self, other: Origin) -> Bool {
+  opaque
+
+  claim if self == other { result }
+  claim if @others.is_empty() and other.others.is_empty() and result { self == other }
+
+  first = Source { revision: @revision, name: @name, repeat: @repeat }
+  @type_name == other.type_name
+    and (other.has(first) or any source in @others { other.has(source) })
+}
+
+// It has the other's type, and all of its additions.
+internal spec fn Origin.includes(self, other: Origin) -> Bool {
+  opaque
+
+  claim if self == other { result }
+
+  @type_name == other.type_name and every source: Source { not other.has(source) or @has(source) }
+}
+
+internal spec fn Origin.is_union_of(self, left: Origin, right: Origin) -> Bool {
+  opaque
+  @type_name == left.type_name
+    and @type_name == right.type_name
+    and every source: Source { @has(source) == (left.has(source) or right.has(source)) }
+}
+
+internal proof fn union_includes(whole: Origin, left: Origin, right: Origin) {
+  about whole.is_union_of(left, right)
+  claim if whole.is_union_of(left, right) { whole.includes(left) and whole.includes(right) }
+}
+
+internal proof fn sharing_is_mutual(left: Origin, right: Origin) {
+  about left.is_shared_with(right)
+  claim left.is_shared_with(right) == right.is_shared_with(left)
+}
+
+internal proof fn union_shares(whole: Origin, left: Origin, right: Origin, other: Origin) {
+  about whole.is_union_of(left, right), whole.is_shared_with(other)
+  claim if whole.is_union_of(left, right) and whole.is_shared_with(other) {
+    left.is_shared_with(other) or right.is_shared_with(other)
+  }
+}
+
+internal proof fn whole_shares(whole: Origin, piece: Origin, other: Origin) {
+  about whole.includes(piece), piece.is_shared_with(other)
+  claim if whole.includes(piece) and piece.is_shared_with(other) { whole.is_shared_with(other) }
+}
+
+internal proof fn including_chains(whole: Origin, middle: Origin, piece: Origin) {
+  about whole.includes(middle), middle.includes(piece)
+  claim if whole.includes(middle) and middle.includes(piece) { whole.includes(piece) }
 }

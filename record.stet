@@ -22,13 +22,17 @@ internal spec fn Record.knows_its_numbers(self) -> Bool {
   every number, field in @by_number { field.number == number }
 }
 
-// No field has two numbers. Each has had the name in its origin, which is how a new field's origin
-// is kept apart from theirs.
-internal spec fn Record.has_distinct_origins(self) -> Bool {
-  (every _, field in @by_number { field.history.has_had(field.origin.name) })
-    and every number, field in @by_number {
-      every other, rival in @by_number { field.origin != rival.origin or number == other }
+// No field has two numbers, under any of its additions.
+internal spec fn Record.has_separate_sources(self) -> Bool {
+  (every _, field in @by_number { field.knows_its_sources() }) and @shares_no_source()
+}
+
+internal spec fn Record.shares_no_source(self) -> Bool {
+  every number, field in @by_number {
+    every other, rival in @by_number {
+      number == other or not field.origin.is_shared_with(rival.origin)
     }
+  }
 }
 
 // No two live fields have one name.
@@ -66,13 +70,13 @@ internal spec fn is_settled(field: Field, ours: Record, theirs: Record) -> Bool 
   opaque
   (every _, our in ours.by_number {
     every _, their in theirs.by_number {
-      if our.origin == field.origin and their.origin == field.origin {
+      if field.origin.is_shared_with(our.origin) and field.origin.is_shared_with(their.origin) {
         field.history.settles(our.history, their.history)
       }
     }
   })
-    and (theirs.has_origin(field.origin) or ours.has_history_of(field))
-    and (ours.has_origin(field.origin) or theirs.has_history_of(field))
+    and (theirs.has_part_of(field) or ours.has_history_of(field))
+    and (ours.has_part_of(field) or theirs.has_history_of(field))
 }
 
 // No field that's live in `before` is retired here, if it has a restore that `other` doesn't hold.
@@ -80,24 +84,27 @@ internal spec fn Record.keeps_restored(self, before: Record, other: Record?) -> 
   opaque
   every _, field in @by_number {
     every _, was in before.by_number {
-      if field.origin == was.origin and is_restored_unseen(was, other) { field.is_live() }
+      if field.origin.is_shared_with(was.origin) and is_restored_unseen(was, field, other) {
+        field.is_live()
+      }
     }
   }
 }
 
-internal spec fn is_restored_unseen(field: Field, other: Record?) -> Bool {
-  field.is_live() and any event in field.history.events {
+// `was` is live, and has a restore that `other` doesn't hold for the field that it became.
+internal spec fn is_restored_unseen(was: Field, field: Field, other: Record?) -> Bool {
+  was.is_live() and any event in was.history.events {
     event.action == :restored
       and if other is some(record) {
         every _, rival in record.by_number {
-          rival.origin != field.origin or not rival.history.events.has(event)
+          not field.origin.is_shared_with(rival.origin) or not rival.history.events.has(event)
         }
       }
   }
 }
 
-internal spec fn Record.has_origin(self, origin: Origin) -> Bool {
-  any _, field in @by_number { field.origin == origin }
+internal spec fn Record.has_part_of(self, field: Field) -> Bool {
+  any _, was in @by_number { field.origin.is_shared_with(was.origin) }
 }
 
 internal spec fn Record.has_history_of(self, field: Field) -> Bool {
@@ -184,6 +191,8 @@ internal fn Record.holders_by_name(self) -> Map<Text, List<Int>> {
 
 // Says whether any of its fields was declared the same as another.
 internal fn Record.has_declarations(self) -> Bool {
+  claim result or every _, field in @by_number { field.origin.others.is_empty() }
+
   @by_number.any((_, field) => not field.origin.others.is_empty())
 }
 

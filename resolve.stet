@@ -1,10 +1,19 @@
 // Merges one record by its resolutions, both those that are given and those that are remembered.
 
-import ./conflict { Conflict, MergeFailed, Side }
+part proofs/resolve
+
+import ./conflict { Conflict, MergeFailed, Side, shows_both }
 import ./field { Field }
-import ./merge { Choices, MergedRecord, merge_records, number_conflicts }
+import ./merge {
+  Choices, MergedRecord, accounts_for, all_inherit, are_united, has_distinct_origins, has_origin,
+  is_contested, is_joint, is_merge_of, is_real, merge_records, number_conflicts, shows_contests,
+}
 import ./numbering { Numbering }
-import ./pairing { Pair, known_pairs, rivals_among, unite }
+import ./origin { Source }
+import ./pairing {
+  Pair, are_joined, is_alike, is_alone, is_known, is_matching, is_widened, joining_stays_apart,
+  known_pairs, lists_known, rivals_among, unite,
+}
 import ./record { Record }
 import ./resolution { Objection, Resolution }
 
@@ -32,8 +41,41 @@ internal fn merge_resolved(
   resolutions: [Resolution],
   numbering: Numbering,
 ) -> MergedRecord fails MergeFailed {
+  proved require ours.knows_its_numbers() and ours.has_separate_sources()
+  proved require theirs.knows_its_numbers() and theirs.has_separate_sources()
+  claim if succeeds {
+    result.record.has_separate_sources() and result.record.has_distinct_names()
+  }
+
+  claim if succeeds {
+    loses_nothing(result, ours, theirs) and result.record.settles(ours, theirs)
+  }
+
+  claim if succeeds { joins_as_declared(result.record, ours, theirs, resolutions) }
+  claim if succeeds {
+    result.record.history.has_names_of(ours.history, theirs.history)
+  }
+
+  claim if succeeds and ours.is_numbered(numbering) and theirs.is_numbered(numbering) {
+    result.record.is_numbered(numbering)
+  }
+
+  claim if succeeds {
+    every number, _ in ours.by_number {
+      not is_undeclared_contest(ours, theirs, resolutions, number)
+    }
+  }
+
+  claim if fails MergeFailed(failure) {
+    not failure.conflicts.is_empty()
+      and shows_undeclared_contests(failure.conflicts, ours, theirs, resolutions)
+  }
+
   if resolutions.is_empty() and not ours.has_declarations() and not theirs.has_declarations() {
-    return merge_records(ours, theirs, Map(), numbering)
+    proof plain_records_stand(ours, theirs, resolutions)
+    merged = merge_records(ours, theirs, Map(), numbering)
+    proof merges_as_they_were(merged, ours, theirs, ours, theirs, resolutions)
+    return merged
   }
 
   known = known_pairs(ours, theirs)
@@ -43,6 +85,8 @@ internal fn merge_resolved(
   (choices, bad_choices) = check_choices(ours, theirs, pairs, resolutions)
   rejected = bad_declarations + bad_choices
   (left, right) = unite(ours, theirs, pairs)
+  proof united_records_stand(left, right, ours, theirs, resolutions, pairs)
+  proof contests_remain(left, right, ours, theirs, resolutions)
 
   // There's no telling which field is which, so other conflicts could mislead.
   if not tangled.is_empty() {
@@ -55,7 +99,93 @@ internal fn merge_resolved(
   }
 
   if not rejected.is_empty() { fail MergeFailed { conflicts: rejected } }
+  proof merges_as_they_were(merged, left, right, ours, theirs, resolutions)
   merged
+}
+
+// They share an addition, or a resolution declares them the same and they have one type and have
+// had a name in common.
+internal spec fn are_same(our: Field, their: Field, resolutions: [Resolution]) -> Bool {
+  our.origin.is_shared_with(their.origin)
+    or (declares(resolutions, our.number, their.number)
+      and our.origin.type_name == their.origin.type_name
+      and any event in our.history.events { their.history.has_had(event.name) })
+}
+
+internal spec fn declares(resolutions: [Resolution], our: Int, their: Int) -> Bool {
+  any resolution in resolutions {
+    resolution is :same_field(_, ours, theirs) and ours == our and theirs == their
+  }
+}
+
+// Each field is made of at most one of ours and one of theirs, which are the same, and it has no
+// addition that they didn't.
+internal spec fn joins_as_declared(
+  merged: Record,
+  ours: Record,
+  theirs: Record,
+  resolutions: [Resolution],
+) -> Bool {
+  opaque
+  every _, field in merged.by_number {
+    has_one_of(field, ours)
+      and has_one_of(field, theirs)
+      and has_no_new_source(field, ours, theirs)
+      and every _, our in ours.by_number {
+        every _, their in theirs.by_number {
+          if field.origin.is_shared_with(our.origin) and field.origin.is_shared_with(their.origin) {
+            are_same(our, their, resolutions)
+          }
+        }
+      }
+  }
+}
+
+spec fn has_one_of(field: Field, before: Record) -> Bool {
+  every number, was in before.by_number {
+    every other, rival in before.by_number {
+      if field.origin.is_shared_with(was.origin) and field.origin.is_shared_with(rival.origin) {
+        number == other
+      }
+    }
+  }
+}
+
+spec fn has_no_new_source(field: Field, ours: Record, theirs: Record) -> Bool {
+  every source: Source {
+    if field.origin.has(source) { gives(ours, field, source) or gives(theirs, field, source) }
+  }
+}
+
+spec fn gives(before: Record, field: Field, source: Source) -> Bool {
+  any _, was in before.by_number { field.origin.includes(was.origin) and was.origin.has(source) }
+}
+
+internal spec fn is_undeclared_contest(
+  ours: Record,
+  theirs: Record,
+  resolutions: [Resolution],
+  number: Int,
+) -> Bool {
+  ours.by_number.get(number) is some(our)
+    and theirs.by_number.get(number) is some(their)
+    and our.is_published()
+    and their.is_published()
+    and not are_same(our, their, resolutions)
+}
+
+// The conflicts show both fields for each number that the branches published differently.
+internal spec fn shows_undeclared_contests(
+  conflicts: [Conflict],
+  ours: Record,
+  theirs: Record,
+  resolutions: [Resolution],
+) -> Bool {
+  every number, our in ours.by_number {
+    if is_undeclared_contest(ours, theirs, resolutions, number) {
+      shows_both(conflicts, our, theirs.by_number[number])
+    }
+  }
 }
 
 // Returns the pairs that the declarations add to those that are `known`, and a conflict for each
@@ -66,14 +196,32 @@ fn check_declarations(
   known: [Pair],
   resolutions: [Resolution],
 ) -> (List<Pair>, List<Conflict>) {
-  var wanted = List<Pair>()
-  for resolution in resolutions {
-    if resolution is :same_field(_, our, their) { wanted.push(Pair { ours: our, theirs: their }) }
+  proved require ours.knows_its_numbers() and theirs.knows_its_numbers()
+  claim every pair in result.0 {
+    is_alike(ours, theirs, pair)
+      and is_allowed(ours, theirs, resolutions, pair)
+      and is_alone(pair, known)
+      and is_alone(pair, result.0)
   }
 
-  rivals = rivals_among(known + wanted)
+  wanted = resolutions.filter_map(resolution => {
+    if resolution is :same_field(_, our, their) {
+      some(Pair { ours: our, theirs: their })
+    } else {
+      none
+    }
+  })
+
+  all_pairs = known + wanted
+  rivals = rivals_among(all_pairs)
   var pairs = List<Pair>(), conflicts = List<Conflict>()
   for resolution in resolutions {
+    invariant every pair in pairs {
+      is_alike(ours, theirs, pair) and is_allowed(ours, theirs, resolutions, pair)
+    }
+
+    invariant every pair in pairs { all_pairs.has(pair) and not rivals.has(pair) }
+
     :same_field(record, our_number, their_number) = resolution else continue
     pair = Pair { ours: our_number, theirs: their_number }
     if are_one(ours, theirs, pair) { continue }
@@ -176,8 +324,13 @@ fn fields_apart(ours: Record, theirs: Record, pair: Pair, rival: Pair) -> (Side,
 
 // Shows the fields that one ledger holds separately, and the other remembers as one.
 fn tangle_conflicts(ours: Record, theirs: Record, tangled: Map<Pair, Pair>) -> List<Conflict> {
+  claim tangled.is_empty() or not result.is_empty()
+
   var conflicts = List<Conflict>(), shown = Set<(Pair, Pair)>()
   for pair, rival in tangled {
+    invariant shown.is_empty() or not conflicts.is_empty()
+    invariant every done, _ in tangled { _rest.has(done) or not conflicts.is_empty() }
+
     if shown.has((rival, pair)) { continue }
     shown.add((pair, rival))
     (side, first, second) = fields_apart(ours, theirs, pair, rival)
@@ -190,6 +343,15 @@ fn tangle_conflicts(ours: Record, theirs: Record, tangled: Map<Pair, Pair>) -> L
 
 // Gives the conflicts each branch's own fields, in place of those that `unite` made.
 fn as_they_were(conflicts: [Conflict], ours: Record, theirs: Record) -> List<Conflict> {
+  claim result.size == conflicts.size
+  claim every conflict in conflicts {
+    if conflict is :number_published_twice(_, one, other)
+        and ours.by_number.get(one.number) is some(our)
+        and theirs.by_number.get(other.number) is some(their) {
+      shows_both(result, our, their)
+    }
+  }
+
   conflicts.map(conflict => match conflict {
     :number_published_twice(record, our, their) =>
       :number_published_twice(record, ours.by_number[our.number], theirs.by_number[their.number])

@@ -18,8 +18,8 @@ internal fn revise(
 ) -> List<Reason> {
   claim record.keeps_all(old record)
   claim record.history == old record.history
-  claim if result.is_empty() and (old record).has_distinct_origins() {
-    record.has_distinct_origins()
+  claim if result.is_empty() and (old record).has_separate_sources() {
+    record.has_separate_sources()
   }
 
   claim if (old record).is_numbered(numbering) { record.is_numbered(numbering) }
@@ -58,8 +58,8 @@ internal fn revise(
     }
   }
 
-  prove if before.has_distinct_origins() {
-    record.has_distinct_origins() and are_new(added, record)
+  prove if before.has_separate_sources() {
+    record.has_separate_sources() and are_new(added, record)
   }
 
   proof keeps_names_distinct(plan, before, record)
@@ -92,7 +92,7 @@ fn check_fields(
   }
 
   claim if lists_each_once(entries) { adds_each_once(result.1) }
-  claim if record.has_distinct_origins() { are_new(result.1, record) }
+  claim if record.has_separate_sources() { are_new(result.1, record) }
 
   holders = record.holders_by_name()
   var reasons = List<Reason>(), added = List<Addition>()
@@ -105,7 +105,7 @@ fn check_fields(
       lists(entries[..at], addition.origin.name) and not kept.has(addition.origin.name)
     }
 
-    invariant if record.has_distinct_origins() { are_new(added, record) }
+    invariant if record.has_separate_sources() { are_new(added, record) }
 
     number = kept.get(entry.name)
     past_holders = holders.get(entry.name) else []
@@ -428,14 +428,13 @@ type Addition { origin: Origin, number: Int? }
 
 fn new_origin(record: Record, entry: FieldSpec, revision: Str, past_holders: [Int]) -> Origin {
   claim result.name == entry.name and result.type_name == entry.type_name
-  claim every holder in past_holders { record.by_number.get(holder)?.origin != result }
+  claim result.others.is_empty()
+  claim every holder in past_holders {
+    if record.by_number.get(holder) is some(field) { not field.origin.is_shared_with(result) }
+  }
 
-  namesakes = past_holders
-    .map(holder => record.by_number[holder].origin)
-    .filter(origin => origin.type_name == entry.type_name)
-    .flat_map(origin => origin.sources())
-    .sorted_by(namesake => namesake.repeat)
-
+  namesakes =
+    sources_of(record, past_holders, entry.type_name).sorted_by(namesake => namesake.repeat)
   var source = Source { revision, name: entry.name, repeat: 0 }
   for at, taken in namesakes {
     invariant every done in namesakes[..at] { done != source }
@@ -443,7 +442,23 @@ fn new_origin(record: Record, entry: FieldSpec, revision: Str, past_holders: [In
     if taken == source { source.repeat += 1 }
   }
 
+  prove not namesakes.has(source)
   Origin { revision, name: entry.name, type_name: entry.type_name, repeat: source.repeat }
+}
+
+// The additions of those of these fields that have this type.
+fn sources_of(record: Record, numbers: [Int], type_name: Str) -> List<Source> {
+  claim every number in numbers { lists_sources(result, record, number, type_name) }
+
+  var sources = List<Source>()
+  for at, number in numbers {
+    invariant every done in numbers[..at] { lists_sources(sources, record, done, type_name) }
+
+    origin = record.by_number[number].origin
+    if origin.type_name == type_name { sources.append(origin.sources()) }
+  }
+
+  sources
 }
 
 fn add_fields(edit record: Record, added: [Addition], numbering: Numbering) -> List<Reason> {
@@ -459,8 +474,8 @@ fn add_fields(edit record: Record, added: [Addition], numbering: Numbering) -> L
   claim if adds_each_once(added) { adds_names_once(old record, record) }
   claim if adds_each_once(added)
       and are_new(added, old record)
-      and (old record).has_distinct_origins() {
-    record.has_distinct_origins()
+      and (old record).has_separate_sources() {
+    record.has_separate_sources()
   }
 
   claim if (old record).is_numbered(numbering) { record.is_numbered(numbering) }

@@ -73,7 +73,7 @@ fn saved_record(record: Record) -> SavedRecord {
 internal fn read_ledger(text: Str) -> (Numbering, List<Record>) fails Damaged {
   claim if succeeds {
     every record in result.1 {
-      record.is_numbered(result.0) and record.has_distinct_origins() and record.has_distinct_names()
+      record.is_numbered(result.0) and record.has_separate_sources() and record.has_distinct_names()
     }
   }
 
@@ -94,7 +94,7 @@ internal fn read_ledger(text: Str) -> (Numbering, List<Record>) fails Damaged {
 
 fn read_record(saved: SavedRecord, numbering: Numbering) -> Record fails Damaged {
   claim if succeeds {
-    result.is_numbered(numbering) and result.has_distinct_origins() and result.has_distinct_names()
+    result.is_numbered(numbering) and result.has_separate_sources() and result.has_distinct_names()
   }
 
   history = History.of(saved.history) else fail Damaged { reason: "a record's history is broken" }
@@ -110,16 +110,21 @@ fn read_record(saved: SavedRecord, numbering: Numbering) -> Record fails Damaged
 
   var by_number = Map<Int, Field>(), sources = Set<(Text, Source)>(), live_names = Set<Text>()
   for entry in saved.fields {
+    invariant every number, field in by_number {
+      every other, rival in by_number {
+        number == other or not field.origin.is_shared_with(rival.origin)
+      }
+    }
+
+    invariant every _, field in by_number { are_listed(field.origin, sources) }
     invariant every _, field in by_number { not field.is_live() or live_names.has(field.name()) }
 
     place = "field {entry.number} of {history.name()}"
     field = read_field(entry) else fail Damaged { reason: "{place} has a broken history" }
     if by_number.has(field.number) { fail Damaged { reason: "{place} is listed twice" } }
     if not numbering.allows(field.number) { fail Damaged { reason: "{place} isn't allowed" } }
-    for source in field.origin.sources() {
-      if not sources.add((entry.type_name, source)) {
-        fail Damaged { reason: "{place} has another number too" }
-      }
+    if not add_sources(edit sources, field.origin) {
+      fail Damaged { reason: "{place} has another number too" }
     }
 
     if field.is_live() and not live_names.add(field.name()) {
@@ -132,7 +137,40 @@ fn read_record(saved: SavedRecord, numbering: Numbering) -> Record fails Damaged
   Record { history, by_number }
 }
 
+// Returns false if one of the origin's additions was there already.
+fn add_sources(edit sources: Set<(Text, Source)>, origin: Origin) -> Bool {
+  claim every held in old sources { sources.has(held) }
+  claim if result { are_listed(origin, sources) }
+  claim if result {
+    every source: Source {
+      not origin.has(source) or not (old sources).has((origin.type_name, source))
+    }
+  }
+
+  own = origin.sources()
+  for at, source in own {
+    invariant every held in old sources { sources.has(held) }
+    invariant every done in own[..at] {
+      sources.has((origin.type_name, done)) and not (old sources).has((origin.type_name, done))
+    }
+
+    if not sources.add((origin.type_name, source)) { return false }
+  }
+
+  true
+}
+
+spec fn are_listed(origin: Origin, sources: Set<(Text, Source)>) -> Bool {
+  every source: Source {
+    if origin.has(source) { sources.has((origin.type_name, source)) }
+  }
+}
+
 fn read_field(saved: SavedField) -> Field? {
+  claim if result is some(field) {
+    field.knows_its_sources() and field.origin.type_name == saved.type_name
+  }
+
   history = try History.of(saved.history)
   first = history.events[0]
   origin = Origin {
@@ -150,6 +188,10 @@ fn read_field(saved: SavedField) -> Field? {
 // Unlike a record, a field is added more than once only if those were declared the same, since
 // another revision would add another field.
 fn is_added_as(history: History, origin: Origin) -> Bool {
+  claim if result {
+    every source in origin.others { history.has_had(source.name) }
+  }
+
   if origin.others.is_empty() {
     return history.events.count(event => event.action == :added) == 1
   }
@@ -159,6 +201,9 @@ fn is_added_as(history: History, origin: Origin) -> Bool {
     if sources[at - 1].order() >= sources[at].order() { return false }
   }
 
-  Set.of(sources.map(source => (source.revision, source.name)))
-    == Set.of(history.additions().map(event => (event.revision, event.name)))
+  declared = Set.of(sources.map(source => (source.revision, source.name)))
+  added = Set.of(history.additions().map(event => (event.revision, event.name)))
+  prove every source in origin.others { declared.has((source.revision, source.name)) }
+  prove every pair in added { history.has_had(pair.1) }
+  added.has_all(declared) and declared.has_all(added)
 }

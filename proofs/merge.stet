@@ -1,11 +1,49 @@
-// The terms that only the proofs inside merge.stet use.
+// The terms that the proofs of merge.stet use. They take two fields to be one if their origins are
+// equal.
 
 part of merge
 
 spec fn is_keyed(fields: Map<Origin, Field>) -> Bool {
-  every origin, field in fields {
-    field.origin == origin and field.history.has_had(origin.name)
+  every origin, field in fields { field.origin == origin }
+}
+
+internal spec fn has_distinct_origins(record: Record) -> Bool {
+  every number, field in record.by_number {
+    every other, rival in record.by_number { field.origin != rival.origin or number == other }
   }
+}
+
+internal spec fn has_origin(record: Record, origin: Origin) -> Bool {
+  any _, field in record.by_number { field.origin == origin }
+}
+
+// Fields that share an addition have equal origins.
+internal spec fn are_united(ours: Record, theirs: Record) -> Bool {
+  every _, our in ours.by_number {
+    every _, their in theirs.by_number {
+      if our.origin.is_shared_with(their.origin) { our.origin == their.origin }
+    }
+  }
+}
+
+internal spec fn is_merge_of(merged: Record, ours: Record, theirs: Record) -> Bool {
+  all_inherit(merged, :ours, ours)
+    and all_inherit(merged, :theirs, theirs)
+    and every _, field in merged.by_number { is_joint(field, ours, theirs) }
+}
+
+// The field has the history that the fields with its origin decide.
+internal spec fn is_joint(field: Field, ours: Record, theirs: Record) -> Bool {
+  opaque
+  (every _, our in ours.by_number {
+    every _, their in theirs.by_number {
+      if our.origin == field.origin and their.origin == field.origin {
+        field.history.settles(our.history, their.history)
+      }
+    }
+  })
+    and (has_origin(theirs, field.origin) or ours.has_history_of(field))
+    and (has_origin(ours, field.origin) or theirs.has_history_of(field))
 }
 
 // `fields` has all that a branch knew of the field `was`, and that agrees with `before`.
@@ -37,7 +75,7 @@ spec fn agree_on_published(ours: Record, theirs: Record) -> Bool {
   }
 }
 
-spec fn all_inherit(merged: Record, side: Side, before: Record) -> Bool {
+internal spec fn all_inherit(merged: Record, side: Side, before: Record) -> Bool {
   every _, field in merged.by_number {
     every _, was in before.by_number { field.origin != was.origin or inherits(field, side, was) }
   }
@@ -52,22 +90,22 @@ proof fn settles_each(
 ) {
   require is_keyed(fields)
   require every _, our in ours.by_number { our_fields.get(our.origin) == our }
-  require every origin, _ in our_fields { ours.has_origin(origin) }
+  require every origin, _ in our_fields { has_origin(ours, origin) }
   require every _, their in theirs.by_number { has_joined(fields, our_fields, their) }
   require every origin, field in fields {
-    theirs.has_origin(origin) or our_fields.get(origin) == field
+    has_origin(theirs, origin) or our_fields.get(origin) == field
   }
 
-  claim every _, field in fields { is_settled(field, ours, theirs) }
+  claim every _, field in fields { is_joint(field, ours, theirs) }
 }
 
 proof fn stays_settled(ours: Record, theirs: Record, fields: Map<Origin, Field>, merged: Record) {
-  require every _, field in fields { is_settled(field, ours, theirs) }
+  require every _, field in fields { is_joint(field, ours, theirs) }
   require every _, field in merged.by_number {
     fields.get(field.origin) is some(joined)
       and joined.origin == field.origin
       and joined.history == field.history
   }
 
-  claim merged.settles(ours, theirs)
+  claim every _, field in merged.by_number { is_joint(field, ours, theirs) }
 }

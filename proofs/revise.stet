@@ -99,7 +99,14 @@ spec fn adds_each_once(added: [Addition]) -> Bool {
 
 spec fn are_new(added: [Addition], record: Record) -> Bool {
   every addition in added {
-    every _, field in record.by_number { field.origin != addition.origin }
+    addition.origin.others.is_empty()
+      and every _, field in record.by_number { not field.origin.is_shared_with(addition.origin) }
+  }
+}
+
+spec fn lists_sources(sources: [Source], record: Record, number: Int, type_name: Str) -> Bool {
+  if record.by_number.get(number) is some(field) and field.origin.type_name == type_name {
+    every source: Source { not field.origin.has(source) or sources.has(source) }
   }
 }
 
