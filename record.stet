@@ -24,6 +24,7 @@ internal spec fn Record.knows_its_numbers(self) -> Bool {
 
 // No field has two numbers, under any of its additions.
 internal spec fn Record.has_separate_sources(self) -> Bool {
+  opaque
   (every _, field in @by_number { field.knows_its_sources() }) and @shares_no_source()
 }
 
@@ -206,6 +207,7 @@ internal fn Record.publish(edit self, release: Str) {
     if field.is_live() { field.is_published() }
   }
 
+  claim if (old self).has_separate_sources() { @has_separate_sources() }
   claim @history == old @history
   claim @is_release_of(old self, release)
 
@@ -217,6 +219,7 @@ internal fn Record.publish(edit self, release: Str) {
 internal fn Record.retire_all(edit self, revision: Str) {
   claim @keeps_all(old self)
   claim every _, field in @by_number { not field.is_live() }
+  claim if (old self).has_separate_sources() { @has_separate_sources() }
 
   for _, edit field in @by_number { field.history.retire(revision) }
 }
