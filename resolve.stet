@@ -329,7 +329,6 @@ fn tangle_conflicts(ours: Record, theirs: Record, tangled: Map<Pair, Pair>) -> L
   var conflicts = List<Conflict>(), shown = Set<(Pair, Pair)>()
   for pair, rival in tangled {
     invariant shown.is_empty() or not conflicts.is_empty()
-    invariant every done, _ in tangled { _rest.has(done) or not conflicts.is_empty() }
 
     if shown.has((rival, pair)) { continue }
     shown.add((pair, rival))

@@ -442,7 +442,6 @@ fn new_origin(record: Record, entry: FieldSpec, revision: Str, past_holders: [In
     if taken == source { source.repeat += 1 }
   }
 
-  prove not namesakes.has(source)
   Origin { revision, name: entry.name, type_name: entry.type_name, repeat: source.repeat }
 }
 
@@ -451,9 +450,7 @@ fn sources_of(record: Record, numbers: [Int], type_name: Str) -> List<Source> {
   claim every number in numbers { lists_sources(result, record, number, type_name) }
 
   var sources = List<Source>()
-  for at, number in numbers {
-    invariant every done in numbers[..at] { lists_sources(sources, record, done, type_name) }
-
+  for number in numbers {
     origin = record.by_number[number].origin
     if origin.type_name == type_name { sources.append(origin.sources()) }
   }

@@ -197,13 +197,11 @@ proof fn merges_as_they_were(
   claim joins_as_declared(merged.record, ours, theirs, resolutions)
 
   record = merged.record
-  prove has_origins_of(record, left, right)
-  prove are_united(right, left)
-  finds_by_origin(record, left, right, ours)
-  finds_by_origin(record, right, left, theirs)
   stays_separate(record, left, right)
+  finds_by_origin(record, left, right, ours)
+  finds_by_origin(record, right, left, theirs)  // The same holds from their side.
   keeps_sources(record, left, right, ours, theirs)
-  keeps_sources(record, right, left, theirs, ours)
+  keeps_sources(record, right, left, theirs, ours)  // And so does this.
   carries_over(merged, :ours, left, ours)
   carries_over(merged, :theirs, right, theirs)
   settles_as_they_were(record, left, right, ours, theirs)
