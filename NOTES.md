@@ -32,7 +32,7 @@
 - A rename or a restore that's left in for the next revision is refused, unless it renames a field to the name that it has. A reused name that isn't needed is ignored.
 - A record whose declarations make no sense is refused for those alone, and its other problems show once they're mended.
 - A field that's retired before any release has it stays unpublished. Its number and name stay reserved on its branch, but a merge may move it, and another branch's field may have its name.
-- Two branches hold the same restore if it has the same label and name, and comes at the same step of the field's history. A revision's restore counts whatever its label, even "a merge".
+- Two branches hold the same restore, rename or choice if it has the same label and name, and comes at the same step of the field's history. A revision's restore counts whatever its label, even "a merge".
 - Any restore that the retired branch lacks keeps a field live, even if it isn't the live branch's latest.
 - An unpublished field that the branches numbered differently keeps our number, unless taking theirs makes room for a field that only they have. A number that a merge leaves empty was never published, and isn't reserved.
 - Fields that become one have the same origin on every branch: the addition that's first in their history, with the others beside it. An event that both had, with one label, name and step, is listed once.

@@ -44,13 +44,13 @@ Keep `ledger.to_json()` in version control beside the schema, and **call `publis
 | `Ledger.new(numbering)` | Starts a ledger. `Numbering` says which numbers the format allows, which by default is 1 and up. |
 | `apply(revision, schema)` | Takes the whole new schema. Keeps the numbers of existing fields, numbers new ones, retires missing ones, and returns the `Change`s. Fails with `Refused`, which lists the problems. |
 | `publish(release)` | Fixes the number of every live field for good. |
-| `merge(theirs)` | Takes in another branch's ledger, and returns the `Renumbering`s. Fails with `MergeFailed`, which lists the conflicts. |
+| `merge(theirs, resolutions)` | Takes in another branch's ledger, and returns the `Renumbering`s. Fails with `MergeFailed`, which lists the conflicts. The resolutions may be left out. |
 | `number(record, name)` | Returns a live field's number. It searches the record, so to get them all, use the record's `live_numbers()`. |
 | `field(record, number)` | Returns the field that has a number, live or retired, with its history. |
 | `record(name)`, `records()` | Return record types. A record's `fields()` are all that it has ever had. |
 | `to_json()`, `Ledger.from_json(text)` | Save and load. Loading fails with `Damaged`. |
 
-Each failure prints as a message for a person, and has cases for a program to match (schema.stet and conflict.stet). Catch and print it, as above. If it's logged, or left to end `main`, Stet puts it on one line and cuts it at 1,000 bytes, which can lose a history.
+Each failure prints as a message for a person, and has cases for a program to match (schema.stet, conflict.stet and resolution.stet). Catch and print it, as above. If it's logged, or left to end `main`, Stet puts it on one line and cuts it at 1,000 bytes, which can lose a history.
 
 ## Changing a schema
 
@@ -73,9 +73,11 @@ To adopt a schema that already has numbers, apply and publish its old versions i
 
 When two branches have both changed the saved ledger, git reports a conflict on its `checksum` line. Don't resolve that by hand or by choosing a side: load each branch's whole file, call `merge`, and save the result. Loading refuses a file that was edited or merged as text.
 
-Fields on two branches are the same field if they were added under the same `revision` label, with the same name and type. So give each change a label that other branches won't use, such as its ticket, and keep that label if you cherry-pick it.
+Fields on two branches are the same field if they were added under the same `revision` label, with the same name and type, or were declared the same. So give each change a label that other branches won't use, such as its ticket, and keep that label if you cherry-pick it.
 
 If a field is live on one branch and retired on the other, it stays live, under the live branch's name, just if that branch holds a restore of it that the other's ledger doesn't. So a removal beats a rename, and beats a restore that the removing branch already holds. That's so whichever branch is merged into which, and whether or not the field is published. The ledger can't tell which branch meant more, so if you don't want the field, leave it out of the schema, and the next revision retires it. A merge may end the field's history with a `retired` or `kept` event of its own, labeled `a merge`, which never counts as a restore.
+
+If a field is live under a different name on each branch, a branch's name wins if it holds all of the other's events for that field. It also wins if it holds all of the other's renames, restores and choices, and at least one more. A record's name only wins the first way.
 
 An unpublished field gives way to a published one, and between two unpublished ones, theirs moves. Each move is returned, as in `User.avatar (theirs) moves from 4 to 5`. Two published fields with one number fail the merge:
 
@@ -83,11 +85,35 @@ An unpublished field gives way to a published one, and between two unpublished o
       ours:   phone = 4 (string, published in 2.0): added as phone in add-phone
       theirs: avatar = 4 (string, published in 2.0-beta): added as avatar in add-avatar
 
-Those ledgers can never be merged, since data with both meanings may exist, and nor can two that published one field under different numbers.
+Unless they're really one field and you declare that, those ledgers can never be merged, since data with both meanings may exist. Nor can two that published one field under different numbers.
 
-A merge also fails over names, most of which you can mend on a branch before you merge again. If the branches renamed one field or record differently, have one follow the other. If a live field has another live field's name, or one that a published field used to have, rename or remove the unpublished one. If both are published, neither may keep the name. But if two records have had one name, no revision mends it. One branch has to go back to its ledger from before it used that name, which is only safe if it has published nothing since.
+A merge also fails over names, most of which you can mend on a branch before you merge again. If the branches renamed one field or record differently, choose a name or have one follow the other. If a live field has another live field's name, or one that a published field used to have, rename or remove the unpublished one. If both are published, neither may keep the name. But if two records have had one name, no revision mends it. One branch has to go back to its ledger from before it used that name, which is only safe if it has published nothing since.
 
 **A record's name is reserved from when it's added, published or not.** So if your new record's name clashes with one on another branch, renaming it doesn't get it out of the clash: two records that were added under one name stay one record, and a name that two records have had still fails the merge. A release can make that clash permanent, since you can then no longer go back, so merge before you publish a new record.
+
+## Resolving a merge's conflicts
+
+```stet
+moves = ours.merge(theirs, [
+  :same_field(record: "User", ours: 2, theirs: 3),
+  :keep_name(record: "User", number: 4, name: "telefax"),
+  :keep_name(record: "User", number: none, name: "Person"),
+])
+```
+
+A `Resolution` may give its record by any name that it has had in our ledger. Their order doesn't matter, and a repeated one is harmless.
+
+**`same_field` declares that two fields are one,** as when a fix was ported by hand under another label. Either may be retired. They must have one type, have had a name in common, and have one number if both are published. They then merge as one field would, with the events of both. Declaring fields that are already one is harmless.
+
+- **The ledger can't check that you're right.** If the two fields meant different things, their data is now read as one's.
+- **You can't take a declaration back.** It's saved, and passes to every branch that merges yours.
+- **Two fields that either ledger holds separately never become one,** even if one is retired, and whether the declaration is new or remembered. That merge fails and shows their histories. So if some branch has already merged both fields as two, declaring them the same means that it and yours can never merge again.
+
+**`keep_name` chooses the name** for our field with that number, or with no number for the record. It counts only where the merge would otherwise fail because the branches named it differently, and is ignored elsewhere. It must be one of the two current names, and the other becomes a former name. The rules about taken and reserved names still apply. The history gets a `chosen` event, labeled `a merge`, which never counts as a restore.
+
+The ledger remembers both kinds and passes them on, so you don't repeat one when you merge that branch again, when it merges yours, or when a third branch has either field. Two fields that are each the same as a third are one. Two branches that chose different names conflict again. Leave resolutions out once they've done their work, since our numbers may have moved: repeating the same merge with them fails or changes nothing.
+
+The merge fails if a resolution gives a record or a number that isn't there, breaks one of these rules or contradicts another. Each of those is a `bad_resolution` conflict, whose `Objection` says why, and they're listed along with the conflicts that are left.
 
 ## What's proved
 
@@ -95,7 +121,7 @@ These hold for every call that returns. They say what an accepted revision or me
 
 **Every ledger,** whether it was revised, merged or loaded:
 - A field's `number` is the one that it's found under, and the format allows it. No call changes the `Numbering` that a ledger was made with.
-- Within a record, no field has two numbers, and no two live fields have one name.
+- Within a record, no field has two numbers, under any of the additions that were declared the same, and no two live fields have one name.
 - Every name that a record has had finds that record.
 - `number` and `live_numbers` return a number just when the field that has it is live under that name.
 
@@ -106,13 +132,14 @@ These hold for every call that returns. They say what an accepted revision or me
 - A revision that renames a field of an existing record to a different name is refused if it's applied again straight away, under any label. A rename from `a` to another name `b` is refused whenever the live field `b` was once `a`, unless the schema gives `b` a number.
 - `publish` publishes every live field, and changes nothing else about any field.
 
-**Merges:**
-- Each number that either ledger had published still belongs to the same field, which is still published.
+**Merges,** with any resolutions:
+- Each number that either ledger had published still belongs to the same field, which has the same type and is still published.
+- One of our fields and one of theirs become one only if they already share an addition, or a resolution declares them the same and they have one type and have had a name in common. Two fields of one ledger never become one, and a field gains no addition but those of the field that it's joined with.
 - Every field of either ledger keeps its number, or has a renumbering that says where it went. It has all the events that either knew of, and keeps our `published_in` if we had one.
-- A field that's live on one branch and retired on the other is live afterward just if the live branch holds a restore of it that the other doesn't, and then it has that branch's name. One that's live on both stays live under one of their names, one that's retired on both stays retired, and one that only one branch has keeps its history.
+- A field that's live on one branch and retired on the other is live afterward just if the live branch holds a restore of it that the other doesn't, and then it has that branch's name. One that's live on both stays live under one of their names. If a branch holds all of the other's renames, restores and choices and at least one more, it's that branch's, whatever was chosen. One that's retired on both stays retired, and one that only one branch has keeps its history.
 - A merge adds no restore of its own, and never retires a field that's live on a branch with a restore that the other doesn't hold.
 - Each renumbering is of an unpublished field that did move as it says, in the record that it names.
-- If two different published fields of a record have one number, the merge fails, and a conflict holds both fields with their histories. That's so for every such number in every record.
+- If two published fields of a record have one number, and neither share an addition nor are declared the same as above, the merge fails, and a conflict holds both fields with their histories. That's so for every such number in every record.
 
 A revision or a merge that fails leaves the ledger as it was.
 
@@ -121,14 +148,15 @@ A revision or a merge that fails leaves the ledger as it was.
 - That good revisions and merges are accepted, and which problems and other conflicts a failure lists.
 - Which allowed number a new or moved field gets, which of two unpublished fields moves, and that nothing moves needlessly.
 - The rules about reusing a name and renaming a record, and that a revision that renames no field does nothing when it's applied again.
-- Which name a field gets if it's live under a different one on each branch, that a merge adds or publishes no field that neither branch had, and that merging the same ledger again changes nothing.
-- That a new field starts unpublished, with the revision's label in its origin. The proofs take two fields to be the same just if their origins are.
+- Which name a field gets in the other cases where it's live under a different one on each branch, that a merge adds or publishes no field that neither branch had, and that merging the same ledger again changes nothing.
+- That a good declaration does join its fields, that a choice gives its name and is ignored where it isn't needed, which resolutions are rejected and why, and that what was resolved stays resolved.
+- That a new field starts unpublished, with one addition, under the revision's label, in its origin. The proofs take two fields to be already the same just if their origins have one type and share an addition.
 - Which event a change records, and reading a field's name and state from its last event, as the proofs do too.
 - The `Change`s that a revision returns, `records()`, the order of `fields()`, and the text of every message, including the two histories.
 - That a saved ledger reads back the same, and that a file that was edited or has a broken history is refused.
 
-Besides examples, three branches revise, publish, merge and reload at random beside a plain model. They add, rename and drop records, choose numbers, run out of them, and use one label many times. Four more remove, restore and rename a single field, and merge both ways round. A script takes 100,000 fields through every call in a few seconds.
+Besides examples, three branches revise, publish, merge and reload at random beside a plain model. They add, rename and drop records, choose numbers, run out of them, and use one label many times. Four more remove, restore and rename a single field, and merge both ways round. Both runs are also made with declarations and choices. A script takes 100,000 fields through every call, and through a merge with 10,000 resolutions, in a few seconds each.
 
 Indexes and lookups that only a bug could break are checked at run time.
 
-A ledger isn't for editing by hand. The checksum catches accidents, and not forgery. A file that was saved before ledgers had checksums is refused only if it contradicts itself: a field, a last event or a `published_in` that's missing from it goes unnoticed, and a missing part of its numbering reads as the default. Saving it adds the checksum, after which earlier versions can't load it. Nor can a version from before `kept` events load a file that has one. Nothing notices if a whole file is replaced by an older one.
+A ledger isn't for editing by hand. The checksum catches accidents, and not forgery. A file that was saved before ledgers had checksums is refused only if it contradicts itself: a field, a last event or a `published_in` that's missing from it goes unnoticed, and a missing part of its numbering reads as the default. Saving it adds the checksum, after which earlier versions can't load it. Nor can a version from before `kept` events load a file that has one, and one from before resolutions can't load a file that holds any, or in which one `kept` name replaces another. Nothing notices if a whole file is replaced by an older one.
