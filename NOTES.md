@@ -1,7 +1,7 @@
 # Notes
 
 ## Open questions about the spec
-- **Should a choice of name that's ignored still be checked?** The ticket says that a choice is ignored where the branches' names don't conflict, and also that one which breaks a rule or contradicts another fails the merge. Today an ignored choice fails only if its record or number isn't there. The alternative is to fail for a name that neither branch has, which would catch a typo sooner.
+- **May one revision both rename an unpublished field and move it?** The ticket about correcting a number lets any live, unpublished field move, but SPEC.md says that a renamed field keeps its number (rule 2). Today the rule wins, so that takes two revisions. If it's to be allowed, rule 8 needs another guard: a swap of two names that's left in, with the numbers given, would be accepted again, and would trade the two fields' numbers.
 
 ## Rules that must always hold
 1. A published number never changes meaning, however long ago it was retired.
@@ -16,6 +16,8 @@
 10. Two fields become one only if they were declared the same, in this merge or an earlier one, and never if either ledger holds them separately.
 11. No resolution moves a published number, changes its type, or loses an event.
 12. What I resolved stays resolved: after saving and loading, merging the same ledger again needs no resolutions and changes nothing. With them left in, it fails or changes nothing.
+13. A revision moves only unpublished fields, and only to the numbers that my schema gives.
+14. A revision loses no field and no event, and tells me of each move.
 
 ## Other rules that a user would notice
 - Fields on two branches are the same if they were added under one label, with one name and type, or were declared the same. So a cherry-picked change merges, and two branches that each publish their own `status` as number 4 need a declaration.
@@ -23,8 +25,9 @@
 - A name is reused only if the revision declares it, and the number never goes with the name.
 - A record's name is reserved from when it's added, published or not, and a record is known by its first name.
 - A ledger isn't for editing by hand, so no message or document offers a way around the checksum.
-- A new field gets the first allowed number above the highest in its record. Gaps are never filled, though a schema may choose a number in one.
-- A schema can't change an existing field's number, even if it's unpublished. Only a merge moves one.
+- A new field gets the first allowed number above the highest in its record, after the revision's moves. Gaps are never filled, though a schema may choose a number in one.
+- A field that an earlier revision renamed or restored may move, if it's live and unpublished. So may one whose record is being renamed, or that's renamed to the name that it has.
+- If several fields ask for one free number, the first in the schema that's moving there counts as its holder, and the others are the problem. A move that's refused doesn't also hold its old number against other fields.
 - A record that's missing from the schema has all its fields retired, and keeps its numbers if it comes back.
 - A record's name never passes to another record, and lookups accept any name that it has had. Records that two branches added under one name are one record.
 - A merge fails if the branches gave one record different names and I chose neither, if two records have had one name, or if the ledgers' numberings differ. Numberings are compared as they're written, so the order of `excluded` matters. A span whose `first` is above its `last` excludes nothing.
@@ -37,6 +40,6 @@
 - An unpublished field that the branches numbered differently keeps our number, unless taking theirs makes room for a field that only they have. A number that a merge leaves empty was never published, and isn't reserved.
 - Fields that become one have the same origin on every branch: the addition that's first in their history, with the others beside it. An event that both had, with one label, name and step, is listed once.
 - A failure lists each bad resolution once, with the first reason found, along with the conflicts that there are without it. Two that contradict each other are both listed, even if one is also wrong in itself.
-- A declaration needs its record in both ledgers. A choice for a record or a field that only we have is ignored.
+- A declaration needs its record in both ledgers. A choice for a record or a field that only we have is ignored. A choice that's ignored is checked only for its record and number.
 - If a remembered declaration joins fields that the other ledger holds separately, the failure shows those, and that record's bad resolutions and contested numbers, but not its other conflicts.
 - Names, types and labels are compared exactly, and may be any text.
