@@ -188,12 +188,18 @@ spec fn Ledger.has_dropped(self, key: Text) -> Bool {
   }
 }
 
-// A field that a revision changed. The latest event in its history says how.
-pub data Change { record: Text, field: Field }
+// A field that a revision changed. If it moved, `moved_from` is the number that it had, and nothing
+// else about it changed. Otherwise the latest event in its history says how.
+pub data Change { record: Text, field: Field, moved_from: Int? = none }
 
 pub Change is Shown {
   fn text(self) -> Text {
-    "{@record}.{@field.name()} = {@field.number}: {@field.history.latest().action}"
+    how = match @moved_from {
+      some(from) => "moved from {from}"
+      none => "{@field.history.latest().action}"
+    }
+
+    "{@record}.{@field.name()} = {@field.number}: {how}"
   }
 }
 
@@ -228,7 +234,8 @@ pub fn Ledger.number(self, record: Str, name: Str) -> Int? {
 }
 
 // Takes in a new version of the whole schema, and returns the fields that changed. New fields get
-// numbers, and those that are missing are retired. If it fails, nothing changes.
+// numbers, those that are missing are retired, and unpublished ones move to the numbers that it
+// gives them. If it fails, nothing changes.
 //
 // `revision` labels the change in the fields' histories. Use one that other branches won't, such as
 // a ticket or a branch's name.
@@ -355,10 +362,19 @@ fn Ledger.key_for(self, wanted: RecordSpec) -> Text fails Reason {
 fn Ledger.changes_since(self, before: Ledger) -> List<Change> {
   var changes = List<Change>()
   for record in @records() {
-    for field in record.fields() {
-      if before.field(record.key(), field.number) is some(was) and was == field { continue }
-      changes.push(Change { record: record.name(), field })
-    }
+    changes.append(changes_to(record, before.record(record.key())))
+  }
+
+  changes
+}
+
+// `before` is none for a new record.
+fn changes_to(record: Record, before: read Record?) -> List<Change> {
+  left = if before is some(was) { record.numbers_left(was) } else { Map<Origin, Int>() }
+  var changes = List<Change>()
+  for field in record.fields() {
+    if before is some(was) and was.by_number.get(field.number) == field { continue }
+    changes.push(Change { record: record.name(), field, moved_from: left.get(field.origin) })
   }
 
   changes

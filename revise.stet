@@ -46,6 +46,7 @@ internal fn revise(
   plan = Plan.new(wanted)
   kept = plan.kept_numbers(record)
   (reasons, added) = check_fields(record, wanted.fields, kept, plan.reused_names, revision)
+  moves = wanted_moves(record, wanted.fields, kept)
   spec before = record
   plan.carry_out(edit record, revision)
   prove every name, number in kept {
@@ -71,7 +72,8 @@ internal fn revise(
     every entry in wanted.fields { is_placed(entry, record, kept, added) }
   }
 
-  reasons + add_fields(edit record, added, numbering)
+  blocked = move_fields(edit record, moves, numbering)
+  reasons + blocked + add_fields(edit record, added, numbering)
 }
 
 // Returns what's wrong with the schema's fields, and those that are new. `kept` has the number of
@@ -412,15 +414,59 @@ fn name_blocker(record: Record, name: Str, taker: Int?, past_holders: [Int]) -> 
   past_holders.last_where(holder => holder != taker)
 }
 
-// What the schema would change about a field that can never change.
+// What the schema would change about a field, and can't.
 fn mismatches(field: Field, entry: FieldSpec) -> List<Reason> {
   var reasons = List<Reason>()
   if entry.type_name != field.type_name() { reasons.push(:type_changed(entry.type_name, field)) }
-  if entry.number is some(number) and number != field.number {
+  if entry.number is some(number) and number != field.number and not may_move(field, entry) {
     reasons.push(:number_changed(number, field))
   }
 
   reasons
+}
+
+// A field that the revision renames or restores isn't yet live under the entry's name, and keeps
+// its number. If it could move, a swap of names that's left in would be accepted again.
+fn may_move(field: Field, entry: FieldSpec) -> Bool {
+  field.is_live_as(entry.name) and not field.is_published()
+}
+
+// The new number of each field that moves, by its old one, in the schema's order.
+fn wanted_moves(record: Record, entries: [FieldSpec], kept: Map<Text, Int>) -> Map<Int, Int> {
+  var moves = Map<Int, Int>()
+  for entry in entries {
+    to = entry.number else continue
+    from = kept.get(entry.name) else continue
+    if to != from and may_move(record.by_number[from], entry) { moves[from] = to }
+  }
+
+  moves
+}
+
+// All of the fields leave before any arrives, so that two can swap numbers. One that can't have its
+// new number is left out of the record.
+fn move_fields(edit record: Record, moves: Map<Int, Int>, numbering: Numbering) -> List<Reason> {
+  var leaving = Map<Int, Field>()
+  for from, _ in moves {
+    leaving[from] = record.by_number.swap_remove(from) else panic("a field that moves is missing")
+  }
+
+  var reasons = List<Reason>()
+  for from, number in moves {
+    field = Field { ..leaving[from], number }
+    match number_problem(record, field.name(), number, numbering) {
+      some(reason) => reasons.push(reason)
+      none => record.by_number[number] = field
+    }
+  }
+
+  reasons
+}
+
+// Says why a field can't have the number that the schema chose for it.
+fn number_problem(record: Record, name: Str, number: Int, numbering: Numbering) -> Reason? {
+  if record.by_number.get(number) is some(holder) { return :number_taken(name, holder) }
+  if numbering.allows(number) { none } else { :number_not_allowed(name, number) }
 }
 
 // A new field, and the number that the schema chose for it.
@@ -499,12 +545,9 @@ fn add_fields(edit record: Record, added: [Addition], numbering: Numbering) -> L
     invariant if adds_each_once(added) { adds_names_once(old record, record) }
 
     number = addition.number else continue
-    if record.by_number.get(number) is some(holder) {
-      reasons.push(:number_taken(addition.origin.name, holder))
-    } else if not numbering.allows(number) {
-      reasons.push(:number_not_allowed(addition.origin.name, number))
-    } else {
-      record.by_number[number] = new_field(number, addition.origin)
+    match number_problem(record, addition.origin.name, number, numbering) {
+      some(reason) => reasons.push(reason)
+      none => record.by_number[number] = new_field(number, addition.origin)
     }
   }
 

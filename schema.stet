@@ -3,7 +3,7 @@
 import ./field { Field }
 
 // `type_name` is any text that says what the field holds, and it can never change. Leave `number`
-// out to have the ledger choose it.
+// out to have the ledger choose it, or keep it. A different one moves a live, unpublished field.
 pub data FieldSpec { name: Text, type_name: Text, number: Int? = none }
 
 // The live field `from` is now called `to`.
@@ -56,6 +56,9 @@ pub Reason is Shown {
       :number_taken(name, holder) => "{name} can't have the number of {holder}"
       :number_not_allowed(name, number) =>
         "{name} can't be {number}, which the format doesn't allow"
+      // Only a rename stops such a field from moving.
+      :number_changed(wanted, field) if field.is_live() and not field.is_published() =>
+        "a renamed field keeps its number, so the number can't change to {wanted} for {field}"
       :number_changed(wanted, field) => "the number can't change to {wanted} for {field}"
       :out_of_numbers(name) => "there's no number left for {name}"
       :name_taken(name, holder) => "the name {name} is reserved by {holder}"
