@@ -216,12 +216,15 @@ fn Branch.apply(
 
   expect problems.is_empty()
   expected = next.flat_map(record => {
-    record.fields
-      .filter(known => @find(record.key)?.find(known.origin) != known)
-      .map(known => (record.name, known.number))
+    record.fields.filter(known => @find(record.key)?.find(known.origin) != known).map(known => {
+      had = @find(record.key)?.find(known.origin)?.number
+      (record.name, known.number, if had == known.number { none } else { had })
+    })
   })
 
-  expect changes.map(change => (change.record, change.field.number)) == expected.sorted()
+  expect changes.map(change => (change.record, change.field.number, change.moved_from))
+    == expected.sorted_by(change => (change.0, change.1))
+
   expect changes.all(change => @ledger.field(change.record, change.field.number) == change.field)
   @known = next
 
@@ -235,6 +238,7 @@ fn reason_words(reason: Reason) -> Text {
   match reason {
     :number_taken(_, holder) => "{holder.number} is taken"
     :number_not_allowed(_, number) => "{number} isn't allowed"
+    :number_changed(wanted, field) => "{field.number} can't change to {wanted}"
     :out_of_numbers(name) => "no number for {name}"
     else => "{reason}"
   }

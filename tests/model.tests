@@ -113,6 +113,8 @@ pub fn KnownRecord.revise(
     revised.wanted.fields.push(FieldSpec { name, type_name: known.origin.type_name, number })
   }
 
+  if rng.below(3) == 0 { @renumber(edit rng, before, allowed, edit revised) }
+
   var added = List<FieldSpec>()
   for _ in 0..rng.below(3) {
     name = free.pop() else break
@@ -185,14 +187,58 @@ fn KnownRecord.change_fields(
   free
 }
 
+// Gives some of the listed fields other numbers, which are often each other's. Now and then it
+// tries that on one that can't move.
+fn KnownRecord.renumber(
+  edit self,
+  edit rng: random.Rng,
+  before: KnownRecord,
+  allowed: [Int],
+  edit revised: Revised,
+) {
+  var moving = List<Known>()
+  for edit entry in revised.wanted.fields {
+    known = @fields.first_where(it => it.name == entry.name) else panic("it isn't live")
+    if not known.is_published() and before.find(known.origin)?.name == known.name {
+      if rng.below(3) > 0 { moving.push(known) }
+    } else if rng.below(12) == 0 {
+      entry.number = known.number + 1
+      revised.problems.push("{known.number} can't change to {known.number + 1}")
+    }
+  }
+
+  var numbers = moving.map(known => if rng.below(3) == 0 { rng.below(16) } else { known.number })
+  rng.shuffle(edit numbers)
+  for at, known in moving {
+    for edit entry in revised.wanted.fields {
+      if known.name == entry.name { entry.number = numbers[at] }
+    }
+
+    if numbers[at] != known.number { @fields.retain(it => it.origin != known.origin) }
+  }
+
+  for at, known in moving {
+    number = numbers[at]
+    if number == known.number { continue }
+    match @problem_with(number, allowed) {
+      some(problem) => revised.problems.push(problem)
+      none => @fields.push(Known { ..known, number })
+    }
+  }
+}
+
+fn KnownRecord.problem_with(self, number: Int, allowed: [Int]) -> Text? {
+  if @at(number) is not none { return "{number} is taken" }
+  if allowed.has(number) { none } else { "{number} isn't allowed" }
+}
+
 // Adds a field, or says why it can't have a number.
 fn KnownRecord.add(edit self, entry: FieldSpec, revision: Str, allowed: [Int]) -> Text? {
   number = entry.number
     else numbers_above(@fields, allowed).first()
     else return "no number for {entry.name}"
 
-  if @at(number) is not none { return "{number} is taken" }
-  if not allowed.has(number) { return "{number} isn't allowed" }
+  if @problem_with(number, allowed) is some(problem) { return problem }
 
   var origin = Origin { revision, name: entry.name, type_name: entry.type_name }
   while @fields.any(known => are_one(known.origin, origin)) { origin.repeat += 1 }
