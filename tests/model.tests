@@ -133,7 +133,7 @@ pub fn KnownRecord.revise(
 
   revised.wanted.fields.extend(added)
   for entry in added.sorted_by(entry => entry.number is none) {
-    if @add(entry, revision, allowed) is some(problem) { revised.problems.push(problem) }
+    if @add(entry, revision, allowed, before) is some(problem) { revised.problems.push(problem) }
   }
 
   for entry in revised.wanted.fields {
@@ -233,7 +233,13 @@ fn KnownRecord.problem_with(self, number: Int, allowed: [Int]) -> Text? {
 }
 
 // Adds a field, or says why it can't have a number.
-fn KnownRecord.add(edit self, entry: FieldSpec, revision: Str, allowed: [Int]) -> Text? {
+fn KnownRecord.add(
+  edit self,
+  entry: FieldSpec,
+  revision: Str,
+  allowed: [Int],
+  before: KnownRecord,
+) -> Text? {
   number = entry.number
     else numbers_above(@fields, allowed).first()
     else return "no number for {entry.name}"
@@ -241,7 +247,7 @@ fn KnownRecord.add(edit self, entry: FieldSpec, revision: Str, allowed: [Int]) -
   if @problem_with(number, allowed) is some(problem) { return problem }
 
   var origin = Origin { revision, name: entry.name, type_name: entry.type_name }
-  while @fields.any(known => are_one(known.origin, origin)) { origin.repeat += 1 }
+  while before.fields.any(known => are_one(known.origin, origin)) { origin.repeat += 1 }
   var known = Known { origin, number, name: entry.name }
   known.note(revision, :added, entry.name)
   @fields.push(known)
