@@ -75,3 +75,26 @@ test "any revision that's applied again is refused, or else changes nothing" {
     }
   }
 }
+
+test "nor does one change unpublished fields again, whatever numbers it gives" {
+  set_time_limit(120s)
+  fates = [any_fate(), any_fate(), any_fate(), any_fate()]
+  if names.any(name => fates.count(fate => fate == name) > 1) { return }
+
+  base = branch(branch(Ledger.new(), "v1", user("a b c d")), "v2", user("a b c"))
+  var wanted = revision_of(fates, each(none, some("string")))
+
+  // Each digit in base 6 is an entry's number, or 0 for none. No field has 5.
+  for digits in 0..6.pow(wanted.fields.size) {
+    for at, edit entry in wanted.fields {
+      digit = digits / 6.pow(at) % 6
+      entry.number = if digit == 0 { none } else { digit }
+    }
+
+    var once = copy base
+    _ = once.apply("v3", [wanted]) catch _ { continue }
+    var twice = copy once
+    _ = twice.apply("v4", [wanted]) catch _ {}
+    expect twice == once
+  }
+}
