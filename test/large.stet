@@ -55,6 +55,24 @@ fn run_restores() {
   Console.print("restores: {Clock.monotonic() - started}")
 }
 
+// Every field takes the next one's number, and a new field takes the first. A merge with the
+// published original then moves them all back.
+fn run_moves() {
+  started = Clock.monotonic()
+  var ours = Ledger.new(), wanted = schema(1, ["old"])[0]
+  ours.apply("v1", [wanted])
+  var theirs = copy ours
+  theirs.publish("1.0")
+
+  for at, edit entry in wanted.fields { entry.number = at + 2 }
+  wanted.fields.push(FieldSpec { name: "first", type_name: "string", number: 1 })
+  moves = ours.apply("v2", [wanted]).count(change => change.moved_from == change.field.number - 1)
+  if moves != total { panic("the moves are wrong") }
+  if Ledger.from_json(ours.to_json()) != ours { panic("the ledger didn't read back") }
+  if ours.merge(theirs).size != total + 1 { panic("the renumberings are wrong") }
+  Console.print("moves: {Clock.monotonic() - started}")
+}
+
 // Each branch adds the last `declared` fields, and renames the first `chosen` in its own way.
 fn run_resolutions(declared: Int, chosen: Int) {
   started = Clock.monotonic()
@@ -90,5 +108,6 @@ fn main() {
   run(1)
   run(1000)
   run_restores()
+  run_moves()
   run_resolutions(5_000, 5_000)
 }
