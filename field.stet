@@ -43,6 +43,11 @@ internal spec fn Field.extends(self, before: Field) -> Bool {
     and (before.published_in is none or @published_in == before.published_in)
 }
 
+// This is `before` in all but its number.
+internal spec fn Field.is_like(self, before: Field) -> Bool {
+  @origin == before.origin and @history == before.history and @published_in == before.published_in
+}
+
 // This is `before`, except that if it was live and unpublished, `release` has published it.
 internal spec fn Field.is_release_of(self, before: Field, release: Str) -> Bool {
   @number == before.number

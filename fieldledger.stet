@@ -2,6 +2,8 @@
 
 pub module
 
+part proofs/fieldledger
+
 import ./conflict as conflict_types
 import ./conflict { shows_both }
 import ./field as fields
@@ -13,7 +15,10 @@ import ./origin as origins
 import ./record as record_types
 import ./resolution as resolution_types
 import ./resolve { are_same, joins_as_declared, missing_part, more_resolutions }
-import ./revise { follows, has_fresh_renames, has_kept, has_renamed, has_restored, revise }
+import ./revise {
+  follows, has_fresh_renames, has_kept, has_moved, has_renamed, has_restored, moves_as_asked,
+  revise,
+}
 import ./saved
 import ./schema as schemas
 
@@ -74,6 +79,50 @@ spec fn Ledger.keeps_all(self, before: Ledger) -> Bool {
       @field(record, number) is some(field) and field.extends(was)
     }
   }
+}
+
+// Each field of `before` is still at its number, with its meaning, events and release. Or else it
+// was live and unpublished, and is unchanged at the number that the schema gives it.
+spec fn Ledger.moves_as_asked(self, before: Ledger, schema: [RecordSpec]) -> Bool {
+  every name: Text, number: Int {
+    if before.field(name, number) is some(was) {
+      (@field(name, number) is some(field) and field.extends(was)) or any wanted in schema {
+        @keys.get(wanted.name) == @keys.get(name)
+          and @record(name) is some(record)
+          and has_moved(was, record, wanted)
+      }
+    }
+  }
+}
+
+// The changes have a move for each field whose number isn't what it was in `before`, and no other.
+spec fn Ledger.reports_moves(self, before: Ledger, changes: [Change]) -> Bool {
+  (every key, record in @by_key {
+    if before.by_key.get(key) is some(was) { lists_moves(changes, was, record) }
+  })
+    and every change in changes {
+      change.moved_from is none or any key, record in @by_key {
+        before.by_key.get(key) is some(was) and is_real_move(change, was, record)
+      }
+    }
+}
+
+spec fn lists_moves(changes: [Change], before: Record, after: Record) -> Bool {
+  every from, was in before.by_number {
+    every to, field in after.by_number {
+      if field.origin == was.origin and to != from {
+        changes.has(Change { record: after.name(), field, moved_from: from })
+      }
+    }
+  }
+}
+
+spec fn is_real_move(change: Change, before: Record, after: Record) -> Bool {
+  change.record == after.name()
+    and change.moved_from is some(from)
+    and from != change.field.number
+    and before.by_number.get(from)?.origin == change.field.origin
+    and after.by_number.get(change.field.number) == change.field
 }
 
 // Every number that `before` had published, live or retired, still has the same meaning.
@@ -155,12 +204,11 @@ spec fn Ledger.has_made(self, move: Renumbering, before: Ledger) -> Bool {
     and is_real(move, was, record)
 }
 
-// The fields that the schema renames, restores or leaves alone are at their old numbers, under the
-// names that it gives them.
+// The fields that the schema renames or restores are at their old numbers, under the names that it
+// gives them. So are those that it leaves alone, unless it gives them other numbers.
 spec fn Ledger.has_carried_over(self, before: Ledger, wanted: RecordSpec) -> Bool {
   if before.record(wanted.renamed_from else wanted.name) is some(was) {
     @record(wanted.name) is some(record)
-      and record.keeps_all(was)
       and has_renamed(was, record, wanted.renames)
       and has_restored(was, record, wanted.restores)
       and has_kept(was, record, wanted)
@@ -241,7 +289,9 @@ pub fn Ledger.number(self, record: Str, name: Str) -> Int? {
 // a ticket or a branch's name.
 pub fn Ledger.apply(edit self, revision: Str, schema: [RecordSpec]) -> ignorable List<Change>
     fails Refused {
-  claim @keeps_all(old self)
+  claim @moves_as_asked(old self, schema)
+  claim @keeps_published(old self)
+  claim if succeeds { @reports_moves(old self, result) }
   claim if fails { identical(self, old self) }
   claim if succeeds {
     every wanted in schema { @has_carried_over(old self, wanted) }
@@ -274,7 +324,9 @@ pub fn Ledger.apply(edit self, revision: Str, schema: [RecordSpec]) -> ignorable
 
     invariant every name, key in @keys { next.keys.get(name) == key }
     invariant every key, was in @by_key {
-      next.by_key.get(key) is some(record) and record.keeps_all(was)
+      not problems.is_empty()
+        or (next.by_key.get(key) is some(record)
+          and is_revision_of(record, was, key, next.keys, schema[..at]))
     }
 
     invariant every key, was in @by_key {
@@ -285,13 +337,9 @@ pub fn Ledger.apply(edit self, revision: Str, schema: [RecordSpec]) -> ignorable
       if problems.is_empty() {
         next.keys.get(done.name) is some(key)
           and listed.has(key)
-          and next.has_carried_over(self, done)
+          and next.by_key.get(key) is some(record)
+          and @leads_to(done, key, record)
       }
-    }
-
-    invariant every done in schema[..at] { not problems.is_empty() or next.follows(done) }
-    invariant every done in schema[..at] {
-      not problems.is_empty() or next.has_renamed_afresh(self, done)
     }
 
     invariant every key in listed {
@@ -319,9 +367,9 @@ pub fn Ledger.apply(edit self, revision: Str, schema: [RecordSpec]) -> ignorable
 
   if not problems.is_empty() { fail Refused { problems } }
 
-  prove next.keeps_all(self)
+  spec revised = next
   next.retire_unlisted(listed, revision)
-  prove next.keeps_all(self)
+  proof retiring_moves_nothing(self, revised, next, listed, schema)
   changes = next.changes_since(self)
   self = next
   changes
@@ -360,9 +408,24 @@ fn Ledger.key_for(self, wanted: RecordSpec) -> Text fails Reason {
 }
 
 fn Ledger.changes_since(self, before: Ledger) -> List<Change> {
+  claim @reports_moves(before, result)
+
   var changes = List<Change>()
-  for record in @records() {
-    changes.append(changes_to(record, before.record(record.key())))
+  keys = @by_key.keys().sorted_by(key => @by_key[key].name())
+  for at, key in keys {
+    invariant every done in keys[..at] {
+      if @by_key.get(done) is some(record) and before.by_key.get(done) is some(was) {
+        lists_moves(changes, was, record)
+      }
+    }
+
+    invariant every change in changes {
+      change.moved_from is none or any its_key, record in @by_key {
+        before.by_key.get(its_key) is some(was) and is_real_move(change, was, record)
+      }
+    }
+
+    changes.append(changes_to(@by_key[key], before.by_key.get(key)))
   }
 
   changes
@@ -370,9 +433,23 @@ fn Ledger.changes_since(self, before: Ledger) -> List<Change> {
 
 // `before` is none for a new record.
 fn changes_to(record: Record, before: read Record?) -> List<Change> {
+  proved require record.knows_its_numbers() and record.has_separate_sources()
+  proved require if before is some(was) { was.knows_its_numbers() and was.has_separate_sources() }
+  claim if before is some(was) { lists_moves(result, was, record) }
+  claim every change in result {
+    change.moved_from is none or (before is some(was) and is_real_move(change, was, record))
+  }
+
   left = if before is some(was) { record.numbers_left(was) } else { Map<Origin, Int>() }
   var changes = List<Change>()
-  for field in record.fields() {
+  fields = record.fields()
+  for at, field in fields {
+    invariant every done in fields[..at] {
+      if left.get(done.origin) is some(from) and before?.by_number.get(done.number) != done {
+        changes.has(Change { record: record.name(), field: done, moved_from: from })
+      }
+    }
+
     if before is some(was) and was.by_number.get(field.number) == field { continue }
     changes.push(Change { record: record.name(), field, moved_from: left.get(field.origin) })
   }

@@ -36,7 +36,7 @@ spec fn renames_nothing(wanted: RecordSpec) -> Bool {
 
 proof fn renames_only_once(before: Record, once: Record, twice: Record, wanted: RecordSpec) {
   require has_fresh_renames(before, wanted) and has_fresh_renames(once, wanted)
-  require once.keeps_all(before) and has_renamed(before, once, wanted.renames)
+  require has_renamed(before, once, wanted.renames)
   require has_renamed(once, twice, wanted.renames)
   require follows(once, wanted.fields) and follows(twice, wanted.fields)
   require once.knows_its_numbers() and twice.knows_its_numbers() and twice.has_distinct_names()

@@ -16,7 +16,8 @@ internal fn revise(
   revision: Str,
   numbering: Numbering,
 ) -> List<Reason> {
-  claim record.keeps_all(old record)
+  proved require record.knows_its_numbers()
+  claim if result.is_empty() { moves_as_asked(old record, record, wanted) }
   claim record.history == old record.history
   claim if result.is_empty() and (old record).has_separate_sources() {
     record.has_separate_sources()
@@ -28,17 +29,13 @@ internal fn revise(
     has_fresh_renames(old record, wanted)
   }
 
-  claim if result.is_empty() { has_kept(old record, record, wanted) }
-  claim if result.is_empty() and (old record).knows_its_numbers() {
-    has_restored(old record, record, wanted.restores)
+  claim if result.is_empty() and (old record).has_distinct_names() {
+    has_kept(old record, record, wanted)
   }
 
+  claim if result.is_empty() { has_restored(old record, record, wanted.restores) }
   claim if result.is_empty() { follows(record, wanted.fields) }
-  claim if result.is_empty()
-      and (old record).knows_its_numbers()
-      and (old record).has_distinct_names() {
-    record.has_distinct_names()
-  }
+  claim if result.is_empty() and (old record).has_distinct_names() { record.has_distinct_names() }
 
   errors = declaration_errors(record, wanted)
   if not errors.is_empty() { return errors }
@@ -65,15 +62,30 @@ internal fn revise(
 
   proof keeps_names_distinct(plan, before, record)
 
-  // The proof is slow without these two steps.
+  // The proof is slow without this step.
   prove have_free_names(added, record)
-  prove has_kept(before, record, wanted)
+
+  spec named = record
   prove if reasons.is_empty() {
-    every entry in wanted.fields { is_placed(entry, record, kept, added) }
+    every entry in wanted.fields { is_on_its_way(entry, named, moves, added) }
+  }
+
+  prove has_renamed(before, named, wanted.renames)
+  prove has_restored(before, named, wanted.restores)
+  prove keeps_live(before, named, wanted)
+  prove are_asked_for(moves, before, named, wanted)
+  prove if before.has_distinct_names() {
+    are_all_asked(moves, before, wanted) or not reasons.is_empty()
   }
 
   blocked = move_fields(edit record, moves, numbering)
-  reasons + blocked + add_fields(edit record, added, numbering)
+  proof moving_keeps_fields_apart(named, record, moves, added)
+  spec moved = record
+  unplaced = add_fields(edit record, added, numbering)
+  prove if blocked.is_empty() { has_made(moves, named, record) }
+  proof moving_carries_over(before, named, record, moves, wanted)
+  proof moving_follows(named, moved, record, moves, added, wanted.fields)
+  reasons + blocked + unplaced
 }
 
 // Returns what's wrong with the schema's fields, and those that are new. `kept` has the number of
@@ -147,15 +159,40 @@ spec fn lists(entries: [FieldSpec], name: Str) -> Bool {
   any entry in entries { entry.name == name }
 }
 
-// Each number whose field had the old name of a rename now has its new name.
+// Each field is still at its number, with its meaning, events and release. Or else it was live and
+// unpublished, and is unchanged at the number that the schema gives its name.
+internal spec fn moves_as_asked(before: Record, after: Record, wanted: RecordSpec) -> Bool {
+  opaque
+  every number, was in before.by_number {
+    (after.by_number.get(number) is some(field) and field.extends(was))
+      or has_moved(was, after, wanted)
+  }
+}
+
+internal spec fn has_moved(was: Field, after: Record, wanted: RecordSpec) -> Bool {
+  was.published_in is none and any entry in wanted.fields {
+    was.is_live_as(entry.name)
+      and entry.number is some(to)
+      and after.by_number.get(to) is some(field)
+      and field.is_like(was)
+  }
+}
+
+// Each field that a rename gives a different name has that name, at its old number.
 internal spec fn has_renamed(before: Record, after: Record, renames: [Rename]) -> Bool {
+  opaque
   every rename in renames {
     every number, was in before.by_number {
-      if was.is_live_as(rename.from) {
-        after.by_number.get(number) is some(field) and field.is_live_as(rename.to)
+      if was.is_live_as(rename.from) and rename.to != rename.from {
+        holds_as(after, number, was, rename.to)
       }
     }
   }
+}
+
+// The field that `was` became has this number, and is live under this name.
+spec fn holds_as(record: Record, number: Int, was: Field, name: Str) -> Bool {
+  record.by_number.get(number) is some(field) and field.extends(was) and field.is_live_as(name)
 }
 
 // Each rename is of a live field, and none may be left over from an earlier revision.
@@ -179,12 +216,15 @@ spec fn may_be_left_over(record: Record, wanted: RecordSpec, rename: Rename) -> 
     and every entry in wanted.fields { entry.name != rename.to or entry.number is none }
 }
 
-// A live field stays at its number if the schema still lists its name and type, and no rename or
-// restore is about that name.
+// A live field stays live if the schema still lists its name and type, and no rename or restore
+// takes that name or gives it to another. It has the number that the schema gives, or its old one.
 internal spec fn has_kept(before: Record, after: Record, wanted: RecordSpec) -> Bool {
+  opaque
   every number, was in before.by_number {
-    if was.is_live() and is_left_alone(was, wanted) {
-      after.by_number.get(number) is some(field) and field.is_live_as(was.name())
+    every entry in wanted.fields {
+      if was.is_live_as(entry.name) and is_left_alone(was, wanted) {
+        holds_as(after, entry.number else number, was, entry.name)
+      }
     }
   }
 }
@@ -194,18 +234,18 @@ spec fn is_left_alone(field: Field, wanted: RecordSpec) -> Bool {
     entry.name == field.name() and entry.type_name == field.origin.type_name
   })
     and (every rename in wanted.renames {
-      rename.from != field.name() and rename.to != field.name()
+      (rename.from == field.name()) == (rename.to == field.name())
     })
     and every restore in wanted.restores { restore.name != field.name() }
 }
 
 // Each restore brings back the retired field that had its number.
 internal spec fn has_restored(before: Record, after: Record, restores: [Restore]) -> Bool {
+  opaque
   every restore in restores {
     before.by_number.get(restore.number) is some(was)
       and not was.is_live()
-      and after.by_number.get(restore.number) is some(field)
-      and field.is_live_as(restore.name)
+      and holds_as(after, restore.number, was, restore.name)
   }
 }
 
@@ -433,8 +473,20 @@ fn may_move(field: Field, entry: FieldSpec) -> Bool {
 
 // The new number of each field that moves, by its old one, in the schema's order.
 fn wanted_moves(record: Record, entries: [FieldSpec], kept: Map<Text, Int>) -> Map<Int, Int> {
+  claim every from, to in result {
+    any entry in entries { asks_to_move(entry, record, kept, from, to) }
+  }
+
+  claim every entry in entries { is_listed_move(entry, record, kept, result) }
+
   var moves = Map<Int, Int>()
-  for entry in entries {
+  for at, entry in entries {
+    invariant every from, to in moves {
+      any done in entries[..at] { asks_to_move(done, record, kept, from, to) }
+    }
+
+    invariant every done in entries[..at] { is_listed_move(done, record, kept, moves) }
+
     to = entry.number else continue
     from = kept.get(entry.name) else continue
     if to != from and may_move(record.by_number[from], entry) { moves[from] = to }
@@ -446,13 +498,39 @@ fn wanted_moves(record: Record, entries: [FieldSpec], kept: Map<Text, Int>) -> M
 // All of the fields leave before any arrives, so that two can swap numbers. One that can't have its
 // new number is left out of the record.
 fn move_fields(edit record: Record, moves: Map<Int, Int>, numbering: Numbering) -> List<Reason> {
+  claim record.history == old record.history
+  claim if (old record).is_numbered(numbering) { record.is_numbered(numbering) }
+  claim if (old record).knows_its_numbers() { record.knows_its_numbers() }
+  claim comes_from(old record, record, moves)
+  claim every number, was in old record.by_number {
+    moves.has(number) or record.by_number.get(number) == was
+  }
+
+  claim if result.is_empty() {
+    every from, to in moves { has_arrived(old record, record, from, to) }
+  }
+
   var leaving = Map<Int, Field>()
   for from, _ in moves {
+    invariant every number: Int {
+      if moves.has(number) and not _rest.has(number) {
+        leaving.get(number) == (old record.by_number).get(number)
+          and not record.by_number.has(number)
+      } else {
+        record.by_number.get(number) == (old record.by_number).get(number)
+      }
+    }
+
     leaving[from] = record.by_number.swap_remove(from) else panic("a field that moves is missing")
   }
 
   var reasons = List<Reason>()
   for from, number in moves {
+    invariant comes_from(old record, record, moves)
+    invariant every done, to in moves {
+      _rest.has(done) or not reasons.is_empty() or has_arrived(old record, record, done, to)
+    }
+
     field = Field { ..leaving[from], number }
     match number_problem(record, field.name(), number, numbering) {
       some(reason) => reasons.push(reason)
@@ -522,6 +600,7 @@ fn add_fields(edit record: Record, added: [Addition], numbering: Numbering) -> L
   }
 
   claim if (old record).is_numbered(numbering) { record.is_numbered(numbering) }
+  claim if (old record).knows_its_numbers() { record.knows_its_numbers() }
   claim if adds_each_once(added)
       and have_free_names(added, old record)
       and (old record).has_distinct_names() {

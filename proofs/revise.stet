@@ -69,12 +69,12 @@ spec fn Plan.is_one_to_one(self) -> Bool {
 
 spec fn Plan.has_updated(self, was: Field, field: Field) -> Bool {
   field.number == was.number and field.origin == was.origin and match @next_name(was) {
-    some(name) => field.is_live_as(name)
+    some(name) => field.is_live_as(name) and (not was.is_live_as(name) or field.is_like(was))
     none => not field.is_live()
   }
 }
 
-// The entry is for an existing field that fits it, or else it's among the additions.
+// The entry is for an existing field that fits it or may move, or else it's among the additions.
 spec fn is_placed(
   entry: FieldSpec,
   record: Record,
@@ -82,12 +82,168 @@ spec fn is_placed(
   added: [Addition],
 ) -> Bool {
   match kept.get(entry.name) {
-    some(number) => record.by_number.get(number) is some(field) and fits(field, entry)
-    none => any addition in added {
-      addition.origin.name == entry.name
-        and addition.origin.type_name == entry.type_name
-        and addition.number == entry.number
+    some(number) => record.by_number.get(number) is some(field)
+      and field.origin.type_name == entry.type_name
+      and (fits(field, entry) or may_move(field, entry))
+    none => is_added(entry, added)
+  }
+}
+
+spec fn asks_to_move(
+  entry: FieldSpec,
+  record: Record,
+  kept: Map<Text, Int>,
+  from: Int,
+  to: Int,
+) -> Bool {
+  kept.get(entry.name) == from
+    and entry.number == to
+    and to != from
+    and record.by_number.get(from) is some(field)
+    and may_move(field, entry)
+}
+
+spec fn is_listed_move(
+  entry: FieldSpec,
+  record: Record,
+  kept: Map<Text, Int>,
+  moves: Map<Int, Int>,
+) -> Bool {
+  if kept.get(entry.name) is some(from)
+      and entry.number is some(to)
+      and asks_to_move(entry, record, kept, from, to) {
+    moves.has(from)
+  }
+}
+
+spec fn has_arrived(before: Record, after: Record, from: Int, to: Int) -> Bool {
+  before.by_number.get(from) is some(was)
+    and after.by_number.get(to) is some(field)
+    and field.is_like(was)
+}
+
+// Each field of `after` is one of `before`, at the number that the moves give it or its old one.
+spec fn comes_from(before: Record, after: Record, moves: Map<Int, Int>) -> Bool {
+  every number, field in after.by_number {
+    any from, was in before.by_number {
+      (moves.get(from) else from) == number and field.is_like(was)
     }
+  }
+}
+
+proof fn moving_keeps_fields_apart(
+  before: Record,
+  after: Record,
+  moves: Map<Int, Int>,
+  added: [Addition],
+) {
+  require comes_from(before, after, moves)
+  claim if before.has_separate_sources() { after.has_separate_sources() }
+  claim if before.has_distinct_names() { after.has_distinct_names() }
+  claim if are_new(added, before) { are_new(added, after) }
+  claim if have_free_names(added, before) { have_free_names(added, after) }
+}
+
+// Once the moves are made, an existing field will fit the entry, or else it's among the additions.
+spec fn is_on_its_way(
+  entry: FieldSpec,
+  record: Record,
+  moves: Map<Int, Int>,
+  added: [Addition],
+) -> Bool {
+  (any number, field in record.by_number {
+    field.is_live_as(entry.name)
+      and field.origin.type_name == entry.type_name
+      and (entry.number is none or entry.number == (moves.get(number) else number))
+  }) or is_added(entry, added)
+}
+
+spec fn is_added(entry: FieldSpec, added: [Addition]) -> Bool {
+  any addition in added {
+    addition.origin.name == entry.name
+      and addition.origin.type_name == entry.type_name
+      and addition.number == entry.number
+  }
+}
+
+// Each move is of a field that may move, and that `named` has as it was, to the schema's number.
+spec fn are_asked_for(
+  moves: Map<Int, Int>,
+  before: Record,
+  named: Record,
+  wanted: RecordSpec,
+) -> Bool {
+  every from, to in moves {
+    before.by_number.get(from) is some(was)
+      and named.by_number.get(from) is some(field)
+      and field.is_like(was)
+      and any entry in wanted.fields { may_move(was, entry) and entry.number == to }
+  }
+}
+
+// The moves leave each field that keeps its name at the schema's number, or else at its old one.
+spec fn are_all_asked(moves: Map<Int, Int>, before: Record, wanted: RecordSpec) -> Bool {
+  every number, was in before.by_number {
+    every entry in wanted.fields {
+      if was.is_live_as(entry.name) and is_left_alone(was, wanted) {
+        (entry.number else number) == (moves.get(number) else number)
+      }
+    }
+  }
+}
+
+spec fn has_made(moves: Map<Int, Int>, before: Record, after: Record) -> Bool {
+  every number, _ in before.by_number {
+    has_arrived(before, after, number, moves.get(number) else number)
+  }
+}
+
+spec fn keeps_live(before: Record, named: Record, wanted: RecordSpec) -> Bool {
+  every number, was in before.by_number {
+    if was.is_live() and is_left_alone(was, wanted) { holds_as(named, number, was, was.name()) }
+  }
+}
+
+proof fn moving_carries_over(
+  before: Record,
+  named: Record,
+  after: Record,
+  moves: Map<Int, Int>,
+  wanted: RecordSpec,
+) {
+  require named.keeps_all(before) and are_asked_for(moves, before, named, wanted)
+  require has_renamed(before, named, wanted.renames)
+    and has_restored(before, named, wanted.restores)
+  require keeps_live(before, named, wanted)
+  claim if has_made(moves, named, after) { moves_as_asked(before, after, wanted) }
+  claim if has_made(moves, named, after) { has_renamed(before, after, wanted.renames) }
+  claim if has_made(moves, named, after) { has_restored(before, after, wanted.restores) }
+  claim if has_made(moves, named, after) and are_all_asked(moves, before, wanted) {
+    has_kept(before, after, wanted)
+  }
+}
+
+proof fn moving_follows(
+  named: Record,
+  moved: Record,
+  after: Record,
+  moves: Map<Int, Int>,
+  added: [Addition],
+  entries: [FieldSpec],
+) {
+  require comes_from(named, moved, moves)
+    and moved.knows_its_numbers()
+    and after.knows_its_numbers()
+  require every _, field in named.by_number { not field.is_live() or lists(entries, field.name()) }
+  require every addition in added { lists(entries, addition.origin.name) }
+  require every number, field in after.by_number {
+    moved.by_number.get(number) == field or is_among(field, added)
+  }
+
+  claim if has_made(moves, named, after)
+      and (every entry in entries { is_on_its_way(entry, named, moves, added) })
+      and (every addition in added { has_added(after, addition) }) {
+    follows(after, entries)
   }
 }
 
