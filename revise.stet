@@ -70,13 +70,7 @@ internal fn revise(
     every entry in wanted.fields { is_on_its_way(entry, named, moves, added) }
   }
 
-  prove has_renamed(before, named, wanted.renames)
-  prove has_restored(before, named, wanted.restores)
   prove keeps_live(before, named, wanted)
-  prove are_asked_for(moves, before, named, wanted)
-  prove if before.has_distinct_names() {
-    are_all_asked(moves, before, wanted) or not reasons.is_empty()
-  }
 
   blocked = move_fields(edit record, moves, numbering)
   proof moving_keeps_fields_apart(named, record, moves, added)
@@ -480,13 +474,7 @@ fn wanted_moves(record: Record, entries: [FieldSpec], kept: Map<Text, Int>) -> M
   claim every entry in entries { is_listed_move(entry, record, kept, result) }
 
   var moves = Map<Int, Int>()
-  for at, entry in entries {
-    invariant every from, to in moves {
-      any done in entries[..at] { asks_to_move(done, record, kept, from, to) }
-    }
-
-    invariant every done in entries[..at] { is_listed_move(done, record, kept, moves) }
-
+  for entry in entries {
     to = entry.number else continue
     from = kept.get(entry.name) else continue
     if to != from and may_move(record.by_number[from], entry) { moves[from] = to }

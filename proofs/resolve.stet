@@ -198,7 +198,7 @@ proof fn merges_as_they_were(
 
   record = merged.record
   stays_separate(record, left, right)
-  finds_by_origin(record, left, right, ours)
+  finds_by_origin(record, left, right, ours)    // This is for our fields.
   finds_by_origin(record, right, left, theirs)  // The same holds from their side.
   keeps_sources(record, left, right, ours, theirs)
   keeps_sources(record, right, left, theirs, ours)  // And so does this.
