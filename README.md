@@ -37,12 +37,12 @@ fn main() -> u8 {
     User.fax = 3: retired
     User.phone = 4: added
 
-Keep `ledger.to_json()` in version control beside the schema, and **call `publish` before anything writes data**, since a merge may move an unpublished number. demo/main.stet goes on to a refused reuse and two merges.
+Keep `ledger.to_json()` in version control beside the schema, and **call `publish` before anything writes data**, since a revision or a merge may move an unpublished number. demo/main.stet goes on to a refused reuse and two merges.
 
 | Call | What it does |
 |-|-|
 | `Ledger.new(numbering)` | Starts a ledger. `Numbering` says which numbers the format allows, which by default is 1 and up. |
-| `apply(revision, schema)` | Takes the whole new schema. Keeps the numbers of existing fields, numbers new ones, retires missing ones, and returns the `Change`s. Fails with `Refused`, which lists the problems. |
+| `apply(revision, schema)` | Takes the whole new schema. Keeps the numbers of existing fields unless it corrects an unpublished one, numbers new ones, retires missing ones, and returns the `Change`s. Fails with `Refused`, which lists the problems. |
 | `publish(release)` | Fixes the number of every live field for good. |
 | `merge(theirs, resolutions)` | Takes in another branch's ledger, and returns the `Renumbering`s. Fails with `MergeFailed`, which lists the conflicts. The resolutions may be left out. |
 | `number(record, name)` | Returns a live field's number. It searches the record, so to get them all, use the record's `live_numbers()`. |
@@ -68,6 +68,21 @@ A `RecordSpec` can declare these, for that one revision:
 A revision that's applied again, with its declarations left in, is refused or changes nothing. Swapping two names back looks just like a swap that was left in, so give each field its `number` to do that. The same goes for any rename from `a` to `b` where the field that's now `b` was once `a`.
 
 To adopt a schema that already has numbers, apply and publish its old versions in order, with each `number` given. The ledger can only protect the numbers that it has seen.
+
+## Correcting a number
+
+Give a live, unpublished field a different `number`, and it moves there. That needs no declaration. It's still the same field, and its history gets no event. The move is among the revision's `Change`s, with the old number in `moved_from` and the new one in `field.number`:
+
+    User.email = 20: moved from 2000
+
+- The format must allow the new number, and no other field, live or retired, may have it after the revision. No field is pushed aside.
+- A revision's moves happen at once, so two fields can swap numbers. The number that a field leaves isn't reserved, even in that revision.
+- A new field that chooses no number goes above the highest in its record, after the moves.
+- A different number is refused for a published field, and for one that the same revision restores or renames. To rename an unpublished field and move it, use two revisions.
+
+**A merge with a branch that has the old number may move the field back,** since the ledger doesn't remember a move. That happens if that branch has published the field. It can also happen if that branch is the one that's merged into, or has another field at the new number. So check the merge's renumberings, and correct the number again if the field is still unpublished. If each branch publishes the field under its own number, they can never be merged.
+
+When a merge moves a field, update any `number` that your schema gives it. Otherwise the next revision asks to move it back.
 
 ## Merging
 
@@ -126,9 +141,11 @@ These hold for every call that returns. They say what an accepted revision or me
 - `number` and `live_numbers` return a number just when the field that has it is live under that name.
 
 **Revisions and releases:**
-- None changes which field a number belongs to, or its type, whether that field is live or retired. None drops an event from a field's history, or changes a `published_in` that's set.
+- None loses a field, changes its type, drops an event from its history, or changes a `published_in` that's set.
+- Every field keeps its number, unless it's live and unpublished and the revision's schema gives it another. Then it has that number, and nothing else about it changes. So a published or retired field's number always belongs to that field.
+- A revision's changes have a move for each field whose number changed, with its record and both numbers, and no other move.
 - After a revision, the live fields are exactly the schema's, with its types and any numbers that it chose. A record that it leaves out has none.
-- A field that's renamed or restored has its new name at its old number. A live field also keeps its name and number if the schema still lists its name and type, and no rename or restore is about that name.
+- A field that's restored, or renamed to a different name, has its new name at its old number. A live field keeps its name if the schema still lists its name and type, and no rename or restore takes that name from it or gives it to another. It then has the number that the schema gives it, or else its old one.
 - A revision that renames a field of an existing record to a different name is refused if it's applied again straight away, under any label. A rename from `a` to another name `b` is refused whenever the live field `b` was once `a`, unless the schema gives `b` a number.
 - `publish` publishes every live field, and changes nothing else about any field.
 
@@ -146,16 +163,16 @@ A revision or a merge that fails leaves the ledger as it was.
 ## What's only tested
 
 - That good revisions and merges are accepted, and which problems and other conflicts a failure lists.
-- Which allowed number a new or moved field gets, which of two unpublished fields moves, and that nothing moves needlessly.
+- Which allowed number the ledger chooses for a new field or one that a merge moves, which of two unpublished fields a merge moves, and that nothing moves needlessly.
 - The rules about reusing a name and renaming a record, and that a revision that renames no field does nothing when it's applied again.
 - Which name a field gets in the other cases where it's live under a different one on each branch, that a merge adds or publishes no field that neither branch had, and that merging the same ledger again changes nothing.
 - That a good declaration does join its fields, that a choice gives its name and is ignored where it isn't needed, which resolutions are rejected and why, and that what was resolved stays resolved.
 - That a new field starts unpublished, with one addition, under the revision's label, in its origin. The proofs take two fields to be already the same just if their origins have one type and share an addition.
 - Which event a change records, and reading a field's name and state from its last event, as the proofs do too.
-- The `Change`s that a revision returns, `records()`, the order of `fields()`, and the text of every message, including the two histories.
+- The `Change`s that aren't moves, that each is listed once and in order, `records()`, the order of `fields()`, and the text of every message, including the two histories.
 - That a saved ledger reads back the same, and that a file that was edited or has a broken history is refused.
 
-Besides examples, three branches revise, publish, merge and reload at random beside a plain model. They add, rename and drop records, choose numbers, run out of them, and use one label many times. Four more remove, restore and rename a single field, and merge both ways round. Both runs are also made with declarations and choices. A script takes 100,000 fields through every call, and through a merge with 10,000 resolutions, in a few seconds each.
+Besides examples, three branches revise, publish, merge and reload at random beside a plain model. They add, rename and drop records, choose numbers, move and swap them, run out of them, and use one label many times. Four more remove, restore and rename a single field, and merge both ways round. Both runs are also made with declarations and choices. A script takes 100,000 fields through every call, through a revision that moves them all, and through a merge with 10,000 resolutions, in a few seconds each.
 
 Indexes and lookups that only a bug could break are checked at run time.
 
