@@ -134,18 +134,22 @@ The merge fails if a resolution gives a record or a number that isn't there, bre
 
 These hold for every call that returns. They say what an accepted revision or merge does, and not that any is accepted.
 
+The proofs know a field by its type and its *addition*, which is the label and the name that it was added under. Fields that were declared the same have the additions of both.
+
 **Every ledger,** whether it was revised, merged or loaded:
 - A field's `number` is the one that it's found under, and the format allows it. No call changes the `Numbering` that a ledger was made with.
-- Within a record, no field has two numbers, under any of the additions that were declared the same, and no two live fields have one name.
+- Within a record, no field has two numbers, and no two live fields have one name. Fields that were declared the same count as one.
 - Every name that a record has had finds that record.
 - `number` and `live_numbers` return a number just when the field that has it is live under that name.
 
 **Revisions and releases:**
 - None loses a field, changes its type, drops an event from its history, or changes a `published_in` that's set.
-- Every field keeps its number, unless it's live and unpublished and the revision's schema gives it another. Then it has that number, and nothing else about it changes. So a published or retired field's number always belongs to that field.
+- Every field keeps its number, unless it's live and unpublished and the revision's schema gives it another. Then it has that number, and nothing else about it changes.
+- So a published or retired field's number is never given to another field. But it's only tested that a field comes back only if you restore it, and changes its name only if you rename it. That's what keeps a new field in your schema from being taken for an old one, and getting its number.
 - A revision's changes have a move for each field whose number changed, with its record and both numbers, and no other move.
 - After a revision, the live fields are exactly the schema's, with its types and any numbers that it chose. A record that it leaves out has none.
-- A field that's restored, or renamed to a different name, has its new name at its old number. A live field keeps its name if the schema still lists its name and type, and no rename or restore takes that name from it or gives it to another. It then has the number that the schema gives it, or else its old one.
+- A field that's restored, or renamed to a different name, has its new name at its old number.
+- A live field keeps its name if the schema still lists its name and type, and no rename or restore takes that name from it or gives it to another. It then has the number that the schema gives it, or else its old one.
 - A revision that renames a field of an existing record to a different name is refused if it's applied again straight away, under any label. A rename from `a` to another name `b` is refused whenever the live field `b` was once `a`, unless the schema gives `b` a number.
 - `publish` publishes every live field, and changes nothing else about any field.
 
@@ -153,9 +157,11 @@ These hold for every call that returns. They say what an accepted revision or me
 - Each number that either ledger had published still belongs to the same field, which has the same type and is still published.
 - One of our fields and one of theirs become one only if they already share an addition, or a resolution declares them the same and they have one type and have had a name in common. Two fields of one ledger never become one, and a field gains no addition but those of the field that it's joined with.
 - Every field of either ledger keeps its number, or has a renumbering that says where it went. It has all the events that either knew of, and keeps our `published_in` if we had one.
-- A field that's live on one branch and retired on the other is live afterward just if the live branch holds a restore of it that the other doesn't, and then it has that branch's name. One that's live on both stays live under one of their names. If a branch holds all of the other's renames, restores and choices and at least one more, it's that branch's, whatever was chosen. One that's retired on both stays retired, and one that only one branch has keeps its history.
+- A field that's live on one branch and retired on the other is live afterward just if the live branch holds a restore of it that the other doesn't, and then it has that branch's name.
+- A field that's live on both stays live, under one of their two names. If one branch holds all of the other's renames, restores and choices for it, and at least one more, that branch's name wins, even over a `keep_name`.
+- A field that's retired on both stays retired, and one that only one branch has keeps its history.
 - A merge adds no restore of its own, and never retires a field that's live on a branch with a restore that the other doesn't hold.
-- Each renumbering is of an unpublished field that did move as it says, in the record that it names.
+- Each renumbering is of a field that did move as it says, in the record that it names, and that was unpublished on the side that it names.
 - If two published fields of a record have one number, and neither share an addition nor are declared the same as above, the merge fails, and a conflict holds both fields with their histories. That's so for every such number in every record.
 
 A revision or a merge that fails leaves the ledger as it was.
@@ -163,11 +169,11 @@ A revision or a merge that fails leaves the ledger as it was.
 ## What's only tested
 
 - That good revisions and merges are accepted, and which problems and other conflicts a failure lists.
-- Which allowed number the ledger chooses for a new field or one that a merge moves, which of two unpublished fields a merge moves, and that nothing moves needlessly.
-- The rules about reusing a name and renaming a record, and that a revision that renames no field does nothing when it's applied again.
+- Which allowed number the ledger chooses for a new field or one that a merge moves, which of two unpublished fields a merge moves, and that it moves a field only if the branches disagree about that field or its number.
+- The rules about reusing a name and renaming a record, and that a revision that renames no field does nothing when it's applied again. REVIEWS.md has a case where a merge lets a published field's name be reused without a declaration.
 - Which name a field gets in the other cases where it's live under a different one on each branch, that a merge adds or publishes no field that neither branch had, and that merging the same ledger again changes nothing.
 - That a good declaration does join its fields, that a choice gives its name and is ignored where it isn't needed, which resolutions are rejected and why, and that what was resolved stays resolved.
-- That a new field starts unpublished, with one addition, under the revision's label, in its origin. The proofs take two fields to be already the same just if their origins have one type and share an addition.
+- That a new field starts unpublished, with one addition, under the revision's label.
 - Which event a change records, and reading a field's name and state from its last event, as the proofs do too.
 - The `Change`s that aren't moves, that each is listed once and in order, `records()`, the order of `fields()`, and the text of every message, including the two histories.
 - That a saved ledger reads back the same, and that a file that was edited or has a broken history is refused.
