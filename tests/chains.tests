@@ -1,0 +1,48 @@
+// A field that a merge leaves without a number takes theirs, and so do the fields in its way.
+
+import fieldledger { Ledger, Numbering }
+import ./helpers { branch, merging, resolved, summary, user }
+
+// A adds email and B adds phone. B merges A, and then A adds nick and merges B.
+fn crossed(numbering: Numbering) -> (Ledger, Ledger) {
+  base = branch(Ledger.new(numbering), "v1", user("id"), "1.0")
+  a = branch(base, "a1", user("id email"))
+  b = resolved(branch(base, "b1", user("id phone")), a)
+  (resolved(branch(a, "a2", user("id email nick")), b), b)
+}
+
+test "two branches that keep merging each other agree, even with no number to spare" {
+  (a, b) = crossed(each(Numbering {}, Numbering { last: 4 }))
+  expect summary(b) == "id=1 phone=2 email=3"
+  expect summary(a) == "id=1 email=2 nick=3 phone=4"
+  expect merging(b, a)
+    == "id=1 email=2 nick=3 phone=4; User.phone (ours) moves from 2 to 4; "
+      + "User.email (ours) moves from 3 to 2"
+}
+
+test "none of a chain moves if it meets a field that only we have" {
+  (a, b) = crossed(Numbering {})
+  merged = resolved(branch(b, "b2", user("id phone email fax=4")), a)
+  expect summary(merged) == "id=1 phone=2 email=3 fax=4 nick=5"
+  expect resolved(a, merged) == merged
+}
+
+test "a chain may end at a number that a published field has left" {
+  first = branch(branch(Ledger.new(), "v1", user("id"), "1.0"), "a1", user("id nick=3"))
+  a = branch(first, "a2", user("id nick email=2"))
+  var b = resolved(branch(first, "b1", user("id nick=7"), "2.0"), a)
+  b.apply("b2", [user("id nick email=3 phone=2")])
+  expect summary(resolved(a, b)) == "id=1 phone=2 email=3 nick=7"
+}
+
+test "none of a chain moves if it meets a published field" {
+  ours = branch(branch(Ledger.new(), "fix", user("p=3"), "1.0"), "fix", user("f=1 g=2 p"))
+  theirs = branch(Ledger.new(), "fix", user("h=1 f=2 g=3 p=4"))
+  expect summary(resolved(ours, theirs)) == "f=1 g=2 p=3 h=5"
+}
+
+test "a field of ours that gives way to a published one starts a chain too" {
+  ours = branch(Ledger.new(), "fix", user("f=1 g=2"))
+  theirs = branch(branch(Ledger.new(), "fix", user("p"), "1.0"), "fix", user("p f=2 g=3"))
+  expect summary(resolved(ours, theirs)) == "p=1 f=2 g=3"
+}
