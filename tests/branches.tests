@@ -5,7 +5,7 @@ import fieldledger {
 }
 import random
 import ./model {
-  KnownRecord, Resolved, are_one, join, names, numbers_above, published_twice, resolve,
+  KnownRecord, Resolved, are_one, join, merged_numbers, names, published_twice, resolve,
 }
 
 // `allowed` spells out the ledger's numbering, as far as a run can get.
@@ -297,18 +297,13 @@ fn Branch.conflicts_with(self, theirs: Branch, given: [Resolution] = []) -> List
   conflicts
 }
 
-// The records in which more fields may need a new number than there are left. A field only needs
-// one if the other branch has another use for its own.
+// The records that have no conflict, but in which a merge runs out of numbers.
 fn Branch.crowded(self, theirs: Branch, given: [Resolution]) -> List<Text> {
   @pairs(theirs, given).filter_map(pair => {
-    (our, their) = (pair.ours, pair.theirs)
-    clashes = our.fields.count(known => {
-      their.at(known.number) is some(rival) and rival.origin != known.origin
-    })
-
-    joined = join(our, their)
-    is_short = numbers_above(our.fields + their.fields, @allowed).size < clashes
-    if is_short and joined.conflicts.is_empty() { some(joined.record.name) } else { none }
+    joined = join(pair.ours, pair.theirs)
+    if pair.is_tangled or not joined.conflicts.is_empty() { return none }
+    is_short = merged_numbers(pair.ours, pair.theirs, @allowed) is none
+    if is_short { some(joined.record.name) } else { none }
   })
 }
 
@@ -317,10 +312,10 @@ fn Branch.merge(edit self, theirs: Branch, given: [Resolution] = []) {
   conflicts = ours.conflicts_with(theirs, given)
   moves = @ledger.merge(theirs.ledger, given) catch failure {
     expect @ledger == ours.ledger and not failure.conflicts.is_empty()
-    var found = List<Text>()
+    var found = List<Text>(), crowded = List<Text>()
     for conflict in failure.conflicts {
       if conflict is :out_of_numbers(record, _) {
-        expect ours.crowded(theirs, given).has(record)
+        crowded.push(record)
       } else if conflict is :held_apart(record, side, first, second, joined) {
         (holder, joiner) = if side == :ours { (ours, theirs) } else { (theirs, ours) }
         key = (ours.known.first_where(known => known.name == record) else panic("no record")).key
@@ -337,6 +332,7 @@ fn Branch.merge(edit self, theirs: Branch, given: [Resolution] = []) {
     }
 
     expect found.sorted() == conflicts.sorted()
+    expect crowded.sorted() == ours.crowded(theirs, given).sorted()
     return
   }
 
@@ -370,14 +366,8 @@ fn Branch.merged_record(
   var merged = join(ours, theirs).record
   its_moves = moves.filter(move => move.record == merged.name)
   follow_moves(edit merged, its_moves, ours, theirs)
-
-  // The numbers that neither branch had are the next ones that the format allows.
-  fresh = merged.fields
-    .map(known => known.number)
-    .filter(number => { ours.at(number) is none and theirs.at(number) is none })
-
-  spare = numbers_above(ours.fields + theirs.fields, @allowed)
-  expect fresh.sorted() == spare.first_items(fresh.size)
+  expect merged_numbers(ours, theirs, @allowed)
+    == Map.of(merged.fields, known => (known.origin, known.number))
 
   // The merge may record that it retired or kept a field, and no other event.
   for edit known in merged.fields {

@@ -46,3 +46,41 @@ test "a field of ours that gives way to a published one starts a chain too" {
   theirs = branch(branch(Ledger.new(), "fix", user("p"), "1.0"), "fix", user("p f=2 g=3"))
   expect summary(resolved(ours, theirs)) == "p=1 f=2 g=3"
 }
+
+// A ledger that has only the numbers 1 to 5. It gives `numbers` to the fields f0, f1 and so on, and
+// has published those whose bits are set in `released`.
+fn scarce(numbers: [Int], released: Int) -> Ledger {
+  var all = List<Text>(), early = List<Text>()
+  for at, number in numbers {
+    all.push("f{at}={number}")
+    if ((released >> at) & 1) == 1 { early.push("f{at}={number}") }
+  }
+
+  first = branch(Ledger.new(Numbering { last: 5 }), "fix", user(early.join(" ")), "1.0")
+  branch(first, "fix", user(all.join(" ")))
+}
+
+test "a ledger that holds all of our fields gives each our number or theirs, and never runs out" {
+  their_numbers = [each(1..=5), each(1..=5), each(1..=5), each(1..=5)]
+  if Set.of(their_numbers).size < 4 { return }
+
+  our_numbers = [1, 2, 5]
+  for our_release in 0..8 {
+    ours = scarce(our_numbers, our_release)
+    is_moved = our_numbers.any(number => {
+      ours.field("User", number) is some(field)
+        and field.is_published()
+        and their_numbers.find(number) != our_numbers.find(number)
+    })
+
+    if is_moved { continue }
+    for their_release in 0..16 {
+      var merged = copy ours
+      _ = merged.merge(scarce(their_numbers, their_release))
+      for at, their in their_numbers {
+        expect merged.number("User", "f{at}") is some(number)
+          and (number == their or our_numbers.get(at) == number)
+      }
+    }
+  }
+}

@@ -294,6 +294,45 @@ pub fn join(ours: KnownRecord, theirs: KnownRecord) -> Joined {
   joined
 }
 
+// The number that a merge with no conflicts gives each field, or none if the numbers run out.
+pub fn merged_numbers(ours: KnownRecord, theirs: KnownRecord, allowed: [Int]) -> Map<Origin, Int>? {
+  all = ours.fields.sorted_by(known => known.number)
+    + theirs.fields.sorted_by(known => known.number)
+  var numbers = Map.of(all.filter(known => known.is_published()), it => (it.origin, it.number))
+  for our in ours.fields {
+    if not numbers.has(our.origin) and not numbers.values().has(our.number) {
+      numbers[our.origin] = our.number
+    }
+  }
+
+  var spare = numbers_above(all, allowed).reversed()
+  for known in all {
+    if numbers.has(known.origin) { continue }
+    match taking_theirs(numbers, known.origin, ours, theirs) {
+      some(moved) => numbers = moved
+      none => numbers[known.origin] = try spare.pop()
+    }
+  }
+
+  numbers
+}
+
+// The numbers once this field, and each one in its way, has the one that they gave it.
+fn taking_theirs(
+  numbers: Map<Origin, Int>,
+  origin: Origin,
+  ours: KnownRecord,
+  theirs: KnownRecord,
+) -> Map<Origin, Int>? {
+  their = try theirs.find(origin)
+  if their.is_published() or ours.find(origin)?.is_published() == true { return none }
+
+  var moved = copy numbers
+  moved[origin] = their.number
+  in_the_way = numbers.keys().first_where(other => numbers[other] == their.number) else return moved
+  taking_theirs(moved, in_the_way, ours, theirs)
+}
+
 // A few words for each number that the two records published as different fields.
 pub fn published_twice(ours: KnownRecord, theirs: KnownRecord) -> List<Text> {
   ours.fields
