@@ -18,6 +18,7 @@
 12. What I resolved stays resolved: after saving and loading, merging the same ledger again needs no resolutions and changes nothing. With them left in, it fails or changes nothing.
 13. A revision moves only unpublished fields, and only to the numbers that my schema gives.
 14. A revision loses no field and no event, and tells me of each move.
+15. If their ledger holds all of a record's fields, with the ones that we published at our numbers, a merge gives each field our number or theirs, and never runs out.
 
 ## Other rules that a user would notice
 - Fields on two branches are the same if they were added under one label, with one name and type, or were declared the same. So a cherry-picked change merges, and two branches that each publish their own `status` as number 4 need a declaration.
@@ -37,7 +38,7 @@
 - A field that's retired before any release has it stays unpublished. Its number and name stay reserved on its branch, but a merge may move it, and another branch's field may have its name.
 - Two branches hold the same restore, rename or choice if it has the same label and name, and comes at the same step of the field's history. A revision's restore counts whatever its label, even "a merge".
 - Any restore that the retired branch lacks keeps a field live, even if it isn't the live branch's latest.
-- An unpublished field that the branches numbered differently keeps our number, unless taking theirs makes room for a field that only they have. A number that a merge leaves empty was never published, and isn't reserved.
+- A number that a merge leaves empty was never published, and isn't reserved.
 - Fields that become one have the same origin on every branch: the addition that's first in their history, with the others beside it. An event that both had, with one label, name and step, is listed once.
 - A failure lists each bad resolution once, with the first reason found, along with the conflicts that there are without it. Two that contradict each other are both listed, even if one is also wrong in itself.
 - A declaration needs its record in both ledgers. A choice for a record or a field that only we have is ignored. A choice that's ignored is checked only for its record and number.

@@ -94,7 +94,11 @@ If a field is live on one branch and retired on the other, it stays live, under 
 
 If a field is live under a different name on each branch, a branch's name wins if it holds all of the other's events for that field. It also wins if it holds all of the other's renames, restores and choices, and at least one more. A record's name only wins the first way.
 
-An unpublished field gives way to a published one, and between two unpublished ones, theirs moves. Each move is returned, as in `User.avatar (theirs) moves from 4 to 5`. Two published fields with one number fail the merge:
+Published fields keep their numbers, and our other fields keep ours if it's free. A field that's left without a number takes the one that they gave it. An unpublished field in its way that both ledgers hold takes their number too, and so on down the chain. If the chain meets a published field, or one that only we have, none of it moves, and the first field gets a new number, above all that either ledger has. Each move is returned, as in `User.avatar (theirs) moves from 4 to 5`.
+
+**With corrections or a third branch, numbers can still differ** between two branches that have merged each other, since no chain starts unless a field is left without a number. An older copy counts as a third branch, as when each merges the other at the same time. So compare their numbers, and correct one branch's, before both publish.
+
+Two published fields with one number fail the merge:
 
     User: two published fields claim the number 4
       ours:   phone = 4 (string, published in 2.0): added as phone in add-phone

@@ -483,7 +483,8 @@ pub fn Ledger.publish(edit self, release: Str) {
 }
 
 // Takes in another branch's ledger, and returns the unpublished fields that had to be renumbered.
-// Where two of those want the same number, ours keeps it. If it fails, nothing changes.
+// Ours keep their numbers, unless taking the other branch's makes room for a field that has none.
+// If it fails, nothing changes.
 //
 // The ledger remembers the resolutions, so leave them out of the next merge.
 pub fn Ledger.merge(edit self, theirs: Ledger, resolutions: [Resolution] = []) -> List<Renumbering>

@@ -395,9 +395,8 @@ fn Places.add_published(edit self, record: Record) {
   }
 }
 
-// Our unpublished fields have the first choice. But one that's on both branches takes the number
-// that they gave it, if that makes room for a field that only they have. So a branch that has
-// already been merged into theirs accepts what that merge decided.
+// Our unpublished fields keep our numbers, where no published field has them. A field that this
+// leaves without a number takes theirs, if the fields in its way can all take theirs too.
 fn Places.add_drafts(edit self, ours: Record, theirs: Record) {
   claim if theirs.knows_its_numbers() {
     every number, _ in @origins {
@@ -405,18 +404,38 @@ fn Places.add_drafts(edit self, ours: Record, theirs: Record) {
     }
   }
 
-  our_fields = ours.by_origin()
-  their_fields = theirs.by_origin()
-  for number, field in ours.by_number {
-    their = their_fields.get(field.origin) else continue
-    rival = theirs.by_number.get(number) else continue
-    if not our_fields.has(rival.origin) and not ours.by_number.has(their.number) {
-      @offer(their.number, field.origin)
-    }
+  for number in @adopted_numbers(ours, theirs) { @offer(number, theirs.by_number[number].origin) }
+  for number, field in ours.by_number { @offer(number, field.origin) }
+}
+
+// The numbers that go to the unpublished fields that they gave them to. Only the published fields
+// may have been placed.
+fn Places.adopted_numbers(self, ours: Record, theirs: Record) -> List<Int> {
+  our_numbers = ours.numbers_by_origin()
+  their_numbers = theirs.numbers_by_origin()
+  var adopted = List<Int>()
+  for number, field in theirs.by_number {
+    if @numbers.has(field.origin) { continue }
+    if our_numbers.get(field.origin) is some(our) and not @origins.has(our) { continue }
+    adopted.append(@chain_from(number, ours, their_numbers))
   }
 
-  for number, field in ours.by_number { @offer(number, field.origin) }
-  for number, field in theirs.by_number { @offer(number, field.origin) }
+  adopted
+}
+
+// Returns `first`, then their number for our field that's in its way, and so on. It's empty if that
+// meets a published field, or one that only we have. No two of their fields have one number, so a
+// chain never loops or joins another.
+fn Places.chain_from(self, first: Int, ours: Record, their_numbers: Map<Origin, Int>) -> List<Int> {
+  var chain = List<Int>(), number = first
+  while not @origins.has(number) {
+    chain.push(number)
+    our = ours.by_number.get(number) else return chain
+    if @numbers.has(our.origin) { return chain }  // It has left for the number that they published.
+    number = their_numbers.get(our.origin) else break
+  }
+
+  []
 }
 
 // Gives each field that's left a number that neither branch has used.

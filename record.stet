@@ -173,6 +173,12 @@ internal fn Record.by_origin(self) -> Map<Origin, Field> {
   fields
 }
 
+internal fn Record.numbers_by_origin(self) -> Map<Origin, Int> {
+  var numbers = Map<Origin, Int>()
+  for number, field in @by_number { numbers[field.origin] = number }
+  numbers
+}
+
 // The number that each field had in `before`, if it has left it.
 internal fn Record.numbers_left(self, before: Record) -> Map<Origin, Int> {
   claim every origin, number in result {

@@ -1,5 +1,5 @@
 // Takes 100,000 fields through every call, as one record and then as a thousand.
-import fieldledger { FieldSpec, Ledger, RecordSpec, Rename, Resolution, Restore }
+import fieldledger { FieldSpec, Ledger, Numbering, RecordSpec, Rename, Resolution, Restore }
 
 const total = 100_000
 
@@ -73,6 +73,19 @@ fn run_moves() {
   Console.print("moves: {Clock.monotonic() - started}")
 }
 
+// Their new field has our first one's number, and each of ours is in the way of the one before.
+fn run_chain() {
+  started = Clock.monotonic()
+  var ours = Ledger.new(Numbering { last: total + 1 }), wanted = schema(1, ["old"])[0]
+  ours.apply("v1", [wanted])
+  var theirs = copy ours
+  for at, edit entry in wanted.fields { entry.number = at + 2 }
+  wanted.fields.push(FieldSpec { name: "first", type_name: "string", number: 1 })
+  theirs.apply("v2", [wanted])
+  if ours.merge(theirs).size != total or ours != theirs { panic("the chain didn't move") }
+  Console.print("a chain: {Clock.monotonic() - started}")
+}
+
 // Each branch adds the last `declared` fields, and renames the first `chosen` in its own way.
 fn run_resolutions(declared: Int, chosen: Int) {
   started = Clock.monotonic()
@@ -109,5 +122,6 @@ fn main() {
   run(1000)
   run_restores()
   run_moves()
+  run_chain()
   run_resolutions(5_000, 5_000)
 }

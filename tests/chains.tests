@@ -47,6 +47,13 @@ test "a field of ours that gives way to a published one starts a chain too" {
   expect summary(resolved(ours, theirs)) == "p=1 f=2 g=3"
 }
 
+test "numbers still differ if each branch merges an older copy of the other" {
+  a = branch(Ledger.new(), "a1", user("email"))
+  b = branch(Ledger.new(), "b1", user("phone"))
+  expect summary(resolved(resolved(a, b), resolved(b, a))) == "email=1 phone=2"
+  expect summary(resolved(resolved(b, a), resolved(a, b))) == "phone=1 email=2"
+}
+
 // A ledger that has only the numbers 1 to 5. It gives `numbers` to the fields f0, f1 and so on, and
 // has published those whose bits are set in `released`.
 fn scarce(numbers: [Int], released: Int) -> Ledger {
