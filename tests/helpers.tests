@@ -54,9 +54,9 @@ pub fn summary(ledger: Ledger, name: Str = "User") -> Text {
 }
 
 // Tries a revision on a copy, and returns why it's refused.
-pub fn refusal(ledger: Ledger, schema: [RecordSpec]) -> Text {
+pub fn refusal(ledger: Ledger, schema: [RecordSpec], revision: Str = "next") -> Text {
   var tried = copy ledger
-  tried.apply("next", schema) catch Refused(refused) {
+  tried.apply(revision, schema) catch Refused(refused) {
     return if tried == ledger { "{refused}" } else { "the ledger changed" }
   }
 
