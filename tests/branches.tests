@@ -1,7 +1,8 @@
 // Three branches revise, publish and merge at random, beside a plain model of what each has done.
 
 import fieldledger {
-  Conflict, Ledger, Numbering, Origin, Reason, RecordSpec, Renumbering, Resolution, Side, Span,
+  Conflict, Field, FieldSpec, Ledger, Numbering, Origin, Reason, RecordSpec, Renumbering,
+  Resolution, Side, Span,
 }
 import random
 import ./model {
@@ -228,10 +229,24 @@ fn Branch.apply(
   expect changes.all(change => @ledger.field(change.record, change.field.number) == change.field)
   @known = next
 
+  // A backport of a new field is taken for that field, and no other.
+  for change in changes {
+    if change.moved_from is none and change.field.history.latest().action == :added {
+      expect backport(revision, change.field)?.origin == change.field.origin
+    }
+  }
+
   // Applying it again is refused, or changes nothing.
   var again = copy @ledger
   _ = again.apply(revision, schema) catch _ {}
   expect again == @ledger
+}
+
+// The field that a branch with no history gets, if it adds this one under the same label.
+fn backport(revision: Str, field: Field) -> Field? {
+  var ledger = Ledger.new()
+  fields = [FieldSpec { name: field.name(), type_name: field.type_name() }]
+  ledger.apply(revision, [RecordSpec { name: "P", fields }]).first()?.field
 }
 
 fn reason_words(reason: Reason) -> Text {
