@@ -22,6 +22,7 @@
 
 ## Other rules that a user would notice
 - Fields on two branches are the same if they were added under one label, with one name and type, or were declared the same. So a cherry-picked change merges, and two branches that each publish their own `status` as number 4 need a declaration.
+- A field counts as already added under the label and name of each field that was declared the same as it. If several fields match a new one, the refusal shows the one with the highest number.
 - A type is part of a number's meaning. Widening `int32` to `int64` takes a new number, unless the caller spells both the same way.
 - A name is reused only if the revision declares it, and the number never goes with the name.
 - A record's name is reserved from when it's added, published or not, and a record is known by its first name.

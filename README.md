@@ -90,6 +90,8 @@ When two branches have both changed the saved ledger, git reports a conflict on 
 
 Fields on two branches are the same field if they were added under the same `revision` label, with the same name and type, or were declared the same. So give each change a label that other branches won't use, such as its ticket, and keep that label if you cherry-pick it.
 
+A revision is refused if it adds a field with the label, name and type under which any field of that record was already added, since a merge couldn't tell which one a backport meant. Restore the old field, or use another label. **A ledger that an earlier version saved may already hold such twins.** It still loads, revises and merges, but a backport is taken for the first twin, even if that was discarded. So a merge may retire the backport, or fail for good if both branches have published. To backport the second twin, use another label and declare the two the same.
+
 If a field is live on one branch and retired on the other, it stays live, under the live branch's name, just if that branch holds a restore of it that the other's ledger doesn't. So a removal beats a rename, and beats a restore that the removing branch already holds. That's so whichever branch is merged into which, and whether or not the field is published. The ledger can't tell which branch meant more, so if you don't want the field, leave it out of the schema, and the next revision retires it. A merge may end the field's history with a `retired` or `kept` event of its own, labeled `a merge`, which never counts as a restore.
 
 If a field is live under a different name on each branch, a branch's name wins if it holds all of the other's events for that field. It also wins if it holds all of the other's renames, restores and choices, and at least one more. A record's name only wins the first way.

@@ -286,7 +286,7 @@ pub fn Ledger.number(self, record: Str, name: Str) -> Int? {
 // gives them. If it fails, nothing changes.
 //
 // `revision` labels the change in the fields' histories. Use one that other branches won't, such as
-// a ticket or a branch's name.
+// a ticket or a branch's name. A label can't add a field with the same name and type twice.
 pub fn Ledger.apply(edit self, revision: Str, schema: [RecordSpec]) -> ignorable List<Change>
     fails Refused {
   claim @moves_as_asked(old self, schema)

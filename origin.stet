@@ -2,8 +2,8 @@
 
 import json { Json }
 
-// One addition of a field. `repeat` is 0, unless it's needed to tell the field from an earlier one
-// that's alike in the rest.
+// One addition of a field. `repeat` is 0, except in a ledger that was saved when a revision could
+// still add twins: fields with one label, name and type.
 pub data Source { revision: Text, name: Text, repeat: Int }
 
 pub Source is Json
@@ -36,6 +36,14 @@ internal fn Source.order(self) -> (Str, Str, Int) { (@revision, @name, @repeat) 
 internal fn Origin.has(self, source: Source) -> Bool {
   (source.revision == @revision and source.name == @name and source.repeat == @repeat)
     or @others.has(source)
+}
+
+// Says whether it has the type of a new field, and any addition with that one's label and name.
+internal fn Origin.is_twin_of(self, added: Origin) -> Bool {
+  claim if added.others.is_empty() and @is_shared_with(added) { result }
+
+  @type_name == added.type_name
+    and @sources().any(source => source.revision == added.revision and source.name == added.name)
 }
 
 // Says whether they're of the same field.

@@ -5,7 +5,7 @@ part proofs/revise
 import ./field { Field }
 import ./history { History }
 import ./numbering { Numbering }
-import ./origin { Origin, Source }
+import ./origin { Origin }
 import ./record { Record }
 import ./schema { FieldSpec, Reason, RecordSpec, Rename, Restore }
 
@@ -56,7 +56,7 @@ internal fn revise(
     }
   }
 
-  prove if before.has_separate_sources() {
+  prove if reasons.is_empty() and before.has_separate_sources() {
     record.has_separate_sources() and are_new(added, record)
   }
 
@@ -100,7 +100,7 @@ fn check_fields(
   }
 
   claim if lists_each_once(entries) { adds_each_once(result.1) }
-  claim if record.has_separate_sources() { are_new(result.1, record) }
+  claim if result.0.is_empty() and record.has_separate_sources() { are_new(result.1, record) }
 
   holders = record.holders_by_name()
   var reasons = List<Reason>(), added = List<Addition>()
@@ -113,7 +113,7 @@ fn check_fields(
       lists(entries[..at], addition.origin.name) and not kept.has(addition.origin.name)
     }
 
-    invariant if record.has_separate_sources() { are_new(added, record) }
+    invariant if reasons.is_empty() and record.has_separate_sources() { are_new(added, record) }
 
     number = kept.get(entry.name)
     past_holders = holders.get(entry.name) else []
@@ -126,7 +126,11 @@ fn check_fields(
     if number is some(same) {
       reasons.append(mismatches(record.by_number[same], entry))
     } else {
-      origin = new_origin(record, entry, revision, past_holders)
+      origin = Origin { revision, name: entry.name, type_name: entry.type_name }
+      if find_twin(record, origin, past_holders) is some(twin) {
+        reasons.push(:already_added(entry.name, record.by_number[twin]))
+      }
+
       added.push(Addition { origin, number: entry.number })
     }
   }
@@ -538,36 +542,10 @@ fn number_problem(record: Record, name: Str, number: Int, numbering: Numbering) 
 // A new field, and the number that the schema chose for it.
 type Addition { origin: Origin, number: Int? }
 
-fn new_origin(record: Record, entry: FieldSpec, revision: Str, past_holders: [Int]) -> Origin {
-  claim result.name == entry.name and result.type_name == entry.type_name
-  claim result.others.is_empty()
-  claim every holder in past_holders {
-    if record.by_number.get(holder) is some(field) { not field.origin.is_shared_with(result) }
-  }
-
-  namesakes =
-    sources_of(record, past_holders, entry.type_name).sorted_by(namesake => namesake.repeat)
-  var source = Source { revision, name: entry.name, repeat: 0 }
-  for at, taken in namesakes {
-    invariant every done in namesakes[..at] { done != source }
-
-    if taken == source { source.repeat += 1 }
-  }
-
-  Origin { revision, name: entry.name, type_name: entry.type_name, repeat: source.repeat }
-}
-
-// The additions of those of these fields that have this type.
-fn sources_of(record: Record, numbers: [Int], type_name: Str) -> List<Source> {
-  claim every number in numbers { lists_sources(result, record, number, type_name) }
-
-  var sources = List<Source>()
-  for number in numbers {
-    origin = record.by_number[number].origin
-    if origin.type_name == type_name { sources.append(origin.sources()) }
-  }
-
-  sources
+// Returns the number of a field that was already added with this label, name and type. If there
+// were two, a merge couldn't tell which of them a backport meant.
+fn find_twin(record: Record, origin: Origin, past_holders: [Int]) -> Int? {
+  past_holders.last_where(holder => record.by_number[holder].origin.is_twin_of(origin))
 }
 
 fn add_fields(edit record: Record, added: [Addition], numbering: Numbering) -> List<Reason> {

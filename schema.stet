@@ -39,6 +39,7 @@ pub type Reason =
   | number_changed(wanted: Int, field: Field)
   | out_of_numbers(name: Text)
   | name_taken(name: Text, holder: Field)
+  | already_added(name: Text, twin: Field)
   | type_changed(wanted: Text, field: Field)
   | nothing_to_rename(from: Text)
   | already_renamed(from: Text, holder: Field)
@@ -62,6 +63,8 @@ pub Reason is Shown {
       :number_changed(wanted, field) => "the number can't change to {wanted} for {field}"
       :out_of_numbers(name) => "there's no number left for {name}"
       :name_taken(name, holder) => "the name {name} is reserved by {holder}"
+      :already_added(name, twin) =>
+        "{name} was already added under this label with this type, so use another label: {twin}"
       :type_changed(wanted, field) => "the type can't change to {wanted} for {field}"
       :nothing_to_rename(from) => "there's no live field {from} to rename"
       :already_renamed(from, holder) =>

@@ -260,12 +260,6 @@ spec fn are_new(added: [Addition], record: Record) -> Bool {
   }
 }
 
-spec fn lists_sources(sources: [Source], record: Record, number: Int, type_name: Str) -> Bool {
-  if record.by_number.get(number) is some(field) and field.origin.type_name == type_name {
-    every source: Source { not field.origin.has(source) or sources.has(source) }
-  }
-}
-
 spec fn have_free_names(added: [Addition], record: Record) -> Bool {
   every addition in added {
     every _, field in record.by_number { not field.is_live_as(addition.origin.name) }

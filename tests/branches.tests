@@ -6,7 +6,7 @@ import fieldledger {
 }
 import random
 import ./model {
-  KnownRecord, Resolved, are_one, join, merged_numbers, names, published_twice, resolve,
+  Known, KnownRecord, Resolved, are_one, join, merged_numbers, names, published_twice, resolve,
 }
 
 // `allowed` spells out the ledger's numbering, as far as a run can get.
@@ -29,6 +29,29 @@ fn Branch.new(has_few_numbers: Bool) -> Branch {
     ledger: Ledger.new(Numbering { first: 2, last: 14, excluded }),
     allowed: [2, 3, 5, 6, 7, 8, 11, 12, 13, 14],
   }
+}
+
+// No revision can add a twin, but a saved ledger may hold some.
+const saved_twins = """
+  \{"format":1,"numbering":\{},"records":[
+    \{"history":[\{"step":0,"revision":"fix","action":"added","name":"P"}],"fields":[
+      \{"number":1,"type":"int","repeat":0,"history":[
+        \{"step":0,"revision":"fix","action":"added","name":"a"},
+        \{"step":1,"revision":"fix","action":"retired","name":"a"}]},
+      \{"number":2,"type":"int","repeat":1,"history":[
+        \{"step":0,"revision":"fix","action":"added","name":"a"}]}]}]}
+  """
+
+fn Branch.load_twins(edit self) {
+  @ledger = Ledger.from_json(saved_twins)
+  fields = @ledger.records()[0].fields().map(field => Known {
+    origin: field.origin,
+    number: field.number,
+    name: if field.is_live() { field.name() } else { none },
+    events: Set.of(field.history.events),
+  })
+
+  @known = [KnownRecord { ..KnownRecord.new("fix", "P"), fields }]
 }
 
 test "branches agree with the model, whatever they do" (
@@ -57,11 +80,13 @@ test "branches agree with the model, whatever resolutions they give" (
   seed: u64,
   has_one_label: Bool,
   is_crowded: Bool,
+  has_twins: Bool,
 ) {
   var rng = random.new(seed), base = Branch { ..Branch.new(false), is_crowded }
   usable = record_names.first_items(if is_crowded { 1 } else { 3 })
   if not is_crowded { base.revise(edit rng, "first", usable) }
   var branches = List.filled(4, base)
+  if has_twins { branches[0].load_twins() }
   for turn in 0..60 {
     other = copy branches[rng.below(4)]
     edit branch = branches[rng.below(4)]
@@ -255,6 +280,7 @@ fn reason_words(reason: Reason) -> Text {
     :number_not_allowed(_, number) => "{number} isn't allowed"
     :number_changed(wanted, field) => "{field.number} can't change to {wanted}"
     :out_of_numbers(name) => "no number for {name}"
+    :already_added(name, _) => "{name} has a twin"
     else => "{reason}"
   }
 }

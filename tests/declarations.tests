@@ -91,13 +91,6 @@ test "a name that two fields have had is reserved by the newer one" {
     == "User: the name id is reserved by id = 2 (uuid, unpublished): added as id in v2, retired in v3"
 }
 
-test "a field that's added twice under one label is two fields" {
-  var ledger = published("fax")
-  ledger.apply("v1", [user("")])
-  ledger.apply("v1", [renaming("fax", "", reused: "fax")])
-  expect ledger.field("User", 1)?.origin != ledger.field("User", 2)?.origin
-}
-
 test "a restored field has its old number and type" {
   var ledger = published("id fax")
   ledger.apply("v2", [user("id")])

@@ -127,17 +127,25 @@ pub fn KnownRecord.revise(
       continue
     }
 
+    // A twin is refused, so with many, a run with one label would seldom get anywhere.
+    if before.has_twin(revision, name, type_name) and rng.below(4) > 0 { continue }
+
     number: Int? = if rng.below(5) == 0 { rng.below(16) } else { none }
     added.push(FieldSpec { name, type_name, number })
   }
 
   revised.wanted.fields.extend(added)
   for entry in added.sorted_by(entry => entry.number is none) {
-    if @add(entry, revision, allowed, before) is some(problem) { revised.problems.push(problem) }
+    if before.has_twin(revision, entry.name, entry.type_name) {
+      revised.problems.push("{entry.name} has a twin")
+    }
+
+    if @add(entry, revision, allowed) is some(problem) { revised.problems.push(problem) }
   }
 
   for entry in revised.wanted.fields {
-    taker = @fields.first_where(known => known.name == entry.name)?.origin
+    // It's none for a new field, since a twin has the origin of an old one.
+    taker = @fields.first_where(known => known.name == entry.name and not added.has(entry))?.origin
     if before.fields.any(was => was.origin == taker and was.name == entry.name) { continue }
     if before.fields.any(was => was.origin != taker and was.has_had(entry.name)) {
       revised.wanted.reused_names.push(entry.name)
@@ -232,22 +240,20 @@ fn KnownRecord.problem_with(self, number: Int, allowed: [Int]) -> Text? {
   if allowed.has(number) { none } else { "{number} isn't allowed" }
 }
 
+fn KnownRecord.has_twin(self, revision: Str, name: Str, type_name: Str) -> Bool {
+  addition = Event { step: 0, revision, action: :added, name }
+  @fields.any(known => known.origin.type_name == type_name and known.events.has(addition))
+}
+
 // Adds a field, or says why it can't have a number.
-fn KnownRecord.add(
-  edit self,
-  entry: FieldSpec,
-  revision: Str,
-  allowed: [Int],
-  before: KnownRecord,
-) -> Text? {
+fn KnownRecord.add(edit self, entry: FieldSpec, revision: Str, allowed: [Int]) -> Text? {
   number = entry.number
     else numbers_above(@fields, allowed).first()
     else return "no number for {entry.name}"
 
   if @problem_with(number, allowed) is some(problem) { return problem }
 
-  var origin = Origin { revision, name: entry.name, type_name: entry.type_name }
-  while before.fields.any(known => are_one(known.origin, origin)) { origin.repeat += 1 }
+  origin = Origin { revision, name: entry.name, type_name: entry.type_name }
   var known = Known { origin, number, name: entry.name }
   known.note(revision, :added, entry.name)
   @fields.push(known)

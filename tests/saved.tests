@@ -1,5 +1,5 @@
 import fieldledger { Damaged, FieldSpec, Ledger, Numbering, RecordSpec, Source, Span }
-import ./helpers { branch, moving, published, record, renaming, restoring, summary, user }
+import ./helpers { branch, moving, published, record, refusal, renaming, restoring, summary, user }
 
 // Files that were saved have to stay readable, so this text shouldn't change.
 const sample = """
@@ -144,10 +144,10 @@ test "a member that's given twice is refused" {
     .contains("published_in")
 }
 
-test "a new field gets an origin of its own, whatever repeats the file has" {
-  var ledger = Ledger.from_json(sample.replace(`"repeat":0`, "\"repeat\":{each(0, 1, 2)}"))
-  ledger.apply("v1", [renaming("mail email", "", reused: "email")])
-  expect Ledger.from_json(ledger.to_json()) == ledger
+test "a twin is refused, whatever repeats the file has" {
+  ledger = Ledger.from_json(sample.replace(`"repeat":0`, "\"repeat\":{each(0, 1, 2)}"))
+  expect refusal(ledger, [renaming("mail email", "", reused: "email")], "v1")
+    .contains("so use another label: mail = 1 ")
 }
 
 // A field that two branches added, and that a merge was told is one.
@@ -184,9 +184,9 @@ test "an addition that was declared the same can't be another field too" {
 }
 
 test "a new field isn't taken for an addition that was declared the same as an old one" {
-  ledger = branch(Ledger.from_json(declared), "b1", renaming("email fax mail", "", reused: "mail"))
-  expect ledger.field("User", 3)?.origin.repeat == 1
-  expect Ledger.from_json(ledger.to_json()) == ledger
+  wanted = renaming("email fax mail", "", reused: "mail")
+  expect refusal(Ledger.from_json(declared), [wanted], "b1")
+    .contains("so use another label: email = 1 ")
 }
 
 // Git merges these two files without a conflict. It puts the line that the release added to field 2

@@ -1,7 +1,9 @@
 // Twins are fields of one record that were added with one label, name and type.
 
 import fieldledger { Ledger }
-import ./helpers { branch, merging, published, refusal, renaming, restoring, user }
+import ./helpers {
+  branch, merging, published, refusal, renaming, resolved, restoring, summary, user,
+}
 
 fn without_draft() -> Ledger {
   branch(branch(published("id"), "feat", user("id email")), "feat", user("id"))
@@ -23,4 +25,39 @@ test "under another label, it's added and merges with its backport" {
   b = branch(published("id"), "feat-2", user("id email=3"), "1.1")
   expect merging(a, b) == "id=1 (email=2) email=3"
   expect merging(b, a) == "id=1 (email=2) email=3"
+}
+
+test "a twin's other problems are reported too" {
+  var ledger = without_draft()
+  expect ledger.apply("feat", [user("id email=1")]) fails refused
+    and refused.problems.map(problem => problem.reason)
+      is [:name_taken(_, _), :already_added("email", _), :number_taken(_, _)]
+}
+
+// An earlier version wrote this, when a revision could add a twin.
+const saved_twins = """
+  \{"format":2,"checksum":"c87cda729bae227a",
+  "numbering":\{"first":1,"last":9223372036854775807,"excluded":[]},"records":[
+    \{"history":[\{"step":0,"revision":"v1","action":"added","name":"User"}],"fields":[
+      \{"number":1,"type":"string","repeat":0,"published_in":"1.0","history":[
+        \{"step":0,"revision":"v1","action":"added","name":"id"}]},
+      \{"number":2,"type":"string","repeat":0,"history":[
+        \{"step":0,"revision":"feat","action":"added","name":"email"},
+        \{"step":1,"revision":"feat","action":"retired","name":"email"}]},
+      \{"number":3,"type":"string","repeat":1,"history":[
+        \{"step":0,"revision":"feat","action":"added","name":"email"}]}]}]}
+  """
+
+test "saved twins still load, revise and merge, and a backport is taken for the first" {
+  ledger = Ledger.from_json(saved_twins)
+  renamed = branch(ledger, "feat", renaming("id mail pin", "email>mail"))
+  expect summary(resolved(ledger, renamed)) == "id=1 (email=2) mail=3 pin=4"
+  expect refusal(renamed, [renaming("id mail email", "", reused: "email")], "feat")
+    .contains("so use another label: mail = 3 ")
+
+  expect merging(ledger, branch(published("id"), "feat", user("id email=3")))
+    == "id=1 (email=2) email=3; User.email (theirs) moves from 3 to 2"
+
+  ported = branch(published("id"), "port", user("id email=3"))
+  expect merging(ledger, ported, [:same_field("User", 3, 3)]) == "id=1 (email=2) email=3"
 }
