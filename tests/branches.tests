@@ -102,6 +102,27 @@ test "branches agree with the model, whatever resolutions they give" (
   }
 }
 
+// Drafts compete for two names, and only later does a merge show that some were released.
+test "branches agree with the model, if an old copy of one is published" (
+  seed: u64,
+  has_few_labels: Bool,
+) {
+  var rng = random.new(seed)
+  var branches = List.filled(3, Branch { ..Branch.new(false), is_crowded: true })
+  var releases = List<Branch>()
+  for turn in 0..30 {
+    other = copy branches[rng.below(3)]
+    edit branch = branches[rng.below(3)]
+    label = "turn {if has_few_labels { rng.below(3) } else { turn }}"
+    if rng.below(2) == 0 { branch.merge(other) } else { branch.revise(edit rng, label, ["P"]) }
+
+    releases.push(branch)
+    releases[turn].publish("release {turn}")
+    var released = copy releases[rng.below(releases.size)]
+    released.merge_both_ways(branch)
+  }
+}
+
 // Most of those that might help, and now and then one that's made up.
 fn Branch.some_resolutions(self, edit rng: random.Rng, theirs: Branch) -> List<Resolution> {
   var given = List<Resolution>()

@@ -7,12 +7,14 @@ import fieldledger {
 import random
 
 // A field. `name` is none while it's retired. `choice` is only set for a merge that needs one.
+// `reuses` has each name that a revision declared for it, with each field known to have had that.
 pub data Known {
   origin: Origin,
   number: Int,
   name: Text?,
   events: Set<Event> = Set(),
   release: Text? = none,
+  reuses: Set<(Text, Origin)> = Set(),
   choice: Text? = none,
 }
 
@@ -147,9 +149,10 @@ pub fn KnownRecord.revise(
     // It's none for a new field, since a twin has the origin of an old one.
     taker = @fields.first_where(known => known.name == entry.name and not added.has(entry))?.origin
     if before.fields.any(was => was.origin == taker and was.name == entry.name) { continue }
-    if before.fields.any(was => was.origin != taker and was.has_had(entry.name)) {
-      revised.wanted.reused_names.push(entry.name)
-    }
+    holders = before.fields.filter(was => was.origin != taker and was.has_had(entry.name))
+    if not holders.is_empty() { revised.wanted.reused_names.push(entry.name) }
+    edit known = @fields.first_where(it => it.name == entry.name) else continue
+    known.reuses.extend(holders.map(holder => (entry.name, holder.origin)))
   }
 
   revised
@@ -285,13 +288,16 @@ pub fn join(ours: KnownRecord, theirs: KnownRecord) -> Joined {
   for at, taker in joined.record.fields {
     name = taker.name else continue
     for other, holder in joined.record.fields {
-      is_declared = [ours, theirs].any(branch => {
+      is_declared = taker.reuses.any(reuse => reuse.0 == name and are_one(reuse.1, holder.origin))
+      was_so = [ours, theirs].any(branch => {
         branch.find(taker.origin)?.name == name
-          and branch.find(holder.origin)?.has_had(name) == true
+          and branch.find(holder.origin) is some(there)
+          and there.has_had(name)
+          and there.is_published()
       })
 
       is_reuse = holder.name != name and holder.is_published() and holder.has_had(name)
-      if (holder.name == name and other < at) or (is_reuse and not is_declared) {
+      if (holder.name == name and other < at) or (is_reuse and not is_declared and not was_so) {
         joined.conflicts.push("{name} is taken")
       }
     }
@@ -358,6 +364,7 @@ fn Joined.add(edit self, our: Known, their: Known) {
 
   var known = Known { ..our, events: our.events.union(their.events), choice: none }
   known.release = our.release else their.release
+  known.reuses.add_all(their.reuses)
   if our.name is none or their.name is none {
     (live, retired) = if our.name is none { (their, our) } else { (our, their) }
     is_restored = live.events.difference(retired.events).any(event => event.action == :restored)
