@@ -19,12 +19,16 @@
 13. A revision moves only unpublished fields, and only to the numbers that my schema gives.
 14. A revision loses no field and no event, and tells me of each move.
 15. If their ledger holds all of a record's fields, with the ones that we published at our numbers, a merge gives each field our number or theirs, and never runs out.
+16. A merge never passes a published field's name to another field, unless that was declared or either ledger already had it so.
+17. Every saved ledger that loads today goes on loading, with the same fields, numbers and histories.
 
 ## Other rules that a user would notice
 - Fields on two branches are the same if they were added under one label, with one name and type, or were declared the same. So a cherry-picked change merges, and two branches that each publish their own `status` as number 4 need a declaration.
 - A field counts as already added under the label and name of each field that was declared the same as it. If several fields match a new one, the refusal shows the one with the highest number.
 - A type is part of a number's meaning. Widening `int32` to `int64` takes a new number, unless the caller spells both the same way.
 - A name is reused only if the revision declares it, and the number never goes with the name.
+- A declared reuse is of one name, by one field, from each field that the ledger knew to have had it. It holds for good, even after the field is renamed or retired, though a revision that gives it the name again has to declare that again.
+- The reuses that an older file holds are those of its live fields' current names.
 - A record's name is reserved from when it's added, published or not, and a record is known by its first name.
 - A ledger isn't for editing by hand, so no message or document offers a way around the checksum.
 - A new field gets the first allowed number above the highest in its record, after the revision's moves. Gaps are never filled, though a schema may choose a number in one.
@@ -34,7 +38,7 @@
 - A record's name never passes to another record, and lookups accept any name that it has had. Records that two branches added under one name are one record.
 - A merge fails if the branches gave one record different names and I chose neither, if two records have had one name, or if the ledgers' numberings differ. Numberings are compared as they're written, so the order of `excluded` matters. A span whose `first` is above its `last` excludes nothing.
 - If two branches each added a record, or made one rename, under different labels, and just one of them then renames it, that also counts as giving it different names. Have the other follow, or choose a name.
-- A rename or a restore that's left in for the next revision is refused, unless it renames a field to the name that it has. A reused name that isn't needed is ignored.
+- A rename or a restore that's left in for the next revision is refused, unless it renames a field to the name that it has. A reused name that isn't needed is ignored, as when its field already has it.
 - A record whose declarations make no sense is refused for those alone, and its other problems show once they're mended.
 - A field that's retired before any release has it stays unpublished. Its number and name stay reserved on its branch, but a merge may move it, and another branch's field may have its name.
 - Two branches hold the same restore, rename or choice if it has the same label and name, and comes at the same step of the field's history. A revision's restore counts whatever its label, even "a merge".

@@ -110,6 +110,8 @@ Unless they're really one field and you declare that, those ledgers can never be
 
 A merge also fails over names, most of which you can mend on a branch before you merge again. If the branches renamed one field or record differently, choose a name or have one follow the other. If a live field has another live field's name, or one that a published field used to have, rename or remove the unpublished one. If both are published, neither may keep the name. But if two records have had one name, no revision mends it. One branch has to go back to its ledger from before it used that name, which is only safe if it has published nothing since.
 
+A merge leaves a live field with a name that another, published field has had in only two cases. Either a revision declared the reuse, in a ledger that knew that the other field had had that name. Or one of the two ledgers already holds both fields that way, with the other one published. A declared reuse is saved, and passes to every branch that merges yours. In a file from before reuses were saved, each reuse that it holds counts as declared. `reused_names` is ignored for a field that already has the name, so to keep a name that a merge refuses, rename your field, merge, and rename it back as a reused name.
+
 **A record's name is reserved from when it's added, published or not.** So if your new record's name clashes with one on another branch, renaming it doesn't get it out of the clash: two records that were added under one name stay one record, and a name that two records have had still fails the merge. A release can make that clash permanent, since you can then no longer go back, so merge before you publish a new record.
 
 ## Resolving a merge's conflicts
@@ -176,7 +178,7 @@ A revision or a merge that fails leaves the ledger as it was.
 
 - That good revisions and merges are accepted, and which problems and other conflicts a failure lists.
 - Which allowed number the ledger chooses for a new field or one that a merge moves, which of two unpublished fields a merge moves, and that it moves a field only if the branches disagree about that field or its number.
-- The rules about reusing a name and renaming a record, and that a revision that renames no field does nothing when it's applied again. REVIEWS.md has a case where a merge lets a published field's name be reused without a declaration.
+- The rules about reusing a name and renaming a record, and that a revision that renames no field does nothing when it's applied again.
 - Which name a field gets in the other cases where it's live under a different one on each branch, that a merge adds or publishes no field that neither branch had, and that merging the same ledger again changes nothing.
 - That a good declaration does join its fields, that a choice gives its name and is ignored where it isn't needed, which resolutions are rejected and why, and that what was resolved stays resolved.
 - That a new field starts unpublished, with one addition, under the revision's label.
@@ -188,4 +190,4 @@ Besides examples, three branches revise, publish, merge and reload at random bes
 
 Indexes and lookups that only a bug could break are checked at run time.
 
-A ledger isn't for editing by hand. The checksum catches accidents, and not forgery. A file that was saved before ledgers had checksums is refused only if it contradicts itself: a field, a last event or a `published_in` that's missing from it goes unnoticed, and a missing part of its numbering reads as the default. Saving it adds the checksum, after which earlier versions can't load it. Nor can a version from before `kept` events load a file that has one, and one from before resolutions can't load a file that holds any, or in which one `kept` name replaces another. Nothing notices if a whole file is replaced by an older one.
+A ledger isn't for editing by hand. The checksum catches accidents, and not forgery. A file that was saved before ledgers had checksums is refused only if it contradicts itself: a field, a last event or a `published_in` that's missing from it goes unnoticed, and a missing part of its numbering reads as the default. Saving it adds the checksum, after which earlier versions can't load it. Nor can a version from before `kept` events load a file that has one, and one from before resolutions can't load a file that holds any, or in which one `kept` name replaces another. One from before reuses were saved can't load a file with a `reuses` list, which a record has only if its declared reuses aren't just those that its live fields show. Nothing notices if a whole file is replaced by an older one.

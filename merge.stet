@@ -8,6 +8,7 @@ import ./history { index_names, is_indexed }
 import ./numbering { Numbering }
 import ./origin { Origin }
 import ./record { Record }
+import ./reuse { Reuses }
 
 internal data MergedRecord { record: Record, renumberings: List<Renumbering> }
 
@@ -74,7 +75,9 @@ internal fn merge_records(
   conflicts.append(join_fields(edit fields, name, ours, choices))
   spec our_fields = fields
   conflicts.append(join_fields(edit fields, name, theirs, choices))
-  conflicts.append(name_conflicts(name, fields.values(), [ours.by_origin(), theirs.by_origin()]))
+  reuses = ours.reuses.joined(theirs.reuses)
+  branches = [ours.by_origin(), theirs.by_origin()]
+  conflicts.append(name_conflicts(name, fields.values(), reuses, branches))
   if not conflicts.is_empty() { fail MergeFailed { conflicts } }
 
   prove every origin, field in fields {
@@ -89,7 +92,7 @@ internal fn merge_records(
     fields.get(was.origin) is some(field) and field.extends(was)
   }
 
-  record = Record { history, by_number: places.numbered(fields) }
+  record = Record { history, by_number: places.numbered(fields), reuses }
   proof stays_settled(ours, theirs, fields, record)
   renumberings = moves(:ours, ours, record, places) + moves(:theirs, theirs, record, places)
   MergedRecord { record, renumberings }
@@ -254,8 +257,13 @@ fn join_field(edit our: Field, record: Str, their: Field, choices: Choices) -> L
 }
 
 // Two live fields can't have one name. Nor can a live field have a name that a published one used
-// to have, unless a branch declared that reuse.
-fn name_conflicts(record: Str, fields: [Field], branches: [Map<Origin, Field>]) -> List<Conflict> {
+// to have, unless a revision declared that reuse or a branch already had it so.
+fn name_conflicts(
+  record: Str,
+  fields: [Field],
+  reuses: Reuses,
+  branches: [Map<Origin, Field>],
+) -> List<Conflict> {
   claim if result.is_empty() {
     every at in 0..fields.size { has_no_earlier_namesake(fields, at) }
   }
@@ -275,6 +283,7 @@ fn name_conflicts(record: Str, fields: [Field], branches: [Map<Origin, Field>]) 
 
     if not taker.is_live() { continue }
     others = holders[taker.name()]
+    declared = reuses.taken_from(taker.name(), taker.origin)
     spec was_empty = conflicts.is_empty()
     for place, other in others {
       invariant if conflicts.is_empty() {
@@ -287,7 +296,9 @@ fn name_conflicts(record: Str, fields: [Field], branches: [Map<Origin, Field>]) 
       is_conflict = if holder.is_live_as(taker.name()) {
         other < at  // Each pair is reported once, and a field isn't paired with itself.
       } else {
-        holder.is_published() and not branches.any(branch => has_reuse(branch, taker, holder))
+        holder.is_published()
+          and not holder.origin.is_among(declared)
+          and not branches.any(branch => has_reuse(branch, taker, holder))
       }
 
       if is_conflict { conflicts.push(:name_taken(record, taker, holder)) }
@@ -297,11 +308,12 @@ fn name_conflicts(record: Str, fields: [Field], branches: [Map<Origin, Field>]) 
   conflicts
 }
 
-// Says whether the taker's name had already passed to it from the holder on this branch.
+// Says whether the taker's name had already passed to it on this branch, from a published holder.
 fn has_reuse(branch: Map<Origin, Field>, taker: Field, holder: Field) -> Bool {
   branch.get(taker.origin) is some(taker_there)
     and taker_there.is_live_as(taker.name())
     and branch.get(holder.origin) is some(holder_there)
+    and holder_there.is_published()
     and holder_there.history.has_had(taker.name())
 }
 

@@ -7,6 +7,7 @@ import json { Json }
 pub data Source { revision: Text, name: Text, repeat: Int }
 
 pub Source is Json
+Source is Ordered
 
 // The field's type, and the addition that's first in its history. `others` has the additions of the
 // fields that were declared the same as it, in order. Fields on two branches are the same if they
@@ -36,6 +37,11 @@ internal fn Source.order(self) -> (Str, Str, Int) { (@revision, @name, @repeat) 
 internal fn Origin.has(self, source: Source) -> Bool {
   (source.revision == @revision and source.name == @name and source.repeat == @repeat)
     or @others.has(source)
+}
+
+// Says whether any of its additions is among these, each of which has its field's type.
+internal fn Origin.is_among(self, additions: Set<(Text, Source)>) -> Bool {
+  @sources().any(source => additions.has((@type_name, source)))
 }
 
 // Says whether it has the type of a new field, and any addition with that one's label and name.

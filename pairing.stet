@@ -42,7 +42,7 @@ internal fn known_pairs(ours: Record, theirs: Record) -> List<Pair> {
 }
 
 // The number of the field that has each addition, by its type.
-fn holders_by_source(record: Record) -> Map<(Text, Source), Int> {
+internal fn holders_by_source(record: Record) -> Map<(Text, Source), Int> {
   claim has_real_holders(result, record)
   claim every _, field in record.by_number { is_held(result, field.origin) }
 

@@ -4,13 +4,18 @@ import ./field { Field }
 import ./history { History, index_names, is_indexed }
 import ./numbering { Numbering }
 import ./origin { Origin }
+import ./reuse { Reuse, Reuses }
 
-pub type Record { internal history: History, internal by_number: Map<Int, Field> }
+pub type Record {
+  internal history: History,
+  internal by_number: Map<Int, Field>,
+  internal reuses: Reuses,
+}
 
 pub Record is Equal
 
 internal fn Record.new(revision: Str, name: Str) -> Record {
-  Record { history: History.new(revision, name), by_number: Map() }
+  Record { history: History.new(revision, name), by_number: Map(), reuses: Reuses.new() }
 }
 
 // Each field has the number that it's found under, and the format allows that number.
@@ -213,6 +218,27 @@ internal fn Record.holders_by_name(self) -> Map<Text, List<Int>> {
   }
 
   holders
+}
+
+// What its reuses would be, if each live field had declared one from every other that has had its
+// name.
+internal fn Record.apparent_reuses(self) -> Reuses {
+  var held = List<Reuse>()
+  for name, numbers in @holders_by_name() {
+    if numbers.size == 1 { continue }
+    taker = numbers.first_where(number => @by_number[number].is_live_as(name)) else continue
+    held.push(@reuse_by(@by_number[taker].origin, name, numbers))
+  }
+
+  var reuses = Reuses.new()
+  reuses.declare(held)
+  reuses
+}
+
+// `numbers` are those of the fields that have had the name, which may include the taker.
+internal fn Record.reuse_by(self, taker: Origin, name: Str, numbers: [Int]) -> Reuse {
+  holders = numbers.map(number => @by_number[number].origin).filter(origin => origin != taker)
+  Reuse { name, taker, holders }
 }
 
 // Says whether any of its fields was declared the same as another.

@@ -7,6 +7,7 @@ import ./history { History }
 import ./numbering { Numbering }
 import ./origin { Origin }
 import ./record { Record }
+import ./reuse { Reuse }
 import ./schema { FieldSpec, Reason, RecordSpec, Rename, Restore }
 
 // Returns all that's wrong with the revision. If anything is, the record has to be thrown away.
@@ -42,8 +43,9 @@ internal fn revise(
 
   plan = Plan.new(wanted)
   kept = plan.kept_numbers(record)
-  (reasons, added) = check_fields(record, wanted.fields, kept, plan.reused_names, revision)
+  (reasons, added, reuses) = check_fields(record, wanted.fields, kept, plan.reused_names, revision)
   moves = wanted_moves(record, wanted.fields, kept)
+  record.reuses.declare(reuses)
   spec before = record
   plan.carry_out(edit record, revision)
   prove every name, number in kept {
@@ -82,15 +84,15 @@ internal fn revise(
   reasons + blocked + unplaced
 }
 
-// Returns what's wrong with the schema's fields, and those that are new. `kept` has the number of
-// each one that isn't.
+// Returns what's wrong with the schema's fields, those that are new, and the names that they reuse.
+// `kept` has the number of each one that isn't new.
 fn check_fields(
   record: Record,
   entries: [FieldSpec],
   kept: Map<Text, Int>,
   reused_names: Set<Text>,
   revision: Str,
-) -> (List<Reason>, List<Addition>) {
+) -> (List<Reason>, List<Addition>, List<Reuse>) {
   claim if result.0.is_empty() {
     every entry in entries { is_placed(entry, record, kept, result.1) }
   }
@@ -103,7 +105,7 @@ fn check_fields(
   claim if result.0.is_empty() and record.has_separate_sources() { are_new(result.1, record) }
 
   holders = record.holders_by_name()
-  var reasons = List<Reason>(), added = List<Addition>()
+  var reasons = List<Reason>(), added = List<Addition>(), reuses = List<Reuse>()
   for at, entry in entries {
     invariant if reasons.is_empty() {
       every done in entries[..at] { is_placed(done, record, kept, added) }
@@ -117,8 +119,15 @@ fn check_fields(
 
     number = kept.get(entry.name)
     past_holders = holders.get(entry.name) else []
-    if not reused_names.has(entry.name) {
-      if name_blocker(record, entry.name, number, past_holders) is some(holder) {
+    origin = match number {
+      some(same) => record.by_number[same].origin
+      none => Origin { revision, name: entry.name, type_name: entry.type_name }
+    }
+
+    if name_blocker(record, entry.name, number, past_holders) is some(holder) {
+      if reused_names.has(entry.name) {
+        reuses.push(record.reuse_by(origin, entry.name, past_holders))
+      } else {
         reasons.push(:name_taken(entry.name, record.by_number[holder]))
       }
     }
@@ -126,7 +135,6 @@ fn check_fields(
     if number is some(same) {
       reasons.append(mismatches(record.by_number[same], entry))
     } else {
-      origin = Origin { revision, name: entry.name, type_name: entry.type_name }
       if find_twin(record, origin, past_holders) is some(twin) {
         reasons.push(:already_added(entry.name, record.by_number[twin]))
       }
@@ -135,7 +143,7 @@ fn check_fields(
     }
   }
 
-  (reasons, added)
+  (reasons, added, reuses)
 }
 
 // The live fields are the schema's, with its types and any numbers that it chose.

@@ -6,7 +6,9 @@ import ./field { Field }
 import ./history { Event, History }
 import ./numbering { Numbering }
 import ./origin { Origin, Source }
+import ./pairing { holders_by_source }
 import ./record { Record }
+import ./reuse { Reuses, Succession }
 
 // The text isn't a ledger, or is one that has been edited or contradicts itself.
 pub data Damaged { reason: Text }
@@ -26,7 +28,13 @@ data SavedLedger {
   records: List<SavedRecord>,
 }
 
-data SavedRecord is Json { history: List<Event>, fields: List<SavedField> }
+// `reuses` is left out if the declared reuses are just those that the fields show. That's also how
+// a file from before reuses were saved is read.
+data SavedRecord is Json {
+  history: List<Event>,
+  fields: List<SavedField>,
+  reuses: List<Succession>? = none,
+}
 
 // The rest of a field's origin is in its first event. `same_as` is left out unless the field was
 // declared the same as another.
@@ -67,7 +75,12 @@ fn saved_record(record: Record) -> SavedRecord {
     history: field.history.events,
   })
 
-  SavedRecord { history: record.history.events, fields }
+  is_apparent = record.reuses == record.apparent_reuses()
+  SavedRecord {
+    history: record.history.events,
+    fields,
+    reuses: if is_apparent { none } else { record.reuses.successions() },
+  }
 }
 
 internal fn read_ledger(text: Str) -> (Numbering, List<Record>) fails Damaged {
@@ -134,7 +147,26 @@ fn read_record(saved: SavedRecord, numbering: Numbering) -> Record fails Damaged
     by_number[field.number] = field
   }
 
-  Record { history, by_number }
+  var record = Record { history, by_number, reuses: Reuses.new() }
+  record.reuses = read_reuses(saved, record)
+  record
+}
+
+fn read_reuses(saved: SavedRecord, record: Record) -> Reuses fails Damaged {
+  successions = saved.reuses else return record.apparent_reuses()
+  numbers = holders_by_source(record)
+  for Succession { name, holders } in successions {
+    is_possible = holders.all(holder => {
+      numbers.get((holder.type_name, holder.source)) is some(number)
+        and record.by_number[number].history.has_had(name)
+    })
+
+    if not is_possible {
+      fail Damaged { reason: "a reuse in {record.name()} has a field that was never {name}" }
+    }
+  }
+
+  Reuses.of(successions)
 }
 
 // Returns false if one of the origin's additions was there already.

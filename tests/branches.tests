@@ -44,13 +44,14 @@ const saved_twins = """
 
 fn Branch.load_twins(edit self) {
   @ledger = Ledger.from_json(saved_twins)
-  fields = @ledger.records()[0].fields().map(field => Known {
+  var fields = @ledger.records()[0].fields().map(field => Known {
     origin: field.origin,
     number: field.number,
     name: if field.is_live() { field.name() } else { none },
     events: Set.of(field.history.events),
   })
 
+  fields[1].reuses.add(("a", fields[0].origin))  // An old file's reuse counts as declared.
   @known = [KnownRecord { ..KnownRecord.new("fix", "P"), fields }]
 }
 

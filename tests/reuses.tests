@@ -2,7 +2,7 @@
 // already had it so.
 
 import fieldledger { Ledger, RecordSpec }
-import ./helpers { branch, merging, published, renaming, resolved, summary, user }
+import ./helpers { branch, merging, published, renaming, resolved, restoring, summary, user }
 
 // C's ledger, before or after it publishes its int32.
 fn with_age(release: Str = "") -> Ledger {
@@ -48,4 +48,94 @@ test "a ledger that holds both fields, with the other one published, still merge
   a.publish("2.0")
   expect summary(resolved(a, b)) == "id=1 age=2 years=3"
   expect summary(resolved(b, a)) == "id=1 age=2 years=3"
+}
+
+test "a declaration doesn't cover a field that its ledger didn't know" {
+  draft = branch(published("id"), "a0", user("id age:bool"))
+  a = branch(draft, "a1", renaming("id age", "", reused: "age"))
+  expect_clash(with_age("2.0"), resolved(a, without_age()))
+}
+
+test "nor one that its ledger knew only by another name" {
+  base = branch(published("id"), "v2", user("id x:int32 age:bool"))
+  a = branch(base, "a1", renaming("id x:int32 age", "", reused: "age"))
+  c = branch(base, "c1", renaming("id age:int32", "x>age", reused: "age"))
+  b = branch(c, "b1", to_years())
+  expect_clash(branch(c, "c2", user("id age:int32"), "2.0"), resolved(a, b))
+}
+
+test "nor the name's passing back" {
+  a = branch(reused_age(), "a2", user("id age"), "2.0")
+  b = branch(without_age(), "b2", restoring("id age:int32", 2, "age"))
+  expect_clash(a, resolved(branch(reused_age(), "a3", user("id")), b))
+}
+
+test "a reuse is declared only by a revision that gives a field the name" {
+  var a = resolved(own_age(), without_age())
+  expect branch(a, "a2", renaming("id age", "", reused: "age")) == a
+
+  a.apply("a2", [renaming("id x", "age>x")])
+  if each(false, true) { a = resolved(a, with_age("2.0")) }
+  a.apply("a3", [renaming("id age", "x>age", reused: "age")])
+  expect summary(resolved(with_age("2.0"), a)) == "id=1 (age=2) age=4"
+}
+
+test "a declaration outlasts its field's removal" {
+  a = reloaded(branch(reused_age(), "a2", user("id")))
+  restored = branch(branch(own_age(), "d1", user("id")), "d2", restoring("id age", 2, "age"))
+  expect summary(resolved(resolved(with_age("2.0"), a), restored)) == "id=1 (age=2) age=3"
+}
+
+test "a declaration follows either field when it's declared the same as another" {
+  port = branch(published("id"), "0-port", user(each("id age=3", "id age:int32=2")))
+  number = port.number("User", "age") else panic("no age")
+  a = resolved(port, reused_age(), [:same_field("User", number, number)])
+  expect summary(resolved(with_age("2.0"), a)) == "id=1 (age=2) age=3"
+}
+
+// An earlier version wrote this, once A had merged B.
+const saved_earlier = """
+  \{"format":2,"checksum":"659f526b55b54e8c",
+  "numbering":\{"first":1,"last":9223372036854775807,"excluded":[]},"records":[
+    \{"history":[\{"step":0,"revision":"v1","action":"added","name":"User"}],"fields":[
+      \{"number":1,"type":"string","repeat":0,"published_in":"1.0","history":[
+        \{"step":0,"revision":"v1","action":"added","name":"id"}]},
+      \{"number":2,"type":"string","repeat":0,"history":[
+        \{"step":0,"revision":"a1","action":"added","name":"age"}]},
+      \{"number":3,"type":"int32","repeat":0,"history":[
+        \{"step":0,"revision":"c1","action":"added","name":"age"},
+        \{"step":1,"revision":"b1","action":"retired","name":"age"}]}]}]}
+  """
+
+fn compact(text: Str) -> Text { text.words().list().join("") }
+
+test "each reuse in a file from an earlier version counts as declared" {
+  a = Ledger.from_json(saved_earlier)
+  expect compact(a.to_json()) == compact(saved_earlier)
+  for theirs in [a, resolved(own_age(), a), resolved(resolved(own_age(), without_age()), a)] {
+    expect summary(resolved(with_age("2.0"), theirs)) == "id=1 (age=2) age=4"
+  }
+}
+
+const saved_reuses = """
+  "reuses":[\{"name":"age","holders":[
+    \{"type":"int32","source":\{"revision":"c1","name":"age","repeat":0},"is_taker":false},
+    \{"type":"string","source":\{"revision":"a1","name":"age","repeat":0},"is_taker":true}]}]}]}
+  """
+
+test "the saved form of a record's reuses stays as it is" {
+  expect not reused_age().to_json().contains("reuses")
+  expect compact(resolved(own_age(), without_age()).to_json()).ends_with(`"reuses":[]}]}`)
+  expect compact(branch(reused_age(), "a2", user("id")).to_json()).ends_with(compact(saved_reuses))
+}
+
+test "a saved reuse has to be of fields that have had its name" {
+  unchecked = saved_earlier.replace(`"format":2,"checksum":"659f526b55b54e8c"`, `"format":1`)
+    .trim_suffix("}]}")
+
+  expect Ledger.from_json("{unchecked},{saved_reuses}") == Ledger.from_json(saved_earlier)
+  for (from, to, name) in [("c1", "c2", "age"), (`{"name":"age"`, `{"name":"id"`, "id")] {
+    expect Ledger.from_json("{unchecked},{saved_reuses.replace(from, to)}") fails damaged
+      and damaged.reason == "a reuse in User has a field that was never {name}"
+  }
 }

@@ -1,0 +1,90 @@
+// The reuses of names that revisions have declared. A merge can't tell them from the fields alone,
+// since it may itself have brought two drafts with one name together.
+
+import json { Json }
+import ./origin { Origin, Source }
+
+// The field `taker` has a name that each of `holders` has had.
+internal data Reuse { name: Text, taker: Origin, holders: List<Origin> }
+
+// A field, by one of its additions, which still finds it once it's declared the same as another.
+pub data Holder { type_name: Text, source: Source, is_taker: Bool }
+
+// Fields that have had one name. Each taker was declared to reuse it from all those before it, so a
+// name that's reused many times doesn't need an entry for each pair of fields.
+pub data Succession { name: Text, holders: List<Holder> }
+
+Holder is Ordered
+Succession is Ordered
+pub Holder is Json { type_name as "type" }
+pub Succession is Json
+
+// A name has several successions only if branches reused it separately. They're in order, and none
+// is the start of another.
+internal type Reuses { by_name: Map<Text, List<Succession>> }
+
+Reuses is Equal
+
+internal fn Reuses.new() -> Reuses { Reuses { by_name: Map() } }
+
+internal fn Reuses.of(successions: [Succession]) -> Reuses {
+  var by_name = Map<Text, List<Succession>>()
+  ordered = successions.sorted()
+  for at, succession in ordered {
+    if ordered.get(at + 1) is some(next) and next.starts_with(succession) { continue }
+    by_name.get_or_insert(succession.name, []).push(succession)
+  }
+
+  Reuses { by_name }
+}
+
+fn Succession.starts_with(self, start: Succession) -> Bool {
+  @name == start.name and @holders.first_items(start.holders.size) == start.holders
+}
+
+internal fn Reuses.successions(self) -> List<Succession> {
+  @by_name.keys().sorted().flat_map(name => @by_name[name])
+}
+
+internal fn Reuses.joined(self, other: Reuses) -> Reuses {
+  Reuses.of(@successions() + other.successions())
+}
+
+// A reuse has to list all the other fields of the record that have had its name. So it includes the
+// fields in any succession of that name, and can continue one.
+internal fn Reuses.declare(edit self, reuses: [Reuse]) {
+  for Reuse { name, taker, holders } in reuses {
+    edit succession = @by_name.get_or_insert(name, [Succession { name, holders: [] }])[0]
+    listed = additions_of(succession.holders)
+    for origin in holders {
+      if not origin.is_among(listed) { succession.holders.push(Holder.of(origin, false)) }
+    }
+
+    succession.holders.push(Holder.of(taker, true))
+  }
+}
+
+fn Holder.of(origin: Origin, is_taker: Bool) -> Holder {
+  Holder { type_name: origin.type_name, source: origin.sources()[0], is_taker }
+}
+
+// An addition of each field from which `taker` was declared to reuse the name.
+internal fn Reuses.taken_from(self, name: Str, taker: Origin) -> Set<(Text, Source)> {
+  var additions = Set<(Text, Source)>()
+  for succession in @by_name.get(name) else [] {
+    at = succession.holders.find_last_where(holder => holder.is_taker and holder.is_of(taker))
+      else continue
+
+    additions.add_all(additions_of(succession.holders[..at]))
+  }
+
+  additions
+}
+
+internal fn Holder.is_of(self, origin: Origin) -> Bool {
+  @type_name == origin.type_name and origin.has(@source)
+}
+
+fn additions_of(holders: [Holder]) -> Set<(Text, Source)> {
+  Set.of(holders.map(holder => (holder.type_name, holder.source)))
+}
