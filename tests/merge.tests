@@ -231,3 +231,14 @@ test "a reuse that a branch declared survives a merge" {
   expect merging(published("a b"), theirs) == "b=1 a=2"
   expect merging(theirs, published("a b")) == "b=1 a=2"
 }
+
+test "a name conflict shows a field under the number that it was published with" {
+  draft = branch(published("id"), "a1", user("id email"))
+  released = branch(draft, "b1", user("id email=5 phone=2"), "2.0")
+  theirs = branch(released, "b2", renaming("id mail phone", "email>mail"))
+  expect merging(branch(draft, "a2", user("id email mail")), theirs).lines() == [
+    "User: two fields claim the name mail",
+    "  mail = 3 (string, unpublished): added as mail in a2",
+    "  mail = 5 (string, published in 2.0): added as email in a1, renamed to mail in b2",
+  ]
+}
