@@ -377,6 +377,10 @@ fn Branch.merge(edit self, theirs: Branch, given: [Resolution] = []) {
     expect @ledger == ours.ledger and not failure.conflicts.is_empty()
     var found = List<Text>(), crowded = List<Text>()
     for conflict in failure.conflicts {
+      for field in fields_of(conflict) {
+        expect not field.is_published() or ours.has_released(field) or theirs.has_released(field)
+      }
+
       if conflict is :out_of_numbers(record, _) {
         crowded.push(record)
       } else if conflict is :held_apart(record, side, first, second, joined) {
@@ -472,6 +476,37 @@ fn follow_moves(
 
   expect used_moves == moves.size
   for edit known in merged.fields { known.number = numbers[known.origin] }
+}
+
+// Every field that the conflict shows.
+fn fields_of(conflict: Conflict) -> List<Field> {
+  match conflict {
+    :number_published_twice(_, one, other)
+      | :field_published_twice(_, one, other)
+      | :field_renamed_twice(_, one, other)
+      | :name_taken(_, one, other) => [one, other]
+    :out_of_numbers(_, field) => [field]
+    :held_apart(_, _, first, second, joined) => [first, second, joined]
+    :record_renamed_twice(_, _) | :record_name_taken(_, _, _) | :different_numberings => []
+    :bad_resolution(_, objection) => match objection {
+      :different_types(one, other)
+        | :no_name_in_common(one, other)
+        | :different_numbers(one, other)
+        | :held_apart(_, one, other)
+        | :contradicts_declaration(_, one, other) => [one, other]
+      :no_such_record(_) | :no_such_field(_, _) => []
+      :not_a_current_name(_, _) | :contradicts_choice(_) => []
+    }
+  }
+}
+
+// Says whether it has this field under the same number, with the same release.
+fn Branch.has_released(self, field: Field) -> Bool {
+  @known.any(record => {
+    record.at(field.number) is some(known)
+      and are_one(known.origin, field.origin)
+      and known.release == field.published_in
+  })
 }
 
 fn conflict_words(conflict: Conflict, ours: Branch, theirs: Branch, given: [Resolution]) -> Text {
