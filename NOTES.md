@@ -46,6 +46,7 @@
 - A number that a merge leaves empty was never published, and isn't reserved.
 - Fields that become one have the same origin on every branch: the addition that's first in their history, with the others beside it. An event that both had, with one label, name and step, is listed once.
 - A failure lists each bad resolution once, with the first reason found, along with the conflicts that there are without it. Two that contradict each other are both listed, even if one is also wrong in itself.
+- Every conflict shows a published field under its published number.
 - A declaration needs its record in both ledgers. A choice for a record or a field that only we have is ignored. A choice that's ignored is checked only for its record and number.
 - If a remembered declaration joins fields that the other ledger holds separately, the failure shows those, and that record's bad resolutions and contested numbers, but not its other conflicts.
 - Names, types and labels are compared exactly, and may be any text.

@@ -180,8 +180,8 @@ internal fn number_conflicts(record: Str, ours: Record, theirs: Record) -> List<
   conflicts
 }
 
-// Adds what a branch knows of each field to `fields`, whose numbers aren't settled yet. Our branch
-// goes first.
+// Adds what a branch knows of each field to `fields`, where only the published numbers are settled.
+// Our branch goes first.
 fn join_fields(
   edit fields: Map<Origin, Field>,
   record: Str,
@@ -204,7 +204,9 @@ fn join_fields(
   numbers = branch.numbers()
   for at, number in numbers {
     invariant every origin, was in old fields {
-      fields.get(origin) is some(field) and field.extends(was) and field.number == was.number
+      fields.get(origin) is some(field)
+        and field.extends(was)
+        and (not was.is_published() or field.number == was.number)
     }
 
     invariant every origin, field in fields {
@@ -230,7 +232,14 @@ fn join_fields(
 }
 
 fn join_field(edit our: Field, record: Str, their: Field, choices: Choices) -> List<Conflict> {
-  claim our.extends(old our) and our.number == old our.number
+  claim our.extends(old our)
+  claim our.number
+    == if their.is_published() and not (old our).is_published() {
+      their.number
+    } else {
+      old our.number
+    }
+
   claim if result.is_empty() { our.history.remembers(their.history) }
   claim if result.is_empty() { our.history.settles((old our).history, their.history) }
   claim if result.is_empty() and (old our).is_published() and their.is_published() {
@@ -252,7 +261,12 @@ fn join_field(edit our: Field, record: Str, their: Field, choices: Choices) -> L
     none => conflicts.push(:field_renamed_twice(record, our, their))
   }
 
-  if not our.is_published() { our.published_in = their.published_in }
+  // The number goes with the release, since a conflict may show the field before it's placed.
+  if their.is_published() and not our.is_published() {
+    our.published_in = their.published_in
+    our.number = their.number
+  }
+
   conflicts
 }
 
