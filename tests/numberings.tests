@@ -1,0 +1,28 @@
+// Two ledgers merge just if they allow the same numbers, however those are written.
+
+import fieldledger { Ledger, Numbering, Span }
+import ./helpers { branch, merging, resolved, user }
+
+fn excluding(spans: [(Int, Int)]) -> Numbering {
+  Numbering { excluded: spans.map(((first, last)) => Span { first, last }) }
+}
+
+test "numberings that allow the same numbers merge either way round, and ours is kept" {
+  (a, b) = each(
+    (excluding([(5, 6), (9, 9)]), excluding([(9, 9), (6, 6), (5, 5)])),
+    (Numbering { first: 3 }, excluding([(1, 2)])),
+    (Numbering { last: 8 }, excluding([(9, Int.max_value())])),
+    (Numbering {}, excluding([(6, 5)])),
+  )
+
+  for (ours, theirs) in [(a, b), (b, a)] {
+    expect resolved(Ledger.new(ours), Ledger.new(theirs)) == Ledger.new(ours)
+    expect resolved(Ledger.new(ours), branch(Ledger.new(theirs), "v1", user("id")))
+      == branch(Ledger.new(ours), "v1", user("id"))
+  }
+}
+
+test "numberings that differ by one number don't merge" {
+  expect merging(Ledger.new(excluding([(5, 6)])), Ledger.new(excluding([(5, 7)])))
+    == "the ledgers allow different numbers"
+}
