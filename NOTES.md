@@ -36,7 +36,7 @@
 - If several fields ask for one free number, the first in the schema that's moving there counts as its holder, and the others are the problem. A move that's refused doesn't also hold its old number against other fields.
 - A record that's missing from the schema has all its fields retired, and keeps its numbers if it comes back.
 - A record's name never passes to another record, and lookups accept any name that it has had. Records that two branches added under one name are one record.
-- A merge fails if the branches gave one record different names and I chose neither, if two records have had one name, or if the ledgers' numberings differ. Numberings are compared as they're written, so the order of `excluded` matters. A span whose `first` is above its `last` excludes nothing.
+- A merge fails if the branches gave one record different names and I chose neither, if two records have had one name, or if the ledgers allow different numbers.
 - If two branches each added a record, or made one rename, under different labels, and just one of them then renames it, that also counts as giving it different names. Have the other follow, or choose a name.
 - A rename or a restore that's left in for the next revision is refused, unless it renames a field to the name that it has. A reused name that isn't needed is ignored, as when its field already has it.
 - A record whose declarations make no sense is refused for those alone, and its other problems show once they're mended.

@@ -41,7 +41,7 @@ Keep `ledger.to_json()` in version control beside the schema, and **call `publis
 
 | Call | What it does |
 |-|-|
-| `Ledger.new(numbering)` | Starts a ledger. `Numbering` says which numbers the format allows, which by default is 1 and up. |
+| `Ledger.new(numbering)` | Starts a ledger. `Numbering` says which numbers the format allows, which by default is 1 and up. A span with its ends reversed excludes nothing. |
 | `apply(revision, schema)` | Takes the whole new schema. Keeps the numbers of existing fields unless it corrects an unpublished one, numbers new ones, retires missing ones, and returns the `Change`s. Fails with `Refused`, which lists the problems. |
 | `publish(release)` | Fixes the number of every live field for good. |
 | `merge(theirs, resolutions)` | Takes in another branch's ledger, and returns the `Renumbering`s. Fails with `MergeFailed`, which lists the conflicts. The resolutions may be left out. |
@@ -87,6 +87,8 @@ When a merge moves a field, update any `number` that your schema gives it. Other
 ## Merging
 
 When two branches have both changed the saved ledger, git reports a conflict on its `checksum` line. Don't resolve that by hand or by choosing a side: load each branch's whole file, call `merge`, and save the result. Loading refuses a file that was edited or merged as text.
+
+The two ledgers' numberings must allow the same numbers, however they're written. The merged ledger keeps ours.
 
 Fields on two branches are the same field if they were added under the same `revision` label, with the same name and type, or were declared the same. So give each change a label that other branches won't use, such as its ticket, and keep that label if you cherry-pick it.
 

@@ -523,7 +523,7 @@ pub fn Ledger.merge(edit self, theirs: Ledger, resolutions: [Resolution] = []) -
   }
 
   var conflicts = List<Conflict>()
-  if @numbering != theirs.numbering { conflicts.push(:different_numberings) }
+  if not @numbering.agrees_with(theirs.numbering) { conflicts.push(:different_numberings) }
 
   (keys, name_conflicts) = @joined_keys(theirs)
   (by_record, rejected) = @group_resolutions(theirs, resolutions)

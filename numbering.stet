@@ -1,6 +1,6 @@
 // The field numbers that a format allows.
 
-// Both ends are included.
+// Both ends are included. If they're reversed, it has no numbers.
 pub data Span { first: Int, last: Int }
 
 fn Span.has(self, number: Int) -> Bool { @first <= number <= @last }
@@ -35,4 +35,40 @@ internal fn Numbering.next_after(self, highest: Int?) -> Int? {
   }
 
   if number <= @last { number } else { none }
+}
+
+// Says whether they allow the same numbers, however those are written.
+internal fn Numbering.agrees_with(self, other: Numbering) -> Bool {
+  claim if result {
+    every number: Int { @allows(number) == other.allows(number) }
+  }
+
+  @allowed_spans() == other.allowed_spans()
+}
+
+// The allowed numbers in order, as the fewest spans that can hold them.
+fn Numbering.allowed_spans(self) -> List<Span> {
+  claim every number: Int {
+    @allows(number) == any span in result { span.has(number) }
+  }
+
+  var allowed = List<Span>(), first = @first
+  spans = @excluded.sorted_by(span => span.first)
+  for at, span in spans {
+    invariant first >= @first
+    invariant every done in spans[..at] {
+      done.last < done.first or done.last < first or done.first > @last
+    }
+
+    invariant every number: Int {
+      (number < first and @allows(number)) == any found in allowed { found.has(number) }
+    }
+
+    if span.last < max(span.first, first) or span.first > @last { continue }
+    if first < span.first { allowed.push(Span { first, last: span.first - 1 }) }
+    first = span.last.checked_add(1) else return allowed
+  }
+
+  if first <= @last { allowed.push(Span { first, last: @last }) }
+  allowed
 }
