@@ -1,7 +1,7 @@
 # Notes
 
 ## Open questions about the spec
-- **May one revision both rename an unpublished field and move it?** The ticket about correcting a number lets any live, unpublished field move, but SPEC.md says that a renamed field keeps its number (rule 2). Today the rule wins, so that takes two revisions. If it's to be allowed, rule 8 needs another guard: a swap of two names that's left in, with the numbers given, would be accepted again, and would trade the two fields' numbers.
+- **Should `reused_names` declare a reuse for a field that already has the name?** A merge of two drafts can leave one with the other's old name, and a later merge then fails if the other turns out to be published. The ticket about five faults doesn't say that the reuse can be declared afterward. Today such a declaration is ignored, so that one that's left in can't cover a field that nobody looked at. Keeping the name takes a rename away and back.
 
 ## Rules that must always hold
 1. A published number never changes meaning, however long ago it was retired.

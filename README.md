@@ -136,7 +136,7 @@ A `Resolution` may give its record by any name that it has had in our ledger. Th
 
 **`keep_name` chooses the name** for our field with that number, or with no number for the record. It counts only where the merge would otherwise fail because the branches named it differently, and is ignored elsewhere. It must be one of the two current names, and the other becomes a former name. The rules about taken and reserved names still apply. The history gets a `chosen` event, labeled `a merge`, which never counts as a restore.
 
-The ledger remembers both kinds and passes them on, so you don't repeat one when you merge that branch again, when it merges yours, or when a third branch has either field. Two fields that are each the same as a third are one. Two branches that chose different names conflict again. Leave resolutions out once they've done their work, since our numbers may have moved: repeating the same merge with them fails or changes nothing.
+The ledger remembers both kinds and passes them on, so you don't repeat one when you merge that branch again, when it merges yours, or when a third branch has either field. Two fields that are each the same as a third are one. Two branches that chose different names conflict again, unless one also holds the other's choice. So a branch that made our choice and later chose another name wins, even if it made the first choice independently. Leave resolutions out once they've done their work, since our numbers may have moved: repeating the same merge with them fails or changes nothing.
 
 The merge fails if a resolution gives a record or a number that isn't there, breaks one of these rules or contradicts another. Each of those is a `bad_resolution` conflict, whose `Objection` says why, and they're listed along with the conflicts that are left.
 

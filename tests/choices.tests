@@ -129,6 +129,15 @@ test "a choice holds for a third branch, until it's renamed or chosen differentl
   }
 }
 
+test "a branch that made our choice by itself, and later chose another name, wins" {
+  x = calling("x1", "telefax")
+  y = calling("y1", "facsimile")
+  a = resolved(x, y, [keep(2, "telefax")])
+  b = resolved(resolved(x, calling("z1", "fx"), [keep(2, "telefax")]), y, [keep(2, "facsimile")])
+  expect merging(a, b) == "id=1 facsimile=2"
+  expect merging(b, a) == "id=1 facsimile=2"
+}
+
 test "one merge can declare two fields the same and choose their name, by our number" {
   a = branch(
     branch(published("id"), "a1", user("id email")),
