@@ -553,6 +553,14 @@ type Addition { origin: Origin, number: Int? }
 // Returns the number of a field that was already added with this label, name and type. If there
 // were two, a merge couldn't tell which of them a backport meant.
 fn find_twin(record: Record, origin: Origin, past_holders: [Int]) -> Int? {
+  proved require every number, field in record.by_number {
+    not field.history.has_had(origin.name) or past_holders.has(number)
+  }
+
+  claim if result is none and origin.others.is_empty() and record.has_separate_sources() {
+    every _, field in record.by_number { not field.origin.is_shared_with(origin) }
+  }
+
   past_holders.last_where(holder => record.by_number[holder].origin.is_twin_of(origin))
 }
 
