@@ -167,6 +167,7 @@ The proofs know a field by its type and its *addition*, which is the label and t
 - Each number that either ledger had published still belongs to the same field, which has the same type and is still published.
 - One of our fields and one of theirs become one only if they already share an addition, or a resolution declares them the same and they have one type and have had a name in common. Two fields of one ledger never become one, and a field gains no addition but those of the field that it's joined with.
 - Every field of either ledger keeps its number, or has a renumbering that says where it went. It has all the events that either knew of, and keeps our `published_in` if we had one.
+- If their ledger holds all of a record's fields, with no new declaration, and has the ones that we published at our numbers, each field gets our number or theirs. The step that gives out numbers then never runs out.
 - A field that's live on one branch and retired on the other is live afterward just if the live branch holds a restore of it that the other doesn't, and then it has that branch's name.
 - A field that's live on both stays live, under one of their two names. If one branch holds all of the other's renames, restores and choices for it, and at least one more, that branch's name wins, even over a `keep_name`.
 - A field that's retired on both stays retired, and one that only one branch has keeps its history.
@@ -179,7 +180,7 @@ A revision or a merge that fails leaves the ledger as it was.
 ## What's only tested
 
 - That good revisions and merges are accepted, and which problems and other conflicts a failure lists.
-- Which allowed number the ledger chooses for a new field or one that a merge moves, which of two unpublished fields a merge moves, and that it moves a field only if the branches disagree about that field or its number.
+- Which allowed number the ledger chooses for a new field or one that a merge moves, which unpublished fields a merge moves, and when a chain does, and that it moves a field only if the branches disagree about that field or its number.
 - The rules about reusing a name and renaming a record, and that a revision that renames no field does nothing when it's applied again.
 - Which name a field gets in the other cases where it's live under a different one on each branch, that a merge adds or publishes no field that neither branch had, and that merging the same ledger again changes nothing.
 - That a good declaration does join its fields, that a choice gives its name and is ignored where it isn't needed, which resolutions are rejected and why, and that what was resolved stays resolved.

@@ -180,6 +180,16 @@ spec fn Ledger.joins_as_declared(
   }
 }
 
+// In a record whose fields they all hold, with those that we published at our numbers, each field
+// has our number or theirs.
+spec fn Ledger.needs_no_new_number(self, ours: Ledger, theirs: Ledger) -> Bool {
+  every key, record in @by_key {
+    if ours.by_key.get(key) is some(our) and theirs.by_key.get(key) is some(their) {
+      not their.holds_all_of(our) or record.has_numbers_of(our, their)
+    }
+  }
+}
+
 // Both ledgers published this number, for fields that aren't the same and aren't declared so.
 spec fn Ledger.contests(
   self,
@@ -506,6 +516,7 @@ pub fn Ledger.merge(edit self, theirs: Ledger, resolutions: [Resolution] = []) -
     }
   }
 
+  claim if succeeds { @needs_no_new_number(old self, theirs) }
   claim if succeeds { @joins_as_declared(old self, theirs, resolutions) }
   claim every record: Text, number: Int {
     if (old self).contests(theirs, resolutions, record, number) { fails }

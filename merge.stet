@@ -45,6 +45,7 @@ internal fn merge_records(
     }
   }
 
+  claim if succeeds and theirs.holds_all_of(ours) { result.record.has_numbers_of(ours, theirs) }
   claim if succeeds { is_merge_of(result.record, ours, theirs) }
   claim if succeeds {
     result.record.history.has_names_of(ours.history, theirs.history)
@@ -358,6 +359,13 @@ spec fn Places.has_all(self, record: Record) -> Bool {
   every _, field in record.by_number { @numbers.has(field.origin) }
 }
 
+// Each field has the number that one of the branches gave it.
+spec fn Places.is_from(self, ours: Record, theirs: Record) -> Bool {
+  every number, origin in @origins {
+    ours.by_number.get(number)?.origin == origin or theirs.by_number.get(number)?.origin == origin
+  }
+}
+
 spec fn Places.is_within(self, numbering: Numbering) -> Bool {
   every number, _ in @origins { numbering.allows(number) }
 }
@@ -378,6 +386,7 @@ fn Places.settle(record: Str, ours: Record, theirs: Record, numbering: Numbering
     result.is_within(numbering)
   }
 
+  claim if theirs.holds_all_of(ours) { succeeds and result.is_from(ours, theirs) }
   claim if fails MergeFailed(failure) { not failure.conflicts.is_empty() }
 
   spec is_numbered = ours.is_numbered(numbering) and theirs.is_numbered(numbering)
@@ -388,6 +397,7 @@ fn Places.settle(record: Str, ours: Record, theirs: Record, numbering: Numbering
   prove places.has_published(theirs)
   prove places.places_each_once()
   prove if is_numbered { places.is_within(numbering) }
+  proof nothing_blocks(places, ours, theirs)
   places.add_drafts(ours, theirs)
   prove if is_numbered { places.is_within(numbering) }
   places.add_displaced(record, ours, theirs, numbering)
@@ -430,17 +440,59 @@ fn Places.add_drafts(edit self, ours: Record, theirs: Record) {
     }
   }
 
-  for number in @adopted_numbers(ours, theirs) { @offer(number, theirs.by_number[number].origin) }
-  for number, field in ours.by_number { @offer(number, field.origin) }
+  claim if (old self).is_unblocked(ours, theirs) {
+    @has_all(ours) and @has_all(theirs) and @is_from(ours, theirs)
+  }
+
+  adopted = @adopted_numbers(ours, theirs)
+  for at, number in adopted {
+    invariant if (old self).is_unblocked(ours, theirs) {
+      @has_adopted(old self, adopted[..at], theirs)
+    }
+
+    @offer(number, theirs.by_number[number].origin)
+  }
+
+  proof if (old self).is_unblocked(ours, theirs) {
+    adopting_makes_room(old self, self, adopted, ours, theirs)
+  }
+
+  spec moved = self
+  for number, field in ours.by_number {
+    invariant every taken, origin in @origins {
+      moved.origins.get(taken) == origin or ours.by_number.get(taken)?.origin == origin
+    }
+
+    invariant every origin, _ in moved.numbers { @numbers.has(origin) }
+    invariant every done, our in ours.by_number {
+      _rest.has(done) or moved.origins.has(done) or @numbers.has(our.origin)
+    }
+
+    @offer(number, field.origin)
+  }
 }
 
 // The numbers that go to the unpublished fields that they gave them to. Only the published fields
 // may have been placed.
 fn Places.adopted_numbers(self, ours: Record, theirs: Record) -> List<Int> {
+  claim if @is_unblocked(ours, theirs) { @clears(result, ours, theirs) }
+  claim if @is_unblocked(ours, theirs) {
+    every number, field in theirs.by_number {
+      @has_room_for(field.origin, ours) or result.has(number)
+    }
+  }
+
   our_numbers = ours.numbers_by_origin()
   their_numbers = theirs.numbers_by_origin()
   var adopted = List<Int>()
   for number, field in theirs.by_number {
+    invariant if @is_unblocked(ours, theirs) { @clears(adopted, ours, theirs) }
+    invariant if @is_unblocked(ours, theirs) {
+      every done, their in theirs.by_number {
+        _rest.has(done) or @has_room_for(their.origin, ours) or adopted.has(done)
+      }
+    }
+
     if @numbers.has(field.origin) { continue }
     if our_numbers.get(field.origin) is some(our) and not @origins.has(our) { continue }
     adopted.append(@chain_from(number, ours, their_numbers))
@@ -453,8 +505,27 @@ fn Places.adopted_numbers(self, ours: Record, theirs: Record) -> List<Int> {
 // meets a published field, or one that only we have. No two of their fields have one number, so a
 // chain never loops or joins another.
 fn Places.chain_from(self, first: Int, ours: Record, their_numbers: Map<Origin, Int>) -> List<Int> {
+  claim every number in result {
+    if ours.by_number.get(number) is some(our) and not @numbers.has(our.origin) {
+      their_numbers.get(our.origin) is some(next) and result.has(next)
+    }
+  }
+
+  claim if not @origins.has(first) and @can_all_move(ours, their_numbers) { result.has(first) }
+
   var chain = List<Int>(), number = first
   while not @origins.has(number) {
+    invariant number == first or chain.has(first)
+    invariant if not @origins.has(first) and @can_all_move(ours, their_numbers) {
+      not @origins.has(number)
+    }
+
+    invariant every done in chain {
+      if ours.by_number.get(done) is some(our) {
+        their_numbers.get(our.origin) is some(next) and (next == number or chain.has(next))
+      }
+    }
+
     chain.push(number)
     our = ours.by_number.get(number) else return chain
     if @numbers.has(our.origin) { return chain }  // It has left for the number that they published.
@@ -473,12 +544,18 @@ fn Places.add_displaced(edit self, record: Str, ours: Record, theirs: Record, nu
 
   claim every number, _ in @origins { (old @origins).has(number) or numbering.allows(number) }
   claim if succeeds { @has_all(ours) and @has_all(theirs) }
+  claim if (old self).has_all(ours) and (old self).has_all(theirs) {
+    succeeds and identical(self, old self)
+  }
 
   var highest = (ours.numbers() + theirs.numbers()).max()
   fields = ours.fields() + theirs.fields()
   for at, field in fields {
     invariant every number, _ in @origins { highest is some(top) and number <= top }
     invariant every done in fields[..at] { @numbers.has(done.origin) }
+    invariant if (old self).has_all(ours) and (old self).has_all(theirs) {
+      identical(self, old self)
+    }
 
     if @numbers.has(field.origin) { continue }
     number = numbering.next_after(highest)

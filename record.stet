@@ -66,6 +66,26 @@ internal spec fn Record.keeps_published(self, before: Record) -> Bool {
   }
 }
 
+// It holds all of the other's fields, and has those that the other published at the same numbers.
+internal spec fn Record.holds_all_of(self, other: Record) -> Bool {
+  opaque
+  every number, field in other.by_number {
+    any its_number, held in @by_number {
+      field.origin.is_shared_with(held.origin)
+        and (not field.is_published() or its_number == number)
+    }
+  }
+}
+
+// Each field has the number that one of the branches gave it.
+internal spec fn Record.has_numbers_of(self, ours: Record, theirs: Record) -> Bool {
+  opaque
+  every number, field in @by_number {
+    (ours.by_number.get(number) is some(our) and field.origin.includes(our.origin))
+      or (theirs.by_number.get(number) is some(their) and field.origin.includes(their.origin))
+  }
+}
+
 // A field that both branches have is live, and named, as their histories decide. One that only one
 // of them has keeps its history.
 internal spec fn Record.settles(self, ours: Record, theirs: Record) -> Bool {
@@ -179,9 +199,16 @@ internal fn Record.by_origin(self) -> Map<Origin, Field> {
 }
 
 internal fn Record.numbers_by_origin(self) -> Map<Origin, Int> {
+  claim @is_indexed_by(result)
+
   var numbers = Map<Origin, Int>()
   for number, field in @by_number { numbers[field.origin] = number }
   numbers
+}
+
+internal spec fn Record.is_indexed_by(self, numbers: Map<Origin, Int>) -> Bool {
+  (every origin, number in numbers { @by_number.get(number)?.origin == origin })
+    and every _, field in @by_number { numbers.has(field.origin) }
 }
 
 // The number that each field had in `before`, if it has left it.
