@@ -170,6 +170,7 @@ The proofs know a field by its type and its *addition*, which is the label and t
 - If their ledger holds all of a record's fields, with no new declaration, and has the ones that we published at our numbers, each field gets our number or theirs. The step that gives out numbers then never runs out.
 - A field that's live on one branch and retired on the other is live afterward just if the live branch holds a restore of it that the other doesn't, and then it has that branch's name.
 - A field that's live on both stays live, under one of their two names. If one branch holds all of the other's renames, restores and choices for it, and at least one more, that branch's name wins, even over a `keep_name`.
+- A live field has a name that another, published field has had only if one of the ledgers remembers that reuse as declared, or already holds both fields that way, with the other one published. Which reuses a ledger remembers, after a revision, a merge or loading, is only tested.
 - A field that's retired on both stays retired, and one that only one branch has keeps its history.
 - A merge adds no restore of its own, and never retires a field that's live on a branch with a restore that the other doesn't hold.
 - Each renumbering is of a field that did move as it says, in the record that it names, and that was unpublished on the side that it names.
@@ -181,15 +182,16 @@ A revision or a merge that fails leaves the ledger as it was.
 
 - That good revisions and merges are accepted, and which problems and other conflicts a failure lists.
 - Which allowed number the ledger chooses for a new field or one that a merge moves, which unpublished fields a merge moves, and when a chain does, and that it moves a field only if the branches disagree about that field or its number.
-- The rules about reusing a name and renaming a record, and that a revision that renames no field does nothing when it's applied again.
+- That two numberings conflict just if they allow different numbers, and that a conflict shows a published field under its published number.
+- A revision's rules about reusing a name, adding a twin and renaming a record, and that a revision that renames no field does nothing when it's applied again.
 - Which name a field gets in the other cases where it's live under a different one on each branch, that a merge adds or publishes no field that neither branch had, and that merging the same ledger again changes nothing.
 - That a good declaration does join its fields, that a choice gives its name and is ignored where it isn't needed, which resolutions are rejected and why, and that what was resolved stays resolved.
 - That a new field starts unpublished, with one addition, under the revision's label.
 - Which event a change records, and reading a field's name and state from its last event, as the proofs do too.
 - The `Change`s that aren't moves, that each is listed once and in order, `records()`, the order of `fields()`, and the text of every message, including the two histories.
-- That a saved ledger reads back the same, and that a file that was edited or has a broken history is refused.
+- That a saved ledger reads back the same, that older files still load, and that a file that was edited or has a broken history is refused.
 
-Besides examples, three branches revise, publish, merge and reload at random beside a plain model. They add, rename and drop records, choose numbers, move and swap them, run out of them, and use one label many times. Four more remove, restore and rename a single field, and merge both ways round. Both runs are also made with declarations and choices. A script takes 100,000 fields through every call, through a revision that moves them all, and through a merge with 10,000 resolutions, in a few seconds each.
+Besides examples, three branches revise, publish, merge and reload at random beside a plain model. They add, rename and drop records, choose numbers, move and swap them, run out of them, and use one label many times. Four more remove, restore and rename a single field, and merge both ways round. Both runs are also made with declarations and choices. In another, drafts compete for two names, and are merged with releases of older copies. A script takes 100,000 fields through every call, through a revision and a chain that each move them all, and through a merge with 10,000 resolutions, in a few seconds each.
 
 Indexes and lookups that only a bug could break are checked at run time.
 

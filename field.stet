@@ -24,6 +24,11 @@ pub fn Field.is_live_as(self, name: Str) -> Bool { @is_live() and @name() == nam
 
 pub fn Field.is_published(self) -> Bool { @published_in is not none }
 
+// It's live under a name that `holder` has had, and that one is published.
+internal spec fn Field.has_name_of(self, holder: Field) -> Bool {
+  @is_live() and holder.is_published() and holder.history.has_had(@name())
+}
+
 // It has had the name in each of its additions, which is how a new field's is kept apart from them.
 internal spec fn Field.knows_its_sources(self) -> Bool {
   every source: Source {

@@ -190,6 +190,16 @@ spec fn Ledger.needs_no_new_number(self, ours: Ledger, theirs: Ledger) -> Bool {
   }
 }
 
+// A published field's name passed to another only if that was declared, or a ledger had it so. A
+// record that only one of them has is as it was.
+spec fn Ledger.guards_names(self, ours: Ledger, theirs: Ledger) -> Bool {
+  every key, record in @by_key {
+    if ours.by_key.get(key) is some(our) and theirs.by_key.get(key) is some(their) {
+      record.guards_names(our, their)
+    }
+  }
+}
+
 // Both ledgers published this number, for fields that aren't the same and aren't declared so.
 spec fn Ledger.contests(
   self,
@@ -516,6 +526,7 @@ pub fn Ledger.merge(edit self, theirs: Ledger, resolutions: [Resolution] = []) -
     }
   }
 
+  claim if succeeds { @guards_names(old self, theirs) }
   claim if succeeds { @needs_no_new_number(old self, theirs) }
   claim if succeeds { @joins_as_declared(old self, theirs, resolutions) }
   claim every record: Text, number: Int {

@@ -46,6 +46,7 @@ internal fn merge_records(
   }
 
   claim if succeeds and theirs.holds_all_of(ours) { result.record.has_numbers_of(ours, theirs) }
+  claim if succeeds { result.record.guards_names(ours, theirs) }
   claim if succeeds { is_merge_of(result.record, ours, theirs) }
   claim if succeeds {
     result.record.history.has_names_of(ours.history, theirs.history)
@@ -87,6 +88,7 @@ internal fn merge_records(
     }
   }
 
+  proof guards_each(ours, theirs, fields, reuses, branches)
   proof settles_each(ours, theirs, our_fields, fields)
   places = Places.settle(name, ours, theirs, numbering)
   prove every _, was in ours.by_number {
@@ -95,6 +97,7 @@ internal fn merge_records(
 
   record = Record { history, by_number: places.numbered(fields), reuses }
   proof stays_settled(ours, theirs, fields, record)
+  proof names_stay_guarded(ours, theirs, fields, record)
   renumberings = moves(:ours, ours, record, places) + moves(:theirs, theirs, record, places)
   MergedRecord { record, renumberings }
 }
@@ -283,6 +286,12 @@ fn name_conflicts(
     every at in 0..fields.size { has_no_earlier_namesake(fields, at) }
   }
 
+  claim if result.is_empty() {
+    every at in 0..fields.size {
+      every other in 0..fields.size { may_take(fields, at, other, reuses, branches) }
+    }
+  }
+
   var holders = Map<Text, List<Int>>()
   for at, field in fields {
     invariant every done in 0..at { is_indexed(holders, fields[done].history, done) }
@@ -296,6 +305,12 @@ fn name_conflicts(
       every done in 0..at { has_no_earlier_namesake(fields, done) }
     }
 
+    invariant if conflicts.is_empty() {
+      every done in 0..at {
+        every other in 0..fields.size { may_take(fields, done, other, reuses, branches) }
+      }
+    }
+
     if not taker.is_live() { continue }
     others = holders[taker.name()]
     declared = reuses.taken_from(taker.name(), taker.origin)
@@ -305,6 +320,10 @@ fn name_conflicts(
         was_empty and every done in others[..place] {
           not (0 <= done < at and fields[done].is_live_as(taker.name()))
         }
+      }
+
+      invariant if conflicts.is_empty() {
+        every done in others[..place] { may_take(fields, at, done, reuses, branches) }
       }
 
       holder = fields[other]

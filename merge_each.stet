@@ -66,6 +66,7 @@ internal fn merge_each(
     every key, record in result.by_key {
       if ours.get(key) is some(our) and theirs.get(key) is some(their) {
         joins_as_declared(record, our, their, resolutions.get(key) else [])
+          and record.guards_names(our, their)
           and (not their.holds_all_of(our) or record.has_numbers_of(our, their))
       }
     }
@@ -124,6 +125,7 @@ internal fn merge_each(
       if conflicts.is_empty() and ours.get(done) is some(our) and theirs.get(done) is some(their) {
         by_key.get(done) is some(record)
           and joins_as_declared(record, our, their, resolutions.get(done) else [])
+          and record.guards_names(our, their)
           and (not their.holds_all_of(our) or record.has_numbers_of(our, their))
       }
     }

@@ -41,6 +41,10 @@ internal fn Origin.has(self, source: Source) -> Bool {
 
 // Says whether any of its additions is among these, each of which has its field's type.
 internal fn Origin.is_among(self, additions: Set<(Text, Source)>) -> Bool {
+  claim if result {
+    any addition in additions { addition.0 == @type_name and @has(addition.1) }
+  }
+
   @sources().any(source => additions.has((@type_name, source)))
 }
 

@@ -86,6 +86,32 @@ internal spec fn Record.has_numbers_of(self, ours: Record, theirs: Record) -> Bo
   }
 }
 
+// A live field has a name that another, published field has had only if a branch permits that.
+internal spec fn Record.guards_names(self, ours: Record, theirs: Record) -> Bool {
+  opaque
+  every number, taker in @by_number {
+    every other, holder in @by_number {
+      if number != other and taker.has_name_of(holder) {
+        ours.permits(taker.name(), taker.origin, holder.origin)
+          or theirs.permits(taker.name(), taker.origin, holder.origin)
+      }
+    }
+  }
+}
+
+// It has a declaration of the reuse, or already holds both fields that way.
+internal spec fn Record.permits(self, name: Str, taker: Origin, holder: Origin) -> Bool {
+  opaque
+  @reuses.declares(name, taker, holder) or any _, one in @by_number {
+    any _, other in @by_number {
+      taker.includes(one.origin)
+        and holder.includes(other.origin)
+        and one.name() == name
+        and one.has_name_of(other)
+    }
+  }
+}
+
 // A field that both branches have is live, and named, as their histories decide. One that only one
 // of them has keeps its history.
 internal spec fn Record.settles(self, ours: Record, theirs: Record) -> Bool {
@@ -189,13 +215,17 @@ internal fn Record.numbers(self) -> List<Int> {
 }
 
 internal fn Record.by_origin(self) -> Map<Origin, Field> {
-  claim every origin, field in result {
-    field.origin == origin and any _, held in @by_number { held == field }
-  }
+  claim @has_fields(result)
 
   var fields = Map<Origin, Field>()
   for number in @numbers() { fields[@by_number[number].origin] = @by_number[number] }
   fields
+}
+
+internal spec fn Record.has_fields(self, fields: Map<Origin, Field>) -> Bool {
+  every origin, field in fields {
+    field.origin == origin and any _, held in @by_number { held == field }
+  }
 }
 
 internal fn Record.numbers_by_origin(self) -> Map<Origin, Int> {

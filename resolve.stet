@@ -52,6 +52,7 @@ internal fn merge_resolved(
   }
 
   claim if succeeds { joins_as_declared(result.record, ours, theirs, resolutions) }
+  claim if succeeds { result.record.guards_names(ours, theirs) }
   claim if succeeds and theirs.holds_all_of(ours) { result.record.has_numbers_of(ours, theirs) }
   claim if succeeds {
     result.record.history.has_names_of(ours.history, theirs.history)

@@ -22,12 +22,38 @@ pub Succession is Json
 // A name has several successions only if branches reused it separately. They're in order, and none
 // is the start of another.
 internal type Reuses { by_name: Map<Text, List<Succession>> }
+  claim every name, listed in @by_name {
+    every succession in listed { succession.name == name }
+  }
 
 Reuses is Equal
+
+// It was declared that `taker` reuses the name from `holder`.
+internal spec fn Reuses.declares(self, name: Str, taker: Origin, holder: Origin) -> Bool {
+  opaque
+  @by_name.get(name) is some(listed)
+    and any succession in listed { succession.passes(taker, holder) }
+}
+
+spec fn Succession.passes(self, taker: Origin, holder: Origin) -> Bool {
+  any at, later in @holders {
+    later.is_taker
+      and later.is_of(taker)
+      and any earlier in @holders[..at] { earlier.is_of(holder) }
+  }
+}
+
+spec fn Reuses.has(self, succession: Succession) -> Bool {
+  @by_name.get(succession.name) is some(listed) and listed.has(succession)
+}
 
 internal fn Reuses.new() -> Reuses { Reuses { by_name: Map() } }
 
 internal fn Reuses.of(successions: [Succession]) -> Reuses {
+  claim every _, listed in result.by_name {
+    every succession in listed { successions.has(succession) }
+  }
+
   var by_name = Map<Text, List<Succession>>()
   ordered = successions.sorted()
   for at, succession in ordered {
@@ -43,10 +69,18 @@ fn Succession.starts_with(self, start: Succession) -> Bool {
 }
 
 internal fn Reuses.successions(self) -> List<Succession> {
+  claim every succession in result { @has(succession) }
+
   @by_name.keys().sorted().flat_map(name => @by_name[name])
 }
 
 internal fn Reuses.joined(self, other: Reuses) -> Reuses {
+  claim every name: Text, taker: Origin, holder: Origin {
+    if result.declares(name, taker, holder) {
+      @declares(name, taker, holder) or other.declares(name, taker, holder)
+    }
+  }
+
   Reuses.of(@successions() + other.successions())
 }
 
@@ -70,8 +104,12 @@ fn Holder.of(origin: Origin, is_taker: Bool) -> Holder {
 
 // An addition of each field from which `taker` was declared to reuse the name.
 internal fn Reuses.taken_from(self, name: Str, taker: Origin) -> Set<(Text, Source)> {
+  claim @declares_all(name, taker, result)
+
   var additions = Set<(Text, Source)>()
   for succession in @by_name.get(name) else [] {
+    invariant @declares_all(name, taker, additions)
+
     at = succession.holders.find_last_where(holder => holder.is_taker and holder.is_of(taker))
       else continue
 
@@ -79,6 +117,21 @@ internal fn Reuses.taken_from(self, name: Str, taker: Origin) -> Set<(Text, Sour
   }
 
   additions
+}
+
+internal spec fn Reuses.declares_all(
+  self,
+  name: Str,
+  taker: Origin,
+  additions: Set<(Text, Source)>,
+) -> Bool {
+  every addition in additions {
+    every holder: Origin {
+      if addition.0 == holder.type_name and holder.has(addition.1) {
+        @declares(name, taker, holder)
+      }
+    }
+  }
 }
 
 internal fn Holder.is_of(self, origin: Origin) -> Bool {

@@ -58,6 +58,7 @@ internal spec fn is_matching(pairs: [Pair], ours: Record, theirs: Record) -> Boo
 // It differs from `before` only in that its fields may have more additions.
 internal spec fn is_widened(after: Record, before: Record) -> Bool {
   after.history == before.history
+    and identical(after.reuses, before.reuses)
     and (every number, _ in after.by_number { before.by_number.has(number) })
     and every number, was in before.by_number {
       after.by_number.get(number) is some(field)

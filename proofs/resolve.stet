@@ -191,6 +191,17 @@ proof fn numbers_as_they_were(
   claim if merged.has_numbers_of(left, right) { merged.has_numbers_of(ours, theirs) }
 }
 
+proof fn names_as_they_were(
+  merged: Record,
+  left: Record,
+  right: Record,
+  ours: Record,
+  theirs: Record,
+) {
+  require is_widened(left, ours) and is_widened(right, theirs) and merged.guards_names(left, right)
+  claim merged.guards_names(ours, theirs)
+}
+
 // All that `merge_resolved` claims of a merge that succeeds.
 proof fn merges_as_they_were(
   merged: MergedRecord,
@@ -203,10 +214,10 @@ proof fn merges_as_they_were(
   require ours.has_separate_sources() and theirs.has_separate_sources()
   require stand_for(left, right, ours, theirs, resolutions) and are_united(left, right)
   require has_distinct_origins(merged.record) and is_merge_of(merged.record, left, right)
-  require loses_nothing(merged, left, right)
+  require loses_nothing(merged, left, right) and merged.record.guards_names(left, right)
   require if right.holds_all_of(left) { merged.record.has_numbers_of(left, right) }
   claim merged.record.has_separate_sources() and merged.record.settles(ours, theirs)
-  claim loses_nothing(merged, ours, theirs)
+  claim loses_nothing(merged, ours, theirs) and merged.record.guards_names(ours, theirs)
   claim joins_as_declared(merged.record, ours, theirs, resolutions)
   claim if theirs.holds_all_of(ours) { merged.record.has_numbers_of(ours, theirs) }
 
@@ -221,6 +232,7 @@ proof fn merges_as_they_were(
   settles_as_they_were(record, left, right, ours, theirs)
   joins_only_allowed(record, left, right, ours, theirs, resolutions)
   numbers_as_they_were(record, left, right, ours, theirs)
+  names_as_they_were(record, left, right, ours, theirs)
 }
 
 internal spec fn loses_nothing(merged: MergedRecord, ours: Record, theirs: Record) -> Bool {
