@@ -191,7 +191,7 @@ A revision or a merge that fails leaves the ledger as it was.
 - The `Change`s that aren't moves, that each is listed once and in order, `records()`, the order of `fields()`, and the text of every message, including the two histories.
 - That a saved ledger reads back the same, that older files still load, and that a file that was edited or has a broken history is refused.
 
-Besides examples, three branches revise, publish, merge and reload at random beside a plain model. They add, rename and drop records, choose numbers, move and swap them, run out of them, and use one label many times. Four more remove, restore and rename a single field, and merge both ways round. Both runs are also made with declarations and choices. In another, drafts compete for two names, and are merged with releases of older copies. A script takes 100,000 fields through every call, through a revision and a chain that each move them all, and through a merge with 10,000 resolutions, in a few seconds each.
+Besides examples, three branches revise, publish, merge and reload at random beside a plain model. They add, rename and drop records, choose numbers, move and swap them, run out of them, and use one label many times. Four more remove, restore and rename a single field, and merge both ways round. Both runs are also made with declarations and choices. In another, drafts compete for two names, and are merged with releases of older copies. A script takes 100,000 fields through every call, through a revision and a chain that each move them all, through a reuse of every name, and through a merge with 10,000 resolutions, in a few seconds each.
 
 Indexes and lookups that only a bug could break are checked at run time.
 

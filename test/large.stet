@@ -86,6 +86,29 @@ fn run_chain() {
   Console.print("a chain: {Clock.monotonic() - started}")
 }
 
+// Each of `count` published fields is replaced by one of another type, `times` times.
+fn run_reuses(count: Int, times: Int) {
+  started = Clock.monotonic()
+  names = List.filled_by(count, at => "old{at}")
+  var ours = Ledger.new()
+  ours.apply("v1", [reusing(names, "string")])
+  var theirs = copy ours
+  theirs.publish("1.0")
+  for time in 0..times { ours.apply("v2", [reusing(names, "type{time}")]) }
+
+  var loaded = Ledger.from_json(ours.to_json())
+  if loaded != ours { panic("the ledger didn't read back") }
+  if not loaded.merge(theirs).is_empty() { panic("a field moved") }
+  Console.print(
+    "{count * times} reuses of {count.with_noun("name", "names")}: {Clock.monotonic() - started}"
+  )
+}
+
+fn reusing(names: [Text], type_name: Str) -> RecordSpec {
+  fields = names.map(name => FieldSpec { name, type_name })
+  RecordSpec { name: "Record0", fields, reused_names: names }
+}
+
 // Each branch adds the last `declared` fields, and renames the first `chosen` in its own way.
 fn run_resolutions(declared: Int, chosen: Int) {
   started = Clock.monotonic()
@@ -123,5 +146,7 @@ fn main() {
   run_restores()
   run_moves()
   run_chain()
+  run_reuses(total, 1)
+  run_reuses(1, 3_000)
   run_resolutions(5_000, 5_000)
 }
