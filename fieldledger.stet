@@ -14,7 +14,9 @@ import ./numbering as numberings
 import ./origin as origins
 import ./record as record_types
 import ./resolution as resolution_types
-import ./resolve { are_same, joins_as_declared, missing_part, more_resolutions }
+import ./resolve {
+  are_same, joins_as_declared, missing_part, more_resolutions, shows_undeclared_contests,
+}
 import ./revise {
   follows, has_fresh_renames, has_kept, has_moved, has_renamed, has_restored, moves_as_asked,
   revise,
@@ -553,6 +555,9 @@ pub fn Ledger.merge(edit self, theirs: Ledger, resolutions: [Resolution] = []) -
   conflicts.extend(rejected)
   conflicts.extend(name_conflicts)
   conflicts.extend(merged.conflicts)
+  proof contests_are_shown(
+    conflicts, name_conflicts, merged.conflicts, self, theirs, resolutions, by_record,
+  )
   if not conflicts.is_empty() { fail MergeFailed { conflicts } }
 
   self = Ledger { numbering: @numbering, by_key: merged.by_key, keys }

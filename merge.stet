@@ -91,11 +91,8 @@ internal fn merge_records(
   proof guards_each(ours, theirs, fields, reuses, branches)
   proof settles_each(ours, theirs, our_fields, fields)
   places = Places.settle(name, ours, theirs, numbering)
-  prove every _, was in ours.by_number {
-    fields.get(was.origin) is some(field) and field.extends(was)
-  }
-
   record = Record { history, by_number: places.numbered(fields), reuses }
+  proof placing_keeps_fields(places, ours, theirs, fields, record)
   proof stays_settled(ours, theirs, fields, record)
   proof names_stay_guarded(ours, theirs, fields, record)
   renumberings = moves(:ours, ours, record, places) + moves(:theirs, theirs, record, places)

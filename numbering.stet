@@ -48,9 +48,7 @@ internal fn Numbering.agrees_with(self, other: Numbering) -> Bool {
 
 // The allowed numbers in order, as the fewest spans that can hold them.
 fn Numbering.allowed_spans(self) -> List<Span> {
-  claim every number: Int {
-    @allows(number) == any span in result { span.has(number) }
-  }
+  claim @allows_just(result)
 
   var allowed = List<Span>(), first = @first
   spans = @excluded.sorted_by(span => span.first)
@@ -71,4 +69,11 @@ fn Numbering.allowed_spans(self) -> List<Span> {
 
   if first <= @last { allowed.push(Span { first, last: @last }) }
   allowed
+}
+
+spec fn Numbering.allows_just(self, spans: [Span]) -> Bool {
+  opaque
+  every number: Int {
+    @allows(number) == any span in spans { span.has(number) }
+  }
 }

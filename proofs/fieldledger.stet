@@ -1,4 +1,4 @@
-// The terms that only the proof of `Ledger.apply` uses.
+// The terms that only the proofs of `Ledger.apply` and `Ledger.merge` use.
 
 part of fieldledger
 
@@ -50,4 +50,36 @@ proof fn retiring_moves_nothing(
   require identical(after.keys, revised.keys) and after.keeps_all(revised)
   claim after.moves_as_asked(before, schema)
   claim after.keeps_published(before)
+}
+
+// A contest is among the conflicts over records' names, or else among those within a record.
+proof fn contests_are_shown(
+  conflicts: [Conflict],
+  of_names: [Conflict],
+  of_records: [Conflict],
+  ours: Ledger,
+  theirs: Ledger,
+  resolutions: [Resolution],
+  by_record: Map<Text, List<Resolution>>,
+) {
+  require every conflict in of_names { conflicts.has(conflict) }
+  require every conflict in of_records { conflicts.has(conflict) }
+  require every name, _ in theirs.keys { ours.shows_namesakes(of_names, theirs, name) }
+  require every key, given in by_record {
+    every resolution in given { ours.resolutions_for(key, resolutions).has(resolution) }
+  }
+
+  require every key, our in ours.by_key {
+    if theirs.by_key.get(key) is some(their) {
+      shows_undeclared_contests(of_records, our, their, by_record.get(key) else [])
+    }
+  }
+
+  claim every record: Text, number: Int {
+    if ours.contests(theirs, resolutions, record, number)
+        and ours.field(record, number) is some(our)
+        and theirs.field(record, number) is some(their) {
+      shows_both(conflicts, our, their)
+    }
+  }
 }

@@ -169,6 +169,32 @@ proof fn settles_each(
   claim every _, field in fields { is_joint(field, ours, theirs) }
 }
 
+proof fn placing_keeps_fields(
+  places: Places,
+  ours: Record,
+  theirs: Record,
+  fields: Map<Origin, Field>,
+  merged: Record,
+) {
+  require is_keyed(fields) and places.places_each_once()
+  require every _, our in ours.by_number {
+    fields.get(our.origin) is some(field) and field.extends(our)
+  }
+
+  require every _, their in theirs.by_number {
+    fields.get(their.origin) is some(field) and inherits(field, :theirs, their)
+  }
+
+  require every number, field in merged.by_number {
+    places.origins.get(number) is some(origin)
+      and fields.get(origin) is some(joined)
+      and field.is_like(joined)
+  }
+
+  claim has_distinct_origins(merged)
+  claim all_inherit(merged, :ours, ours) and all_inherit(merged, :theirs, theirs)
+}
+
 proof fn stays_settled(ours: Record, theirs: Record, fields: Map<Origin, Field>, merged: Record) {
   require every _, field in fields { is_joint(field, ours, theirs) }
   require every _, field in merged.by_number {
