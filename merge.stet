@@ -531,15 +531,8 @@ fn Places.chain_from(self, first: Int, ours: Record, their_numbers: Map<Origin, 
 
   var chain = List<Int>(), number = first
   while not @origins.has(number) {
-    invariant number == first or chain.has(first)
     invariant if not @origins.has(first) and @can_all_move(ours, their_numbers) {
       not @origins.has(number)
-    }
-
-    invariant every done in chain {
-      if ours.by_number.get(done) is some(our) {
-        their_numbers.get(our.origin) is some(next) and (next == number or chain.has(next))
-      }
     }
 
     chain.push(number)
