@@ -136,7 +136,7 @@ A `Resolution` may give its record by any name that it has had in our ledger. Th
 
 **`keep_name` chooses the name** for our field with that number, or with no number for the record. It counts only where the merge would otherwise fail because the branches named it differently, and is ignored elsewhere. It must be one of the two current names, and the other becomes a former name. The rules about taken and reserved names still apply. The history gets a `chosen` event, labeled `a merge`, which never counts as a restore.
 
-The ledger remembers both kinds and passes them on, so you don't repeat one when you merge that branch again, when it merges yours, or when a third branch has either field. Two fields that are each the same as a third are one. Two branches that chose different names conflict again, unless one also holds the other's choice. So a branch that made our choice and later chose another name wins, even if it made the first choice independently. Leave resolutions out once they've done their work, since our numbers may have moved: repeating the same merge with them fails or changes nothing.
+The ledger remembers both kinds and passes them on, so you don't repeat one when you merge that branch again, when it merges yours, or when a third branch has either field. Two fields that are each the same as a third are one. Two branches that chose different names usually conflict again. But a branch that made our choice and later chose another name wins by the rules under Merging, even if it made the first choice independently. Leave resolutions out once they've done their work, since our numbers may have moved: repeating the same merge with them fails or changes nothing.
 
 The merge fails if a resolution gives a record or a number that isn't there, breaks one of these rules or contradicts another. Each of those is a `bad_resolution` conflict, whose `Objection` says why, and they're listed along with the conflicts that are left.
 
@@ -167,7 +167,7 @@ The proofs know a field by its type and its *addition*, which is the label and t
 - Each number that either ledger had published still belongs to the same field, which has the same type and is still published.
 - One of our fields and one of theirs become one only if they already share an addition, or a resolution declares them the same and they have one type and have had a name in common. Two fields of one ledger never become one, and a field gains no addition but those of the field that it's joined with.
 - Every field of either ledger keeps its number, or has a renumbering that says where it went. It has all the events that either knew of, and keeps our `published_in` if we had one.
-- If their ledger holds all of a record's fields, with no new declaration, and has the ones that we published at our numbers, each field gets our number or theirs. The step that gives out numbers then never runs out.
+- If their ledger holds all of a record's fields, with the ones that we published at our numbers, each field gets our number or theirs, and the step that gives out numbers never runs out. If it holds one only by this merge's `same_field`, that's only tested.
 - A field that's live on one branch and retired on the other is live afterward just if the live branch holds a restore of it that the other doesn't, and then it has that branch's name.
 - A field that's live on both stays live, under one of their two names. If one branch holds all of the other's renames, restores and choices for it, and at least one more, that branch's name wins, even over a `keep_name`.
 - A live field has a name that another, published field has had only if one of the ledgers remembers that reuse as declared, or already holds both fields that way, with the other one published. Which reuses a ledger remembers, after a revision, a merge or loading, is only tested.
@@ -181,7 +181,7 @@ A revision or a merge that fails leaves the ledger as it was.
 ## What's only tested
 
 - That good revisions and merges are accepted, and which problems and other conflicts a failure lists.
-- Which allowed number the ledger chooses for a new field or one that a merge moves, which unpublished fields a merge moves, and when a chain does, and that it moves a field only if the branches disagree about that field or its number.
+- Which allowed number the ledger chooses for a new field or one that a merge moves, which unpublished fields and chains a merge moves, and that it moves a field only if the branches disagree about that field or its number.
 - That two numberings conflict just if they allow different numbers, and that a conflict shows a published field under its published number.
 - A revision's rules about reusing a name, adding a twin and renaming a record, and that a revision that renames no field does nothing when it's applied again.
 - Which name a field gets in the other cases where it's live under a different one on each branch, that a merge adds or publishes no field that neither branch had, and that merging the same ledger again changes nothing.
