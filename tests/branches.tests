@@ -5,6 +5,7 @@ import fieldledger {
   Resolution, Side, Span,
 }
 import random
+import ./helpers { reloaded }
 import ./model {
   Known, KnownRecord, Resolved, are_one, join, merged_numbers, names, published_twice, resolve,
 }
@@ -69,7 +70,7 @@ test "branches agree with the model, whatever they do" (
     match rng.below(11) {
       0 => branch.publish("release {turn}")
       1..=4 => branch.merge_both_ways(other)
-      5 => branch = Branch { ..other, ledger: Ledger.from_json(other.ledger.to_json()) }
+      5 => branch = Branch { ..other, ledger: reloaded(other.ledger) }
       else => branch.revise(edit rng, if has_one_label { "fix" } else { "turn {turn}" }, usable)
     }
 
@@ -169,7 +170,7 @@ fn Branch.expect_agreement(self) {
     }
   }
 
-  expect Ledger.from_json(@ledger.to_json()) == @ledger
+  expect reloaded(@ledger) == @ledger
 }
 
 // `name` is any name that the record has had.

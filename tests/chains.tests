@@ -1,14 +1,14 @@
 // A field that a merge leaves without a number takes theirs, and so do the fields in its way.
 
 import fieldledger { Ledger, Numbering }
-import ./helpers { branch, merging, resolved, summary, user }
+import ./helpers { branch, merged, merging, summary, user }
 
 // A adds email and B adds phone. B merges A, and then A adds nick and merges B.
 fn crossed(numbering: Numbering) -> (Ledger, Ledger) {
   base = branch(Ledger.new(numbering), "v1", user("id"), "1.0")
   a = branch(base, "a1", user("id email"))
-  b = resolved(branch(base, "b1", user("id phone")), a)
-  (resolved(branch(a, "a2", user("id email nick")), b), b)
+  b = merged(branch(base, "b1", user("id phone")), a)
+  (merged(branch(a, "a2", user("id email nick")), b), b)
 }
 
 test "two branches that keep merging each other agree, even with no number to spare" {
@@ -22,36 +22,36 @@ test "two branches that keep merging each other agree, even with no number to sp
 
 test "none of a chain moves if it meets a field that only we have" {
   (a, b) = crossed(Numbering {})
-  merged = resolved(branch(b, "b2", user("id phone email fax=4")), a)
-  expect summary(merged) == "id=1 phone=2 email=3 fax=4 nick=5"
-  expect resolved(a, merged) == merged
+  ledger = merged(branch(b, "b2", user("id phone email fax=4")), a)
+  expect summary(ledger) == "id=1 phone=2 email=3 fax=4 nick=5"
+  expect merged(a, ledger) == ledger
 }
 
 test "a chain may end at a number that a published field has left" {
   first = branch(branch(Ledger.new(), "v1", user("id"), "1.0"), "a1", user("id nick=3"))
   a = branch(first, "a2", user("id nick email=2"))
-  var b = resolved(branch(first, "b1", user("id nick=7"), "2.0"), a)
+  var b = merged(branch(first, "b1", user("id nick=7"), "2.0"), a)
   b.apply("b2", [user("id nick email=3 phone=2")])
-  expect summary(resolved(a, b)) == "id=1 phone=2 email=3 nick=7"
+  expect summary(merged(a, b)) == "id=1 phone=2 email=3 nick=7"
 }
 
 test "none of a chain moves if it meets a published field" {
   ours = branch(branch(Ledger.new(), "fix", user("p=3"), "1.0"), "fix", user("f=1 g=2 p"))
   theirs = branch(Ledger.new(), "fix", user("h=1 f=2 g=3 p=4"))
-  expect summary(resolved(ours, theirs)) == "f=1 g=2 p=3 h=5"
+  expect summary(merged(ours, theirs)) == "f=1 g=2 p=3 h=5"
 }
 
 test "a field of ours that gives way to a published one starts a chain too" {
   ours = branch(Ledger.new(), "fix", user("f=1 g=2"))
   theirs = branch(branch(Ledger.new(), "fix", user("p"), "1.0"), "fix", user("p f=2 g=3"))
-  expect summary(resolved(ours, theirs)) == "p=1 f=2 g=3"
+  expect summary(merged(ours, theirs)) == "p=1 f=2 g=3"
 }
 
 test "numbers still differ if each branch merges an older copy of the other" {
   a = branch(Ledger.new(), "a1", user("email"))
   b = branch(Ledger.new(), "b1", user("phone"))
-  expect summary(resolved(resolved(a, b), resolved(b, a))) == "email=1 phone=2"
-  expect summary(resolved(resolved(b, a), resolved(a, b))) == "phone=1 email=2"
+  expect summary(merged(merged(a, b), merged(b, a))) == "email=1 phone=2"
+  expect summary(merged(merged(b, a), merged(a, b))) == "phone=1 email=2"
 }
 
 // A ledger that has only the numbers 1 to 5. It gives `numbers` to the fields f0, f1 and so on, and
@@ -82,10 +82,10 @@ test "a ledger that holds all of our fields gives each our number or theirs, and
 
     if is_moved { continue }
     for their_release in 0..16 {
-      var merged = copy ours
-      _ = merged.merge(scarce(their_numbers, their_release))
+      var ledger = copy ours
+      _ = ledger.merge(scarce(their_numbers, their_release))
       for at, their in their_numbers {
-        expect merged.number("User", "f{at}") is some(number)
+        expect ledger.number("User", "f{at}") is some(number)
           and (number == their or our_numbers.get(at) == number)
       }
     }

@@ -2,7 +2,8 @@
 
 import fieldledger { Ledger, MergeFailed, RecordSpec, Resolution }
 import ./helpers {
-  branch, merging, moving, published, record, refusal, renaming, resolved, restoring, summary, user,
+  branch, merged, merging, published, record, refusal, renaming, renaming_record, restoring,
+  summary, user,
 }
 
 fn keep(number: Int?, name: Str) -> Resolution { :keep_name("User", number, name) }
@@ -20,7 +21,7 @@ fn calling(revision: Str, name: Str, record_name: Str = "User") -> Ledger {
 test "a field and its record keep the names that were chosen, on both branches" {
   a = calling("a1", "telefax", "Account")
   b = calling("b1", "facsimile", "Person")
-  ledger = resolved(a, b, [keep(2, "telefax"), keep(none, "Person")])
+  ledger = merged(a, b, [keep(2, "telefax"), keep(none, "Person")])
   expect ledger.record("Account")?.name() == "Person" and summary(ledger) == "id=1 telefax=2"
   expect ledger.field("Person", 2) is some(field)
     and field.history.names() == ["fax", "telefax", "facsimile"]
@@ -29,7 +30,7 @@ test "a field and its record keep the names that were chosen, on both branches" 
   expect refusal(ledger, [record("Person", "id telefax facsimile")])
     .starts_with("Person: the name facsimile is reserved")
 
-  expect resolved(b, ledger) == ledger
+  expect merged(b, ledger) == ledger
 }
 
 test "a conflict that has no choice still fails the merge" {
@@ -77,17 +78,17 @@ test "choices that contradict each other are both listed, and a repeated one is 
 
 test "a choice is ignored where the names don't conflict" {
   var b = branch(branch(published("id fax"), "b1", user("id")), "b2", restoring("id fax", 2, "fax"))
-  a = resolved(branch(published("id fax"), "a1", user("id")), b)
+  a = merged(branch(published("id fax"), "a1", user("id")), b)
   b.apply("b3", [renaming("id telefax", "fax>telefax")])
-  expect summary(resolved(a, b)) == "id=1 telefax=2"
-  expect resolved(a, b, [keep(2, "fax")]) == resolved(a, b)
-  expect resolved(a, b, [keep(1, "x"), keep(1, "y"), keep(none, "Z")]) == resolved(a, b)
-  expect resolved(a, Ledger.new(), [keep(2, "x"), keep(none, "Z")]) == a
+  expect summary(merged(a, b)) == "id=1 telefax=2"
+  expect merged(a, b, [keep(2, "fax")]) == merged(a, b)
+  expect merged(a, b, [keep(1, "x"), keep(1, "y"), keep(none, "Z")]) == merged(a, b)
+  expect merged(a, Ledger.new(), [keep(2, "x"), keep(none, "Z")]) == a
 }
 
 test "a choice's record and number have to be in our ledger, even if it would be ignored" {
   a = published("id fax")
-  b = branch(a, "b1", moving("User", "Person", "id fax pin"))
+  b = branch(a, "b1", renaming_record("User", "Person", "id fax pin"))
   for theirs in [b, Ledger.new()] {
     expect merging(a, theirs, [keep(3, "pin"), :keep_name("Person", none, "Person")]).lines() == [
       "can't keep the name Person for Person: our ledger has no such record",
@@ -104,36 +105,34 @@ test "a chosen name can't be taken or reserved, and the other name is then reser
     expect merging(a, b, [keep(2, name)]).starts_with("User: two fields claim the name facsimile\n")
   }
 
-  expect summary(resolved(reserved, b, [keep(2, "telefax")])) == "id=1 telefax=2 (facsimile=3)"
+  expect summary(merged(reserved, b, [keep(2, "telefax")])) == "id=1 telefax=2 (facsimile=3)"
 }
 
 test "a choice never counts as a restore" {
   b = calling("b1", "facsimile")
-  a = resolved(calling("a1", "telefax"), b, [keep(2, "telefax")])
-  expect not (resolved(a, branch(b, "b2", user("id"))).field("User", 2)?.is_live() else true)
+  a = merged(calling("a1", "telefax"), b, [keep(2, "telefax")])
+  expect not (merged(a, branch(b, "b2", user("id"))).field("User", 2)?.is_live() else true)
 }
 
 test "a choice holds for a third branch, until it's renamed or chosen differently" {
   a = calling("a1", "telefax")
   b = calling("b1", "facsimile")
-  ours = resolved(a, b, [keep(2, "telefax")])
-  expect summary(resolved(branch(b, "c1", user("id facsimile pin")), ours))
-    == "id=1 telefax=2 pin=3"
-  expect summary(resolved(ours, resolved(b, a, [keep(2, "telefax")]))) == "id=1 telefax=2"
+  ours = merged(a, b, [keep(2, "telefax")])
+  expect summary(merged(branch(b, "c1", user("id facsimile pin")), ours)) == "id=1 telefax=2 pin=3"
+  expect summary(merged(ours, merged(b, a, [keep(2, "telefax")]))) == "id=1 telefax=2"
 
   renamed = branch(b, "b2", renaming("id fx", "facsimile>fx"))
-  for theirs in [renamed, resolved(b, a, [keep(2, "facsimile")])] {
+  for theirs in [renamed, merged(b, a, [keep(2, "facsimile")])] {
     expect merging(ours, theirs).starts_with("User: each branch gave a field a different name\n")
-    expect summary(resolved(theirs, resolved(ours, theirs, [keep(2, "telefax")])))
-      == "id=1 telefax=2"
+    expect summary(merged(theirs, merged(ours, theirs, [keep(2, "telefax")]))) == "id=1 telefax=2"
   }
 }
 
 test "a branch that made our choice by itself, and later chose another name, wins" {
   x = calling("x1", "telefax")
   y = calling("y1", "facsimile")
-  a = resolved(x, y, [keep(2, "telefax")])
-  b = resolved(resolved(x, calling("z1", "fx"), [keep(2, "telefax")]), y, [keep(2, "facsimile")])
+  a = merged(x, y, [keep(2, "telefax")])
+  b = merged(merged(x, calling("z1", "fx"), [keep(2, "telefax")]), y, [keep(2, "facsimile")])
   expect merging(a, b) == "id=1 facsimile=2"
   expect merging(b, a) == "id=1 facsimile=2"
 }
@@ -147,7 +146,7 @@ test "one merge can declare two fields the same and choose their name, by our nu
   added = branch(published("id"), "b1", user("id pin email"), "1.1")
   b = branch(added, "b2", renaming("id pin address", "email>address"))
   same: Resolution = :same_field("User", 2, 3)
-  expect summary(resolved(a, b, [keep(2, "address"), same])) == "id=1 pin=2 address=3"
+  expect summary(merged(a, b, [keep(2, "address"), same])) == "id=1 pin=2 address=3"
 
   var ledger = copy a
   expect ledger.merge(b, [same]) fails MergeFailed { conflicts }

@@ -1,5 +1,5 @@
 import fieldledger { RecordSpec, Restore }
-import ./helpers { branch, published, refusal, renaming, restoring, summary, user }
+import ./helpers { branch, published, refusal, renaming, restoring, reusing, summary, user }
 
 test "a renamed field keeps its number, and its old name is reserved" {
   var ledger = published("id email")
@@ -78,14 +78,14 @@ test "a rename onto a live field's name retires that field, if the reuse is decl
 
 test "a name that's reused for another type gets a new number" {
   var ledger = published("id:int")
-  ledger.apply("v2", [renaming("id:uuid", "", reused: "id")])
+  ledger.apply("v2", [reusing("id:uuid", "id")])
   expect summary(ledger) == "(id=1) id=2"
-  expect ledger.apply("v3", [renaming("id:uuid", "", reused: "id")]).is_empty()
+  expect ledger.apply("v3", [reusing("id:uuid", "id")]).is_empty()
 }
 
 test "a name that two fields have had is reserved by the newer one" {
   var ledger = published("id:int")
-  ledger.apply("v2", [renaming("id:uuid", "", reused: "id")])
+  ledger.apply("v2", [reusing("id:uuid", "id")])
   ledger.apply("v3", [user("")])
   expect refusal(ledger, [user("id")])
     == "User: the name id is reserved by id = 2 (uuid, unpublished): added as id in v2, retired in v3"

@@ -14,15 +14,19 @@ pub fn record(name: Str, words: Str) -> RecordSpec {
 
 pub fn user(words: Str) -> RecordSpec { record("User", words) }
 
+// The reused names are words too.
+pub fn reusing(words: Str, reused: Str) -> RecordSpec {
+  RecordSpec { ..user(words), reused_names: reused.words().map(word => "{word}") }
+}
+
 // The renames are words such as "email>mail".
 pub fn renaming(words: Str, renames: Str, reused: Str = "") -> RecordSpec {
   RecordSpec {
-    ..user(words),
+    ..reusing(words, reused),
     renames: renames.words().map(word => {
       (from, to) = word.cut('>')
       Rename { from, to: to else panic("a rename needs a >") }
     }),
-    reused_names: reused.words().map(word => "{word}"),
   }
 }
 
@@ -30,7 +34,7 @@ pub fn restoring(words: Str, number: Int, name: Str) -> RecordSpec {
   RecordSpec { ..user(words), restores: [Restore { number, name }] }
 }
 
-pub fn moving(from: Str, to: Str, words: Str) -> RecordSpec {
+pub fn renaming_record(from: Str, to: Str, words: Str) -> RecordSpec {
   RecordSpec { ..record(to, words), renamed_from: from }
 }
 
@@ -81,12 +85,13 @@ pub fn merging(ours: Ledger, theirs: Ledger, resolutions: [Resolution] = []) -> 
   summary(tried) + moves.map(move => "; {move}").join("")
 }
 
-// Merges into a copy, which has to stay resolved once it has been saved and loaded.
-pub fn resolved(ours: Ledger, theirs: Ledger, resolutions: [Resolution] = []) -> Ledger {
+// Merges into a copy. That has to read back, and then stay the same if the merge is repeated, with
+// or without its resolutions.
+pub fn merged(ours: Ledger, theirs: Ledger, resolutions: [Resolution] = []) -> Ledger {
   var ledger = copy ours
   _ = ledger.merge(theirs, resolutions)
 
-  var again = Ledger.from_json(ledger.to_json())
+  var again = reloaded(ledger)
   expect again == ledger
   _ = again.merge(theirs)
   expect again == ledger
@@ -94,3 +99,15 @@ pub fn resolved(ours: Ledger, theirs: Ledger, resolutions: [Resolution] = []) ->
   expect again == ledger
   ledger
 }
+
+// As `merged`, for a merge that has to renumber nothing.
+pub fn merged_in_place(ours: Ledger, theirs: Ledger, resolutions: [Resolution] = []) -> Ledger {
+  ledger = merged(ours, theirs, resolutions)
+  expect merging(ours, theirs, resolutions) == summary(ledger)
+  ledger
+}
+
+pub fn reloaded(ledger: Ledger) -> Ledger { Ledger.from_json(ledger.to_json()) }
+
+// The text without its white space.
+pub fn compact(text: Str) -> Text { text.words().list().join("") }

@@ -1,5 +1,7 @@
 import fieldledger { Ledger, Numbering }
-import ./helpers { branch, merging, moving, published, record, renaming, summary, user }
+import ./helpers {
+  branch, merging, published, record, reloaded, renaming, renaming_record, summary, user,
+}
 
 test "of two unpublished fields with one number, theirs moves" {
   ours = branch(published("id"), "left", user("id email"))
@@ -57,7 +59,7 @@ test "both histories are shown even if the ledgers allow different numbers" {
 }
 
 test "both histories are shown even if the record's name belongs to two records" {
-  ours = branch(published("id"), "left", moving("User", "Account", "id"), "2.0")
+  ours = branch(published("id"), "left", renaming_record("User", "Account", "id"), "2.0")
   theirs = branch(published("id"), "right", record("Account", "balance"), "1.1")
   expect merging(ours, theirs).lines() == [
     "two records have had the name Account",
@@ -144,15 +146,16 @@ test "a record that both branches added has one set of numbers" {
 test "a record that one branch renamed or added is kept" {
   var ours = branch(published("id"), "left", user("id email"))
   var theirs = published("id")
-  theirs.apply("right", [moving("User", "Account", "id phone"), record("Order", "total")])
+  theirs.apply("right", [renaming_record("User", "Account", "id phone"), record("Order", "total")])
   expect ours.merge(theirs).map(move => "{move}") == ["Account.phone (theirs) moves from 2 to 3"]
   expect summary(ours, "Account") == "id=1 email=2 phone=3"
   expect summary(ours, "Order") == "total=1"
 }
 
 test "branches that disagree about a record's name fail" {
-  ours = branch(published("id"), "left", moving("User", "Account", "id"))
-  expect merging(ours, branch(published("id"), "right", moving("User", "Person", "id"))).lines()
+  ours = branch(published("id"), "left", renaming_record("User", "Account", "id"))
+  expect merging(ours, branch(published("id"), "right", renaming_record("User", "Person", "id")))
+      .lines()
     == [
       "each branch gave a record a different name",
       "  ours:   added as User in v1, renamed to Account in left",
@@ -172,14 +175,14 @@ test "one more rename wins for a field, but not for a record" {
   var ours = copy base
   _ = ours.merge(branch(Ledger.new(), "other", user("")))
   expect merging(ours, branch(base, "right", renaming("b", "a>b"))) == "b=1"
-  expect merging(ours, branch(base, "right", moving("User", "Person", "a")))
+  expect merging(ours, branch(base, "right", renaming_record("User", "Person", "a")))
     .starts_with("each branch gave a record a different name\n")
 }
 
 test "renaming a new record doesn't get it out of a clash" {
   added = branch(published("id"), "r1", record("Account", "balance"))
-  theirs = branch(added, "r2", moving("Account", "Wallet", "balance"))
-  renamer = branch(published("id"), "left", moving("User", "Account", "id"))
+  theirs = branch(added, "r2", renaming_record("Account", "Wallet", "balance"))
+  renamer = branch(published("id"), "left", renaming_record("User", "Account", "id"))
   expect merging(renamer, theirs).starts_with("two records have had the name Account\n")
 
   // It's still the record that we added under that name, so their numbers collide once published.
@@ -201,7 +204,7 @@ test "a field that moves skips the numbers that the format keeps for itself" {
   var ours = branch(base, "left", user("id a"))
   _ = ours.merge(branch(base, "right", user("id b")))
   expect summary(ours) == "id=18998 a=18999 b=20000"
-  expect Ledger.from_json(ours.to_json()) == ours
+  expect reloaded(ours) == ours
 }
 
 test "two new fields with one name fail, until one is dropped" {

@@ -1,7 +1,10 @@
 // A revision moves a live, unpublished field to the number that the schema gives it.
 
 import fieldledger { Ledger, Numbering, RecordSpec }
-import ./helpers { branch, merging, moving, record, refusal, renaming, restoring, summary, user }
+import ./helpers {
+  branch, merging, record, refusal, reloaded, renaming, renaming_record, restoring, reusing,
+  summary, user,
+}
 
 // A Protocol Buffers ledger that has published id = 1, and then has these fields.
 fn draft(words: Str, revision: Str = "v2") -> Ledger {
@@ -23,7 +26,7 @@ test "a mistyped number is corrected, and leaves no trace" {
 
   expect ledger.field("User", 2000) is none
   expect ledger.field("User", 20) is some(email) and "{email.history}" == "added as email in v2"
-  expect Ledger.from_json(ledger.to_json()) == ledger
+  expect reloaded(ledger) == ledger
   expect ledger == branch(draft("id email=20"), "v3", user("id email nick"))
 }
 
@@ -129,13 +132,13 @@ test "a field may move after a restore, in a renamed record, or with a rename to
   expect changes(edit ledger, "v5", renaming("id fax=3", "fax>fax"))
     == ["User.fax = 3: moved from 2"]
 
-  expect changes(edit ledger, "v6", moving("User", "Person", "id fax=4"))
+  expect changes(edit ledger, "v6", renaming_record("User", "Person", "id fax=4"))
     == ["Person.fax = 4: moved from 3"]
 }
 
 test "a field that's replaced by one of another type is retired, and not moved" {
   var ledger = draft("id age=2")
-  expect changes(edit ledger, "v3", renaming("id age:int=3", "", reused: "age"))
+  expect changes(edit ledger, "v3", reusing("id age:int=3", "age"))
     == ["User.age = 2: retired", "User.age = 3: added"]
 }
 

@@ -2,7 +2,7 @@
 
 import fieldledger { Ledger, Numbering, Span }
 import random
-import ./helpers { branch, merging, resolved, user }
+import ./helpers { branch, merged, merging, user }
 
 fn excluding(spans: [(Int, Int)]) -> Numbering {
   Numbering { excluded: spans.map(((first, last)) => Span { first, last }) }
@@ -17,8 +17,8 @@ test "numberings that allow the same numbers merge either way round, and ours is
   )
 
   for (ours, theirs) in [(a, b), (b, a)] {
-    expect resolved(Ledger.new(ours), Ledger.new(theirs)) == Ledger.new(ours)
-    expect resolved(Ledger.new(ours), branch(Ledger.new(theirs), "v1", user("id")))
+    expect merged(Ledger.new(ours), Ledger.new(theirs)) == Ledger.new(ours)
+    expect merged(Ledger.new(ours), branch(Ledger.new(theirs), "v1", user("id")))
       == branch(Ledger.new(ours), "v1", user("id"))
   }
 }

@@ -2,33 +2,28 @@
 
 import fieldledger { Event, Ledger, Resolution }
 import random
-import ./helpers { branch, merging, published, renaming, restoring, summary, user }
+import ./helpers {
+  branch, merged_in_place, merging, published, renaming, restoring, reusing, summary, user,
+}
 
 fn without_fax(revision: Str) -> Ledger { branch(published("id fax"), revision, user("id")) }
 
-fn merged(ours: Ledger, theirs: Ledger, resolutions: [Resolution] = []) -> Ledger {
-  var ledger = copy ours
-  expect ledger.merge(theirs, resolutions).is_empty()
-  ledger
-}
-
-// Either way round, the merge leaves these fields, reads back, and can be repeated.
+// Either way round, the merge leaves these fields and moves none, even if it's repeated.
 fn expect_merge(a: Ledger, b: Ledger, fields: Str) {
   for (ours, theirs) in [(a, b), (b, a)] {
-    ledger = merged(ours, theirs)
+    ledger = merged_in_place(ours, theirs)
     expect summary(ledger) == fields
-    expect Ledger.from_json(ledger.to_json()) == ledger
-    expect merged(ledger, theirs) == ledger
+    expect merged_in_place(ledger, theirs) == ledger
   }
 }
 
 test "a restore survives a merge with a branch that also removed the field" {
   var b = without_fax("b1")
-  var a = merged(without_fax("a1"), b)
+  var a = merged_in_place(without_fax("a1"), b)
   b = branch(b, "b2", restoring("id fax", 2, "fax"), "2.0")
   expect_merge(a, b, "id=1 fax=2")
 
-  a = merged(a, b)
+  a = merged_in_place(a, b)
   expect a.number("User", "fax") == 2
   expect a.apply("a2", [user("id fax")]).is_empty()
 
@@ -40,8 +35,8 @@ test "a restore survives a merge with a branch that also removed the field" {
 test "a restore survives a branch that has no revision that we lack" {
   var c = without_fax("c1")
   a = branch(published("id fax"), each("a1", "z1"), renaming("id fx", "fax>fx"))
-  b = merged(c, a)
-  c = merged(c, branch(a, "a2", user("id")))
+  b = merged_in_place(c, a)
+  c = merged_in_place(c, branch(a, "a2", user("id")))
   c = branch(c, "c2", restoring("id fx", 2, "fx"))
   expect_merge(c, b, "id=1 fx=2")
 }
@@ -51,7 +46,7 @@ test "a restored field has the name that it was restored under" {
   b = without_fax("b1")
   expect_merge(a, b, "id=1 telefax=2")
 
-  ledger = merged(a, b)
+  ledger = merged_in_place(a, b)
   expect ledger.number("User", "fax") is none
   expect ledger.field("User", 2) is some(field)
     and "{field.history}"
@@ -60,34 +55,34 @@ test "a restored field has the name that it was restored under" {
 
 test "a restored field can't share its name with the other branch's new one" {
   a = branch(without_fax("a1"), "a2", restoring("id fax", 2, "fax"))
-  b = branch(without_fax("b1"), "b2", renaming("id fax", "", reused: "fax"))
+  b = branch(without_fax("b1"), "b2", reusing("id fax", "fax"))
   expect merging(a, b).starts_with("User: two fields claim the name fax\n")
   expect_merge(branch(a, "a3", user("id")), b, "id=1 (fax=2) fax=3")
 }
 
 test "a restored field that's then renamed takes that name, whether or not the remover follows" {
   b = branch(without_fax("b1"), "b2", restoring("id fax", 2, "fax"))
-  a = merged(without_fax("a1"), b)
+  a = merged_in_place(without_fax("a1"), b)
   rename = renaming("id fx", "fax>fx")
   renamed = branch(b, "b3", rename)
   expect_merge(a, renamed, "id=1 fx=2")
   expect_merge(branch(a, "a2", rename), renamed, "id=1 fx=2")
-  expect_merge(a, branch(merged(b, a), "b3", rename), "id=1 fx=2")
+  expect_merge(a, branch(merged_in_place(b, a), "b3", rename), "id=1 fx=2")
 
   // It doesn't if the remover has a restore of its own.
   restored = branch(without_fax("a1"), "a2", restoring("id fax", 2, "fax"))
-  expect merging(merged(restored, b), renamed)
+  expect merging(merged_in_place(restored, b), renamed)
     .starts_with("User: each branch gave a field a different name\n")
 }
 
 test "a rename wins over a name that a merge kept, though that comes later in the history" {
   restorer = branch(without_fax("a1"), "a2", restoring("id fax", 2, "fax"))
   remover = branch(branch(without_fax("b1"), "b2", restoring("id fax", 2, "fax")), "b3", user("id"))
-  keeper = merged(restorer, remover)
-  both = merged(restorer, branch(without_fax("b1"), "b2", restoring("id fax", 2, "fax")))
+  keeper = merged_in_place(restorer, remover)
+  both = merged_in_place(restorer, branch(without_fax("b1"), "b2", restoring("id fax", 2, "fax")))
   renamer = branch(both, "a3", renaming("id fx", "fax>fx"))
   expect_merge(keeper, renamer, "id=1 fx=2")
-  expect merged(keeper, renamer).field("User", 2) is some(field)
+  expect merged_in_place(keeper, renamer).field("User", 2) is some(field)
     and "{field.history}".ends_with("kept as fax in a merge, kept as fx in a merge")
 }
 
@@ -106,7 +101,9 @@ test "a restore survives a longer history, whatever its label" {
   expect_merge(a, longer, "id=1 fax=2")
 
   // What the merge recorded isn't another restore, so it doesn't beat A's next removal.
-  expect merged(merged(a, longer), branch(a, "a3", user("id"))).number("User", "fax") is none
+  expect merged_in_place(merged_in_place(a, longer), branch(a, "a3", user("id")))
+      .number("User", "fax")
+    is none
 }
 
 test "an unpublished field stays restored, even if it has to move" {
@@ -171,16 +168,22 @@ fn Branch.merge(edit self, theirs: Branch, given: [Resolution] = [], choice: Str
     (none, none) => none
   }
 
-  ledger = merged(@ledger, theirs.ledger, given)
-  expect merged(theirs.ledger, @ledger, given) == ledger
-  expect merged(theirs.ledger, ledger) == ledger and merged(ledger, theirs.ledger, given) == ledger
+  ledger = merged_in_place(@ledger, theirs.ledger, given)
+  expect_result(ledger, theirs.ledger, @ledger, given)
+  expect_result(ledger, theirs.ledger, ledger)
+  expect_result(ledger, ledger, theirs.ledger, given)
+  expect_result(ledger, ledger, theirs.ledger)
+  expect_result(ledger, ledger, @ledger)
   if is_chosen and ledger.field("User", 1) is some(field) { @renames.add(field.history.latest()) }
-  expect merged(ledger, theirs.ledger) == ledger and merged(ledger, @ledger) == ledger
-  expect Ledger.from_json(ledger.to_json()) == ledger
   @ledger = ledger
   @restores.add_all(theirs.restores)
   @renames.add_all(theirs.renames)
   expect @live_name() == name
+}
+
+fn expect_result(wanted: Ledger, ours: Ledger, theirs: Ledger, given: [Resolution] = []) {
+  var ledger = copy ours
+  expect ledger.merge(theirs, given).is_empty() and ledger == wanted
 }
 
 // With one field, the branches disagree about it far more often than in branches.tests.

@@ -2,7 +2,7 @@
 
 import fieldledger { Ledger, MergeFailed, Resolution }
 import ./helpers {
-  branch, merging, moving, published, renaming, resolved, restoring, summary, user,
+  branch, merged, merging, published, renaming, renaming_record, restoring, summary, user,
 }
 
 fn same(ours: Int, theirs: Int) -> Resolution { :same_field("User", ours, theirs) }
@@ -22,12 +22,12 @@ test "a fix that was ported by hand and released twice merges, once it's declare
   expect merging(a, b).starts_with("User: two published fields claim the number 2\n")
   expect merging(a, b, [same(2, 2)]) == "id=1 email=2"
 
-  ledger = resolved(a, b, [same(2, 2)])
+  ledger = merged(a, b, [same(2, 2)])
   expect ledger.field("User", 2)?.published_in == "2.0"
   expect history_of(ledger, 2) == "added as email in a1, added as email in b1"
-  expect resolved(ledger, b, [same(2, 2)]) == ledger
+  expect merged(ledger, b, [same(2, 2)]) == ledger
   expect merging(b, ledger) == "id=1 email=2"
-  expect resolved(b, ledger).field("User", 2)?.origin == ledger.field("User", 2)?.origin
+  expect merged(b, ledger).field("User", 2)?.origin == ledger.field("User", 2)?.origin
 }
 
 test "a declared field goes where it was published, and each move is reported" {
@@ -37,7 +37,7 @@ test "a declared field goes where it was published, and each move is reported" {
     == "id=1 phone=2 email=3 nick=4; User.email (ours) moves from 2 to 3; "
       + "User.nick (ours) moves from 3 to 4"
 
-  expect merging(resolved(a, b, [same(2, 3)]), b, [same(2, 3)]).lines() == [
+  expect merging(merged(a, b, [same(2, 3)]), b, [same(2, 3)]).lines() == [
     "can't make our 2 and their 3 one field of User: they have had no name in common",
     "  ours:   phone = 2 (string, published in 1.1): added as phone in b1",
     "  theirs: email = 3 (string, published in 1.1): added as email in b1",
@@ -88,7 +88,7 @@ test "a failure lists every bad declaration and every conflict that's left, in a
 }
 
 test "a declaration needs its record in both ledgers, under any name that it has had in ours" {
-  a = branch(adding("a1", "email"), "a2", moving("User", "Account", "id email"))
+  a = branch(adding("a1", "email"), "a2", renaming_record("User", "Account", "id email"))
   b = adding("b1", "email")
   expect merging(a, b, [same(2, 2), :same_field("Account", 2, 2)]) == "id=1 email=2"
   expect merging(b, a, [:same_field("Account", 2, 2)])
@@ -100,7 +100,7 @@ test "a declaration needs its record in both ledgers, under any name that it has
 test "a declaration of fields that are already one is harmless" {
   a = adding("a1", "email")
   b = adding("b1", "phone")
-  expect resolved(a, b, [same(1, 1)]) == resolved(a, b)
+  expect merged(a, b, [same(1, 1)]) == merged(a, b)
 }
 
 test "a declared field still contests its number with any other" {
@@ -115,41 +115,41 @@ test "a declared field still contests its number with any other" {
 
 test "declarations chain, and the field then follows any of the branches" {
   var b = adding("b1", "email", "1.1")
-  c = resolved(adding("c1", "email", "1.2"), b, [same(2, 2)])
-  var a = resolved(resolved(adding("a1", "email", "2.0"), b, [same(2, 2)]), c)
+  c = merged(adding("c1", "email", "1.2"), b, [same(2, 2)])
+  var a = merged(merged(adding("a1", "email", "2.0"), b, [same(2, 2)]), c)
   expect summary(a) == "id=1 email=2"
   expect history_of(a, 2) == "added as email in a1, added as email in b1, added as email in c1"
 
   b.apply("b2", [renaming("id mail", "email>mail")])
-  a = resolved(a, b)
+  a = merged(a, b)
   expect summary(a) == "id=1 mail=2"
 
   b.apply("b3", [user("id")])
-  expect summary(resolved(a, b)) == "id=1 (mail=2)"
+  expect summary(merged(a, b)) == "id=1 (mail=2)"
 }
 
 test "a declared field is retired or restored as one field would be" {
   a = adding("a1", "email", "2.0")
   b = branch(adding("b1", "email", "1.1"), "b2", user("id"))
-  expect summary(resolved(a, b, [same(2, 2)])) == "id=1 (email=2)"
-  expect summary(resolved(b, a, [same(2, 2)])) == "id=1 (email=2)"
+  expect summary(merged(a, b, [same(2, 2)])) == "id=1 (email=2)"
+  expect summary(merged(b, a, [same(2, 2)])) == "id=1 (email=2)"
 
   restored = branch(b, "b3", restoring("id mail", 2, "mail"))
-  expect summary(resolved(a, restored, [same(2, 2)])) == "id=1 mail=2"
+  expect summary(merged(a, restored, [same(2, 2)])) == "id=1 mail=2"
 }
 
 test "the name in common may be a former one" {
   b = branch(adding("b1", "mail"), "b2", renaming("id email", "mail>email"))
-  ledger = resolved(adding("a1", each("mail", "email")), b, [same(2, 2)])
+  ledger = merged(adding("a1", each("mail", "email")), b, [same(2, 2)])
   expect summary(ledger) == "id=1 email=2"
 }
 
 test "a remembered declaration never joins fields that the other ledger holds separately" {
   b = adding("b1", "email")
-  c = resolved(branch(b, "c1", user("id")), adding("a1", "email"))
+  c = merged(branch(b, "c1", user("id")), adding("a1", "email"))
   expect summary(c) == "id=1 (email=2) email=3"
 
-  a = resolved(adding("a1", "email"), b, [same(2, 2)])
+  a = merged(adding("a1", "email"), b, [same(2, 2)])
   histories: List<Str> = [
     "  apart: email = 2 (string, unpublished): added as email in b1, retired in c1",
     "  apart: email = 3 (string, unpublished): added as email in a1",
@@ -164,7 +164,7 @@ test "a remembered declaration never joins fields that the other ledger holds se
 
 test "nor does a new declaration, or two of them together" {
   b = adding("b1", "email")
-  c = resolved(branch(b, "c1", user("id")), adding("a1", "email"))
+  c = merged(branch(b, "c1", user("id")), adding("a1", "email"))
   histories: List<Str> = [
     "  email = 2 (string, unpublished): added as email in b1, retired in c1",
     "  email = 3 (string, unpublished): added as email in a1",

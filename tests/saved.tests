@@ -1,5 +1,8 @@
 import fieldledger { Damaged, FieldSpec, Ledger, Numbering, RecordSpec, Source, Span }
-import ./helpers { branch, moving, published, record, refusal, renaming, restoring, summary, user }
+import ./helpers {
+  branch, compact, published, record, refusal, reloaded, renaming, renaming_record, restoring,
+  reusing, summary, user,
+}
 
 // Files that were saved have to stay readable, so this text shouldn't change.
 const sample = """
@@ -27,7 +30,7 @@ test "the saved format stays as it is" {
   checked = with_checksum(sample, "90e90336884570f1")
   expect Ledger.from_json(checked) == ledger
   expect Ledger.from_json(ledger.to_json().replace("\n", "\r\n")) == ledger
-  expect ledger.to_json().words().list().join("") == checked.words().list().join("")
+  expect compact(ledger.to_json()) == compact(checked)
 }
 
 // The checksum is of the JSON that we'd write, so a change in how that's escaped would lock users
@@ -64,8 +67,8 @@ test "a field that was saved as retired stays so, until it's restored again" {
 }
 
 test "a ledger reads back, with its records' old names" {
-  ledger = branch(published("id fax"), "v2", moving("User", "Account", "id \"é\\"))
-  loaded = Ledger.from_json(ledger.to_json())
+  ledger = branch(published("id fax"), "v2", renaming_record("User", "Account", "id \"é\\"))
+  loaded = reloaded(ledger)
   expect loaded == ledger and loaded.number("User", "id") == 1
 }
 
@@ -73,7 +76,7 @@ test "any text and any number read back" (name: Text, type_name: Text, label: Te
   var ledger = Ledger.new(Numbering { first: Int.min_value() })
   ledger.apply(label, [RecordSpec { name, fields: [FieldSpec { name, type_name, number }] }])
   ledger.publish(label)
-  loaded = Ledger.from_json(ledger.to_json())
+  loaded = reloaded(ledger)
   expect loaded == ledger and loaded.number(name, name) == number
   expect loaded.field(name, number)?.published_in == label
 }
@@ -146,7 +149,7 @@ test "a member that's given twice is refused" {
 
 test "a twin is refused, whatever repeats the file has" {
   ledger = Ledger.from_json(sample.replace(`"repeat":0`, "\"repeat\":{each(0, 1, 2)}"))
-  expect refusal(ledger, [renaming("mail email", "", reused: "email")], "v1")
+  expect refusal(ledger, [reusing("mail email", "email")], "v1")
     .contains("so use another label: mail = 1 ")
 }
 
@@ -167,8 +170,7 @@ test "the saved form of a field with two additions stays as it is" {
   ledger = Ledger.from_json(declared)
   expect ledger.field("User", 1)?.origin.others
     == [Source { revision: "b1", name: "mail", repeat: 0 }]
-  expect ledger.to_json().words().list().join("")
-    == with_checksum(declared, "f06bcb17063d53bd").words().list().join("")
+  expect compact(ledger.to_json()) == compact(with_checksum(declared, "f06bcb17063d53bd"))
 }
 
 test "a field's additions have to be those that were declared the same" {
@@ -184,7 +186,7 @@ test "an addition that was declared the same can't be another field too" {
 }
 
 test "a new field isn't taken for an addition that was declared the same as an old one" {
-  wanted = renaming("email fax mail", "", reused: "mail")
+  wanted = reusing("email fax mail", "mail")
   expect refusal(Ledger.from_json(declared), [wanted], "b1")
     .contains("so use another label: email = 1 ")
 }

@@ -2,7 +2,7 @@
 
 import fieldledger { Ledger }
 import ./helpers {
-  branch, merging, published, refusal, renaming, resolved, restoring, summary, user,
+  branch, merged, merging, published, refusal, renaming, restoring, reusing, summary, user,
 }
 
 fn without_draft() -> Ledger {
@@ -10,18 +10,18 @@ fn without_draft() -> Ledger {
 }
 
 test "a field can't be added again with the label, name and type of a discarded draft" {
-  expect refusal(without_draft(), [renaming("id email", "", reused: "email")], "feat")
+  expect refusal(without_draft(), [reusing("id email", "email")], "feat")
     == "User: email was already added under this label with this type, so use another label: "
       + "email = 2 (string, unpublished): added as email in feat, retired in feat"
 }
 
 test "under that label, the draft may be restored, or its name reused for another type" {
-  wanted = each(restoring("id email", 2, "email"), renaming("id email:int32", "", reused: "email"))
+  wanted = each(restoring("id email", 2, "email"), reusing("id email:int32", "email"))
   expect refusal(without_draft(), [wanted], "feat") == "accepted"
 }
 
 test "under another label, it's added and merges with its backport" {
-  a = branch(without_draft(), "feat-2", renaming("id email", "", reused: "email"), "2.0")
+  a = branch(without_draft(), "feat-2", reusing("id email", "email"), "2.0")
   b = branch(published("id"), "feat-2", user("id email=3"), "1.1")
   expect merging(a, b) == "id=1 (email=2) email=3"
   expect merging(b, a) == "id=1 (email=2) email=3"
@@ -51,8 +51,8 @@ const saved_twins = """
 test "saved twins still load, revise and merge, and a backport is taken for the first" {
   ledger = Ledger.from_json(saved_twins)
   renamed = branch(ledger, "feat", renaming("id mail pin", "email>mail"))
-  expect summary(resolved(ledger, renamed)) == "id=1 (email=2) mail=3 pin=4"
-  expect refusal(renamed, [renaming("id mail email", "", reused: "email")], "feat")
+  expect summary(merged(ledger, renamed)) == "id=1 (email=2) mail=3 pin=4"
+  expect refusal(renamed, [reusing("id mail email", "email")], "feat")
     .contains("so use another label: mail = 3 ")
 
   expect merging(ledger, branch(published("id"), "feat", user("id email=3")))
