@@ -13,6 +13,25 @@ fn schema(records: Int, prefixes: [Str]) -> List<RecordSpec> {
   })
 }
 
+// A ledger with one record, whose fields aren't published.
+fn drafts(take numbering: Numbering = Numbering {}) -> Ledger {
+  var ledger = Ledger.new(numbering)
+  ledger.apply("v1", schema(1, ["old"]))
+  ledger
+}
+
+// Each of those fields takes the next one's number, and a new field takes the first.
+fn shifted_schema() -> List<RecordSpec> {
+  var shifted = schema(1, ["old"])
+  for at, edit entry in shifted[0].fields { entry.number = at + 2 }
+  shifted[0].fields.push(FieldSpec { name: "first", type_name: "string", number: 1 })
+  shifted
+}
+
+fn check_reads_back(ledger: Ledger) {
+  if Ledger.from_json(ledger.to_json()) != ledger { panic("the ledger didn't read back") }
+}
+
 fn run(records: Int) {
   started = Clock.monotonic()
   var ours = Ledger.new()
@@ -29,15 +48,14 @@ fn run(records: Int) {
   theirs.apply("right", schema(records, ["old", "right"]))
   if ours.merge(theirs).size != total { panic("the renumberings are wrong") }
   if ours.number("Record0", "new0") != 1 { panic("a renamed field lost its number") }
-  if Ledger.from_json(ours.to_json()) != ours { panic("the ledger didn't read back") }
+  check_reads_back(ours)
   Console.print("{records.with_noun("record", "records")}: {Clock.monotonic() - started}")
 }
 
 // One branch restores every field, while the other renames and then removes them.
 fn run_restores() {
   started = Clock.monotonic()
-  var ours = Ledger.new()
-  ours.apply("v1", schema(1, ["old"]))
+  var ours = drafts()
   ours.publish("1.0")
 
   var theirs = copy ours
@@ -51,24 +69,21 @@ fn run_restores() {
   theirs.apply("r2", [])
   if not ours.merge(theirs).is_empty() { panic("a restored field moved") }
   if not ours.apply("l3", [whole]).is_empty() { panic("a restored field was changed") }
-  if Ledger.from_json(ours.to_json()) != ours { panic("the ledger didn't read back") }
+  check_reads_back(ours)
   Console.print("restores: {Clock.monotonic() - started}")
 }
 
-// Every field takes the next one's number, and a new field takes the first. A merge with the
-// published original then moves them all back.
+// A revision moves every field, and a merge with the published original then moves them all back.
 fn run_moves() {
   started = Clock.monotonic()
-  var ours = Ledger.new(), wanted = schema(1, ["old"])[0]
-  ours.apply("v1", [wanted])
+  var ours = drafts()
   var theirs = copy ours
   theirs.publish("1.0")
 
-  for at, edit entry in wanted.fields { entry.number = at + 2 }
-  wanted.fields.push(FieldSpec { name: "first", type_name: "string", number: 1 })
-  moves = ours.apply("v2", [wanted]).count(change => change.moved_from == change.field.number - 1)
+  moves =
+    ours.apply("v2", shifted_schema()).count(change => change.moved_from == change.field.number - 1)
   if moves != total { panic("the moves are wrong") }
-  if Ledger.from_json(ours.to_json()) != ours { panic("the ledger didn't read back") }
+  check_reads_back(ours)
   if ours.merge(theirs).size != total + 1 { panic("the renumberings are wrong") }
   Console.print("moves: {Clock.monotonic() - started}")
 }
@@ -76,12 +91,9 @@ fn run_moves() {
 // Their new field has our first one's number, and each of ours is in the way of the one before.
 fn run_chain() {
   started = Clock.monotonic()
-  var ours = Ledger.new(Numbering { last: total + 1 }), wanted = schema(1, ["old"])[0]
-  ours.apply("v1", [wanted])
+  var ours = drafts(Numbering { last: total + 1 })
   var theirs = copy ours
-  for at, edit entry in wanted.fields { entry.number = at + 2 }
-  wanted.fields.push(FieldSpec { name: "first", type_name: "string", number: 1 })
-  theirs.apply("v2", [wanted])
+  theirs.apply("v2", shifted_schema())
   if ours.merge(theirs).size != total or ours != theirs { panic("the chain didn't move") }
   Console.print("a chain: {Clock.monotonic() - started}")
 }

@@ -15,7 +15,7 @@ data Branch {
   ledger: Ledger,
   allowed: List<Int>,
   known: List<KnownRecord> = [],
-  is_crowded: Bool = false,
+  has_few_names: Bool = false,
 }
 
 const record_names: List<Text> = ["P", "Q", "R", "S", "T"]
@@ -81,12 +81,12 @@ test "branches agree with the model, whatever they do" (
 test "branches agree with the model, whatever resolutions they give" (
   seed: u64,
   has_one_label: Bool,
-  is_crowded: Bool,
+  has_few_names: Bool,
   has_twins: Bool,
 ) {
-  var rng = random.new(seed), base = Branch { ..Branch.new(false), is_crowded }
-  usable = record_names.first_items(if is_crowded { 1 } else { 3 })
-  if not is_crowded { base.revise(edit rng, "first", usable) }
+  var rng = random.new(seed), base = Branch { ..Branch.new(false), has_few_names }
+  usable = record_names.first_items(if has_few_names { 1 } else { 3 })
+  if not has_few_names { base.revise(edit rng, "first", usable) }
   var branches = List.filled(4, base)
   if has_twins { branches[0].load_twins() }
   for turn in 0..60 {
@@ -110,7 +110,7 @@ test "branches agree with the model, if an old copy of one is published" (
   has_few_labels: Bool,
 ) {
   var rng = random.new(seed)
-  var branches = List.filled(3, Branch { ..Branch.new(false), is_crowded: true })
+  var branches = List.filled(3, Branch { ..Branch.new(false), has_few_names: true })
   var releases = List<Branch>()
   for turn in 0..30 {
     other = copy branches[rng.below(3)]
@@ -228,7 +228,7 @@ fn Branch.revise(edit self, edit rng: random.Rng, revision: Str, usable: [Text])
       may_rename = false
     }
 
-    revised = known.revise(edit rng, revision, @allowed, @is_crowded)
+    revised = known.revise(edit rng, revision, @allowed, @has_few_names)
     schema.push(RecordSpec { ..revised.wanted, renamed_from })
     problems.extend(revised.problems.map(problem => "{known.name}: {problem}"))
   }
@@ -362,7 +362,7 @@ fn Branch.conflicts_with(self, theirs: Branch, given: [Resolution] = []) -> List
 }
 
 // The records that have no conflict, but in which a merge runs out of numbers.
-fn Branch.crowded(self, theirs: Branch, given: [Resolution]) -> List<Text> {
+fn Branch.records_out_of_numbers(self, theirs: Branch, given: [Resolution]) -> List<Text> {
   @pairs(theirs, given).filter_map(pair => {
     joined = join(pair.ours, pair.theirs)
     if pair.is_tangled or not joined.conflicts.is_empty() { return none }
@@ -376,14 +376,14 @@ fn Branch.merge(edit self, theirs: Branch, given: [Resolution] = []) {
   conflicts = ours.conflicts_with(theirs, given)
   moves = @ledger.merge(theirs.ledger, given) catch failure {
     expect @ledger == ours.ledger and not failure.conflicts.is_empty()
-    var found = List<Text>(), crowded = List<Text>()
+    var found = List<Text>(), ran_out = List<Text>()
     for conflict in failure.conflicts {
       for field in fields_of(conflict) {
         expect not field.is_published() or ours.has_released(field) or theirs.has_released(field)
       }
 
       if conflict is :out_of_numbers(record, _) {
-        crowded.push(record)
+        ran_out.push(record)
       } else if conflict is :held_apart(record, side, first, second, joined) {
         (holder, joiner) = if side == :ours { (ours, theirs) } else { (theirs, ours) }
         key = (ours.known.first_where(known => known.name == record) else panic("no record")).key
@@ -400,7 +400,7 @@ fn Branch.merge(edit self, theirs: Branch, given: [Resolution] = []) {
     }
 
     expect found.sorted() == conflicts.sorted()
-    expect crowded.sorted() == ours.crowded(theirs, given).sorted()
+    expect ran_out.sorted() == ours.records_out_of_numbers(theirs, given).sorted()
     return
   }
 

@@ -92,17 +92,17 @@ const types: List<Text> = ["int", "string"]
 pub data Revised { wanted: RecordSpec, problems: List<Text> = [] }
 
 // Decides what becomes of each field, and words that as a schema with its declarations. If it
-// `is_crowded`, there are just two names and one type, and fields change more often.
+// `has_few_names`, there are just two names and one type, and fields change more often.
 pub fn KnownRecord.revise(
   edit self,
   edit rng: random.Rng,
   revision: Str,
   allowed: [Int],
-  is_crowded: Bool,
+  has_few_names: Bool,
 ) -> Revised {
   before = copy self
   var revised = Revised { wanted: RecordSpec { name: @name, fields: [] } }
-  var free = @change_fields(edit rng, revision, edit revised.wanted, is_crowded)
+  var free = @change_fields(edit rng, revision, edit revised.wanted, has_few_names)
   for known in @fields {
     name = known.name else continue
 
@@ -120,7 +120,7 @@ pub fn KnownRecord.revise(
   var added = List<FieldSpec>()
   for _ in 0..rng.below(3) {
     name = free.pop() else break
-    type_name = types[rng.below(if is_crowded { 1 } else { 2 })]
+    type_name = types[rng.below(if has_few_names { 1 } else { 2 })]
 
     // A schema has no way to drop a field and add its double at once.
     if before.fields.any(was => {
@@ -164,13 +164,13 @@ fn KnownRecord.change_fields(
   edit rng: random.Rng,
   revision: Str,
   edit wanted: RecordSpec,
-  is_crowded: Bool,
+  has_few_names: Bool,
 ) -> List<Text> {
   var chosen = List<Int>()
-  usable = names.first_items(if is_crowded { 2 } else { names.size })
+  usable = names.first_items(if has_few_names { 2 } else { names.size })
   var free = usable.filter(name => not @fields.any(known => known.name == name))
   for at, known in @fields {
-    if rng.below(if is_crowded { 3 } else { 6 }) != 0 { continue }
+    if rng.below(if has_few_names { 3 } else { 6 }) != 0 { continue }
     if known.name is some(name) { free.push(name) }
     chosen.push(at)
   }
