@@ -76,7 +76,7 @@ test "any revision that's applied again is refused, or else changes nothing" {
   }
 }
 
-test "nor does one change unpublished fields again, whatever numbers it gives" {
+test "a revision that's applied again changes no unpublished field, whatever numbers it gives" {
   set_time_limit(120s)
   fates = [any_fate(), any_fate(), any_fate(), any_fate()]
   if names.any(name => fates.count(fate => fate == name) > 1) { return }

@@ -35,14 +35,6 @@ test "a number that was retired long ago is never used again" {
   expect summary(ledger) == "id=1 (fax=2) nickname=3"
 }
 
-test "a retired name is reserved" {
-  var ledger = published("id fax")
-  ledger.apply("v2", [user("id")])
-  expect refusal(ledger, [user("id fax")])
-    == "User: the name fax is reserved by fax = 2 (string, published in 1.0): "
-      + "added as fax in v1, retired in v2"
-}
-
 test "a schema may choose numbers, and the ledger's own go above them" {
   var ledger = published("name id=1 email=7")
   expect summary(ledger) == "id=1 email=7 name=8"

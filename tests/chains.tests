@@ -47,6 +47,20 @@ test "a field of ours that gives way to a published one starts a chain too" {
   expect summary(merged(ours, theirs)) == "p=1 f=2 g=3"
 }
 
+test "a field of ours doesn't make room for one that we've already given a number" {
+  ours = branch(Ledger.new(), "fix", user("f=1 g=3"))
+  theirs = branch(Ledger.new(), "fix", user("g=1 f=2"))
+  expect merging(ours, theirs)
+    == "f=1 g=3; User.g (theirs) moves from 1 to 3; User.f (theirs) moves from 2 to 1"
+}
+
+test "a field of ours doesn't make room by pushing out one that only we have" {
+  ours = branch(Ledger.new(), "fix", user("f=1 g=2"))
+  theirs = branch(Ledger.new(), "fix", user("h=1 f=2"))
+  expect merging(ours, theirs)
+    == "f=1 g=2 h=3; User.h (theirs) moves from 1 to 3; User.f (theirs) moves from 2 to 1"
+}
+
 test "numbers still differ if each branch merges an older copy of the other" {
   a = branch(Ledger.new(), "a1", user("email"))
   b = branch(Ledger.new(), "b1", user("phone"))

@@ -1,7 +1,7 @@
 // What a merge of the text, or a slip in an editor, can do to a saved ledger.
 
-import fieldledger { Ledger, Numbering, Span }
-import ./helpers { branch, user }
+import fieldledger { Damaged, Ledger, Numbering, Span }
+import ./helpers { branch, published, user }
 
 fn lines_of(ledger: Ledger) -> List<Text> { ledger.to_json().lines().map(line => "{line}") }
 
@@ -27,4 +27,20 @@ test "lines that are lost, or taken from another branch, never make a ledger tha
     loaded = Ledger.from_json(edited.join("\n")) catch _ { continue }
     expect loaded == ours or loaded == theirs
   }
+}
+
+// Git merges these two files without a conflict. It puts the line that the release added to field 2
+// in the trunk's field 2, which is another field.
+test "a file that git merged as text is refused" {
+  feature = branch(published("id"), "add-avatar", user("id avatar"))
+  var trunk = branch(published("id"), "add-phone", user("id phone")), release = copy feature
+  _ = trunk.merge(feature)
+  release.publish("beta")
+
+  added =
+    release.to_json().lines().first_where(line => line.contains("beta")) else panic("no release")
+  var lines = trunk.to_json().lines().map(line => "{line}")
+  at = lines.find_where(line => line.contains(`"number": 2`)) else panic("no field 2")
+  lines.insert(at + 3, added)
+  expect Ledger.from_json(lines.join("\n")) fails Damaged { .. }
 }

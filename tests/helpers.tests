@@ -107,6 +107,15 @@ pub fn merged_in_place(ours: Ledger, theirs: Ledger, resolutions: [Resolution] =
   ledger
 }
 
+// Either way round, the merge leaves these fields and moves none, even if it's repeated.
+pub fn expect_merge(a: Ledger, b: Ledger, fields: Str) {
+  for (ours, theirs) in [(a, b), (b, a)] {
+    ledger = merged_in_place(ours, theirs)
+    expect summary(ledger) == fields
+    expect merged_in_place(ledger, theirs) == ledger
+  }
+}
+
 pub fn reloaded(ledger: Ledger) -> Ledger { Ledger.from_json(ledger.to_json()) }
 
 // The text without its white space.

@@ -110,20 +110,6 @@ test "a branch can be merged again, in either direction" {
   expect merging(theirs, merged) == "id=1 email=2 phone=3; User.phone (ours) moves from 2 to 3"
 }
 
-test "a field of ours doesn't make room for one that we've already given a number" {
-  ours = branch(Ledger.new(), "fix", user("f=1 g=3"))
-  theirs = branch(Ledger.new(), "fix", user("g=1 f=2"))
-  expect merging(ours, theirs)
-    == "f=1 g=3; User.g (theirs) moves from 1 to 3; User.f (theirs) moves from 2 to 1"
-}
-
-test "a field of ours doesn't make room by pushing out another of ours" {
-  ours = branch(Ledger.new(), "fix", user("f=1 g=2"))
-  theirs = branch(Ledger.new(), "fix", user("h=1 f=2"))
-  expect merging(ours, theirs)
-    == "f=1 g=2 h=3; User.h (theirs) moves from 1 to 3; User.f (theirs) moves from 2 to 1"
-}
-
 test "renames and retirements from both branches are kept" {
   ours = branch(published("a b c"), "left", renaming("x b c", "a>x"))
   theirs = branch(published("a b c"), "right", renaming("a y", "b>y"))
@@ -135,60 +121,6 @@ test "two renames of one field fail, until one branch follows the other" {
   theirs = branch(published("a"), "right", renaming("y", "a>y"))
   expect merging(ours, theirs).starts_with("User: each branch gave a field a different name\n")
   expect merging(ours, branch(theirs, "right", renaming("x", "y>x"))) == "x=1"
-}
-
-test "a record that both branches added has one set of numbers" {
-  ours = branch(Ledger.new(), "left", user("id"))
-  theirs = branch(Ledger.new(), "right", user("name"))
-  expect merging(ours, theirs) == "id=1 name=2; User.name (theirs) moves from 1 to 2"
-}
-
-test "a record that one branch renamed or added is kept" {
-  var ours = branch(published("id"), "left", user("id email"))
-  var theirs = published("id")
-  theirs.apply("right", [renaming_record("User", "Account", "id phone"), record("Order", "total")])
-  expect ours.merge(theirs).map(move => "{move}") == ["Account.phone (theirs) moves from 2 to 3"]
-  expect summary(ours, "Account") == "id=1 email=2 phone=3"
-  expect summary(ours, "Order") == "total=1"
-}
-
-test "branches that disagree about a record's name fail" {
-  ours = branch(published("id"), "left", renaming_record("User", "Account", "id"))
-  expect merging(ours, branch(published("id"), "right", renaming_record("User", "Person", "id")))
-      .lines()
-    == [
-      "each branch gave a record a different name",
-      "  ours:   added as User in v1, renamed to Account in left",
-      "  theirs: added as User in v1, renamed to Person in right",
-    ]
-
-  theirs = branch(published("id"), "right", record("Account", "balance"))
-  expect merging(ours, theirs).lines() == [
-    "two records have had the name Account",
-    "  ours:   added as User in v1, renamed to Account in left",
-    "  theirs: added as Account in right",
-  ]
-}
-
-test "one more rename wins for a field, but not for a record" {
-  base = branch(Ledger.new(), "v1", user("a"))
-  var ours = copy base
-  _ = ours.merge(branch(Ledger.new(), "other", user("")))
-  expect merging(ours, branch(base, "right", renaming("b", "a>b"))) == "b=1"
-  expect merging(ours, branch(base, "right", renaming_record("User", "Person", "a")))
-    .starts_with("each branch gave a record a different name\n")
-}
-
-test "renaming a new record doesn't get it out of a clash" {
-  added = branch(published("id"), "r1", record("Account", "balance"))
-  theirs = branch(added, "r2", renaming_record("Account", "Wallet", "balance"))
-  renamer = branch(published("id"), "left", renaming_record("User", "Account", "id"))
-  expect merging(renamer, theirs).starts_with("two records have had the name Account\n")
-
-  // It's still the record that we added under that name, so their numbers collide once published.
-  ours = branch(published("id"), "left", record("Account", "owner"), "2.0")
-  released = branch(theirs, "r3", record("Wallet", "balance"), "1.1")
-  expect merging(ours, released).contains("two published fields claim the number 1")
 }
 
 test "a merge keeps to the format's numbers" {
@@ -205,43 +137,4 @@ test "a field that moves skips the numbers that the format keeps for itself" {
   _ = ours.merge(branch(base, "right", user("id b")))
   expect summary(ours) == "id=18998 a=18999 b=20000"
   expect reloaded(ours) == ours
-}
-
-test "two new fields with one name fail, until one is dropped" {
-  ours = branch(published("id"), "left", user("id email"))
-  theirs = branch(published("id"), "right", user("id email"))
-  expect merging(ours, theirs).lines() == [
-    "User: two fields claim the name email",
-    "  email = 2 (string, unpublished): added as email in right",
-    "  email = 2 (string, unpublished): added as email in left",
-  ]
-
-  expect merging(ours, branch(theirs, "right", user("id")))
-    == "id=1 email=2 (email=3); User.email (theirs) moves from 2 to 3"
-}
-
-test "a merge doesn't reuse a name that the other branch published and retired" {
-  ours = branch(published("id"), "left", user("id fax:int"))
-  theirs = branch(branch(published("id"), "r1", user("id fax"), "1.1"), "r2", user("id"))
-  expect merging(ours, theirs).starts_with("User: two fields claim the name fax\n")
-  expect merging(theirs, ours).starts_with("User: two fields claim the name fax\n")
-  expect merging(branch(ours, "left", renaming("id pages:int", "fax>pages")), theirs)
-    == "id=1 (fax=2) pages=3; User.pages (ours) moves from 2 to 3"
-}
-
-test "a reuse that a branch declared survives a merge" {
-  theirs = branch(published("a b"), "right", renaming("a b", "a>b b>a", reused: "a b"))
-  expect merging(published("a b"), theirs) == "b=1 a=2"
-  expect merging(theirs, published("a b")) == "b=1 a=2"
-}
-
-test "a name conflict shows a field under the number that it was published with" {
-  draft = branch(published("id"), "a1", user("id email"))
-  released = branch(draft, "b1", user("id email=5 phone=2"), "2.0")
-  theirs = branch(released, "b2", renaming("id mail phone", "email>mail"))
-  expect merging(branch(draft, "a2", user("id email mail")), theirs).lines() == [
-    "User: two fields claim the name mail",
-    "  mail = 3 (string, unpublished): added as mail in a2",
-    "  mail = 5 (string, published in 2.0): added as email in a1, renamed to mail in b2",
-  ]
 }

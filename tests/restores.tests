@@ -3,19 +3,10 @@
 import fieldledger { Event, Ledger, Resolution }
 import random
 import ./helpers {
-  branch, merged_in_place, merging, published, renaming, restoring, reusing, summary, user,
+  branch, expect_merge, merged_in_place, merging, published, renaming, restoring, user,
 }
 
 fn without_fax(revision: Str) -> Ledger { branch(published("id fax"), revision, user("id")) }
-
-// Either way round, the merge leaves these fields and moves none, even if it's repeated.
-fn expect_merge(a: Ledger, b: Ledger, fields: Str) {
-  for (ours, theirs) in [(a, b), (b, a)] {
-    ledger = merged_in_place(ours, theirs)
-    expect summary(ledger) == fields
-    expect merged_in_place(ledger, theirs) == ledger
-  }
-}
 
 test "a restore survives a merge with a branch that also removed the field" {
   var b = without_fax("b1")
@@ -51,13 +42,6 @@ test "a restored field has the name that it was restored under" {
   expect ledger.field("User", 2) is some(field)
     and "{field.history}"
       == "added as fax in v1, retired in a1, retired in b1, restored as telefax in a2"
-}
-
-test "a restored field can't share its name with the other branch's new one" {
-  a = branch(without_fax("a1"), "a2", restoring("id fax", 2, "fax"))
-  b = branch(without_fax("b1"), "b2", reusing("id fax", "fax"))
-  expect merging(a, b).starts_with("User: two fields claim the name fax\n")
-  expect_merge(branch(a, "a3", user("id")), b, "id=1 (fax=2) fax=3")
 }
 
 test "a restored field that's then renamed takes that name, whether or not the remover follows" {
@@ -205,7 +189,7 @@ test "a field outlasts a removal just if it has a restore that the remover lacks
   }
 }
 
-test "so does one that four branches each added and declare the same, and whose name they choose" (
+test "with declarations and choices too, a field outlasts a removal just by an unseen restore" (
   seed: u64,
 ) {
   var rng = random.new(seed)

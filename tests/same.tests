@@ -162,7 +162,7 @@ test "a remembered declaration never joins fields that the other ledger holds se
     == ["User: our ledger holds two fields separately that were declared the same"] + histories
 }
 
-test "nor does a new declaration, or two of them together" {
+test "no new declaration, or pair of them, joins fields that a ledger holds separately" {
   b = adding("b1", "email")
   c = merged(branch(b, "c1", user("id")), adding("a1", "email"))
   histories: List<Str> = [

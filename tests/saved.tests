@@ -1,20 +1,9 @@
 import fieldledger { Damaged, FieldSpec, Ledger, Numbering, RecordSpec, Source, Span }
 import ./helpers {
-  branch, compact, published, record, refusal, reloaded, renaming, renaming_record, restoring,
-  reusing, summary, user,
+  branch, compact, merged, published, record, reloaded, renaming, renaming_record, restoring,
+  summary, user,
 }
-
-// Files that were saved have to stay readable, so this text shouldn't change.
-const sample = """
-  \{"format":1,"numbering":\{"first":1,"last":99,"excluded":[\{"first":2,"last":9}]},"records":[
-    \{"history":[\{"step":0,"revision":"v1","action":"added","name":"User"}],"fields":[
-      \{"number":1,"type":"string","repeat":0,"published_in":"1.0","history":[
-        \{"step":0,"revision":"v1","action":"added","name":"email"},
-        \{"step":1,"revision":"v2","action":"renamed","name":"mail"}]},
-      \{"number":10,"type":"string","repeat":0,"history":[
-        \{"step":0,"revision":"v2","action":"added","name":"phone"}]}]},
-    \{"history":[\{"step":0,"revision":"v2","action":"added","name":"Zone"}],"fields":[]}]}
-  """
+import ./samples { own_age, reused_age, saved_same, saved_sample, with_age, without_age }
 
 fn with_checksum(text: Str, checksum: Str) -> Text {
   text.replace(`"format":1`, "\"format\":2,\"checksum\":\"{checksum}\"")
@@ -25,9 +14,9 @@ test "the saved format stays as it is" {
   ledger.apply("v1", [user("email")])
   ledger.publish("1.0")
   ledger.apply("v2", [record("Zone", ""), renaming("phone mail", "email>mail")])
-  expect Ledger.from_json(sample) == ledger
+  expect Ledger.from_json(saved_sample) == ledger
 
-  checked = with_checksum(sample, "90e90336884570f1")
+  checked = with_checksum(saved_sample, "90e90336884570f1")
   expect Ledger.from_json(checked) == ledger
   expect Ledger.from_json(ledger.to_json().replace("\n", "\r\n")) == ledger
   expect compact(ledger.to_json()) == compact(checked)
@@ -36,7 +25,7 @@ test "the saved format stays as it is" {
 // The checksum is of the JSON that we'd write, so a change in how that's escaped would lock users
 // out of their files.
 test "the checksum of a name that needs escaping stays as it is" {
-  text = sample.replace("Zone", `é\"\\/<\n\u0001😀`)
+  text = saved_sample.replace("Zone", `é\"\\/<\n\u0001😀`)
   expect Ledger.from_json(with_checksum(text, "97b3197ecb1d3242")) == Ledger.from_json(text)
 }
 
@@ -89,7 +78,7 @@ test "equal ledgers have the same text, in whatever order they were built" {
 }
 
 fn damage(from: Str, to: Str) -> Text {
-  _ = Ledger.from_json(sample.replace(from, to)) catch damaged { return damaged.reason }
+  _ = Ledger.from_json(saved_sample.replace(from, to)) catch damaged { return damaged.reason }
   "accepted"
 }
 
@@ -133,8 +122,8 @@ test "a field's history that no branch could have made is refused" {
 }
 
 test "text that isn't a whole ledger is refused" {
-  expect Ledger.from_json(each("", "\{}", "<<<<<<< HEAD\n" + sample)) fails Damaged { .. }
-  expect Ledger.from_json(sample.replace(`"format":1`, `"format":3`)) fails damaged
+  expect Ledger.from_json(each("", "\{}", "<<<<<<< HEAD\n" + saved_sample)) fails Damaged { .. }
+  expect Ledger.from_json(saved_sample.replace(`"format":1`, `"format":3`)) fails damaged
     and "{damaged}" == "the ledger is damaged: its format is 3, and not 1 or 2"
   expect damage("published_in", "publishd_in").contains("publishd_in")
   expect damage(`,"fields":[]`, "").contains("fields")
@@ -147,62 +136,66 @@ test "a member that's given twice is refused" {
     .contains("published_in")
 }
 
-test "a twin is refused, whatever repeats the file has" {
-  ledger = Ledger.from_json(sample.replace(`"repeat":0`, "\"repeat\":{each(0, 1, 2)}"))
-  expect refusal(ledger, [reusing("mail email", "email")], "v1")
-    .contains("so use another label: mail = 1 ")
-}
-
-// A field that two branches added, and that a merge was told is one.
-const declared = """
-  \{"format":1,"numbering":\{"first":1,"last":99,"excluded":[]},"records":[
-    \{"history":[\{"step":0,"revision":"v1","action":"added","name":"User"}],"fields":[
-      \{"number":1,"type":"string","repeat":0,
-        "same_as":[\{"revision":"b1","name":"mail","repeat":0}],"history":[
-        \{"step":0,"revision":"a1","action":"added","name":"email"},
-        \{"step":0,"revision":"b1","action":"added","name":"mail"},
-        \{"step":1,"revision":"b2","action":"renamed","name":"email"}]},
-      \{"number":2,"type":"string","repeat":0,"history":[
-        \{"step":0,"revision":"b1","action":"added","name":"fax"}]}]}]}
-  """
-
 test "the saved form of a field with two additions stays as it is" {
-  ledger = Ledger.from_json(declared)
+  ledger = Ledger.from_json(saved_same)
   expect ledger.field("User", 1)?.origin.others
     == [Source { revision: "b1", name: "mail", repeat: 0 }]
-  expect compact(ledger.to_json()) == compact(with_checksum(declared, "f06bcb17063d53bd"))
+  expect compact(ledger.to_json()) == compact(with_checksum(saved_same, "f06bcb17063d53bd"))
 }
 
 test "a field's additions have to be those that were declared the same" {
   source = `{"revision":"b1","name":"mail","repeat":0}`
   wrong = each("", source.replace("b1", "c1"), source.replace("mail", "email"), "{source},{source}")
-  expect Ledger.from_json(declared.replace(source, wrong)) fails damaged
+  expect Ledger.from_json(saved_same.replace(source, wrong)) fails damaged
     and damaged.reason == "field 1 of User has a broken history"
 }
 
 test "an addition that was declared the same can't be another field too" {
-  expect Ledger.from_json(declared.replace("fax", "mail")) fails damaged
+  expect Ledger.from_json(saved_same.replace("fax", "mail")) fails damaged
     and damaged.reason == "field 2 of User has another number too"
 }
 
-test "a new field isn't taken for an addition that was declared the same as an old one" {
-  wanted = reusing("email fax mail", "mail")
-  expect refusal(Ledger.from_json(declared), [wanted], "b1")
-    .contains("so use another label: email = 1 ")
+// An earlier version wrote this, once `own_age()` had merged `without_age()`.
+const saved_earlier = """
+  \{"format":2,"checksum":"659f526b55b54e8c",
+  "numbering":\{"first":1,"last":9223372036854775807,"excluded":[]},"records":[
+    \{"history":[\{"step":0,"revision":"v1","action":"added","name":"User"}],"fields":[
+      \{"number":1,"type":"string","repeat":0,"published_in":"1.0","history":[
+        \{"step":0,"revision":"v1","action":"added","name":"id"}]},
+      \{"number":2,"type":"string","repeat":0,"history":[
+        \{"step":0,"revision":"a1","action":"added","name":"age"}]},
+      \{"number":3,"type":"int32","repeat":0,"history":[
+        \{"step":0,"revision":"c1","action":"added","name":"age"},
+        \{"step":1,"revision":"b1","action":"retired","name":"age"}]}]}]}
+  """
+
+test "each reuse in a file from an earlier version counts as declared" {
+  a = Ledger.from_json(saved_earlier)
+  expect compact(a.to_json()) == compact(saved_earlier)
+  for theirs in [a, merged(own_age(), a), merged(merged(own_age(), without_age()), a)] {
+    expect summary(merged(with_age("2.0"), theirs)) == "id=1 (age=2) age=4"
+  }
 }
 
-// Git merges these two files without a conflict. It puts the line that the release added to field 2
-// in the trunk's field 2, which is another field.
-test "a file that git merged as text is refused" {
-  feature = branch(published("id"), "add-avatar", user("id avatar"))
-  var trunk = branch(published("id"), "add-phone", user("id phone")), release = copy feature
-  _ = trunk.merge(feature)
-  release.publish("beta")
+const saved_reuses = """
+  "reuses":[\{"name":"age","holders":[
+    \{"type":"int32","source":\{"revision":"c1","name":"age","repeat":0},"is_taker":false},
+    \{"type":"string","source":\{"revision":"a1","name":"age","repeat":0},"is_taker":true}]}]}]}
+  """
 
-  added =
-    release.to_json().lines().first_where(line => line.contains("beta")) else panic("no release")
-  var lines = trunk.to_json().lines().map(line => "{line}")
-  at = lines.find_where(line => line.contains(`"number": 2`)) else panic("no field 2")
-  lines.insert(at + 3, added)
-  expect Ledger.from_json(lines.join("\n")) fails Damaged { .. }
+test "the saved form of a record's reuses stays as it is" {
+  expect not reused_age().to_json().contains("reuses")
+  expect compact(merged(own_age(), without_age()).to_json()).ends_with(`"reuses":[]}]}`)
+  expect compact(branch(reused_age(), "a2", user("id")).to_json()).ends_with(compact(saved_reuses))
+}
+
+test "a saved reuse has to be of fields that have had its name" {
+  unchecked = saved_earlier.replace(`"format":2,"checksum":"659f526b55b54e8c"`, `"format":1`)
+    .trim_suffix("}]}")
+
+  expect Ledger.from_json("{unchecked},{saved_reuses}") == Ledger.from_json(saved_earlier)
+  for (from, to, name) in [("c1", "c2", "age"), (`{"name":"age"`, `{"name":"id"`, "id")] {
+    expect Ledger.from_json("{unchecked},{saved_reuses.replace(from, to)}") fails damaged
+      and damaged.reason == "a reuse in User has a field that was never {name}"
+  }
 }

@@ -4,6 +4,7 @@ import fieldledger { Ledger }
 import ./helpers {
   branch, merged, merging, published, refusal, renaming, restoring, reusing, summary, user,
 }
+import ./samples { saved_same, saved_sample }
 
 fn without_draft() -> Ledger {
   branch(branch(published("id"), "feat", user("id email")), "feat", user("id"))
@@ -15,12 +16,12 @@ test "a field can't be added again with the label, name and type of a discarded 
       + "email = 2 (string, unpublished): added as email in feat, retired in feat"
 }
 
-test "under that label, the draft may be restored, or its name reused for another type" {
+test "under a discarded draft's label, it may be restored, or its name reused for another type" {
   wanted = each(restoring("id email", 2, "email"), reusing("id email:int32", "email"))
   expect refusal(without_draft(), [wanted], "feat") == "accepted"
 }
 
-test "under another label, it's added and merges with its backport" {
+test "under another label, a discarded draft is added again, and merges with its backport" {
   a = branch(without_draft(), "feat-2", reusing("id email", "email"), "2.0")
   b = branch(published("id"), "feat-2", user("id email=3"), "1.1")
   expect merging(a, b) == "id=1 (email=2) email=3"
@@ -32,6 +33,18 @@ test "a twin's other problems are reported too" {
   expect ledger.apply("feat", [user("id email=1")]) fails refused
     and refused.problems.map(problem => problem.reason)
       is [:name_taken(_, _), :already_added("email", _), :number_taken(_, _)]
+}
+
+test "a twin is refused, whatever repeats the file has" {
+  ledger = Ledger.from_json(saved_sample.replace(`"repeat":0`, "\"repeat\":{each(0, 1, 2)}"))
+  expect refusal(ledger, [reusing("mail email", "email")], "v1")
+    .contains("so use another label: mail = 1 ")
+}
+
+test "a new field isn't taken for an addition that was declared the same as an old one" {
+  wanted = reusing("email fax mail", "mail")
+  expect refusal(Ledger.from_json(saved_same), [wanted], "b1")
+    .contains("so use another label: email = 1 ")
 }
 
 // An earlier version wrote this, when a revision could add a twin.

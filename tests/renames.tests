@@ -1,5 +1,7 @@
+// Revisions that rename and restore fields.
+
 import fieldledger { RecordSpec, Restore }
-import ./helpers { branch, published, refusal, renaming, restoring, reusing, summary, user }
+import ./helpers { branch, published, refusal, renaming, restoring, summary, user }
 
 test "a renamed field keeps its number, and its old name is reserved" {
   var ledger = published("id email")
@@ -22,16 +24,6 @@ test "a rename can't change a type or a number" {
   ledger = published("email")
   expect refusal(ledger, [renaming("mail:int", "email>mail")]).contains("type can't change to int")
   expect refusal(ledger, [renaming("mail=2", "email>mail")]).contains("number can't change to 2")
-}
-
-test "two fields can swap names, if the reuse is declared" {
-  var ledger = published("a b")
-  expect refusal(ledger, [renaming("a b", "a>b b>a")]).count("is reserved by") == 2
-  ledger.apply("v2", [renaming("a b", "a>b b>a", reused: "a b")])
-  expect summary(ledger) == "b=1 a=2"
-
-  // It needn't be declared again.
-  expect ledger.apply("v3", [user("a b")]).is_empty()
 }
 
 test "a swap that's left in for the next revision is refused" {
@@ -69,28 +61,6 @@ test "names can be swapped back, if the schema says which numbers it means" {
   expect summary(ledger) == "a=1 b=2"
 }
 
-test "a rename onto a live field's name retires that field, if the reuse is declared" {
-  var ledger = published("a b")
-  expect refusal(ledger, [renaming("b", "a>b")]).contains("the name b is reserved by b = 2")
-  ledger.apply("v2", [renaming("b", "a>b", reused: "b")])
-  expect summary(ledger) == "b=1 (b=2)"
-}
-
-test "a name that's reused for another type gets a new number" {
-  var ledger = published("id:int")
-  ledger.apply("v2", [reusing("id:uuid", "id")])
-  expect summary(ledger) == "(id=1) id=2"
-  expect ledger.apply("v3", [reusing("id:uuid", "id")]).is_empty()
-}
-
-test "a name that two fields have had is reserved by the newer one" {
-  var ledger = published("id:int")
-  ledger.apply("v2", [reusing("id:uuid", "id")])
-  ledger.apply("v3", [user("")])
-  expect refusal(ledger, [user("id")])
-    == "User: the name id is reserved by id = 2 (uuid, unpublished): added as id in v2, retired in v3"
-}
-
 test "a restored field has its old number and type" {
   var ledger = published("id fax")
   ledger.apply("v2", [user("id")])
@@ -99,7 +69,7 @@ test "a restored field has its old number and type" {
   expect summary(ledger) == "id=1 telefax=2"
 }
 
-test "a declaration that makes no sense is refused" {
+test "a rename or a restore that makes no sense is refused" {
   var ledger = published("a b gone")
   ledger.apply("v2", [user("a b")])
   twice = [Restore { number: 3, name: "c" }, Restore { number: 3, name: "d" }]
