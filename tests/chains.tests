@@ -20,6 +20,13 @@ test "two branches that keep merging each other agree, even with no number to sp
       + "User.email (ours) moves from 3 to 2"
 }
 
+test "a retired draft moves with a chain" {
+  (a, b) = crossed(Numbering {})
+  expect merging(branch(b, "b2", user("id phone")), a)
+    == "id=1 (email=2) nick=3 phone=4; User.phone (ours) moves from 2 to 4; "
+      + "User.email (ours) moves from 3 to 2"
+}
+
 test "none of a chain moves if it meets a field that only we have" {
   (a, b) = crossed(Numbering {})
   ledger = merged(branch(b, "b2", user("id phone email fax=4")), a)

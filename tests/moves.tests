@@ -2,7 +2,7 @@
 
 import fieldledger { Ledger, Numbering, RecordSpec }
 import ./helpers {
-  branch, merging, record, refusal, reloaded, renaming, renaming_record, restoring, reusing,
+  branch, merged, merging, record, refusal, reloaded, renaming, renaming_record, restoring, reusing,
   summary, user,
 }
 
@@ -109,6 +109,15 @@ test "a field that a merge moved can be moved again" {
     == ["User.phone (theirs) moves from 2 to 3"]
 
   expect changes(edit ours, "v3", user("id email phone=7")) == ["User.phone = 7: moved from 3"]
+}
+
+test "a merge numbers a displaced field above even a mistyped number that it drops" {
+  mistyped = draft("id email=2000")
+  a = branch(mistyped, "a1", user("id email=20 nick=3"))
+  var ledger = merged(a, branch(mistyped, "b1", user("id email phone=3")))
+  expect summary(ledger) == "id=1 nick=3 email=20 phone=2001"
+  expect changes(edit ledger, "a2", user("id email nick phone=4"))
+    == ["User.phone = 4: moved from 2001"]
 }
 
 test "a renamed field keeps its number, even if it's unpublished, until the next revision" {

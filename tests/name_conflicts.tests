@@ -8,6 +8,14 @@ import ./helpers {
 }
 import ./samples { own_age, reused_age, with_age, without_age }
 
+// The merge fails over the name, either way round.
+fn expect_clash(a: Ledger, b: Ledger, name: Str = "age") {
+  for (ours, theirs) in [(a, b), (b, a)] {
+    expect merging(ours, theirs).starts_with("User: two fields claim the name {name}\n")
+    expect merging(reloaded(ours), reloaded(theirs)) == merging(ours, theirs)
+  }
+}
+
 test "two new fields with one name fail, until one is dropped" {
   ours = branch(published("id"), "left", user("id email"))
   theirs = branch(published("id"), "right", user("id email"))
@@ -41,6 +49,14 @@ test "a merge doesn't reuse a name that the other branch published and retired" 
     == "id=1 (fax=2) pages=3; User.pages (ours) moves from 2 to 3"
 }
 
+test "a published field's former name is reserved, even if no release had it" {
+  draft = branch(published("id"), "a1", user("id nick"))
+  a = branch(draft, "a2", renaming("id alias", "nick>alias"), "2.0")
+  b = branch(published("id"), "b1", user("id nick=3"), "1.1")
+  expect_clash(a, b, "nick")
+  expect_merge(a, branch(b, "b2", renaming("id handle", "nick>handle")), "id=1 alias=2 handle=3")
+}
+
 test "a reuse that a branch declared survives a merge" {
   theirs = branch(published("a b"), "right", renaming("a b", "a>b b>a", reused: "a b"))
   expect merging(published("a b"), theirs) == "b=1 a=2"
@@ -56,14 +72,6 @@ test "a restored field can't share its name with the other branch's new one" {
 }
 
 fn to_years() -> RecordSpec { renaming("id years:int32", "age>years") }
-
-// The merge fails over the name, either way round.
-fn expect_clash(a: Ledger, b: Ledger) {
-  for (ours, theirs) in [(a, b), (b, a)] {
-    expect merging(ours, theirs).starts_with("User: two fields claim the name age\n")
-    expect merging(reloaded(ours), reloaded(theirs)) == merging(ours, theirs)
-  }
-}
 
 test "a merge with a draft doesn't declare a reuse of its name" {
   expect_clash(with_age("2.0"), merged(own_age(), without_age(each(user("id"), to_years()))))
@@ -126,4 +134,19 @@ test "a declared reuse follows either field when it's declared the same as anoth
   number = port.number("User", "age") else panic("no age")
   a = merged(port, reused_age(), [:same_field("User", number, number)])
   expect summary(merged(with_age("2.0"), a)) == "id=1 (age=2) age=3"
+}
+
+test "two branches' reuses of one name merge once one is removed, and outlast a release" {
+  a = branch(with_age(), "a1", reusing("id age", "age"))
+  b = branch(with_age(), "b1", reusing("id age:bool", "age"))
+  expect_clash(a, b)
+
+  both = reloaded(merged(a, branch(b, "b2", user("id"))))
+  c = with_age("2.0")
+  expect_merge(both, c, "id=1 (age=2) age=3 (age=4)")
+  for ledger in [merged(both, c), merged(c, both)] {
+    expect ledger.field("User", 2)?.published_in == "2.0"
+    expect ledger.field("User", 3)?.type_name() == "string"
+    expect ledger.field("User", 4)?.type_name() == "bool"
+  }
 }

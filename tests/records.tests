@@ -27,6 +27,15 @@ test "a record's name never passes to another record" {
   expect refusal(ledger, [renaming_record("Order", "Account", "total")]).contains("is reserved")
 }
 
+// The reason is misleading, as README.md warns.
+test "one revision can't rename a record and add another under its old name" {
+  person = renaming_record("User", "Person", "id")
+  expect refusal(published("id"), [person, user("id")])
+    == "User: the schema lists this record twice"
+  expect refusal(published("id"), [user("id"), person])
+    == "Person: the schema lists this record twice"
+}
+
 test "a record is renamed from its current name, and to only one" {
   var ledger = published("id")
   ledger.apply("v2", [renaming_record("User", "Account", "id")])

@@ -3,7 +3,8 @@
 import fieldledger { Event, Ledger, Resolution }
 import random
 import ./helpers {
-  branch, expect_merge, merged_in_place, merging, published, renaming, restoring, user,
+  branch, expect_merge, merged, merged_in_place, merging, published, renaming, restoring, summary,
+  user,
 }
 
 fn without_fax(revision: Str) -> Ledger { branch(published("id fax"), revision, user("id")) }
@@ -99,6 +100,31 @@ test "an unpublished field stays restored, even if it has to move" {
   var released = branch(published("id"), "add-pin", user("id pin"), "1.1")
   _ = released.merge(b)
   expect merging(a, released) == "id=1 pin=2 fax=3; User.fax (ours) moves from 2 to 3"
+}
+
+test "a reverted cherry-pick retires the released field, which a revision can restore" {
+  a = branch(published("id"), "fix", user("id email"), "2.0")
+  b = branch(branch(published("id"), "fix", user("id email")), "b1", user("id"))
+  expect_merge(a, b, "id=1 (email=2)")
+  for ledger in [merged(a, b), merged(b, a)] {
+    expect ledger.field("User", 2)?.published_in == "2.0"
+    expect summary(branch(ledger, "a1", restoring("id email", 2, "email"))) == "id=1 email=2"
+  }
+}
+
+// Removes fax and then restores it, under these two labels.
+fn with_fax_back(ledger: Ledger, removal: Str, restore: Str) -> Ledger {
+  branch(branch(ledger, removal, user("id")), restore, restoring("id fax", 2, "fax"))
+}
+
+test "a cherry-picked restore undoes a later removal, if the histories differ in length" {
+  base = published("id fax")
+  b = with_fax_back(base, "b1", "fix")
+  a = branch(with_fax_back(base, "a1", "fix"), "a2", user("id"))
+  expect_merge(a, b, "id=1 (fax=2)")
+
+  c = branch(with_fax_back(with_fax_back(base, "c1", "c2"), "c3", "fix"), "c4", user("id"))
+  expect_merge(c, b, "id=1 fax=2")
 }
 
 // A branch whose only field is number 1. `restores` and `renames` are those that revisions made,

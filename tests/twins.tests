@@ -1,8 +1,9 @@
 // Twins are fields of one record that were added with one label, name and type.
 
-import fieldledger { Ledger }
+import fieldledger { Ledger, RecordSpec }
 import ./helpers {
-  branch, merged, merging, published, refusal, renaming, restoring, reusing, summary, user,
+  branch, merged, merging, published, record, refusal, renaming, renaming_record, restoring,
+  reusing, summary, user,
 }
 import ./samples { saved_same, saved_sample }
 
@@ -26,6 +27,17 @@ test "under another label, a discarded draft is added again, and merges with its
   b = branch(published("id"), "feat-2", user("id email=3"), "1.1")
   expect merging(a, b) == "id=1 (email=2) email=3"
   expect merging(b, a) == "id=1 (email=2) email=3"
+}
+
+test "a twin is refused in a renamed record, but another record may add the same field" {
+  added = branch(published("id"), "feat", user("id email"))
+  var ledger = branch(added, "a1", renaming_record("User", "Person", "id"))
+  expect refusal(ledger, [RecordSpec { ..reusing("id email", "email"), name: "Person" }], "feat")
+    == "Person: email was already added under this label with this type, so use another label: "
+      + "email = 2 (string, unpublished): added as email in feat, retired in a1"
+
+  ledger.apply("feat", [record("Person", "id"), record("Order", "email")])
+  expect ledger.number("Order", "email") == 1
 }
 
 test "a twin's other problems are reported too" {
