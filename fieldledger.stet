@@ -2,7 +2,7 @@
 
 pub module
 
-part proofs/fieldledger
+part proofs/fieldledger, terms/fieldledger
 
 import ./conflict as conflict_types
 import ./conflict { shows_both }
@@ -73,190 +73,6 @@ pub type Ledger {
   }
 
 pub Ledger is Equal
-
-// Every number that `before` had, live or retired, still has the same meaning, events and release.
-spec fn Ledger.keeps_all(self, before: Ledger) -> Bool {
-  every record: Text, number: Int {
-    if before.field(record, number) is some(was) {
-      @field(record, number) is some(field) and field.extends(was)
-    }
-  }
-}
-
-// Each field of `before` is still at its number, with its meaning, events and release. Or else it
-// was live and unpublished, and is unchanged at the number that the schema gives it.
-spec fn Ledger.moves_as_asked(self, before: Ledger, schema: [RecordSpec]) -> Bool {
-  every name: Text, number: Int {
-    if before.field(name, number) is some(was) {
-      (@field(name, number) is some(field) and field.extends(was)) or any wanted in schema {
-        @keys.get(wanted.name) == @keys.get(name)
-          and @record(name) is some(record)
-          and has_moved(was, record, wanted)
-      }
-    }
-  }
-}
-
-// The changes have a move for each field whose number isn't what it was in `before`, and no other.
-spec fn Ledger.reports_moves(self, before: Ledger, changes: [Change]) -> Bool {
-  (every key, record in @by_key {
-    if before.by_key.get(key) is some(was) { lists_moves(changes, was, record) }
-  })
-    and every change in changes {
-      change.moved_from is none or any key, record in @by_key {
-        before.by_key.get(key) is some(was) and is_real_move(change, was, record)
-      }
-    }
-}
-
-spec fn lists_moves(changes: [Change], before: Record, after: Record) -> Bool {
-  every from, was in before.by_number {
-    every to, field in after.by_number {
-      if field.origin == was.origin and to != from {
-        changes.has(Change { record: after.name(), field, moved_from: from })
-      }
-    }
-  }
-}
-
-spec fn is_real_move(change: Change, before: Record, after: Record) -> Bool {
-  change.record == after.name()
-    and change.moved_from is some(from)
-    and from != change.field.number
-    and before.by_number.get(from)?.origin == change.field.origin
-    and after.by_number.get(change.field.number) == change.field
-}
-
-// Every number that `before` had published, live or retired, still has the same meaning.
-spec fn Ledger.keeps_published(self, before: Ledger) -> Bool {
-  every record: Text, number: Int {
-    if before.field(record, number) is some(was) and was.published_in is not none {
-      @field(record, number) is some(field) and field.continues(was)
-    }
-  }
-}
-
-// Each field that one side had is still at its number, or a renumbering says where it went.
-spec fn Ledger.accounts_for(self, moves: [Renumbering], side: Side, before: Ledger) -> Bool {
-  every name: Text, number: Int {
-    if before.field(name, number) is some(was) {
-      @record(name) is some(record) and is_traced(record, moves, side, number, was)
-    }
-  }
-}
-
-// No field that's live in `before` is retired here, if it has a restore that `other` doesn't hold.
-spec fn Ledger.keeps_restored(self, before: Ledger, other: Ledger) -> Bool {
-  every key, was in before.by_key {
-    @by_key.get(key) is some(record) and record.keeps_restored(was, other.by_key.get(key))
-  }
-}
-
-// The resolutions that give the record with this key, by any name that it has had.
-spec fn Ledger.resolutions_for(self, key: Text, resolutions: [Resolution]) -> [Resolution] {
-  opaque
-
-  claim every resolution in result {
-    resolutions.has(resolution) and @keys.get(resolution.record()) == key
-  }
-
-  claim every resolution in resolutions {
-    @keys.get(resolution.record()) != key or result.has(resolution)
-  }
-
-  resolutions.filter(resolution => @keys.get(resolution.record()) == key)
-}
-
-// Two fields became one only if they were already, or were declared so, and no two of one ledger
-// did.
-spec fn Ledger.joins_as_declared(
-  self,
-  ours: Ledger,
-  theirs: Ledger,
-  resolutions: [Resolution],
-) -> Bool {
-  every key, record in @by_key {
-    if ours.by_key.get(key) is some(our) and theirs.by_key.get(key) is some(their) {
-      joins_as_declared(record, our, their, ours.resolutions_for(key, resolutions))
-    }
-  }
-}
-
-// In a record whose fields they all hold, with those that we published at our numbers, each field
-// has our number or theirs.
-spec fn Ledger.needs_no_new_number(self, ours: Ledger, theirs: Ledger) -> Bool {
-  every key, record in @by_key {
-    if ours.by_key.get(key) is some(our) and theirs.by_key.get(key) is some(their) {
-      not their.holds_all_of(our) or record.has_numbers_of(our, their)
-    }
-  }
-}
-
-// A published field's name passed to another only if that was declared, or a ledger had it so. A
-// record that only one of them has is as it was.
-spec fn Ledger.guards_names(self, ours: Ledger, theirs: Ledger) -> Bool {
-  every key, record in @by_key {
-    if ours.by_key.get(key) is some(our) and theirs.by_key.get(key) is some(their) {
-      record.guards_names(our, their)
-    }
-  }
-}
-
-// Both ledgers published this number, for fields that aren't the same and aren't declared so.
-spec fn Ledger.contests(
-  self,
-  theirs: Ledger,
-  resolutions: [Resolution],
-  record: Text,
-  number: Int,
-) -> Bool {
-  @keys.get(record) is some(key)
-    and @field(record, number) is some(our)
-    and theirs.field(record, number) is some(their)
-    and our.is_published()
-    and their.is_published()
-    and not are_same(our, their, @resolutions_for(key, resolutions))
-}
-
-// The renumbering names a record in which an unpublished field of `before` did move as it says.
-spec fn Ledger.has_made(self, move: Renumbering, before: Ledger) -> Bool {
-  @keys.get(move.record) is some(key)
-    and before.by_key.get(key) is some(was)
-    and @by_key.get(key) is some(record)
-    and is_real(move, was, record)
-}
-
-// The fields that the schema renames or restores are at their old numbers, under the names that it
-// gives them. So are those that it leaves alone, unless it gives them other numbers.
-spec fn Ledger.has_carried_over(self, before: Ledger, wanted: RecordSpec) -> Bool {
-  if before.record(wanted.renamed_from else wanted.name) is some(was) {
-    @record(wanted.name) is some(record)
-      and has_renamed(was, record, wanted.renames)
-      and has_restored(was, record, wanted.restores)
-      and has_kept(was, record, wanted)
-  }
-}
-
-// The record that the schema is about had each field that it renames, and none of those renames may
-// have been done already.
-spec fn Ledger.has_renamed_afresh(self, before: Ledger, wanted: RecordSpec) -> Bool {
-  name_before = wanted.renamed_from else wanted.name
-  if before.record(name_before) is some(was) {
-    has_fresh_renames(was, wanted) and @keys.get(name_before) == @keys.get(wanted.name)
-  }
-}
-
-// The record's live fields are those that the schema lists.
-spec fn Ledger.follows(self, wanted: RecordSpec) -> Bool {
-  @record(wanted.name) is some(record) and follows(record, wanted.fields)
-}
-
-// The record with this key has no live field.
-spec fn Ledger.has_dropped(self, key: Text) -> Bool {
-  if @by_key.get(key) is some(record) {
-    every _, field in record.by_number { not field.is_live() }
-  }
-}
 
 // A field that a revision changed. If it moved, `moved_from` is the number that it had, and nothing
 // else about it changed. Otherwise the latest event in its history says how.
@@ -397,88 +213,6 @@ pub fn Ledger.apply(edit self, revision: Str, schema: [RecordSpec]) -> ignorable
   changes
 }
 
-fn Ledger.retire_unlisted(edit self, listed: Set<Text>, revision: Str) {
-  claim @keeps_all(old self)
-  claim every key in listed { identical(@by_key.get(key), (old @by_key).get(key)) }
-  claim every key, _ in @by_key { listed.has(key) or @has_dropped(key) }
-
-  for key, edit record in @by_key {
-    invariant every done, was in @by_key {
-      _rest.has(done) or listed.has(done) or every _, field in was.by_number { not field.is_live() }
-    }
-
-    invariant every done, was in old @by_key {
-      @by_key.get(done) is some(now) and now.keeps_all(was)
-    }
-
-    if not listed.has(key) { record.retire_all(revision) }
-  }
-}
-
-// Says which record a part of the schema is about. A new record's key is its name.
-fn Ledger.key_for(self, wanted: RecordSpec) -> Text fails Reason {
-  name_now = wanted.renamed_from else wanted.name
-  if wanted.renamed_from is not none and @record(name_now)?.name() != name_now {
-    fail :no_record_to_rename(name_now)
-  }
-
-  if @record(wanted.name) is some(holder) and holder.name() != name_now {
-    fail :record_name_taken(holder.name())
-  }
-
-  @keys.get(name_now) else name_now
-}
-
-fn Ledger.changes_since(self, before: Ledger) -> List<Change> {
-  claim @reports_moves(before, result)
-
-  var changes = List<Change>()
-  keys = @by_key.keys().sorted_by(key => @by_key[key].name())
-  for at, key in keys {
-    invariant every done in keys[..at] {
-      if @by_key.get(done) is some(record) and before.by_key.get(done) is some(was) {
-        lists_moves(changes, was, record)
-      }
-    }
-
-    invariant every change in changes {
-      change.moved_from is none or any its_key, record in @by_key {
-        before.by_key.get(its_key) is some(was) and is_real_move(change, was, record)
-      }
-    }
-
-    changes.append(changes_to(@by_key[key], before.by_key.get(key)))
-  }
-
-  changes
-}
-
-// `before` is none for a new record.
-fn changes_to(record: Record, before: read Record?) -> List<Change> {
-  proved require record.knows_its_numbers() and record.has_separate_sources()
-  proved require if before is some(was) { was.knows_its_numbers() and was.has_separate_sources() }
-  claim if before is some(was) { lists_moves(result, was, record) }
-  claim every change in result {
-    change.moved_from is none or (before is some(was) and is_real_move(change, was, record))
-  }
-
-  left = if before is some(was) { record.numbers_left(was) } else { Map<Origin, Int>() }
-  var changes = List<Change>()
-  fields = record.fields()
-  for at, field in fields {
-    invariant every done in fields[..at] {
-      if left.get(done.origin) is some(from) and before?.by_number.get(done.number) != done {
-        changes.has(Change { record: record.name(), field: done, moved_from: from })
-      }
-    }
-
-    if before is some(was) and was.by_number.get(field.number) == field { continue }
-    changes.push(Change { record: record.name(), field, moved_from: left.get(field.origin) })
-  }
-
-  changes
-}
-
 // Marks every live field as published, so that no merge can move its number. Call it before
 // anything writes data with these numbers.
 pub fn Ledger.publish(edit self, release: Str) {
@@ -581,50 +315,96 @@ pub fn Ledger.merge(edit self, theirs: Ledger, resolutions: [Resolution] = []) -
   merged.renumberings
 }
 
-// The resolutions by their record's key, and a conflict for each that gives what isn't there.
-fn Ledger.group_resolutions(
-  self,
-  theirs: Ledger,
-  resolutions: [Resolution],
-) -> (Map<Text, List<Resolution>>, List<Conflict>) {
-  claim every key, given in result.0 {
-    every resolution in given { @resolutions_for(key, resolutions).has(resolution) }
-  }
+// The text to keep beside the schema. Equal ledgers have the same text.
+pub fn Ledger.to_json(self) -> Text { saved.write_ledger(@numbering, @records()) }
 
-  var ordered = resolutions.sorted_by(resolution => resolution.order())
-  ordered.dedup()
-
-  var by_record = Map<Text, List<Resolution>>(), conflicts = List<Conflict>()
-  for resolution in ordered {
-    key = @keys.get(resolution.record()) else {
-      conflicts.push(:bad_resolution(resolution, :no_such_record(:ours)))
-      continue
-    }
-
-    match missing_part(resolution, @by_key[key], theirs.by_key.get(key)) {
-      some(objection) => conflicts.push(:bad_resolution(resolution, objection))
-      none => by_record.get_or_insert(key, []).push(resolution)
-    }
-  }
-
-  (by_record, conflicts)
+pub fn Ledger.from_json(text: Str) -> Ledger fails Damaged {
+  (numbering, records) = saved.read_ledger(text)
+  var ledger = Ledger.new(numbering)
+  for record in take records { ledger.load(record) }
+  ledger
 }
 
-proof fn settling_keeps_restored(merged: Ledger, ours: Ledger, theirs: Ledger) {
-  require are_settled(merged.by_key, ours.by_key, theirs.by_key)
-  require every key, _ in ours.by_key { merged.by_key.has(key) }
-  require every key, _ in theirs.by_key { merged.by_key.has(key) }
-  claim merged.keeps_restored(ours, theirs)
-  claim merged.keeps_restored(theirs, ours)
-
-  prove every key, record in merged.by_key {
-    (if ours.by_key.get(key) is some(our) { record.keeps_restored(our, theirs.by_key.get(key)) })
-      and if theirs.by_key.get(key) is some(their) {
-        record.keeps_restored(their, ours.by_key.get(key))
-      }
-  } by {
-    joining_keeps_restored(record, ours.by_key.get(key), theirs.by_key.get(key))
+// Says which record a part of the schema is about. A new record's key is its name.
+fn Ledger.key_for(self, wanted: RecordSpec) -> Text fails Reason {
+  name_now = wanted.renamed_from else wanted.name
+  if wanted.renamed_from is not none and @record(name_now)?.name() != name_now {
+    fail :no_record_to_rename(name_now)
   }
+
+  if @record(wanted.name) is some(holder) and holder.name() != name_now {
+    fail :record_name_taken(holder.name())
+  }
+
+  @keys.get(name_now) else name_now
+}
+
+fn Ledger.retire_unlisted(edit self, listed: Set<Text>, revision: Str) {
+  claim @keeps_all(old self)
+  claim every key in listed { identical(@by_key.get(key), (old @by_key).get(key)) }
+  claim every key, _ in @by_key { listed.has(key) or @has_dropped(key) }
+
+  for key, edit record in @by_key {
+    invariant every done, was in @by_key {
+      _rest.has(done) or listed.has(done) or every _, field in was.by_number { not field.is_live() }
+    }
+
+    invariant every done, was in old @by_key {
+      @by_key.get(done) is some(now) and now.keeps_all(was)
+    }
+
+    if not listed.has(key) { record.retire_all(revision) }
+  }
+}
+
+fn Ledger.changes_since(self, before: Ledger) -> List<Change> {
+  claim @reports_moves(before, result)
+
+  var changes = List<Change>()
+  keys = @by_key.keys().sorted_by(key => @by_key[key].name())
+  for at, key in keys {
+    invariant every done in keys[..at] {
+      if @by_key.get(done) is some(record) and before.by_key.get(done) is some(was) {
+        lists_moves(changes, was, record)
+      }
+    }
+
+    invariant every change in changes {
+      change.moved_from is none or any its_key, record in @by_key {
+        before.by_key.get(its_key) is some(was) and is_real_move(change, was, record)
+      }
+    }
+
+    changes.append(changes_to(@by_key[key], before.by_key.get(key)))
+  }
+
+  changes
+}
+
+// `before` is none for a new record.
+fn changes_to(record: Record, before: read Record?) -> List<Change> {
+  proved require record.knows_its_numbers() and record.has_separate_sources()
+  proved require if before is some(was) { was.knows_its_numbers() and was.has_separate_sources() }
+  claim if before is some(was) { lists_moves(result, was, record) }
+  claim every change in result {
+    change.moved_from is none or (before is some(was) and is_real_move(change, was, record))
+  }
+
+  left = if before is some(was) { record.numbers_left(was) } else { Map<Origin, Int>() }
+  var changes = List<Change>()
+  fields = record.fields()
+  for at, field in fields {
+    invariant every done in fields[..at] {
+      if left.get(done.origin) is some(from) and before?.by_number.get(done.number) != done {
+        changes.has(Change { record: record.name(), field: done, moved_from: from })
+      }
+    }
+
+    if before is some(was) and was.by_number.get(field.number) == field { continue }
+    changes.push(Change { record: record.name(), field, moved_from: left.get(field.origin) })
+  }
+
+  changes
 }
 
 // The key for every name that either ledger knows, and the conflicts over those they disagree on.
@@ -660,24 +440,33 @@ fn Ledger.joined_keys(self, theirs: Ledger) -> (Map<Text, Text>, List<Conflict>)
   (keys, conflicts)
 }
 
-// If each ledger has a different record under this name, the conflicts show every number that both
-// of those published.
-spec fn Ledger.shows_namesakes(self, conflicts: [Conflict], theirs: Ledger, name: Str) -> Bool {
-  if @keys.get(name) != theirs.keys.get(name)
-      and @record(name) is some(our)
-      and theirs.record(name) is some(their) {
-    shows_contests(conflicts, our, their)
+// The resolutions by their record's key, and a conflict for each that gives what isn't there.
+fn Ledger.group_resolutions(
+  self,
+  theirs: Ledger,
+  resolutions: [Resolution],
+) -> (Map<Text, List<Resolution>>, List<Conflict>) {
+  claim every key, given in result.0 {
+    every resolution in given { @resolutions_for(key, resolutions).has(resolution) }
   }
-}
 
-// The text to keep beside the schema. Equal ledgers have the same text.
-pub fn Ledger.to_json(self) -> Text { saved.write_ledger(@numbering, @records()) }
+  var ordered = resolutions.sorted_by(resolution => resolution.order())
+  ordered.dedup()
 
-pub fn Ledger.from_json(text: Str) -> Ledger fails Damaged {
-  (numbering, records) = saved.read_ledger(text)
-  var ledger = Ledger.new(numbering)
-  for record in take records { ledger.load(record) }
-  ledger
+  var by_record = Map<Text, List<Resolution>>(), conflicts = List<Conflict>()
+  for resolution in ordered {
+    key = @keys.get(resolution.record()) else {
+      conflicts.push(:bad_resolution(resolution, :no_such_record(:ours)))
+      continue
+    }
+
+    match missing_part(resolution, @by_key[key], theirs.by_key.get(key)) {
+      some(objection) => conflicts.push(:bad_resolution(resolution, objection))
+      none => by_record.get_or_insert(key, []).push(resolution)
+    }
+  }
+
+  (by_record, conflicts)
 }
 
 fn Ledger.load(edit self, take record: Record) fails Damaged {

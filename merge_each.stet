@@ -1,5 +1,7 @@
 // Merges all of two branches' records, one at a time.
 
+part proofs/merge_each
+
 import ./conflict { Conflict, Renumbering }
 import ./merge { accounts_for, is_real }
 import ./numbering { Numbering }
@@ -154,17 +156,6 @@ internal fn merge_each(
   Merged { by_key, renumberings, conflicts }
 }
 
-spec fn is_made(
-  move: Renumbering,
-  key: Text,
-  merged: Record,
-  ours: Map<Text, Record>,
-  theirs: Map<Text, Record>,
-) -> Bool {
-  side = if move.side == :ours { ours } else { theirs }
-  side.get(key) is some(before) and is_real(move, before, merged)
-}
-
 // Each record settles the fields of both branches, or is as the only branch that has it left it.
 internal spec fn are_settled(
   merged: Map<Text, Record>,
@@ -180,30 +171,4 @@ spec fn is_joined(record: Record, ours: Record?, theirs: Record?) -> Bool {
     (some(only), none) | (none, some(only)) => identical(record, only)
     (none, none) => false
   }
-}
-
-internal proof fn joining_keeps_restored(record: Record, ours: Record?, theirs: Record?) {
-  require is_joined(record, ours, theirs)
-  require if ours is some(our) { our.has_separate_sources() }
-  require if theirs is some(their) { their.has_separate_sources() }
-  claim if ours is some(our) { record.keeps_restored(our, theirs) }
-  claim if theirs is some(their) { record.keeps_restored(their, ours) }
-
-  if ours is some(our) and theirs is not none {
-    prove every _, field in record.by_number {
-      every _, was in our.by_number {
-        if field.origin.is_shared_with(was.origin) and is_restored_unseen(was, field, theirs) {
-          field.is_live()
-        }
-      }
-    }
-  }
-}
-
-spec fn are_numbered(records: Map<Text, Record>, numbering: Numbering) -> Bool {
-  every _, record in records { record.is_numbered(numbering) }
-}
-
-spec fn have_distinct_names(records: Map<Text, Record>) -> Bool {
-  every _, record in records { record.has_distinct_names() }
 }

@@ -1,4 +1,4 @@
-// The terms that only the proofs of `Ledger.apply` and `Ledger.merge` use.
+// The terms and lemmas that only the proofs of `Ledger.apply` and `Ledger.merge` use.
 
 part of fieldledger
 
@@ -81,5 +81,32 @@ proof fn contests_are_shown(
         and theirs.field(record, number) is some(their) {
       shows_both(conflicts, our, their)
     }
+  }
+}
+
+// If each ledger has a different record under this name, the conflicts show every number that both
+// of those published.
+spec fn Ledger.shows_namesakes(self, conflicts: [Conflict], theirs: Ledger, name: Str) -> Bool {
+  if @keys.get(name) != theirs.keys.get(name)
+      and @record(name) is some(our)
+      and theirs.record(name) is some(their) {
+    shows_contests(conflicts, our, their)
+  }
+}
+
+proof fn settling_keeps_restored(merged: Ledger, ours: Ledger, theirs: Ledger) {
+  require are_settled(merged.by_key, ours.by_key, theirs.by_key)
+  require every key, _ in ours.by_key { merged.by_key.has(key) }
+  require every key, _ in theirs.by_key { merged.by_key.has(key) }
+  claim merged.keeps_restored(ours, theirs)
+  claim merged.keeps_restored(theirs, ours)
+
+  prove every key, record in merged.by_key {
+    (if ours.by_key.get(key) is some(our) { record.keeps_restored(our, theirs.by_key.get(key)) })
+      and if theirs.by_key.get(key) is some(their) {
+        record.keeps_restored(their, ours.by_key.get(key))
+      }
+  } by {
+    joining_keeps_restored(record, ours.by_key.get(key), theirs.by_key.get(key))
   }
 }

@@ -206,6 +206,33 @@ proof fn stays_settled(ours: Record, theirs: Record, fields: Map<Origin, Field>,
   claim every _, field in merged.by_number { is_joint(field, ours, theirs) }
 }
 
+spec fn Places.has_published(self, record: Record) -> Bool {
+  every number, field in record.by_number {
+    if field.published_in is not none { @origins.get(number) == field.origin }
+  }
+}
+
+spec fn Places.places_each_once(self) -> Bool {
+  every number, origin in @origins {
+    every other, rival in @origins { origin != rival or number == other }
+  }
+}
+
+spec fn Places.has_all(self, record: Record) -> Bool {
+  every _, field in record.by_number { @numbers.has(field.origin) }
+}
+
+// Each field has the number that one of the branches gave it.
+spec fn Places.is_from(self, ours: Record, theirs: Record) -> Bool {
+  every number, origin in @origins {
+    ours.by_number.get(number)?.origin == origin or theirs.by_number.get(number)?.origin == origin
+  }
+}
+
+spec fn Places.is_within(self, numbering: Numbering) -> Bool {
+  every number, _ in @origins { numbering.allows(number) }
+}
+
 // Nothing can stop a chain, since they hold all of our fields, and each one that's placed has their
 // number.
 spec fn Places.is_unblocked(self, ours: Record, theirs: Record) -> Bool {
