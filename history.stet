@@ -229,7 +229,7 @@ internal fn History.merged_as_field(self, other: History) -> History? {
   merged
 }
 
-// Settles a conflict over its name, if there's a choice and that's one of the two names.
+// Resolves a conflict over its name, if there's a choice and that's one of the two names.
 internal fn History.merged_by_choice(self, other: History, choice: Str?) -> History? {
   claim if result is some(merged) {
     merged.remembers(self) and merged.remembers(other) and merged.has_names_of(self, other)

@@ -90,7 +90,7 @@ internal fn merge_records(
 
   proof guards_each(ours, theirs, fields, reuses, branches)
   proof settles_each(ours, theirs, our_fields, fields)
-  places = Places.settle(name, ours, theirs, numbering)
+  places = Places.assign(name, ours, theirs, numbering)
   record = Record { history, by_number: places.numbered(fields), reuses }
   proof placing_keeps_fields(places, ours, theirs, fields, record)
   proof stays_settled(ours, theirs, fields, record)
@@ -121,7 +121,7 @@ internal fn number_conflicts(record: Str, ours: Record, theirs: Record) -> List<
   conflicts
 }
 
-// Adds what a branch knows of each field to `fields`, where only the published numbers are settled.
+// Adds what a branch knows of each field to `fields`, where only the published numbers are final.
 // Our branch goes first.
 fn join_fields(
   edit fields: Map<Origin, Field>,
@@ -134,7 +134,7 @@ fn join_fields(
   claim every origin, was in old fields { fields.get(origin) is some(field) and field.extends(was) }
 
   claim if result.is_empty() {
-    every _, was in branch.by_number { has_joined(fields, old fields, was) }
+    every _, was in branch.by_number { has_taken_in(fields, old fields, was) }
   }
 
   claim every origin, field in fields {
@@ -157,7 +157,7 @@ fn join_fields(
 
     invariant every done in numbers[..at] {
       if conflicts.is_empty() and branch.by_number.get(done) is some(was) {
-        has_joined(fields, old fields, was)
+        has_taken_in(fields, old fields, was)
       }
     }
 
@@ -288,7 +288,7 @@ fn has_reuse(branch: Map<Origin, Field>, taker: Field, holder: Field) -> Bool {
     and holder_there.history.has_had(taker.name())
 }
 
-// The numbers that have been settled so far, in both directions.
+// The numbers that have been given out so far, in both directions.
 type Places { origins: Map<Int, Origin> = Map(), numbers: Map<Origin, Int> = Map() }
   claim every origin, number in @numbers { @origins.get(number) == origin }
   claim every _, origin in @origins { @numbers.has(origin) }
@@ -300,7 +300,7 @@ type Places { origins: Map<Int, Origin> = Map(), numbers: Map<Origin, Int> = Map
   }
 
 // Gives each field of either branch its number.
-fn Places.settle(record: Str, ours: Record, theirs: Record, numbering: Numbering) -> Places
+fn Places.assign(record: Str, ours: Record, theirs: Record, numbering: Numbering) -> Places
     fails MergeFailed {
   proved require every number, _ in ours.by_number { not is_contested(ours, theirs, number) }
   proved require has_distinct_origins(ours) and has_distinct_origins(theirs)

@@ -116,7 +116,7 @@ internal fn merge_each(
     invariant every its_key, record in by_key {
       if conflicts.is_empty() {
         if their_keys[..at].has(its_key) {
-          is_joined(record, ours.get(its_key), theirs.get(its_key))
+          is_settled_record(record, ours.get(its_key), theirs.get(its_key))
         } else {
           identical(ours.get(its_key), some(record))
         }
@@ -162,10 +162,10 @@ internal spec fn are_settled(
   ours: Map<Text, Record>,
   theirs: Map<Text, Record>,
 ) -> Bool {
-  every key, record in merged { is_joined(record, ours.get(key), theirs.get(key)) }
+  every key, record in merged { is_settled_record(record, ours.get(key), theirs.get(key)) }
 }
 
-spec fn is_joined(record: Record, ours: Record?, theirs: Record?) -> Bool {
+spec fn is_settled_record(record: Record, ours: Record?, theirs: Record?) -> Bool {
   match (ours, theirs) {
     (some(our), some(their)) => record.settles(our, their)
     (some(only), none) | (none, some(only)) => identical(record, only)

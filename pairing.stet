@@ -118,12 +118,12 @@ fn note_rivals(edit rivals: Map<Pair, Pair>, pair: Pair, earlier: Pair) {
 internal fn unite(ours: Record, theirs: Record, pairs: [Pair]) -> (Record, Record) {
   proved require is_matching(pairs, ours, theirs)
   claim is_widened(result.0, ours) and is_widened(result.1, theirs)
-  claim are_joined(result.0, result.1, ours, theirs, pairs)
+  claim have_paired_origins(result.0, result.1, ours, theirs, pairs)
 
   var left = copy ours, right = copy theirs
   for at, pair in pairs {
     invariant is_widened(left, ours) and is_widened(right, theirs)
-    invariant are_joined(left, right, ours, theirs, pairs[..at])
+    invariant have_paired_origins(left, right, ours, theirs, pairs[..at])
 
     origin = ours.by_number[pair.ours].origin.joined(theirs.by_number[pair.theirs].origin)
     left.by_number[pair.ours].origin = origin

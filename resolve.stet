@@ -6,13 +6,14 @@ import ./conflict { Conflict, MergeFailed, Side, shows_both }
 import ./field { Field }
 import ./merge {
   Choices, MergedRecord, accounts_for, all_inherit, are_united, has_distinct_origins, has_origin,
-  is_contested, is_joint, is_merge_of, is_real, merge_records, number_conflicts, shows_contests,
+  is_contested, is_settled_by_origin, is_merge_of, is_real, merge_records, number_conflicts,
+  shows_contests,
 }
 import ./numbering { Numbering }
 import ./origin { Source }
 import ./pairing {
-  Pair, are_joined, is_alike, is_alone, is_known, is_matching, is_widened, joining_stays_apart,
-  known_pairs, lists_known, rivals_among, unite,
+  Pair, have_paired_origins, is_alike, is_alone, is_known, is_matching, is_widened,
+  uniting_keeps_fields_apart, known_pairs, lists_known, rivals_among, unite,
 }
 import ./record { Record }
 import ./resolution { Objection, Resolution }
@@ -177,7 +178,7 @@ fn mismatch(our: Field, their: Field) -> Objection? {
   none
 }
 
-// Returns the choices that settle a conflict, and a conflict for each that's needed but can't
+// Returns the choices that resolve a conflict, and a conflict for each that's needed but can't
 // stand. The rest are ignored.
 fn check_choices(
   ours: Record,

@@ -107,6 +107,6 @@ proof fn settling_keeps_restored(merged: Ledger, ours: Ledger, theirs: Ledger) {
         record.keeps_restored(their, ours.by_key.get(key))
       }
   } by {
-    joining_keeps_restored(record, ours.by_key.get(key), theirs.by_key.get(key))
+    settled_record_keeps_restored(record, ours.by_key.get(key), theirs.by_key.get(key))
   }
 }

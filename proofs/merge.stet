@@ -29,11 +29,11 @@ internal spec fn are_united(ours: Record, theirs: Record) -> Bool {
 internal spec fn is_merge_of(merged: Record, ours: Record, theirs: Record) -> Bool {
   all_inherit(merged, :ours, ours)
     and all_inherit(merged, :theirs, theirs)
-    and every _, field in merged.by_number { is_joint(field, ours, theirs) }
+    and every _, field in merged.by_number { is_settled_by_origin(field, ours, theirs) }
 }
 
 // The field has the history that the fields with its origin decide.
-internal spec fn is_joint(field: Field, ours: Record, theirs: Record) -> Bool {
+internal spec fn is_settled_by_origin(field: Field, ours: Record, theirs: Record) -> Bool {
   opaque
   (every _, our in ours.by_number {
     every _, their in theirs.by_number {
@@ -47,7 +47,7 @@ internal spec fn is_joint(field: Field, ours: Record, theirs: Record) -> Bool {
 }
 
 // `fields` has all that a branch knew of the field `was`, and that agrees with `before`.
-spec fn has_joined(fields: Map<Origin, Field>, before: Map<Origin, Field>, was: Field) -> Bool {
+spec fn has_taken_in(fields: Map<Origin, Field>, before: Map<Origin, Field>, was: Field) -> Bool {
   fields.get(was.origin) is some(field)
     and field.continues(was)
     and field.history.remembers(was.history)
@@ -161,12 +161,12 @@ proof fn settles_each(
   require is_keyed(fields)
   require every _, our in ours.by_number { our_fields.get(our.origin) == our }
   require every origin, _ in our_fields { has_origin(ours, origin) }
-  require every _, their in theirs.by_number { has_joined(fields, our_fields, their) }
+  require every _, their in theirs.by_number { has_taken_in(fields, our_fields, their) }
   require every origin, field in fields {
     has_origin(theirs, origin) or our_fields.get(origin) == field
   }
 
-  claim every _, field in fields { is_joint(field, ours, theirs) }
+  claim every _, field in fields { is_settled_by_origin(field, ours, theirs) }
 }
 
 proof fn placing_keeps_fields(
@@ -196,14 +196,14 @@ proof fn placing_keeps_fields(
 }
 
 proof fn stays_settled(ours: Record, theirs: Record, fields: Map<Origin, Field>, merged: Record) {
-  require every _, field in fields { is_joint(field, ours, theirs) }
+  require every _, field in fields { is_settled_by_origin(field, ours, theirs) }
   require every _, field in merged.by_number {
     fields.get(field.origin) is some(joined)
       and joined.origin == field.origin
       and joined.history == field.history
   }
 
-  claim every _, field in merged.by_number { is_joint(field, ours, theirs) }
+  claim every _, field in merged.by_number { is_settled_by_origin(field, ours, theirs) }
 }
 
 spec fn Places.has_published(self, record: Record) -> Bool {

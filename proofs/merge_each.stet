@@ -21,8 +21,8 @@ spec fn have_distinct_names(records: Map<Text, Record>) -> Bool {
   every _, record in records { record.has_distinct_names() }
 }
 
-internal proof fn joining_keeps_restored(record: Record, ours: Record?, theirs: Record?) {
-  require is_joined(record, ours, theirs)
+internal proof fn settled_record_keeps_restored(record: Record, ours: Record?, theirs: Record?) {
+  require is_settled_record(record, ours, theirs)
   require if ours is some(our) { our.has_separate_sources() }
   require if theirs is some(their) { their.has_separate_sources() }
   claim if ours is some(our) { record.keeps_restored(our, theirs) }

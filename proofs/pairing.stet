@@ -69,7 +69,7 @@ internal spec fn is_widened(after: Record, before: Record) -> Bool {
     }
 }
 
-internal spec fn are_joined(
+internal spec fn have_paired_origins(
   left: Record,
   right: Record,
   ours: Record,
@@ -112,7 +112,7 @@ internal spec fn share_as_paired(
   }
 }
 
-internal proof fn joining_stays_apart(
+internal proof fn uniting_keeps_fields_apart(
   left: Record,
   right: Record,
   ours: Record,
@@ -120,7 +120,7 @@ internal proof fn joining_stays_apart(
   pairs: [Pair],
 ) {
   require ours.shares_no_source() and theirs.shares_no_source()
-  require is_matching(pairs, ours, theirs) and are_joined(left, right, ours, theirs, pairs)
+  require is_matching(pairs, ours, theirs) and have_paired_origins(left, right, ours, theirs, pairs)
   claim left.shares_no_source() and right.shares_no_source()
   claim share_as_paired(left, right, ours, theirs, pairs)
 }

@@ -72,12 +72,12 @@ proof fn united_records_stand(
 ) {
   require ours.shares_no_source() and theirs.shares_no_source()
   require is_widened(left, ours) and is_widened(right, theirs)
-  require is_matching(pairs, ours, theirs) and are_joined(left, right, ours, theirs, pairs)
+  require is_matching(pairs, ours, theirs) and have_paired_origins(left, right, ours, theirs, pairs)
   require every pair in pairs { is_allowed(ours, theirs, resolutions, pair) }
   claim stand_for(left, right, ours, theirs, resolutions)
   claim if lists_known(pairs, ours, theirs) { are_united(left, right) }
 
-  joining_stays_apart(left, right, ours, theirs, pairs)
+  uniting_keeps_fields_apart(left, right, ours, theirs, pairs)
 }
 
 proof fn contests_remain(
@@ -160,7 +160,7 @@ proof fn settles_as_they_were(
   require is_widened(left, ours) and is_widened(right, theirs)
   require has_sources_of(left, ours, right, theirs) and has_sources_of(right, theirs, left, ours)
   require is_found_by_origin(merged, left, ours) and is_found_by_origin(merged, right, theirs)
-  require every _, field in merged.by_number { is_joint(field, left, right) }
+  require every _, field in merged.by_number { is_settled_by_origin(field, left, right) }
   claim merged.settles(ours, theirs)
 }
 

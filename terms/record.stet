@@ -99,10 +99,10 @@ internal spec fn Record.permits(self, name: Str, taker: Origin, holder: Origin) 
 // A field that both branches have is live, and named, as their histories decide. One that only one
 // of them has keeps its history.
 internal spec fn Record.settles(self, ours: Record, theirs: Record) -> Bool {
-  every _, field in @by_number { is_settled(field, ours, theirs) }
+  every _, field in @by_number { is_settled_field(field, ours, theirs) }
 }
 
-internal spec fn is_settled(field: Field, ours: Record, theirs: Record) -> Bool {
+internal spec fn is_settled_field(field: Field, ours: Record, theirs: Record) -> Bool {
   opaque
   (every _, our in ours.by_number {
     every _, their in theirs.by_number {
