@@ -4,6 +4,8 @@ pub module
 
 part proofs/fieldledger, terms/fieldledger
 
+import ./change as change_types
+import ./change { changes_between, reports_moves }
 import ./conflict as conflict_types
 import ./conflict { shows_both }
 import ./field as fields
@@ -25,6 +27,7 @@ import ./saved
 import ./schema as schemas
 
 pub type Action = histories.Action
+pub type Change = change_types.Change
 pub type Conflict = conflict_types.Conflict
 pub type Damaged = saved.Damaged
 pub type Event = histories.Event
@@ -74,21 +77,6 @@ pub type Ledger {
 
 pub Ledger is Equal
 
-// A field that a revision changed. If it moved, `moved_from` is the number that it had, and nothing
-// else about it changed. Otherwise the latest event in its history says how.
-pub data Change { record: Text, field: Field, moved_from: Int? = none }
-
-pub Change is Shown {
-  fn text(self) -> Text {
-    how = match @moved_from {
-      some(from) => "moved from {from}"
-      none => "{@field.history.latest().action}"
-    }
-
-    "{@record}.{@field.name()} = {@field.number}: {how}"
-  }
-}
-
 pub fn Ledger.new(take numbering: Numbering = Numbering {}) -> Ledger {
   claim result.numbering == numbering
 
@@ -129,7 +117,7 @@ pub fn Ledger.apply(edit self, revision: Str, schema: [RecordSpec]) -> ignorable
     fails Refused {
   claim @moves_as_asked(old self, schema)
   claim @keeps_published(old self)
-  claim if succeeds { @reports_moves(old self, result) }
+  claim if succeeds { reports_moves(result, old @by_key, @by_key) }
   claim if fails { identical(self, old self) }
   claim if succeeds {
     every wanted in schema { @has_carried_over(old self, wanted) }
@@ -208,7 +196,7 @@ pub fn Ledger.apply(edit self, revision: Str, schema: [RecordSpec]) -> ignorable
   spec revised = next
   next.retire_unlisted(listed, revision)
   proof retiring_moves_nothing(self, revised, next, listed, schema)
-  changes = next.changes_since(self)
+  changes = changes_between(@by_key, next.by_key)
   self = next
   changes
 }
@@ -355,56 +343,6 @@ fn Ledger.retire_unlisted(edit self, listed: Set<Text>, revision: Str) {
 
     if not listed.has(key) { record.retire_all(revision) }
   }
-}
-
-fn Ledger.changes_since(self, before: Ledger) -> List<Change> {
-  claim @reports_moves(before, result)
-
-  var changes = List<Change>()
-  keys = @by_key.keys().sorted_by(key => @by_key[key].name())
-  for at, key in keys {
-    invariant every done in keys[..at] {
-      if @by_key.get(done) is some(record) and before.by_key.get(done) is some(was) {
-        lists_moves(changes, was, record)
-      }
-    }
-
-    invariant every change in changes {
-      change.moved_from is none or any its_key, record in @by_key {
-        before.by_key.get(its_key) is some(was) and is_real_move(change, was, record)
-      }
-    }
-
-    changes.append(changes_to(@by_key[key], before.by_key.get(key)))
-  }
-
-  changes
-}
-
-// `before` is none for a new record.
-fn changes_to(record: Record, before: read Record?) -> List<Change> {
-  proved require record.knows_its_numbers() and record.has_separate_sources()
-  proved require if before is some(was) { was.knows_its_numbers() and was.has_separate_sources() }
-  claim if before is some(was) { lists_moves(result, was, record) }
-  claim every change in result {
-    change.moved_from is none or (before is some(was) and is_real_move(change, was, record))
-  }
-
-  left = if before is some(was) { record.numbers_left(was) } else { Map<Origin, Int>() }
-  var changes = List<Change>()
-  fields = record.fields()
-  for at, field in fields {
-    invariant every done in fields[..at] {
-      if left.get(done.origin) is some(from) and before?.by_number.get(done.number) != done {
-        changes.has(Change { record: record.name(), field: done, moved_from: from })
-      }
-    }
-
-    if before is some(was) and was.by_number.get(field.number) == field { continue }
-    changes.push(Change { record: record.name(), field, moved_from: left.get(field.origin) })
-  }
-
-  changes
 }
 
 // The key for every name that either ledger knows, and the conflicts over those they disagree on.

@@ -81,25 +81,6 @@ internal fn Record.numbers_by_origin(self) -> Map<Origin, Int> {
   numbers
 }
 
-// The number that each field had in `before`, if it has left it.
-internal fn Record.numbers_left(self, before: Record) -> Map<Origin, Int> {
-  claim every origin, number in result {
-    before.by_number.get(number)?.origin == origin and @by_number.get(number)?.origin != origin
-  }
-
-  claim every number, was in before.by_number {
-    @by_number.get(number)?.origin == was.origin or result.has(was.origin)
-  }
-
-  var left = Map<Origin, Int>()
-  for number, was in before.by_number {
-    if @by_number.get(number) is some(field) and field.origin == was.origin { continue }
-    left[was.origin] = number
-  }
-
-  left
-}
-
 // For each name that has ever been used, the numbers of the fields that have had it.
 internal fn Record.holders_by_name(self) -> Map<Text, List<Int>> {
   claim every number, field in @by_number { is_indexed(result, field.history, number) }

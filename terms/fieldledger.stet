@@ -25,36 +25,6 @@ spec fn Ledger.moves_as_asked(self, before: Ledger, schema: [RecordSpec]) -> Boo
   }
 }
 
-// The changes have a move for each field whose number isn't what it was in `before`, and no other.
-spec fn Ledger.reports_moves(self, before: Ledger, changes: [Change]) -> Bool {
-  (every key, record in @by_key {
-    if before.by_key.get(key) is some(was) { lists_moves(changes, was, record) }
-  })
-    and every change in changes {
-      change.moved_from is none or any key, record in @by_key {
-        before.by_key.get(key) is some(was) and is_real_move(change, was, record)
-      }
-    }
-}
-
-spec fn lists_moves(changes: [Change], before: Record, after: Record) -> Bool {
-  every from, was in before.by_number {
-    every to, field in after.by_number {
-      if field.origin == was.origin and to != from {
-        changes.has(Change { record: after.name(), field, moved_from: from })
-      }
-    }
-  }
-}
-
-spec fn is_real_move(change: Change, before: Record, after: Record) -> Bool {
-  change.record == after.name()
-    and change.moved_from is some(from)
-    and from != change.field.number
-    and before.by_number.get(from)?.origin == change.field.origin
-    and after.by_number.get(change.field.number) == change.field
-}
-
 // Every number that `before` had published, live or retired, still has the same meaning.
 spec fn Ledger.keeps_published(self, before: Ledger) -> Bool {
   every record: Text, number: Int {
