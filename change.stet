@@ -22,11 +22,11 @@ pub Change is Shown {
 // The records are by key. The changes are in order of record's name, and then of number.
 internal fn changes_between(before: Map<Text, Record>, after: Map<Text, Record>) -> List<Change> {
   proved require every _, record in before {
-    record.knows_its_numbers() and record.has_separate_sources()
+    record.knows_its_numbers() and record.has_separate_additions()
   }
 
   proved require every _, record in after {
-    record.knows_its_numbers() and record.has_separate_sources()
+    record.knows_its_numbers() and record.has_separate_additions()
   }
 
   claim reports_moves(result, before, after)
@@ -54,8 +54,8 @@ internal fn changes_between(before: Map<Text, Record>, after: Map<Text, Record>)
 
 // `before` is none for a new record.
 fn changes_to(record: Record, before: read Record?) -> List<Change> {
-  proved require record.knows_its_numbers() and record.has_separate_sources()
-  proved require if before is some(was) { was.knows_its_numbers() and was.has_separate_sources() }
+  proved require record.knows_its_numbers() and record.has_separate_additions()
+  proved require if before is some(was) { was.knows_its_numbers() and was.has_separate_additions() }
   claim if before is some(was) { lists_moves(result, was, record) }
   claim every change in result {
     change.moved_from is none or (before is some(was) and is_real_move(change, was, record))

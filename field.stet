@@ -1,7 +1,7 @@
 // One field, from the day that it's added. It stays in the ledger after it's retired.
 
 import ./history { History }
-import ./origin { Origin, Source }
+import ./origin { Addition, Origin }
 
 // `published_in` names the first release that the field was in.
 pub data Field { number: Int, origin: Origin, history: History, published_in: Text? = none }
@@ -30,9 +30,9 @@ internal spec fn Field.has_name_of(self, holder: Field) -> Bool {
 }
 
 // It has had the name in each of its additions, which is how a new field's is kept apart from them.
-internal spec fn Field.knows_its_sources(self) -> Bool {
-  every source: Source {
-    if @origin.has(source) { @history.has_had(source.name) }
+internal spec fn Field.knows_its_additions(self) -> Bool {
+  every addition: Addition {
+    if @origin.has(addition) { @history.has_had(addition.source.name) }
   }
 }
 

@@ -67,7 +67,7 @@ pub type Ledger {
   claim every method { @numbering == old @numbering }
   // No field has two numbers, and no two live fields have one name.
   claim every _, record in @by_key {
-    record.has_separate_sources() and record.has_distinct_names()
+    record.has_separate_additions() and record.has_distinct_names()
   }
   // Every name leads to a record, and every name that a record has had leads to that one.
   claim every _, key in @keys { @by_key.has(key) }
@@ -141,7 +141,7 @@ pub fn Ledger.apply(edit self, revision: Str, schema: [RecordSpec]) -> ignorable
   var next = copy self, problems = List<Problem>(), listed = Set<Text>()
   for at, wanted in schema {
     invariant every _, record in next.by_key {
-      not problems.is_empty() or (record.has_separate_sources() and record.has_distinct_names())
+      not problems.is_empty() or (record.has_separate_additions() and record.has_distinct_names())
     }
 
     invariant every key, record in next.by_key {
@@ -409,7 +409,7 @@ fn Ledger.group_resolutions(
 
 fn Ledger.load(edit self, take record: Record) fails Damaged {
   proved require record.is_numbered(@numbering)
-  proved require record.has_separate_sources() and record.has_distinct_names()
+  proved require record.has_separate_additions() and record.has_distinct_names()
 
   names = record.history.names()
   if names.first_where(name => @keys.has(name)) is some(name) {

@@ -45,8 +45,8 @@ internal fn History.new(revision: Str, name: Str) -> History {
   History { events: [Event { step: 0, revision, action: :added, name }] }
 }
 
-// Returns none unless the events begin with an addition and are in order, and each could have come
-// after one of the step before.
+// Returns none unless the events begin with an `added` one and are in order, and each could have
+// come after one of the step before.
 internal fn History.of(events: [Event]) -> History? {
   if events.is_empty() { return none }
   for at in 1..events.size {
@@ -121,7 +121,7 @@ pub fn History.name(self) -> Str { @latest().name }
 pub fn History.is_live(self) -> Bool { @latest().action != :retired }
 
 // There's one for each branch that added it.
-internal fn History.additions(self) -> List<Event> {
+internal fn History.added_events(self) -> List<Event> {
   @events.filter(event => event.action == :added)
 }
 

@@ -23,14 +23,14 @@ internal fn merge_each(
   numbering: Numbering,
 ) -> Merged {
   proved require every _, record in ours {
-    record.knows_its_numbers() and record.has_separate_sources()
+    record.knows_its_numbers() and record.has_separate_additions()
   }
 
   proved require every _, record in theirs {
-    record.knows_its_numbers() and record.has_separate_sources()
+    record.knows_its_numbers() and record.has_separate_additions()
   }
 
-  claim every _, record in result.by_key { record.has_separate_sources() }
+  claim every _, record in result.by_key { record.has_separate_additions() }
   claim if have_distinct_names(ours) and have_distinct_names(theirs) {
     have_distinct_names(result.by_key)
   }

@@ -2,8 +2,15 @@
 
 import json { Json }
 
-// One addition of a field. `repeat` is 0, except in a ledger that was saved when a revision could
-// still add twins: fields with one label, name and type.
+// The occasion on which a revision added a field, by which every branch knows that field. A field
+// has one addition, and gains those of any field that's declared the same as it.
+internal data Addition { type_name: Text, source: Source }
+
+Addition is Ordered
+
+// An addition without its type, as an Origin and the saved file hold it. `repeat` is 0, except in a
+// ledger that was saved when a revision could still add twins: fields with one label, name and
+// type.
 pub data Source { revision: Text, name: Text, repeat: Int }
 
 pub Source is Json
@@ -20,32 +27,30 @@ pub data Origin {
   others: List<Source> = [],
 }
 
-internal fn Origin.sources(self) -> List<Source> {
-  claim every source in result { @has(source) }
-  claim every source: Source {
-    if @has(source) { result.has(source) }
+internal fn Origin.first_addition(self) -> Addition {
+  Addition { type_name: @type_name, source: @first_source() }
+}
+
+internal fn Origin.additions(self) -> List<Addition> {
+  claim every addition in result { @has(addition) }
+  claim every addition: Addition {
+    if @has(addition) { result.has(addition) }
   }
 
-  claim result.size > 0
-
-  [Source { revision: @revision, name: @name, repeat: @repeat }] + @others
+  [@first_addition()] + @others.map(source => Addition { type_name: @type_name, source })
 }
 
-// This agrees with the order of the events that added them.
-internal fn Source.order(self) -> (Str, Str, Int) { (@revision, @name, @repeat) }
-
-internal fn Origin.has(self, source: Source) -> Bool {
-  (source.revision == @revision and source.name == @name and source.repeat == @repeat)
-    or @others.has(source)
+internal fn Origin.has(self, addition: Addition) -> Bool {
+  addition.type_name == @type_name and @has_source(addition.source)
 }
 
-// Says whether any of its additions is among these, each of which has its field's type.
-internal fn Origin.is_among(self, additions: Set<(Text, Source)>) -> Bool {
+// Says whether it has any of these additions.
+internal fn Origin.is_among(self, additions: Set<Addition>) -> Bool {
   claim if result {
-    any addition in additions { addition.0 == @type_name and @has(addition.1) }
+    any addition in additions { @has(addition) }
   }
 
-  @sources().any(source => additions.has((@type_name, source)))
+  @additions().any(addition => additions.has(addition))
 }
 
 // Says whether it has the type of a new field, and any addition with that one's label and name.
@@ -60,7 +65,8 @@ internal fn Origin.is_twin_of(self, added: Origin) -> Bool {
 internal fn Origin.overlaps(self, other: Origin) -> Bool {
   claim result == @is_shared_with(other)
 
-  self == other or (@type_name == other.type_name and @sources().any(source => other.has(source)))
+  self == other
+    or (@type_name == other.type_name and @sources().any(source => other.has_source(source)))
 }
 
 // The origin of both fields as one, which is the same whichever is ours.
@@ -71,16 +77,42 @@ internal fn Origin.joined(self, other: Origin) -> Origin {
 
   var sources = (@sources() + other.sources()).sorted_by(source => source.order())
   sources.dedup()
-  prove every source: Source { sources.has(source) == (@has(source) or other.has(source)) }
+  prove every source: Source {
+    sources.has(source) == (@has_source(source) or other.has_source(source))
+  }
+
   Origin.of(@type_name, sources)
 }
 
 fn Origin.of(type_name: Str, sources: [Source]) -> Origin {
   claim result.type_name == type_name
-  claim every source: Source { result.has(source) == sources.has(source) }
+  claim every source: Source { result.has_source(source) == sources.has(source) }
 
   Source { revision, name, repeat } = sources[0]
   Origin { revision, name, type_name, repeat, others: sources[1..] }
+}
+
+fn Origin.first_source(self) -> Source {
+  Source { revision: @revision, name: @name, repeat: @repeat }
+}
+
+internal fn Origin.sources(self) -> List<Source> {
+  claim every source in result { @has_source(source) }
+  claim every source: Source {
+    if @has_source(source) { result.has(source) }
+  }
+
+  claim result.size > 0
+
+  [@first_source()] + @others
+}
+
+// This agrees with the order of the events that added them.
+internal fn Source.order(self) -> (Str, Str, Int) { (@revision, @name, @repeat) }
+
+fn Origin.has_source(self, source: Source) -> Bool {
+  (source.revision == @revision and source.name == @name and source.repeat == @repeat)
+    or @others.has(source)
 }
 
 // They have one type, and an addition in common.
@@ -92,7 +124,7 @@ internal spec fn Origin.is_shared_with(self, other: Origin) -> Bool {
 
   first = Source { revision: @revision, name: @name, repeat: @repeat }
   @type_name == other.type_name
-    and (other.has(first) or any source in @others { other.has(source) })
+    and (other.has_source(first) or any source in @others { other.has_source(source) })
 }
 
 // It has the other's type, and all of its additions.
@@ -101,14 +133,21 @@ internal spec fn Origin.includes(self, other: Origin) -> Bool {
 
   claim if self == other { result }
 
-  @type_name == other.type_name and every source: Source { not other.has(source) or @has(source) }
+  @type_name == other.type_name
+    and every source: Source { not other.has_source(source) or @has_source(source) }
 }
 
 internal spec fn Origin.is_union_of(self, left: Origin, right: Origin) -> Bool {
   opaque
-  @type_name == left.type_name
-    and @type_name == right.type_name
-    and every source: Source { @has(source) == (left.has(source) or right.has(source)) }
+  @type_name == left.type_name and @type_name == right.type_name and every source: Source {
+    @has_source(source) == (left.has_source(source) or right.has_source(source))
+  }
+}
+
+internal spec fn Origin.is_listed_in(self, numbers: Map<Addition, Int>) -> Bool {
+  every addition: Addition {
+    if @has(addition) { numbers.has(addition) }
+  }
 }
 
 internal proof fn union_includes(whole: Origin, left: Origin, right: Origin) {

@@ -2,7 +2,7 @@
 
 part proofs/pairing
 
-import ./origin { Origin, Source }
+import ./origin { Addition, Origin }
 import ./record { Record }
 
 // The numbers that one field has on our branch and on theirs.
@@ -10,14 +10,14 @@ internal data Pair { ours: Int, theirs: Int }
 
 // The fields that share an addition, so that they're one without a new declaration.
 internal fn known_pairs(ours: Record, theirs: Record) -> List<Pair> {
-  proved require theirs.shares_no_source()
+  proved require theirs.shares_no_addition()
   claim every pair in result {
     is_known(ours, theirs, pair) and is_alike(ours, theirs, pair)
   }
 
   claim lists_known(result, ours, theirs)
 
-  holders = holders_by_source(theirs)
+  their_numbers = theirs.numbers_by_addition()
   var pairs = List<Pair>()
   numbers = ours.numbers()
   for at, number in numbers {
@@ -33,54 +33,27 @@ internal fn known_pairs(ours: Record, theirs: Record) -> List<Pair> {
       }
     }
 
-    found = holders_of(ours.by_number[number].origin, holders)
-    proof finds_partners(ours.by_number[number].origin, found, holders, theirs)
-    pairs.append(found.map(holder => Pair { ours: number, theirs: holder }))
+    found = partners_of(ours.by_number[number].origin, their_numbers)
+    proof finds_partners(ours.by_number[number].origin, found, their_numbers, theirs)
+    pairs.append(found.map(partner => Pair { ours: number, theirs: partner }))
   }
 
   pairs
 }
 
-// The number of the field that has each addition, by its type.
-internal fn holders_by_source(record: Record) -> Map<(Text, Source), Int> {
-  claim has_real_holders(result, record)
-  claim every _, field in record.by_number { is_held(result, field.origin) }
-
-  var holders = Map<(Text, Source), Int>()
-  for number, field in record.by_number {
-    invariant has_real_holders(holders, record)
-    invariant every done, was in record.by_number {
-      _rest.has(done) or is_held(holders, was.origin)
-    }
-
-    sources = field.origin.sources()
-    spec before = holders
-    for at, source in sources {
-      invariant has_real_holders(holders, record)
-      invariant every key, _ in before { holders.has(key) }
-      invariant every done in sources[..at] { holders.has((field.origin.type_name, done)) }
-
-      holders[(field.origin.type_name, source)] = number
+// The numbers of their fields that share an addition with this one.
+fn partners_of(origin: Origin, their_numbers: Map<Addition, Int>) -> List<Int> {
+  claim every partner in result {
+    any addition: Addition {
+      origin.has(addition) and their_numbers.get(addition) == partner
     }
   }
 
-  holders
-}
-
-fn holders_of(origin: Origin, holders: Map<(Text, Source), Int>) -> List<Int> {
-  claim every holder in result {
-    any source: Source {
-      origin.has(source) and holders.get((origin.type_name, source)) == holder
-    }
+  claim every addition: Addition {
+    if origin.has(addition) and their_numbers.get(addition) is some(partner) { result.has(partner) }
   }
 
-  claim every source: Source {
-    if origin.has(source) and holders.get((origin.type_name, source)) is some(holder) {
-      result.has(holder)
-    }
-  }
-
-  var found = origin.sources().filter_map(source => holders.get((origin.type_name, source)))
+  var found = origin.additions().filter_map(addition => their_numbers.get(addition))
   found.dedup()
   found
 }

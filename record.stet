@@ -5,7 +5,7 @@ part terms/record
 import ./field { Field }
 import ./history { History, index_names, is_indexed }
 import ./numbering { Numbering }
-import ./origin { Origin }
+import ./origin { Addition, Origin }
 import ./reuse { Reuse, Reuses }
 
 pub type Record {
@@ -81,6 +81,30 @@ internal fn Record.numbers_by_origin(self) -> Map<Origin, Int> {
   numbers
 }
 
+// The number of the field that has each addition.
+internal fn Record.numbers_by_addition(self) -> Map<Addition, Int> {
+  claim @has_additions_at(result)
+  claim every _, field in @by_number { field.origin.is_listed_in(result) }
+
+  var numbers = Map<Addition, Int>()
+  for number, field in @by_number {
+    invariant @has_additions_at(numbers)
+    invariant every done, was in @by_number { _rest.has(done) or was.origin.is_listed_in(numbers) }
+
+    additions = field.origin.additions()
+    spec before = numbers
+    for at, addition in additions {
+      invariant @has_additions_at(numbers)
+      invariant every key, _ in before { numbers.has(key) }
+      invariant every done in additions[..at] { numbers.has(done) }
+
+      numbers[addition] = number
+    }
+  }
+
+  numbers
+}
+
 // For each name that has ever been used, the numbers of the fields that have had it.
 internal fn Record.holders_by_name(self) -> Map<Text, List<Int>> {
   claim every number, field in @by_number { is_indexed(result, field.history, number) }
@@ -136,7 +160,7 @@ internal fn Record.publish(edit self, release: Str) {
     if field.is_live() { field.is_published() }
   }
 
-  claim if (old self).has_separate_sources() { @has_separate_sources() }
+  claim if (old self).has_separate_additions() { @has_separate_additions() }
   claim @history == old @history
   claim @is_release_of(old self, release)
 
@@ -148,7 +172,7 @@ internal fn Record.publish(edit self, release: Str) {
 internal fn Record.retire_all(edit self, revision: Str) {
   claim @keeps_all(old self)
   claim every _, field in @by_number { not field.is_live() }
-  claim if (old self).has_separate_sources() { @has_separate_sources() }
+  claim if (old self).has_separate_additions() { @has_separate_additions() }
 
   for _, edit field in @by_number { field.history.retire(revision) }
 }

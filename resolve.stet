@@ -10,7 +10,7 @@ import ./merge {
   shows_contests,
 }
 import ./numbering { Numbering }
-import ./origin { Source }
+import ./origin { Addition }
 import ./pairing {
   Pair, have_paired_origins, is_alike, is_alone, is_known, is_matching, is_widened,
   uniting_keeps_fields_apart, known_pairs, lists_known, rivals_among, unite,
@@ -42,10 +42,10 @@ internal fn merge_resolved(
   resolutions: [Resolution],
   numbering: Numbering,
 ) -> MergedRecord fails MergeFailed {
-  proved require ours.knows_its_numbers() and ours.has_separate_sources()
-  proved require theirs.knows_its_numbers() and theirs.has_separate_sources()
+  proved require ours.knows_its_numbers() and ours.has_separate_additions()
+  proved require theirs.knows_its_numbers() and theirs.has_separate_additions()
   claim if succeeds {
-    result.record.has_separate_sources() and result.record.has_distinct_names()
+    result.record.has_separate_additions() and result.record.has_distinct_names()
   }
 
   claim if succeeds {

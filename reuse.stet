@@ -1,23 +1,20 @@
 // The reuses of names that revisions have declared. A merge can't tell them from the fields alone,
 // since it may itself have brought two drafts with one name together.
 
-import json { Json }
-import ./origin { Origin, Source }
+import ./origin { Addition, Origin }
 
 // The field `taker` has a name that each of `holders` has had.
 internal data Reuse { name: Text, taker: Origin, holders: List<Origin> }
 
 // A field, by one of its additions, which still finds it once it's declared the same as another.
-pub data Holder { type_name: Text, source: Source, is_taker: Bool }
+internal data Holder { addition: Addition, is_taker: Bool }
 
 // Fields that have had one name. Each taker was declared to reuse it from all those before it, so a
 // name that's reused many times doesn't need an entry for each pair of fields.
-pub data Succession { name: Text, holders: List<Holder> }
+internal data Succession { name: Text, holders: List<Holder> }
 
 Holder is Ordered
 Succession is Ordered
-pub Holder is Json { type_name as "type" }
-pub Succession is Json
 
 // A name has several successions only if branches reused it separately. They're in order, and none
 // is the start of another.
@@ -38,8 +35,8 @@ internal spec fn Reuses.declares(self, name: Str, taker: Origin, holder: Origin)
 spec fn Succession.passes(self, taker: Origin, holder: Origin) -> Bool {
   any at, later in @holders {
     later.is_taker
-      and later.is_of(taker)
-      and any earlier in @holders[..at] { earlier.is_of(holder) }
+      and taker.has(later.addition)
+      and any earlier in @holders[..at] { holder.has(earlier.addition) }
   }
 }
 
@@ -99,19 +96,20 @@ internal fn Reuses.declare(edit self, reuses: [Reuse]) {
 }
 
 fn Holder.of(origin: Origin, is_taker: Bool) -> Holder {
-  Holder { type_name: origin.type_name, source: origin.sources()[0], is_taker }
+  Holder { addition: origin.first_addition(), is_taker }
 }
 
 // An addition of each field from which `taker` was declared to reuse the name.
-internal fn Reuses.taken_from(self, name: Str, taker: Origin) -> Set<(Text, Source)> {
+internal fn Reuses.taken_from(self, name: Str, taker: Origin) -> Set<Addition> {
   claim @declares_all(name, taker, result)
 
-  var additions = Set<(Text, Source)>()
+  var additions = Set<Addition>()
   for succession in @by_name.get(name) else [] {
     invariant @declares_all(name, taker, additions)
 
-    at = succession.holders.find_last_where(holder => holder.is_taker and holder.is_of(taker))
-      else continue
+    at = succession.holders.find_last_where(
+      holder => holder.is_taker and taker.has(holder.addition)
+    ) else continue
 
     additions.add_all(additions_of(succession.holders[..at]))
   }
@@ -123,21 +121,15 @@ internal spec fn Reuses.declares_all(
   self,
   name: Str,
   taker: Origin,
-  additions: Set<(Text, Source)>,
+  additions: Set<Addition>,
 ) -> Bool {
   every addition in additions {
     every holder: Origin {
-      if addition.0 == holder.type_name and holder.has(addition.1) {
-        @declares(name, taker, holder)
-      }
+      if holder.has(addition) { @declares(name, taker, holder) }
     }
   }
 }
 
-internal fn Holder.is_of(self, origin: Origin) -> Bool {
-  @type_name == origin.type_name and origin.has(@source)
-}
-
-fn additions_of(holders: [Holder]) -> Set<(Text, Source)> {
-  Set.of(holders.map(holder => (holder.type_name, holder.source)))
+fn additions_of(holders: [Holder]) -> Set<Addition> {
+  Set.of(holders.map(holder => holder.addition))
 }

@@ -20,8 +20,8 @@ internal fn revise(
   proved require record.knows_its_numbers()
   claim if result.is_empty() { moves_as_asked(old record, record, wanted) }
   claim record.history == old record.history
-  claim if result.is_empty() and (old record).has_separate_sources() {
-    record.has_separate_sources()
+  claim if result.is_empty() and (old record).has_separate_additions() {
+    record.has_separate_additions()
   }
 
   claim if (old record).is_numbered(numbering) { record.is_numbered(numbering) }
@@ -58,8 +58,8 @@ internal fn revise(
     }
   }
 
-  prove if reasons.is_empty() and before.has_separate_sources() {
-    record.has_separate_sources() and are_new(added, record)
+  prove if reasons.is_empty() and before.has_separate_additions() {
+    record.has_separate_additions() and are_new(added, record)
   }
 
   proof keeps_names_distinct(plan, before, record)
@@ -92,30 +92,30 @@ fn check_fields(
   kept: Map<Text, Int>,
   reused_names: Set<Text>,
   revision: Str,
-) -> (List<Reason>, List<Addition>, List<Reuse>) {
+) -> (List<Reason>, List<NewField>, List<Reuse>) {
   claim if result.0.is_empty() {
     every entry in entries { is_placed(entry, record, kept, result.1) }
   }
 
-  claim every addition in result.1 {
-    lists(entries, addition.origin.name) and not kept.has(addition.origin.name)
+  claim every new_field in result.1 {
+    lists(entries, new_field.origin.name) and not kept.has(new_field.origin.name)
   }
 
   claim if lists_each_once(entries) { adds_each_once(result.1) }
-  claim if result.0.is_empty() and record.has_separate_sources() { are_new(result.1, record) }
+  claim if result.0.is_empty() and record.has_separate_additions() { are_new(result.1, record) }
 
   holders = record.holders_by_name()
-  var reasons = List<Reason>(), added = List<Addition>(), reuses = List<Reuse>()
+  var reasons = List<Reason>(), added = List<NewField>(), reuses = List<Reuse>()
   for at, entry in entries {
     invariant if reasons.is_empty() {
       every done in entries[..at] { is_placed(done, record, kept, added) }
     }
 
-    invariant every addition in added {
-      lists(entries[..at], addition.origin.name) and not kept.has(addition.origin.name)
+    invariant every new_field in added {
+      lists(entries[..at], new_field.origin.name) and not kept.has(new_field.origin.name)
     }
 
-    invariant if reasons.is_empty() and record.has_separate_sources() { are_new(added, record) }
+    invariant if reasons.is_empty() and record.has_separate_additions() { are_new(added, record) }
 
     number = kept.get(entry.name)
     past_holders = holders.get(entry.name) else []
@@ -139,7 +139,7 @@ fn check_fields(
         reasons.push(:already_added(entry.name, record.by_number[twin]))
       }
 
-      added.push(Addition { origin, number: entry.number })
+      added.push(NewField { origin, number: entry.number })
     }
   }
 
@@ -439,7 +439,11 @@ fn number_problem(record: Record, name: Str, number: Int, numbering: Numbering) 
 }
 
 // A new field, and the number that the schema chose for it.
-type Addition { origin: Origin, number: Int? }
+type NewField { origin: Origin, number: Int? }
+
+fn NewField.at(self, number: Int) -> Field {
+  Field { number, origin: @origin, history: History.new(@origin.revision, @origin.name) }
+}
 
 // Returns the number of a field that was already added with this label, name and type. If there
 // were two, a merge couldn't tell which of them a backport meant.
@@ -448,17 +452,17 @@ fn find_twin(record: Record, origin: Origin, past_holders: [Int]) -> Int? {
     not field.history.has_had(origin.name) or past_holders.has(number)
   }
 
-  claim if result is none and origin.others.is_empty() and record.has_separate_sources() {
+  claim if result is none and origin.others.is_empty() and record.has_separate_additions() {
     every _, field in record.by_number { not field.origin.is_shared_with(origin) }
   }
 
   past_holders.last_where(holder => record.by_number[holder].origin.is_twin_of(origin))
 }
 
-fn add_fields(edit record: Record, added: [Addition], numbering: Numbering) -> List<Reason> {
+fn add_fields(edit record: Record, added: [NewField], numbering: Numbering) -> List<Reason> {
   claim every number, was in old record.by_number { record.by_number.get(number) == was }
   claim if result.is_empty() {
-    every addition in added { has_added(record, addition) }
+    every new_field in added { has_added(record, new_field) }
   }
 
   claim every number, field in record.by_number {
@@ -468,8 +472,8 @@ fn add_fields(edit record: Record, added: [Addition], numbering: Numbering) -> L
   claim if adds_each_once(added) { adds_names_once(old record, record) }
   claim if adds_each_once(added)
       and are_new(added, old record)
-      and (old record).has_separate_sources() {
-    record.has_separate_sources()
+      and (old record).has_separate_additions() {
+    record.has_separate_additions()
   }
 
   claim if (old record).is_numbered(numbering) { record.is_numbered(numbering) }
@@ -483,7 +487,7 @@ fn add_fields(edit record: Record, added: [Addition], numbering: Numbering) -> L
   var reasons = List<Reason>()
 
   // The numbers that the schema chose go in first, so that the ledger doesn't give one away.
-  for at, addition in added {
+  for at, new_field in added {
     invariant if reasons.is_empty() {
       every done in added[..at] { done.number is none or has_added(record, done) }
     }
@@ -496,15 +500,15 @@ fn add_fields(edit record: Record, added: [Addition], numbering: Numbering) -> L
 
     invariant if adds_each_once(added) { adds_names_once(old record, record) }
 
-    number = addition.number else continue
-    match number_problem(record, addition.origin.name, number, numbering) {
+    number = new_field.number else continue
+    match number_problem(record, new_field.origin.name, number, numbering) {
       some(reason) => reasons.push(reason)
-      none => record.by_number[number] = new_field(number, addition.origin)
+      none => record.by_number[number] = new_field.at(number)
     }
   }
 
   var highest = record.highest_number()
-  for at, addition in added {
+  for at, new_field in added {
     invariant every number, _ in record.by_number { highest is some(top) and number <= top }
     invariant if reasons.is_empty() {
       every place, done in added {
@@ -521,18 +525,14 @@ fn add_fields(edit record: Record, added: [Addition], numbering: Numbering) -> L
 
     invariant if adds_each_once(added) { adds_names_once(old record, record) }
 
-    if addition.number is not none { continue }
+    if new_field.number is not none { continue }
     if numbering.next_after(highest) is some(number) {
-      record.by_number[number] = new_field(number, addition.origin)
+      record.by_number[number] = new_field.at(number)
       highest = number
     } else {
-      reasons.push(:out_of_numbers(addition.origin.name))
+      reasons.push(:out_of_numbers(new_field.origin.name))
     }
   }
 
   reasons
-}
-
-fn new_field(number: Int, origin: Origin) -> Field {
-  Field { number, origin, history: History.new(origin.revision, origin.name) }
 }

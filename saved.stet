@@ -5,10 +5,9 @@ import json { Json }
 import ./field { Field }
 import ./history { Event, History }
 import ./numbering { Numbering }
-import ./origin { Origin, Source }
-import ./pairing { holders_by_source }
+import ./origin { Addition, Origin, Source }
 import ./record { Record }
-import ./reuse { Reuses, Succession }
+import ./reuse { Holder, Reuses, Succession }
 
 // The text isn't a ledger, or is one that has been edited or contradicts itself.
 pub data Damaged { reason: Text }
@@ -33,7 +32,7 @@ data SavedLedger {
 data SavedRecord is Json {
   history: List<Event>,
   fields: List<SavedField>,
-  reuses: List<Succession>? = none,
+  reuses: List<SavedSuccession>? = none,
 }
 
 // The rest of a field's origin is in its first event. `same_as` is left out unless the field was
@@ -47,8 +46,12 @@ data SavedField {
   history: List<Event>,
 }
 
+data SavedSuccession is Json { name: Text, holders: List<SavedHolder> }
+data SavedHolder { type_name: Text, source: Source, is_taker: Bool }
+
 SavedLedger is Json { is_saved = true }
 SavedField is Json { type_name as "type" }
+SavedHolder is Json { type_name as "type" }
 
 internal fn write_ledger(numbering: Numbering, records: [Record]) -> Text {
   var saved = SavedLedger { format: format_version, numbering, records: records.map(saved_record) }
@@ -79,14 +82,26 @@ fn saved_record(record: Record) -> SavedRecord {
   SavedRecord {
     history: record.history.events,
     fields,
-    reuses: if is_apparent { none } else { record.reuses.successions() },
+    reuses: if is_apparent { none } else { record.reuses.successions().map(saved_succession) },
   }
+}
+
+fn saved_succession(succession: Succession) -> SavedSuccession {
+  holders = succession.holders.map(holder => SavedHolder {
+    type_name: holder.addition.type_name,
+    source: holder.addition.source,
+    is_taker: holder.is_taker,
+  })
+
+  SavedSuccession { name: succession.name, holders }
 }
 
 internal fn read_ledger(text: Str) -> (Numbering, List<Record>) fails Damaged {
   claim if succeeds {
     every record in result.1 {
-      record.is_numbered(result.0) and record.has_separate_sources() and record.has_distinct_names()
+      record.is_numbered(result.0)
+        and record.has_separate_additions()
+        and record.has_distinct_names()
     }
   }
 
@@ -107,13 +122,15 @@ internal fn read_ledger(text: Str) -> (Numbering, List<Record>) fails Damaged {
 
 fn read_record(saved: SavedRecord, numbering: Numbering) -> Record fails Damaged {
   claim if succeeds {
-    result.is_numbered(numbering) and result.has_separate_sources() and result.has_distinct_names()
+    result.is_numbered(numbering)
+      and result.has_separate_additions()
+      and result.has_distinct_names()
   }
 
   history = History.of(saved.history) else fail Damaged { reason: "a record's history is broken" }
 
   // Two branches may each have added a record, but only under one name.
-  if history.additions().any(event => event.name != history.events[0].name) {
+  if history.added_events().any(event => event.name != history.events[0].name) {
     fail Damaged { reason: "a record's history is broken" }
   }
 
@@ -121,7 +138,7 @@ fn read_record(saved: SavedRecord, numbering: Numbering) -> Record fails Damaged
     fail Damaged { reason: "{history.name()} is retired, as no record is" }
   }
 
-  var by_number = Map<Int, Field>(), sources = Set<(Text, Source)>(), live_names = Set<Text>()
+  var by_number = Map<Int, Field>(), additions = Set<Addition>(), live_names = Set<Text>()
   for entry in saved.fields {
     invariant every number, field in by_number {
       every other, rival in by_number {
@@ -129,14 +146,14 @@ fn read_record(saved: SavedRecord, numbering: Numbering) -> Record fails Damaged
       }
     }
 
-    invariant every _, field in by_number { are_listed(field.origin, sources) }
+    invariant every _, field in by_number { are_listed(field.origin, additions) }
     invariant every _, field in by_number { not field.is_live() or live_names.has(field.name()) }
 
     place = "field {entry.number} of {history.name()}"
     field = read_field(entry) else fail Damaged { reason: "{place} has a broken history" }
     if by_number.has(field.number) { fail Damaged { reason: "{place} is listed twice" } }
     if not numbering.allows(field.number) { fail Damaged { reason: "{place} isn't allowed" } }
-    if not add_sources(edit sources, field.origin) {
+    if not list_additions(edit additions, field.origin) {
       fail Damaged { reason: "{place} has another number too" }
     }
 
@@ -153,11 +170,12 @@ fn read_record(saved: SavedRecord, numbering: Numbering) -> Record fails Damaged
 }
 
 fn read_reuses(saved: SavedRecord, record: Record) -> Reuses fails Damaged {
-  successions = saved.reuses else return record.apparent_reuses()
-  numbers = holders_by_source(record)
+  listed = saved.reuses else return record.apparent_reuses()
+  successions = listed.map(read_succession)
+  numbers = record.numbers_by_addition()
   for Succession { name, holders } in successions {
     is_possible = holders.all(holder => {
-      numbers.get((holder.type_name, holder.source)) is some(number)
+      numbers.get(holder.addition) is some(number)
         and record.by_number[number].history.has_had(name)
     })
 
@@ -169,38 +187,37 @@ fn read_reuses(saved: SavedRecord, record: Record) -> Reuses fails Damaged {
   Reuses.of(successions)
 }
 
-// Returns false if one of the origin's additions was there already.
-fn add_sources(edit sources: Set<(Text, Source)>, origin: Origin) -> Bool {
-  claim every held in old sources { sources.has(held) }
-  claim if result { are_listed(origin, sources) }
+fn read_succession(saved: SavedSuccession) -> Succession {
+  holders = saved.holders.map(holder => Holder {
+    addition: Addition { type_name: holder.type_name, source: holder.source },
+    is_taker: holder.is_taker,
+  })
+
+  Succession { name: saved.name, holders }
+}
+
+// Returns false if one of the origin's additions was listed already.
+fn list_additions(edit listed: Set<Addition>, origin: Origin) -> Bool {
+  claim every held in old listed { listed.has(held) }
+  claim if result { are_listed(origin, listed) }
   claim if result {
-    every source: Source {
-      not origin.has(source) or not (old sources).has((origin.type_name, source))
-    }
+    every addition: Addition { not origin.has(addition) or not (old listed).has(addition) }
   }
 
-  own = origin.sources()
-  for at, source in own {
-    invariant every held in old sources { sources.has(held) }
-    invariant every done in own[..at] {
-      sources.has((origin.type_name, done)) and not (old sources).has((origin.type_name, done))
-    }
+  own = origin.additions()
+  for at, addition in own {
+    invariant every held in old listed { listed.has(held) }
+    invariant every done in own[..at] { listed.has(done) and not (old listed).has(done) }
 
-    if not sources.add((origin.type_name, source)) { return false }
+    if not listed.add(addition) { return false }
   }
 
   true
 }
 
-spec fn are_listed(origin: Origin, sources: Set<(Text, Source)>) -> Bool {
-  every source: Source {
-    if origin.has(source) { sources.has((origin.type_name, source)) }
-  }
-}
-
 fn read_field(saved: SavedField) -> Field? {
   claim if result is some(field) {
-    field.knows_its_sources() and field.origin.type_name == saved.type_name
+    field.knows_its_additions() and field.origin.type_name == saved.type_name
   }
 
   history = try History.of(saved.history)
@@ -234,8 +251,14 @@ fn is_added_as(history: History, origin: Origin) -> Bool {
   }
 
   declared = Set.of(sources.map(source => (source.revision, source.name)))
-  added = Set.of(history.additions().map(event => (event.revision, event.name)))
+  added = Set.of(history.added_events().map(event => (event.revision, event.name)))
   prove every source in origin.others { declared.has((source.revision, source.name)) }
   prove every pair in added { history.has_had(pair.1) }
   added.has_all(declared) and declared.has_all(added)
+}
+
+spec fn are_listed(origin: Origin, listed: Set<Addition>) -> Bool {
+  every addition: Addition {
+    if origin.has(addition) { listed.has(addition) }
+  }
 }

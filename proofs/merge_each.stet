@@ -23,8 +23,8 @@ spec fn have_distinct_names(records: Map<Text, Record>) -> Bool {
 
 internal proof fn settled_record_keeps_restored(record: Record, ours: Record?, theirs: Record?) {
   require is_settled_record(record, ours, theirs)
-  require if ours is some(our) { our.has_separate_sources() }
-  require if theirs is some(their) { their.has_separate_sources() }
+  require if ours is some(our) { our.has_separate_additions() }
+  require if theirs is some(their) { their.has_separate_additions() }
   claim if ours is some(our) { record.keeps_restored(our, theirs) }
   claim if theirs is some(their) { record.keeps_restored(their, ours) }
 

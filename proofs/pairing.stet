@@ -22,20 +22,6 @@ internal spec fn lists_known(pairs: [Pair], ours: Record, theirs: Record) -> Boo
   }
 }
 
-spec fn has_real_holders(holders: Map<(Text, Source), Int>, record: Record) -> Bool {
-  every key, number in holders {
-    record.by_number.get(number) is some(field)
-      and field.origin.type_name == key.0
-      and field.origin.has(key.1)
-  }
-}
-
-spec fn is_held(holders: Map<(Text, Source), Int>, origin: Origin) -> Bool {
-  every source: Source {
-    if origin.has(source) { holders.has((origin.type_name, source)) }
-  }
-}
-
 // It shares a field with no other of these pairs.
 internal spec fn is_alone(pair: Pair, pairs: [Pair]) -> Bool {
   every other in pairs { (other.ours == pair.ours) == (other.theirs == pair.theirs) }
@@ -119,24 +105,22 @@ internal proof fn uniting_keeps_fields_apart(
   theirs: Record,
   pairs: [Pair],
 ) {
-  require ours.shares_no_source() and theirs.shares_no_source()
+  require ours.shares_no_addition() and theirs.shares_no_addition()
   require is_matching(pairs, ours, theirs) and have_paired_origins(left, right, ours, theirs, pairs)
-  claim left.shares_no_source() and right.shares_no_source()
+  claim left.shares_no_addition() and right.shares_no_addition()
   claim share_as_paired(left, right, ours, theirs, pairs)
 }
 
 proof fn finds_partners(
   origin: Origin,
   found: [Int],
-  holders: Map<(Text, Source), Int>,
+  their_numbers: Map<Addition, Int>,
   theirs: Record,
 ) {
-  require theirs.shares_no_source() and has_real_holders(holders, theirs)
-  require every _, field in theirs.by_number { is_held(holders, field.origin) }
-  require every source: Source {
-    if origin.has(source) and holders.get((origin.type_name, source)) is some(holder) {
-      found.has(holder)
-    }
+  require theirs.shares_no_addition() and theirs.has_additions_at(their_numbers)
+  require every _, field in theirs.by_number { field.origin.is_listed_in(their_numbers) }
+  require every addition: Addition {
+    if origin.has(addition) and their_numbers.get(addition) is some(partner) { found.has(partner) }
   }
 
   claim every number, field in theirs.by_number {

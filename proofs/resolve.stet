@@ -19,11 +19,11 @@ spec fn stand_for(
 ) -> Bool {
   is_widened(left, ours)
     and is_widened(right, theirs)
-    and left.shares_no_source()
-    and right.shares_no_source()
+    and left.shares_no_addition()
+    and right.shares_no_addition()
     and share_as_allowed(left, right, ours, theirs, resolutions)
-    and has_sources_of(left, ours, right, theirs)
-    and has_sources_of(right, theirs, left, ours)
+    and has_additions_of(left, ours, right, theirs)
+    and has_additions_of(right, theirs, left, ours)
 }
 
 spec fn share_as_allowed(
@@ -43,7 +43,7 @@ spec fn share_as_allowed(
 }
 
 // Each field of `left` has its origin in `ours`, or that joined with its partner's in `theirs`.
-spec fn has_sources_of(left: Record, ours: Record, right: Record, theirs: Record) -> Bool {
+spec fn has_additions_of(left: Record, ours: Record, right: Record, theirs: Record) -> Bool {
   every number, one in left.by_number {
     ours.by_number.get(number) is some(our)
       and (one.origin == our.origin or any other, field in right.by_number {
@@ -55,7 +55,7 @@ spec fn has_sources_of(left: Record, ours: Record, right: Record, theirs: Record
 }
 
 proof fn plain_records_stand(ours: Record, theirs: Record, resolutions: [Resolution]) {
-  require ours.shares_no_source() and theirs.shares_no_source()
+  require ours.shares_no_addition() and theirs.shares_no_addition()
   require every _, field in ours.by_number { field.origin.others.is_empty() }
   require every _, field in theirs.by_number { field.origin.others.is_empty() }
   claim stand_for(ours, theirs, ours, theirs, resolutions)
@@ -70,7 +70,7 @@ proof fn united_records_stand(
   resolutions: [Resolution],
   pairs: [Pair],
 ) {
-  require ours.shares_no_source() and theirs.shares_no_source()
+  require ours.shares_no_addition() and theirs.shares_no_addition()
   require is_widened(left, ours) and is_widened(right, theirs)
   require is_matching(pairs, ours, theirs) and have_paired_origins(left, right, ours, theirs, pairs)
   require every pair in pairs { is_allowed(ours, theirs, resolutions, pair) }
@@ -112,29 +112,35 @@ spec fn has_origins_of(merged: Record, left: Record, right: Record) -> Bool {
 }
 
 proof fn finds_by_origin(merged: Record, left: Record, right: Record, ours: Record) {
-  require is_widened(left, ours) and left.shares_no_source() and are_united(left, right)
+  require is_widened(left, ours) and left.shares_no_addition() and are_united(left, right)
   require has_origins_of(merged, left, right)
   claim is_found_by_origin(merged, left, ours)
 }
 
 proof fn stays_separate(merged: Record, left: Record, right: Record) {
-  require left.shares_no_source() and right.shares_no_source() and are_united(left, right)
+  require left.shares_no_addition() and right.shares_no_addition() and are_united(left, right)
   require has_origins_of(merged, left, right) and has_distinct_origins(merged)
-  claim merged.shares_no_source()
+  claim merged.shares_no_addition()
 }
 
-proof fn keeps_sources(merged: Record, left: Record, right: Record, ours: Record, theirs: Record) {
+proof fn keeps_additions(
+  merged: Record,
+  left: Record,
+  right: Record,
+  ours: Record,
+  theirs: Record,
+) {
   require is_widened(left, ours) and is_widened(right, theirs)
-  require has_sources_of(left, ours, right, theirs)
+  require has_additions_of(left, ours, right, theirs)
   require all_inherit(merged, :ours, left) or all_inherit(merged, :theirs, left)
   require all_inherit(merged, :ours, right) or all_inherit(merged, :theirs, right)
-  require every _, field in ours.by_number { field.knows_its_sources() }
-  require every _, field in theirs.by_number { field.knows_its_sources() }
+  require every _, field in ours.by_number { field.knows_its_additions() }
+  require every _, field in theirs.by_number { field.knows_its_additions() }
   claim every _, field in merged.by_number {
     if has_origin(left, field.origin) {
-      field.knows_its_sources()
-        and has_no_new_source(field, ours, theirs)
-        and has_no_new_source(field, theirs, ours)
+      field.knows_its_additions()
+        and has_no_new_addition(field, ours, theirs)
+        and has_no_new_addition(field, theirs, ours)
     }
   }
 }
@@ -158,7 +164,8 @@ proof fn settles_as_they_were(
   theirs: Record,
 ) {
   require is_widened(left, ours) and is_widened(right, theirs)
-  require has_sources_of(left, ours, right, theirs) and has_sources_of(right, theirs, left, ours)
+  require has_additions_of(left, ours, right, theirs)
+    and has_additions_of(right, theirs, left, ours)
   require is_found_by_origin(merged, left, ours) and is_found_by_origin(merged, right, theirs)
   require every _, field in merged.by_number { is_settled_by_origin(field, left, right) }
   claim merged.settles(ours, theirs)
@@ -172,10 +179,10 @@ proof fn joins_only_allowed(
   theirs: Record,
   resolutions: [Resolution],
 ) {
-  require left.shares_no_source() and right.shares_no_source()
+  require left.shares_no_addition() and right.shares_no_addition()
   require share_as_allowed(left, right, ours, theirs, resolutions)
   require is_found_by_origin(merged, left, ours) and is_found_by_origin(merged, right, theirs)
-  require every _, field in merged.by_number { has_no_new_source(field, ours, theirs) }
+  require every _, field in merged.by_number { has_no_new_addition(field, ours, theirs) }
   claim joins_as_declared(merged, ours, theirs, resolutions)
 }
 
@@ -211,12 +218,12 @@ proof fn merges_as_they_were(
   theirs: Record,
   resolutions: [Resolution],
 ) {
-  require ours.has_separate_sources() and theirs.has_separate_sources()
+  require ours.has_separate_additions() and theirs.has_separate_additions()
   require stand_for(left, right, ours, theirs, resolutions) and are_united(left, right)
   require has_distinct_origins(merged.record) and is_merge_of(merged.record, left, right)
   require loses_nothing(merged, left, right) and merged.record.guards_names(left, right)
   require if right.holds_all_of(left) { merged.record.has_numbers_of(left, right) }
-  claim merged.record.has_separate_sources() and merged.record.settles(ours, theirs)
+  claim merged.record.has_separate_additions() and merged.record.settles(ours, theirs)
   claim loses_nothing(merged, ours, theirs) and merged.record.guards_names(ours, theirs)
   claim joins_as_declared(merged.record, ours, theirs, resolutions)
   claim if theirs.holds_all_of(ours) { merged.record.has_numbers_of(ours, theirs) }
@@ -225,8 +232,8 @@ proof fn merges_as_they_were(
   stays_separate(record, left, right)
   finds_by_origin(record, left, right, ours)    // This is for our fields.
   finds_by_origin(record, right, left, theirs)  // The same holds from their side.
-  keeps_sources(record, left, right, ours, theirs)
-  keeps_sources(record, right, left, theirs, ours)  // And so does this.
+  keeps_additions(record, left, right, ours, theirs)
+  keeps_additions(record, right, left, theirs, ours)  // And so does this.
   carries_over(merged, :ours, left, ours)
   carries_over(merged, :theirs, right, theirs)
   settles_as_they_were(record, left, right, ours, theirs)

@@ -74,12 +74,12 @@ spec fn Plan.has_updated(self, was: Field, field: Field) -> Bool {
   }
 }
 
-// The entry is for an existing field that fits it or may move, or else it's among the additions.
+// The entry is for an existing field that fits it or may move, or else it's among the new fields.
 spec fn is_placed(
   entry: FieldSpec,
   record: Record,
   kept: Map<Text, Int>,
-  added: [Addition],
+  added: [NewField],
 ) -> Bool {
   match kept.get(entry.name) {
     some(number) => record.by_number.get(number) is some(field)
@@ -135,21 +135,21 @@ proof fn moving_keeps_fields_apart(
   before: Record,
   after: Record,
   moves: Map<Int, Int>,
-  added: [Addition],
+  added: [NewField],
 ) {
   require comes_from(before, after, moves)
-  claim if before.has_separate_sources() { after.has_separate_sources() }
+  claim if before.has_separate_additions() { after.has_separate_additions() }
   claim if before.has_distinct_names() { after.has_distinct_names() }
   claim if are_new(added, before) { are_new(added, after) }
   claim if have_free_names(added, before) { have_free_names(added, after) }
 }
 
-// Once the moves are made, an existing field will fit the entry, or else it's among the additions.
+// Once the moves are made, an existing field will fit the entry, or else it's among the new fields.
 spec fn is_on_its_way(
   entry: FieldSpec,
   record: Record,
   moves: Map<Int, Int>,
-  added: [Addition],
+  added: [NewField],
 ) -> Bool {
   (any number, field in record.by_number {
     field.is_live_as(entry.name)
@@ -158,11 +158,11 @@ spec fn is_on_its_way(
   }) or is_added(entry, added)
 }
 
-spec fn is_added(entry: FieldSpec, added: [Addition]) -> Bool {
-  any addition in added {
-    addition.origin.name == entry.name
-      and addition.origin.type_name == entry.type_name
-      and addition.number == entry.number
+spec fn is_added(entry: FieldSpec, added: [NewField]) -> Bool {
+  any new_field in added {
+    new_field.origin.name == entry.name
+      and new_field.origin.type_name == entry.type_name
+      and new_field.number == entry.number
   }
 }
 
@@ -228,54 +228,55 @@ proof fn moving_follows(
   moved: Record,
   after: Record,
   moves: Map<Int, Int>,
-  added: [Addition],
+  added: [NewField],
   entries: [FieldSpec],
 ) {
   require comes_from(named, moved, moves)
     and moved.knows_its_numbers()
     and after.knows_its_numbers()
   require every _, field in named.by_number { not field.is_live() or lists(entries, field.name()) }
-  require every addition in added { lists(entries, addition.origin.name) }
+  require every new_field in added { lists(entries, new_field.origin.name) }
   require every number, field in after.by_number {
     moved.by_number.get(number) == field or is_among(field, added)
   }
 
   claim if has_made(moves, named, after)
       and (every entry in entries { is_on_its_way(entry, named, moves, added) })
-      and (every addition in added { has_added(after, addition) }) {
+      and (every new_field in added { has_added(after, new_field) }) {
     follows(after, entries)
   }
 }
 
-spec fn adds_each_once(added: [Addition]) -> Bool {
+spec fn adds_each_once(added: [NewField]) -> Bool {
   every later in 0..added.size {
     every earlier in 0..later { added[earlier].origin.name != added[later].origin.name }
   }
 }
 
-spec fn are_new(added: [Addition], record: Record) -> Bool {
-  every addition in added {
-    addition.origin.others.is_empty()
-      and every _, field in record.by_number { not field.origin.is_shared_with(addition.origin) }
+spec fn are_new(added: [NewField], record: Record) -> Bool {
+  every new_field in added {
+    new_field.origin.others.is_empty()
+      and every _, field in record.by_number { not field.origin.is_shared_with(new_field.origin) }
   }
 }
 
-spec fn have_free_names(added: [Addition], record: Record) -> Bool {
-  every addition in added {
-    every _, field in record.by_number { not field.is_live_as(addition.origin.name) }
+spec fn have_free_names(added: [NewField], record: Record) -> Bool {
+  every new_field in added {
+    every _, field in record.by_number { not field.is_live_as(new_field.origin.name) }
   }
 }
 
-spec fn has_added(record: Record, addition: Addition) -> Bool {
+spec fn has_added(record: Record, new_field: NewField) -> Bool {
   any _, field in record.by_number {
-    field.origin == addition.origin
-      and field.is_live_as(addition.origin.name)
-      and (addition.number is none or addition.number == field.number)
+    field.origin == new_field.origin
+      and field.is_live_as(new_field.origin.name)
+      and (new_field.number is none or new_field.number == field.number)
   }
 }
 
-spec fn is_among(field: Field, added: [Addition]) -> Bool {
-  field.is_live_as(field.origin.name) and any addition in added { field.origin == addition.origin }
+spec fn is_among(field: Field, added: [NewField]) -> Bool {
+  field.is_live_as(field.origin.name)
+    and any new_field in added { field.origin == new_field.origin }
 }
 
 // No two of the fields that `before` didn't have were added under one name.

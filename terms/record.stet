@@ -12,12 +12,12 @@ internal spec fn Record.knows_its_numbers(self) -> Bool {
 }
 
 // No field has two numbers, under any of its additions.
-internal spec fn Record.has_separate_sources(self) -> Bool {
+internal spec fn Record.has_separate_additions(self) -> Bool {
   opaque
-  (every _, field in @by_number { field.knows_its_sources() }) and @shares_no_source()
+  (every _, field in @by_number { field.knows_its_additions() }) and @shares_no_addition()
 }
 
-internal spec fn Record.shares_no_source(self) -> Bool {
+internal spec fn Record.shares_no_addition(self) -> Bool {
   every number, field in @by_number {
     every other, rival in @by_number {
       number == other or not field.origin.is_shared_with(rival.origin)
@@ -162,4 +162,10 @@ internal spec fn Record.has_fields(self, fields: Map<Origin, Field>) -> Bool {
 internal spec fn Record.is_indexed_by(self, numbers: Map<Origin, Int>) -> Bool {
   (every origin, number in numbers { @by_number.get(number)?.origin == origin })
     and every _, field in @by_number { numbers.has(field.origin) }
+}
+
+internal spec fn Record.has_additions_at(self, numbers: Map<Addition, Int>) -> Bool {
+  every addition, number in numbers {
+    @by_number.get(number) is some(field) and field.origin.has(addition)
+  }
 }

@@ -29,7 +29,7 @@ internal spec fn joins_as_declared(
   every _, field in merged.by_number {
     has_one_of(field, ours)
       and has_one_of(field, theirs)
-      and has_no_new_source(field, ours, theirs)
+      and has_no_new_addition(field, ours, theirs)
       and every _, our in ours.by_number {
         every _, their in theirs.by_number {
           if field.origin.is_shared_with(our.origin) and field.origin.is_shared_with(their.origin) {
@@ -50,14 +50,18 @@ spec fn has_one_of(field: Field, before: Record) -> Bool {
   }
 }
 
-spec fn has_no_new_source(field: Field, ours: Record, theirs: Record) -> Bool {
-  every source: Source {
-    if field.origin.has(source) { gives(ours, field, source) or gives(theirs, field, source) }
+spec fn has_no_new_addition(field: Field, ours: Record, theirs: Record) -> Bool {
+  every addition: Addition {
+    if field.origin.has(addition) {
+      gives(ours, field, addition) or gives(theirs, field, addition)
+    }
   }
 }
 
-spec fn gives(before: Record, field: Field, source: Source) -> Bool {
-  any _, was in before.by_number { field.origin.includes(was.origin) and was.origin.has(source) }
+spec fn gives(before: Record, field: Field, addition: Addition) -> Bool {
+  any _, was in before.by_number {
+    field.origin.includes(was.origin) and was.origin.has(addition)
+  }
 }
 
 internal spec fn is_undeclared_contest(
