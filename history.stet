@@ -144,18 +144,18 @@ internal fn History.shares_a_name(self, other: History) -> Bool {
   @events.any(event => names.has(event.name))
 }
 
-// Lists `holder` under every name in the history.
-internal fn index_names(edit holders: Map<Text, List<Int>>, history: History, holder: Int) {
-  claim is_indexed(holders, history, holder)
-  claim every name, before in old holders {
-    holders.get(name) is some(after) and every earlier in before { after.has(earlier) }
+// Lists a field's number or position under every name in its history.
+internal fn index_names(edit index: Map<Text, List<Int>>, history: History, id: Int) {
+  claim is_indexed(index, history, id)
+  claim every name, before in old index {
+    index.get(name) is some(after) and every earlier in before { after.has(earlier) }
   }
 
   names = history.names()
   for at, name in names {
-    invariant every done in names[..at] { holders.get(done) is some(found) and found.has(holder) }
+    invariant every done in names[..at] { index.get(done) is some(found) and found.has(id) }
 
-    holders.get_or_insert(name, []).push(holder)
+    index.get_or_insert(name, []).push(id)
   }
 }
 

@@ -16,7 +16,8 @@ internal data MergedRecord { record: Record, renumberings: List<Renumbering> }
 // has no number.
 internal type Choices = Map<Int?, Text>
 
-// Two fields are one just if their origins are equal, so `unite` comes first if any was declared.
+// Two fields are one just if their origins are equal, so `unite` comes first if any were declared
+// the same.
 internal fn merge_records(
   ours: Record,
   theirs: Record,

@@ -8,7 +8,7 @@ import ./record { Record }
 // The numbers that one field has on our branch and on theirs.
 internal data Pair { ours: Int, theirs: Int }
 
-// The fields that share an addition, so that they're one without a new declaration.
+// The fields that share an addition, so that they're one without a new `same_field`.
 internal fn known_pairs(ours: Record, theirs: Record) -> List<Pair> {
   proved require theirs.shares_no_addition()
   claim every pair in result {

@@ -106,27 +106,27 @@ internal fn Record.numbers_by_addition(self) -> Map<Addition, Int> {
 }
 
 // For each name that has ever been used, the numbers of the fields that have had it.
-internal fn Record.holders_by_name(self) -> Map<Text, List<Int>> {
+internal fn Record.numbers_by_name(self) -> Map<Text, List<Int>> {
   claim every number, field in @by_number { is_indexed(result, field.history, number) }
 
-  var holders = Map<Text, List<Int>>()
+  var index = Map<Text, List<Int>>()
   ordered = @numbers()
   for at, number in ordered {
     invariant every done in ordered[..at] {
-      if @by_number.get(done) is some(field) { is_indexed(holders, field.history, done) }
+      if @by_number.get(done) is some(field) { is_indexed(index, field.history, done) }
     }
 
-    index_names(edit holders, @by_number[number].history, number)
+    index_names(edit index, @by_number[number].history, number)
   }
 
-  holders
+  index
 }
 
 // What its reuses would be, if each live field had declared one from every other that has had its
 // name.
 internal fn Record.apparent_reuses(self) -> Reuses {
   var held = List<Reuse>()
-  for name, numbers in @holders_by_name() {
+  for name, numbers in @numbers_by_name() {
     if numbers.size == 1 { continue }
     taker = numbers.first_where(number => @by_number[number].is_live_as(name)) else continue
     held.push(@reuse_by(@by_number[taker].origin, name, numbers))
@@ -139,12 +139,12 @@ internal fn Record.apparent_reuses(self) -> Reuses {
 
 // `numbers` are those of the fields that have had the name, which may include the taker.
 internal fn Record.reuse_by(self, taker: Origin, name: Str, numbers: [Int]) -> Reuse {
-  holders = numbers.map(number => @by_number[number].origin).filter(origin => origin != taker)
-  Reuse { name, taker, holders }
+  from = numbers.map(number => @by_number[number].origin).filter(origin => origin != taker)
+  Reuse { name, taker, from }
 }
 
 // Says whether any of its fields was declared the same as another.
-internal fn Record.has_declarations(self) -> Bool {
+internal fn Record.has_united_fields(self) -> Bool {
   claim result or every _, field in @by_number { field.origin.others.is_empty() }
 
   @by_number.any((_, field) => not field.origin.others.is_empty())

@@ -74,7 +74,7 @@ internal fn merge_resolved(
       and shows_undeclared_contests(failure.conflicts, ours, theirs, resolutions)
   }
 
-  if resolutions.is_empty() and not ours.has_declarations() and not theirs.has_declarations() {
+  if resolutions.is_empty() and not ours.has_united_fields() and not theirs.has_united_fields() {
     proof plain_records_stand(ours, theirs, resolutions)
     merged = merge_records(ours, theirs, Map(), numbering)
     proof merges_as_they_were(merged, ours, theirs, ours, theirs, resolutions)
@@ -83,10 +83,10 @@ internal fn merge_resolved(
 
   known = known_pairs(ours, theirs)
   tangled = rivals_among(known)
-  (declared, bad_declarations) = check_declarations(ours, theirs, known, resolutions)
-  pairs = known.filter(pair => not tangled.has(pair)) + declared
+  (new_pairs, bad_pairs) = check_same_fields(ours, theirs, known, resolutions)
+  pairs = known.filter(pair => not tangled.has(pair)) + new_pairs
   (choices, bad_choices) = check_choices(ours, theirs, pairs, resolutions)
-  rejected = bad_declarations + bad_choices
+  rejected = bad_pairs + bad_choices
   (left, right) = unite(ours, theirs, pairs)
   proof united_records_stand(left, right, ours, theirs, resolutions, pairs)
   proof contests_remain(left, right, ours, theirs, resolutions)
@@ -106,9 +106,9 @@ internal fn merge_resolved(
   merged
 }
 
-// Returns the pairs that the declarations add to those that are `known`, and a conflict for each
-// declaration that can't stand.
-fn check_declarations(
+// Returns the pairs that the `same_field` resolutions add to those that are `known`, and a conflict
+// for each one that can't stand.
+fn check_same_fields(
   ours: Record,
   theirs: Record,
   known: [Pair],
@@ -167,7 +167,7 @@ fn are_one(ours: Record, theirs: Record, pair: Pair) -> Bool {
   ours.by_number[pair.ours].origin.overlaps(theirs.by_number[pair.theirs].origin)
 }
 
-// Says why two fields can't be declared the same.
+// Says why two fields can't be new_pairs the same.
 fn mismatch(our: Field, their: Field) -> Objection? {
   if our.type_name() != their.type_name() { return :different_types(our, their) }
   if not our.history.shares_a_name(their.history) { return :no_name_in_common(our, their) }

@@ -3,17 +3,17 @@
 
 import ./origin { Addition, Origin }
 
-// The field `taker` has a name that each of `holders` has had.
-internal data Reuse { name: Text, taker: Origin, holders: List<Origin> }
+// The field `taker` has a name that each field in `from` has had.
+internal data Reuse { name: Text, taker: Origin, from: List<Origin> }
 
 // A field, by one of its additions, which still finds it once it's declared the same as another.
-internal data Holder { addition: Addition, is_taker: Bool }
+internal data Member { addition: Addition, is_taker: Bool }
 
 // Fields that have had one name. Each taker was declared to reuse it from all those before it, so a
 // name that's reused many times doesn't need an entry for each pair of fields.
-internal data Succession { name: Text, holders: List<Holder> }
+internal data Succession { name: Text, members: List<Member> }
 
-Holder is Ordered
+Member is Ordered
 Succession is Ordered
 
 // A name has several successions only if branches reused it separately. They're in order, and none
@@ -33,10 +33,10 @@ internal spec fn Reuses.declares(self, name: Str, taker: Origin, holder: Origin)
 }
 
 spec fn Succession.passes(self, taker: Origin, holder: Origin) -> Bool {
-  any at, later in @holders {
+  any at, later in @members {
     later.is_taker
       and taker.has(later.addition)
-      and any earlier in @holders[..at] { holder.has(earlier.addition) }
+      and any earlier in @members[..at] { holder.has(earlier.addition) }
   }
 }
 
@@ -62,7 +62,7 @@ internal fn Reuses.of(successions: [Succession]) -> Reuses {
 }
 
 fn Succession.starts_with(self, start: Succession) -> Bool {
-  @name == start.name and @holders.first_items(start.holders.size) == start.holders
+  @name == start.name and @members.first_items(start.members.size) == start.members
 }
 
 internal fn Reuses.successions(self) -> List<Succession> {
@@ -84,19 +84,19 @@ internal fn Reuses.joined(self, other: Reuses) -> Reuses {
 // A reuse has to list all the other fields of the record that have had its name. So it includes the
 // fields in any succession of that name, and can continue one.
 internal fn Reuses.declare(edit self, reuses: [Reuse]) {
-  for Reuse { name, taker, holders } in reuses {
-    edit succession = @by_name.get_or_insert(name, [Succession { name, holders: [] }])[0]
-    listed = additions_of(succession.holders)
-    for origin in holders {
-      if not origin.is_among(listed) { succession.holders.push(Holder.of(origin, false)) }
+  for Reuse { name, taker, from } in reuses {
+    edit succession = @by_name.get_or_insert(name, [Succession { name, members: [] }])[0]
+    listed = additions_of(succession.members)
+    for origin in from {
+      if not origin.is_among(listed) { succession.members.push(Member.of(origin, false)) }
     }
 
-    succession.holders.push(Holder.of(taker, true))
+    succession.members.push(Member.of(taker, true))
   }
 }
 
-fn Holder.of(origin: Origin, is_taker: Bool) -> Holder {
-  Holder { addition: origin.first_addition(), is_taker }
+fn Member.of(origin: Origin, is_taker: Bool) -> Member {
+  Member { addition: origin.first_addition(), is_taker }
 }
 
 // An addition of each field from which `taker` was declared to reuse the name.
@@ -107,11 +107,11 @@ internal fn Reuses.taken_from(self, name: Str, taker: Origin) -> Set<Addition> {
   for succession in @by_name.get(name) else [] {
     invariant @declares_all(name, taker, additions)
 
-    at = succession.holders.find_last_where(
-      holder => holder.is_taker and taker.has(holder.addition)
+    at = succession.members.find_last_where(
+      member => member.is_taker and taker.has(member.addition)
     ) else continue
 
-    additions.add_all(additions_of(succession.holders[..at]))
+    additions.add_all(additions_of(succession.members[..at]))
   }
 
   additions
@@ -130,6 +130,6 @@ internal spec fn Reuses.declares_all(
   }
 }
 
-fn additions_of(holders: [Holder]) -> Set<Addition> {
-  Set.of(holders.map(holder => holder.addition))
+fn additions_of(members: [Member]) -> Set<Addition> {
+  Set.of(members.map(member => member.addition))
 }

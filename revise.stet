@@ -38,7 +38,7 @@ internal fn revise(
   claim if result.is_empty() { follows(record, wanted.fields) }
   claim if result.is_empty() and (old record).has_distinct_names() { record.has_distinct_names() }
 
-  errors = declaration_errors(record, wanted)
+  errors = schema_errors(record, wanted)
   if not errors.is_empty() { return errors }
 
   plan = Plan.new(wanted)
@@ -104,7 +104,7 @@ fn check_fields(
   claim if lists_each_once(entries) { adds_each_once(result.1) }
   claim if result.0.is_empty() and record.has_separate_additions() { are_new(result.1, record) }
 
-  holders = record.holders_by_name()
+  numbers_by_name = record.numbers_by_name()
   var reasons = List<Reason>(), added = List<NewField>(), reuses = List<Reuse>()
   for at, entry in entries {
     invariant if reasons.is_empty() {
@@ -118,24 +118,24 @@ fn check_fields(
     invariant if reasons.is_empty() and record.has_separate_additions() { are_new(added, record) }
 
     number = kept.get(entry.name)
-    past_holders = holders.get(entry.name) else []
+    namesakes = numbers_by_name.get(entry.name) else []
     origin = match number {
       some(same) => record.by_number[same].origin
       none => Origin { revision, name: entry.name, type_name: entry.type_name }
     }
 
-    if name_blocker(record, entry.name, number, past_holders) is some(holder) {
+    if name_blocker(record, entry.name, number, namesakes) is some(blocker) {
       if reused_names.has(entry.name) {
-        reuses.push(record.reuse_by(origin, entry.name, past_holders))
+        reuses.push(record.reuse_by(origin, entry.name, namesakes))
       } else {
-        reasons.push(:name_taken(entry.name, record.by_number[holder]))
+        reasons.push(:name_taken(entry.name, record.by_number[blocker]))
       }
     }
 
     if number is some(same) {
       reasons.append(mismatches(record.by_number[same], entry))
     } else {
-      if find_twin(record, origin, past_holders) is some(twin) {
+      if find_twin(record, origin, namesakes) is some(twin) {
         reasons.push(:already_added(entry.name, record.by_number[twin]))
       }
 
@@ -146,8 +146,9 @@ fn check_fields(
   (reasons, added, reuses)
 }
 
-// Finds the declarations that have no meaning, or that contradict each other.
-fn declaration_errors(record: Record, wanted: RecordSpec) -> List<Reason> {
+// Finds the fields that are listed twice, and the renames and restores that have no meaning or that
+// contradict each other.
+fn schema_errors(record: Record, wanted: RecordSpec) -> List<Reason> {
   claim if result.is_empty() { renames_each_once(wanted.renames) }
   claim if result.is_empty() { lists_each_once(wanted.fields) and gives_each_once(wanted) }
   claim if result.is_empty() {
@@ -223,13 +224,13 @@ fn repeated_renames(record: Record, wanted: RecordSpec, live: Map<Text, Int>) ->
   reasons
 }
 
-// Finds the declarations that give a field a name that isn't `listed`, or that another gets too.
+// Finds the renames and restores that give a name that isn't `listed`, or that another gives too.
 fn naming_errors(wanted: RecordSpec, listed: Set<Text>) -> List<Reason> {
   proved require every name in listed { lists(wanted.fields, name) }
   claim if result.is_empty() { gives_each_once(wanted) }
 
   var reasons = List<Reason>(), given = Set<Text>()
-  names = declared_names(wanted)
+  names = given_names(wanted)
   for at, name in names {
     invariant every earlier in names[..at] { given.has(earlier) }
     invariant if reasons.is_empty() {
@@ -244,7 +245,7 @@ fn naming_errors(wanted: RecordSpec, listed: Set<Text>) -> List<Reason> {
 }
 
 // The names that renames and restores give to existing fields.
-fn declared_names(wanted: RecordSpec) -> List<Text> {
+fn given_names(wanted: RecordSpec) -> List<Text> {
   wanted.renames.map(rename => rename.to) + wanted.restores.map(restore => restore.name)
 }
 
@@ -253,7 +254,7 @@ type Plan {
   types: Map<Text, Text>,
   renames: Map<Text, Text>,
   restores: Map<Int, Text>,
-  declared_names: Set<Text>,
+  given_names: Set<Text>,
   reused_names: Set<Text>,
 }
 
@@ -280,7 +281,7 @@ fn Plan.new(wanted: RecordSpec) -> Plan {
     types: Map.of(wanted.fields, entry => (entry.name, entry.type_name)),
     renames: Map.of(wanted.renames, rename => (rename.from, rename.to)),
     restores: Map.of(wanted.restores, restore => (restore.number, restore.name)),
-    declared_names: Set.of(declared_names(wanted)),
+    given_names: Set.of(given_names(wanted)),
     reused_names: Set.of(wanted.reused_names),
   }
 }
@@ -294,7 +295,7 @@ fn Plan.next_name(self, field: Field) -> Text? {
 
   type_name = try @types.get(name)
   is_replaced = @reused_names.has(name) and type_name != field.type_name()
-  if is_replaced or @declared_names.has(name) { none } else { name }
+  if is_replaced or @given_names.has(name) { none } else { name }
 }
 
 // The number of each existing field that will be live, by the name that it will have.
@@ -346,9 +347,9 @@ fn Plan.update(self, edit field: Field, revision: Str) {
 
 // Returns the number of another field that has had this name, unless `taker` has the name already.
 // `taker` is none for a new field.
-fn name_blocker(record: Record, name: Str, taker: Int?, past_holders: [Int]) -> Int? {
+fn name_blocker(record: Record, name: Str, taker: Int?, namesakes: [Int]) -> Int? {
   if taker is some(number) and record.by_number[number].is_live_as(name) { return none }
-  past_holders.last_where(holder => holder != taker)
+  namesakes.last_where(other => other != taker)
 }
 
 // What the schema would change about a field, and can't.
@@ -447,16 +448,16 @@ fn NewField.at(self, number: Int) -> Field {
 
 // Returns the number of a field that was already added with this label, name and type. If there
 // were two, a merge couldn't tell which of them a backport meant.
-fn find_twin(record: Record, origin: Origin, past_holders: [Int]) -> Int? {
+fn find_twin(record: Record, origin: Origin, namesakes: [Int]) -> Int? {
   proved require every number, field in record.by_number {
-    not field.history.has_had(origin.name) or past_holders.has(number)
+    not field.history.has_had(origin.name) or namesakes.has(number)
   }
 
   claim if result is none and origin.others.is_empty() and record.has_separate_additions() {
     every _, field in record.by_number { not field.origin.is_shared_with(origin) }
   }
 
-  past_holders.last_where(holder => record.by_number[holder].origin.is_twin_of(origin))
+  namesakes.last_where(number => record.by_number[number].origin.is_twin_of(origin))
 }
 
 fn add_fields(edit record: Record, added: [NewField], numbering: Numbering) -> List<Reason> {

@@ -7,7 +7,7 @@ import ./history { Event, History }
 import ./numbering { Numbering }
 import ./origin { Addition, Origin, Source }
 import ./record { Record }
-import ./reuse { Holder, Reuses, Succession }
+import ./reuse { Member, Reuses, Succession }
 
 // The text isn't a ledger, or is one that has been edited or contradicts itself.
 pub data Damaged { reason: Text }
@@ -87,10 +87,10 @@ fn saved_record(record: Record) -> SavedRecord {
 }
 
 fn saved_succession(succession: Succession) -> SavedSuccession {
-  holders = succession.holders.map(holder => SavedHolder {
-    type_name: holder.addition.type_name,
-    source: holder.addition.source,
-    is_taker: holder.is_taker,
+  holders = succession.members.map(member => SavedHolder {
+    type_name: member.addition.type_name,
+    source: member.addition.source,
+    is_taker: member.is_taker,
   })
 
   SavedSuccession { name: succession.name, holders }
@@ -173,9 +173,9 @@ fn read_reuses(saved: SavedRecord, record: Record) -> Reuses fails Damaged {
   listed = saved.reuses else return record.apparent_reuses()
   successions = listed.map(read_succession)
   numbers = record.numbers_by_addition()
-  for Succession { name, holders } in successions {
-    is_possible = holders.all(holder => {
-      numbers.get(holder.addition) is some(number)
+  for Succession { name, members } in successions {
+    is_possible = members.all(member => {
+      numbers.get(member.addition) is some(number)
         and record.by_number[number].history.has_had(name)
     })
 
@@ -188,12 +188,12 @@ fn read_reuses(saved: SavedRecord, record: Record) -> Reuses fails Damaged {
 }
 
 fn read_succession(saved: SavedSuccession) -> Succession {
-  holders = saved.holders.map(holder => Holder {
+  members = saved.holders.map(holder => Member {
     addition: Addition { type_name: holder.type_name, source: holder.source },
     is_taker: holder.is_taker,
   })
 
-  Succession { name: saved.name, holders }
+  Succession { name: saved.name, members }
 }
 
 // Returns false if one of the origin's additions was listed already.

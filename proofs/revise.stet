@@ -56,13 +56,13 @@ spec fn are_distinct(names: [Text]) -> Bool {
 spec fn Plan.is_one_to_one(self) -> Bool {
   (every from, name in @renames {
     @types.has(name)
-      and @declared_names.has(name)
+      and @given_names.has(name)
       and (every other, to in @renames { to != name or other == from })
       and (every _, restored in @restores { restored != name })
   })
     and every number, name in @restores {
       @types.has(name)
-        and @declared_names.has(name)
+        and @given_names.has(name)
         and every other, restored in @restores { restored != name or other == number }
     }
 }

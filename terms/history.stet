@@ -2,8 +2,8 @@
 
 part of history
 
-internal spec fn is_indexed(holders: Map<Text, List<Int>>, history: History, holder: Int) -> Bool {
-  every event in history.events { holders.get(event.name) is some(found) and found.has(holder) }
+internal spec fn is_indexed(index: Map<Text, List<Int>>, history: History, id: Int) -> Bool {
+  every event in history.events { index.get(event.name) is some(found) and found.has(id) }
 }
 
 internal spec fn History.remembers(self, before: History) -> Bool {

@@ -83,7 +83,7 @@ internal spec fn Record.guards_names(self, ours: Record, theirs: Record) -> Bool
   }
 }
 
-// It has a declaration of the reuse, or already holds both fields that way.
+// It remembers the reuse as declared, or already holds both fields that way.
 internal spec fn Record.permits(self, name: Str, taker: Origin, holder: Origin) -> Bool {
   opaque
   @reuses.declares(name, taker, holder) or any _, one in @by_number {

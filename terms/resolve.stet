@@ -6,12 +6,12 @@ part of resolve
 // had a name in common.
 internal spec fn are_same(our: Field, their: Field, resolutions: [Resolution]) -> Bool {
   our.origin.is_shared_with(their.origin)
-    or (declares(resolutions, our.number, their.number)
+    or (has_same_field(resolutions, our.number, their.number)
       and our.origin.type_name == their.origin.type_name
       and any event in our.history.events { their.history.has_had(event.name) })
 }
 
-internal spec fn declares(resolutions: [Resolution], our: Int, their: Int) -> Bool {
+internal spec fn has_same_field(resolutions: [Resolution], our: Int, their: Int) -> Bool {
   any resolution in resolutions {
     resolution is :same_field(_, ours, theirs) and ours == our and theirs == their
   }
