@@ -5,6 +5,7 @@ part proofs/merge, terms/merge
 import ./conflict { Conflict, MergeFailed, Renumbering, Side, shows_both }
 import ./field { Field }
 import ./history { index_names, is_indexed }
+import ./join { Joined, join_fields }
 import ./numbering { Numbering }
 import ./origin { Origin }
 import ./places { Places, moves_of, placing_keeps_fields }
@@ -75,10 +76,8 @@ internal fn merge_records(
 
   name = history.name()
   conflicts.append(number_conflicts(name, ours, theirs))
-  var fields = Map<Origin, Field>()
-  conflicts.append(join_fields(edit fields, name, ours, choices))
-  spec our_fields = fields
-  conflicts.append(join_fields(edit fields, name, theirs, choices))
+  Joined { fields, conflicts: field_conflicts } = join_fields(name, ours, theirs, choices)
+  conflicts.append(field_conflicts)
   reuses = ours.reuses.joined(theirs.reuses)
   branches = [ours.by_origin(), theirs.by_origin()]
   conflicts.append(name_conflicts(name, fields.values(), reuses, branches))
@@ -91,7 +90,6 @@ internal fn merge_records(
   }
 
   proof guards_each(ours, theirs, fields, reuses, branches)
-  proof settles_each(ours, theirs, our_fields, fields)
   places = Places.assign(name, ours, theirs, numbering)
   record = Record { history, by_number: places.numbered(fields), reuses }
   proof placing_keeps_fields(places, ours, theirs, fields, record)
@@ -118,96 +116,6 @@ internal fn number_conflicts(record: Str, ours: Record, theirs: Record) -> List<
     if our.is_published() and their.is_published() and not our.origin.overlaps(their.origin) {
       conflicts.push(:number_published_twice(record, our, their))
     }
-  }
-
-  conflicts
-}
-
-// Adds what a branch knows of each field to `fields`, where only the published numbers are final.
-// Our branch goes first.
-fn join_fields(
-  edit fields: Map<Origin, Field>,
-  record: Str,
-  branch: Record,
-  choices: Choices,
-) -> List<Conflict> {
-  proved require is_keyed(fields) and has_distinct_origins(branch)
-  claim is_keyed(fields)
-  claim every origin, was in old fields { fields.get(origin) is some(field) and field.extends(was) }
-
-  claim if result.is_empty() {
-    every _, was in branch.by_number { has_taken_in(fields, old fields, was) }
-  }
-
-  claim every origin, field in fields {
-    has_origin(branch, origin) or (old fields).get(origin) == field
-  }
-
-  var conflicts = List<Conflict>()
-  numbers = branch.numbers()
-  for at, number in numbers {
-    invariant every origin, was in old fields {
-      fields.get(origin) is some(field)
-        and field.extends(was)
-        and (not was.is_published() or field.number == was.number)
-    }
-
-    invariant every origin, field in fields {
-      (old fields).get(origin) == field
-        or any done in numbers[..at] { branch.by_number.get(done)?.origin == origin }
-    }
-
-    invariant every done in numbers[..at] {
-      if conflicts.is_empty() and branch.by_number.get(done) is some(was) {
-        has_taken_in(fields, old fields, was)
-      }
-    }
-
-    their = branch.by_number[number]
-    if edit fields.get(their.origin) is some(our) {
-      conflicts.append(join_field(edit our, record, their, choices))
-    } else {
-      fields[their.origin] = their
-    }
-  }
-
-  conflicts
-}
-
-fn join_field(edit our: Field, record: Str, their: Field, choices: Choices) -> List<Conflict> {
-  claim our.extends(old our)
-  claim our.number
-    == if their.is_published() and not (old our).is_published() {
-      their.number
-    } else {
-      old our.number
-    }
-
-  claim if result.is_empty() { our.history.remembers(their.history) }
-  claim if result.is_empty() { our.history.settles((old our).history, their.history) }
-  claim if result.is_empty() and (old our).is_published() and their.is_published() {
-    our.number == their.number
-  }
-
-  claim if their.is_published() { our.is_published() }
-
-  var conflicts = List<Conflict>()
-  if our.is_published() and their.is_published() and our.number != their.number {
-    conflicts.push(:field_published_twice(record, our, their))
-  }
-
-  merged = our.history.merged_as_field(their.history)
-    else our.history.merged_by_choice(their.history, choices.get(our.number))
-
-  match merged {
-    some(history) => our.history = history
-    none => conflicts.push(:field_renamed_twice(record, our, their))
-  }
-
-  // The number goes with the release, since a conflict may show the field before it's placed.
-  if their.is_published() and not our.is_published() {
-    our.published_in = their.published_in
-    our.number = their.number
   }
 
   conflicts

@@ -67,6 +67,7 @@ internal fn Record.numbers(self) -> List<Int> {
 
 internal fn Record.by_origin(self) -> Map<Origin, Field> {
   claim @has_fields(result)
+  claim every _, field in @by_number { result.has(field.origin) }
 
   var fields = Map<Origin, Field>()
   for number in @numbers() { fields[@by_number[number].origin] = @by_number[number] }

@@ -46,18 +46,6 @@ internal spec fn is_settled_by_origin(field: Field, ours: Record, theirs: Record
     and (has_origin(ours, field.origin) or theirs.has_history_of(field))
 }
 
-// `fields` has all that a branch knew of the field `was`, and that agrees with `before`.
-spec fn has_taken_in(fields: Map<Origin, Field>, before: Map<Origin, Field>, was: Field) -> Bool {
-  fields.get(was.origin) is some(field)
-    and field.continues(was)
-    and field.history.remembers(was.history)
-    and match before.get(was.origin) {
-      some(our) => field.history.settles(our.history, was.history)
-        and (our.published_in is none or was.published_in is none or our.number == was.number)
-      none => field == was
-    }
-}
-
 spec fn has_no_earlier_namesake(fields: [Field], at: Int) -> Bool {
   if 0 <= at < fields.size and fields[at].is_live() {
     every earlier in 0..at { not fields[earlier].is_live_as(fields[at].name()) }
@@ -149,24 +137,6 @@ internal spec fn all_inherit(merged: Record, side: Side, before: Record) -> Bool
   every _, field in merged.by_number {
     every _, was in before.by_number { field.origin != was.origin or inherits(field, side, was) }
   }
-}
-
-// `our_fields` is what joining our branch left, and `fields` what joining theirs then made of it.
-proof fn settles_each(
-  ours: Record,
-  theirs: Record,
-  our_fields: Map<Origin, Field>,
-  fields: Map<Origin, Field>,
-) {
-  require is_keyed(fields)
-  require every _, our in ours.by_number { our_fields.get(our.origin) == our }
-  require every origin, _ in our_fields { has_origin(ours, origin) }
-  require every _, their in theirs.by_number { has_taken_in(fields, our_fields, their) }
-  require every origin, field in fields {
-    has_origin(theirs, origin) or our_fields.get(origin) == field
-  }
-
-  claim every _, field in fields { is_settled_by_origin(field, ours, theirs) }
 }
 
 proof fn stays_settled(ours: Record, theirs: Record, fields: Map<Origin, Field>, merged: Record) {
