@@ -1,16 +1,16 @@
-// Merges what two branches know of one record.
+// Merges what two branches know of one record, in three steps: join.stet joins the fields,
+// name_conflicts.stet checks their names, and places.stet numbers them.
 
 part proofs/merge, terms/merge
 
 import ./conflict { Conflict, MergeFailed, Renumbering, Side, shows_both }
 import ./field { Field }
-import ./history { index_names, is_indexed }
 import ./join { Joined, join_fields }
+import ./name_conflicts { guards_each, name_conflicts, names_stay_guarded }
 import ./numbering { Numbering }
 import ./origin { Origin }
 import ./places { Places, moves_of, placing_keeps_fields }
 import ./record { Record }
-import ./reuse { Reuses }
 
 internal data MergedRecord { record: Record, renumberings: List<Renumbering> }
 
@@ -119,81 +119,4 @@ internal fn number_conflicts(record: Str, ours: Record, theirs: Record) -> List<
   }
 
   conflicts
-}
-
-// Two live fields can't have one name. Nor can a live field have a name that a published one used
-// to have, unless a revision declared that reuse or a branch already had it so.
-fn name_conflicts(
-  record: Str,
-  fields: [Field],
-  reuses: Reuses,
-  branches: [Map<Origin, Field>],
-) -> List<Conflict> {
-  claim if result.is_empty() {
-    every at in 0..fields.size { has_no_earlier_namesake(fields, at) }
-  }
-
-  claim if result.is_empty() {
-    every at in 0..fields.size {
-      every other in 0..fields.size { may_take(fields, at, other, reuses, branches) }
-    }
-  }
-
-  var holders = Map<Text, List<Int>>()
-  for at, field in fields {
-    invariant every done in 0..at { is_indexed(holders, fields[done].history, done) }
-
-    index_names(edit holders, field.history, at)
-  }
-
-  var conflicts = List<Conflict>()
-  for at, taker in fields {
-    invariant if conflicts.is_empty() {
-      every done in 0..at { has_no_earlier_namesake(fields, done) }
-    }
-
-    invariant if conflicts.is_empty() {
-      every done in 0..at {
-        every other in 0..fields.size { may_take(fields, done, other, reuses, branches) }
-      }
-    }
-
-    if not taker.is_live() { continue }
-    others = holders[taker.name()]
-    declared = reuses.taken_from(taker.name(), taker.origin)
-    spec was_empty = conflicts.is_empty()
-    for place, other in others {
-      invariant if conflicts.is_empty() {
-        was_empty and every done in others[..place] {
-          not (0 <= done < at and fields[done].is_live_as(taker.name()))
-        }
-      }
-
-      invariant if conflicts.is_empty() {
-        every done in others[..place] { may_take(fields, at, done, reuses, branches) }
-      }
-
-      holder = fields[other]
-      is_conflict = if holder.is_live_as(taker.name()) {
-        other < at  // Each pair is reported once, and a field isn't paired with itself.
-      } else {
-        holder.is_published()
-          and not holder.origin.is_among(declared)
-          and not branches.any(branch => has_reuse(branch, taker, holder))
-      }
-
-      if is_conflict { conflicts.push(:name_taken(record, taker, holder)) }
-    }
-  }
-
-  conflicts
-}
-
-// Says whether the taker's name had already passed to it on this branch, from a published holder.
-fn has_reuse(branch: Map<Origin, Field>, taker: Field, holder: Field) -> Bool {
-  branch.get(taker.origin) is some(taker_there)
-    and taker_there.is_live_as(taker.name())
-    and branch.get(holder.origin) is some(holder_there)
-    and holder_there.is_published()
-    and holder_there.history.has_had(taker.name())
 }

@@ -1,0 +1,96 @@
+// Checks the names that a merge would leave a record's fields with.
+
+part proofs/name_conflicts
+
+import ./conflict { Conflict }
+import ./field { Field }
+import ./history { index_names, is_indexed }
+import ./merge { has_distinct_origins, is_keyed }
+import ./origin { Addition, Origin }
+import ./record { Record }
+import ./reuse { Reuses }
+
+// Checks each live field against every field that has had its name.
+internal fn name_conflicts(
+  record: Str,
+  fields: [Field],
+  reuses: Reuses,
+  branches: [Map<Origin, Field>],
+) -> List<Conflict> {
+  claim if result.is_empty() {
+    every at in 0..fields.size { has_no_earlier_namesake(fields, at) }
+  }
+
+  claim if result.is_empty() {
+    every at in 0..fields.size {
+      every other in 0..fields.size { may_take(fields, at, other, reuses, branches) }
+    }
+  }
+
+  positions = positions_by_name(fields)
+  var conflicts = List<Conflict>()
+  for at, taker in fields {
+    invariant if conflicts.is_empty() {
+      every done in 0..at { has_no_earlier_namesake(fields, done) }
+    }
+
+    invariant if conflicts.is_empty() {
+      every done in 0..at {
+        every other in 0..fields.size { may_take(fields, done, other, reuses, branches) }
+      }
+    }
+
+    if not taker.is_live() { continue }
+    declared = reuses.taken_from(taker.name(), taker.origin)
+    rivals = positions[taker.name()].filter(other => {
+      is_live_clash(fields, at, other)
+        or is_undeclared_reuse(taker, fields[other], declared, branches)
+    })
+
+    conflicts.append(rivals.map(other => :name_taken(record, taker, fields[other])))
+  }
+
+  conflicts
+}
+
+// For each name, the positions of the fields that have had it.
+fn positions_by_name(fields: [Field]) -> Map<Text, List<Int>> {
+  claim every at in 0..fields.size { is_indexed(result, fields[at].history, at) }
+
+  var positions = Map<Text, List<Int>>()
+  for at, field in fields {
+    invariant every done in 0..at { is_indexed(positions, fields[done].history, done) }
+
+    index_names(edit positions, field.history, at)
+  }
+
+  positions
+}
+
+// Two live fields can't have one name. Only the later one clashes, so that a pair is reported once.
+fn is_live_clash(fields: [Field], at: Int, other: Int) -> Bool {
+  other < at and fields[other].is_live_as(fields[at].name())
+}
+
+// A merge can't leave `taker` with a name that a published `holder` has given up, unless a revision
+// declared that or a branch already had it so. `declared` is what `Reuses.taken_from` gives for it.
+fn is_undeclared_reuse(
+  taker: Field,
+  holder: Field,
+  declared: Set<Addition>,
+  branches: [Map<Origin, Field>],
+) -> Bool {
+  not holder.is_live_as(taker.name())
+    and holder.is_published()
+    and not holder.origin.is_among(declared)
+    and not branches.any(branch => has_reuse(branch, taker, holder))
+}
+
+// Says whether the taker's name had already passed to it on this branch, from a published holder.
+fn has_reuse(branch: Map<Origin, Field>, taker: Field, holder: Field) -> Bool {
+  branch.get(taker.origin) is some(taker_there)
+    and taker_there.is_live_as(taker.name())
+    and branch.get(holder.origin) is some(holder_there)
+    and holder_there.is_published()
+    and holder_there.history.has_had(taker.name())
+}
