@@ -8,7 +8,7 @@ import ./history { index_names, is_indexed }
 import ./merge { has_distinct_origins, is_keyed }
 import ./origin { Addition, Origin }
 import ./record { Record }
-import ./reuse { Reuses }
+import ./succession { Reuses }
 
 // Checks each live field against every field that has had its name.
 internal fn name_conflicts(

@@ -6,7 +6,7 @@ import ./field { Field }
 import ./history { History, index_names, is_indexed }
 import ./numbering { Numbering }
 import ./origin { Addition, Origin }
-import ./reuse { Reuse, Reuses }
+import ./succession { Reuse, Reuses }
 
 pub type Record {
   internal history: History,

@@ -7,7 +7,7 @@ import ./history { History }
 import ./numbering { Numbering }
 import ./origin { Origin }
 import ./record { Record }
-import ./reuse { Reuse }
+import ./succession { Reuse }
 import ./schema { FieldSpec, Reason, RecordSpec, Rename, Restore }
 
 // Returns all that's wrong with the revision. If anything is, the record has to be thrown away.

@@ -7,7 +7,7 @@ import ./history { Event, History }
 import ./numbering { Numbering }
 import ./origin { Addition, Origin, Source }
 import ./record { Record }
-import ./reuse { Member, Reuses, Succession }
+import ./succession as reuse { Member, Reuses, Succession }
 
 // The text isn't a ledger, or is one that has been edited or contradicts itself.
 pub data Damaged { reason: Text }

@@ -1,5 +1,5 @@
-// The reuses of names that revisions have declared. A merge can't tell them from the fields alone,
-// since it may itself have brought two drafts with one name together.
+// Remembers the reuses of names that revisions have declared. A merge can't tell them from the
+// fields alone, since it may itself have brought two drafts with one name together.
 
 import ./origin { Addition, Origin }
 
@@ -24,25 +24,6 @@ internal type Reuses { by_name: Map<Text, List<Succession>> }
   }
 
 Reuses is Equal
-
-// It was declared that `taker` reuses the name from `holder`.
-internal spec fn Reuses.declares(self, name: Str, taker: Origin, holder: Origin) -> Bool {
-  opaque
-  @by_name.get(name) is some(listed)
-    and any succession in listed { succession.passes(taker, holder) }
-}
-
-spec fn Succession.passes(self, taker: Origin, holder: Origin) -> Bool {
-  any at, later in @members {
-    later.is_taker
-      and taker.has(later.addition)
-      and any earlier in @members[..at] { holder.has(earlier.addition) }
-  }
-}
-
-spec fn Reuses.has(self, succession: Succession) -> Bool {
-  @by_name.get(succession.name) is some(listed) and listed.has(succession)
-}
 
 internal fn Reuses.new() -> Reuses { Reuses { by_name: Map() } }
 
@@ -81,8 +62,13 @@ internal fn Reuses.joined(self, other: Reuses) -> Reuses {
   Reuses.of(@successions() + other.successions())
 }
 
-// A reuse has to list all the other fields of the record that have had its name. So it includes the
-// fields in any succession of that name, and can continue one.
+// Each reuse has to be from all the other fields of the record that have had its name.
+//
+// A taker that ends a succession counts as reusing the name from every member. That declares
+// nothing extra, in any succession of the name, since each other member has had the name and so is
+// in `from`. Nor does an earlier taker gain anything, since the new members go after it. So any
+// succession would do, and the first is used so that equal ledgers stay equal. They also stay in
+// order, since none is the start of another, and so they differ before the end of the first.
 internal fn Reuses.declare(edit self, reuses: [Reuse]) {
   for Reuse { name, taker, from } in reuses {
     edit succession = @by_name.get_or_insert(name, [Succession { name, members: [] }])[0]
@@ -117,6 +103,29 @@ internal fn Reuses.taken_from(self, name: Str, taker: Origin) -> Set<Addition> {
   additions
 }
 
+fn additions_of(members: [Member]) -> Set<Addition> {
+  Set.of(members.map(member => member.addition))
+}
+
+// It was declared that `taker` reuses the name from `holder`.
+internal spec fn Reuses.declares(self, name: Str, taker: Origin, holder: Origin) -> Bool {
+  opaque
+  @by_name.get(name) is some(listed)
+    and any succession in listed { succession.passes(taker, holder) }
+}
+
+spec fn Succession.passes(self, taker: Origin, holder: Origin) -> Bool {
+  any at, later in @members {
+    later.is_taker
+      and taker.has(later.addition)
+      and any earlier in @members[..at] { holder.has(earlier.addition) }
+  }
+}
+
+spec fn Reuses.has(self, succession: Succession) -> Bool {
+  @by_name.get(succession.name) is some(listed) and listed.has(succession)
+}
+
 internal spec fn Reuses.declares_all(
   self,
   name: Str,
@@ -128,8 +137,4 @@ internal spec fn Reuses.declares_all(
       if holder.has(addition) { @declares(name, taker, holder) }
     }
   }
-}
-
-fn additions_of(members: [Member]) -> Set<Addition> {
-  Set.of(members.map(member => member.addition))
 }
