@@ -6,8 +6,9 @@ import ./conflict { Conflict }
 import ./field { Field }
 import ./history { index_names, is_indexed }
 import ./merge { has_distinct_origins, is_keyed }
-import ./origin { Addition, Origin }
+import ./origin { Origin }
 import ./record { Record }
+import ./reuse { has_reuse, is_undeclared_reuse }
 import ./succession { Reuses }
 
 // Checks each live field against every field that has had its name.
@@ -70,27 +71,4 @@ fn positions_by_name(fields: [Field]) -> Map<Text, List<Int>> {
 // Two live fields can't have one name. Only the later one clashes, so that a pair is reported once.
 fn is_live_clash(fields: [Field], at: Int, other: Int) -> Bool {
   other < at and fields[other].is_live_as(fields[at].name())
-}
-
-// A merge can't leave `taker` with a name that a published `holder` has given up, unless a revision
-// declared that or a branch already had it so. `declared` is what `Reuses.taken_from` gives for it.
-fn is_undeclared_reuse(
-  taker: Field,
-  holder: Field,
-  declared: Set<Addition>,
-  branches: [Map<Origin, Field>],
-) -> Bool {
-  not holder.is_live_as(taker.name())
-    and holder.is_published()
-    and not holder.origin.is_among(declared)
-    and not branches.any(branch => has_reuse(branch, taker, holder))
-}
-
-// Says whether the taker's name had already passed to it on this branch, from a published holder.
-fn has_reuse(branch: Map<Origin, Field>, taker: Field, holder: Field) -> Bool {
-  branch.get(taker.origin) is some(taker_there)
-    and taker_there.is_live_as(taker.name())
-    and branch.get(holder.origin) is some(holder_there)
-    and holder_there.is_published()
-    and holder_there.history.has_had(taker.name())
 }

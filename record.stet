@@ -6,7 +6,7 @@ import ./field { Field }
 import ./history { History, index_names, is_indexed }
 import ./numbering { Numbering }
 import ./origin { Addition, Origin }
-import ./succession { Reuse, Reuses }
+import ./succession { Reuses }
 
 pub type Record {
   internal history: History,
@@ -121,27 +121,6 @@ internal fn Record.numbers_by_name(self) -> Map<Text, List<Int>> {
   }
 
   index
-}
-
-// What its reuses would be, if each live field had declared one from every other that has had its
-// name.
-internal fn Record.apparent_reuses(self) -> Reuses {
-  var held = List<Reuse>()
-  for name, numbers in @numbers_by_name() {
-    if numbers.size == 1 { continue }
-    taker = numbers.first_where(number => @by_number[number].is_live_as(name)) else continue
-    held.push(@reuse_by(@by_number[taker].origin, name, numbers))
-  }
-
-  var reuses = Reuses.new()
-  reuses.declare(held)
-  reuses
-}
-
-// `numbers` are those of the fields that have had the name, which may include the taker.
-internal fn Record.reuse_by(self, taker: Origin, name: Str, numbers: [Int]) -> Reuse {
-  from = numbers.map(number => @by_number[number].origin).filter(origin => origin != taker)
-  Reuse { name, taker, from }
 }
 
 // Says whether any of its fields was declared the same as another.

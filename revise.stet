@@ -3,11 +3,12 @@
 part proofs/revise, terms/revise
 
 import ./field { Field }
-import ./history { History }
+import ./history { History, is_indexed }
 import ./numbering { Numbering }
 import ./origin { Origin }
 import ./record { Record }
 import ./succession { Reuse }
+import ./reuse { Reservations, reuse_by }
 import ./schema { FieldSpec, Reason, RecordSpec, Rename, Restore }
 
 // Returns all that's wrong with the revision. If anything is, the record has to be thrown away.
@@ -43,7 +44,10 @@ internal fn revise(
 
   plan = Plan.new(wanted)
   kept = plan.kept_numbers(record)
-  (reasons, added, reuses) = check_fields(record, wanted.fields, kept, plan.reused_names, revision)
+  reservations = Reservations { numbers: record.numbers_by_name(), reused: plan.reused_names }
+  reasons = field_problems(record, wanted.fields, kept, reservations, revision)
+  reuses = declared_reuses(record, wanted.fields, kept, reservations, revision)
+  added = new_fields(wanted.fields, kept, revision)
   moves = wanted_moves(record, wanted.fields, kept)
   record.reuses.declare(reuses)
   spec before = record
@@ -84,66 +88,81 @@ internal fn revise(
   reasons + blocked + unplaced
 }
 
-// Returns what's wrong with the schema's fields, those that are new, and the names that they reuse.
-// `kept` has the number of each one that isn't new.
-fn check_fields(
+// Returns what's wrong with the schema's fields. `kept` has the number of each one that isn't new.
+fn field_problems(
   record: Record,
   entries: [FieldSpec],
   kept: Map<Text, Int>,
-  reused_names: Set<Text>,
+  reservations: Reservations,
   revision: Str,
-) -> (List<Reason>, List<NewField>, List<Reuse>) {
-  claim if result.0.is_empty() {
-    every entry in entries { is_placed(entry, record, kept, result.1) }
+) -> List<Reason> {
+  proved require every number, field in record.by_number {
+    is_indexed(reservations.numbers, field.history, number)
   }
 
-  claim every new_field in result.1 {
-    lists(entries, new_field.origin.name) and not kept.has(new_field.origin.name)
+  claim if result.is_empty() {
+    every entry in entries { is_acceptable(entry, record, kept, revision) }
   }
 
-  claim if lists_each_once(entries) { adds_each_once(result.1) }
-  claim if result.0.is_empty() and record.has_separate_additions() { are_new(result.1, record) }
-
-  numbers_by_name = record.numbers_by_name()
-  var reasons = List<Reason>(), added = List<NewField>(), reuses = List<Reuse>()
+  var reasons = List<Reason>()
   for at, entry in entries {
     invariant if reasons.is_empty() {
-      every done in entries[..at] { is_placed(done, record, kept, added) }
+      every done in entries[..at] { is_acceptable(done, record, kept, revision) }
     }
-
-    invariant every new_field in added {
-      lists(entries[..at], new_field.origin.name) and not kept.has(new_field.origin.name)
-    }
-
-    invariant if reasons.is_empty() and record.has_separate_additions() { are_new(added, record) }
 
     number = kept.get(entry.name)
-    namesakes = numbers_by_name.get(entry.name) else []
-    origin = match number {
-      some(same) => record.by_number[same].origin
-      none => Origin { revision, name: entry.name, type_name: entry.type_name }
-    }
-
-    if name_blocker(record, entry.name, number, namesakes) is some(blocker) {
-      if reused_names.has(entry.name) {
-        reuses.push(record.reuse_by(origin, entry.name, namesakes))
-      } else {
-        reasons.push(:name_taken(entry.name, record.by_number[blocker]))
-      }
-    }
-
+    if reservations.refusal(record, entry.name, number) is some(reason) { reasons.push(reason) }
     if number is some(same) {
       reasons.append(mismatches(record.by_number[same], entry))
     } else {
-      if find_twin(record, origin, namesakes) is some(twin) {
-        reasons.push(:already_added(entry.name, record.by_number[twin]))
-      }
-
-      added.push(NewField { origin, number: entry.number })
+      namesakes = reservations.numbers.get(entry.name) else []
+      twin = find_twin(record, new_origin(entry, revision), namesakes) else continue
+      reasons.push(:already_added(entry.name, record.by_number[twin]))
     }
   }
 
-  (reasons, added, reuses)
+  reasons
+}
+
+// The reuses that the record has to remember.
+fn declared_reuses(
+  record: Record,
+  entries: [FieldSpec],
+  kept: Map<Text, Int>,
+  reservations: Reservations,
+  revision: Str,
+) -> List<Reuse> {
+  entries.filter_map(entry => {
+    number = kept.get(entry.name)
+    if not reservations.is_reuse(record, entry.name, number) { return none }
+    taker = match number {
+      some(same) => record.by_number[same].origin
+      none => new_origin(entry, revision)
+    }
+
+    some(reuse_by(record, taker, entry.name, reservations.numbers[entry.name]))
+  })
+}
+
+fn new_fields(entries: [FieldSpec], kept: Map<Text, Int>, revision: Str) -> List<NewField> {
+  claim every entry in entries { kept.has(entry.name) or is_added(entry, result) }
+  claim every new_field in result { is_from_entry(new_field, entries, kept, revision) }
+  claim if lists_each_once(entries) { adds_each_once(result) }
+
+  var added = List<NewField>()
+  for at, entry in entries {
+    invariant every done in entries[..at] { kept.has(done.name) or is_added(done, added) }
+    invariant every new_field in added { is_from_entry(new_field, entries[..at], kept, revision) }
+
+    if kept.has(entry.name) { continue }
+    added.push(NewField { origin: new_origin(entry, revision), number: entry.number })
+  }
+
+  added
+}
+
+fn new_origin(entry: FieldSpec, revision: Str) -> Origin {
+  Origin { revision, name: entry.name, type_name: entry.type_name }
 }
 
 // Finds the fields that are listed twice, and the renames and restores that have no meaning or that
@@ -343,13 +362,6 @@ fn Plan.update(self, edit field: Field, revision: Str) {
     some(name) => field.history.set_name(revision, name)
     none => field.history.retire(revision)
   }
-}
-
-// Returns the number of another field that has had this name, unless `taker` has the name already.
-// `taker` is none for a new field.
-fn name_blocker(record: Record, name: Str, taker: Int?, namesakes: [Int]) -> Int? {
-  if taker is some(number) and record.by_number[number].is_live_as(name) { return none }
-  namesakes.last_where(other => other != taker)
 }
 
 // What the schema would change about a field, and can't.

@@ -7,7 +7,8 @@ import ./history { Event, History }
 import ./numbering { Numbering }
 import ./origin { Addition, Origin, Source }
 import ./record { Record }
-import ./succession as reuse { Member, Reuses, Succession }
+import ./reuse { apparent_reuses }
+import ./succession { Member, Reuses, Succession }
 
 // The text isn't a ledger, or is one that has been edited or contradicts itself.
 pub data Damaged { reason: Text }
@@ -78,7 +79,7 @@ fn saved_record(record: Record) -> SavedRecord {
     history: field.history.events,
   })
 
-  is_apparent = record.reuses == record.apparent_reuses()
+  is_apparent = record.reuses == apparent_reuses(record)
   SavedRecord {
     history: record.history.events,
     fields,
@@ -170,7 +171,7 @@ fn read_record(saved: SavedRecord, numbering: Numbering) -> Record fails Damaged
 }
 
 fn read_reuses(saved: SavedRecord, record: Record) -> Reuses fails Damaged {
-  listed = saved.reuses else return record.apparent_reuses()
+  listed = saved.reuses else return apparent_reuses(record)
   successions = listed.map(read_succession)
   numbers = record.numbers_by_addition()
   for Succession { name, members } in successions {

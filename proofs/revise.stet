@@ -74,18 +74,32 @@ spec fn Plan.has_updated(self, was: Field, field: Field) -> Bool {
   }
 }
 
-// The entry is for an existing field that fits it or may move, or else it's among the new fields.
-spec fn is_placed(
+// The entry is for an existing field that fits it or may move, or else for one that's really new.
+spec fn is_acceptable(
   entry: FieldSpec,
   record: Record,
   kept: Map<Text, Int>,
-  added: [NewField],
+  revision: Str,
 ) -> Bool {
   match kept.get(entry.name) {
     some(number) => record.by_number.get(number) is some(field)
       and field.origin.type_name == entry.type_name
       and (fits(field, entry) or may_move(field, entry))
-    none => is_added(entry, added)
+    none => not record.has_separate_additions() or every _, field in record.by_number {
+      not field.origin.is_shared_with(new_origin(entry, revision))
+    }
+  }
+}
+
+// The new field comes from an entry that isn't for an existing field.
+spec fn is_from_entry(
+  new_field: NewField,
+  entries: [FieldSpec],
+  kept: Map<Text, Int>,
+  revision: Str,
+) -> Bool {
+  any entry in entries {
+    not kept.has(entry.name) and new_field.origin == new_origin(entry, revision)
   }
 }
 
