@@ -74,6 +74,8 @@ internal fn merge_resolved(
       and shows_undeclared_contests(failure.conflicts, ours, theirs, resolutions)
   }
 
+  // This path is only for speed. In most merges each field has one addition, so fields that are one
+  // already have equal origins. The path below would pair them and copy both records, to no effect.
   if resolutions.is_empty() and not ours.has_united_fields() and not theirs.has_united_fields() {
     proof plain_records_stand(ours, theirs, resolutions)
     merged = merge_records(ours, theirs, Map(), numbering)
