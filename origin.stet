@@ -155,6 +155,22 @@ internal proof fn union_includes(whole: Origin, left: Origin, right: Origin) {
   claim if whole.is_union_of(left, right) { whole.includes(left) and whole.includes(right) }
 }
 
+internal proof fn sharing_is_of_an_addition(left: Origin, right: Origin) {
+  about left.is_shared_with(right)
+  claim if left.is_shared_with(right) {
+    any addition: Addition { left.has(addition) and right.has(addition) }
+  }
+
+  source = left.others.first_where(other => right.has_source(other)) else left.first_source()
+  shared = Addition { type_name: left.type_name, source }
+  if left.is_shared_with(right) { both_have(left, right, shared) }
+}
+
+proof fn both_have(left: Origin, right: Origin, shared: Addition) {
+  require left.has(shared) and right.has(shared)
+  claim any addition: Addition { left.has(addition) and right.has(addition) }
+}
+
 internal proof fn sharing_is_mutual(left: Origin, right: Origin) {
   about left.is_shared_with(right)
   claim left.is_shared_with(right) == right.is_shared_with(left)

@@ -48,6 +48,10 @@ internal fn revise(
   reasons = field_problems(record, wanted.fields, kept, reservations, revision)
   reuses = declared_reuses(record, wanted.fields, kept, reservations, revision)
   added = new_fields(wanted.fields, kept, revision)
+  proof if reasons.is_empty() {
+    accepted_fields_are_placed(record, wanted.fields, kept, added, revision)
+  }
+
   moves = wanted_moves(record, wanted.fields, kept)
   record.reuses.declare(reuses)
   spec before = record
@@ -147,6 +151,10 @@ fn declared_reuses(
 fn new_fields(entries: [FieldSpec], kept: Map<Text, Int>, revision: Str) -> List<NewField> {
   claim every entry in entries { kept.has(entry.name) or is_added(entry, result) }
   claim every new_field in result { is_from_entry(new_field, entries, kept, revision) }
+  claim every new_field in result {
+    lists(entries, new_field.origin.name) and not kept.has(new_field.origin.name)
+  }
+
   claim if lists_each_once(entries) { adds_each_once(result) }
 
   var added = List<NewField>()
@@ -342,6 +350,7 @@ fn Plan.carry_out(self, edit record: Record, revision: Str) {
   }
 
   claim record.keeps_all(old record)
+  claim if (old record).has_separate_additions() { record.has_separate_additions() }
   claim every number, was in old record.by_number {
     if was.is_live() and @renames.get(was.name()) is some(to) {
       record.by_number.get(number) is some(field) and field.is_live_as(to)

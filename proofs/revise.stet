@@ -81,14 +81,17 @@ spec fn is_acceptable(
   kept: Map<Text, Int>,
   revision: Str,
 ) -> Bool {
+  opaque
   match kept.get(entry.name) {
-    some(number) => record.by_number.get(number) is some(field)
-      and field.origin.type_name == entry.type_name
-      and (fits(field, entry) or may_move(field, entry))
+    some(number) => record.by_number.get(number) is some(field) and can_fit(field, entry)
     none => not record.has_separate_additions() or every _, field in record.by_number {
       not field.origin.is_shared_with(new_origin(entry, revision))
     }
   }
+}
+
+spec fn can_fit(field: Field, entry: FieldSpec) -> Bool {
+  field.origin.type_name == entry.type_name and (fits(field, entry) or may_move(field, entry))
 }
 
 // The new field comes from an entry that isn't for an existing field.
@@ -98,9 +101,37 @@ spec fn is_from_entry(
   kept: Map<Text, Int>,
   revision: Str,
 ) -> Bool {
+  opaque
   any entry in entries {
     not kept.has(entry.name) and new_field.origin == new_origin(entry, revision)
   }
+}
+
+// The entry is for an existing field that fits it or may move, or else it's among the new fields.
+spec fn is_placed(
+  entry: FieldSpec,
+  record: Record,
+  kept: Map<Text, Int>,
+  added: [NewField],
+) -> Bool {
+  match kept.get(entry.name) {
+    some(number) => record.by_number.get(number) is some(field) and can_fit(field, entry)
+    none => is_added(entry, added)
+  }
+}
+
+proof fn accepted_fields_are_placed(
+  record: Record,
+  entries: [FieldSpec],
+  kept: Map<Text, Int>,
+  added: [NewField],
+  revision: Str,
+) {
+  require every entry in entries { is_acceptable(entry, record, kept, revision) }
+  require every entry in entries { kept.has(entry.name) or is_added(entry, added) }
+  require every new_field in added { is_from_entry(new_field, entries, kept, revision) }
+  claim every entry in entries { is_placed(entry, record, kept, added) }
+  claim if record.has_separate_additions() { are_new(added, record) }
 }
 
 spec fn asks_to_move(
