@@ -59,11 +59,7 @@ fn positions_by_name(fields: [Field]) -> Map<Text, List<Int>> {
   claim every at in 0..fields.size { is_indexed(result, fields[at].history, at) }
 
   var positions = Map<Text, List<Int>>()
-  for at, field in fields {
-    invariant every done in 0..at { is_indexed(positions, fields[done].history, done) }
-
-    index_names(edit positions, field.history, at)
-  }
+  for at, field in fields { index_names(edit positions, field.history, at) }
 
   positions
 }

@@ -89,13 +89,11 @@ internal fn Record.numbers_by_addition(self) -> Map<Addition, Int> {
 
   var numbers = Map<Addition, Int>()
   for number, field in @by_number {
-    invariant @has_additions_at(numbers)
     invariant every done, was in @by_number { _rest.has(done) or was.origin.is_listed_in(numbers) }
 
     additions = field.origin.additions()
     spec before = numbers
     for at, addition in additions {
-      invariant @has_additions_at(numbers)
       invariant every key, _ in before { numbers.has(key) }
       invariant every done in additions[..at] { numbers.has(done) }
 

@@ -159,7 +159,6 @@ fn new_fields(entries: [FieldSpec], kept: Map<Text, Int>, revision: Str) -> List
 
   var added = List<NewField>()
   for at, entry in entries {
-    invariant every done in entries[..at] { kept.has(done.name) or is_added(done, added) }
     invariant every new_field in added { is_from_entry(new_field, entries[..at], kept, revision) }
 
     if kept.has(entry.name) { continue }
