@@ -11,7 +11,7 @@ import ./conflict { shows_both }
 import ./field as fields
 import ./history as histories
 import ./merge { is_real, is_traced, number_conflicts, shows_contests }
-import ./merge_each { are_settled, settled_record_keeps_restored, merge_each }
+import ./merge_each { are_settled, merge_each, settled_record_keeps_restored }
 import ./numbering as numberings
 import ./origin as origins
 import ./record as record_types

@@ -6,14 +6,14 @@ import ./conflict { Conflict, MergeFailed, Side, shows_both }
 import ./field { Field }
 import ./merge {
   Choices, MergedRecord, accounts_for, all_inherit, are_united, has_distinct_origins, has_origin,
-  is_contested, is_settled_by_origin, is_merge_of, is_real, merge_records, number_conflicts,
+  is_contested, is_merge_of, is_real, is_settled_by_origin, merge_records, number_conflicts,
   shows_contests,
 }
 import ./numbering { Numbering }
 import ./origin { Addition }
 import ./pairing {
-  Pair, have_paired_origins, is_alike, is_alone, is_known, is_matching, is_widened,
-  uniting_keeps_fields_apart, known_pairs, lists_known, rivals_among, unite,
+  Pair, have_paired_origins, is_alike, is_alone, is_known, is_matching, is_widened, known_pairs,
+  lists_known, rivals_among, unite, uniting_keeps_fields_apart,
 }
 import ./record { Record }
 import ./resolution { Objection, Resolution }

@@ -92,86 +92,6 @@ internal fn revise(
   reasons + blocked + unplaced
 }
 
-// Returns what's wrong with the schema's fields. `kept` has the number of each one that isn't new.
-fn field_problems(
-  record: Record,
-  entries: [FieldSpec],
-  kept: Map<Text, Int>,
-  reservations: Reservations,
-  revision: Str,
-) -> List<Reason> {
-  proved require every number, field in record.by_number {
-    is_indexed(reservations.numbers, field.history, number)
-  }
-
-  claim if result.is_empty() {
-    every entry in entries { is_acceptable(entry, record, kept, revision) }
-  }
-
-  var reasons = List<Reason>()
-  for at, entry in entries {
-    invariant if reasons.is_empty() {
-      every done in entries[..at] { is_acceptable(done, record, kept, revision) }
-    }
-
-    number = kept.get(entry.name)
-    if reservations.refusal(record, entry.name, number) is some(reason) { reasons.push(reason) }
-    if number is some(same) {
-      reasons.append(mismatches(record.by_number[same], entry))
-    } else {
-      namesakes = reservations.numbers.get(entry.name) else []
-      twin = find_twin(record, new_origin(entry, revision), namesakes) else continue
-      reasons.push(:already_added(entry.name, record.by_number[twin]))
-    }
-  }
-
-  reasons
-}
-
-// The reuses that the record has to remember.
-fn declared_reuses(
-  record: Record,
-  entries: [FieldSpec],
-  kept: Map<Text, Int>,
-  reservations: Reservations,
-  revision: Str,
-) -> List<Reuse> {
-  entries.filter_map(entry => {
-    number = kept.get(entry.name)
-    if not reservations.is_reuse(record, entry.name, number) { return none }
-    taker = match number {
-      some(same) => record.by_number[same].origin
-      none => new_origin(entry, revision)
-    }
-
-    some(reuse_by(record, taker, entry.name, reservations.numbers[entry.name]))
-  })
-}
-
-fn new_fields(entries: [FieldSpec], kept: Map<Text, Int>, revision: Str) -> List<NewField> {
-  claim every entry in entries { kept.has(entry.name) or is_added(entry, result) }
-  claim every new_field in result { is_from_entry(new_field, entries, kept, revision) }
-  claim every new_field in result {
-    lists(entries, new_field.origin.name) and not kept.has(new_field.origin.name)
-  }
-
-  claim if lists_each_once(entries) { adds_each_once(result) }
-
-  var added = List<NewField>()
-  for at, entry in entries {
-    invariant every new_field in added { is_from_entry(new_field, entries[..at], kept, revision) }
-
-    if kept.has(entry.name) { continue }
-    added.push(NewField { origin: new_origin(entry, revision), number: entry.number })
-  }
-
-  added
-}
-
-fn new_origin(entry: FieldSpec, revision: Str) -> Origin {
-  Origin { revision, name: entry.name, type_name: entry.type_name }
-}
-
 // Finds the fields that are listed twice, and the renames and restores that have no meaning or that
 // contradict each other.
 fn schema_errors(record: Record, wanted: RecordSpec) -> List<Reason> {
@@ -372,6 +292,42 @@ fn Plan.update(self, edit field: Field, revision: Str) {
   }
 }
 
+// Returns what's wrong with the schema's fields. `kept` has the number of each one that isn't new.
+fn field_problems(
+  record: Record,
+  entries: [FieldSpec],
+  kept: Map<Text, Int>,
+  reservations: Reservations,
+  revision: Str,
+) -> List<Reason> {
+  proved require every number, field in record.by_number {
+    is_indexed(reservations.numbers, field.history, number)
+  }
+
+  claim if result.is_empty() {
+    every entry in entries { is_acceptable(entry, record, kept, revision) }
+  }
+
+  var reasons = List<Reason>()
+  for at, entry in entries {
+    invariant if reasons.is_empty() {
+      every done in entries[..at] { is_acceptable(done, record, kept, revision) }
+    }
+
+    number = kept.get(entry.name)
+    if reservations.refusal(record, entry.name, number) is some(reason) { reasons.push(reason) }
+    if number is some(same) {
+      reasons.append(mismatches(record.by_number[same], entry))
+    } else {
+      namesakes = reservations.numbers.get(entry.name) else []
+      twin = find_twin(record, new_origin(entry, revision), namesakes) else continue
+      reasons.push(:already_added(entry.name, record.by_number[twin]))
+    }
+  }
+
+  reasons
+}
+
 // What the schema would change about a field, and can't.
 fn mismatches(field: Field, entry: FieldSpec) -> List<Reason> {
   var reasons = List<Reason>()
@@ -387,6 +343,40 @@ fn mismatches(field: Field, entry: FieldSpec) -> List<Reason> {
 // its number. If it could move, a swap of names that's left in would be accepted again.
 fn may_move(field: Field, entry: FieldSpec) -> Bool {
   field.is_live_as(entry.name) and not field.is_published()
+}
+
+// Returns the number of a field that was already added with this label, name and type. If there
+// were two, a merge couldn't tell which of them a backport meant.
+fn find_twin(record: Record, origin: Origin, namesakes: [Int]) -> Int? {
+  proved require every number, field in record.by_number {
+    not field.history.has_had(origin.name) or namesakes.has(number)
+  }
+
+  claim if result is none and origin.others.is_empty() and record.has_separate_additions() {
+    every _, field in record.by_number { not field.origin.is_shared_with(origin) }
+  }
+
+  namesakes.last_where(number => record.by_number[number].origin.is_twin_of(origin))
+}
+
+// The reuses that the record has to remember.
+fn declared_reuses(
+  record: Record,
+  entries: [FieldSpec],
+  kept: Map<Text, Int>,
+  reservations: Reservations,
+  revision: Str,
+) -> List<Reuse> {
+  entries.filter_map(entry => {
+    number = kept.get(entry.name)
+    if not reservations.is_reuse(record, entry.name, number) { return none }
+    taker = match number {
+      some(same) => record.by_number[same].origin
+      none => new_origin(entry, revision)
+    }
+
+    some(reuse_by(record, taker, entry.name, reservations.numbers[entry.name]))
+  })
 }
 
 // The new number of each field that moves, by its old one, in the schema's order.
@@ -466,18 +456,28 @@ fn NewField.at(self, number: Int) -> Field {
   Field { number, origin: @origin, history: History.new(@origin.revision, @origin.name) }
 }
 
-// Returns the number of a field that was already added with this label, name and type. If there
-// were two, a merge couldn't tell which of them a backport meant.
-fn find_twin(record: Record, origin: Origin, namesakes: [Int]) -> Int? {
-  proved require every number, field in record.by_number {
-    not field.history.has_had(origin.name) or namesakes.has(number)
+fn new_fields(entries: [FieldSpec], kept: Map<Text, Int>, revision: Str) -> List<NewField> {
+  claim every entry in entries { kept.has(entry.name) or is_added(entry, result) }
+  claim every new_field in result { is_from_entry(new_field, entries, kept, revision) }
+  claim every new_field in result {
+    lists(entries, new_field.origin.name) and not kept.has(new_field.origin.name)
   }
 
-  claim if result is none and origin.others.is_empty() and record.has_separate_additions() {
-    every _, field in record.by_number { not field.origin.is_shared_with(origin) }
+  claim if lists_each_once(entries) { adds_each_once(result) }
+
+  var added = List<NewField>()
+  for at, entry in entries {
+    invariant every new_field in added { is_from_entry(new_field, entries[..at], kept, revision) }
+
+    if kept.has(entry.name) { continue }
+    added.push(NewField { origin: new_origin(entry, revision), number: entry.number })
   }
 
-  namesakes.last_where(number => record.by_number[number].origin.is_twin_of(origin))
+  added
+}
+
+fn new_origin(entry: FieldSpec, revision: Str) -> Origin {
+  Origin { revision, name: entry.name, type_name: entry.type_name }
 }
 
 fn add_fields(edit record: Record, added: [NewField], numbering: Numbering) -> List<Reason> {
