@@ -83,18 +83,23 @@ fn saved_record(record: Record) -> SavedRecord {
   SavedRecord {
     history: record.history.events,
     fields,
-    reuses: if is_apparent { none } else { record.reuses.successions().map(saved_succession) },
+    reuses: if is_apparent { none } else { saved_reuses(record.reuses) },
   }
 }
 
-fn saved_succession(succession: Succession) -> SavedSuccession {
-  holders = succession.members.map(member => SavedHolder {
-    type_name: member.addition.type_name,
-    source: member.addition.source,
-    is_taker: member.is_taker,
-  })
+fn saved_reuses(reuses: Reuses) -> List<SavedSuccession> {
+  var saved = List<SavedSuccession>()
+  successions = reuses.successions()
+  for Succession { name, members } in take successions {
+    var holders = List<SavedHolder>()
+    for Member { addition: Addition { type_name, source }, is_taker } in take members {
+      holders.push(SavedHolder { type_name, source, is_taker })
+    }
 
-  SavedSuccession { name: succession.name, holders }
+    saved.push(SavedSuccession { name, holders })
+  }
+
+  saved
 }
 
 internal fn read_ledger(text: Str) -> (Numbering, List<Record>) fails Damaged {

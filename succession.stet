@@ -27,13 +27,13 @@ Reuses is Equal
 
 internal fn Reuses.new() -> Reuses { Reuses { by_name: Map() } }
 
-internal fn Reuses.of(successions: [Succession]) -> Reuses {
+internal fn Reuses.of(take successions: List<Succession>) -> Reuses {
   claim every _, listed in result.by_name {
     every succession in listed { successions.has(succession) }
   }
 
-  var by_name = Map<Text, List<Succession>>()
-  ordered = successions.sorted()
+  var by_name = Map<Text, List<Succession>>(), ordered = successions
+  ordered.sort()
   for at, succession in ordered {
     if ordered.get(at + 1) is some(next) and next.starts_with(succession) { continue }
     by_name.get_or_insert(succession.name, []).push(succession)
