@@ -25,6 +25,7 @@ These are the ones that neither SPEC.md nor README.md gives.
 - A rename or a restore that's left in for the next revision is refused, unless it renames a field to the name that it has. A reused name that isn't needed is ignored, as when its field already has it.
 - A field counts as already added under the label and name of each field that was declared the same as it. If several fields match a new one, the refusal shows the one with the highest number.
 - The ledger never fills a gap between numbers, though a schema may choose a number in one. A number that a merge leaves empty is such a gap, and isn't reserved.
+- A revision's moves happen at once, before its new fields are numbered, so two fields can swap numbers. The number that a field leaves isn't reserved, even in that revision, and its history gets no event.
 - A live, unpublished field may move even if an earlier revision renamed or restored it, its record is being renamed, or it's renamed to the name that it has.
 - If several fields ask for one free number, the first in the schema that's moving there counts as its holder, and the others are the problem. A move that's refused doesn't also hold its old number against other fields.
 
@@ -33,11 +34,14 @@ These are the ones that neither SPEC.md nor README.md gives.
 - A record is known by its first name, and none of its names ever passes to another record.
 
 ### Merges
+- A field that's left without a number takes the one that they gave it. An unpublished field in its way that both ledgers hold takes their number too, and so on down the chain. If the chain meets a published field, or one that only we have, none of it moves, and the first field gets a number above all that either ledger has.
 - Two branches hold the same restore, rename or choice if it has the same label and name, and comes at the same step of the field's history.
 - Any restore that the retired branch lacks keeps a field live, even if it isn't the live branch's latest, or its revision was labeled "a merge".
 - If two branches each added a record, or made one rename, under different labels, and just one of them then renames it, that counts as giving it different names. Have the other follow, or choose a name.
 - A field that's retired before any release has it stays unpublished. Its number and name stay reserved on its branch, but a merge may move it, and another branch's field may have its name.
 - Fields that become one have the same origin on every branch: the addition that's first in their history, with the others beside it. An event that both had, with one label, name and step, is listed once.
+- A resolution may give its record by any name that it has had in our ledger. Their order doesn't matter, and a repeated one is harmless.
+- Two fields that are each the same as a third are one, and declaring fields that are already one is harmless.
 - A `same_field` needs its record in both ledgers. A `keep_name` for a record or a field that only we have is ignored, and one that's ignored is checked only for its record and number.
 
 ### Failures
